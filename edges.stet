@@ -1,0 +1,68 @@
+// The graph that the user supplies, arranged for the searches.
+
+// Nodes are stored in 32 bits, since memory is what limits the size of a graph.
+const max_node_count = 1 << 32
+
+// Nodes are numbered from 0. If every edge has the default length, a distance is a number of hops.
+pub data Edge { from: Int, to: Int, length: u32 = 1 }
+
+// An edge, as seen from the node that it leads to.
+pub data Arrival { from: u32, length: u32 }
+
+// A search runs backward, from a node to all those that can reach it, so each edge is listed under
+// the node that it leads to.
+pub type Graph { arrivals: List<List<Arrival>> }
+  claim @arrivals.size <= max_node_count
+  claim every arrivals in @arrivals {
+    every arrival in arrivals { arrival.from < @arrivals.size }
+  }
+
+pub type GraphError = bad_node_count(Int) | no_such_node(Edge)
+
+GraphError is Shown {
+  fn text(self) -> Text {
+    match self {
+      :bad_node_count(count) => "a graph has from 0 to {max_node_count} nodes, and not {count}"
+      :no_such_node(edge) => "the edge from {edge.from} to {edge.to} has an end outside the graph"
+    }
+  }
+}
+
+// A graph whose edges can only be followed from `from` to `to`.
+pub fn Graph.directed(node_count: Int, edges: [Edge]) -> Graph fails GraphError {
+  var graph = Graph.without_edges(node_count)
+  for edge in edges { graph.add(edge) }
+  graph
+}
+
+// A graph whose edges can be followed both ways.
+pub fn Graph.undirected(node_count: Int, edges: [Edge]) -> Graph fails GraphError {
+  var graph = Graph.without_edges(node_count)
+  for edge in edges {
+    graph.add(edge)
+    graph.add(Edge { from: edge.to, to: edge.from, length: edge.length })
+  }
+
+  graph
+}
+
+pub fn Graph.node_count(self) -> Size { @arrivals.size }
+
+internal fn Graph.arrivals_at(self, node: Int) -> [Arrival] {
+  require 0 <= node < @node_count()
+
+  @arrivals[node]
+}
+
+fn Graph.without_edges(node_count: Int) -> Graph fails GraphError {
+  if not (0 <= node_count <= max_node_count) { fail :bad_node_count(node_count) }
+  Graph { arrivals: List.filled(node_count, List<Arrival>()) }
+}
+
+fn Graph.add(edit self, edge: Edge) fails GraphError {
+  if not (0 <= edge.from < @node_count() and 0 <= edge.to < @node_count()) {
+    fail :no_such_node(edge)
+  }
+
+  @arrivals[edge.to].push(Arrival { from: u32(edge.from), length: edge.length })
+}
