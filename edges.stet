@@ -54,6 +54,17 @@ internal fn Graph.arrivals_at(self, node: Int) -> [Arrival] {
   @arrivals[node]
 }
 
+// Hints for a search that will soon call `arrivals_at`. The second waits less if the first was
+// given a while before.
+internal fn Graph.prefetch_node(self, node: Int) { @arrivals.prefetch(node) }
+
+internal fn Graph.prefetch_arrivals(self, node: Int) {
+  if @arrivals.get(node) is some(arrivals) {
+    arrivals.prefetch(0)
+    arrivals.prefetch(arrivals.size - 1)
+  }
+}
+
 fn Graph.without_edges(node_count: Int) -> Graph fails GraphError {
   if not (0 <= node_count <= max_node_count) { fail :bad_node_count(node_count) }
   Graph { arrivals: List.filled(node_count, List<Arrival>()) }

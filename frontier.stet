@@ -1,0 +1,28 @@
+// The nodes that a search has yet to visit, nearest first.
+
+pub data Visit { distance: Int, node: u32 }
+
+// Visits that arrive in order of distance wait in a plain queue, and only the rest pay for a heap.
+// If all edges are equally long, every visit arrives in order, and the search is breadth first.
+pub type Frontier { in_order: Deque<Visit>, others: Heap<Visit> }
+
+pub fn Frontier.new() -> Frontier { Frontier { in_order: Deque(), others: Heap() } }
+
+pub inline fn Frontier.push(edit self, visit: Visit) {
+  if @in_order.last() is some(last) and is_nearer(visit, last) {
+    @others.push(visit, is_nearer)
+  } else {
+    @in_order.push_back(visit)
+  }
+}
+
+pub inline fn Frontier.pop(edit self) -> Visit? {
+  queued = @in_order.first() else return @others.pop(is_nearer)
+  if @others.peek() is some(other) and is_nearer(other, queued) { return @others.pop(is_nearer) }
+  @in_order.pop_front()
+}
+
+// A guess at a node that will be visited soon, for prefetching.
+pub fn Frontier.upcoming_node(self) -> u32? { @others.peek()?.node else @in_order.get(2)?.node }
+
+fn is_nearer(a: Visit, b: Visit) -> Bool { a.distance < b.distance }
