@@ -6,11 +6,42 @@ pub module
 import random
 import ./edges
 import ./ranking
+import ./search
+import ./sketch
+
+pub type Weight = sketch.Weight
 
 pub type Edge = edges.Edge
 pub type Graph = edges.Graph
 pub type GraphError = edges.GraphError
 pub type RankError = ranking.RankError
+pub type Sketch = sketch.Sketch
+pub type Entry = sketch.Entry
+
+// Returns each node's sketch, in the order of the nodes.
+//
+// `ranks` has a number from 0 to 1 for each node, drawn uniformly and independently at random.
+// Counts of up to `k` nodes will be exact, and larger ones are typically off by at most
+// 1 / sqrt(k - 1) of their size. Time and memory grow in proportion to `k`.
+pub fn sketch_all(graph: Graph, ranks: [F64], k: Int) -> List<Sketch> fails RankError | KTooSmall {
+  if k < 1 { fail KTooSmall { k } }
+  ranking.check(ranks, graph.node_count(), k)
+
+  // A sketch needs k + 1 others, and the searches count a node among its own finds.
+  keep = min(k, graph.node_count()) + 2
+  finds = search.find_all(graph, ranking.order(ranks), keep)
+
+  // Each list is freed as its sketch is made, so the two are never both held in full.
+  var sketches = List<Sketch>()
+  for owner, own_finds in take finds { sketches.push(Sketch.of_finds(owner, own_finds, ranks, k)) }
+  sketches
+}
+
+pub data KTooSmall { k: Int }
+
+KTooSmall is Shown {
+  fn text(self) -> Text { "the sketch parameter k has to be at least 1, and not {@k}" }
+}
 
 // Returns a rank for each node. The same seed always gives the same ranks.
 pub fn random_ranks(node_count: Size, seed: Int) -> List<F64> {

@@ -1,7 +1,91 @@
+import random
+import ./model { SmallEdge, SmallK, World, is_within }
 import ./ranking
 
 test "random ranks repeat for a seed, and are accepted" {
   ranks = random_ranks(100, 1)
   expect ranks == random_ranks(100, 1) and ranks != random_ranks(100, 2)
   expect ranking.check(ranks, 100, 1) succeeds
+}
+
+// The sketch that SPEC.md describes, straight from a node's true distances.
+fn plain_entries(owner: Int, distances: [Int?], ranks: [F64], k: Int) -> List<Entry> {
+  others = List
+    .filled_by(ranks.size, node => node)
+    .filter(node => node != owner)
+    .sorted_by(node => (ranks[node], node))
+
+  var entries = List<Entry>()
+  for node in others {
+    distance = distances[node] else continue
+    as_near = others.filter(other => is_within(distances[other], distance))
+    if not as_near.first_items(k + 1).has(node) { continue }
+    weight = match as_near.get(k) {
+      none => 1.0
+      some(threshold) => if threshold == node { 0.0 } else { 1.0 / ranks[threshold] }
+    }
+
+    entries.push(Entry { distance, node: u32(node), weight: F32(weight) })
+  }
+
+  entries.sorted_by(entry => entry.distance)
+}
+
+fn expect_plain_entries(world: World, ranks: [F64], k: Int) {
+  sketches = sketch_all(world.graph(), ranks, k)
+  expect sketches.size == world.node_count
+  for owner, distances in world.distances() {
+    expect sketches[owner].entries == plain_entries(owner, distances, ranks, k)
+  }
+}
+
+test "a sketch has just the lowest ranked others, at their true distances" (k: SmallK, seed: u32) {
+  var rng = random.new(seed)
+  world = model.random_world(edit rng)
+  expect_plain_entries(world, random_ranks(world.node_count, rng.below(1000)), k)
+}
+
+type Quarter = Int where 1 <= it <= 4
+
+test "sketches are right when ranks tie" (
+  edges: List<SmallEdge>,
+  is_directed: Bool,
+  quarters: [Quarter; 8],
+  k: SmallK,
+) {
+  ranks = quarters.map(quarter => F64(quarter) / 4.0)
+  expect_plain_entries(model.small_world(edges, is_directed), ranks, k)
+}
+
+fn path(node_count: Size) -> Graph {
+  Graph.undirected(node_count, List.filled_by(node_count - 1, at => Edge { from: at, to: at + 1 }))
+}
+
+test "a node's own low rank doesn't hide others from it" {
+  // Node 1 has two lower ranks as near as node 2 is, but one of them is node 0's own.
+  edges = [Edge { from: 0, to: 1 }, Edge { from: 1, to: 2 }, Edge { from: 1, to: 3 }]
+  sketches = sketch_all(Graph.undirected(4, edges), [0.1, 0.9, 0.5, 0.2], 1)
+  expect sketches[0].entries == [
+    Entry { distance: 1, node: 1, weight: 1.0 },
+    Entry { distance: 2, node: 3, weight: 2.0 },
+    Entry { distance: 2, node: 2, weight: 0.0 },
+  ]
+}
+
+test "k can be any number from 1 up" {
+  ranks = [0.3, 0.2, 0.1]
+  expect sketch_all(path(3), ranks, 0) fails KTooSmall { k: 0 }
+  expect sketch_all(path(3), ranks, Int.min_value()) fails KTooSmall { .. }
+  expect sketch_all(path(3), ranks, Int.max_value()).all(each => each.entries.size == 2)
+  expect "{KTooSmall { k: 0 }}" == "the sketch parameter k has to be at least 1, and not 0"
+}
+
+test "bad ranks are refused, and the smallest that are allowed give finite weights" {
+  expect sketch_all(path(3), [0.1, 0.2], 1) fails RankError.wrong_count(3)
+  expect sketch_all(path(3), [0.0, 0.0, 0.5], 1) fails RankError.too_many_zeros
+  expect sketch_all(path(3), [0.0, 1.0, 1e-30], 1)[1].entries[0].weight == 1e30
+}
+
+test "a graph with no nodes has no sketches" {
+  expect sketch_all(Graph.directed(0, []), [], 4).is_empty()
 }

@@ -1,0 +1,67 @@
+// One node's sketch, and the questions that it answers.
+//
+// The estimator is Edith Cohen's "historic inverse probability", in the form for tied distances
+// ("All-Distances Sketches, Revisited", 2014). Among the others at some entry's distance or nearer,
+// the rank that comes just after the k lowest is that entry's threshold. A node's chance of falling
+// below its threshold is the threshold itself, so each one that did stands for 1 / threshold nodes.
+
+import ./search { Found }
+
+pub type Weight = F32 where 0.0 <= it <= 1e31
+
+// A node that a sketch remembers, and its true shortest distance. The weight is the number of nodes
+// that it stands for, which is 0 for an entry that's only there as the threshold of others.
+pub data Entry { distance: Int, node: u32, weight: Weight }
+
+pub type Sketch {
+  // The nearest come first, and of those that are equally near, the lowest ranked.
+  pub readonly entries: List<Entry>,
+}
+
+// Makes the sketch of `owner` from what the searches found for it, with `keep` at least k + 2.
+internal fn Sketch.of_finds(owner: Int, finds: [Found], ranks: [F64], k: Int) -> Sketch {
+  require k >= 1
+
+  var entries = List<Entry>()
+  entries.reserve(finds.size)
+
+  // The k + 1 lowest ranked so far, with the highest of them on top.
+  var lowest = Heap<Found>()
+
+  // Where the entries at the latest distance start. Their threshold isn't known until it's passed.
+  var ring = 0
+  for found in reverse finds {
+    if found.node == owner { continue }
+    if threshold(lowest, k) is some(limit) and limit.turn < found.turn { continue }
+    if ring < entries.size and entries[ring].distance < found.distance {
+      weigh(edit entries[ring..], threshold(lowest, k), ranks)
+      ring = entries.size
+    }
+
+    if lowest.size > k {
+      lowest.replace_first(found, is_later)
+    } else {
+      lowest.push(found, is_later)
+    }
+
+    entries.push(Entry { distance: found.distance, node: found.node, weight: 1.0 })
+  }
+
+  weigh(edit entries[ring..], threshold(lowest, k), ranks)
+  Sketch { entries }
+}
+
+fn is_later(a: Found, b: Found) -> Bool { a.turn > b.turn }
+
+fn threshold(lowest: Heap<Found>, k: Int) -> Found? {
+  if lowest.size > k { try lowest.peek() } else { none }
+}
+
+// With no threshold, no node this near has been left out, so each keeps its weight of 1.
+fn weigh(edit ring: [Entry], threshold: Found?, ranks: [F64]) {
+  limit = threshold else return
+  weight = F32(1.0 / ranks[limit.node])
+  for edit entry in ring {
+    entry.weight = if entry.node == limit.node { 0.0 } else { weight }
+  }
+}
