@@ -66,3 +66,26 @@ fn shorten(edit best: Int?, length: Int) { best = min(best else length, length) 
 pub fn is_within(distance: Int?, radius: Int) -> Bool {
   distance is some(known) and known <= radius
 }
+
+// Nodes in a row, each one hop from the next.
+pub fn path(size: Size) -> Graph {
+  Graph.undirected(size, List.filled_by(size - 1, at => Edge { from: at, to: at + 1 }))
+}
+
+// The nodes other than `owner` that are within a radius of it, given its distances.
+pub fn neighborhood(owner: Int, distances: [Int?], radius: Int) -> List<Int> {
+  nodes = List.filled_by(distances.size, node => node)
+  nodes.filter(node => node != owner and is_within(distances[node], radius))
+}
+
+// The radii on both sides of each place where a count can change, and the extremes, in order.
+pub fn telling_radii(distances: [Int?]) -> List<Int> {
+  var radii: List<Int> = [Int.min_value(), Int.max_value()]
+  for distance in distances {
+    if distance is some(known) { radii.extend([known - 1, known]) }
+  }
+
+  radii.sort()
+  radii.dedup()
+  radii
+}

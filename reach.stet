@@ -4,6 +4,7 @@
 pub module
 
 import random
+import ./answer
 import ./edges
 import ./ranking
 import ./search
@@ -11,6 +12,7 @@ import ./sketch
 
 pub type Weight = sketch.Weight
 
+pub type Answer<T: Plain> = answer.Answer<T>
 pub type Edge = edges.Edge
 pub type Graph = edges.Graph
 pub type GraphError = edges.GraphError

@@ -1,5 +1,5 @@
 import random
-import ./model { SmallEdge, SmallK, World, is_within }
+import ./model { SmallEdge, SmallK, World, is_within, path }
 import ./ranking
 
 test "random ranks repeat for a seed, and are accepted" {
@@ -55,10 +55,6 @@ test "sketches are right when ranks tie" (
 ) {
   ranks = quarters.map(quarter => F64(quarter) / 4.0)
   expect_plain_entries(model.small_world(edges, is_directed), ranks, k)
-}
-
-fn path(node_count: Size) -> Graph {
-  Graph.undirected(node_count, List.filled_by(node_count - 1, at => Edge { from: at, to: at + 1 }))
 }
 
 test "a node's own low rank doesn't hide others from it" {

@@ -5,6 +5,7 @@
 // the rank that comes just after the k lowest is that entry's threshold. A node's chance of falling
 // below its threshold is the threshold itself, so each one that did stands for 1 / threshold nodes.
 
+import ./answer { Answer, marked }
 import ./search { Found }
 
 pub type Weight = F32 where 0.0 <= it <= 1e31
@@ -16,7 +17,23 @@ pub data Entry { distance: Int, node: u32, weight: Weight }
 pub type Sketch {
   // The nearest come first, and of those that are equally near, the lowest ranked.
   pub readonly entries: List<Entry>,
+  // The least radius that has more than k others within it, if any does.
+  pub readonly estimated_from: Int?,
 }
+
+// How many other nodes are at `radius` or nearer.
+pub fn Sketch.count_within(self, radius: Int) -> Answer<F64> {
+  var count = 0.0
+  for entry in @entries {
+    if entry.distance > radius { break }
+    count += entry.weight
+  }
+
+  marked(count, not (@estimated_from is some(limit) and limit <= radius))
+}
+
+// How many other nodes can be reached at all.
+pub fn Sketch.count_reachable(self) -> Answer<F64> { @count_within(Int.max_value()) }
 
 // Makes the sketch of `owner` from what the searches found for it, with `keep` at least k + 2.
 internal fn Sketch.of_finds(owner: Int, finds: [Found], ranks: [F64], k: Int) -> Sketch {
@@ -48,7 +65,7 @@ internal fn Sketch.of_finds(owner: Int, finds: [Found], ranks: [F64], k: Int) ->
   }
 
   weigh(edit entries[ring..], threshold(lowest, k), ranks)
-  Sketch { entries }
+  Sketch { estimated_from: entries.get(k)?.distance, entries }
 }
 
 fn is_later(a: Found, b: Found) -> Bool { a.turn > b.turn }

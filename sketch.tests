@@ -1,0 +1,81 @@
+import random
+import ./edges { Edge, Graph }
+import ./model { SmallEdge, SmallK, World, neighborhood, path, telling_radii }
+import ./reach { random_ranks, sketch_all }
+
+test "a count is exact up to k others, and an estimate from k + 1" {
+  sketch = sketch_all(path(6), [0.9, 0.1, 0.7, 0.5, 0.25, 0.8], 2)[0]
+  expect sketch.count_within(-1) == :exact(0.0) and sketch.count_within(0) == :exact(0.0)
+  expect sketch.count_within(2) == :exact(2.0)
+
+  // Node 3 fell below a threshold of 0.7, node 4 below one of 0.5, and node 5 is left out.
+  expect sketch.count_within(3) == :estimate(2.0 + F64(F32(1.0 / 0.7)))
+  expect sketch.count_within(4) == :estimate(4.0 + F64(F32(1.0 / 0.7)))
+  expect sketch.count_reachable() == sketch.count_within(4)
+}
+
+test "a count follows the direction of the edges" {
+  graph = Graph.directed(3, [Edge { from: 0, to: 1 }, Edge { from: 1, to: 2 }])
+  expect sketch_all(graph, [0.1, 0.2, 0.3], 2).map(sketch => sketch.count_reachable())
+    == [:exact(2.0), :exact(1.0), :exact(0.0)]
+}
+
+fn expect_counts_keep_the_rules(world: World, k: Int, seed: Int) {
+  sketches = sketch_all(world.graph(), random_ranks(world.node_count, seed), k)
+  for owner, distances in world.distances() {
+    var previous = 0.0
+    for radius in telling_radii(distances) {
+      others = neighborhood(owner, distances, radius)
+      count = sketches[owner].count_within(radius)
+      expect if others.size <= k {
+        count == :exact(F64(others.size))
+      } else {
+        count is :estimate(_)
+      }
+
+      expect count.value() >= previous
+      previous = count.value()
+    }
+  }
+}
+
+test "counts are exact when they should be, and never fall, on small graphs" (
+  edges: List<SmallEdge>,
+  is_directed: Bool,
+  k: SmallK,
+  seed: u32,
+) {
+  expect_counts_keep_the_rules(model.small_world(edges, is_directed), k, seed)
+}
+
+test "counts are exact when they should be, and never fall, on larger graphs" (
+  k: SmallK,
+  seed: u32,
+) {
+  var rng = random.new(seed)
+  expect_counts_keep_the_rules(model.random_world(edit rng), k, rng.below(1000))
+}
+
+// Node 0 has `width` others at each distance from 1 to `depth`.
+fn rings(width: Size, depth: Size) -> Graph {
+  size = width * depth
+  edges = List.filled_by(size, at => Edge { from: 0, to: at + 1, length: u32(at / width + 1) })
+  Graph.directed(size + 1, edges)
+}
+
+test "over many ranks, counts are unbiased and as close as promised, with or without ties" {
+  (width, depth) = each((1, 60), (12, 5), (60, 1))
+  graph = rings(width, depth)
+  k = 8
+  trials = 2000
+  var total = 0.0, squared_errors = 0.0
+  for seed in 0..trials {
+    share = sketch_all(graph, random_ranks(61, seed), k)[0].count_reachable().value() / 60.0
+    total += share
+    squared_errors += (share - 1.0) * (share - 1.0)
+  }
+
+  // The mean's own standard error is under 1%. A threshold that's one rank out would move it by 8%.
+  expect (total / F64(trials) - 1.0).abs() < 0.025
+  expect (squared_errors / F64(trials)).sqrt() <= 1.0 / F64(k - 1).sqrt()
+}
