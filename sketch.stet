@@ -35,6 +35,13 @@ pub fn Sketch.count_within(self, radius: Int) -> Answer<F64> {
 // How many other nodes can be reached at all.
 pub fn Sketch.count_reachable(self) -> Answer<F64> { @count_within(Int.max_value()) }
 
+// The sketch with only the nodes that pass a test, which then answers every question about just
+// those. Distances don't change, as a path may still go through nodes that fail. Nor does which
+// answers are exact, since any node that the sketch left out might have passed.
+pub fn Sketch.only(self, passes: fn(Int) -> Bool) -> Sketch {
+  Sketch { entries: @entries.filter(entry => passes(entry.node)), estimated_from: @estimated_from }
+}
+
 // Makes the sketch of `owner` from what the searches found for it, with `keep` at least k + 2.
 internal fn Sketch.of_finds(owner: Int, finds: [Found], ranks: [F64], k: Int) -> Sketch {
   require k >= 1

@@ -20,22 +20,40 @@ test "a count follows the direction of the edges" {
     == [:exact(2.0), :exact(1.0), :exact(0.0)]
 }
 
+test "a test picks which nodes count, and not which a path may go through" {
+  sketch = sketch_all(path(4), [0.4, 0.3, 0.2, 0.1], 3)[0]
+  expect sketch.only(node => node == 3).count_within(3) == :exact(1.0)
+  expect sketch.only(node => node == 3).count_within(2) == :exact(0.0)
+  expect sketch.only(node => node >= 2).only(node => node <= 2).count_reachable() == :exact(1.0)
+}
+
+test "a zero isn't marked exact if a node that passes may have been left out" {
+  sketch = sketch_all(path(4), [0.1, 0.2, 0.3, 0.4], 1)[0]
+  expect sketch.only(node => node == 3).count_within(3) == :estimate(0.0)
+}
+
 fn expect_counts_keep_the_rules(world: World, k: Int, seed: Int) {
   sketches = sketch_all(world.graph(), random_ranks(world.node_count, seed), k)
   for owner, distances in world.distances() {
-    var previous = 0.0
-    for radius in telling_radii(distances) {
-      others = neighborhood(owner, distances, radius)
-      count = sketches[owner].count_within(radius)
-      expect if others.size <= k {
-        count == :exact(F64(others.size))
-      } else {
-        count is :estimate(_)
-      }
+    sketch = sketches[owner]
+    expect_counts(sketch, owner, distances, k, _ => true)
+    expect_counts(sketch.only(node => node % 3 == 0), owner, distances, k, node => node % 3 == 0)
+  }
+}
 
-      expect count.value() >= previous
-      previous = count.value()
+fn expect_counts(sketch: Sketch, owner: Int, distances: [Int?], k: Int, passes: fn(Int) -> Bool) {
+  var previous = 0.0
+  for radius in telling_radii(distances) {
+    others = neighborhood(owner, distances, radius)
+    count = sketch.count_within(radius)
+    if others.size <= k {
+      expect count == :exact(F64(others.count(passes)))
+    } else {
+      expect count is :estimate(_)
     }
+
+    expect count.value() >= previous
+    previous = count.value()
   }
 }
 
@@ -78,4 +96,16 @@ test "over many ranks, counts are unbiased and as close as promised, with or wit
   // The mean's own standard error is under 1%. A threshold that's one rank out would move it by 8%.
   expect (total / F64(trials) - 1.0).abs() < 0.025
   expect (squared_errors / F64(trials)).sqrt() <= 1.0 / F64(k - 1).sqrt()
+}
+
+test "over many ranks, counts of the nodes that pass a test are unbiased" {
+  graph = rings(6, 5)
+  trials = 2000
+  var total = 0.0
+  for seed in 0..trials {
+    sketch = sketch_all(graph, random_ranks(31, seed), 6)[0]
+    total += sketch.only(node => node % 2 == 0).count_within(4).value() / 12.0
+  }
+
+  expect (total / F64(trials) - 1.0).abs() < 0.025
 }
