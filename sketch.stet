@@ -35,6 +35,17 @@ pub fn Sketch.count_within(self, radius: Int) -> Answer<F64> {
 // How many other nodes can be reached at all.
 pub fn Sketch.count_reachable(self) -> Answer<F64> { @count_within(Int.max_value()) }
 
+// Harmonic closeness, the sum of 1 / distance over the other nodes. A node that can't be reached
+// adds nothing, and nor does one at distance 0, which would make the score infinite.
+pub fn Sketch.closeness(self) -> Answer<F64> {
+  var score = 0.0
+  for entry in @entries {
+    if entry.distance > 0 { score += F64(entry.weight) / F64(entry.distance) }
+  }
+
+  marked(score, @estimated_from is none)
+}
+
 // The sketch with only the nodes that pass a test, which then answers every question about just
 // those. Distances don't change, as a path may still go through nodes that fail. Nor does which
 // answers are exact, since any node that the sketch left out might have passed.

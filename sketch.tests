@@ -109,3 +109,50 @@ test "over many ranks, counts of the nodes that pass a test are unbiased" {
 
   expect (total / F64(trials) - 1.0).abs() < 0.025
 }
+
+test "closeness adds 1 / distance, apart from nodes at distance 0 or out of reach" {
+  edges = [
+    Edge { from: 0, to: 1, length: 0 },
+    Edge { from: 1, to: 2, length: 2 },
+    Edge { from: 2, to: 3, length: 2 },
+  ]
+
+  sketches = sketch_all(Graph.undirected(5, edges), random_ranks(5, 1), 3)
+  expect sketches[0].closeness() == :exact(0.75)
+  expect sketches[0].only(node => node == 3).closeness() == :exact(0.25)
+  expect sketches[4].closeness() == :exact(0.0)
+}
+
+test "closeness is exact just when at most k others can be reached" (
+  edges: List<SmallEdge>,
+  is_directed: Bool,
+  k: SmallK,
+  seed: u32,
+) {
+  world = model.small_world(edges, is_directed)
+  sketches = sketch_all(world.graph(), random_ranks(world.node_count, seed), k)
+  for owner, distances in world.distances() {
+    others = neighborhood(owner, distances, Int.max_value())
+    var truth = 0.0
+    for node in others {
+      if distances[node] is some(distance) and distance != 0 { truth += 1.0 / F64(distance) }
+    }
+
+    match sketches[owner].closeness() {
+      :exact(score) => expect others.size <= k and (score - truth).abs() < 1e-12
+      :estimate(_) => expect others.size > k
+    }
+  }
+}
+
+test "over many ranks, closeness is unbiased" {
+  graph = rings(8, 4)
+  truth = 8.0 * (1.0 + 1.0 / 2.0 + 1.0 / 3.0 + 1.0 / 4.0)
+  trials = 2000
+  var total = 0.0
+  for seed in 0..trials {
+    total += sketch_all(graph, random_ranks(33, seed), 6)[0].closeness().value() / truth
+  }
+
+  expect (total / F64(trials) - 1.0).abs() < 0.025
+}
