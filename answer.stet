@@ -12,3 +12,7 @@ pub fn Answer.value(self) -> T {
 internal fn marked<T: Plain>(value: T, is_exact: Bool) -> Answer<T> {
   if is_exact { :exact(value) } else { :estimate(value) }
 }
+
+internal fn is_exact_within(estimated_from: Int?, radius: Int) -> Bool {
+  if estimated_from is some(limit) { radius < limit } else { true }
+}

@@ -5,6 +5,7 @@ pub module
 
 import random
 import ./answer
+import ./distribution
 import ./edges
 import ./ranking
 import ./search
@@ -19,6 +20,9 @@ pub type GraphError = edges.GraphError
 pub type RankError = ranking.RankError
 pub type Sketch = sketch.Sketch
 pub type Entry = sketch.Entry
+pub type Distribution = distribution.Distribution
+pub type Step = distribution.Step
+pub type Share = distribution.Share
 
 // Returns each node's sketch, in the order of the nodes.
 //

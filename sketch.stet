@@ -5,7 +5,7 @@
 // the rank that comes just after the k lowest is that entry's threshold. A node's chance of falling
 // below its threshold is the threshold itself, so each one that did stands for 1 / threshold nodes.
 
-import ./answer { Answer, marked }
+import ./answer { Answer, is_exact_within, marked }
 import ./search { Found }
 
 pub type Weight = F32 where 0.0 <= it <= 1e31
@@ -29,7 +29,7 @@ pub fn Sketch.count_within(self, radius: Int) -> Answer<F64> {
     count += entry.weight
   }
 
-  marked(count, not (@estimated_from is some(limit) and limit <= radius))
+  marked(count, is_exact_within(@estimated_from, radius))
 }
 
 // How many other nodes can be reached at all.

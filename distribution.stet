@@ -1,0 +1,65 @@
+// How far apart nodes are, over one sketch or many.
+
+import ./answer { Answer, is_exact_within, marked }
+import ./sketch { Sketch }
+
+pub type Share = F64 where 0.0 <= it <= 1.0
+
+// How many pairs are just this far apart, and how many are this far apart or nearer.
+pub data Step { distance: Int, pairs: F64, pairs_within: F64 }
+
+// A pair is a sketch's node and another that it can reach. So over all the sketches of an
+// undirected graph, two nodes make two pairs, one from each end.
+pub type Distribution {
+  // The nearest come first. A distance with no pairs has no step.
+  pub readonly steps: List<Step>,
+  // The least radius at which any of the sketches gives an estimate, if any does.
+  pub readonly estimated_from: Int?,
+}
+
+// Pass all the sketches for the whole graph, or some of them for the distances from those nodes.
+pub fn Distribution.of(sketches: [Sketch]) -> Distribution {
+  var pairs_at = Map<Int, F64>()
+  for sketch in sketches {
+    for entry in sketch.entries {
+      if entry.weight > 0.0 { pairs_at.get_or_insert(entry.distance, 0.0) += entry.weight }
+    }
+  }
+
+  var totals = pairs_at.entry_list()
+  totals.sort_by_int(total => total.key)
+  var steps = List<Step>(), pairs_within = 0.0
+  for total in totals {
+    pairs_within += total.value
+    steps.push(Step { distance: total.key, pairs: total.value, pairs_within })
+  }
+
+  Distribution { steps, estimated_from: sketches.filter_map(sketch => sketch.estimated_from).min() }
+}
+
+// How many pairs are `radius` apart or nearer.
+pub fn Distribution.count_within(self, radius: Int) -> Answer<F64> {
+  within = @steps.partition_point(step => step.distance <= radius)
+  count = if within == 0 { 0.0 } else { @steps[within - 1].pairs_within }
+  marked(count, is_exact_within(@estimated_from, radius))
+}
+
+// The average distance, or none if the sketches show no pairs.
+pub fn Distribution.mean(self) -> Answer<F64>? {
+  farthest = try @steps.last()
+  var total = 0.0
+  for step in @steps { total += F64(step.distance) * step.pairs }
+  marked(total / farthest.pairs_within, @estimated_from is none)
+}
+
+// The least distance of a pair that has at least this share of the pairs within it, or none if the
+// sketches show no pairs. A share of 0.9 gives what's known as the effective diameter.
+pub fn Distribution.quantile(self, share: Share) -> Answer<Int>? {
+  farthest = try @steps.last()
+
+  // Multiplying instead would round 0.07 of 100 pairs to a little over 7, and so ask for 8.
+  at = @steps.partition_point(step => step.pairs_within / farthest.pairs_within < share)
+  marked(@steps[at].distance, @estimated_from is none)
+}
+
+pub fn Distribution.median(self) -> Answer<Int>? { @quantile(0.5) }

@@ -1,0 +1,94 @@
+import ./edges { Edge, Graph }
+import ./model { SmallEdge, SmallK, neighborhood, path, telling_radii }
+import ./reach { random_ranks, sketch_all }
+
+test "the distances in a row of four nodes" {
+  sketches = sketch_all(path(4), random_ranks(4, 1), 3)
+  all = Distribution.of(sketches)
+  expect all.steps == [
+    Step { distance: 1, pairs: 6.0, pairs_within: 6.0 },
+    Step { distance: 2, pairs: 4.0, pairs_within: 10.0 },
+    Step { distance: 3, pairs: 2.0, pairs_within: 12.0 },
+  ]
+
+  expect all.mean() == :exact(20.0 / 12.0) and all.median() == :exact(1)
+  expect all.quantile(0.0) == :exact(1) and all.quantile(0.51) == :exact(2)
+  expect all.quantile(1.0) == :exact(3)
+  expect Distribution.of([sketches[0]]).mean() == :exact(2.0)
+  expect Distribution.of(sketches.map(each => each.only(node => node == 1))).mean()
+    == :exact(4.0 / 3.0)
+}
+
+test "a quantile isn't thrown off by rounding" {
+  edges = List.filled_by(100, at => Edge { from: 0, to: at + 1, length: u32(at + 1) })
+  all = Distribution.of(sketch_all(Graph.directed(101, edges), random_ranks(101, 1), 100))
+  for percent in 1..=100 { expect all.quantile(F64(percent) / 100.0) == :exact(percent) }
+}
+
+test "with no pairs there's no typical distance" {
+  size = each(0, 3)
+  empty = Distribution.of(sketch_all(Graph.directed(size, []), random_ranks(size, 1), 1))
+  expect empty.count_within(9) == :exact(0.0)
+  expect empty.mean() is none and empty.median() is none
+}
+
+test "an entry that's only a threshold isn't a pair" {
+  sketch = sketch_all(path(3), [0.1, 0.2, 0.3], 1)[0].only(node => node == 2)
+  expect sketch.entries.size == 1
+  expect Distribution.of([sketch]).mean() is none
+  expect Distribution.of([sketch]).count_within(2) == :estimate(0.0)
+}
+
+test "a distribution adds up its sketches, and is exact only if they all are" (
+  edges: List<SmallEdge>,
+  is_directed: Bool,
+  k: SmallK,
+  seed: u32,
+) {
+  world = model.small_world(edges, is_directed)
+  distances = world.distances()
+  sketches = sketch_all(world.graph(), random_ranks(world.node_count, seed), k)
+  all = Distribution.of(sketches)
+  var previous = 0.0
+  for radius in telling_radii(distances.flatten()) {
+    sizes =
+      List.filled_by(world.node_count, node => neighborhood(node, distances[node], radius).size)
+    count = all.count_within(radius)
+    if sizes.all(size => size <= k) {
+      expect count == :exact(F64(sizes.sum()))
+    } else {
+      var total = 0.0
+      for sketch in sketches { total += sketch.count_within(radius).value() }
+      expect count is :estimate(value) and (value - total).abs() <= total * 1e-12
+    }
+
+    expect count.value() >= previous
+    previous = count.value()
+  }
+}
+
+test "the mean and median are those of the true distances, or are marked as estimates" (
+  edges: List<SmallEdge>,
+  is_directed: Bool,
+  k: SmallK,
+  seed: u32,
+) {
+  world = model.small_world(edges, is_directed)
+  all = Distribution.of(sketch_all(world.graph(), random_ranks(world.node_count, seed), k))
+  var truth = List<Int>(), is_exact = true
+  for owner, distances in world.distances() {
+    others = neighborhood(owner, distances, Int.max_value())
+    truth.append(others.filter_map(node => distances[node]))
+    if others.size > k { is_exact = false }
+  }
+
+  truth.sort()
+  if truth.is_empty() {
+    expect all.mean() is none and all.median() is none
+  } else if is_exact {
+    expect all.mean() == :exact(F64(truth.sum()) / F64(truth.size))
+    expect all.median() == :exact(truth[(truth.size - 1) / 2])
+  } else {
+    expect all.mean() is some(:estimate(_)) and all.median() is some(:estimate(_))
+  }
+}
