@@ -16,12 +16,19 @@ pub type Distribution {
   // The least radius at which any of the sketches gives an estimate, if any does.
   pub readonly estimated_from: Int?,
 }
+  claim every step in @steps { step.pairs_within >= 0.0 }
+  claim @steps.sorted((a, b) => a.distance < b.distance)
+  claim @steps.sorted((a, b) => a.pairs_within < b.pairs_within)
 
 // Pass all the sketches for the whole graph, or some of them for the distances from those nodes.
 pub fn Distribution.of(sketches: [Sketch]) -> Distribution {
   var pairs_at = Map<Int, F64>()
   for sketch in sketches {
+    invariant every _, pairs in pairs_at { pairs >= 0.0 }
+
     for entry in sketch.entries {
+      invariant every _, pairs in pairs_at { pairs >= 0.0 }
+
       if entry.weight > 0.0 { pairs_at.get_or_insert(entry.distance, 0.0) += entry.weight }
     }
   }
@@ -29,7 +36,14 @@ pub fn Distribution.of(sketches: [Sketch]) -> Distribution {
   var totals = pairs_at.entry_list()
   totals.sort_by_int(total => total.key)
   var steps = List<Step>(), pairs_within = 0.0
-  for total in totals {
+  for at, total in totals {
+    invariant steps.size == at and pairs_within >= 0.0
+    invariant every i, step in steps {
+      step.distance == totals[i].key and 0.0 <= step.pairs_within <= pairs_within
+    }
+
+    invariant steps.sorted((a, b) => a.pairs_within < b.pairs_within)
+
     pairs_within += total.value
     steps.push(Step { distance: total.key, pairs: total.value, pairs_within })
   }

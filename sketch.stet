@@ -23,8 +23,12 @@ pub type Sketch {
 
 // How many other nodes are at `radius` or nearer.
 pub fn Sketch.count_within(self, radius: Int) -> Answer<F64> {
+  claim result.value() == total_weight(@entries[..end_of_radius(@entries, radius)])
+
   var count = 0.0
-  for entry in @entries {
+  for at, entry in @entries {
+    invariant count == total_weight(@entries[..at]) and at <= end_of_radius(@entries, radius)
+
     if entry.distance > radius { break }
     count += entry.weight
   }
@@ -99,4 +103,18 @@ fn weigh(edit ring: [Entry], threshold: Found?, ranks: [F64]) {
   for edit entry in ring {
     entry.weight = if entry.node == limit.node { 0.0 } else { weight }
   }
+}
+
+// The claims above are written in terms of these definitions.
+
+// The position of the first entry that's farther than `radius`.
+pub spec fn end_of_radius(entries: [Entry], radius: Int) -> Int {
+  entries.find_where(entry => entry.distance > radius) else entries.size
+}
+
+pub spec fn total_weight(entries: [Entry]) -> F64 {
+  claim result >= 0.0
+
+  last = entries.last() else return 0.0
+  total_weight(entries[..entries.size - 1]) + F64(last.weight)
 }
