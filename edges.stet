@@ -1,7 +1,8 @@
 // The graph that the user supplies, arranged for the searches.
 
-// Nodes are stored in 32 bits, since memory is what limits the size of a graph.
-const max_node_count = 1 << 32
+// Nodes and lengths are stored in 32 bits, since memory is what limits the size of a graph. With no
+// more nodes than this, the longest distance fits in an Int.
+const max_node_count = 1 << 31
 
 // Nodes are numbered from 0. If every edge has the default length, a distance is a number of hops.
 pub data Edge { from: Int, to: Int, length: u32 = 1 }

@@ -19,11 +19,11 @@ test "an edge with an end outside the graph is refused" {
 test "a graph may be empty, but can't have more nodes than can be numbered" {
   expect Graph.directed(0, []).node_count() == 0
   expect Graph.directed(-1, []) fails :bad_node_count(-1)
-  expect Graph.undirected((1 << 32) + 1, []) fails :bad_node_count(4_294_967_297)
+  expect Graph.undirected((1 << 31) + 1, []) fails :bad_node_count(2_147_483_649)
 }
 
 test "a refusal says what was wrong" {
-  expect "{GraphError.bad_node_count(-1)}" == "a graph has from 0 to 4294967296 nodes, and not -1"
+  expect "{GraphError.bad_node_count(-1)}" == "a graph has from 0 to 2147483648 nodes, and not -1"
   expect "{GraphError.no_such_node(Edge { from: 0, to: 9 })}"
     == "the edge from 0 to 9 has an end outside the graph"
 }
