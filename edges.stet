@@ -31,17 +31,42 @@ GraphError is Shown {
 
 // A graph whose edges can only be followed from `from` to `to`.
 pub fn Graph.directed(node_count: Int, edges: [Edge]) -> Graph fails GraphError {
+  claim succeeds == fits(node_count, edges)
+  claim if succeeds { result.node_count() == node_count }
+  claim if succeeds {
+    every edge: Edge { result.has_edge(edge) == edges.has(edge) }
+  }
+
   var graph = Graph.without_edges(node_count)
-  for edge in edges { graph.add(edge) }
+  for at, edge in edges {
+    invariant graph.node_count() == node_count and fits(node_count, edges[..at])
+    invariant every other: Edge { graph.has_edge(other) == edges[..at].has(other) }
+
+    graph.add(edge)
+  }
+
   graph
 }
 
 // A graph whose edges can be followed both ways.
 pub fn Graph.undirected(node_count: Int, edges: [Edge]) -> Graph fails GraphError {
+  claim succeeds == fits(node_count, edges)
+  claim if succeeds { result.node_count() == node_count }
+  claim if succeeds {
+    every edge: Edge {
+      result.has_edge(edge) == (edges.has(edge) or edges.has(edge.reversed()))
+    }
+  }
+
   var graph = Graph.without_edges(node_count)
-  for edge in edges {
+  for at, edge in edges {
+    invariant graph.node_count() == node_count and fits(node_count, edges[..at])
+    invariant every other: Edge {
+      graph.has_edge(other) == (edges[..at].has(other) or edges[..at].has(other.reversed()))
+    }
+
     graph.add(edge)
-    graph.add(Edge { from: edge.to, to: edge.from, length: edge.length })
+    graph.add(edge.reversed())
   }
 
   graph
@@ -66,15 +91,38 @@ internal fn Graph.prefetch_arrivals(self, node: Int) {
   }
 }
 
+fn Edge.reversed(self) -> Edge { Edge { from: @to, to: @from, length: @length } }
+
 fn Graph.without_edges(node_count: Int) -> Graph fails GraphError {
   if not (0 <= node_count <= max_node_count) { fail :bad_node_count(node_count) }
   Graph { arrivals: List.filled(node_count, List<Arrival>()) }
 }
 
 fn Graph.add(edit self, edge: Edge) fails GraphError {
+  claim @node_count() == (old self).node_count()
+  claim succeeds == (0 <= edge.from < @node_count() and 0 <= edge.to < @node_count())
+  claim if succeeds {
+    every other: Edge {
+      @has_edge(other) == ((old self).has_edge(other) or other == edge)
+    }
+  }
+
   if not (0 <= edge.from < @node_count() and 0 <= edge.to < @node_count()) {
     fail :no_such_node(edge)
   }
 
   @arrivals[edge.to].push(Arrival { from: u32(edge.from), length: edge.length })
+}
+
+// The claims above are written in terms of these definitions.
+
+pub spec fn Graph.has_edge(self, edge: Edge) -> Bool {
+  0 <= edge.to < @arrivals.size and any arrival in @arrivals[edge.to] {
+    arrival.from == edge.from and arrival.length == edge.length
+  }
+}
+
+pub spec fn fits(node_count: Int, edges: [Edge]) -> Bool {
+  0 <= node_count <= max_node_count
+    and every edge in edges { 0 <= edge.from < node_count and 0 <= edge.to < node_count }
 }

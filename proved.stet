@@ -2,6 +2,7 @@
 // its proofs, and the package's users can't import it.
 import ./distribution { Distribution }
 import ./sketch { Entry, Sketch, end_of_radius, total_weight }
+import ./walks
 
 // This is about any sketch at all, so it covers one that `only` returned. Rounding is included.
 pub proof fn a_count_never_falls(sketch: Sketch, near: Int, far: Int) {
