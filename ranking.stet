@@ -26,6 +26,9 @@ internal fn check(ranks: [F64], node_count: Size, k: Int) fails RankError {
 
 // The nodes, lowest rank first. Of two that tie, the one with the lower number counts as lower.
 internal fn order(ranks: [F64]) -> List<u32> {
+  claim result.all_distinct(node => node)
+  claim every node: u32 { result.has(node) == (node < ranks.size) }
+
   var nodes = List.filled_by(ranks.size, node => u32(node))
   nodes.sort_by(node => ranks[node])
   nodes
