@@ -17,6 +17,8 @@ RankError is Shown {
 
 // Refuses ranks that would give meaningless or infinite estimates.
 internal fn check(ranks: [F64], node_count: Size, k: Int) fails RankError {
+  claim succeeds == are_usable(ranks, node_count, k)
+
   if ranks.size != node_count { fail :wrong_count(node_count) }
   if ranks.find_where(rank => not (0.0 <= rank <= 1.0)) is some(node) { fail :out_of_range(node) }
 
@@ -32,4 +34,10 @@ internal fn order(ranks: [F64]) -> List<u32> {
   var nodes = List.filled_by(ranks.size, node => u32(node))
   nodes.sort_by(node => ranks[node])
   nodes
+}
+
+pub spec fn are_usable(ranks: [F64], node_count: Int, k: Int) -> Bool {
+  ranks.size == node_count
+    and (every rank in ranks { 0.0 <= rank <= 1.0 })
+    and ranks.count(rank => rank < smallest_threshold) <= k
 }

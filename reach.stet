@@ -10,6 +10,7 @@ import ./edges
 import ./ranking
 import ./search
 import ./sketch
+import ./walks { is_at_least, is_distance }
 
 pub type Weight = sketch.Weight
 
@@ -30,6 +31,12 @@ pub type Share = distribution.Share
 // Counts of up to `k` nodes will be exact, and larger ones are typically off by at most
 // 1 / sqrt(k - 1) of their size. Time and memory grow in proportion to `k`.
 pub fn sketch_all(graph: Graph, ranks: [F64], k: Int) -> List<Sketch> fails RankError | KTooSmall {
+  claim succeeds == (k >= 1 and ranking.are_usable(ranks, graph.node_count(), k))
+  claim if succeeds { result.size == graph.node_count() }
+  claim if succeeds {
+    every owner, own in result { has_true_distances(graph, owner, own) }
+  }
+
   if k < 1 { fail KTooSmall { k } }
   ranking.check(ranks, graph.node_count(), k)
 
@@ -39,7 +46,13 @@ pub fn sketch_all(graph: Graph, ranks: [F64], k: Int) -> List<Sketch> fails Rank
 
   // Each list is freed as its sketch is made, so the two are never both held in full.
   var sketches = List<Sketch>()
-  for owner, own_finds in take finds { sketches.push(Sketch.of_finds(owner, own_finds, ranks, k)) }
+  for owner, own_finds in take finds {
+    invariant sketches.size == owner
+    invariant every done, own in sketches { has_true_distances(graph, done, own) }
+
+    sketches.push(Sketch.of_finds(owner, own_finds, ranks, k))
+  }
+
   sketches
 }
 
@@ -53,4 +66,15 @@ KTooSmall is Shown {
 pub fn random_ranks(node_count: Size, seed: Int) -> List<F64> {
   var rng = random.new(seed)
   List.filled_by(node_count, _ => rng.float())
+}
+
+// The claims above are written in terms of these definitions.
+
+// Each entry is a different node, isn't the owner, and is at its true shortest distance.
+pub spec fn has_true_distances(graph: Graph, owner: Int, own: Sketch) -> Bool {
+  own.entries.all_distinct(entry => entry.node) and every entry in own.entries {
+    entry.node != owner
+      and entry.node < graph.node_count()
+      and is_distance(graph, owner, entry.node, entry.distance)
+  }
 }
