@@ -37,6 +37,10 @@ pub fn sketch_all(graph: Graph, ranks: [F64], k: Int) -> List<Sketch> fails Rank
     every owner, own in result { has_true_distances(graph, owner, own) }
   }
 
+  claim if succeeds {
+    every owner, own in result { is_whole_where_exact(graph, owner, own, k) }
+  }
+
   if k < 1 { fail KTooSmall { k } }
   ranking.check(ranks, graph.node_count(), k)
 
@@ -49,8 +53,21 @@ pub fn sketch_all(graph: Graph, ranks: [F64], k: Int) -> List<Sketch> fails Rank
   for owner, own_finds in take finds {
     invariant sketches.size == owner
     invariant every done, own in sketches { has_true_distances(graph, done, own) }
+    invariant every done, own in sketches { is_whole_where_exact(graph, done, own, k) }
 
     sketches.push(Sketch.of_finds(owner, own_finds, ranks, k))
+    proof pigeonhole_in_range(own_finds, found => Int(found.node), 0, graph.node_count())
+    prove is_whole_where_exact(graph, owner, sketches[owner], k) by {
+      spec limit = sketches[owner].estimated_from else Int.max_value()
+      prove limit <= search.cutoff_of(own_finds, keep)
+      prove every node: u32 {
+        if node < graph.node_count() {
+          node == owner
+            or sketches[owner].entries.any(entry => entry.node == node)
+            or is_at_least(graph, owner, node, limit)
+        }
+      }
+    }
   }
 
   sketches
@@ -77,4 +94,17 @@ pub spec fn has_true_distances(graph: Graph, owner: Int, own: Sketch) -> Bool {
       and entry.node < graph.node_count()
       and is_distance(graph, owner, entry.node, entry.distance)
   }
+}
+
+// Estimates start at the entry after the first k. Nearer than that, no node is left out, and each
+// stands for just itself.
+pub spec fn is_whole_where_exact(graph: Graph, owner: Int, own: Sketch, k: Int) -> Bool {
+  limit = own.estimated_from else Int.max_value()
+  own.estimated_from == own.entries.get(k)?.distance
+    and (every entry in own.entries { entry.weight == 1.0 or entry.distance >= limit })
+    and every node in 0..graph.node_count() {
+      node == owner
+        or own.entries.any(entry => entry.node == node)
+        or is_at_least(graph, owner, node, limit)
+    }
 }

@@ -25,6 +25,7 @@ pub type Sketch {
 // How many other nodes are at `radius` or nearer.
 pub fn Sketch.count_within(self, radius: Int) -> Answer<F64> {
   claim result.value() == total_weight(@entries[..end_of_radius(@entries, radius)])
+  claim (result is :exact(_)) == is_exact_within(@estimated_from, radius)
 
   var count = 0.0
   for at, entry in @entries {

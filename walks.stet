@@ -31,6 +31,12 @@ pub spec fn is_distance(graph: Graph, from: Int, to: Int, distance: Int) -> Bool
   has_walk(graph, from, to, distance) and is_at_least(graph, from, to, distance)
 }
 
+// The nodes other than `owner` that it has a walk to, of length `radius` or less.
+pub spec fn neighborhood(graph: Graph, owner: Int, radius: Int) -> List<Int> {
+  range_list(0, graph.node_count())
+    .filter(node => node != owner and not is_at_least(graph, owner, node, radius + 1))
+}
+
 // Whether no edge into `node` offers a way to lower another node's label.
 pub spec fn is_relaxed_at(graph: Graph, labels: [Int], node: Int) -> Bool {
   labels.size == graph.node_count()
@@ -77,6 +83,12 @@ pub proof fn labels_are_lower_bounds(graph: Graph, labels: [Int], from: Int, to:
   } by {
     labels_bound_a_walk(graph, labels, walk.edges, from, to)
   }
+}
+
+pub proof fn distance_decides(graph: Graph, from: Int, to: Int, distance: Int, length: Int) {
+  require is_distance(graph, from, to, distance)
+
+  claim is_at_least(graph, from, to, length) == (distance >= length)
 }
 
 pub proof fn is_at_least_any_less(graph: Graph, from: Int, to: Int, length: Int, less: Int) {
