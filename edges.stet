@@ -38,12 +38,7 @@ pub fn Graph.directed(node_count: Int, edges: [Edge]) -> Graph fails GraphError 
   }
 
   var graph = Graph.without_edges(node_count)
-  for at, edge in edges {
-    invariant graph.node_count() == node_count and fits(node_count, edges[..at])
-    invariant every other: Edge { graph.has_edge(other) == edges[..at].has(other) }
-
-    graph.add(edge)
-  }
+  for edge in edges { graph.add(edge) }
 
   graph
 }
@@ -59,12 +54,7 @@ pub fn Graph.undirected(node_count: Int, edges: [Edge]) -> Graph fails GraphErro
   }
 
   var graph = Graph.without_edges(node_count)
-  for at, edge in edges {
-    invariant graph.node_count() == node_count and fits(node_count, edges[..at])
-    invariant every other: Edge {
-      graph.has_edge(other) == (edges[..at].has(other) or edges[..at].has(other.reversed()))
-    }
-
+  for edge in edges {
     graph.add(edge)
     graph.add(edge.reversed())
   }

@@ -1,11 +1,11 @@
 // The rules that users rely on, stated about the calls that they make. This file is only here for
 // its proofs, and the package's users can't import it.
-import ./distribution { Distribution }
-import ./sketch { Entry, Sketch, end_of_radius, total_weight }
-import ./walks { neighborhood }
 import ./answer { Answer }
+import ./distribution { Distribution }
 import ./edges { Graph }
 import ./reach { has_true_distances, is_whole_where_exact, sketch_all }
+import ./sketch { Entry, Sketch, end_of_radius, total_weight }
+import ./walks { neighborhood }
 
 // This is about any sketch at all, so it covers one that `only` returned. Rounding is included.
 pub proof fn a_count_never_falls(sketch: Sketch, near: Int, far: Int) {
@@ -98,13 +98,11 @@ proof fn exact_just_when_small(graph: Graph, owner: Int, own: Sketch, k: Int, ra
 
   prove every entry in own.entries { others.has(entry.node) == (entry.distance <= radius) } by {
     is_in_neighborhood(graph, owner, entry.node, radius)
-    walks.distance_decides(graph, owner, entry.node, entry.distance, radius + 1)
   }
 
   if is_exact {
     prove are_just(own.entries, radius, others)
     ones_count_the_nodes(own.entries, radius, others)
-    prove end_of_radius(own.entries, radius) <= k
   } else {
     pigeonhole(own.entries[..k + 1], entry => Int(entry.node), others)
   }

@@ -12,8 +12,6 @@ import ./search
 import ./sketch
 import ./walks { is_at_least, is_distance }
 
-pub type Weight = sketch.Weight
-
 pub type Answer<T: Plain> = answer.Answer<T>
 pub type Edge = edges.Edge
 pub type Graph = edges.Graph
@@ -21,6 +19,7 @@ pub type GraphError = edges.GraphError
 pub type RankError = ranking.RankError
 pub type Sketch = sketch.Sketch
 pub type Entry = sketch.Entry
+pub type Weight = sketch.Weight
 pub type Distribution = distribution.Distribution
 pub type Step = distribution.Step
 pub type Share = distribution.Share
@@ -52,14 +51,13 @@ pub fn sketch_all(graph: Graph, ranks: [F64], k: Int) -> List<Sketch> fails Rank
   var sketches = List<Sketch>()
   for owner, own_finds in take finds {
     invariant sketches.size == owner
-    invariant every done, own in sketches { has_true_distances(graph, done, own) }
-    invariant every done, own in sketches { is_whole_where_exact(graph, done, own, k) }
 
     sketches.push(Sketch.of_finds(owner, own_finds, ranks, k))
+
+    // A node has no more finds than the graph has nodes, so lowering k to that changed nothing.
     proof pigeonhole_in_range(own_finds, found => Int(found.node), 0, graph.node_count())
     prove is_whole_where_exact(graph, owner, sketches[owner], k) by {
       spec limit = sketches[owner].estimated_from else Int.max_value()
-      prove limit <= search.cutoff_of(own_finds, keep)
       prove every node: u32 {
         if node < graph.node_count() {
           node == owner

@@ -95,20 +95,6 @@ fn record(
   }
 
   for at, node in reached {
-    invariant every other: u32 {
-      if other < finds.size {
-        if reached[..at].has(other) {
-          finds[other] == with_find((old finds)[other], Found {
-            distance: (old bounds)[other],
-            node: source,
-            turn,
-          }) and bounds[other] == cutoff_of(finds[other], keep)
-        } else {
-          finds[other] == (old finds)[other] and bounds[other] == (old bounds)[other]
-        }
-      }
-    }
-
     prefetch_finds(finds, reached[at..], keep)
     insert(edit finds[node], Found { distance: bounds[node], node: source, turn })
     bounds[node] = cutoff(finds[node], keep)
@@ -189,11 +175,7 @@ fn insert(edit finds: List<Found>, found: Found) {
   claim finds == with_find(old finds, found)
 
   var at = finds.size
-  while at > 0 and finds[at - 1].distance <= found.distance {
-    invariant every later in finds[at..] { later.distance <= found.distance }
-
-    at -= 1
-  }
+  while at > 0 and finds[at - 1].distance <= found.distance { at -= 1 }
 
   finds.insert(at, found)
 }

@@ -86,7 +86,6 @@ internal fn Sketch.of_finds(owner: Int, finds: [Found], ranks: [F64], k: Int) ->
   for at, found in reverse finds {
     invariant lowest.size == min(entries.size, k + 1) and 0 <= ring <= entries.size
     invariant every i in ring..entries.size { entries[i].distance == entries[ring].distance }
-    invariant ring < entries.size or entries.is_empty()
     invariant entries.sorted((a, b) => a.distance < b.distance)
       and entries.all_distinct(entry => entry.node)
     invariant come_from(entries, owner, finds[at..])

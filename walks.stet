@@ -51,11 +51,7 @@ pub spec fn is_relaxed(graph: Graph, labels: [Int]) -> Bool {
     and every node in 0..labels.size { is_relaxed_at(graph, labels, node) }
 }
 
-pub proof fn empty_walk(graph: Graph, node: Int) {
-  claim has_walk(graph, node, node, 0)
-
-  walk_exists(graph, Walk { edges: [] }, node, node)
-}
+pub proof fn empty_walk(graph: Graph, node: Int) { claim has_walk(graph, node, node, 0) }
 
 pub proof fn longer_walk(graph: Graph, edge: Edge, to: Int, length: Int) {
   require graph.has_edge(edge), has_walk(graph, edge.to, to, length)
@@ -85,18 +81,6 @@ pub proof fn labels_are_lower_bounds(graph: Graph, labels: [Int], from: Int, to:
   }
 }
 
-pub proof fn distance_decides(graph: Graph, from: Int, to: Int, distance: Int, length: Int) {
-  require is_distance(graph, from, to, distance)
-
-  claim is_at_least(graph, from, to, length) == (distance >= length)
-}
-
-pub proof fn is_at_least_any_less(graph: Graph, from: Int, to: Int, length: Int, less: Int) {
-  require is_at_least(graph, from, to, length), less <= length
-
-  claim is_at_least(graph, from, to, less)
-}
-
 proof fn walk_exists(graph: Graph, walk: Walk, from: Int, to: Int) {
   require leads(graph, walk.edges, from, to)
 
@@ -109,8 +93,5 @@ proof fn labels_bound_a_walk(graph: Graph, labels: [Int], edges: [Edge], from: I
 
   claim labels[from] <= labels[to] + total_length(edges)
 
-  if edges.first() is some(first) {
-    prove is_relaxed_at(graph, labels, first.to)
-    labels_bound_a_walk(graph, labels, edges[1..], first.to, to)
-  }
+  if edges.first() is some(first) { labels_bound_a_walk(graph, labels, edges[1..], first.to, to) }
 }

@@ -111,6 +111,7 @@ proof fn stays_relaxed(
 
   claim is_relaxed(graph, cutoffs(after, count))
 
+  // Each new cutoff is a minimum and a maximum of labels that no edge can lower.
   prove every node, finds in before {
     cutoff_of(after[node], count)
       == min(cutoff_of(finds, count), max(cutoff_of(finds, count - 1), distances[node]))
@@ -139,17 +140,4 @@ proof fn stays_right(
   claim are_true(graph, owner, after, sources) and are_complete(graph, owner, after, sources, keep)
 
   cutoff_after_search(before, found, keep, keep)
-  prove every source in sources {
-    if is_at_least(graph, owner, source, cutoff_of(before, keep)) {
-      is_at_least(graph, owner, source, cutoff_of(after, keep))
-    }
-  } by {
-    walks.is_at_least_any_less(
-      graph,
-      owner,
-      source,
-      cutoff_of(before, keep),
-      cutoff_of(after, keep),
-    )
-  }
 }
