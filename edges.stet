@@ -49,14 +49,16 @@ pub fn Graph.undirected(node_count: Int, edges: [Edge]) -> Graph fails GraphErro
   claim if succeeds { result.node_count() == node_count }
   claim if succeeds {
     every edge: Edge {
-      result.has_edge(edge) == (edges.has(edge) or edges.has(edge.reversed()))
+      result.has_edge(edge)
+        == (edges.has(edge)
+          or edges.has(Edge { from: edge.to, to: edge.from, length: edge.length }))
     }
   }
 
   var graph = Graph.without_edges(node_count)
   for edge in edges {
     graph.add(edge)
-    graph.add(edge.reversed())
+    graph.add(Edge { ..edge, from: edge.to, to: edge.from })
   }
 
   graph
@@ -80,8 +82,6 @@ internal fn Graph.prefetch_arrivals(self, node: Int) {
     arrivals.prefetch(arrivals.size - 1)
   }
 }
-
-fn Edge.reversed(self) -> Edge { Edge { from: @to, to: @from, length: @length } }
 
 fn Graph.without_edges(node_count: Int) -> Graph fails GraphError {
   if not (0 <= node_count <= max_node_count) { fail :bad_node_count(node_count) }
