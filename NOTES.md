@@ -13,3 +13,15 @@
 4. A count never falls as the radius grows, with or without a test.
 5. A node remembers just those others whose rank is among the k + 1 lowest at that distance or nearer.
 6. Estimates aren't biased: over random ranks, a count's average is the true count.
+
+## Other rules
+- In a directed graph, a sketch counts the nodes that its node can reach. To count those that can reach it, swap the ends of the edges.
+- Loops, repeated edges and edges of length 0 are allowed. A node at distance 0 is counted, but adds nothing to closeness.
+- A graph has at most 2^31 nodes, so that every distance fits in an Int.
+- A negative radius has exactly no nodes within it.
+- Of two nodes whose ranks tie, the one with the lower number counts as lower.
+- It's refused if k is under 1, if a rank is missing or isn't from 0 to 1, or if more than k ranks are under 1e-30, which could make an estimate infinite. Other ranks that aren't random are accepted. Exact answers stay right, but the estimates don't, and sketches can grow as large as the graph.
+- An estimate isn't pulled back into the possible range, since that would bias it. So it can be more than the graph's number of nodes, or fewer than the nodes that the sketch itself lists.
+- A path may go through nodes that fail a test.
+- A distribution counts ordered pairs, and leaves out those with no path. Its mean and quantiles are none if the sketches show no pairs, and exact only if no sketch's node can reach more than k others.
+- A quantile is always a distance that some pair has, so the median of an even number of pairs is the lower of the middle two.
