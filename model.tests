@@ -89,3 +89,47 @@ pub fn telling_radii(distances: [Int?]) -> List<Int> {
   radii.dedup()
   radii
 }
+
+type Shape = scattered | hubs | grid | chain | islands
+
+// A world of any of the shapes and kinds of length that the tuned code treats differently.
+pub fn varied_world(size: Size, edit rng: random.Rng) -> World {
+  shape = Shape.all[rng.below(Shape.all.size)]
+  width = size.isqrt()
+  var ends = List<(Int, Int)>()
+  for node in 1..size {
+    match shape {
+      :scattered => for _ in 0..rng.below(5) { ends.push((node, rng.below(size))) }
+      :hubs => for _ in 0..3 {
+        ends.push((node, rng.below(1 + rng.below(1 + rng.below(node)))))
+      }
+      :grid => ends.extend([(node, node - 1), (node, max(node - width, 0))])
+      :chain => ends.push((node, node - 1))
+      :islands => for _ in 0..2 { ends.push((node, node - rng.below(1 + node % 40))) }
+    }
+  }
+
+  longest: Int = 0xffff_ffff
+  kinds = [(1, 1), (1, 1), (1, 1), (0, 0), (longest, longest), (0, 2), (1, 1000), (1, longest)]
+  (low, high) = kinds[rng.below(kinds.size)]
+  is_skewed = low < high and rng.chance(0.3)
+  edges = ends.map(pair => {
+    length = u32(rng.between(low, high) >> if is_skewed { rng.below(32) } else { 0 })
+    (from, to) = if rng.chance(0.3) { (pair.1, pair.0) } else { pair }
+    Edge { from, to, length }
+  })
+
+  World { node_count: size, edges, is_directed: rng.chance(0.4) }
+}
+
+// Ranks that are random, or that are accepted though they aren't: tied, following the nodes'
+// numbers, or so small that the weights are huge and their sums are rounded.
+pub fn varied_ranks(size: Size, edit rng: random.Rng) -> List<F64> {
+  kind = rng.below(6)
+  List.filled_by(size, node => match kind {
+    0 => F64(rng.between(1, 8)) / 8.0
+    1 => (F64(node / 50) + rng.float()) / F64(size / 50 + 1)
+    2 => (0.001 + 0.999 * rng.float()).powi(8)
+    else => rng.float()
+  })
+}

@@ -1,5 +1,6 @@
 import random
 import ./model { SmallEdge, SmallK, World, is_within, path }
+import ./plain
 import ./ranking
 
 test "random ranks repeat for a seed, and are accepted" {
@@ -84,4 +85,38 @@ test "bad ranks are refused, and the smallest that are allowed give finite weigh
 
 test "a graph with no nodes has no sketches" {
   expect sketch_all(Graph.directed(0, []), [], 4).is_empty()
+}
+
+fn expect_plain_answers(world: World, ranks: [F64], k: Int) {
+  sketches = sketch_all(world.graph(), ranks, k)
+  expected = plain.entries(world, ranks, k)
+  expect sketches.size == expected.size
+  for owner, own in sketches {
+    entries = expected[owner]
+    expect own.entries == entries and own.estimated_from == entries.get(k)?.distance
+    expect own.closeness().value() == plain.closeness(entries)
+    expect own.only(node => node % 3 == 1).entries == entries.filter(entry => entry.node % 3 == 1)
+    middle = entries.get(owner % (entries.size + 1))?.distance else Int.max_value()
+    for radius in [middle - 1, middle] {
+      expect own.count_within(radius).value() == plain.count_within(entries, radius)
+    }
+  }
+
+  expect Distribution.of(sketches).steps.map(step => (step.distance, step.pairs))
+    == plain.pairs_by_distance(expected)
+}
+
+test "every answer is the plain version's, on generated graphs" (seed: u32) {
+  set_time_limit(120s)
+  var rng = random.new(seed)
+  world = model.varied_world(rng.between(1, 120), edit rng)
+  k = [1, 2, 3, 5, 14, 15, 16, 17, 33, 70, 1000][rng.below(11)]
+  expect_plain_answers(world, model.varied_ranks(world.node_count, edit rng), k)
+}
+
+test "every answer is the plain version's, on graphs that are split among the cores" {
+  set_time_limit(120s)
+  var rng = random.new(each(0..24))
+  world = model.varied_world(rng.between(1000, 2500), edit rng)
+  expect_plain_answers(world, model.varied_ranks(world.node_count, edit rng), rng.between(1, 4))
 }
