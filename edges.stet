@@ -72,15 +72,16 @@ internal fn Graph.arrivals_at(self, node: Int) -> [Arrival] {
   @arrivals[node]
 }
 
-// Hints for a search that will soon call `arrivals_at`. The second waits less if the first was
-// given a while before.
-internal fn Graph.prefetch_node(self, node: Int) { @arrivals.prefetch(node) }
+// An undirected edge counts as two.
+internal fn Graph.edge_count(self) -> Int { @arrivals.sum(arrivals => arrivals.size) }
 
-internal fn Graph.prefetch_arrivals(self, node: Int) {
-  if @arrivals.get(node) is some(arrivals) {
-    arrivals.prefetch(0)
-    arrivals.prefetch(arrivals.size - 1)
-  }
+internal fn Graph.longest_length(self) -> Int {
+  @arrivals.map(arrivals => arrivals.max_by(arrival => arrival.length)?.length else 0).max() else 0
+}
+
+internal fn Graph.mean_length(self) -> Int {
+  total = @arrivals.sum(arrivals => arrivals.sum(arrival => i128(arrival.length)))
+  Int(total / max(@edge_count(), 1))
 }
 
 fn Graph.without_edges(node_count: Int) -> Graph fails GraphError {

@@ -1,6 +1,6 @@
-// The nodes that a search has yet to visit, nearest first.
+// The cells that a search has yet to visit, nearest first.
 
-pub data Visit { distance: Int, node: u32 }
+pub data Visit { distance: Int, cell: u32 }
 
 // Visits that arrive in order of distance wait in a plain queue, and only the rest pay for a heap.
 // If all edges are equally long, every visit arrives in order, and the search is breadth first.
@@ -42,9 +42,6 @@ pub inline fn Frontier.pop(edit self) -> Visit? {
   if @others.peek() is some(other) and is_nearer(other, queued) { return @others.pop(is_nearer) }
   @in_order.pop_front()
 }
-
-// A guess at a node that will be visited soon, for prefetching.
-pub fn Frontier.upcoming_node(self) -> u32? { @others.peek()?.node else @in_order.get(2)?.node }
 
 fn is_nearer(a: Visit, b: Visit) -> Bool { a.distance < b.distance }
 

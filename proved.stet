@@ -3,7 +3,7 @@
 import ./answer { Answer }
 import ./distribution { Distribution }
 import ./edges { Graph }
-import ./reach { has_true_distances, is_whole_where_exact, sketch_all }
+import ./reach { has_true_distances, is_whole_where_exact }
 import ./sketch { Entry, Sketch, end_of_radius, total_weight }
 import ./walks { neighborhood }
 
@@ -23,43 +23,42 @@ pub proof fn a_count_of_pairs_never_falls(distribution: Distribution, near: Int,
   claim distribution.count_within(near).value() <= distribution.count_within(far).value()
 }
 
-// A count is marked exact just when the neighborhood has at most k nodes, and then it's right.
-pub fn count(graph: Graph, ranks: [F64], k: Int, owner: Size, radius: Int) -> Answer<F64> {
-  require owner < graph.node_count(), radius < Int.max_value()
+// A count is marked exact just when the neighborhood has at most k nodes, and then it's right. This
+// is about a sketch that meets the claims of `sketch_all`, which are only tested.
+pub fn count(graph: Graph, owner: Size, own: Sketch, k: Int, radius: Int) -> Answer<F64> {
+  require k >= 1, owner < graph.node_count(), radius < Int.max_value()
+  proved require has_true_distances(graph, owner, own), is_whole_where_exact(graph, owner, own, k)
 
   spec others = neighborhood(graph, owner, radius)
 
-  claim if succeeds { (result is :exact(_)) == (others.size <= k) }
-  claim if succeeds and result is :exact(count) { count == F64(others.size) }
+  claim (result is :exact(_)) == (others.size <= k)
+  claim if result is :exact(count) { count == F64(others.size) }
 
-  sketches = sketch_all(graph, ranks, k)
-  spec entries = sketches[owner].entries
-  proof exact_just_when_small(graph, owner, sketches[owner], k, radius)
-  proof if others.size <= k { ones_count_the_nodes(entries, radius, others) }
-  sketches[owner].count_within(radius)
+  proof exact_just_when_small(graph, owner, own, k, radius)
+  proof if others.size <= k { ones_count_the_nodes(own.entries, radius, others) }
+  own.count_within(radius)
 }
 
 // The same, for any test, which is given here as its answer for each node.
 pub fn count_passing(
   graph: Graph,
-  ranks: [F64],
-  k: Int,
   owner: Size,
+  own: Sketch,
+  k: Int,
   radius: Int,
   passes: [Bool],
 ) -> Answer<F64> {
-  require owner < graph.node_count(), radius < Int.max_value(), passes.size == graph.node_count()
+  require k >= 1, owner < graph.node_count(), radius < Int.max_value()
+  require passes.size == graph.node_count()
+  proved require has_true_distances(graph, owner, own), is_whole_where_exact(graph, owner, own, k)
 
   spec others = neighborhood(graph, owner, radius)
 
-  claim if succeeds { (result is :exact(_)) == (others.size <= k) }
-  claim if succeeds and result is :exact(count) {
-    count == F64(others.filter(node => passes[node]).size)
-  }
+  claim (result is :exact(_)) == (others.size <= k)
+  claim if result is :exact(count) { count == F64(others.filter(node => passes[node]).size) }
 
-  sketches = sketch_all(graph, ranks, k)
-  proof exact_just_when_small(graph, owner, sketches[owner], k, radius)
-  passing = sketches[owner].only(node => passes[node])
+  proof exact_just_when_small(graph, owner, own, k, radius)
+  passing = own.only(node => passes[node])
   prove passing.entries.sorted((a, b) => a.distance < b.distance)
   proof if others.size <= k {
     ones_count_the_nodes(passing.entries, radius, others.filter(node => passes[node]))

@@ -1,5 +1,7 @@
 // The random ranks that the user supplies, one for each node.
 
+import ./sketch { Weight }
+
 // A weight is 1 divided by a rank, and is kept in an F32, which this leaves room in.
 const smallest_threshold = 1e-30
 
@@ -34,6 +36,20 @@ internal fn order(ranks: [F64]) -> List<u32> {
   var nodes = List.filled_by(ranks.size, node => u32(node))
   nodes.sort_by(node => ranks[node])
   nodes
+}
+
+// A node to search from, and the weight of the entries that have its rank as their threshold.
+pub data Source { node: u32, weight: Weight }
+
+// The nodes, lowest rank first. A node's position here is its turn, which compares as its rank
+// does, and never ties.
+internal fn sources(ranks: [F64]) -> List<Source> {
+  order(ranks).map(node => Source { node, weight: weight_of(ranks[node]) })
+}
+
+// `check` leaves too few ranks under the smallest threshold for any of them to be one.
+fn weight_of(rank: F64) -> Weight {
+  if rank < smallest_threshold { 0.0 } else { F32(1.0 / rank) }
 }
 
 pub spec fn are_usable(ranks: [F64], node_count: Int, k: Int) -> Bool {

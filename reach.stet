@@ -30,45 +30,19 @@ pub type Share = distribution.Share
 // Counts of up to `k` nodes will be exact, and larger ones are typically off by at most
 // 1 / sqrt(k - 1) of their size. Time and memory grow in proportion to `k`.
 pub fn sketch_all(graph: Graph, ranks: [F64], k: Int) -> List<Sketch> fails RankError | KTooSmall {
-  claim succeeds == (k >= 1 and ranking.are_usable(ranks, graph.node_count(), k))
-  claim if succeeds { result.size == graph.node_count() }
-  claim if succeeds {
+  tested claim succeeds == (k >= 1 and ranking.are_usable(ranks, graph.node_count(), k))
+  tested claim if succeeds { result.size == graph.node_count() }
+  tested claim if succeeds {
     every owner, own in result { has_true_distances(graph, owner, own) }
   }
 
-  claim if succeeds {
+  tested claim if succeeds {
     every owner, own in result { is_whole_where_exact(graph, owner, own, k) }
   }
 
   if k < 1 { fail KTooSmall { k } }
   ranking.check(ranks, graph.node_count(), k)
-
-  // A sketch needs k + 1 others, and the searches count a node among its own finds.
-  keep = min(k, graph.node_count()) + 2
-  finds = search.find_all(graph, ranking.order(ranks), keep)
-
-  // Each list is freed as its sketch is made, so the two are never both held in full.
-  var sketches = List<Sketch>()
-  for owner, own_finds in take finds {
-    invariant sketches.size == owner
-
-    sketches.push(Sketch.of_finds(owner, own_finds, ranks, k))
-
-    // A node has no more finds than the graph has nodes, so lowering k to that changed nothing.
-    proof pigeonhole_in_range(own_finds, found => Int(found.node), 0, graph.node_count())
-    prove is_whole_where_exact(graph, owner, sketches[owner], k) by {
-      spec limit = sketches[owner].estimated_from else Int.max_value()
-      prove every node: u32 {
-        if node < graph.node_count() {
-          node == owner
-            or sketches[owner].entries.any(entry => entry.node == node)
-            or is_at_least(graph, owner, node, limit)
-        }
-      }
-    }
-  }
-
-  sketches
+  search.sketch_all(graph, ranking.sources(ranks), k)
 }
 
 pub data KTooSmall { k: Int }
