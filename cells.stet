@@ -37,10 +37,10 @@ pub fn cluster(graph: Graph, size: Int) -> List<u32> {
     node = next else u32(lowest)
     nodes.push(node)
     is_placed[node] = true
-    for arrival in graph.arrivals_at(node) {
-      if is_placed[arrival.from] { continue }
-      if links[arrival.from] == 0 { candidates.push(arrival.from) }
-      links[arrival.from] += 1
+    for from in graph.arrivals_at(node) {
+      if is_placed[from] { continue }
+      if links[from] == 0 { candidates.push(from) }
+      links[from] += 1
     }
 
     if nodes.size % size == 0 {
@@ -60,7 +60,7 @@ pub fn cluster(graph: Graph, size: Int) -> List<u32> {
 pub fn inner_edge_count(graph: Graph, nodes: [u32], size: Int) -> Int {
   slots = slots_of(nodes)
   nodes.sum(node => {
-    graph.arrivals_at(node).count(arrival => slots[arrival.from] / size == slots[node] / size)
+    graph.arrivals_at(node).count(from => slots[from] / size == slots[node] / size)
   })
 }
 
@@ -80,9 +80,9 @@ pub fn Cells.new(graph: Graph, nodes: [u32]) -> Cells<D, n> {
     var exit_count = 0
     for lane, node in nodes.chunk_up_to(cell, n) {
       within[cell * n + lane][lane] = 0
-      for arrival in graph.arrivals_at(node) {
-        slot = slots[arrival.from]
-        length = D.from_int(arrival.length)
+      for at, from in graph.arrivals_at(node) {
+        slot = slots[from]
+        length = D.from_int(graph.length_of(node, at))
         if slot / n == cell {
           edit known = within[cell * n + lane][slot % n]
           known = min(known, length)

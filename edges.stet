@@ -1,5 +1,8 @@
 // The graph that the user supplies, arranged for the searches.
 
+import parallel
+import ./links { Links }
+
 // Nodes and lengths are stored in 32 bits, since memory is what limits the size of a graph. With no
 // more nodes than this, the longest distance fits in an Int.
 const max_node_count = 1 << 31
@@ -7,16 +10,11 @@ const max_node_count = 1 << 31
 // Nodes are numbered from 0. If every edge has the default length, a distance is a number of hops.
 pub data Edge { from: Int, to: Int, length: u32 = 1 }
 
-// An edge, as seen from the node that it leads to.
-pub data Arrival { from: u32, length: u32 }
-
 // A search runs backward, from a node to all those that can reach it, so each edge is listed under
-// the node that it leads to.
-pub type Graph { arrivals: List<List<Arrival>> }
-  claim @arrivals.size <= max_node_count
-  claim every arrivals in @arrivals {
-    every arrival in arrivals { arrival.from < @arrivals.size }
-  }
+// the node that it leads to. If all are equally long, their lengths aren't listed.
+pub type Graph { arrivals: Links, lengths: Lengths }
+
+data Lengths { shortest: u32, longest: u32, total: i128 }
 
 pub type GraphError = bad_node_count(Int) | no_such_node(Edge)
 
@@ -31,23 +29,21 @@ GraphError is Shown {
 
 // A graph whose edges can only be followed from `from` to `to`.
 pub fn Graph.directed(node_count: Int, edges: [Edge]) -> Graph fails GraphError {
-  claim succeeds == fits(node_count, edges)
-  claim if succeeds { result.node_count() == node_count }
-  claim if succeeds {
+  tested claim succeeds == fits(node_count, edges)
+  tested claim if succeeds { result.node_count() == node_count }
+  tested claim if succeeds {
     every edge: Edge { result.has_edge(edge) == edges.has(edge) }
   }
 
-  var graph = Graph.without_edges(node_count)
-  for edge in edges { graph.add(edge) }
-
-  graph
+  lengths = check(node_count, edges)
+  Graph { arrivals: Links.of(node_count, edges, :to, lengths.differ()), lengths }
 }
 
 // A graph whose edges can be followed both ways.
 pub fn Graph.undirected(node_count: Int, edges: [Edge]) -> Graph fails GraphError {
-  claim succeeds == fits(node_count, edges)
-  claim if succeeds { result.node_count() == node_count }
-  claim if succeeds {
+  tested claim succeeds == fits(node_count, edges)
+  tested claim if succeeds { result.node_count() == node_count }
+  tested claim if succeeds {
     every edge: Edge {
       result.has_edge(edge)
         == (edges.has(edge)
@@ -55,61 +51,62 @@ pub fn Graph.undirected(node_count: Int, edges: [Edge]) -> Graph fails GraphErro
     }
   }
 
-  var graph = Graph.without_edges(node_count)
-  for edge in edges {
-    graph.add(edge)
-    graph.add(Edge { ..edge, from: edge.to, to: edge.from })
+  lengths = check(node_count, edges)
+  Graph {
+    arrivals: Links.of(node_count, edges, :both, lengths.differ()),
+    lengths: Lengths { ..lengths, total: 2 * lengths.total },
   }
-
-  graph
 }
 
-pub fn Graph.node_count(self) -> Size { @arrivals.size }
-
-internal fn Graph.arrivals_at(self, node: Int) -> [Arrival] {
-  require 0 <= node < @node_count()
-
-  @arrivals[node]
-}
+pub fn Graph.node_count(self) -> Size { @arrivals.starts.size - 1 }
 
 // An undirected edge counts as two.
-internal fn Graph.edge_count(self) -> Int { @arrivals.sum(arrivals => arrivals.size) }
+internal fn Graph.edge_count(self) -> Size { @arrivals.others.size }
 
-internal fn Graph.longest_length(self) -> Int {
-  @arrivals.map(arrivals => arrivals.max_by(arrival => arrival.length)?.length else 0).max() else 0
+internal fn Graph.longest_length(self) -> Int { @lengths.longest }
+
+internal fn Graph.mean_length(self) -> Int { Int(@lengths.total / max(@edge_count(), 1)) }
+
+// The node that each edge into this one comes from.
+internal fn Graph.arrivals_at(self, node: Int) -> [u32] { @arrivals.of_node(node) }
+
+// The length of the edge from `arrivals_at(node)[at]`.
+internal fn Graph.length_of(self, node: Int, at: Int) -> u32 {
+  if @lengths.differ() { @arrivals.lengths[@arrivals.starts[node] + at] } else { @lengths.longest }
 }
 
-internal fn Graph.mean_length(self) -> Int {
-  total = @arrivals.sum(arrivals => arrivals.sum(arrival => i128(arrival.length)))
-  Int(total / max(@edge_count(), 1))
-}
+fn Lengths.differ(self) -> Bool { @shortest < @longest }
 
-fn Graph.without_edges(node_count: Int) -> Graph fails GraphError {
+// Refuses a bad count, or the first edge that leaves the graph, and measures the edges as it goes.
+fn check(node_count: Int, edges: [Edge]) -> Lengths fails GraphError {
   if not (0 <= node_count <= max_node_count) { fail :bad_node_count(node_count) }
-  Graph { arrivals: List.filled(node_count, List<Arrival>()) }
+  parallel.reduce(
+    edges,
+    Lengths { shortest: u32.max_value(), longest: 0, total: 0 },
+    (lengths, edge) => {
+      if not (0 <= edge.from < node_count and 0 <= edge.to < node_count) {
+        fail GraphError.no_such_node(edge)
+      }
+
+      lengths.and_also(Lengths { shortest: edge.length, longest: edge.length, total: edge.length })
+    },
+    (some_lengths, more) => some_lengths.and_also(more),
+  )
 }
 
-fn Graph.add(edit self, edge: Edge) fails GraphError {
-  claim @node_count() == (old self).node_count()
-  claim succeeds == (0 <= edge.from < @node_count() and 0 <= edge.to < @node_count())
-  claim if succeeds {
-    every other: Edge {
-      @has_edge(other) == ((old self).has_edge(other) or other == edge)
-    }
+fn Lengths.and_also(self, more: Lengths) -> Lengths {
+  Lengths {
+    shortest: min(@shortest, more.shortest),
+    longest: max(@longest, more.longest),
+    total: @total + more.total,
   }
-
-  if not (0 <= edge.from < @node_count() and 0 <= edge.to < @node_count()) {
-    fail :no_such_node(edge)
-  }
-
-  @arrivals[edge.to].push(Arrival { from: u32(edge.from), length: edge.length })
 }
 
 // The claims above are written in terms of these definitions.
 
 pub spec fn Graph.has_edge(self, edge: Edge) -> Bool {
-  0 <= edge.to < @arrivals.size and any arrival in @arrivals[edge.to] {
-    arrival.from == edge.from and arrival.length == edge.length
+  0 <= edge.to < @node_count() and any at, from in @arrivals_at(edge.to) {
+    from == edge.from and @length_of(edge.to, at) == edge.length
   }
 }
 
