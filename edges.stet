@@ -12,7 +12,12 @@ pub data Edge { from: Int, to: Int, length: u32 = 1 }
 
 // A search runs backward, from a node to all those that can reach it, so each edge is listed under
 // the node that it leads to. If all are equally long, their lengths aren't listed.
-pub type Graph { arrivals: Links, lengths: Lengths }
+pub type Graph {
+  arrivals: Links,
+  // The same edges under the node that they leave, if they're directed and all equally long.
+  departures: Links?,
+  lengths: Lengths,
+}
 
 data Lengths { shortest: u32, longest: u32, total: i128 }
 
@@ -36,7 +41,11 @@ pub fn Graph.directed(node_count: Int, edges: [Edge]) -> Graph fails GraphError 
   }
 
   lengths = check(node_count, edges)
-  Graph { arrivals: Links.of(node_count, edges, :to, lengths.differ()), lengths }
+  Graph {
+    arrivals: Links.of(node_count, edges, :to, lengths.differ()),
+    departures: if lengths.differ() { none } else { Links.of(node_count, edges, :from, false) },
+    lengths,
+  }
 }
 
 // A graph whose edges can be followed both ways.
@@ -54,6 +63,7 @@ pub fn Graph.undirected(node_count: Int, edges: [Edge]) -> Graph fails GraphErro
   lengths = check(node_count, edges)
   Graph {
     arrivals: Links.of(node_count, edges, :both, lengths.differ()),
+    departures: none,
     lengths: Lengths { ..lengths, total: 2 * lengths.total },
   }
 }
@@ -62,6 +72,9 @@ pub fn Graph.node_count(self) -> Size { @arrivals.starts.size - 1 }
 
 // An undirected edge counts as two.
 internal fn Graph.edge_count(self) -> Size { @arrivals.others.size }
+
+// The edges for each node, on average.
+internal fn Graph.degree(self) -> Size { @edge_count() / max(@node_count(), 1) }
 
 internal fn Graph.longest_length(self) -> Int { @lengths.longest }
 
@@ -73,6 +86,12 @@ internal fn Graph.arrivals_at(self, node: Int) -> [u32] { @arrivals.of_node(node
 // The length of the edge from `arrivals_at(node)[at]`.
 internal fn Graph.length_of(self, node: Int, at: Int) -> u32 {
   if @lengths.differ() { @arrivals.lengths[@arrivals.starts[node] + at] } else { @lengths.longest }
+}
+
+// The nodes that each node has an edge to, if distances can be counted in hops.
+internal fn Graph.hops(self) -> read Links? {
+  if @lengths.differ() or @lengths.longest == 0 { return none }
+  if @departures is some(departures) { departures } else { @arrivals }
 }
 
 fn Lengths.differ(self) -> Bool { @shortest < @longest }

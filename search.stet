@@ -11,6 +11,7 @@ import ./cells { Cells }
 import ./distance { Distance }
 import ./edges { Graph }
 import ./finds { Block, Find, Report, block_size }
+import ./hops
 import ./ranking { Source }
 import ./searcher { Searcher }
 import ./sketch { Sketch }
@@ -31,28 +32,43 @@ data Worker<D: Distance, n> {
 }
 
 pub fn sketch_all(graph: Graph, sources: [Source], k: Int) -> List<Sketch> {
+  if sketch_by_hops(graph, sources, k) is some(sketches) { return sketches }
+
   // No shortest path has as many edges as the graph has nodes.
   if graph.longest_length() * graph.node_count() < u32.max_value() {
-    sketch_in_cells<u32>(graph, sources, k)
+    sketch_in_batches<u32>(graph, sources, k)
   } else {
-    sketch_in_cells<u64>(graph, sources, k)
+    sketch_in_batches<u64>(graph, sources, k)
   }
 }
 
-// Where most edges can be kept inside cells, as with roads, a search that reaches one node of a
-// cell reaches most of the others. In any other graph, each node is a cell of its own.
-fn sketch_in_cells<D: Distance>(graph: Graph, sources: [Source], k: Int) -> List<Sketch> {
-  degree = graph.edge_count() / max(graph.node_count(), 1)
-  if degree <= max_degree_for_cells {
-    nodes = cells.cluster(graph, cell_size)
-    if 2 * cells.inner_edge_count(graph, nodes, cell_size) >= graph.edge_count() {
-      stride = min(2 * graph.mean_length(), graph.longest_length())
-      return sketch_with<D, cell_size>(graph, nodes, sources, k, stride)
-    }
+// Gives up if the graph's paths turn out to be long, and does so sooner if cells would be fast.
+fn sketch_by_hops(graph: Graph, sources: [Source], k: Int) -> List<Sketch>? {
+  links = try graph.hops()
+  if not hops.can_hold(sources.size, k) { return none }
+  var spread = hops.Spread.new(sources, k)
+  is_done = spread.finish(links, 3) or (in_cells(graph) is none and spread.finish(links, 12))
+  if is_done { spread.into_sketches(sources, k, graph.longest_length()) } else { none }
+}
+
+fn sketch_in_batches<D: Distance>(graph: Graph, sources: [Source], k: Int) -> List<Sketch> {
+  if in_cells(graph) is some(nodes) {
+    stride = min(2 * graph.mean_length(), graph.longest_length())
+    return sketch_with<D, cell_size>(graph, nodes, sources, k, stride)
   }
 
+  // Each node is a cell of its own.
   nodes = List.filled_by(graph.node_count(), node => u32(node))
-  sketch_with<D, 1>(graph, nodes, sources, k, graph.mean_length() / max(degree / 2, 1))
+  sketch_with<D, 1>(graph, nodes, sources, k, graph.mean_length() / max(graph.degree() / 2, 1))
+}
+
+// The nodes, cell by cell, if most edges can be kept inside cells. Then, as with roads, a search
+// that reaches one node of a cell reaches most of the others.
+fn in_cells(graph: Graph) -> List<u32>? {
+  if graph.degree() > max_degree_for_cells { return none }
+  nodes = cells.cluster(graph, cell_size)
+  if 2 * cells.inner_edge_count(graph, nodes, cell_size) < graph.edge_count() { return none }
+  nodes
 }
 
 // `nodes` has each slot's node. Neither that nor the stride changes the result.

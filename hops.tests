@@ -1,0 +1,43 @@
+import random
+import ./edges { Edge }
+import ./model { World, path }
+import ./plain
+import ./ranking
+
+fn expect_plain_entries(size: Size, k: Int, edit rng: random.Rng) {
+  shape = model.varied_world(size, edit rng)
+  length = [u32(1), 0xffff_ffff][rng.below(2)]
+  world = World { ..shape, edges: shape.edges.map(edge => Edge { ..edge, length }) }
+  ranks = model.varied_ranks(size, edit rng)
+  graph = world.graph()
+  links = graph.hops() else return  // It has no edges.
+  sources = ranking.sources(ranks)
+  var spread = Spread.new(sources, k), tolerance = 0
+  while not spread.finish(links, tolerance) { tolerance += 1 }
+
+  expect spread.into_sketches(sources, k, length).map(own => own.entries)
+    == plain.entries(world, ranks, k)
+}
+
+test "hops give the plain version's entries, however often they pause" (seed: u32) {
+  set_time_limit(120s)
+  var rng = random.new(seed)
+  size = rng.between(1, 60)
+  k = [1, 2, 14, 15, 16, size - 3, size - 2, size - 1, size, Int.max_value()][rng.below(10)]
+  expect_plain_entries(size, max(k, 1), edit rng)
+}
+
+test "hops give the plain version's entries, on graphs of several blocks" {
+  set_time_limit(120s)
+  var rng = random.new(each(0..6))
+  expect_plain_entries(1100, 3, edit rng)
+  expect_plain_entries(270, 254, edit rng)
+}
+
+test "hops give up on a long path" {
+  graph = path(2000)
+  links = graph.hops() else panic("its edges are all equally long")
+  var spread =
+    Spread.new(ranking.sources(List.filled_by(2000, node => F64(node % 97 + 1) / 97.0)), 4)
+  expect not spread.finish(links, 3)
+}
