@@ -156,3 +156,16 @@ test "over many ranks, closeness is unbiased" {
 
   expect (total / F64(trials) - 1.0).abs() < 0.025
 }
+
+test "a test is asked about each entry once, in order" {
+  size = each(1, 64, 65, 66, 200)
+  own = sketch_all(path(size), random_ranks(size, 1), size)[0]
+  var asked = List<Int>()
+  passing = own.only(node => {
+    asked.push(node)
+    node % 64 < 2
+  })
+
+  expect asked == own.entries.map(entry => Int(entry.node))
+  expect passing.entries == own.entries.filter(entry => entry.node % 64 < 2)
+}
