@@ -1,7 +1,9 @@
 // How far apart nodes are, over one sketch or many.
 
+import parallel
 import ./answer { Answer, is_exact_within, marked }
 import ./sketch { Sketch }
+import ./totals
 
 pub type Share = F64 where 0.0 <= it <= 1.0
 
@@ -22,34 +24,36 @@ pub type Distribution {
 
 // Pass all the sketches for the whole graph, or some of them for the distances from those nodes.
 pub fn Distribution.of(sketches: [Sketch]) -> Distribution {
-  var pairs_at = Map<Int, F64>()
-  for sketch in sketches {
-    invariant every _, pairs in pairs_at { pairs >= 0.0 }
-
-    for entry in sketch.entries {
-      invariant every _, pairs in pairs_at { pairs >= 0.0 }
-
-      if entry.weight > 0.0 { pairs_at.get_or_insert(entry.distance, 0.0) += entry.weight }
-    }
-  }
-
-  var totals = pairs_at.entry_list()
-  totals.sort_by_int(total => total.key)
+  var found = totals.by_distance(sketches)
+  found.sort_by_int(total => total.distance)
   var steps = List<Step>(), pairs_within = 0.0
-  for at, total in totals {
-    invariant steps.size == at and pairs_within >= 0.0
-    invariant every i, step in steps {
-      step.distance == totals[i].key and 0.0 <= step.pairs_within <= pairs_within
+  for at, total in found {
+    invariant pairs_within >= 0.0
+    invariant every step in steps {
+      at > 0
+        and step.distance <= found[at - 1].distance
+        and 0.0 <= step.pairs_within <= pairs_within
     }
 
+    invariant steps.sorted((a, b) => a.distance < b.distance)
     invariant steps.sorted((a, b) => a.pairs_within < b.pairs_within)
 
-    pairs_within += total.value
-    steps.push(Step { distance: total.key, pairs: total.value, pairs_within })
+    if not (total.pairs > 0.0) { continue }
+    pairs_within += total.pairs
+    steps.push(Step { distance: total.distance, pairs: total.pairs, pairs_within })
   }
 
-  Distribution { steps, estimated_from: sketches.filter_map(sketch => sketch.estimated_from).min() }
+  estimated_from: Int? = parallel.reduce(
+    sketches,
+    none,
+    (so_far, sketch) => least(so_far, sketch.estimated_from),
+    (a, b) => least(a, b),
+  )
+
+  Distribution { steps, estimated_from }
 }
+
+fn least(a: Int?, b: Int?) -> Int? { min(a else return b, b else return a) }
 
 // How many pairs are `radius` apart or nearer.
 pub fn Distribution.count_within(self, radius: Int) -> Answer<F64> {
