@@ -1,9 +1,12 @@
 // The random ranks that the user supplies, one for each node.
 
+import parallel
 import ./sketch { Weight }
 
 // A weight is 1 divided by a rank, and is kept in an F32, which this leaves room in.
 const smallest_threshold = 1e-30
+
+const nodes_per_band = 2048
 
 pub type RankError = wrong_count(Int) | out_of_range(Int) | too_many_zeros
 
@@ -28,24 +31,38 @@ internal fn check(ranks: [F64], node_count: Size, k: Int) fails RankError {
   if ranks.count(rank => rank < smallest_threshold) > k { fail :too_many_zeros }
 }
 
-// The nodes, lowest rank first. Of two that tie, the one with the lower number counts as lower.
-internal fn order(ranks: [F64]) -> List<u32> {
-  claim result.all_distinct(node => node)
-  claim every node: u32 { result.has(node) == (node < ranks.size) }
-
-  var nodes = List.filled_by(ranks.size, node => u32(node))
-  nodes.sort_by(node => ranks[node])
-  nodes
-}
-
 // A node to search from, and the weight of the entries that have its rank as their threshold.
 pub data Source { node: u32, weight: Weight }
 
-// The nodes, lowest rank first. A node's position here is its turn, which compares as its rank
-// does, and never ties.
+data Ranked { rank: F64, node: u32 }
+
+// The nodes, lowest rank first. Of two that tie, the one with the lower number counts as lower. A
+// node's position here is its turn, which compares as its rank does, and never ties.
+//
+// The ranks are dealt into bands of equal width, and then the cores sort those.
 internal fn sources(ranks: [F64]) -> List<Source> {
-  order(ranks).map(node => Source { node, weight: weight_of(ranks[node]) })
+  scale = ranks.size / nodes_per_band
+  var bounds = List.filled(scale + 2, 0)
+  for rank in ranks { bounds[band_of(rank, scale) + 1] += 1 }
+  for band in 0..=scale { bounds[band + 1] += bounds[band] }
+
+  var ranked = List.filled(ranks.size, Ranked { rank: 0.0, node: 0 }), next = copy bounds
+  for node, rank in ranks {
+    edit at = next[band_of(rank, scale)]
+    ranked[at] = Ranked { rank: rank.abs(), node: u32(node) }
+    at += 1
+  }
+
+  // Floats with no sign are in the same order as their bits, and `abs` has taken it off any -0.
+  parallel.parts(
+    edit ranked,
+    bounds,
+    (_, edit band) => band.sort_by_int(one => Int(one.rank.bits())),
+  )
+  parallel.map(ranked, one => Source { node: one.node, weight: weight_of(one.rank) })
 }
+
+fn band_of(rank: F64, scale: Int) -> Int { Int(rank * F64(scale)) }
 
 // `check` leaves too few ranks under the smallest threshold for any of them to be one.
 fn weight_of(rank: F64) -> Weight {

@@ -1,3 +1,8 @@
+import random
+import ./model
+
+fn order(ranks: [F64]) -> List<u32> { sources(ranks).map(source => source.node) }
+
 test "there has to be one rank for each node" {
   expect check([0.5], 2, 1) fails :wrong_count(2)
   expect check([0.5, 0.1, 0.2], 2, 1) fails :wrong_count(2)
@@ -17,6 +22,14 @@ test "no more than k ranks may be 0" {
 
 test "nodes are ordered by rank, and then by number" {
   expect order([0.7, 0.2, 0.7, 0.0, 0.2, -0.0]) == [3, 5, 1, 4, 0, 2]
+}
+
+test "nodes are ordered across many bands" {
+  var rng = random.new(each(0..8))
+  var ranks = model.varied_ranks(9000, edit rng)
+  ranks.extend([1.0, 0.0, 0.25, -0.0, 1.0])
+  expect order(ranks)
+    == List.filled_by(ranks.size, node => u32(node)).sorted_by(node => ranks[node])
 }
 
 test "a refusal says what was wrong" {
