@@ -31,6 +31,7 @@ test "hops give the plain version's entries, on graphs of several blocks" {
   set_time_limit(120s)
   var rng = random.new(each(0..6))
   expect_plain_entries(1100, 3, edit rng)
+  expect_plain_entries(700, 20, edit rng)
   expect_plain_entries(270, 254, edit rng)
 }
 
