@@ -8,7 +8,7 @@ import ./ranking { Source }
 import ./sketch { Entry, Sketch, Weight }
 
 // The slots in a block, which is small enough to stay in the cache while it's worked on.
-pub const block_size = 256
+pub const block_size = 128
 
 // Finds are put in order this many at a time, in one pass over a cell's nearest.
 const group = 4
