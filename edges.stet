@@ -18,6 +18,8 @@ pub type Graph {
   departures: Links?,
   lengths: Lengths,
 }
+  tested claim @arrivals.starts.size <= max_node_count + 1
+  tested claim every from in @arrivals.others { from < @arrivals.starts.size - 1 }
 
 data Lengths { shortest: u32, longest: u32, total: i128 }
 
@@ -35,7 +37,7 @@ GraphError is Shown {
 // A graph whose edges can only be followed from `from` to `to`.
 pub fn Graph.directed(node_count: Int, edges: [Edge]) -> Graph fails GraphError {
   tested claim succeeds == fits(node_count, edges)
-  tested claim if succeeds { result.node_count() == node_count }
+  claim if succeeds { result.node_count() == node_count }
   tested claim if succeeds {
     every edge: Edge { result.has_edge(edge) == edges.has(edge) }
   }
@@ -51,7 +53,7 @@ pub fn Graph.directed(node_count: Int, edges: [Edge]) -> Graph fails GraphError 
 // A graph whose edges can be followed both ways.
 pub fn Graph.undirected(node_count: Int, edges: [Edge]) -> Graph fails GraphError {
   tested claim succeeds == fits(node_count, edges)
-  tested claim if succeeds { result.node_count() == node_count }
+  claim if succeeds { result.node_count() == node_count }
   tested claim if succeeds {
     every edge: Edge {
       result.has_edge(edge)
@@ -68,7 +70,7 @@ pub fn Graph.undirected(node_count: Int, edges: [Edge]) -> Graph fails GraphErro
   }
 }
 
-pub fn Graph.node_count(self) -> Size { @arrivals.starts.size - 1 }
+pub fn Graph.node_count(self) -> Size { max(@arrivals.starts.size - 1, 0) }
 
 // An undirected edge counts as two.
 internal fn Graph.edge_count(self) -> Size { @arrivals.others.size }
@@ -124,8 +126,11 @@ fn Lengths.and_also(self, more: Lengths) -> Lengths {
 // The claims above are written in terms of these definitions.
 
 pub spec fn Graph.has_edge(self, edge: Edge) -> Bool {
-  0 <= edge.to < @node_count() and any at, from in @arrivals_at(edge.to) {
-    from == edge.from and @length_of(edge.to, at) == edge.length
+  Links { starts, others, lengths } = @arrivals
+  0 <= edge.to < @node_count() and any at in starts[edge.to]..starts[edge.to + 1] {
+    others.get(at) is some(from)
+      and from == edge.from
+      and (lengths.get(at) else @lengths.longest) == edge.length
   }
 }
 

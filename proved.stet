@@ -39,7 +39,8 @@ pub fn count(graph: Graph, owner: Size, own: Sketch, k: Int, radius: Int) -> Ans
   own.count_within(radius)
 }
 
-// The same, for any test, which is given here as its answer for each node.
+// The same, for any test, which is given here as its answer for each node. `passing` is what `only`
+// should return, which is only tested too.
 pub fn count_passing(
   graph: Graph,
   owner: Size,
@@ -47,10 +48,13 @@ pub fn count_passing(
   k: Int,
   radius: Int,
   passes: [Bool],
+  passing: Sketch,
 ) -> Answer<F64> {
   require k >= 1, owner < graph.node_count(), radius < Int.max_value()
   require passes.size == graph.node_count()
   proved require has_true_distances(graph, owner, own), is_whole_where_exact(graph, owner, own, k)
+  proved require passing.entries == own.entries.filter(entry => passes[entry.node])
+  proved require passing.estimated_from == own.estimated_from
 
   spec others = neighborhood(graph, owner, radius)
 
@@ -58,8 +62,6 @@ pub fn count_passing(
   claim if result is :exact(count) { count == F64(others.filter(node => passes[node]).size) }
 
   proof exact_just_when_small(graph, owner, own, k, radius)
-  passing = own.only(node => passes[node])
-  prove passing.entries.sorted((a, b) => a.distance < b.distance)
   proof if others.size <= k {
     ones_count_the_nodes(passing.entries, radius, others.filter(node => passes[node]))
   }

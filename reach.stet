@@ -30,8 +30,8 @@ pub type Share = distribution.Share
 // Counts of up to `k` nodes will be exact, and larger ones are typically off by at most
 // 1 / sqrt(k - 1) of their size. Time and memory grow in proportion to `k`.
 pub fn sketch_all(graph: Graph, ranks: [F64], k: Int) -> List<Sketch> fails RankError | KTooSmall {
-  tested claim succeeds == (k >= 1 and ranking.are_usable(ranks, graph.node_count(), k))
-  tested claim if succeeds { result.size == graph.node_count() }
+  claim succeeds == (k >= 1 and ranking.are_usable(ranks, graph.node_count(), k))
+  claim if succeeds { result.size == graph.node_count() }
   tested claim if succeeds {
     every owner, own in result { has_true_distances(graph, owner, own) }
   }

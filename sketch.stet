@@ -27,20 +27,29 @@ pub type Sketch {
 
 // How many other nodes are at `radius` or nearer.
 pub fn Sketch.count_within(self, radius: Int) -> Answer<F64> {
-  tested claim result.value() == total_weight(@entries[..end_of_radius(@entries, radius)])
+  claim result.value() == total_weight(@entries[..end_of_radius(@entries, radius)])
   claim (result is :exact(_)) == is_exact_within(@estimated_from, radius)
 
   entries = @entries[..]
   var count = 0.0, at: Size = 0
   while at + group <= entries.size and entries[at + group - 1].distance <= radius {
+    invariant count == total_weight(entries[..at]) and at <= end_of_radius(entries, radius)
+
     prefetch_group(entries, at + 12 * group)
     some_entries = entries[at..][..group]
-    for member in 0..group { count += some_entries[member].weight }
+    for member in 0..group {
+      invariant count == total_weight(entries[..at + member])
+
+      count += some_entries[member].weight
+    }
 
     at += group
   }
 
-  for entry in entries[at..] {
+  for more, entry in entries[at..] {
+    invariant count == total_weight(entries[..at + more])
+    invariant at + more <= end_of_radius(entries, radius)
+
     if entry.distance > radius { break }
     count += entry.weight
   }
@@ -83,12 +92,20 @@ fn prefetch_group(entries: [Entry], at: Int) {
 pub fn Sketch.only(self, passes: fn(Int) -> Bool) -> Sketch {
   var entries = List<Entry>()
   entries.reserve(@entries.size / 4)
-  for some_entries in @entries.chunks(64) {
+  for start in 0..@entries.size by 64 {
+    invariant entries.sorted((a, b) => a.distance < b.distance)
+    invariant are_no_farther(entries, @entries, start)
+
+    some_entries = @entries[start..min(start + 64, @entries.size)]
+
     // A bit for each entry that passes, since a branch for each would be hard to predict.
     var passed: u64 = 0
     for at, entry in some_entries { passed |= u64(passes(entry.node)) << at }
 
     while passed != 0 {
+      invariant entries.sorted((a, b) => a.distance < b.distance)
+      invariant are_no_farther(entries, @entries, start + masks.first_set_bit(passed))
+
       entries.push(some_entries[masks.first_set_bit(passed)])
       passed = masks.clear_first_set_bit(passed)
     }
@@ -115,4 +132,11 @@ pub spec fn total_weight(entries: [Entry]) -> F64 {
 
   last = entries.last() else return 0.0
   total_weight(entries[..entries.size - 1]) + F64(last.weight)
+}
+
+// Whether the kept entries are no farther than any of the rest, from a position on.
+spec fn are_no_farther(kept: [Entry], entries: [Entry], from: Int) -> Bool {
+  every one in kept {
+    every at in from..entries.size { one.distance <= entries[at].distance }
+  }
 }
