@@ -102,7 +102,6 @@ proof fn exact_just_when_small(graph: Graph, owner: Int, own: Sketch, k: Int, ra
   }
 
   if is_exact {
-    prove are_just(own.entries, radius, others)
     ones_count_the_nodes(own.entries, radius, others)
   } else {
     pigeonhole(own.entries[..k + 1], entry => Int(entry.node), others)

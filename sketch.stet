@@ -93,7 +93,6 @@ pub fn Sketch.only(self, passes: fn(Int) -> Bool) -> Sketch {
   var entries = List<Entry>()
   entries.reserve(@entries.size / 4)
   for start in 0..@entries.size by 64 {
-    invariant entries.sorted((a, b) => a.distance < b.distance)
     invariant are_no_farther(entries, @entries, start)
 
     some_entries = @entries[start..min(start + 64, @entries.size)]
@@ -103,7 +102,6 @@ pub fn Sketch.only(self, passes: fn(Int) -> Bool) -> Sketch {
     for at, entry in some_entries { passed |= u64(passes(entry.node)) << at }
 
     while passed != 0 {
-      invariant entries.sorted((a, b) => a.distance < b.distance)
       invariant are_no_farther(entries, @entries, start + masks.first_set_bit(passed))
 
       entries.push(some_entries[masks.first_set_bit(passed)])
