@@ -1,7 +1,6 @@
 // What the searches have found for a block of cells, and the sketches that come of it. The nodes of
 // a cell are handled side by side, one in each lane.
 
-import hint
 import cpu/simd512
 import ./distance { Distance }
 import ./ranking { Source }
@@ -231,7 +230,6 @@ fn deal_out<D: Distance, n>(rows: [Weighed<D, n>], edit lists: [List<Entry>]) {
 fn deal_lane<D: Distance, n>(rows: [Weighed<D, n>], lane: Int, edit list: [Entry]) -> Size {
   require 0 <= lane < n
 
-  hint.no_inline()
   var left = list.size
   for weighed in rows {
     if left == 0 { break }

@@ -1,7 +1,6 @@
 // Finds the lowest ranked nodes in some sorted rows. A row holds keys: twice a node's turn, plus 1
 // if the node is new to the row.
 
-import hint
 import masks
 import sorted/numbers
 
@@ -57,7 +56,6 @@ pub inline fn Merger.offer(edit self, rows: [u32], start: u32, limit: u32, flag:
 
 // A node can have any number of edges, so a long list is cut down to the keys that could be kept.
 fn Merger.make_room(edit self) {
-  hint.no_inline()
   if @count > max(2 * @keep, 1 << 16) {
     @count = by_sorting(edit @keys[..@count], @keep)
   } else {
