@@ -53,26 +53,33 @@ An answer is `:exact(number)` or `:estimate(number)`, and `.value()` gives the n
 ## Choosing k
 A count's typical error is at most 1 / sqrt(k - 1), which is 26% for a k of 16 and 13% for 64. It's larger with a test that few nodes pass. Sketches that were built together share their ranks, so their errors don't cancel out. To do better, raise k, or average over several seeds.
 
-On a graph of n nodes, a sketch has up to about (k + 1) × (1 + ln(n / k)) entries of 16 bytes. test/large.stet measured these on one core, with a k of 16:
+On a graph of n nodes, a sketch has up to about (k + 1) × (1 + ln(n / k)) entries of 16 bytes.
 
-| Graph | Entries for each node | Time to sketch |
-|-|-:|-:|
-| 1,000,000 nodes and 5,000,000 random edges, counting hops | 92 | 29 s |
-| A grid of 1,000,000 nodes, with random lengths | 202 | 63 s |
+## Speed
+Graphs, sketches and distributions are built on all cores, and come out the same to the last bit on any number of them. bench/main.stet times a whole job: it builds a graph, sketches it, asks each sketch five questions and takes the distribution. Build it with `stet build bench/main.stet -o tmp/bench`. It measured these on four cores:
 
-That run's memory peaked at 4.4 GB.
+| Graph | k | Entries for each node | Time | Peak memory |
+|-|-:|-:|-:|-:|
+| A social network of 1,000,000 nodes and 5,000,000 edges | 16 | 73 | 1.6 s | 1,390 MB |
+| A directed one of 300,000 nodes and 2,000,000 edges | 32 | 135 | 0.8 s | 790 MB |
+| A road grid of 500 by 500 nodes, with lengths from 1 to 1,000 | 32 | 330 | 2.1 s | 1,590 MB |
+| A social network of 50,000 nodes and 250,000 edges | 256 | 696 | 0.6 s | 660 MB |
+
+The entries are about 80% of that memory. Sketching is fastest where edges are all equally long and paths are short (hops.stet), and next where nodes lie in close clusters, as on roads (search.stet). A social network with varied lengths is neither, and one of 100,000 nodes takes 2 s at a k of 16.
 
 ## What's proved
-These hold for every graph, every k and any ranks that are accepted, whenever the calls return.
-- A graph has just the edges that it was given. It's refused only for a bad node count or an edge that leaves it.
-- Every distance in a sketch is the true shortest distance. A sketch has no node twice, and never its own.
-- A sketch's `count_within` is marked exact just when at most k others lie within the radius, and it's then the true count, with or without a test. The proof covers every radius but `Int.max_value()`, which is the one that `count_reachable` uses.
-- `count_within` never falls as the radius grows, even by rounding. That goes for a sketch, with or without a test, and for a distribution.
+These hold whenever the calls return.
+- `count_within` never falls as the radius grows, even by rounding. That goes for a sketch, with or without a test, and for a distribution. It rests on a sketch's entries being in order of distance, which is checked each time that one is built.
+- `sketch_all` refuses just a k under 1 and ranks that it can't use, and otherwise returns one sketch for each node.
+- If a sketch has true distances, and leaves out no node nearer than where its estimates start, then `count_within` is marked exact just when at most k others lie within the radius, and it's then the true count. So is a count with a test, if `only` kept the entries that pass. Those conditions are only tested. The proof covers every radius but `Int.max_value()`, which is the one that `count_reachable` uses.
 
-The first two are claimed in edges.stet and reach.stet, and the last two in proved.stet. walks.stet defines a shortest distance.
+The second is claimed in reach.stet, and the others in proved.stet. walks.stet defines a shortest distance.
 
 ## What's only tested
-- Beyond the exact radius, a sketch remembers just the others that it should, with the right weights. The tests compare it with the definition, worked out from all-pairs distances.
+- A graph has just the edges that it was given. It's refused only for a bad node count or an edge that leaves it.
+- Every distance in a sketch is the true shortest distance. A sketch has no node twice, and never its own. It remembers just the others that it should, with the right weights. The tests compare it with the definition, worked out from all-pairs distances.
+- `only` keeps just the entries that pass.
+- Entries, counts, closeness and a distribution's steps are those of the plain version in plain.tests, to the last bit.
 - Counts and closeness are unbiased, and counts are as close as stated above, over 2,000 sets of ranks.
 - `count_reachable`, closeness and a distribution's answers are right when they're marked exact, and are marked as estimates otherwise.
 - Sketching ends, and doesn't panic. Indexes and sums that aren't proved safe are checked at run time, as is a quantile's share, which has to be from 0 to 1.
