@@ -90,23 +90,44 @@ fn prefetch_group(entries: [Entry], at: Int) {
 // those. Distances don't change, as a path may still go through nodes that fail. Nor does which
 // answers are exact, since any node that the sketch left out might have passed.
 pub fn Sketch.only(self, passes: fn(Int) -> Bool) -> Sketch {
+  claim identical(result.entries, @entries.filter(entry => passes(entry.node)))
+  claim result.estimated_from == @estimated_from
+
   var entries = List<Entry>()
   entries.reserve(@entries.size / 4)
   for start in 0..@entries.size by 64 {
-    invariant are_no_farther(entries, @entries, start)
+    invariant identical(
+      entries,
+      @entries[..min(start, @entries.size)].filter(entry => passes(entry.node)),
+    )
 
     some_entries = @entries[start..min(start + 64, @entries.size)]
 
     // A bit for each entry that passes, since a branch for each would be hard to predict.
     var passed: u64 = 0
-    for at, entry in some_entries { passed |= u64(passes(entry.node)) << at }
+    for at, entry in some_entries {
+      invariant every bit in 0..64 {
+        has_bit(passed, bit) == (bit < at and passes(some_entries[bit].node))
+      }
 
+      passed |= u64(passes(entry.node)) << at
+    }
+
+    spec var done = 0
     while passed != 0 {
-      invariant are_no_farther(entries, @entries, start + masks.first_set_bit(passed))
+      invariant 0 <= done <= some_entries.size
+      invariant identical(entries, @entries[..start + done].filter(entry => passes(entry.node)))
+      invariant every bit in 0..64 {
+        has_bit(passed, bit) == (done <= bit < some_entries.size and passes(some_entries[bit].node))
+      }
 
+      proof none_pass(@entries, start + done, start + masks.first_set_bit(passed), passes)
+      spec done = masks.first_set_bit(passed) + 1
       entries.push(some_entries[masks.first_set_bit(passed)])
       passed = masks.clear_first_set_bit(passed)
     }
+
+    proof none_pass(@entries, start + done, start + some_entries.size, passes)
   }
 
   Sketch { entries, estimated_from: @estimated_from }
@@ -132,9 +153,13 @@ pub spec fn total_weight(entries: [Entry]) -> F64 {
   total_weight(entries[..entries.size - 1]) + F64(last.weight)
 }
 
-// Whether the kept entries are no farther than any of the rest, from a position on.
-spec fn are_no_farther(kept: [Entry], entries: [Entry], from: Int) -> Bool {
-  every one in kept {
-    every at in from..entries.size { one.distance <= entries[at].distance }
-  }
+proof fn none_pass(entries: [Entry], from: Int, to: Int, passes: fn(Int) -> Bool) {
+  require 0 <= from <= to <= entries.size, every at in from..to { not passes(entries[at].node) }
+
+  claim identical(
+    entries[..to].filter(entry => passes(entry.node)),
+    entries[..from].filter(entry => passes(entry.node)),
+  )
+
+  if from < to { none_pass(entries, from, to - 1, passes) }
 }
