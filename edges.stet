@@ -1,7 +1,9 @@
 // The graph that the user supplies, arranged for the searches.
 
+part proofs/edges
+
 import parallel
-import ./links { Links }
+import ./links { Link, Links, Under, edges_per_pile, is_given }
 
 // Nodes and lengths are stored in 32 bits, since memory is what limits the size of a graph. With no
 // more nodes than this, the longest distance fits in an Int.
@@ -18,10 +20,13 @@ pub type Graph {
   departures: Links?,
   lengths: Lengths,
 }
-  tested claim @arrivals.starts.size <= max_node_count + 1
-  tested claim every from in @arrivals.others { from < @arrivals.starts.size - 1 }
+  claim @arrivals.starts.size <= max_node_count + 1
+  claim every from in @arrivals.others { from < @arrivals.starts.size - 1 }
+  claim are_in_step(@arrivals, @departures, @lengths)
 
 data Lengths { shortest: u32, longest: u32, total: i128 }
+
+const no_lengths = Lengths { shortest: u32.max_value(), longest: 0, total: 0 }
 
 pub type GraphError = bad_node_count(Int) | no_such_node(Edge)
 
@@ -36,25 +41,29 @@ GraphError is Shown {
 
 // A graph whose edges can only be followed from `from` to `to`.
 pub fn Graph.directed(node_count: Int, edges: [Edge]) -> Graph fails GraphError {
-  tested claim succeeds == fits(node_count, edges)
+  claim succeeds == fits(node_count, edges)
   claim if succeeds { result.node_count() == node_count }
-  tested claim if succeeds {
+  claim if succeeds {
     every edge: Edge { result.has_edge(edge) == edges.has(edge) }
   }
 
   lengths = check(node_count, edges)
-  Graph {
-    arrivals: Links.of(node_count, edges, :to, lengths.differ()),
-    departures: if lengths.differ() { none } else { Links.of(node_count, edges, :from, false) },
-    lengths,
+  arrivals = Links.of(node_count, edges, :to, lengths.differ())
+  departures: Links? = if lengths.differ() {
+    none
+  } else {
+    Links.of(node_count, edges, :from, false)
   }
+
+  proof lists_are_in_step(arrivals, departures, lengths, node_count, edges, :to)
+  Graph { arrivals, departures, lengths }
 }
 
 // A graph whose edges can be followed both ways.
 pub fn Graph.undirected(node_count: Int, edges: [Edge]) -> Graph fails GraphError {
-  tested claim succeeds == fits(node_count, edges)
+  claim succeeds == fits(node_count, edges)
   claim if succeeds { result.node_count() == node_count }
-  tested claim if succeeds {
+  claim if succeeds {
     every edge: Edge {
       result.has_edge(edge)
         == (edges.has(edge)
@@ -63,11 +72,10 @@ pub fn Graph.undirected(node_count: Int, edges: [Edge]) -> Graph fails GraphErro
   }
 
   lengths = check(node_count, edges)
-  Graph {
-    arrivals: Links.of(node_count, edges, :both, lengths.differ()),
-    departures: none,
-    lengths: Lengths { ..lengths, total: 2 * lengths.total },
-  }
+  arrivals = Links.of(node_count, edges, :both, lengths.differ())
+  doubled = Lengths { ..lengths, total: 2 * lengths.total }
+  proof lists_are_in_step(arrivals, none, doubled, node_count, edges, :both)
+  Graph { arrivals, departures: none, lengths: doubled }
 }
 
 pub fn Graph.node_count(self) -> Size { max(@arrivals.starts.size - 1, 0) }
@@ -100,19 +108,44 @@ fn Lengths.differ(self) -> Bool { @shortest < @longest }
 
 // Refuses a bad count, or the first edge that leaves the graph, and measures the edges as it goes.
 fn check(node_count: Int, edges: [Edge]) -> Lengths fails GraphError {
-  if not (0 <= node_count <= max_node_count) { fail :bad_node_count(node_count) }
-  parallel.reduce(
-    edges,
-    Lengths { shortest: u32.max_value(), longest: 0, total: 0 },
-    (lengths, edge) => {
-      if not (0 <= edge.from < node_count and 0 <= edge.to < node_count) {
-        fail GraphError.no_such_node(edge)
-      }
+  claim succeeds == fits(node_count, edges)
+  claim if succeeds { result.cover(edges) }
 
+  if not (0 <= node_count <= max_node_count) { fail :bad_node_count(node_count) }
+  measures = parallel.filled_by(edges.size.ceil_div(edges_per_pile), number => {
+    measure(node_count, edges.chunk_up_to(number, edges_per_pile))
+  })
+
+  var lengths = no_lengths
+  for number, more in measures {
+    invariant are_inside(node_count, edges.first_items(number * edges_per_pile))
+    invariant lengths.cover(edges.first_items(number * edges_per_pile))
+
+    match more {
+      :fit(some_lengths) => lengths = lengths.and_also(some_lengths)
+      :stray(edge) => fail :no_such_node(edge)
+    }
+  }
+
+  lengths
+}
+
+type Measure = fit(Lengths) | stray(Edge)
+
+fn measure(node_count: Int, edges: [Edge]) -> Measure {
+  claim (result is :fit(_)) == are_inside(node_count, edges)
+  claim if result is :fit(lengths) { lengths.cover(edges) }
+
+  var lengths = no_lengths
+  for at, edge in edges {
+    invariant are_inside(node_count, edges[..at]) and lengths.cover(edges[..at])
+
+    if not (0 <= edge.from < node_count and 0 <= edge.to < node_count) { return :stray(edge) }
+    lengths =
       lengths.and_also(Lengths { shortest: edge.length, longest: edge.length, total: edge.length })
-    },
-    (some_lengths, more) => some_lengths.and_also(more),
-  )
+  }
+
+  :fit(lengths)
 }
 
 fn Lengths.and_also(self, more: Lengths) -> Lengths {
@@ -125,13 +158,34 @@ fn Lengths.and_also(self, more: Lengths) -> Lengths {
 
 // The claims above are written in terms of these definitions.
 
-pub spec fn Graph.has_edge(self, edge: Edge) -> Bool {
-  Links { starts, others, lengths } = @arrivals
-  0 <= edge.to < @node_count() and any at in starts[edge.to]..starts[edge.to + 1] {
+pub spec fn Graph.has_edge(self, edge: Edge) -> Bool { arrives(@arrivals, @lengths, edge) }
+
+spec fn arrives(arrivals: Links, measured: Lengths, edge: Edge) -> Bool {
+  opaque
+  Links { starts, others, lengths } = arrivals
+  0 <= edge.to < starts.size - 1 and any at in starts[edge.to]..starts[edge.to + 1] {
     others.get(at) is some(from)
       and from == edge.from
-      and (lengths.get(at) else @lengths.longest) == edge.length
+      and (lengths.get(at) else measured.longest) == edge.length
   }
+}
+
+// Whether the lists are well formed, no edge is longer than the longest, and if all are equally
+// long, the list that `hops` returns has the same edges.
+spec fn are_in_step(arrivals: Links, departures: Links?, lengths: Lengths) -> Bool {
+  opaque
+  node_count = arrivals.starts.size - 1
+  onward = departures else arrivals
+  node_count >= 0
+    and arrivals.is_laid_out(node_count, lengths.differ())
+    and (every edge: Edge {
+      if arrives(arrivals, lengths, edge) { edge.length <= lengths.longest }
+    })
+    and (lengths.differ()
+      or (onward.is_laid_out(node_count, false) and every link: Link {
+        arrives(arrivals, lengths, Edge { from: link.node, to: link.other, length: link.length })
+          == (onward.has(link) and link.length == lengths.longest)
+      }))
 }
 
 pub spec fn fits(node_count: Int, edges: [Edge]) -> Bool {

@@ -1,0 +1,115 @@
+part of edges
+
+spec fn are_inside(node_count: Int, edges: [Edge]) -> Bool {
+  every edge in edges { 0 <= edge.from < node_count and 0 <= edge.to < node_count }
+}
+
+spec fn Lengths.cover(self, edges: [Edge]) -> Bool {
+  every edge in edges { @shortest <= edge.length <= @longest }
+}
+
+spec fn is_list_of(
+  links: Links,
+  node_count: Int,
+  edges: [Edge],
+  under: Under,
+  lengths: Lengths,
+) -> Bool {
+  fits(node_count, edges)
+    and lengths.cover(edges)
+    and links.is_laid_out(node_count, lengths.differ())
+    and every node in 0..node_count { links.lists(node, edges, under, lengths.differ()) }
+}
+
+proof fn lists_what_is_given(
+  links: Links,
+  node_count: Int,
+  edges: [Edge],
+  under: Under,
+  lengths: Lengths,
+  link: Link,
+) {
+  require is_list_of(links, node_count, edges, under, lengths)
+
+  claim is_given(link, edges, under)
+    == (links.has(link) and (lengths.differ() or link.length == lengths.longest))
+
+  if link.node < node_count {
+    prove links.lists(link.node, edges, under, lengths.differ())
+    prove every length: u32 {
+      if is_given(Link { ..link, length }, edges, under) {
+        lengths.shortest <= length <= lengths.longest
+      }
+    }
+  }
+}
+
+proof fn arrives_if_given(
+  arrivals: Links,
+  node_count: Int,
+  edges: [Edge],
+  under: Under,
+  lengths: Lengths,
+  edge: Edge,
+) {
+  require is_list_of(arrivals, node_count, edges, under, lengths), under is not :from
+
+  claim arrives(arrivals, lengths, edge)
+    == (edges.has(edge)
+      or (under is :both and edges.has(Edge { from: edge.to, to: edge.from, length: edge.length })))
+
+  if u32.of(edge.to) is some(node) and u32.of(edge.from) is some(other) {
+    link = Link { node, other, length: edge.length }
+    lists_what_is_given(arrivals, node_count, edges, under, lengths, link)
+    prove arrives(arrivals, lengths, edge)
+      == (arrivals.has(link) and (lengths.differ() or link.length == lengths.longest))
+  }
+}
+
+proof fn lists_are_in_step(
+  arrivals: Links,
+  departures: Links?,
+  lengths: Lengths,
+  node_count: Int,
+  edges: [Edge],
+  under: Under,
+) {
+  spec onward = departures else arrivals
+
+  require is_list_of(arrivals, node_count, edges, under, lengths), under is not :from
+  require lengths.differ()
+    or is_list_of(onward, node_count, edges, if under is :to { :from } else { :both }, lengths)
+
+  claim are_in_step(arrivals, departures, lengths)
+  claim every edge: Edge {
+    arrives(arrivals, lengths, edge)
+      == (edges.has(edge)
+        or (under is :both
+          and edges.has(Edge { from: edge.to, to: edge.from, length: edge.length })))
+  }
+
+  prove every edge: Edge {
+    arrives(arrivals, lengths, edge)
+      == (edges.has(edge)
+        or (under is :both
+          and edges.has(Edge { from: edge.to, to: edge.from, length: edge.length })))
+  } by {
+    arrives_if_given(arrivals, node_count, edges, under, lengths, edge)
+  }
+
+  if not lengths.differ() {
+    prove every link: Link {
+      arrives(arrivals, lengths, Edge { from: link.node, to: link.other, length: link.length })
+        == (onward.has(link) and link.length == lengths.longest)
+    } by {
+      lists_what_is_given(
+        onward,
+        node_count,
+        edges,
+        if under is :to { :from } else { :both },
+        lengths,
+        link,
+      )
+    }
+  }
+}
