@@ -1,6 +1,11 @@
 // What "the true shortest distance" means, for the claims. Nothing here is compiled.
 
+part proofs/walks
+
 import ./edges { Edge, Graph }
+
+// The distance between two nodes that have no walk. Every real one is less.
+pub const no_path = Int.max_value()
 
 pub spec data Walk { edges: List<Edge> }
 
@@ -35,4 +40,31 @@ pub spec fn is_distance(graph: Graph, from: Int, to: Int, distance: Int) -> Bool
 pub spec fn neighborhood(graph: Graph, owner: Int, radius: Int) -> List<Int> {
   range_list(0, graph.node_count())
     .filter(node => node != owner and not is_at_least(graph, owner, node, radius + 1))
+}
+
+// The length of the shortest walk, or `no_path` if there's none.
+pub spec fn distance(graph: Graph, from: Int, to: Int) -> Int {
+  opaque
+
+  claim 0 <= result <= no_path
+
+  least_length(graph, from, to, 0)
+}
+
+spec fn least_length(graph: Graph, from: Int, to: Int, least: Int) -> Int {
+  decreases no_path - least
+
+  claim min(least, no_path) <= result <= no_path
+  claim result == no_path or has_walk(graph, from, to, result)
+  claim every length in least..result { not has_walk(graph, from, to, length) }
+
+  if least >= no_path { return no_path }
+  if has_walk(graph, from, to, least) { least } else { least_length(graph, from, to, least + 1) }
+}
+
+// Whether an edge is the first of a shortest walk to a node.
+pub spec fn is_on_the_way(graph: Graph, edge: Edge, to: Int) -> Bool {
+  graph.has_edge(edge)
+    and distance(graph, edge.from, to) == edge.length + distance(graph, edge.to, to)
+    and distance(graph, edge.from, to) < no_path
 }

@@ -113,3 +113,12 @@ proof fn lists_are_in_step(
     }
   }
 }
+
+pub proof fn edge_fits(graph: Graph, edge: Edge) {
+  require graph.has_edge(edge)
+
+  claim 0 <= edge.from < graph.node_count() and 0 <= edge.to < graph.node_count()
+  claim edge.length <= graph.longest_length()
+
+  proof unfold are_in_step(graph.arrivals, graph.departures, graph.lengths)
+}

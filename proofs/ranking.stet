@@ -1,0 +1,149 @@
+part of ranking
+
+spec fn is_unsigned(rank: F64) -> Bool { 0.0 <= rank <= 1.0 and rank.bits() < 1 << 63 }
+
+spec fn Ranked.is_lower(self, other: Ranked) -> Bool {
+  @rank < other.rank or (@rank == other.rank and @node < other.node)
+}
+
+// Whether these are in order, and each is one of `all`.
+spec fn is_sorted_part(part: [Ranked], all: [Ranked]) -> Bool {
+  (every j in 0..part.size {
+    every i in 0..j { part[i].is_lower(part[j]) }
+  })
+    and every one in part {
+      any other in all { identical(one, other) }
+    }
+}
+
+spec fn in_band(all: [Ranked], scale: u32, band: Int) -> List<Ranked> {
+  bucket(all, one => band_of(one, scale), band)
+}
+
+spec fn is_band(part: [Ranked], all: [Ranked], scale: u32, band: Int) -> Bool {
+  opaque
+  is_sorted_part(part, all)
+    and every one in part { band_of(one, scale) == band and is_unsigned(one.rank) }
+}
+
+proof fn sorted_band(before: [Ranked], after: [Ranked], all: [Ranked], scale: u32, band: Int) {
+  require identical(before, in_band(all, scale, band)), is_sorted_part(after, before)
+  require every one in all { is_unsigned(one.rank) }
+
+  claim is_band(after, all, scale, band)
+}
+
+proof fn bits_are_in_order(a: Ranked, b: Ranked) {
+  require is_unsigned(a.rank), is_unsigned(b.rank)
+
+  claim (a.rank < b.rank) == (a.bits() < b.bits())
+  claim (a.rank == b.rank) == (a.bits() == b.bits())
+}
+
+proof fn lower_band_is_lower(a: Ranked, b: Ranked, scale: u32) {
+  require 0.0 <= a.rank <= 1.0, 0.0 <= b.rank <= 1.0, band_of(a, scale) < band_of(b, scale)
+
+  claim a.rank < b.rank
+
+  if b.rank <= a.rank { prove b.rank * F64(scale) <= a.rank * F64(scale) }
+}
+
+spec fn are_bands(ranked: [Ranked], bounds: [Int], all: [Ranked], scale: u32) -> Bool {
+  bounds.size >= 1
+    and bounds[0] == 0
+    and bounds[bounds.size - 1] == ranked.size
+    and buckets.are_rising(bounds)
+    and every i in 0..bounds.size - 1 { is_band(ranked[bounds[i]..bounds[i + 1]], all, scale, i) }
+}
+
+proof fn bands_are_in_order(ranked: [Ranked], bounds: [Int], all: [Ranked], scale: u32) {
+  require are_bands(ranked, bounds, all, scale)
+
+  claim is_sorted_part(ranked, all)
+
+  prove every at, one in ranked {
+    any other in all { identical(one, other) }
+  } by {
+    is_in_its_band(ranked, bounds, all, scale, at)
+  }
+
+  prove every j in 0..ranked.size {
+    every i in 0..j { ranked[i].is_lower(ranked[j]) }
+  } by {
+    is_in_its_band(ranked, bounds, all, scale, i)
+    is_in_its_band(ranked, bounds, all, scale, j)
+    if bucket_at(bounds, i) < bucket_at(bounds, j) {
+      lower_band_is_lower(ranked[i], ranked[j], scale)
+    }
+  }
+}
+
+proof fn is_in_its_band(ranked: [Ranked], bounds: [Int], all: [Ranked], scale: u32, at: Int) {
+  require are_bands(ranked, bounds, all, scale), 0 <= at < ranked.size
+
+  spec band = bucket_at(bounds, at)
+
+  claim band_of(ranked[at], scale) == band and 0.0 <= ranked[at].rank <= 1.0
+  claim any other in all { identical(ranked[at], other) }
+  claim every i in bounds[band]..at { ranked[i].is_lower(ranked[at]) }
+
+  part = ranked[bounds[band]..bounds[band + 1]]
+  prove is_band(part, all, scale, band)
+  prove every i in bounds[band]..at + 1 { identical(ranked[i], part[i - bounds[band]]) }
+}
+
+proof fn bands_have_all(bounds: [Int], all: [Ranked], scale: u32, band: Int) {
+  require are_starts(bounds, all, one => band_of(one, scale)), 0 <= band < bounds.size
+
+  claim bounds[band] == all.count(one => band_of(one, scale) < band)
+
+  if band > 0 {
+    bands_have_all(bounds, all, scale, band - 1)
+    one_more_band(all, scale, band - 1)
+  }
+}
+
+proof fn one_more_band(all: [Ranked], scale: u32, band: Int) {
+  claim all.count(one => band_of(one, scale) < band + 1)
+    == all.count(one => band_of(one, scale) < band) + in_band(all, scale, band).size
+}
+
+proof fn sorted_are_in_turn(ranks: [F64], ranked: [Ranked], found: [Source]) {
+  require ranked.size == ranks.size, found.size == ranks.size
+  require every j in 0..ranked.size {
+    every i in 0..j { ranked[i].is_lower(ranked[j]) }
+  }
+
+  require every turn, one in ranked {
+    one.node < ranks.size
+      and one.rank == ranks[one.node]
+      and found[turn].node == one.node
+      and is_weight_for(found[turn].weight, ranks[one.node])
+  }
+
+  claim are_in_turn(found, ranks)
+
+  prove every j in 0..found.size {
+    every i in 0..j { is_lower(ranks, found[i].node, found[j].node) }
+  }
+
+  prove found.all_distinct(source => Int(source.node))
+
+  pigeonhole_in_range(found, source => Int(source.node), 0, found.size)
+  prove every turn, source in found { turn_of(found, source.node) == turn } by {
+    unfold turn_of(found, source.node)
+  }
+}
+
+spec fn is_in_node_order(part: [Ranked]) -> Bool {
+  opaque
+  part.strictly_sorted((a, b) => a.node < b.node) and every one in part { is_unsigned(one.rank) }
+}
+
+proof fn band_is_in_node_order(all: [Ranked], scale: u32, band: Int) {
+  require every node, one in all { one.node == node and is_unsigned(one.rank) }
+
+  claim is_in_node_order(in_band(all, scale, band))
+
+  prove all.strictly_sorted((a, b) => a.node < b.node)
+}
