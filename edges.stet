@@ -100,6 +100,9 @@ internal fn Graph.length_of(self, node: Int, at: Int) -> u32 {
 
 // The nodes that each node has an edge to, if distances can be counted in hops.
 internal fn Graph.hops(self) -> read Links? {
+  claim if result is some(onward) { @are_hops(onward) }
+
+  proof unfold are_in_step(@arrivals, @departures, @lengths)
   if @lengths.differ() or @lengths.longest == 0 { return none }
   if @departures is some(departures) { departures } else { @arrivals }
 }
@@ -186,6 +189,14 @@ spec fn are_in_step(arrivals: Links, departures: Links?, lengths: Lengths) -> Bo
         arrives(arrivals, lengths, Edge { from: link.node, to: link.other, length: link.length })
           == (onward.has(link) and link.length == lengths.longest)
       }))
+}
+
+// Whether all edges are equally long, and these links list them under the nodes that they leave.
+internal spec fn Graph.are_hops(self, onward: Links) -> Bool {
+  @longest_length() > 0 and onward.is_laid_out(@node_count(), false) and every link: Link {
+    @has_edge(Edge { from: link.node, to: link.other, length: link.length })
+      == (onward.has(link) and link.length == @longest_length())
+  }
 }
 
 pub spec fn fits(node_count: Int, edges: [Edge]) -> Bool {

@@ -2,42 +2,53 @@
 // hop at a time, and a search stops at any node where its source isn't among the k + 2 lowest
 // ranked so far. So at each hop, a node keeps the lowest of its own and its neighbors' last ones.
 
+part proofs/hops
+
 import parallel
 import cpu/simd512
-import ./links { Links }
-import ./lowest { Merger, end_mark, is_new, key_of, lanes }
-import ./lows { Plane, plane_turns }
+import ./edges { Edge }
+import ./links { Link, Links }
+import ./lowest { Goal, Merger, end_mark, has_row, is_new, key_of, lanes }
+import ./lows { Plane, Union, has_set, has_turn, plane_turns, set_of }
 import ./ranking { Source }
-import ./rings { RowId }
+import ./rings { RowId, is_chain, is_final, is_link }
+import ./rows { Reach, are_neighbors, counts_hops, reach_of }
 import ./sketch { Sketch }
+import ./truth { Job }
+import ./walks { no_path }
 
 // What a node's neighbors read: the start of the row that the last hop gave it, or 0 if it gave
 // none, and a limit that its keys are under. The limit is odd until it has all k + 2 keys.
 data News { start: u32, limit: u32 }
 
 // One block's rows from one hop, and what it took to make them.
-data Advance { rows: List<u32>, found: Int, work: Int }
+data Advance { rows: List<u32>, found: Size, work: Int }
 
 // A set has this many bits for each key in a row. It's tried for a node whose limit would come
 // within it, if the node's neighborhood grew by this much.
 const bits_per_key = 16
 const hoped_growth = 24
 
+type Bits = Int where 0 <= it <= 12
+
 pub type Spread {
   keep: Int,
   // A block has 2 to this power of nodes.
-  block_bits: Int,
+  block_bits: Bits,
   // For each block, its rows from each hop.
   history: List<List<List<u32>>>,
   latest: List<RowId>,
   news: List<News>,
   // Each node has a set of this many planes in each list. A hop reads one and adds to the other.
   // Until the sets are made, each list has a spare plane for each block, so that it can be split.
-  planes: Int = 0,
+  planes: Size = 0,
   sets: List<Plane>,
   next_sets: List<Plane>,
   found: Int,
   work: Int = 0,
+  // How many hops the searches have gone.
+  hop: Size = 0,
+  job: ProofOnly<Job>,
 }
 
 // Whether every key, and every position in a block's rows, fits in 32 bits.
@@ -45,21 +56,19 @@ pub fn can_hold(node_count: Size, k: Int) -> Bool {
   node_count < 1 << 31 and min(k, node_count) < 1 << 27
 }
 
-pub fn Spread.new(sources: [Source], k: Int) -> Spread {
+pub fn Spread.new(sources: [Source], k: Int, job: ProofOnly<Job>) -> Spread {
   require can_hold(sources.size, k)
+  proved require counts_hops(job) and identical(sources, job.sources) and k == job.k
+
+  claim result.is_under_way(job)
 
   keep = min(k, sources.size) + 2
 
   // Lists of up to about 16 KB get huge pages, and their memory can be used again for sketches.
-  block_bits = max(12 - u64(keep).bit_width(), 4)
-  var keys = List.filled(sources.size, u32(0))
-  for turn, source in sources { keys[source.node] = key_of(u32(turn)) }
-
-  history = parallel.map(keys.chunks(1 << block_bits).list(), own_keys => {
-    var rows = List.filled(4 * own_keys.size + lanes, end_mark)
-    for place, key in own_keys { rows[4 * place..][..3].copy_from([0, 0, key]) }
-
-    List.filled(1, rows)
+  block_bits: Bits = max(12 - u64(keep).bit_width(), 4)
+  keys = own_keys(sources)
+  history = parallel.filled_by(keys.size.ceil_div(1 << block_bits), block => {
+    List.filled(1, first_rows(keys.chunk_up_to(block, 1 << block_bits)))
   })
 
   latest = List.filled_by(sources.size, node => {
@@ -68,7 +77,7 @@ pub fn Spread.new(sources: [Source], k: Int) -> Spread {
 
   news = latest.map(row => News { start: row.start, limit: u32(2 * sources.size + 1) })
   sets = lows.empty(history.size)
-  Spread {
+  spread = Spread {
     keep,
     block_bits,
     history,
@@ -77,83 +86,335 @@ pub fn Spread.new(sources: [Source], k: Int) -> Spread {
     next_sets: copy sets,
     sets,
     found: sources.size,
+    job,
   }
+
+  prove every node in 0..sources.size { spread.has_node(node) } by {
+    is_in_block(node, block_bits, sources.size)
+    spec own = keys.chunk_up_to(node >> block_bits, 1 << block_bits)
+    prove own[node & ((1 << block_bits) - 1)] == keys[node]
+    prove are_first_rows(spread.history[node >> block_bits][0], own)
+    node_starts(spread, node, own, node & ((1 << block_bits) - 1))
+  }
+
+  spread
+}
+
+fn own_keys(sources: [Source]) -> List<u32> {
+  claim result.size == sources.size
+  claim if ranking.has_each_once(sources) {
+    every node, key in result { key == 2 * ranking.turn_of(sources, node) }
+  }
+
+  var keys = List.filled(sources.size, u32(0))
+  for turn, source in sources {
+    invariant if ranking.has_each_once(sources) {
+      every node, key in keys {
+        ranking.turn_of(sources, node) >= turn or key == 2 * ranking.turn_of(sources, node)
+      }
+    }
+
+    keys[source.node] = key_of(u32(turn))
+  }
+
+  keys
+}
+
+// A row for each node, with just its own key.
+fn first_rows(keys: [u32]) -> List<u32> {
+  claim are_first_rows(result, keys)
+
+  var list = List.filled(4 * keys.size + lanes, end_mark)
+  for place, key in keys {
+    invariant every at in 0..keys.size {
+      list[4 * at + 3] == end_mark and (at >= place or list[4 * at + 2] == keys[at])
+    }
+
+    list[4 * place + 2] = key
+  }
+
+  list
 }
 
 // Advances until every search has stopped, and returns true. On a graph with long paths, each hop
 // changes little but costs as much, so it returns false once it has done more work than `tolerance`
 // for each node that it found.
 pub fn Spread.finish(edit self, departures: Links, tolerance: Int) -> Bool {
+  spec job = old @job
+
+  proved require @is_under_way(@job) and are_departures(@job, departures)
+
+  claim if result { @is_done(job) } else { @is_under_way(job) }
+
   var next_news = List.filled(@news.size, News { start: 0, limit: 0 })
   while @work <= tolerance * @found {
+    invariant @is_under_way(job) and next_news.size == job.size()
+
     // Until rows are mostly full, sets would be no help, and could take more memory than they do.
     if @planes == 0 and @found > @news.size * @keep { @make_sets() }
-    last = Last {
-      keep: @keep,
-      block_bits: @block_bits,
-      rows: @history.map(hops => hops[hops.size - 1][..]),
-      news: @news,
-      planes: @planes,
-      sets: @sets,
+    spec before = self
+    advances = @advance_all(departures, edit next_news)
+    found = advances.sum(each_block => each_block.found)
+    if found == 0 {
+      proof nothing_moved(before, self, next_news, advances, departures)
+      return true
     }
 
-    block_size = 1 << @block_bits
-    history = @history[..]
-    edit latest = @latest[..]
-    edit next_sets = @next_sets[..]
-    var advances = List.filled(history.size, Advance { rows: [], found: 0, work: 0 })
-    parallel.each_index(history.size, block => {
-      advances[block] = advance(
-        last,
-        departures,
-        block * block_size,
-        history[block],
-        edit latest.chunk_up_to(block, block_size),
-        edit next_news.chunk_up_to(block, block_size),
-        edit next_sets.chunk_up_to(block, max(block_size * last.planes, 1)),
-      )
-    })
-
-    found = advances.sum(each_block => each_block.found)
-    if found == 0 { return true }
+    spec moved = self
+    spec made = advances
     @found += found
     @work += advances.sum(each_block => each_block.work) + @news.size / 4
+    @hop += 1
     swap(edit @news, edit next_news)
     swap(edit @sets, edit @next_sets)
-    for block, one in take advances { @history[block].push(take one.rows) }
+    add_rows(edit @history, advances)
+    proof one_more_hop(before, moved, self, made)
   }
 
   false
 }
 
-fn Spread.make_sets(edit self) {
-  planes = (bits_per_key * @keep).ceil_div(plane_turns)
-  var sets = lows.empty(@news.size * planes)
-  sets.parallel_chunks(planes << @block_bits, (first, edit own_sets) => {
-    first_node = first / planes
-    history = @history[first_node >> @block_bits][..]
-    for place, row in @latest[first_node..][..own_sets.size / planes] {
-      lows.add(edit own_sets.chunk(place, planes), history[row.hop][row.start..])
+fn add_rows(edit history: [List<List<u32>>], take advances: List<Advance>) {
+  proved require history.size == advances.size
+
+  claim every block, one in advances { history[block] == (old history)[block] + [one.rows] }
+
+  spec all = advances
+  for block, one in take advances {
+    invariant every at, hops in history {
+      hops == if at < block { (old history)[at] + [all[at].rows] } else { (old history)[at] }
     }
+
+    history[block].push(take one.rows)
+  }
+}
+
+// Takes each block one hop farther.
+fn Spread.advance_all(edit self, departures: Links, edit next_news: [News]) -> List<Advance> {
+  proved require @is_under_way(@job)
+    and are_departures(@job, departures)
+    and next_news.size == @news.size
+
+  claim (old self).has_moved(self, next_news, result)
+
+  spec before = self
+  last = Last {
+    keep: @keep,
+    block_bits: @block_bits,
+    rows: @history.map(hops => hops[hops.size - 1][..]),
+    news: @news,
+    planes: @planes,
+    sets: @sets,
+    hop: @hop,
+    job: @job,
+  }
+
+  proof last_is_valid(before, last)
+  block_size: Size = 1 << @block_bits
+  set_size: Size = max(block_size * @planes, 1)
+  prove every block in 0..@history.size { before.block_is_ready(block) } by {
+    readies_block(before, block)
+  }
+
+  proof if @planes > 0 { as_many_chunks(@latest.size, block_size, @planes) }
+  advance_blocks(
+    last,
+    departures,
+    @history,
+    block_size,
+    set_size,
+    edit @latest,
+    edit next_news,
+    edit @next_sets,
+  )
+}
+
+fn advance_blocks(
+  last: Last,
+  departures: Links,
+  history: [List<List<u32>>],
+  block_size: Size,
+  set_size: Size,
+  edit latest: [RowId],
+  edit news: [News],
+  edit sets: [Plane],
+) -> List<Advance> {
+  spec now = last.now()
+
+  proved require last.is_valid()
+    and are_departures(last.job, departures)
+    and news.size == latest.size
+    and block_size > 0
+    and set_size > 0
+  proved require history.size == latest.size.ceil_div(block_size)
+    and history.size == sets.size.ceil_div(set_size)
+  proved require every block, hops in history {
+    now.is_ready(
+      block * block_size,
+      hops,
+      chunk_of(latest, block, block_size),
+      chunk_of(sets, block, set_size),
+    )
+  }
+
+  claim result.size == history.size and every block, made in result {
+    now.has_moved(
+      block * block_size,
+      chunk_of(old latest, block, block_size),
+      chunk_of(latest, block, block_size),
+      chunk_of(news, block, block_size),
+      chunk_of(sets, block, set_size),
+      made,
+    )
+  }
+
+  all = whole(latest, sets)
+  var advances = List.filled(history.size, Advance { rows: [], found: 0, work: 0 })
+  parallel.each_index(history.size, block => {
+    invariant every at in 0..block {
+      now.has_moved(
+        at * block_size,
+        chunk_of(old latest, at, block_size),
+        chunk_of(latest, at, block_size),
+        chunk_of(news, at, block_size),
+        chunk_of(sets, at, set_size),
+        advances[at],
+      )
+    }
+
+    invariant every at in block * block_size..latest.size { latest[at] == (old latest)[at] }
+    invariant every at in block * set_size..sets.size { identical(sets[at], (old sets)[at]) }
+
+    spec (latest_before, news_before, sets_before) = (latest, news, sets)
+    advances[block] = advance(
+      last,
+      departures,
+      block * block_size,
+      history[block],
+      edit latest.chunk_up_to(block, block_size),
+      edit news.chunk_up_to(block, block_size),
+      edit sets.chunk_up_to(block, set_size),
+      chunks_of(all, block, block_size, set_size),
+    )
+
+    proof other_chunks_stay(latest_before, latest, block, block_size)
+    proof other_chunks_stay(news_before, news, block, block_size)
+    proof other_chunks_stay(sets_before, sets, block, set_size)
+  })
+
+  advances
+}
+
+// A parallel pass's `proved require` can't rest on an invariant. So `advance` is given a copy of
+// its chunks as they were before the loop, which only the proof sees.
+spec data Chunks { latest: List<RowId>, sets: List<Plane> }
+
+inline fn whole(latest: [RowId], sets: [Plane]) -> ProofOnly<Chunks> {
+  proof_only(Chunks { latest, sets })
+}
+
+inline fn chunks_of(
+  all: ProofOnly<Chunks>,
+  block: Int,
+  block_size: Size,
+  set_size: Size,
+) -> ProofOnly<Chunks> {
+  proof_only(
+    Chunks {
+      latest: chunk_of(all.latest, block, block_size),
+      sets: chunk_of(all.sets, block, set_size),
+    }
+  )
+}
+
+fn Spread.make_sets(edit self) {
+  proved require @is_under_way(@job)
+
+  claim @is_under_way(old @job)
+
+  planes = (bits_per_key * @keep).ceil_div(plane_turns)
+  block_size = 1 << @block_bits
+  var sets = lows.empty(@news.size * planes)
+  spec blank = sets
+  spec before = self
+  prove every block in 0..@history.size { before.block_has_rows(block) } by {
+    finds_rows(before, block)
+  }
+
+  parallel.each_index(@history.size, block => {
+    invariant every at in 0..block {
+      are_filled(
+        chunk_of(sets, at, block_size * planes),
+        planes,
+        @job,
+        at * block_size,
+        chunk_of(@latest, at, block_size).size,
+        @hop,
+      )
+    }
+
+    fill_sets(
+      edit sets.chunk_up_to(block, block_size * planes),
+      planes,
+      @history[block],
+      @latest.chunk_up_to(block, block_size),
+      @job,
+      block * block_size,
+      @hop,
+    )
   })
 
   @planes = planes
   @next_sets = lows.empty(sets.size)
   @sets = sets
+  prove every node in 0..@news.size { @has_node(node) } by { has_new_sets(before, self, node) }
+}
+
+// Gives each of a block's nodes the turns of its latest row.
+fn fill_sets(
+  edit sets: [Plane],
+  planes: Size,
+  history: [List<u32>],
+  latest: [RowId],
+  job: ProofOnly<Job>,
+  first: Int,
+  hop: Int,
+) {
+  proved require have_rows(history, latest, job, first, hop) and latest.size < 1 << 31
+
+  claim if are_blank(old sets) { are_filled(sets, planes, job, first, latest.size, hop) }
+
+  for place, row in latest {
+    invariant if are_blank(old sets) {
+      are_filled(sets, planes, job, first, place, hop)
+        and are_blank(sets[min(place * planes, sets.size)..])
+    }
+
+    spec before = sets
+    prove has_latest(history, row, reach_of(job, first + place), hop)
+    lows.add(
+      edit sets.chunk(place, planes),
+      history[row.hop][row.start..],
+      proof_only(reach_of(job, first + place).turns(hop)),
+    )
+    proof if are_blank(old sets) { one_more_set(before, sets, planes, job, first, place, hop) }
+  }
 }
 
 // What the last hop left, for all of the blocks.
 data Last {
   keep: Int,
-  block_bits: Int,
+  block_bits: Bits,
   rows: List<[u32]>,
   news: [News],
-  planes: Int,
+  planes: Size,
   sets: [Plane],
+  hop: Size,
+  job: ProofOnly<Job>,
 }
 
 // A neighbor's row from the last hop.
-data Offer { block: u32, start: u32 }
+data Offer { block: u32, start: u32, node: ProofOnly<u32> = proof_only(0) }
 
 // A node that has offers, which begin where the last such node's end.
 data Merge { place: Int, limit: u32, end: Int }
@@ -168,77 +429,378 @@ simd fn advance(
   edit latest: [RowId],
   edit news: [News],
   edit sets: [Plane],
+  was: ProofOnly<Chunks>,
 ) -> Advance {
+  spec now = last.now()
+
+  proved require last.is_valid() and are_departures(last.job, departures)
+  proved require news.size == latest.size and identical(latest, was.latest)
+  proved require identical(sets, was.sets)
+  proved require now.is_ready(first, history, was.latest, was.sets)
+
+  claim now.has_moved(first, old latest, latest, news, sets, result)
+
   simd512.enable()
-  (keep, planes, bits, hop) = (last.keep, last.planes, last.block_bits & 63, u32(history.size))
+  (keep, planes, hop) = (last.keep, last.planes, u32(last.hop + 1))
   starts = departures.starts[first..=first + news.size]
   others = departures.others[..]
   all_news = last.news
   var made = Advance { rows: [], found: 0, work: 0 }
   var merges = List<Merge>(), offers = List<Offer>(), count: Size = 0
   var low_keys = List.filled(min(keep, planes * plane_turns), u32(0))
+  spec var stages = List.filled(latest.size, Stage.untouched)
+  proof starts_block(now, first, history, Block { latest, news, sets, made })
   for place, own in all_news[first..first + news.size] {
+    invariant now.is_at(first, old latest, Block { latest, news, sets, made }, stages)
+      and stages.size == latest.size
+    invariant every at, stage in stages { (stage is :untouched) == (at >= place) }
+    invariant are_waiting(stages, merges) and every merge in merges { merge.place < place }
+    invariant count <= offers.size and last.are_merges(first, merges, offers[..count])
+    invariant low_keys.size == min(keep, planes * plane_turns)
+
+    spec node = first + place
+    spec before = Block { latest, news, sets, made }
+    spec listed = offers[..count]
+    spec earlier = merges
+    proof finds_place(now, first, old latest, before, stages, place)
+    proof knows_node(last, departures, node)
     news[place] = News { start: 0, limit: own.limit }
+    (from, to) = (starts[place], starts[place + 1])
 
     // A node that has the lowest ranks of all will never change again.
-    if own.limit == 2 * keep { continue }
-    (from, to) = (starts[place], starts[place + 1])
+    if own.limit == 2 * keep {
+      proof rows.lowest_of_all_is_still(now.reach(node), now.hop)
+      proof stays_put(now, node, latest[place], news[place], set_of(sets, place, planes), made)
+      proof one_more_place(
+        now,
+        first,
+        old latest,
+        before,
+        Block { latest, news, sets, made },
+        stages,
+        place,
+        :moved,
+      )
+      spec stages = stages.with_item_at(place, :moved)
+      continue
+    }
+
     others.prefetch(from + 8 * lanes)
     if own.limit % 2 == 0 and own.limit / 2 <= hoped_growth * planes * plane_turns {
-      edit set = sets.chunk(place, planes)
-      if lows.merge(last.sets, first + place, others[from..], to - from, edit set, edit low_keys) {
-        _ = made.add_row(low_keys, keep, hop, edit latest[place], edit news[place])
+      proof chunk_is_set(sets, place, planes)
+      is_moved = merge_sets(
+        last,
+        first + place,
+        others[from..],
+        to - from,
+        hop,
+        edit low_keys,
+        edit made,
+        edit latest[place],
+        edit news[place],
+        edit sets.chunk(place, planes),
+      )
+      proof chunk_is_set(sets, place, planes)
+      proof others_are_alone(before.sets, sets, place, planes)
+      if is_moved {
+        proof one_more_place(
+          now,
+          first,
+          old latest,
+          before,
+          Block { latest, news, sets, made },
+          stages,
+          place,
+          :moved,
+        )
+        spec stages = stages.with_item_at(place, :moved)
         continue
       }
     }
 
-    // No key can be kept unless it's under the limit of every neighbor.
-    var limit = own.limit, end = count
-    if offers.size < count + to - from {
-      offers.grow_to(2 * (count + to - from), Offer { block: 0, start: 0 })
+    (limit, end) = list_offers(last, first + place, own.limit, others, from, to, edit offers, count)
+    spec stage: Stage = if end > count { :waiting } else { :moved }
+    proof if end == count {
+      no_offer_is_still(last, node, limit)
+      stays_put(now, node, latest[place], news[place], set_of(sets, place, planes), made)
     }
 
-    for at in from..to {
-      if others.get(at + 32) is some(coming) { all_news.prefetch(coming) }
-      other = all_news[others[at]]
-      limit = min(limit, other.limit)
-      offers[end] = Offer { block: others[at] >> bits, start: other.start }
-      end += Int(other.start != 0)
+    proof one_more_place(
+      now,
+      first,
+      old latest,
+      before,
+      Block { latest, news, sets, made },
+      stages,
+      place,
+      stage,
+    )
+    spec stages = stages.with_item_at(place, stage)
+    if end > count {
+      merges.push(Merge { place, limit, end })
+      proof one_more_merge(last, first, earlier, listed, Merge { place, limit, end }, offers[..end])
     }
 
-    if end > count { merges.push(Merge { place, limit, end }) }
     count = end
   }
 
-  last_rows = last.rows[..]
   var merger = Merger.new(keep), done: Size = 0
   for number, Merge { place, limit, end } in merges {
+    invariant now.is_at(first, old latest, Block { latest, news, sets, made }, stages)
+      and stages.size == latest.size
+    invariant (every stage in stages { stage is not :untouched })
+      and are_waiting(stages, merges[number..])
+    invariant merger.is_idle(keep) and done == start_of(merges, number)
+
     if merges.get(number + 3) is some(coming) {
       prefetch_row(history[latest[coming.place].hop], latest[coming.place].start)
     }
 
-    for at in done..end {
-      if offers.get(at + 16) is some(coming) { prefetch_row(last_rows[coming.block], coming.start) }
-
-      merger.offer(last_rows[offers[at].block], offers[at].start, limit, 1)
-    }
-
+    spec node = first + place
+    spec before = Block { latest, news, sets, made }
+    proof first_is_waiting(stages, merges, number)
+    proof finds_place(now, first, old latest, before, stages, place)
+    proof finds_merge(last, first, merges, offers[..count], number)
+    prove has_latest(history, latest[place], now.reach(node), now.hop)
+    prove offers[..count][done..end] == offers[done..end]
+    size = merge_rows(
+      last,
+      first + place,
+      offers,
+      done,
+      end,
+      limit,
+      history[latest[place].hop],
+      latest[place].start,
+      edit merger,
+    )
     done = end
-    merger.offer(history[latest[place].hop], latest[place].start, limit, 0)
-    keys = merger.lowest(limit)
-    if made.add_row(keys, keep, hop, edit latest[place], edit news[place]) {
-      lows.add(edit sets[place * planes..][..planes], keys)
-    }
+    keys = merger.keys[..size]
+    proof chunk_is_set(sets, place, planes)
+    settle(
+      last,
+      first + place,
+      keys,
+      hop,
+      edit made,
+      edit latest[place],
+      edit news[place],
+      edit sets.chunk(place, planes),
+    )
+    proof chunk_is_set(sets, place, planes)
+    proof others_are_alone(before.sets, sets, place, planes)
+    proof one_more_place(
+      now,
+      first,
+      old latest,
+      before,
+      Block { latest, news, sets, made },
+      stages,
+      place,
+      :moved,
+    )
+    spec stages = stages.with_item_at(place, :moved)
   }
 
+  spec last_block = Block { latest, news, sets, made }
   if made.found > 0 { made.rows.grow_by(lanes, end_mark) }
   made.rows.shrink_to_fit()
+  proof ends_block(now, first, old latest, last_block, stages, made)
   made
 }
 
-inline fn prefetch_row(rows: [u32], start: Int) {
-  rows.prefetch(start)
-  rows.prefetch(start + lanes - 1)
+// Makes a node's next row from the sets, and returns false if they have too few turns for that.
+// `linked` begins with its neighbors.
+inline fn merge_sets(
+  last: Last,
+  node: Int,
+  linked: [u32],
+  degree: Int,
+  hop: u32,
+  edit keys: [u32],
+  edit made: Advance,
+  edit latest: RowId,
+  edit news: News,
+  edit set: [Plane],
+) -> Bool {
+  spec now = last.now()
+
+  proved require last.is_valid() and 0 <= node < last.job.size() and hop == last.hop + 1
+  proved require 0 <= degree <= linked.size and are_neighbors(last.job, node, linked[..degree])
+  proved require keys.size == min(last.keep, last.planes * plane_turns)
+    and now.is_waiting(node, news, set)
+    and now.is_untouched(node, set)
+
+  claim (old made).leads_to(made)
+  claim if result {
+    now.is_moved(node, old latest, latest, news, set, made)
+  } else {
+    latest == old latest and now.is_waiting(node, news, set)
+  }
+
+  spec union = Union { own: set, set: now.set(node), sets: now.sets, others: linked[..degree] }
+  proof knows_union(last, node, union)
+  is_full = lows.merge(last.sets, node, linked, degree, edit set, edit keys)
+  proof set_has_grown(now, node, news, union, set)
+  if not is_full { return false }
+  proof listed_is_goal(now, node, union, keys)
+  proof keys_are_in_set(now, node, keys, set)
+  _ = made.add_row(keys, last.keep, hop, edit latest, edit news, proof_only(now.reach(node)))
+  proof row_is_moved(now, node, old latest, latest, old news, news, set, made)
+  true
+}
+
+// Lists the rows that a node's neighbors got from the last hop, from `count` on. It returns a limit
+// on the keys, since none can be kept unless it's under that of every neighbor, and where they end.
+inline fn list_offers(
+  last: Last,
+  node: Int,
+  own_limit: u32,
+  others: [u32],
+  from: Int,
+  to: Int,
+  edit offers: List<Offer>,
+  count: Size,
+) -> (u32, Size) {
+  proved require last.is_valid()
+    and 0 <= node < last.job.size()
+    and own_limit == last.now().reach(node).limit(last.hop)
+  proved require 0 <= from <= to <= others.size
+    and are_neighbors(last.job, node, others[from..to])
+    and count <= offers.size
+
+  claim count <= result.1 <= offers.size and identical(offers[..count], (old offers)[..count])
+  claim last.are_offers(node, offers[count..result.1], result.0)
+
+  var limit = own_limit, end = count
+  if offers.size < count + to - from {
+    offers.grow_to(2 * (count + to - from), Offer { block: 0, start: 0 })
+  }
+
+  (all_news, bits) = (last.news, last.block_bits)
+  proof starts_offers(last, node)
+  for at in from..to {
+    invariant count <= end <= offers.size and identical(offers[..count], (old offers)[..count])
+    invariant last.has_offers(node, others[from..at], offers[count..end], limit)
+
+    if others.get(at + 32) is some(coming) { all_news.prefetch(coming) }
+    spec (before, limit_before) = (offers[count..end], limit)
+    other = all_news[others[at]]
+    limit = min(limit, other.limit)
+    offers[end] = Offer {
+      block: others[at] >> bits,
+      start: other.start,
+      node: proof_only(others[at]),
+    }
+
+    spec offer = offers[end]
+    end += Int(other.start != 0)
+    prove identical(offers[count..end], if other.start != 0 { before + [offer] } else { before })
+    proof one_more_offer(
+      last,
+      node,
+      others[from..to],
+      at - from,
+      before,
+      limit_before,
+      offer,
+      offers[count..end],
+      limit,
+    )
+    prove others[from..to][..at - from + 1] == others[from..at + 1]
+  }
+
+  proof ends_offers(last, node, others[from..to], offers[count..end], limit)
+  (limit, end)
+}
+
+// Merges a node's own row with `offers[from..to]`, and returns how many of the merger's keys are
+// its next row.
+inline fn merge_rows(
+  last: Last,
+  node: Int,
+  offers: [Offer],
+  from: Int,
+  to: Int,
+  limit: u32,
+  own_rows: [u32],
+  own_start: u32,
+  edit merger: Merger,
+) -> Size {
+  spec reach = reach_of(last.job, node)
+  spec goal = reach.goal(last.hop)
+
+  proved require last.is_valid()
+    and 0 <= from <= to <= offers.size
+    and last.are_offers(node, offers[from..to], limit)
+  proved require has_row(own_rows, own_start, reach.turns(last.hop)) and merger.is_idle(last.keep)
+
+  claim merger.is_idle(last.keep)
+    and result <= merger.keys.size
+    and goal.is_met_by(merger.keys[..result])
+
+  proof rows.goal_is_valid(reach, last.hop)
+  last_rows = last.rows[..]
+  for at in from..to {
+    invariant merger.aims_at(goal) and last.are_taken(node, offers[from..at], merger)
+
+    if offers.get(at + 16) is some(coming) { prefetch_row(last_rows[coming.block], coming.start) }
+
+    spec before = merger
+    spec turns = reach_of(last.job, offers[at].node).turns(last.hop)
+    proof offer_is_covered(last, node, offers[from..to], limit, at - from)
+    merger.offer(
+      last_rows[offers[at].block],
+      offers[at].start,
+      limit,
+      1,
+      proof_only(turns),
+      proof_only(goal),
+    )
+    proof takes_offer(last, node, offers[from..to], limit, at - from, before, merger)
+    prove offers[from..to][..at - from + 1] == offers[from..at + 1]
+  }
+
+  spec offered = merger
+  proof own_row_is_covered(reach, last.hop)
+  merger.offer(own_rows, own_start, limit, 0, proof_only(reach.turns(last.hop)), proof_only(goal))
+  proof takes_own_row(last, node, offers[from..to], limit, offered, merger)
+  merger.lowest(limit, proof_only(goal))
+}
+
+// Gives a node the row that a merge made.
+inline fn settle(
+  last: Last,
+  node: Int,
+  keys: [u32],
+  hop: u32,
+  edit made: Advance,
+  edit latest: RowId,
+  edit news: News,
+  edit set: [Plane],
+) {
+  spec now = last.now()
+  spec reach = now.reach(node)
+
+  proved require last.is_valid()
+    and hop == last.hop + 1
+    and now.is_waiting(node, news, set)
+    and reach.goal(last.hop).is_met_by(keys)
+
+  claim (old made).leads_to(made) and now.is_moved(node, old latest, latest, news, set, made)
+
+  proof goal_has_turns(reach, last.hop, keys)
+  if made.add_row(keys, last.keep, hop, edit latest, edit news, proof_only(reach)) {
+    lows.add(edit set, keys, proof_only(reach.turns(last.hop + 1)))
+    proof set_has_row(now, node, old news, old set, set)
+  }
+
+  proof row_is_moved(now, node, old latest, latest, old news, news, set, made)
+}
+
+inline fn prefetch_row(list: [u32], start: Int) {
+  list.prefetch(start)
+  list.prefetch(start + lanes - 1)
 }
 
 // Makes these keys a node's latest row, unless none is new. Returns whether it did.
@@ -249,10 +811,25 @@ inline fn Advance.add_row(
   hop: u32,
   edit latest: RowId,
   edit news: News,
+  reach: ProofOnly<Reach>,
 ) -> Bool {
+  proved require keep == reach.keep
+    and keep >= 1
+    and reach.hops.size < 1 << 31
+    and reach.goal(hop - 1).is_met_by(keys)
+  proved require news.start == 0 and news.limit == reach.limit(hop - 1)
+
+  claim (old self).leads_to(self) and result == (news.start != 0)
+  claim has_next_row(reach, hop - 1, old latest, latest, news, self)
+
+  proof goal_has_turns(reach, hop - 1, keys)
   new_count = keys.count(key => is_new(key))
   @work += keys.size
-  if new_count == 0 { return false }
+  if new_count == 0 {
+    prove every key in keys { key % 2 == 0 }
+    proof rows.still_row_stays(reach, hop - 1)
+    return false
+  }
 
   // Most of a block's nodes change, if any does.
   if @found == 0 { @rows.reserve(4096) }
@@ -264,20 +841,40 @@ inline fn Advance.add_row(
   if keys.size == keep { news.limit = (keys[keep - 1] | 1) + 1 }
   @rows.extend(keys)
   @rows.push(end_mark)
+  proof rows.rows_do_not_shrink(reach, hop - 1)
+  prove news.limit == reach.limit(hop)
+  proof writes_link(old @rows, @rows, keys, reach, hop, old latest)
   true
 }
 
 // `length` is that of every edge.
 pub fn Spread.into_sketches(take self, sources: [Source], k: Int, length: Int) -> List<Sketch> {
+  proved require @is_done(@job)
+    and identical(sources, @job.sources)
+    and k == @job.k
+    and length == @job.graph.longest_length()
+
+  claim result.size == sources.size and every owner, own in result { @job.is_sketch(owner, own) }
+
+  spec before = self
+  prove every block in 0..@history.size { before.block_is_final(block) } by {
+    finds_final_rows(before, block)
+  }
+
   @sets = []
   @next_sets = []
   @news = []
-  Spread { block_bits, history, latest, .. } = take self
+  Spread { block_bits, history, latest, job, .. } = take self
   var blocks = take history, sketches = List.filled(sources.size, Sketch.of([], k))
   block_size = 1 << block_bits
 
   // Each block is freed as its sketches are made, so the two are never both held in full.
   parallel.each_index(blocks.size, block => {
+    invariant every at in block..blocks.size { blocks[at] == before.history[at] }
+    invariant every owner in 0..min(block * block_size, sketches.size) {
+      job.is_sketch(owner, sketches[owner])
+    }
+
     rings.make_sketches(
       blocks[block].take(),
       latest.chunk_up_to(block, block_size),
@@ -285,6 +882,8 @@ pub fn Spread.into_sketches(take self, sources: [Source], k: Int, length: Int) -
       k,
       length,
       edit sketches.chunk_up_to(block, block_size),
+      job,
+      block * block_size,
     )
   })
 

@@ -12,7 +12,7 @@ fn expect_plain_entries(size: Size, k: Int, edit rng: random.Rng) {
   graph = world.graph()
   links = graph.hops() else return  // It has no edges.
   sources = ranking.sources(ranks)
-  var spread = Spread.new(sources, k), tolerance = 0
+  var spread = Spread.new(sources, k, proof_only(Job { graph, sources, k })), tolerance = 0
   while not spread.finish(links, tolerance) { tolerance += 1 }
 
   expect spread.into_sketches(sources, k, length).map(own => own.entries)
@@ -38,7 +38,7 @@ test "hops give the plain version's entries, on graphs of several blocks" {
 test "hops give up on a long path" {
   graph = path(2000)
   links = graph.hops() else panic("its edges are all equally long")
-  var spread =
-    Spread.new(ranking.sources(List.filled_by(2000, node => F64(node % 97 + 1) / 97.0)), 4)
+  sources = ranking.sources(List.filled_by(2000, node => F64(node % 97 + 1) / 97.0))
+  var spread = Spread.new(sources, 4, proof_only(Job { graph, sources, k: 4 }))
   expect not spread.finish(links, 3)
 }

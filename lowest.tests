@@ -2,15 +2,17 @@ import random
 
 // Offers these rows of turns, of which only the first isn't new, and checks what comes out.
 fn expect_lowest(edit merger: Merger, rows: [List<u32>], turn_limit: u32, keep: Int) {
+  goal: ProofOnly<Goal> = proof_only(Goal { keys: [], keep })  // A run doesn't read it.
   for at, turns in rows {
     var row = turns.map(turn => key_of(turn) | (turn % 2))
     row.grow_by(lanes + 1, end_mark)
-    merger.offer(row, 0, key_of(turn_limit), u32(at > 0))
+    merger.offer(row, 0, key_of(turn_limit), u32(at > 0), proof_only([]), goal)
   }
 
   var turns = rows.flatten().filter(turn => turn < turn_limit).sorted()
   turns.dedup()
-  expect merger.lowest(key_of(turn_limit))
+  size = merger.lowest(key_of(turn_limit), goal)
+  expect merger.keys[..size]
     == turns.first_items(keep).map(turn => key_of(turn) | u32(not rows[0].has(turn)))
 }
 

@@ -10,10 +10,10 @@ test "merging sets gives their lowest turns, and says which are new" (seed: u32)
   // Node 0 has the first and last rows, one in each of its sets, and node 3 is no neighbor.
   var sets = empty(4 * planes), own = empty(planes)
   for node in 0..4 {
-    add(edit sets.chunk(node, planes), rows[node].map(turn => key_of(turn)))
+    add(edit sets.chunk(node, planes), rows[node].map(turn => key_of(turn)), proof_only([]))
   }
 
-  add(edit own, rows[4].map(turn => key_of(turn)))
+  add(edit own, rows[4].map(turn => key_of(turn)), proof_only([]))
 
   had = [copy rows[0], copy rows[4]].flatten()
   var turns = [copy had, copy rows[1], copy rows[2]].flatten().sorted()

@@ -15,6 +15,7 @@ import ./hops
 import ./ranking { Source }
 import ./searcher { Searcher }
 import ./sketch { Sketch }
+import ./truth { Job }
 
 // A batch is shared among this many workers, whatever the number of cores.
 const max_crew = 16
@@ -32,6 +33,10 @@ data Worker<D: Distance, n> {
 }
 
 pub fn sketch_all(graph: Graph, sources: [Source], k: Int) -> List<Sketch> {
+  spec job = Job { graph, sources, k }
+
+  proved require job.is_valid()
+
   if sketch_by_hops(graph, sources, k) is some(sketches) { return sketches }
 
   // No shortest path has as many edges as the graph has nodes.
@@ -44,9 +49,16 @@ pub fn sketch_all(graph: Graph, sources: [Source], k: Int) -> List<Sketch> {
 
 // Gives up if the graph's paths turn out to be long, and does so sooner if cells would be fast.
 fn sketch_by_hops(graph: Graph, sources: [Source], k: Int) -> List<Sketch>? {
+  spec job = Job { graph, sources, k }
+
+  proved require job.is_valid()
+
+  claim if result is some(sketches) { job.are_sketches(sketches) }
+
   links = try graph.hops()
+  proof hops.departures_are_edges(job, links)
   if not hops.can_hold(sources.size, k) { return none }
-  var spread = hops.Spread.new(sources, k)
+  var spread = hops.Spread.new(sources, k, proof_only(job))
   is_done = spread.finish(links, 3) or (in_cells(graph) is none and spread.finish(links, 12))
   if is_done { spread.into_sketches(sources, k, graph.longest_length()) } else { none }
 }

@@ -136,6 +136,8 @@ pub fn Sketch.only(self, passes: fn(Int) -> Bool) -> Sketch {
 internal fn Sketch.of(take entries: List<Entry>, k: Int) -> Sketch {
   require entries.is_sorted_by(entry => entry.distance)
 
+  claim identical(result.entries, entries) and result.estimated_from == entries.get(k)?.distance
+
   Sketch { estimated_from: entries.get(k)?.distance, entries }
 }
 

@@ -130,6 +130,10 @@ pub spec fn Job.is_sketch(self, owner: Int, own: Sketch) -> Bool {
     and own.estimated_from == own.entries.get(@k)?.distance
 }
 
+pub spec fn Job.are_sketches(self, sketches: [Sketch]) -> Bool {
+  sketches.size == @size() and every owner, own in sketches { @is_sketch(owner, own) }
+}
+
 pub proof fn count_steps(distances: [Int], turn: Int, radius: Int) {
   require 0 <= turn < distances.size
 
