@@ -9,6 +9,9 @@ pub trait Distance: Plain + Ordered + Addable {
 
   // The length of one path and then another, which is endless if either is.
   plus(self, other: Self) -> Self
+
+  // Its value, for claims.
+  spec number(self) -> Int
 }
 
 u32 is Distance {
@@ -16,6 +19,7 @@ u32 is Distance {
   fn from_int(distance: Int) -> u32 { u32(distance) }
   fn as_int(self) -> Int { self }
   fn plus(self, other: u32) -> u32 { @saturating_add(other) }
+  spec fn number(self) -> Int { self }
 }
 
 u64 is Distance {
@@ -23,4 +27,5 @@ u64 is Distance {
   fn from_int(distance: Int) -> u64 { u64(distance) }
   fn as_int(self) -> Int { Int(self) }
   fn plus(self, other: u64) -> u64 { min(@saturating_add(other), u64(Int.max_value())) }
+  spec fn number(self) -> Int { self }
 }

@@ -91,10 +91,19 @@ internal fn Graph.longest_length(self) -> Int { @lengths.longest }
 internal fn Graph.mean_length(self) -> Int { Int(@lengths.total / max(@edge_count(), 1)) }
 
 // The node that each edge into this one comes from.
-internal fn Graph.arrivals_at(self, node: Int) -> [u32] { @arrivals.of_node(node) }
+internal fn Graph.arrivals_at(self, node: Int) -> [u32] {
+  claim result.size == @edges_into(node).size
+  claim every at, from in result { from == @edges_into(node)[at].from }
+
+  proof unfold are_in_step(@arrivals, @departures, @lengths)
+  @arrivals.of_node(node)
+}
 
 // The length of the edge from `arrivals_at(node)[at]`.
 internal fn Graph.length_of(self, node: Int, at: Int) -> u32 {
+  claim if 0 <= at < @edges_into(node).size { result == @edges_into(node)[at].length }
+
+  proof unfold are_in_step(@arrivals, @departures, @lengths)
   if @lengths.differ() { @arrivals.lengths[@arrivals.starts[node] + at] } else { @lengths.longest }
 }
 
@@ -189,6 +198,17 @@ spec fn are_in_step(arrivals: Links, departures: Links?, lengths: Lengths) -> Bo
         arrives(arrivals, lengths, Edge { from: link.node, to: link.other, length: link.length })
           == (onward.has(link) and link.length == lengths.longest)
       }))
+}
+
+internal spec fn Graph.edges_into(self, to: Int) -> List<Edge> {
+  opaque
+  Links { starts, others, lengths } = @arrivals
+  if not (0 <= to < starts.size - 1) { return [] }
+  range_list(starts[to], starts[to + 1]).map(at => Edge {
+    from: others.get(at) else 0,
+    to,
+    length: lengths.get(at) else @lengths.longest,
+  })
 }
 
 // Whether all edges are equally long, and these links list them under the nodes that they leave.

@@ -8,6 +8,7 @@
 import parallel
 import cpu/simd512
 import ./cells { Cells }
+import ./charts { Chart, is_arrangement }
 import ./distance { Distance }
 import ./edges { Graph }
 import ./finds { Block, Find, Report, block_size }
@@ -64,6 +65,10 @@ fn sketch_by_hops(graph: Graph, sources: [Source], k: Int) -> List<Sketch>? {
 }
 
 fn sketch_in_batches<D: Distance>(graph: Graph, sources: [Source], k: Int) -> List<Sketch> {
+  spec job = Job { graph, sources, k }
+
+  proved require job.is_valid() and graph.longest_length() * (sources.size - 1) < D.endless.number()
+
   if in_cells(graph) is some(nodes) {
     stride = min(2 * graph.mean_length(), graph.longest_length())
     return sketch_with<D, cell_size>(graph, nodes, sources, k, stride)
@@ -77,6 +82,8 @@ fn sketch_in_batches<D: Distance>(graph: Graph, sources: [Source], k: Int) -> Li
 // The nodes, cell by cell, if most edges can be kept inside cells. Then, as with roads, a search
 // that reaches one node of a cell reaches most of the others.
 fn in_cells(graph: Graph) -> List<u32>? {
+  claim if result is some(nodes) { is_arrangement(nodes, graph.node_count()) }
+
   if graph.degree() > max_degree_for_cells { return none }
   nodes = cells.cluster(graph, cell_size)
   if 2 * cells.inner_edge_count(graph, nodes, cell_size) < graph.edge_count() { return none }
@@ -91,8 +98,13 @@ fn sketch_with<D: Distance, n>(
   k: Int,
   stride: Int,
 ) -> List<Sketch> {
+  spec job = Job { graph, sources, k }
+
+  proved require Chart { job, nodes, endless: D.endless.number() }.is_valid()
+
+  chart = chart_of<D>(graph, nodes, sources, k)
   keep = min(k, nodes.size) + 2
-  var blocks = find_all(Cells<D, n>.new(graph, nodes), sources, keep, D.from_int(stride))
+  var blocks = find_all(Cells<D, n>.new(graph, nodes, chart), sources, keep, D.from_int(stride))
 
   // Each block is freed as its sketches are made, so the two are never both held in full.
   var made = List.filled(blocks.size, List<Sketch>())
@@ -107,6 +119,15 @@ fn sketch_with<D: Distance, n>(
   }
 
   sketches
+}
+
+inline fn chart_of<D: Distance>(
+  graph: Graph,
+  nodes: [u32],
+  sources: [Source],
+  k: Int,
+) -> ProofOnly<Chart> {
+  proof_only(Chart { job: Job { graph, sources, k }, nodes, endless: D.endless.number() })
 }
 
 fn find_all<D: Distance, n>(

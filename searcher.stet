@@ -159,7 +159,7 @@ inline fn visit<D: Distance, n>(
     slot = Int(cell) * n + masks.first_set_bit(entered)
     entered = masks.clear_first_set_bit(entered)
     rest = bounds[slot]
-    to_slot = cells.within[slot]
+    to_slot = cells.within[cell][slot % n]
     for lane in 0..n {
       distances[lane] = min(distances[lane], to_slot[lane].plus(rest))
     }
@@ -198,7 +198,7 @@ inline fn enter<D: Distance, n>(
   edit bounds: [D],
   edit marks: [Mark<D>],
 ) -> Bool {
-  cells.within.prefetch(slot)
+  cells.within[slot / n].prefetch(slot % n)
   cells.exits.prefetch(cells.exit_starts[slot / n])
   bounds[slot] = min(bounds[slot], distance)
   edit mark = marks[slot / n]

@@ -1,11 +1,18 @@
 import random
+import ./charts { Chart }
 import ./model
+import ./truth { Job }
 
 test "an unpruned search finds the true distances, wherever a heap takes over" (seed: u32) {
   var rng = random.new(seed)
   world = model.varied_world(rng.between(1, 50), edit rng)
   graph = world.graph()
-  layout = Cells<u64, 16>.new(graph, cells.cluster(graph, 16))
+  nodes = cells.cluster(graph, 16)
+
+  // A run doesn't read this.
+  chart: ProofOnly<Chart> =
+    proof_only(Chart { job: Job { graph, sources: [], k: 1 }, nodes, endless: 0 })
+  layout = Cells<u64, 16>.new(graph, nodes, chart)
   cutoffs = List.filled(layout.count() * 16, u64(Int.max_value()))
   distances = world.distances()
   var searcher = Searcher<u64, 16>.new(cutoffs, [-1, 0, 7, 1000][rng.below(4)])

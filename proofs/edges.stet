@@ -122,3 +122,28 @@ pub proof fn edge_fits(graph: Graph, edge: Edge) {
 
   proof unfold are_in_step(graph.arrivals, graph.departures, graph.lengths)
 }
+
+pub proof fn arrives_at_its_end(graph: Graph, node: Int) {
+  claim every edge: Edge {
+    graph.edges_into(node).has(edge) == (graph.has_edge(edge) and edge.to == node)
+  }
+
+  unfold are_in_step(graph.arrivals, graph.departures, graph.lengths)
+  unfold graph.edges_into(node)
+  if 0 <= node < graph.node_count() {
+    start = graph.arrivals.starts[node]
+    prove every at in start..graph.arrivals.starts[node + 1] {
+      graph.edges_into(node)[at - start] == Edge {
+        from: graph.arrivals.others[at],
+        to: node,
+        length: graph.arrivals.lengths.get(at) else graph.lengths.longest,
+      }
+    }
+  }
+
+  prove every edge: Edge {
+    graph.edges_into(node).has(edge) == (graph.has_edge(edge) and edge.to == node)
+  } by {
+    unfold arrives(graph.arrivals, graph.lengths, edge)
+  }
+}
