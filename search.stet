@@ -104,7 +104,8 @@ fn sketch_with<D: Distance, n>(
 
   chart = chart_of<D>(graph, nodes, sources, k)
   keep = min(k, nodes.size) + 2
-  var blocks = find_all(Cells<D, n>.new(graph, nodes, chart), sources, keep, D.from_int(stride))
+  var blocks =
+    find_all(Cells<D, n>.new(graph, nodes, chart), sources, keep, D.from_int(stride), chart)
 
   // Each block is freed as its sketches are made, so the two are never both held in full.
   var made = List.filled(blocks.size, List<Sketch>())
@@ -135,6 +136,7 @@ fn find_all<D: Distance, n>(
   sources: [Source],
   keep: Int,
   stride: D,
+  chart: ProofOnly<Chart>,
 ) -> List<Block<D, n>> {
   var cutoffs = List.filled(cells.count() * n, D.endless)
   var blocks = cutoffs.chunks(block_size).map(slots => Block<D, n>.new(slots.size / n))
@@ -152,7 +154,7 @@ fn find_all<D: Distance, n>(
     end = min(done + share * crew.size, sources.size)
     crew.parallel_each((at, edit worker) => {
       first = min(done + at * share, end)
-      worker.search(cells, cutoffs, sources[first..min(first + share, end)], stride, quota)
+      worker.search(cells, cutoffs, sources[first..min(first + share, end)], stride, quota, chart)
     })
 
     // What comes after a worker that stopped early is thrown away, and searched again.
@@ -178,6 +180,7 @@ simd fn Worker.search(
   sources: [Source],
   stride: D,
   quota: Int,
+  chart: ProofOnly<Chart>,
 ) {
   simd512.enable()
   for edit reports in @reports { reports.clear() }
@@ -187,13 +190,13 @@ simd fn Worker.search(
   for source in sources {
     if total > quota { break }
     @searched += 1
-    total += own.search(cells, cutoffs, cells.slots[source.node], stride, (cell, distances) => {
-      per_block = u32(block_size / n)
-      @reports[cell / per_block].push(Report {
-        find: Find { distances, source },
-        cell: cell % per_block,
-      })
-    })
+    count = own.search(cells, cutoffs, cells.slots[source.node], stride, chart)
+    total += count
+    for at in 0..count {
+      (cell, per_block) = (own.visited[at], u32(block_size / n))
+      find = Find { distances: own.collect(cutoffs, at, count), source }
+      @reports[cell / per_block].push(Report { find, cell: cell % per_block })
+    }
   }
 
   @allowance = own.allowance

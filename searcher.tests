@@ -18,9 +18,10 @@ test "an unpruned search finds the true distances, wherever a heap takes over" (
   var searcher = Searcher<u64, 16>.new(cutoffs, [-1, 0, 7, 1000][rng.below(4)])
   for source, slot in layout.slots {
     var found = copy cutoffs
-    _ = searcher.search(layout, cutoffs, slot, u64(rng.below(4)), (cell, row) => {
-      found.chunk(cell, 16).copy_from(row)
-    })
+    count = searcher.search(layout, cutoffs, slot, u64(rng.below(4)), chart)
+    for at in 0..count {
+      found.chunk(searcher.visited[at], 16).copy_from(searcher.collect(cutoffs, at, count))
+    }
 
     expect layout.slots.map(from => Int(found[from]))
       == distances.map(row => row[source] else Int.max_value())
