@@ -1,16 +1,25 @@
 // What the searches have found for a block of cells, and the sketches that come of it. The nodes of
 // a cell are handled side by side, one in each lane.
 
+part proofs/finds
+
 import cpu/simd512
+import ./buckets { bucket, joined }
+import ./charts { Chart }
 import ./distance { Distance }
-import ./ranking { Source }
+import ./lanes { Lane, Near, Scope, carried, entry_for, inserted }
+import ./ranking { Source, turn_of }
 import ./sketch { Entry, Sketch, Weight }
+import ./truth { count_grows, count_steps }
+import ./walks { no_path }
 
 // The slots in a block, which is small enough to stay in the cache while it's worked on.
 pub const block_size = 128
 
 // Finds are put in order this many at a time, in one pass over a cell's nearest.
 const group = 4
+
+const rows_per_deal = 96
 
 // A search's distances for a cell. A lane that it didn't reach has the lane's cutoff.
 pub data Find<D: Distance, n> { distances: [D; n], source: Source }
@@ -28,70 +37,180 @@ pub type Block<D: Distance, n> {
 }
 
 pub fn Block.new(cell_count: Size) -> Block<D, n> {
+  claim result.is_new(cell_count)
+
   Block { nearest: List.filled(cell_count, []), batches: [] }
 }
 
 // Adds a batch's reports, which are in the order of the searches, and lowers each node's cutoff to
 // the distance of its `keep`th nearest.
-pub simd fn Block.add(edit self, reports: [[Report<D, n>]], keep: Int, edit cutoffs: [D]) {
+pub simd fn Block.add(
+  edit self,
+  reports: [[Report<D, n>]],
+  keep: Int,
+  edit cutoffs: [D],
+  span: ProofOnly<Span>,
+) {
+  proved require span.fits<D>()
+    and keep == span.chart.job.keep()
+    and @is_at(span.chart, span.first, span.from)
+    and span.has_reports(joined(reports))
+
+  claim @is_at(span.chart, span.first, span.to) and span.has_lowered(old cutoffs, cutoffs)
+
   simd512.enable()
-  if reports.all(some_reports => some_reports.is_empty()) { return }
+  if reports.all(some_reports => some_reports.is_empty()) {
+    proof nothing_is_added(span, self, reports)
+    return
+  }
+
   batch = Batch<D, n>.of(reports, @nearest.size)
+  proof unfold @is_at(span.chart, span.first, span.from)
   for cell in 0..@nearest.size {
+    invariant @nearest.size == (old @nearest).size and span.has_lowered(old cutoffs, cutoffs)
+    invariant every at, rows in @nearest {
+      are_backed(span.chart, span.first + at * n, rows, if at < cell { span.to } else { span.from })
+    }
+
     if @nearest.get(cell + 1) is some(next) {
       for at in 0..min(next.size, 64) by 16 / n { next.prefetch(at) }
     }
 
     edit nearest = @nearest[cell]
-    finds = batch.finds_for(cell)
-    nearest.grow_to(min(nearest.size + finds.size, keep), [D.endless; n])
-    for some_finds in finds.chunks(group) { insert_distances(edit nearest, some_finds) }
-
-    if nearest.size == keep { cutoffs.chunk(cell, n).copy_from(nearest[keep - 1]) }
+    proof knows_reports(span, joined(reports), cell)
+    add_distances(edit nearest, batch.finds_for(cell), keep, proof_only(span.of_cell(cell, n)))
+    if nearest.size == keep {
+      spec before = cutoffs
+      cutoffs.chunk(cell, n).copy_from(nearest[keep - 1])
+      proof lowers_cutoffs(span, old cutoffs, before, cutoffs, cell, nearest)
+    }
   }
 
   @batches.push(batch)
+  proof one_more_batch(span, old self, self, joined(reports))
 }
 
 inline fn Batch.of(reports: [[Report<D, n>]], cell_count: Size) -> Batch<D, n> {
-  var starts = List.filled(cell_count + 1, u32(0))
-  for some_reports in reports {
-    for report in some_reports { starts[report.cell] += 1 }
+  claim every cell in 0..cell_count {
+    identical(result.listed(cell), finds_in(joined(reports), cell))
   }
 
-  for cell in 0..cell_count { starts[cell + 1] += starts[cell] }
-
+  starts = buckets.starts_of(reports, cell_count, report => Int(report.cell))
   blank = Find<D, n> { distances: [0; n], source: Source { node: 0, weight: 0.0 } }
   var finds = List.filled(starts[cell_count], blank)
-  for some_reports in reverse reports {
-    for report in reverse some_reports {
-      starts[report.cell] -= 1
-      finds[starts[report.cell]] = report.find
-    }
-  }
-
-  Batch { finds, starts }
+  buckets.deal(reports, starts, report => Int(report.cell), report => report.find, edit finds)
+  Batch { finds, starts: starts.map(start => u32(start)) }
 }
 
-fn Batch.finds_for(self, cell: Int) -> [Find<D, n>] { @finds[@starts[cell]..@starts[cell + 1]] }
+fn Batch.finds_for(self, cell: Int) -> [Find<D, n>] {
+  claim identical(result, @listed(cell))
 
-// Puts a group's distances in order among the rows, in each lane, and drops the farthest.
-inline fn insert_distances<D: Distance, n>(edit rows: [[D; n]], finds: [Find<D, n>]) {
-  var carried = [[D.endless; n]; group]
-  for member in 0..group {
-    if finds.get(member) is some(find) { carried[member] = find.distances }
+  @finds[@starts[cell]..@starts[cell + 1]]
+}
+
+inline fn add_distances<D: Distance, n>(
+  edit nearest: List<[D; n]>,
+  finds: [Find<D, n>],
+  keep: Int,
+  span: ProofOnly<Span>,
+) {
+  proved require span.fits<D>()
+    and span.has(finds)
+    and are_backed(span.chart, span.first, nearest, span.from)
+
+  claim are_backed(span.chart, span.first, nearest, span.to)
+
+  nearest.grow_to(min(nearest.size + finds.size, keep), [D.endless; n])
+  proof blanks_are_backed(span, old nearest, nearest)
+  for number in 0..finds.size.ceil_div(group) {
+    invariant are_backed(span.chart, span.first, nearest, span.after(finds, number * group))
+
+    insert_distances(edit nearest, finds, number * group, span)
   }
 
-  for edit row in rows {
-    var here = row
-    for member in 0..group {
-      for lane in 0..n {
-        moving = carried[member][lane]
-        (here[lane], carried[member][lane]) = (min(here[lane], moving), max(here[lane], moving))
+  proof ends_backed(span, finds, nearest)
+}
+
+// Puts the distances of the group that begins at `start` in order among the rows, in each lane, and
+// drops the farthest.
+inline fn insert_distances<D: Distance, n>(
+  edit rows: [[D; n]],
+  finds: [Find<D, n>],
+  start: Size,
+  span: ProofOnly<Span>,
+) {
+  proved require span.fits<D>()
+    and span.has(finds)
+    and are_backed(span.chart, span.first, rows, span.after(finds, start))
+
+  claim are_backed(span.chart, span.first, rows, span.after(finds, start + group))
+
+  var moving = [[D.endless; n]; group]
+  for member in 0..group {
+    invariant every i in 0..group {
+      if i < member {
+        span.carries(finds, start + i, moving[i], 1)
+      } else {
+        moving[i] == [D.endless; n]
       }
     }
 
-    row = here
+    if finds.get(start + member) is some(find) { moving[member] = find.distances }
+    proof starts_carrying(span, finds, start + member, moving[member])
+  }
+
+  for at in 0..rows.size {
+    invariant every i, row in rows {
+      is_backed(
+        span.chart,
+        span.first,
+        row,
+        span.after(finds, if i < at { start + group } else { start }),
+        i + 1,
+      )
+    }
+
+    invariant every i in 0..group { span.carries(finds, start + i, moving[i], at + 1) }
+
+    var here = rows[at]
+    for member in 0..group {
+      invariant is_backed(span.chart, span.first, here, span.after(finds, start + member), at + 1)
+      invariant every i in 0..group {
+        span.carries(finds, start + i, moving[i], at + 1 + Int(i < member))
+      }
+
+      spec (old_here, old_moving) = (here, moving[member])
+      put_in_order(edit here, edit moving[member])
+      proof carries_on(
+        span,
+        finds,
+        start + member,
+        at + 1,
+        old_here,
+        old_moving,
+        here,
+        moving[member],
+      )
+    }
+
+    rows[at] = here
+  }
+}
+
+inline fn put_in_order<D: Distance, n>(edit low: [D; n], edit high: [D; n]) {
+  claim are_in_order(old low, old high, low, high)
+
+  for lane in 0..n {
+    invariant every at in 0..n {
+      if at < lane {
+        low[at] == min((old low)[at], (old high)[at])
+          and high[at] == max((old low)[at], (old high)[at])
+      } else {
+        low[at] == (old low)[at] and high[at] == (old high)[at]
+      }
+    }
+
+    (low[lane], high[lane]) = (min(low[lane], high[lane]), max(low[lane], high[lane]))
   }
 }
 
@@ -100,23 +219,84 @@ data Row<D: Distance, n> { distances: [D; n], nodes: [u32; n] }
 data Weighed<D: Distance, n> { row: Row<D, n>, weights: [Weight; n] }
 
 // The sketch for each of the block's slots, whose nodes are `owners`.
-pub fn Block.into_sketches(take self, owners: [u32], k: Int) -> List<Sketch> {
+pub fn Block.into_sketches(
+  take self,
+  owners: [u32],
+  k: Int,
+  span: ProofOnly<Span>,
+) -> List<Sketch> {
+  proved require span.fits<D>()
+    and span.is_whole(k)
+    and @is_at(span.chart, span.first, span.to)
+    and span.has_owners(owners, block_size)
+
+  claim result.size == owners.size
+    and every at, own in result { span.chart.job.is_sketch(owners[at], own) }
+
+  proof unfold @is_at(span.chart, span.first, span.to)
   var sketches = List<Sketch>(), finds = List<Find<D, n>>(), rows = List<Weighed<D, n>>()
   for cell in 0..@nearest.size {
-    finds.clear()
-    for batch in @batches { finds.extend(batch.finds_for(cell)) }
+    invariant sketches.size == min(cell * n, owners.size)
+      and every at, own in sketches { span.chart.job.is_sketch(owners[at], own) }
 
-    own = owners.chunk_up_to(cell, n)
-    var lanes = [u32(0); n]
-    lanes[..own.size].copy_from(own)
-    counts = weigh(finds, lanes, k, edit rows)
-    blank = Entry { distance: 0, node: 0, weight: 0.0 }
-    var lists = counts[..own.size].map(count => List.filled(count, blank))
-    deal_out(rows, edit lists)
-    for entries in take lists { sketches.push(Sketch.of(entries, k)) }
+    finds.clear()
+    for at, batch in @batches {
+      invariant identical(finds, all_finds(@batches[..at], cell))
+
+      finds.extend(batch.finds_for(cell))
+    }
+
+    sketch_cell(
+      finds,
+      owners.chunk_up_to(cell, n),
+      k,
+      edit rows,
+      edit sketches,
+      proof_only(span.of_cell(cell, n)),
+    )
   }
 
   sketches
+}
+
+// Adds a sketch for each of a cell's owners. `rows` is scratch space.
+inline fn sketch_cell<D: Distance, n>(
+  finds: [Find<D, n>],
+  owners: [u32],
+  k: Int,
+  edit rows: List<Weighed<D, n>>,
+  edit sketches: List<Sketch>,
+  span: ProofOnly<Span>,
+) {
+  spec first = (old sketches).size
+
+  proved require span.fits<D>()
+    and span.is_whole(k)
+    and span.has(finds)
+    and span.has_owners(owners, n)
+
+  claim sketches.size == first + owners.size and identical(sketches[..first], old sketches)
+  claim every at in first..sketches.size {
+    span.chart.job.is_sketch(owners[at - first], sketches[at])
+  }
+
+  var padded = [u32(0); n]
+  padded[..owners.size].copy_from(owners)
+  counts = weigh(finds, padded, k, edit rows, span)
+  blank = Entry { distance: 0, node: 0, weight: 0.0 }
+  var lists = counts[..owners.size].map(count => List.filled(count, blank))
+  deal_out(rows, edit lists)
+  spec all = lists
+  for lane, entries in take lists {
+    invariant sketches.size == first + lane and identical(sketches[..first], old sketches)
+    invariant every at in first..sketches.size {
+      span.chart.job.is_sketch(owners[at - first], sketches[at])
+    }
+
+    prove span.chart.job.view(owners[lane]).has_entries(all[lane], no_path)
+    sketches.push(Sketch.of(entries, k))
+    prove span.chart.job.is_sketch(owners[lane], sketches[first + lane])
+  }
 }
 
 // Fills `rows` with a cell's entries, farthest first, and returns how many each lane has.
@@ -129,98 +309,257 @@ simd fn weigh<D: Distance, n>(
   owners: [u32; n],
   k: Int,
   edit rows: List<Weighed<D, n>>,
+  span: ProofOnly<Span>,
 ) -> [u32; n] {
+  proved require span.fits<D>() and span.is_whole(k) and span.has(finds) and span.has_lanes(owners)
+
+  claim every lane in 0..span.lane_count(n) {
+    dealt(rows, lane).size == result[lane]
+      and span.scope(lane).view.has_entries(dealt(rows, lane), no_path)
+  }
+
   simd512.enable()
   rows.clear()
   blank = Row<D, n> { distances: [D.endless; n], nodes: [0; n] }
-  var nearest = List<Row<D, n>>(), counts = [u32(0); n]
+  var nearest = List<Row<D, n>>()
+  var edge = Fringe<D, n> { distances: [D.endless; n], weights: [Weight(1.0); n], counts: [0; n] }
+  proof starts_lanes(span, finds, nearest, edge, rows)
+  for number in 0..finds.size.ceil_div(group) {
+    invariant nearest.size == min(min(number * group, finds.size), k)
+    invariant span.are_lanes(finds, number * group, columns(nearest), edge, rows)
 
-  // The distance and the weight of the entries that were pushed out last.
-  var edges = [D.endless; n], weights = [Weight(1.0); n]
-  for some_finds in finds.chunks(group) {
-    var found = [[D.endless; n]; group], sources = [Source { node: 0, weight: 0.0 }; group]
+    start = number * group
+    sighted = Group.of(finds, start, owners)
+    spec shorter = nearest
+    nearest.grow_to(min(min(start + group, finds.size), k), blank)
+    proof lanes_take_blanks(span, finds, start, shorter, nearest, edge, rows)
+    spec before = nearest
+    pushed = insert(edit nearest, sighted)
     for member in 0..group {
-      if some_finds.get(member) is some(find) {
-        sources[member] = find.source
-        for lane in 0..n {
-          is_own = owners[lane] == find.source.node
-          found[member][lane] = if is_own { D.endless } else { find.distances[lane] }
-        }
-      }
-    }
+      invariant span.are_lanes(finds, start + member, sighted.stages(before, member), edge, rows)
 
-    nearest.grow_to(min(nearest.size + some_finds.size, k), blank)
-    (distances, nodes) = insert(edit nearest, found, sources)
-    for member in 0..group {
-      source = sources[member]
-      var out = Weighed<D, n> {
-        row: Row { distances: distances[member], nodes: nodes[member] },
-        weights,
-      }
-
-      for lane in 0..n {
-        distance = distances[member][lane]
-        is_kept = found[member][lane] < edges[lane]
-        counts[lane] += u32(is_kept)
-        weights[lane] = if distance < edges[lane] { source.weight } else { weights[lane] }
-        edges[lane] = min(edges[lane], distance)
-        out.row.distances[lane] = if is_kept { distance } else { D.endless }
-        out.weights[lane] = if nodes[member][lane] == source.node { 0.0 } else { weights[lane] }
-      }
-
+      spec (edge_before, rows_before) = (edge, rows)
+      out = edge.pass(sighted.found[member], pushed[member], sighted.sources[member])
       rows.push(out)
+      proof lanes_take_find(
+        span,
+        finds,
+        start,
+        member,
+        owners,
+        sighted,
+        before,
+        pushed[member],
+        edge_before,
+        edge,
+        rows_before,
+        out,
+      )
     }
   }
 
   // Nearer than the edge, no node has been left out, so each stands for just itself.
-  for row in reverse nearest {
-    var out = Weighed { row, weights }
+  spec pushed_out = rows
+  for at, row in reverse nearest {
+    invariant span.are_finished(nearest, edge, pushed_out, at, rows)
+
+    spec before = rows
+    var out = Weighed { row, weights: edge.weights }
     for lane in 0..n {
-      out.weights[lane] = if row.distances[lane] == edges[lane] { weights[lane] } else { 1.0 }
-    }
+      invariant identical(out.row, row) and every i in 0..lane {
+        identical(
+          out.weights[i],
+          if row.distances[i] == edge.distances[i] { edge.weights[i] } else { 1.0 },
+        )
+      }
 
-    rows.push(out)
-  }
-
-  counts
-}
-
-// Like `insert_distances`, and returns the distances and nodes that each find pushed out. A node
-// goes after any that are just as near, which have lower ranks.
-inline fn insert<D: Distance, n>(
-  edit rows: [Row<D, n>],
-  found: [[D; n]; group],
-  sources: [Source; group],
-) -> ([[D; n]; group], [[u32; n]; group]) {
-  var carried = copy found, carried_nodes = [[u32(0); n]; group]
-  for member in 0..group { carried_nodes[member] = [sources[member].node; n] }
-
-  for edit row in rows {
-    var here = row.distances, nodes = row.nodes
-    for member in 0..group {
-      for lane in 0..n {
-        moves = found[member][lane] < here[lane]
-        (moving, node) = (carried[member][lane], carried_nodes[member][lane])
-        carried_nodes[member][lane] = if moves { nodes[lane] } else { node }
-        nodes[lane] = if moves { node } else { nodes[lane] }
-        carried[member][lane] = if moves { here[lane] } else { moving }
-        here[lane] = if moves { moving } else { here[lane] }
+      out.weights[lane] = if row.distances[lane] == edge.distances[lane] {
+        edge.weights[lane]
+      } else {
+        1.0
       }
     }
 
-    row.distances = here
-    row.nodes = nodes
+    rows.push(out)
+    proof finishes_row(span, nearest, edge, pushed_out, at, before, out)
   }
 
-  (carried, carried_nodes)
+  proof lanes_are_sketches(span, finds, nearest, edge, pushed_out, rows)
+  edge.counts
+}
+
+// The distance and the weight of the entries that were pushed out last, and how many finds have
+// been kept.
+data Fringe<D: Distance, n> { distances: [D; n], weights: [Weight; n], counts: [u32; n] }
+
+// Returns the entries that a find pushed out.
+inline fn Fringe.pass(
+  edit self,
+  found: [D; n],
+  pushed: Row<D, n>,
+  source: Source,
+) -> Weighed<D, n> {
+  claim every lane in 0..n {
+    has_passed(old self, self, found, pushed, source, result, lane)
+  }
+
+  var out = Weighed<D, n> { row: pushed, weights: @weights }
+  for lane in 0..n {
+    invariant out.row.nodes == pushed.nodes
+      and every i in 0..lane { has_passed(old self, self, found, pushed, source, out, i) }
+    invariant every i in lane..n {
+      @distances[i] == (old @distances)[i]
+        and identical(@weights[i], (old @weights)[i])
+        and @counts[i] == (old @counts)[i]
+    }
+
+    distance = pushed.distances[lane]
+    is_kept = found[lane] < @distances[lane]
+    @counts[lane] += u32(is_kept)
+    @weights[lane] = if distance < @distances[lane] { source.weight } else { @weights[lane] }
+    @distances[lane] = min(@distances[lane], distance)
+    out.row.distances[lane] = if is_kept { distance } else { D.endless }
+    out.weights[lane] = if pushed.nodes[lane] == source.node { 0.0 } else { @weights[lane] }
+  }
+
+  out
+}
+
+// Some finds in a row. A lane's own node is left out, and so are any past the last.
+data Group<D: Distance, n> { found: [[D; n]; group], sources: [Source; group] }
+
+inline fn Group.of(finds: [Find<D, n>], start: Size, owners: [u32; n]) -> Group<D, n> {
+  claim every member in 0..group {
+    is_sighted(finds.get(start + member), owners, result.found[member], result.sources[member])
+  }
+
+  var found = [[D.endless; n]; group], sources = [Source { node: 0, weight: 0.0 }; group]
+  for member in 0..group {
+    invariant every i in 0..group {
+      if i < member {
+        is_sighted(finds.get(start + i), owners, found[i], sources[i])
+      } else {
+        found[i] == [D.endless; n]
+      }
+    }
+
+    if finds.get(start + member) is some(find) {
+      sources[member] = find.source
+      found[member] = find.without(owners)
+    }
+  }
+
+  Group { found, sources }
+}
+
+inline fn Find.without(self, owners: [u32; n]) -> [D; n] {
+  claim is_sighted(self, owners, result, @source)
+
+  var found = @distances
+  for lane in 0..n {
+    invariant every i in 0..n {
+      found[i] == if i < lane and owners[i] == @source.node { D.endless } else { @distances[i] }
+    }
+
+    found[lane] = if owners[lane] == @source.node { D.endless } else { @distances[lane] }
+  }
+
+  found
+}
+
+// Like `insert_distances`, and returns what each find pushed out. A node goes after any that are
+// just as near, which have lower ranks.
+inline fn insert<D: Distance, n>(
+  edit rows: [Row<D, n>],
+  sighted: Group<D, n>,
+) -> [Row<D, n>; group] {
+  claim columns(rows) == sighted.stages(old rows, group)
+  claim every member in 0..group { sighted.carries(old rows, member, rows.size, result[member]) }
+
+  var moving = [Row<D, n> { distances: [D.endless; n], nodes: [0; n] }; group]
+  for member in 0..group {
+    invariant every i in 0..member { sighted.carries(rows, i, 0, moving[i]) }
+
+    moving[member] = Row {
+      distances: sighted.found[member],
+      nodes: [sighted.sources[member].node; n],
+    }
+
+    proof starts_moving(sighted, rows, member, moving[member])
+  }
+
+  for at in 0..rows.size {
+    invariant every i, row in rows {
+      if i < at { sighted.leaves(old rows, group, i, row) } else { row == (old rows)[i] }
+    }
+
+    invariant every i in 0..group { sighted.carries(old rows, i, at, moving[i]) }
+
+    var here = rows[at]
+    proof starts_here(sighted, old rows, at)
+    for member in 0..group {
+      invariant sighted.leaves(old rows, member, at, here)
+      invariant every i in 0..group {
+        sighted.carries(old rows, i, at + Int(i < member), moving[i])
+      }
+
+      spec (old_here, old_moving) = (here, moving[member])
+      make_way(sighted.found[member], edit here, edit moving[member])
+      proof moves_on(sighted, old rows, member, at, old_here, old_moving, here, moving[member])
+    }
+
+    rows[at] = here
+  }
+
+  proof ends_inserted(sighted, old rows, rows)
+  moving
+}
+
+// Swaps the lanes in which a find is nearer than what's here.
+inline fn make_way<D: Distance, n>(found: [D; n], edit here: Row<D, n>, edit moving: Row<D, n>) {
+  claim every lane in 0..n {
+    has_made_way(found, old here, old moving, here, moving, lane)
+  }
+
+  for lane in 0..n {
+    invariant every i in 0..lane { has_made_way(found, old here, old moving, here, moving, i) }
+    invariant every i in lane..n {
+      here.near(i) == (old here).near(i) and moving.near(i) == (old moving).near(i)
+    }
+
+    moves = found[lane] < here.distances[lane]
+    (distance, node) = (moving.distances[lane], moving.nodes[lane])
+    moving.nodes[lane] = if moves { here.nodes[lane] } else { node }
+    here.nodes[lane] = if moves { node } else { here.nodes[lane] }
+    moving.distances[lane] = if moves { here.distances[lane] } else { distance }
+    here.distances[lane] = if moves { distance } else { here.distances[lane] }
+  }
 }
 
 // Gives each lane's entries to its list, which is just long enough, a cacheful of rows at a time.
 fn deal_out<D: Distance, n>(rows: [Weighed<D, n>], edit lists: [List<Entry>]) {
+  proved require every lane, list in lists { list.size == dealt(rows, lane).size }
+
+  claim every lane, list in lists { identical(list, dealt(rows, lane)) }
+
   var left = lists.map(list => list.size)
-  for some_rows in rows.chunks(96) {
-    for lane, edit list in lists {
-      left[lane] = deal_lane(some_rows, lane, edit list[..left[lane]])
+  for number in 0..rows.size.ceil_div(rows_per_deal) {
+    invariant left.size == lists.size
+    invariant every lane, list in lists {
+      is_dealt(rows, min(number * rows_per_deal, rows.size), lane, list, left[lane])
+    }
+
+    start = number * rows_per_deal
+    end = min(start + rows_per_deal, rows.size)
+    for lane in 0..lists.size {
+      invariant left.size == lists.size
+      invariant every i, list in lists {
+        is_dealt(rows, if i < lane { end } else { start }, i, list, left[i])
+      }
+
+      spec (before, room) = (lists[lane], left[lane])
+      left[lane] = deal_lane(rows[start..end], lane, edit lists[lane][..left[lane]])
+      proof deals_more(rows, start, end, lane, before, room, lists[lane], left[lane])
     }
   }
 }
@@ -230,9 +569,20 @@ fn deal_out<D: Distance, n>(rows: [Weighed<D, n>], edit lists: [List<Entry>]) {
 fn deal_lane<D: Distance, n>(rows: [Weighed<D, n>], lane: Int, edit list: [Entry]) -> Size {
   require 0 <= lane < n
 
+  claim if dealt(rows, lane).size <= list.size {
+    result <= list.size and identical(list[result..], dealt(rows, lane))
+  }
+
   var left = list.size
-  for weighed in rows {
-    if left == 0 { break }
+  for at, weighed in rows {
+    invariant left <= list.size and identical(list[left..], dealt(rows[..at], lane))
+
+    if left == 0 {
+      proof dealt_splits(rows, at, rows.size, lane)
+      return 0
+    }
+
+    spec before = list[left..]
     distance = weighed.row.distances[lane]
     list[left - 1] = Entry {
       distance: distance.as_int(),
@@ -241,7 +591,109 @@ fn deal_lane<D: Distance, n>(rows: [Weighed<D, n>], lane: Int, edit list: [Entry
     }
 
     left -= Int(distance < D.endless)
+    prove identical(list[left..], weighed.entry(lane) + before)
+    proof one_more_dealt(rows[..at], weighed, lane)
+    prove identical(rows[..at] + [weighed], rows[..at + 1])
   }
 
   left
+}
+
+// The claims above are written in terms of these definitions.
+
+// The slots from `first` on, and the searches of the turns `from..to`.
+pub spec data Span { chart: Chart, first: Int, from: Int, to: Int }
+
+pub spec fn Span.fits<D: Distance>(self) -> Bool {
+  @chart.is_valid()
+    and @chart.endless == D.endless.number()
+    and 0 <= @first
+    and 0 <= @from <= @to <= @chart.size()
+}
+
+pub spec fn Span.is_whole(self, k: Int) -> Bool {
+  @from == 0 and @to == @chart.size() and k == @chart.job.k
+}
+
+pub spec fn Span.of_cell(self, cell: Int, size: Int) -> Span {
+  Span { ..self, first: @first + cell * size }
+}
+
+pub spec fn Span.has_owners(self, owners: [u32], most: Int) -> Bool {
+  0 <= @first <= @chart.nodes.size
+    and owners == @chart.nodes[@first..max(@first, min(@first + most, @chart.nodes.size))]
+}
+
+// The turn that comes after the first `count` finds.
+pub spec fn Span.after<D: Distance, n>(self, finds: [Find<D, n>], count: Int) -> Int {
+  opaque
+  done = min(count, finds.size)
+  if done <= 0 { @from } else { turn_of(@chart.job.sources, finds[done - 1].source.node) + 1 }
+}
+
+// Whether none of a cell's slots has to be found by these turns.
+pub spec fn is_unwanted(chart: Chart, first: Int, size: Int, from: Int, to: Int) -> Bool {
+  opaque
+
+  claim if result { from <= to }
+
+  from <= to and every turn in from..to {
+    every lane in 0..size { not chart.wants(first + lane, turn) }
+  }
+}
+
+pub spec fn Find.is_fair(self, chart: Chart, first: Int, turn: Int) -> Bool {
+  opaque
+
+  claim if result {
+    0 <= turn < chart.size() and turn == turn_of(chart.job.sources, @source.node)
+  }
+
+  0 <= turn < chart.size()
+    and turn == turn_of(chart.job.sources, @source.node)
+    and identical(@source, chart.job.sources[turn])
+    and every lane in 0..n { chart.is_fair(first + lane, turn, @distances[lane].number()) }
+}
+
+// Whether these are fair finds for a cell, in order, with none missing that it wants.
+pub spec fn Span.has<D: Distance, n>(self, finds: [Find<D, n>]) -> Bool {
+  opaque
+  is_unwanted(@chart, @first, n, @after(finds, finds.size), @to)
+    and every at in 0..finds.size { @is_next(finds, at) }
+}
+
+pub spec fn Span.is_next<D: Distance, n>(self, finds: [Find<D, n>], at: Int) -> Bool {
+  find = finds.get(at) else return false
+  turn = turn_of(@chart.job.sources, find.source.node)
+  find.is_fair(@chart, @first, turn) and is_unwanted(@chart, @first, n, @after(finds, at), turn)
+}
+
+pub spec fn finds_in<D: Distance, n>(reports: [Report<D, n>], cell: Int) -> List<Find<D, n>> {
+  opaque
+  bucket(reports, report => Int(report.cell), cell).map(report => report.find)
+}
+
+pub spec fn Span.has_reports<D: Distance, n>(self, reports: [Report<D, n>]) -> Bool {
+  opaque
+  every cell in 0..block_size / n { @of_cell(cell, n).has(finds_in(reports, cell)) }
+}
+
+pub spec fn Span.has_lowered<D: Distance>(self, before: [D], cutoffs: [D]) -> Bool {
+  cutoffs.size == before.size and every at, cutoff in cutoffs {
+    cutoff == before[at] or @chart.is_backed(@first + at, @to, cutoff.number(), @chart.job.keep())
+  }
+}
+
+pub spec fn Block.is_new(self, cell_count: Int) -> Bool {
+  @nearest.size == cell_count and @batches.is_empty() and every rows in @nearest { rows.is_empty() }
+}
+
+// Whether the block whose slots begin at `first` has the finds of all the turns before this one.
+pub spec fn Block.is_at(self, chart: Chart, first: Int, turn: Int) -> Bool {
+  opaque
+  @nearest.size == min(block_size, chart.size() - first).ceil_div(n)
+    and every cell, rows in @nearest {
+      Span { chart, first: first + cell * n, from: 0, to: turn }.has(all_finds(@batches, cell))
+        and are_backed(chart, first + cell * n, rows, turn)
+    }
 }

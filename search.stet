@@ -5,16 +5,19 @@
 // The searches run in batches, on all cores, and are only pruned by earlier batches. So they find a
 // few nodes too many, some of them by a long way round. None of those is near enough to be kept.
 
+part proofs/search
+
 import parallel
 import cpu/simd512
+import ./buckets { joined }
 import ./cells { Cells }
 import ./charts { Chart, is_arrangement }
 import ./distance { Distance }
 import ./edges { Graph }
-import ./finds { Block, Find, Report, block_size }
+import ./finds { Block, Find, Report, Span, block_size, finds_in, is_unwanted }
 import ./hops
 import ./ranking { Source }
-import ./searcher { Searcher }
+import ./searcher { Searcher, numbers }
 import ./sketch { Sketch }
 import ./truth { Job }
 
@@ -29,7 +32,7 @@ const max_degree_for_cells = 8
 data Worker<D: Distance, n> {
   // What it found in this batch, for each block, and how many of its sources it got to.
   reports: List<List<Report<D, n>>>,
-  searched: Int,
+  searched: Size,
   allowance: Int,
 }
 
@@ -37,6 +40,8 @@ pub fn sketch_all(graph: Graph, sources: [Source], k: Int) -> List<Sketch> {
   spec job = Job { graph, sources, k }
 
   proved require job.is_valid()
+
+  claim job.are_sketches(result)
 
   if sketch_by_hops(graph, sources, k) is some(sketches) { return sketches }
 
@@ -68,6 +73,8 @@ fn sketch_in_batches<D: Distance>(graph: Graph, sources: [Source], k: Int) -> Li
   spec job = Job { graph, sources, k }
 
   proved require job.is_valid() and graph.longest_length() * (sources.size - 1) < D.endless.number()
+
+  claim job.are_sketches(result)
 
   if in_cells(graph) is some(nodes) {
     stride = min(2 * graph.mean_length(), graph.longest_length())
@@ -102,21 +109,73 @@ fn sketch_with<D: Distance, n>(
 
   proved require Chart { job, nodes, endless: D.endless.number() }.is_valid()
 
+  claim job.are_sketches(result)
+
   chart = chart_of<D>(graph, nodes, sources, k)
   keep = min(k, nodes.size) + 2
   var blocks =
     find_all(Cells<D, n>.new(graph, nodes, chart), sources, keep, D.from_int(stride), chart)
+  in_node_order(make_sketches(edit blocks, nodes, k, chart), nodes, k, chart)
+}
 
-  // Each block is freed as its sketches are made, so the two are never both held in full.
+// Each block is freed as its sketches are made, so the two are never both held in full.
+fn make_sketches<D: Distance, n>(
+  edit blocks: [Block<D, n>],
+  nodes: [u32],
+  k: Int,
+  chart: ProofOnly<Chart>,
+) -> List<List<Sketch>> {
+  proved require chart.is_valid()
+    and chart.endless == D.endless.number()
+    and nodes == chart.nodes
+    and k == chart.job.k
+    and are_at(chart, blocks, chart.size())
+
+  claim result.size == blocks.size and every at, own in result { are_made(chart, at, own) }
+
   var made = List.filled(blocks.size, List<Sketch>())
   parallel.each_index(blocks.size, at => {
+    invariant every done in 0..at { are_made(chart, done, made[done]) }
+    invariant every later in at..blocks.size {
+      blocks[later].is_at(chart, later * block_size, chart.size())
+    }
+
     block = replace(edit blocks[at], Block<D, n>.new(0))
-    made[at] = block.into_sketches(nodes.chunk_up_to(at, block_size), k)
+    made[at] =
+      block.into_sketches(nodes.chunk_up_to(at, block_size), k, span_of(chart, at, 0, nodes.size))
   })
 
+  made
+}
+
+fn in_node_order(
+  take made: List<List<Sketch>>,
+  nodes: [u32],
+  k: Int,
+  chart: ProofOnly<Chart>,
+) -> List<Sketch> {
+  proved require chart.is_valid()
+    and nodes == chart.nodes
+    and made.size == nodes.size.ceil_div(block_size)
+    and every at, own in made { are_made(chart, at, own) }
+
+  claim chart.job.are_sketches(result)
+
+  proof unfold chart.is_valid()
   var sketches = List.filled(nodes.size, Sketch.of([], k))
   for slot, node in nodes {
+    invariant sketches.size == nodes.size and made.size == nodes.size.ceil_div(block_size)
+    invariant every done in 0..slot { chart.job.is_sketch(nodes[done], sketches[nodes[done]]) }
+    invariant every later in slot..nodes.size {
+      later % block_size < made[later / block_size].size
+        and chart.job.is_sketch(nodes[later], made[later / block_size][later % block_size])
+    }
+
     swap(edit sketches[node], edit made[slot / block_size][slot % block_size])
+  }
+
+  prove every owner, own in sketches { chart.job.is_sketch(owner, own) } by {
+    charts.has_one_slot(chart, owner)
   }
 
   sketches
@@ -131,6 +190,10 @@ inline fn chart_of<D: Distance>(
   proof_only(Chart { job: Job { graph, sources, k }, nodes, endless: D.endless.number() })
 }
 
+inline fn span_of(chart: ProofOnly<Chart>, block: Int, from: Int, to: Int) -> ProofOnly<Span> {
+  proof_only(Span { chart, first: block * block_size, from, to })
+}
+
 fn find_all<D: Distance, n>(
   cells: Cells<D, n>,
   sources: [Source],
@@ -138,10 +201,23 @@ fn find_all<D: Distance, n>(
   stride: D,
   chart: ProofOnly<Chart>,
 ) -> List<Block<D, n>> {
+  proved require cells.is_for(chart)
+    and identical(sources, chart.job.sources)
+    and keep == chart.job.keep()
+
+  claim are_at(chart, result, chart.size())
+
   var cutoffs = List.filled(cells.count() * n, D.endless)
-  var blocks = cutoffs.chunks(block_size).map(slots => Block<D, n>.new(slots.size / n))
+  var blocks = List.filled_by(
+    cutoffs.size.ceil_div(block_size),
+    at => Block<D, n>.new(min(block_size, cutoffs.size - at * block_size) / n),
+  )
+  prove every at, block in blocks { block.is_at(chart, at * block_size, 0) } by {
+    finds.new_block_is_at_start(block, chart, at * block_size)
+  }
+
   var crew = List.filled(blocks.size.clamp(1, max_crew), Worker<D, n> {
-    reports: List.filled(blocks.size, []),
+    reports: [],
     searched: 0,
     allowance: searcher.first_allowance(cells.count()),
   })
@@ -149,22 +225,18 @@ fn find_all<D: Distance, n>(
   // A batch adds a quarter to the searches so far, so with random ranks it finds about keep / 4 for
   // each node. With other ranks it could find every pair, so a worker stops well beyond its share.
   quota = 2 * cells.count() * keep / crew.size
-  var done = 0, share = 1
+  var done: Size = 0, share: Size = 1
   while done < sources.size {
-    end = min(done + share * crew.size, sources.size)
-    crew.parallel_each((at, edit worker) => {
-      first = min(done + at * share, end)
-      worker.search(cells, cutoffs, sources[first..min(first + share, end)], stride, quota, chart)
-    })
+    invariant done <= sources.size and crew.size > 0 and cutoffs.size == cells.count() * n
+    invariant are_at(chart, blocks, done) and chart.are_cutoffs(numbers(cutoffs), done)
+
+    search_batch(edit crew, cells, cutoffs, sources, done, share, stride, quota, chart)
 
     // What comes after a worker that stopped early is thrown away, and searched again.
     last = crew.find_where(worker => worker.searched < share) else (crew.size - 1)
-    parallel.each_index(blocks.size, at => {
-      reports = crew[..=last].map(worker => worker.reports[at][..])
-      blocks[at].add(reports, keep, edit cutoffs.chunk_up_to(at, block_size))
-    })
-
     searched = last * share + crew[last].searched
+    proof crew_has_searched(chart, crew, done, share, last)
+    add_batch(edit blocks, crew[..=last], keep, edit cutoffs, done, done + searched, chart)
     done += searched
     share = max(min(2 * searched, done / 4) / crew.size, 1)
   }
@@ -172,32 +244,206 @@ fn find_all<D: Distance, n>(
   blocks
 }
 
-// Searches from each source in turn, unless it finds more cells than its quota first.
+// Gives each worker its share of the sources that come after those that are done.
+fn search_batch<D: Distance, n>(
+  edit crew: [Worker<D, n>],
+  cells: Cells<D, n>,
+  cutoffs: [D],
+  sources: [Source],
+  done: Size,
+  share: Size,
+  stride: D,
+  quota: Int,
+  chart: ProofOnly<Chart>,
+) {
+  proved require cells.is_for(chart)
+    and identical(sources, chart.job.sources)
+    and cutoffs.size == cells.count() * n
+    and chart.are_cutoffs(numbers(cutoffs), done)
+
+  claim every at, worker in crew {
+    worker.has_searched(chart, min(done + at * share, sources.size), share)
+  }
+
+  crew.parallel_each((at, edit worker) => {
+    invariant every i in 0..at {
+      crew[i].has_searched(chart, min(done + i * share, sources.size), share)
+    }
+
+    worker.search(
+      cells,
+      cutoffs,
+      sources,
+      min(done + at * share, sources.size),
+      share,
+      stride,
+      quota,
+      chart,
+      done,
+    )
+  })
+}
+
+// Adds the reports on the turns `from..to` to each block, and lowers the cutoffs.
+fn add_batch<D: Distance, n>(
+  edit blocks: [Block<D, n>],
+  crew: [Worker<D, n>],
+  keep: Int,
+  edit cutoffs: [D],
+  from: Size,
+  to: Size,
+  chart: ProofOnly<Chart>,
+) {
+  proved require chart.is_valid()
+    and chart.endless == D.endless.number()
+    and keep == chart.job.keep()
+    and from <= to <= chart.size()
+  proved require are_at(chart, blocks, from)
+    and blocks.size == cutoffs.size.ceil_div(block_size)
+    and chart.are_cutoffs(numbers(cutoffs), from)
+  proved require every at in 0..blocks.size {
+    Span { chart, first: at * block_size, from, to }.has_reports(joined(reports_for(crew, at)))
+  }
+
+  claim are_at(chart, blocks, to) and chart.are_cutoffs(numbers(cutoffs), to)
+
+  parallel.each_index(blocks.size, at => {
+    invariant every i, block in blocks {
+      block.is_at(chart, i * block_size, if i < at { to } else { from })
+    }
+
+    invariant Span { chart, first: 0, from, to }.has_lowered(old cutoffs, cutoffs)
+
+    add_to_block(
+      edit blocks[at],
+      crew,
+      at,
+      keep,
+      edit cutoffs.chunk_up_to(at, block_size),
+      span_of(chart, at, from, to),
+    )
+  })
+
+  prove every slot, cutoff in old cutoffs { chart.is_backed(slot, to, cutoff.number(), keep) } by {
+    prove numbers(old cutoffs)[slot] == cutoff.number()
+    charts.stays_backed(chart, slot, from, to, cutoff.number(), keep)
+  }
+}
+
+inline fn add_to_block<D: Distance, n>(
+  edit block: Block<D, n>,
+  crew: [Worker<D, n>],
+  at: Int,
+  keep: Int,
+  edit cutoffs: [D],
+  span: ProofOnly<Span>,
+) {
+  proved require span.fits<D>()
+    and keep == span.chart.job.keep()
+    and block.is_at(span.chart, span.first, span.from)
+    and span.has_reports(joined(reports_for(crew, at)))
+
+  claim block.is_at(span.chart, span.first, span.to) and span.has_lowered(old cutoffs, cutoffs)
+
+  reports = crew.map(worker => worker.reports[at][..])
+  prove identical(reports, reports_for(crew, at))
+  block.add(reports, keep, edit cutoffs, span)
+}
+
+// Searches from `share` sources in turn, unless they end or it finds more cells than its quota
+// first. The cutoffs are from the turns before `done`.
 simd fn Worker.search(
   edit self,
   cells: Cells<D, n>,
   cutoffs: [D],
   sources: [Source],
+  first: Size,
+  share: Size,
   stride: D,
   quota: Int,
   chart: ProofOnly<Chart>,
+  done: Size,
 ) {
-  simd512.enable()
-  for edit reports in @reports { reports.clear() }
+  proved require cells.is_for(chart)
+    and identical(sources, chart.job.sources)
+    and cutoffs.size == cells.count() * n
+  proved require chart.are_cutoffs(numbers(cutoffs), done)
+    and min(done, sources.size) <= first <= sources.size
 
+  claim @has_searched(chart, first, share)
+
+  simd512.enable()
+  @reports.grow_to(cutoffs.size.ceil_div(block_size), [])
+  for at in 0..@reports.size {
+    invariant @reports.size >= cutoffs.size.ceil_div(block_size)
+      and every i in 0..at { @reports[i].is_empty() }
+
+    @reports[at].clear()
+  }
+
+  proof starts_reports(chart, @reports, first)
   @searched = 0
   var own = Searcher<D, n>.new(cutoffs, @allowance), total = 0
-  for source in sources {
+  for turn in first..min(first + share, sources.size) {
+    invariant @searched == turn - first
+      and own.has_left(cutoffs, [])
+      and are_reported(chart, @reports, first, turn)
+
     if total > quota { break }
     @searched += 1
-    count = own.search(cells, cutoffs, cells.slots[source.node], stride, chart)
+    proof knows_source(chart, cells, numbers(cutoffs), done, turn)
+    count = own.search(cells, cutoffs, cells.slots[sources[turn].node], stride, chart)
     total += count
-    for at in 0..count {
-      (cell, per_block) = (own.visited[at], u32(block_size / n))
-      find = Find { distances: own.collect(cutoffs, at, count), source }
-      @reports[cell / per_block].push(Report { find, cell: cell % per_block })
-    }
+    report(edit own, cutoffs, count, sources[turn], edit @reports, chart, first, turn)
   }
 
   @allowance = own.allowance
+}
+
+// Adds a report for each of the cells that the search of this turn visited.
+inline fn report<D: Distance, n>(
+  edit own: Searcher<D, n>,
+  cutoffs: [D],
+  count: Size,
+  source: Source,
+  edit reports: [List<Report<D, n>>],
+  chart: ProofOnly<Chart>,
+  first: Size,
+  turn: Size,
+) {
+  spec found = numbers((old own).bounds)
+  spec visited = (old own).visited.first_items(count)
+
+  proved require chart.is_valid()
+    and turn < chart.size()
+    and identical(source, chart.job.sources[turn])
+    and chart.are_cutoffs(numbers(cutoffs), turn)
+  proved require count <= own.visited.size
+    and own.has_left(cutoffs, visited)
+    and chart.is_searched(numbers(cutoffs), chart.slot_of(source.node), found)
+  proved require are_reported(chart, reports, first, turn) and chart.size() <= cutoffs.size
+
+  claim own.has_left(cutoffs, []) and are_reported(chart, reports, first, turn + 1)
+
+  proof starts_reporting(chart, reports, first, turn)
+  for at in 0..count {
+    invariant own.visited == (old own).visited and own.has_left(cutoffs, own.visited[at..count])
+    invariant every slot, bound in own.bounds {
+      bound.number() == found[slot] or any i in 0..at { visited[i] == slot / n }
+    }
+
+    invariant are_partly_reported(chart, reports, first, turn, visited[..at])
+
+    (cell, per_block) = (own.visited[at], u32(block_size / n))
+    prove every i in 0..at { visited[i] != cell }
+    find = Find { distances: own.collect(cutoffs, at, count), source }
+    prove every lane in 0..n { find.distances[lane].number() == found[cell * n + lane] }
+    proof find_is_fair(chart, numbers(cutoffs), turn, found, cell, find)
+    spec before = reports
+    reports[cell / per_block].push(Report { find, cell: cell % per_block })
+    proof one_more_cell(chart, before, reports, first, turn, visited[..at], cell, find)
+    prove visited[..at] + [cell] == visited[..at + 1]
+  }
+
+  proof ends_reporting(chart, reports, first, turn, visited, numbers(cutoffs), found)
 }

@@ -50,7 +50,7 @@ proof fn one_more<T: Exact>(before: [T], items: [T], at: Int, key: fn(T) -> Int)
   }
 }
 
-proof fn buckets_join<T: Exact>(some_items: [T], more: [T], key: fn(T) -> Int, number: Int) {
+pub proof fn buckets_join<T: Exact>(some_items: [T], more: [T], key: fn(T) -> Int, number: Int) {
   claim identical(
     bucket(some_items + more, key, number),
     bucket(some_items, key, number) + bucket(more, key, number),
@@ -123,4 +123,12 @@ proof fn stays_dealt<T: Exact, U: Exact>(
   prove every i in 0..starts.size - 1 {
     i == key(item) or identical(bucket(done, key, i), bucket(old_done, key, i))
   }
+}
+
+pub proof fn empty_parts_join<T: Exact>(parts: [[T]]) {
+  require every items in parts { items.is_empty() }
+
+  claim joined(parts).is_empty()
+
+  if not parts.is_empty() { empty_parts_join(parts[..parts.size - 1]) }
 }
