@@ -3,14 +3,17 @@
 
 pub module
 
+part proofs/reach
+
 import random
 import ./answer
 import ./distribution
 import ./edges
-import ./ranking
+import ./ranking { Source, is_lower, turn_of }
 import ./search
 import ./sketch
-import ./walks { is_at_least, is_distance }
+import ./truth { Job, count_before }
+import ./walks { distance, is_at_least, is_distance, neighborhood, no_path }
 
 pub type Answer<T: Plain> = answer.Answer<T>
 pub type Edge = edges.Edge
@@ -32,17 +35,27 @@ pub type Share = distribution.Share
 pub fn sketch_all(graph: Graph, ranks: [F64], k: Int) -> List<Sketch> fails RankError | KTooSmall {
   claim succeeds == (k >= 1 and ranking.are_usable(ranks, graph.node_count(), k))
   claim if succeeds { result.size == graph.node_count() }
-  tested claim if succeeds {
+  claim if succeeds {
     every owner, own in result { has_true_distances(graph, owner, own) }
   }
 
-  tested claim if succeeds {
+  claim if succeeds {
     every owner, own in result { is_whole_where_exact(graph, owner, own, k) }
+  }
+
+  claim if succeeds {
+    every owner, own in result {
+      has_lowest_ranks(graph, ranks, owner, own, k)
+        and has_right_weights(graph, ranks, owner, own, k)
+    }
   }
 
   if k < 1 { fail KTooSmall { k } }
   ranking.check(ranks, graph.node_count(), k)
-  search.sketch_all(graph, ranking.sources(ranks), k)
+  sources = ranking.sources(ranks)
+  sketches = search.sketch_all(graph, sources, k)
+  proof sketches_keep_the_rules(Job { graph, sources, k }, ranks, sketches)
+  sketches
 }
 
 pub data KTooSmall { k: Int }
@@ -79,4 +92,37 @@ pub spec fn is_whole_where_exact(graph: Graph, owner: Int, own: Sketch, k: Int) 
         or own.entries.any(entry => entry.node == node)
         or is_at_least(graph, owner, node, limit)
     }
+}
+
+// How many of the others within a radius are ranked lower than a node.
+pub spec fn count_lower(graph: Graph, ranks: [F64], owner: Int, radius: Int, node: Int) -> Int {
+  neighborhood(graph, owner, radius).count(other => is_lower(ranks, other, node))
+}
+
+// The entries are just the others that are among the k + 1 lowest ranked at their own distance or
+// nearer. Of two that are equally near, the lower ranked comes first.
+pub spec fn has_lowest_ranks(graph: Graph, ranks: [F64], owner: Int, own: Sketch, k: Int) -> Bool {
+  (every node in 0..graph.node_count() {
+    radius = distance(graph, owner, node)
+    own.entries.any(entry => entry.node == node)
+      == (node != owner
+        and radius < no_path
+        and count_lower(graph, ranks, owner, radius, node) <= k)
+  }) and own.entries.sorted((a, b) => a.distance == b.distance and is_lower(ranks, a.node, b.node))
+}
+
+// An entry stands for itself if at most k others are as near. Otherwise one of those has just k
+// ranked lower, and is the threshold. It stands for none, and the rest for 1 / its rank.
+pub spec fn has_right_weights(graph: Graph, ranks: [F64], owner: Int, own: Sketch, k: Int) -> Bool {
+  every entry in own.entries { has_right_weight(graph, ranks, owner, entry, k) }
+}
+
+pub spec fn has_right_weight(graph: Graph, ranks: [F64], owner: Int, entry: Entry, k: Int) -> Bool {
+  as_near = neighborhood(graph, owner, entry.distance)
+  if as_near.size <= k { return entry.weight == 1.0 }
+  any threshold in 0..ranks.size {
+    as_near.has(threshold)
+      and count_lower(graph, ranks, owner, entry.distance, threshold) == k
+      and entry.weight == if threshold == entry.node { 0.0 } else { F32(1.0 / ranks[threshold]) }
+  }
 }

@@ -147,3 +147,44 @@ proof fn band_is_in_node_order(all: [Ranked], scale: u32, band: Int) {
 
   prove all.strictly_sorted((a, b) => a.node < b.node)
 }
+
+pub proof fn turns_compare_as_ranks(sources: [Source], ranks: [F64], node: Int, other: Int) {
+  require are_in_turn(sources, ranks), 0 <= node < ranks.size, 0 <= other < ranks.size
+
+  claim is_lower(ranks, node, other) == (turn_of(sources, node) < turn_of(sources, other))
+
+  prove turn_of(sources, node) < sources.size and turn_of(sources, other) < sources.size
+}
+
+// `check` leaves at most k ranks that are too small to be a threshold, and they have the first
+// turns.
+pub proof fn threshold_has_a_weight(sources: [Source], ranks: [F64], k: Int, turn: Int) {
+  require are_in_turn(sources, ranks),
+    are_usable(ranks, ranks.size, k),
+    0 <= k <= turn < sources.size
+
+  claim sources[turn].node < ranks.size
+    and sources[turn].weight == F32(1.0 / ranks[sources[turn].node])
+
+  if ranks[sources[turn].node] < smallest_threshold {
+    counts_tiny(ranks, ranks.size)
+    prove every at in 0..turn + 1 { tiny_nodes(ranks, ranks.size).has(sources[at].node) }
+    pigeonhole(sources[..turn + 1], source => Int(source.node), tiny_nodes(ranks, ranks.size))
+  }
+}
+
+spec fn tiny_nodes(ranks: [F64], end: Int) -> List<Int> {
+  if not (0 < end <= ranks.size) { return [] }
+  tiny_nodes(ranks, end - 1) + if ranks[end - 1] < smallest_threshold { [end - 1] } else { [] }
+}
+
+proof fn counts_tiny(ranks: [F64], end: Int) {
+  require 0 <= end <= ranks.size
+
+  claim tiny_nodes(ranks, end).size == ranks[..end].count(rank => rank < smallest_threshold)
+  claim every node in 0..end {
+    if ranks[node] < smallest_threshold { tiny_nodes(ranks, end).has(node) }
+  }
+
+  if end > 0 { counts_tiny(ranks, end - 1) }
+}

@@ -197,3 +197,27 @@ pub proof fn a_walk_has_a_distance(graph: Graph, way: [Edge], from: Int, to: Int
     distance_to_itself(graph, to)
   }
 }
+
+pub proof fn is_in_neighborhood(graph: Graph, owner: Int, node: Int, radius: Int) {
+  spec shortest = distance(graph, owner, node)
+
+  claim neighborhood(graph, owner, radius).has(node)
+    == (0 <= node < graph.node_count()
+      and node != owner
+      and shortest <= radius
+      and shortest < no_path)
+
+  distance_is_shortest(graph, owner, node)
+  prove every walk: Walk {
+    if leads(graph, walk.edges, owner, node) { shortest < no_path }
+  } by {
+    a_walk_has_a_distance(graph, walk.edges, owner, node)
+  }
+
+  prove is_at_least(graph, owner, node, radius + 1) == (shortest > radius or shortest == no_path)
+}
+
+pub proof fn neighbors_differ(graph: Graph, owner: Int, radius: Int) {
+  claim neighborhood(graph, owner, radius).all_distinct(node => node)
+  claim every node in neighborhood(graph, owner, radius) { 0 <= node < graph.node_count() }
+}
