@@ -1,11 +1,14 @@
 // The rules that users rely on, stated about the calls that they make. This file is only here for
 // its proofs, and the package's users can't import it.
-import ./answer { Answer }
+
+part proofs/proved
+
+import ./answer { Answer, is_exact_within }
 import ./distribution { Distribution }
 import ./edges { Graph }
-import ./reach { has_true_distances, is_whole_where_exact }
-import ./sketch { Entry, Sketch, end_of_radius, total_weight }
-import ./walks { neighborhood }
+import ./reach { has_true_distances, is_whole_where_exact, sketch_all }
+import ./sketch { Entry, Sketch, end_of_radius, total_closeness, total_weight }
+import ./walks { distance, neighborhood, no_path }
 
 // This is about any sketch at all, so it covers one that `only` returned. Rounding is included.
 pub proof fn a_count_never_falls(sketch: Sketch, near: Int, far: Int) {
@@ -23,120 +26,87 @@ pub proof fn a_count_of_pairs_never_falls(distribution: Distribution, near: Int,
   claim distribution.count_within(near).value() <= distribution.count_within(far).value()
 }
 
-// A count is marked exact just when the neighborhood has at most k nodes, and then it's right. This
-// is about a sketch that meets the claims of `sketch_all`, which are only tested.
-pub fn count(graph: Graph, owner: Size, own: Sketch, k: Int, radius: Int) -> Answer<F64> {
-  require k >= 1, owner < graph.node_count(), radius < Int.max_value()
-  proved require has_true_distances(graph, owner, own), is_whole_where_exact(graph, owner, own, k)
+// No test, or any test at all, which is given as its answer for each node.
+pub type Test = everyone | only(List<Bool>)
 
-  spec others = neighborhood(graph, owner, radius)
+// What a user asks about.
+pub data Study { graph: Graph, ranks: List<F64>, k: Int, test: Test }
 
-  claim (result is :exact(_)) == (others.size <= k)
-  claim if result is :exact(count) { count == F64(others.size) }
-
-  proof exact_just_when_small(graph, owner, own, k, radius)
-  proof if others.size <= k { ones_count_the_nodes(own.entries, radius, others) }
-  own.count_within(radius)
-}
-
-// The same, for any test, which is given here as its answer for each node. `passing` is what `only`
-// should return, which is only tested too.
-pub fn count_passing(
-  graph: Graph,
-  owner: Size,
-  own: Sketch,
-  k: Int,
-  radius: Int,
-  passes: [Bool],
-  passing: Sketch,
-) -> Answer<F64> {
-  require k >= 1, owner < graph.node_count(), radius < Int.max_value()
-  require passes.size == graph.node_count()
-  proved require has_true_distances(graph, owner, own), is_whole_where_exact(graph, owner, own, k)
-  proved require passing.entries == own.entries.filter(entry => passes[entry.node])
-  proved require passing.estimated_from == own.estimated_from
-
-  spec others = neighborhood(graph, owner, radius)
-
-  claim (result is :exact(_)) == (others.size <= k)
-  claim if result is :exact(count) { count == F64(others.filter(node => passes[node]).size) }
-
-  proof exact_just_when_small(graph, owner, own, k, radius)
-  proof if others.size <= k {
-    ones_count_the_nodes(passing.entries, radius, others.filter(node => passes[node]))
+// The calls that a user makes to get the sketches of some nodes.
+fn Study.sketches(self, owners: [Size]) -> List<Sketch> {
+  claim if succeeds {
+    result.size == owners.size and every at, own in result { @is_answered_by(owners[at], own) }
   }
 
-  passing.count_within(radius)
-}
+  all = sketch_all(@graph, @ranks, @k)
+  var chosen = List<Sketch>()
+  for at, owner in owners {
+    invariant chosen.size == at and every done, own in chosen { @is_answered_by(owners[done], own) }
 
-proof fn more_entries_weigh_more(entries: [Entry], fewer: Int, more: Int) {
-  require 0 <= fewer <= more <= entries.size
-
-  claim total_weight(entries[..fewer]) <= total_weight(entries[..more])
-}
-
-// Whether the entries within a radius are these nodes, once each, and each has a weight of 1.
-spec fn are_just(entries: [Entry], radius: Int, nodes: [Int]) -> Bool {
-  nodes.all_distinct(node => node)
-    and entries.all_distinct(entry => entry.node)
-    and (every entry in entries {
-      entry.distance > radius or (nodes.has(entry.node) and entry.weight == 1.0)
-    })
-    and every node in nodes {
-      any entry in entries { entry.node == node and entry.distance <= radius }
+    own = match @test {
+      :everyone => all[owner]
+      :only(passes) => all[owner].only(node => passes.get(node) == true)
     }
-}
 
-proof fn exact_just_when_small(graph: Graph, owner: Int, own: Sketch, k: Int, radius: Int) {
-  require has_true_distances(graph, owner, own), is_whole_where_exact(graph, owner, own, k)
-  require k >= 1, radius < Int.max_value()
-
-  spec others = neighborhood(graph, owner, radius)
-  spec is_exact = not (own.estimated_from is some(limit) and limit <= radius)
-
-  claim is_exact == (others.size <= k)
-  claim if is_exact { are_just(own.entries, radius, others) }
-
-  prove every entry in own.entries { others.has(entry.node) == (entry.distance <= radius) } by {
-    is_in_neighborhood(graph, owner, entry.node, radius)
+    proof sketch_answers(self, owner, all[owner], own)
+    chosen.push(own)
   }
 
-  if is_exact {
-    ones_count_the_nodes(own.entries, radius, others)
-  } else {
-    pigeonhole(own.entries[..k + 1], entry => Int(entry.node), others)
+  chosen
+}
+
+// A count is marked exact just when the neighborhood has at most k nodes, and then it's right.
+pub fn Study.count(self, owner: Size, radius: Int) -> Answer<F64> {
+  claim if succeeds { (result is :exact(_)) == @is_small(owner, radius) }
+  claim if succeeds and result is :exact(count) { count == F64(@passing(owner, radius).size) }
+
+  sketches = @sketches([owner])
+  proof counts_right(self, owner, sketches[0], radius)
+  sketches[0].count_within(radius)
+}
+
+pub fn Study.count_reachable(self, owner: Size) -> Answer<F64> {
+  claim if succeeds { (result is :exact(_)) == @is_small(owner, no_path) }
+  claim if succeeds and result is :exact(count) { count == F64(@passing(owner, no_path).size) }
+
+  sketches = @sketches([owner])
+  proof counts_right(self, owner, sketches[0], no_path)
+  sketches[0].count_reachable()
+}
+
+// An exact closeness is what comes of adding 1 / distance over the true distances, nearest first.
+pub fn Study.closeness(self, owner: Size) -> Answer<F64> {
+  claim if succeeds { (result is :exact(_)) == @is_small(owner, no_path) }
+  claim if succeeds and result is :exact(score) {
+    identical(score, harmonic_sum(@distances(owner, no_path).sorted()))
   }
+
+  sketches = @sketches([owner])
+  proof scores_right(self, owner, sketches[0])
+  sketches[0].closeness()
 }
 
-proof fn is_in_neighborhood(graph: Graph, owner: Int, node: Int, radius: Int) {
-  claim neighborhood(graph, owner, radius).has(node)
-    == (0 <= node < graph.node_count()
-      and node != owner
-      and not walks.is_at_least(graph, owner, node, radius + 1))
+// The claims above are written in terms of these definitions.
+
+// Whether at most k others are within a radius, whether or not they pass the test.
+pub spec fn Study.is_small(self, owner: Int, radius: Int) -> Bool {
+  neighborhood(@graph, owner, radius).size <= @k
 }
 
-proof fn ones_count_the_nodes(entries: [Entry], radius: Int, nodes: [Int]) {
-  require entries.sorted((a, b) => a.distance < b.distance), are_just(entries, radius, nodes)
-
-  spec within = entries[..end_of_radius(entries, radius)]
-
-  claim within.size == nodes.size and total_weight(within) == F64(nodes.size)
-
-  pigeonhole(within, entry => Int(entry.node), nodes)
-  pigeonhole(nodes, node => node, within.map(entry => Int(entry.node)))
-  pigeonhole_in_range(within, entry => Int(entry.node), 0, 1 << 32)
-  ones_add_up(within)
+pub spec fn Test.passes(self, node: Int) -> Bool {
+  if self is :only(passes) { passes.get(node) == true } else { true }
 }
 
-proof fn ones_add_up(entries: [Entry]) {
-  require entries.size <= 1 << 32, every entry in entries { entry.weight == 1.0 }
-
-  claim total_weight(entries) == F64(entries.size)
-
-  if not entries.is_empty() {
-    ones_add_up(entries[..entries.size - 1])
-    adding_one_is_exact(u32(entries.size - 1))
-  }
+pub spec fn Study.passing(self, owner: Int, radius: Int) -> List<Int> {
+  neighborhood(@graph, owner, radius).filter(node => @test.passes(node))
 }
 
-proof fn adding_one_is_exact(count: u32) { claim F64(count) + 1.0 == F64(Int(count) + 1) }
+pub spec fn Study.distances(self, owner: Int, radius: Int) -> List<Int> {
+  @passing(owner, radius).map(node => distance(@graph, owner, node))
+}
+
+pub spec fn harmonic_sum(distances: [Int]) -> F64 {
+  last = distances.last() else return 0.0
+  before = harmonic_sum(distances[..distances.size - 1])
+  if 0 < last <= no_path { before + 1.0 / F64(last) } else { before }
+}

@@ -63,18 +63,33 @@ pub fn Sketch.count_reachable(self) -> Answer<F64> { @count_within(Int.max_value
 // Harmonic closeness, the sum of 1 / distance over the other nodes. A node that can't be reached
 // adds nothing, and nor does one at distance 0, which would make the score infinite.
 pub fn Sketch.closeness(self) -> Answer<F64> {
+  claim identical(result.value(), total_closeness(@entries))
+  claim (result is :exact(_)) == (@estimated_from is none)
+
   entries = @entries[..]
   var score = 0.0, at: Size = entries.find_where(entry => entry.distance > 0) else entries.size
+  proof nearest_add_nothing(entries[..at])
   while at + group <= entries.size {
+    invariant at <= entries.size and identical(score, total_closeness(entries[..at]))
+    invariant every later in at..entries.size { entries[later].distance > 0 }
+
     // Dividing leaves time to fetch what comes next in memory, which is often the next sketch.
     prefetch_group(entries, at + entries.size)
     some_entries = entries[at..][..group]
-    for member in 0..group { score += some_entries[member].closeness() }
+    for member in 0..group {
+      invariant identical(score, total_closeness(entries[..at + member]))
+
+      score += some_entries[member].closeness()
+    }
 
     at += group
   }
 
-  for entry in entries[at..] { score += entry.closeness() }
+  for more, entry in entries[at..] {
+    invariant identical(score, total_closeness(entries[..at + more]))
+
+    score += entry.closeness()
+  }
 
   marked(score, @estimated_from is none)
 }
@@ -153,6 +168,20 @@ pub spec fn total_weight(entries: [Entry]) -> F64 {
 
   last = entries.last() else return 0.0
   total_weight(entries[..entries.size - 1]) + F64(last.weight)
+}
+
+pub spec fn total_closeness(entries: [Entry]) -> F64 {
+  last = entries.last() else return 0.0
+  before = total_closeness(entries[..entries.size - 1])
+  if last.distance > 0 { before + F64(last.weight) / F64(last.distance) } else { before }
+}
+
+proof fn nearest_add_nothing(entries: [Entry]) {
+  require every entry in entries { entry.distance <= 0 }
+
+  claim identical(total_closeness(entries), 0.0)
+
+  if not entries.is_empty() { nearest_add_nothing(entries[..entries.size - 1]) }
 }
 
 proof fn none_pass(entries: [Entry], from: Int, to: Int, passes: fn(Int) -> Bool) {

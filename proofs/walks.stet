@@ -207,6 +207,7 @@ pub proof fn is_in_neighborhood(graph: Graph, owner: Int, node: Int, radius: Int
       and shortest <= radius
       and shortest < no_path)
 
+  is_filtered_in(graph, owner, node, radius)
   distance_is_shortest(graph, owner, node)
   prove every walk: Walk {
     if leads(graph, walk.edges, owner, node) { shortest < no_path }
@@ -215,6 +216,13 @@ pub proof fn is_in_neighborhood(graph: Graph, owner: Int, node: Int, radius: Int
   }
 
   prove is_at_least(graph, owner, node, radius + 1) == (shortest > radius or shortest == no_path)
+}
+
+proof fn is_filtered_in(graph: Graph, owner: Int, node: Int, radius: Int) {
+  claim neighborhood(graph, owner, radius).has(node)
+    == (0 <= node < graph.node_count()
+      and node != owner
+      and not is_at_least(graph, owner, node, radius + 1))
 }
 
 pub proof fn neighbors_differ(graph: Graph, owner: Int, radius: Int) {
