@@ -117,7 +117,7 @@ fn Range.of(piles: [Pile], number: Int, shift: Shift, node_count: Size) -> Range
   claim result.parts.size == piles.size
     and every at, pile in piles { result.parts[at] == pile.links_in(number) }
 
-  first = number << shift
+  first: Size = number << shift
   parts = piles.map(pile => pile.links[pile.starts[number]..pile.starts[number + 1]])
   starts = buckets.starts_of(parts, min(1 << shift, node_count - first), link => link.node - first)
   Range { first, parts, starts }

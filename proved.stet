@@ -4,10 +4,14 @@
 part proofs/proved
 
 import ./answer { Answer, is_exact_within }
-import ./distribution { Distribution }
+import ./distribution {
+  Distribution, Share, Step, are_steps, is_between, units_up_to, units_within,
+}
 import ./edges { Graph }
+import ./ranking
 import ./reach { has_true_distances, is_whole_where_exact, sketch_all }
 import ./sketch { Entry, Sketch, end_of_radius, total_closeness, total_weight }
+import ./totals { most_pairs }
 import ./walks { distance, neighborhood, no_path }
 
 // This is about any sketch at all, so it covers one that `only` returned. Rounding is included.
@@ -32,8 +36,9 @@ pub type Test = everyone | only(List<Bool>)
 // What a user asks about.
 pub data Study { graph: Graph, ranks: List<F64>, k: Int, test: Test }
 
-// The calls that a user makes to get the sketches of some nodes.
+// The calls that a user makes to get the sketches of some nodes. Nothing else in a study can fail.
 fn Study.sketches(self, owners: [Size]) -> List<Sketch> {
+  claim succeeds == (@k >= 1 and ranking.are_usable(@ranks, @graph.node_count(), @k))
   claim if succeeds {
     result.size == owners.size and every at, own in result { @is_answered_by(owners[at], own) }
   }
@@ -86,6 +91,76 @@ pub fn Study.closeness(self, owner: Size) -> Answer<F64> {
   sketches[0].closeness()
 }
 
+// A count of pairs is marked exact just when each node's count is, and then it's right.
+pub fn Study.count_pairs(self, owners: [Size], radius: Int) -> Answer<F64> {
+  spec pairs = @pairs(owners, radius)
+
+  claim if succeeds { (result is :exact(_)) == @are_small(owners, radius) }
+  claim if succeeds and result is :exact(count) and pairs <= most_pairs { count == F64(pairs) }
+
+  sketches = @sketches(owners)
+  all = Distribution.of(sketches)
+  proof counts_pairs_right(self, owners, sketches, all, radius)
+  all.count_within(radius)
+}
+
+// There's a mean if there are pairs. It's marked exact just when no node can reach more than k
+// others, and is then worked out from the true number of pairs at each distance.
+pub fn Study.mean(self, owners: [Size]) -> Answer<F64>? {
+  spec pairs = @pairs(owners, no_path)
+
+  claim if succeeds and result is some(mean) { (mean is :exact(_)) == @are_small(owners, no_path) }
+  claim if succeeds and @are_small(owners, no_path) and pairs <= most_pairs {
+    if result is some(mean) {
+      pairs > 0 and identical(mean.value(), @total_distance(owners, no_path) / F64(pairs))
+    } else {
+      pairs == 0
+    }
+  }
+
+  sketches = @sketches(owners)
+  all = Distribution.of(sketches)
+  proof counts_pairs_right(self, owners, sketches, all, no_path)
+  proof if @are_small(owners, no_path) and pairs <= most_pairs {
+    has_true_mean(self, owners, sketches, all)
+  }
+
+  all.mean()
+}
+
+// So too a quantile, which is then the least distance of a pair that has that share within it.
+pub fn Study.quantile(self, owners: [Size], share: Share) -> Answer<Int>? {
+  spec pairs = @pairs(owners, no_path)
+
+  claim if succeeds and result is some(quantile) {
+    (quantile is :exact(_)) == @are_small(owners, no_path)
+  }
+
+  claim if succeeds and @are_small(owners, no_path) and pairs <= most_pairs {
+    if result is some(quantile) {
+      @is_quantile(owners, share, quantile.value())
+    } else {
+      pairs == 0
+    }
+  }
+
+  sketches = @sketches(owners)
+  all = Distribution.of(sketches)
+  proof counts_pairs_right(self, owners, sketches, all, no_path)
+  proof if @are_small(owners, no_path) and pairs <= most_pairs {
+    has_true_mean(self, owners, sketches, all)
+    prove every at, step in all.steps {
+      if distribution.is_first_with(all.steps, at, share) {
+        @is_quantile(owners, share, step.distance)
+      }
+    } by {
+      has_true_quantile(self, owners, sketches, all, share, at)
+    }
+  }
+
+  all.quantile(share)
+}
+
 // The claims above are written in terms of these definitions.
 
 // Whether at most k others are within a radius, whether or not they pass the test.
@@ -109,4 +184,32 @@ pub spec fn harmonic_sum(distances: [Int]) -> F64 {
   last = distances.last() else return 0.0
   before = harmonic_sum(distances[..distances.size - 1])
   if 0 < last <= no_path { before + 1.0 / F64(last) } else { before }
+}
+
+pub spec fn Study.are_small(self, owners: [Size], radius: Int) -> Bool {
+  every owner in owners { @is_small(owner, radius) }
+}
+
+pub spec fn Study.pairs(self, owners: [Size], radius: Int) -> Int {
+  claim result >= 0
+
+  owners.sum(owner => @passing(owner, radius).size)
+}
+
+// The sum of each distance up to a radius times its number of pairs, nearest first.
+pub spec fn Study.total_distance(self, owners: [Size], radius: Int) -> F64 {
+  decreases radius + 1
+
+  if not (0 <= radius <= no_path) { return 0.0 }
+  before = @total_distance(owners, radius - 1)
+  pairs = @pairs(owners, radius) - @pairs(owners, radius - 1)
+  if 0 < pairs <= most_pairs { before + F64(radius) * F64(pairs) } else { before }
+}
+
+pub spec fn Study.is_quantile(self, owners: [Size], share: F64, radius: Int) -> Bool {
+  (nearer, within, all) =
+    (@pairs(owners, radius - 1), @pairs(owners, radius), @pairs(owners, no_path))
+  nearer < within <= all <= most_pairs
+    and F64(within) / F64(all) >= share
+    and (nearer == 0 or F64(nearer) / F64(all) < share)
 }

@@ -220,3 +220,195 @@ proof fn ones_add_up(entries: [Entry]) {
 }
 
 proof fn adding_one_is_exact(count: u32) { claim F64(count) + 1.0 == F64(Int(count) + 1) }
+
+// Distributions.
+
+spec fn Study.are_answered_by(self, owners: [Size], sketches: [Sketch]) -> Bool {
+  sketches.size == owners.size and every at, own in sketches { @is_answered_by(owners[at], own) }
+}
+
+spec fn Study.is_summed_by(self, owners: [Size], sketches: [Sketch], all: Distribution) -> Bool {
+  @are_answered_by(owners, sketches)
+    and are_steps(all.steps, sketches)
+    and distribution.is_least_limit(all.estimated_from, sketches)
+}
+
+proof fn ones_are_units(entries: [Entry], radius: Int, count: Int) {
+  require 0 <= count <= entries.size,
+    every at, entry in entries {
+      if at < count {
+        entry.distance <= radius and entry.weight == 1.0
+      } else {
+        entry.distance > radius
+      }
+    }
+
+  claim units_up_to(entries, radius) == count
+
+  if not entries.is_empty() {
+    ones_are_units(entries[..entries.size - 1], radius, min(count, entries.size - 1))
+  }
+}
+
+proof fn units_are_pairs(study: Study, owners: [Size], sketches: [Sketch], radius: Int) {
+  require study.are_answered_by(owners, sketches),
+    Int.min_value() <= radius <= no_path,
+    every own in sketches { is_exact_within(own.estimated_from, radius) }
+
+  claim units_within(sketches, radius) == study.pairs(owners, radius)
+
+  unfold units_within(sketches, radius)
+  if not owners.is_empty() {
+    last = owners.size - 1
+    units_are_pairs(study, owners[..last], sketches[..last], radius)
+    unfold units_within(sketches[..last], radius)
+    counts_right(study, owners[last], sketches[last], radius)
+    ones_are_units(sketches[last].entries, radius, end_of_radius(sketches[last].entries, radius))
+  }
+}
+
+proof fn counts_pairs_right(
+  study: Study,
+  owners: [Size],
+  sketches: [Sketch],
+  all: Distribution,
+  radius: Int,
+) {
+  require study.is_summed_by(owners, sketches, all), Int.min_value() <= radius <= no_path
+
+  spec pairs = study.pairs(owners, radius)
+
+  claim is_exact_within(all.estimated_from, radius) == study.are_small(owners, radius)
+  claim if study.are_small(owners, radius) and pairs <= most_pairs {
+    distribution.pairs_before(all.steps, distribution.steps_within(all.steps, radius)) == F64(pairs)
+  }
+
+  prove every at, own in sketches {
+    is_exact_within(own.estimated_from, radius) == study.is_small(owners[at], radius)
+  } by {
+    counts_right(study, owners[at], own, radius)
+  }
+
+  if study.are_small(owners, radius) and pairs <= most_pairs {
+    units_are_pairs(study, owners, sketches, radius)
+    distribution.steps_count_units(
+      all.steps,
+      sketches,
+      distribution.steps_within(all.steps, radius),
+      radius,
+    )
+  }
+}
+
+// Whether all of a distribution is exact, and has few enough pairs for floats to count.
+spec fn Study.is_whole(self, owners: [Size], sketches: [Sketch], all: Distribution) -> Bool {
+  @is_summed_by(owners, sketches, all)
+    and all.estimated_from is none
+    and @pairs(owners, no_path) <= most_pairs
+}
+
+proof fn knows_pairs(
+  study: Study,
+  owners: [Size],
+  sketches: [Sketch],
+  all: Distribution,
+  radius: Int,
+) {
+  require study.is_whole(owners, sketches, all), -1 <= radius <= no_path
+
+  claim units_within(sketches, radius) == study.pairs(owners, radius)
+    and study.pairs(owners, radius) <= study.pairs(owners, no_path)
+
+  units_are_pairs(study, owners, sketches, radius)
+  units_are_pairs(study, owners, sketches, no_path)
+  distribution.units_grow(sketches, radius, no_path)
+}
+
+proof fn no_step_is_negative(study: Study, owners: [Size], sketches: [Sketch], all: Distribution) {
+  require study.is_whole(owners, sketches, all)
+
+  claim is_between(all.steps, 0, -1)
+
+  prove every owner in owners { study.passing(owner, -1).size == 0 } by {
+    if study.passing(owner, -1).first() is some(node) {
+      walks.is_in_neighborhood(study.graph, owner, node, -1)
+    }
+  }
+
+  knows_pairs(study, owners, sketches, all, -1)
+  distribution.steps_count_units(all.steps, sketches, distribution.steps_within(all.steps, -1), -1)
+}
+
+proof fn adds_true_distances(
+  study: Study,
+  owners: [Size],
+  sketches: [Sketch],
+  all: Distribution,
+  count: Int,
+  radius: Int,
+) {
+  require study.is_whole(owners, sketches, all),
+    -1 <= radius <= no_path,
+    is_between(all.steps, count, radius)
+  decreases radius + 1
+
+  claim identical(
+    distribution.total_distance(all.steps[..count]),
+    study.total_distance(owners, radius),
+  )
+
+  if radius < 0 {
+    no_step_is_negative(study, owners, sketches, all)
+    prove count == 0
+  } else {
+    knows_pairs(study, owners, sketches, all, radius)
+    knows_pairs(study, owners, sketches, all, radius - 1)
+    distribution.step_has_units(all.steps, sketches, count, radius)
+    more = study.pairs(owners, radius) - study.pairs(owners, radius - 1)
+    adds_true_distances(study, owners, sketches, all, count - Int(more > 0), radius - 1)
+    if more > 0 { prove identical(all.steps[count - 1].pairs, F64(more)) }
+  }
+}
+
+proof fn has_true_mean(study: Study, owners: [Size], sketches: [Sketch], all: Distribution) {
+  require study.is_whole(owners, sketches, all)
+
+  spec pairs = study.pairs(owners, no_path)
+
+  claim all.steps.is_empty() == (pairs == 0)
+  claim pairs == 0 or identical(distribution.pairs_before(all.steps, all.steps.size), F64(pairs))
+  claim identical(distribution.total_distance(all.steps), study.total_distance(owners, no_path))
+
+  knows_pairs(study, owners, sketches, all, no_path)
+  distribution.steps_count_units(all.steps, sketches, all.steps.size, no_path)
+  adds_true_distances(study, owners, sketches, all, all.steps.size, no_path)
+}
+
+proof fn has_true_quantile(
+  study: Study,
+  owners: [Size],
+  sketches: [Sketch],
+  all: Distribution,
+  share: Share,
+  at: Int,
+) {
+  require study.is_whole(owners, sketches, all),
+    0 <= at < all.steps.size,
+    distribution.is_first_with(all.steps, at, share)
+
+  spec radius = all.steps[at].distance
+
+  claim study.is_quantile(owners, share, radius)
+
+  no_step_is_negative(study, owners, sketches, all)
+  has_true_mean(study, owners, sketches, all)
+  distribution.knows_step(all.steps, sketches, at)
+  knows_pairs(study, owners, sketches, all, radius)
+  knows_pairs(study, owners, sketches, all, radius - 1)
+  distribution.steps_count_units(all.steps, sketches, at + 1, radius)
+  distribution.steps_count_units(all.steps, sketches, at, radius - 1)
+  distribution.step_has_units(all.steps, sketches, at + 1, radius)
+  prove identical(distribution.pairs_before(all.steps, at + 1), F64(study.pairs(owners, radius)))
+  prove at == 0
+    or identical(distribution.pairs_before(all.steps, at), F64(study.pairs(owners, radius - 1)))
+}

@@ -1,0 +1,35 @@
+import ./model { SmallEdge, SmallK, SmallNode, is_within }
+import ./reach { random_ranks }
+
+// The claims are checked as these run, against the definitions in walks.stet. The counts are also
+// compared with the model, which shares nothing with those.
+test "a study gives its answers" (
+  edges: List<SmallEdge>,
+  is_directed: Bool,
+  passes: [Bool; 8],
+  owner: SmallNode,
+  k: SmallK,
+) {
+  world = model.small_world(edges, is_directed)
+  study = Study {
+    graph: world.graph(),
+    ranks: random_ranks(world.node_count, 1),
+    k,
+    test: :only(passes.list()),
+  }
+
+  others = model.neighborhood(owner, world.distances()[owner], 2)
+  count = study.count(owner, 2)
+  expect (count is :exact(_)) == (others.size <= k)
+  if others.size <= k {
+    expect count.value() == F64(others.count(node => passes[node]))
+  }
+
+  expect study.count_pairs([owner], 2) == count
+}
+
+test "a study of a path has its true closeness, mean and median" {
+  study = Study { graph: model.path(3), ranks: [0.3, 0.1, 0.2], k: 2, test: :everyone }
+  expect study.count_reachable(0) == :exact(2.0) and study.closeness(0) == :exact(1.5)
+  expect study.mean([0, 1, 2]) == :exact(8.0 / 6.0) and study.quantile([0, 1, 2], 0.5) == :exact(1)
+}
