@@ -68,18 +68,44 @@ Graphs, sketches and distributions are built on all cores, and come out the same
 The entries are about 80% of that memory. Sketching is fastest where edges are all equally long and paths are short (hops.stet), and next where nodes lie in close clusters, as on roads (search.stet). A social network with varied lengths is neither, and one of 100,000 nodes takes 2 s at a k of 16.
 
 ## What's proved
-These hold whenever the calls return.
-- `count_within` never falls as the radius grows, even by rounding. That goes for a sketch, with or without a test, and for a distribution. It rests on a sketch's entries being in order of distance, which is checked each time that one is built.
-- `sketch_all` refuses just a k under 1 and ranks that it can't use, and otherwise returns one sketch for each node.
-- If a sketch has true distances, and leaves out no node nearer than where its estimates start, then `count_within` is marked exact just when at most k others lie within the radius, and it's then the true count. So is a count with a test, if `only` kept the entries that pass. Those conditions are only tested. The proof covers every radius but `Int.max_value()`, which is the one that `count_reachable` uses.
+These are about the code that runs, with its threads and vectors, for any graph, ranks and k. They hold whenever the calls return.
 
-The second is claimed in reach.stet, and the others in proved.stet. walks.stet defines a shortest distance.
+**Graphs** (edges.stet)
+- `Graph.directed` and `Graph.undirected` succeed just when the node count is in range and every edge has both ends in the graph. The graph then has that many nodes, and just those edges, each both ways if it's undirected.
+
+**Sketches** (reach.stet and sketch.stet)
+- `sketch_all` refuses just a k under 1 and ranks that it can't use, and otherwise returns one sketch for each node.
+- Every distance in a sketch is the true shortest distance. A sketch has no node twice, and never its own.
+- A sketch has just those others whose rank is among the k + 1 lowest at their distance or nearer. Of two that are equally near, the lower ranked comes first.
+- An entry's weight is 1 if at most k others are as near. Otherwise, the one of those that has just k below it is the threshold. That one weighs 0, and any other weighs 1 / the threshold's rank, rounded to an F32.
+- `only` keeps just the entries that pass, in order, and leaves where the estimates start as it was.
+
+**Answers** (proved.stet, which makes the calls that a user would, with a test or without)
+- `count_within` is marked exact just when at most k others lie within the radius, and it's then the true count. That goes for every radius, and for `count_reachable`.
+- `closeness` is marked exact just when at most k others can be reached. It's then what comes of adding 1 / distance over the true distances, nearest first.
+- A distribution's `count_within` is marked exact just when the count of each of its sketches is, and it's then the true number of pairs.
+- A distribution's mean and quantiles are marked exact just when none of its nodes can reach more than k others. They're then worked out from the true number of pairs at each distance, and are none just when there are no pairs.
+- `count_within` never falls as the radius grows, even by rounding. That goes for any sketch and any distribution, and for estimates too.
+
+### Where the proofs stop
+- Closeness, a mean and a quantile's share are floats. Each is proved to be its formula, worked out in floats from the true distances. How far that rounding can take it isn't proved.
+- A distribution's answers are proved right for up to 2^50 pairs, which is more than any memory holds.
+- A test is taken to give the same answer each time that it's asked about a node. The answers are proved for one call of `only`, with any table of answers as the test. They're proved for a distribution whose sketches were built together and given the same test.
+- A sketch's estimates are proved to be sums over its entries, which are the right ones. That those sums come close to the truth is only tested.
+- The limits of 2^31 nodes and of ranks under 1e-30 are constants that the claims share with the code.
+- The proofs take it that parallel work has the result of a plain loop, and that the standard library keeps its own claims.
+
+### Reading the proofs
+walks.stet defines a shortest distance, ranking.stet the order of the ranks, and the files named above the rest of their claims' terms. truth.stet restates a sketch in the searches' terms. rows.stet says why hops.stet finds it, and charts.stet and lanes.stet why search.stet does. The lemmas for each module are in proofs/. Check them with `stet prove --thorough`, which takes about four minutes from scratch.
+
+## What's checked at run time
+- A sketch's entries are in order of distance. That's checked each time that one is built, and the proofs of its answers rest on it.
+- A quantile's share is from 0 to 1.
+- Indexes and sums that aren't proved safe.
 
 ## What's only tested
-- A graph has just the edges that it was given. It's refused only for a bad node count or an edge that leaves it.
-- Every distance in a sketch is the true shortest distance. A sketch has no node twice, and never its own. It remembers just the others that it should, with the right weights. The tests compare it with the definition, worked out from all-pairs distances.
-- `only` keeps just the entries that pass.
-- Entries, counts, closeness and a distribution's steps are those of the plain version in plain.tests, to the last bit.
+- Sketching ends, and doesn't panic.
 - Counts and closeness are unbiased, and counts are as close as stated above, over 2,000 sets of ranks.
-- `count_reachable`, closeness and a distribution's answers are right when they're marked exact, and are marked as estimates otherwise.
-- Sketching ends, and doesn't panic. Indexes and sums that aren't proved safe are checked at run time, as is a quantile's share, which has to be from 0 to 1.
+- A distribution's estimates add up those of its sketches, and its median is the quantile of 0.5.
+- Entries, counts, closeness and a distribution's steps are those of the plain version in plain.tests, to the last bit, estimates included.
+- A refusal names what was wrong. Of several edges that leave the graph, it names the first.
