@@ -18,7 +18,6 @@ pub inline fn starts_of<T: Plain>(parts: [[T]], count: Size, key: pure fn(T) -> 
     for at, item in items {
       invariant are_sizes(starts, joined(parts[..number]) + items[..at], key)
 
-      proof one_more(joined(parts[..number]), items, at, key)
       starts[key(item) + 1] += 1
     }
   }
@@ -59,22 +58,9 @@ pub inline fn deal<T: Plain, U: Plain>(
 
       proof one_more(joined(parts[..number]), items, at, key)
       proof has_room(parts, number, at, key)
-      spec (out_before, next_before) = (out, next)
       edit place = next[key(item)]
       out[place] = value(item)
       place += 1
-      proof stays_dealt(
-        out_before,
-        out,
-        starts,
-        next_before,
-        next,
-        joined(parts[..number]) + items[..at],
-        joined(parts[..number]) + items[..at + 1],
-        item,
-        key,
-        value,
-      )
     }
   }
 }

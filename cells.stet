@@ -55,8 +55,6 @@ pub fn cluster(graph: Graph, size: Int) -> List<u32> {
     nodes.push(node)
     is_placed[node] = true
     for from in graph.arrivals_at(node) {
-      invariant are_candidates(candidates, is_placed, links)
-
       if is_placed[from] { continue }
       if links[from] == 0 { candidates.push(from) }
       links[from] += 1
@@ -92,13 +90,7 @@ fn slots_of(nodes: [u32]) -> List<u32> {
   }
 
   var slots = List.filled(nodes.size, u32(0))
-  for slot, node in nodes {
-    invariant if nodes.all_distinct(one => Int(one)) {
-      every at in 0..slot { nodes[at] < slots.size and slots[nodes[at]] == at }
-    }
-
-    slots[node] = u32(slot)
-  }
+  for slot, node in nodes { slots[node] = u32(slot) }
 
   slots
 }
@@ -120,9 +112,6 @@ pub fn Cells.new(graph: Graph, nodes: [u32], chart: ProofOnly<Chart>) -> Cells<D
   )
   var exit_starts: List<Int> = [0], exits = List<Exits<D, n>>(), crossings = List<Crossing>()
   for cell in 0..within.size {
-    invariant exit_starts.size == cell + 1 and exit_starts[cell] == exits.size
-    invariant every done in 0..cell { has_exits(chart, done, exit_starts, exits) }
-
     list_crossings(graph, nodes, slots, cell, n, edit crossings, chart)
     spec (starts_before, before) = (exit_starts, exits)
     pack(crossings, edit exits)
@@ -166,21 +155,9 @@ inline fn list_crossings(
 
       proof knows_arrival(chart, to, at)
       slot = slots[from]
-      spec before = crossings
       if not (first <= slot < first + size) {
         crossings.push(Crossing { lane: u32(to - first), slot, length: graph.length_of(node, at) })
       }
-
-      proof stay_crossed(chart, first, size, into[..at], before, crossings)
-      prove are_crossed(chart, first, size, into[..at + 1], crossings) by {
-        one_more_crossed(chart, first, size, into, at, crossings)
-      }
-    }
-
-    prove every done in first..to {
-      are_crossed(chart, first, size, graph.edges_into(chart.node_at(done)), crossings)
-    } by {
-      stay_crossed(chart, first, size, graph.edges_into(chart.node_at(done)), earlier, crossings)
     }
   }
 
@@ -191,19 +168,8 @@ inline fn pack<D: Distance, n>(crossings: [Crossing], edit exits: List<Exits<D, 
   claim (old exits).is_prefix_of(exits) and are_packed(crossings, exits[(old exits).size..])
 
   for number in 0..crossings.size.ceil_div(n) {
-    invariant exits.size == (old exits).size + number and (old exits).is_prefix_of(exits)
-    invariant every done in 0..number { is_pack(crossings, done, exits[(old exits).size + done]) }
-
     var one = Exits<D, n> { lanes: [0; n], slots: [0; n], lengths: [D.endless; n] }
     for at in 0..n {
-      invariant every i in 0..n {
-        if i < at {
-          is_packed(crossings.get(number * n + i), one, i)
-        } else {
-          one.lengths[i] == D.endless
-        }
-      }
-
       crossing = crossings.get(number * n + at) else continue
       (one.lanes[at], one.slots[at]) = (crossing.lane, crossing.slot)
       one.lengths[at] = D.from_int(crossing.length)
@@ -228,8 +194,6 @@ fn table_of<D: Distance, n>(
   first = cell * n
   var table = [[D.endless; n]; n]
   for lane in 0..n {
-    invariant every done in 0..lane { is_row(chart, first, done, table[done]) }
-
     var row = [D.endless; n]
     row[lane] = 0
     proof starts_row(chart, first, lane, row)
@@ -239,13 +203,10 @@ fn table_of<D: Distance, n>(
         invariant has_edges(chart, first, lane, into[..at], row)
 
         proof knows_arrival(chart, first + lane, at)
-        spec before = row
         slot = slots[from]
         if first <= slot < first + n {
           row[slot - first] = min(row[slot - first], D.from_int(graph.length_of(node, at)))
         }
-
-        proof one_more_edge(chart, first, lane, into, at, before, row)
       }
     }
 
@@ -271,14 +232,6 @@ simd fn shorten<D: Distance, n>(edit table: [[D; n]; n], chart: ProofOnly<Chart>
     spec before = table
     to_via = table[via]
     for to in 0..n {
-      invariant every at in 0..n {
-        if at < to {
-          is_through(before[at], before[via], before[at][via], table[at])
-        } else {
-          table[at] == before[at]
-        }
-      }
-
       rest = table[to][via]
       shorten_by(edit table[to], to_via, rest)
     }
@@ -291,13 +244,7 @@ simd fn shorten<D: Distance, n>(edit table: [[D; n]; n], chart: ProofOnly<Chart>
 pub inline fn shorten_by<D: Distance, n>(edit row: [D; n], to_via: [D; n], rest: D) {
   claim is_through(old row, to_via, rest, row)
 
-  for lane in 0..n {
-    invariant every at in 0..n {
-      row[at] == if at < lane { min((old row)[at], to_via[at].plus(rest)) } else { (old row)[at] }
-    }
-
-    row[lane] = min(row[lane], to_via[lane].plus(rest))
-  }
+  for lane in 0..n { row[lane] = min(row[lane], to_via[lane].plus(rest)) }
 }
 
 // The claims above are written in terms of these definitions.

@@ -87,18 +87,13 @@ pub proof fn has_one_slot(chart: Chart, node: Int) {
 
   claim chart.slot_of(node) < chart.size() and chart.node_at(chart.slot_of(node)) == node
 
-  unfold chart.is_valid()
   pigeonhole_in_range(chart.nodes, one => Int(one), 0, chart.size())
-  unfold chart.slot_of(node)
 }
 
 pub proof fn has_one_node(chart: Chart, slot: Int) {
   require chart.is_valid(), 0 <= slot < chart.size()
 
   claim chart.nodes[slot] < chart.size() and chart.slot_of(chart.nodes[slot]) == slot
-
-  unfold chart.is_valid()
-  has_one_slot(chart, chart.nodes[slot])
 }
 
 pub proof fn distance_fits(chart: Chart, from: Int, to: Int) {
@@ -106,15 +101,10 @@ pub proof fn distance_fits(chart: Chart, from: Int, to: Int) {
 
   claim distance(chart.job.graph, from, to) < chart.endless
 
-  unfold chart.is_valid()
   walks.distance_is_bounded(chart.job.graph, from, to)
 }
 
-pub proof fn gap_to_itself(chart: Chart, slot: Int) {
-  claim chart.gap(slot, slot) <= 0
-
-  walks.distance_to_itself(chart.job.graph, chart.node_at(slot))
-}
+pub proof fn gap_to_itself(chart: Chart, slot: Int) { claim chart.gap(slot, slot) <= 0 }
 
 pub proof fn gaps_add_up(chart: Chart, from: Int, via: Int, to: Int) {
   require chart.is_valid()
@@ -136,19 +126,9 @@ pub proof fn edge_spans_gap(chart: Chart, edge: Edge) {
   claim 0 <= edge.to < chart.size() and chart.slot_of(edge.to) < chart.size()
   claim chart.gap(chart.slot_of(edge.from), chart.slot_of(edge.to)) <= edge.length
 
-  edges.edge_fits(chart.job.graph, edge)
   has_one_slot(chart, edge.from)
-  has_one_slot(chart, edge.to)
   walks.distance_to_itself(chart.job.graph, edge.to)
   walks.edge_is_no_shortcut(chart.job.graph, edge, edge.to)
-}
-
-pub proof fn stays_backed(chart: Chart, slot: Int, turn: Int, later: Int, radius: Int, count: Int) {
-  require chart.is_backed(slot, turn, radius, count), 0 <= turn <= later
-
-  claim chart.is_backed(slot, later, radius, count)
-
-  count_grows(chart.distances(slot), turn, radius, later, radius)
 }
 
 // What a search from one slot leaves in each: its cutoff or the length of a real way, which no edge
@@ -187,11 +167,7 @@ proof fn wanted_is_under_cutoff(chart: Chart, slot: Int, turn: Int, cutoff: Int)
 
   claim chart.distances(slot)[turn] < cutoff
 
-  has_one_node(chart, slot)
   distance_fits(chart, chart.node_at(slot), chart.job.sources[turn].node)
-  if cutoff <= chart.distances(slot)[turn] {
-    count_grows(chart.distances(slot), turn, cutoff, turn, chart.distances(slot)[turn])
-  }
 }
 
 spec fn Chart.is_reached(self, found: [Int], turn: Int, node: Int) -> Bool {
@@ -238,7 +214,6 @@ pub proof fn search_is_fair(chart: Chart, cutoffs: [Int], turn: Int, found: [Int
   claim slot < cutoffs.size and chart.is_fair(slot, turn, found[slot])
   claim if chart.wants(slot, turn) { found[slot] < cutoffs[slot] }
 
-  unfold chart.is_searched(cutoffs, chart.slot_of(source), found)
   unfold chart.gap(slot, chart.slot_of(source))
   prove chart.is_backed(slot, turn, cutoffs[slot], chart.job.keep())
   if chart.wants(slot, turn) {
@@ -259,9 +234,5 @@ pub proof fn search_is_fair(chart: Chart, cutoffs: [Int], turn: Int, found: [Int
       source,
       node => chart.is_reached(found, turn, node),
     )
-  } else if slot < chart.size() and found[slot] < cutoffs[slot] {
-    count_grows(chart.distances(slot), turn, chart.distances(slot)[turn], turn, found[slot])
   }
-
-  unfold chart.is_fair(slot, turn, found[slot])
 }

@@ -35,8 +35,8 @@ pub fn Distribution.of(sketches: [Sketch]) -> Distribution {
   found.sort_by_int(total => total.distance)
   proof sorted_are_totals(unsorted, found, sketches)
   var steps = List<Step>(), pairs_within = 0.0
-  proof starts_from_none(sketches)
   for at, total in found {
+    // There's a step for each distance so far that has pairs, and `pairs_within` counts them all.
     invariant are_steps_to(steps, sketches, reached(found, at), pairs_within)
     invariant pairs_within >= 0.0
     invariant every step in steps {
@@ -45,16 +45,12 @@ pub fn Distribution.of(sketches: [Sketch]) -> Distribution {
         and 0.0 <= step.pairs_within <= pairs_within
     }
 
-    invariant steps.sorted((a, b) => a.distance < b.distance)
-    invariant steps.sorted((a, b) => a.pairs_within < b.pairs_within)
-
     proof one_more_total(steps, sketches, found, at, pairs_within)
     if not (total.pairs > 0.0) { continue }
     pairs_within += total.pairs
     steps.push(Step { distance: total.distance, pairs: total.pairs, pairs_within })
   }
 
-  proof has_all_steps(steps, sketches, found, pairs_within)
   Distribution { steps, estimated_from: least_limit(sketches) }
 }
 
@@ -69,13 +65,6 @@ fn least_limit(sketches: [Sketch]) -> Int? {
   for number, other in limits {
     invariant is_least_limit(limit, sketches.first_items(number * sketches_per_part))
 
-    proof limits_join(
-      sketches,
-      number * sketches_per_part,
-      min((number + 1) * sketches_per_part, sketches.size),
-      limit,
-      other,
-    )
     limit = least(limit, other)
   }
 
@@ -86,11 +75,7 @@ fn least_limit_in(sketches: [Sketch]) -> Int? {
   claim is_least_limit(result, sketches)
 
   var limit: Int? = none
-  for at, sketch in sketches {
-    invariant is_least_limit(limit, sketches[..at])
-
-    limit = least(limit, sketch.estimated_from)
-  }
+  for sketch in sketches { limit = least(limit, sketch.estimated_from) }
 
   limit
 }

@@ -95,7 +95,6 @@ internal fn Graph.arrivals_at(self, node: Int) -> [u32] {
   claim result.size == @edges_into(node).size
   claim every at, from in result { from == @edges_into(node)[at].from }
 
-  proof unfold are_in_step(@arrivals, @departures, @lengths)
   @arrivals.of_node(node)
 }
 
@@ -103,7 +102,6 @@ internal fn Graph.arrivals_at(self, node: Int) -> [u32] {
 internal fn Graph.length_of(self, node: Int, at: Int) -> u32 {
   claim if 0 <= at < @edges_into(node).size { result == @edges_into(node)[at].length }
 
-  proof unfold are_in_step(@arrivals, @departures, @lengths)
   if @lengths.differ() { @arrivals.lengths[@arrivals.starts[node] + at] } else { @lengths.longest }
 }
 
@@ -111,7 +109,6 @@ internal fn Graph.length_of(self, node: Int, at: Int) -> u32 {
 internal fn Graph.hops(self) -> read Links? {
   claim if result is some(onward) { @are_hops(onward) }
 
-  proof unfold are_in_step(@arrivals, @departures, @lengths)
   if @lengths.differ() or @lengths.longest == 0 { return none }
   if @departures is some(departures) { departures } else { @arrivals }
 }
@@ -149,9 +146,7 @@ fn measure(node_count: Int, edges: [Edge]) -> Measure {
   claim if result is :fit(lengths) { lengths.cover(edges) }
 
   var lengths = no_lengths
-  for at, edge in edges {
-    invariant are_inside(node_count, edges[..at]) and lengths.cover(edges[..at])
-
+  for edge in edges {
     if not (0 <= edge.from < node_count and 0 <= edge.to < node_count) { return :stray(edge) }
     lengths =
       lengths.and_also(Lengths { shortest: edge.length, longest: edge.length, total: edge.length })

@@ -65,19 +65,12 @@ pub simd fn Block.add(
   }
 
   batch = Batch<D, n>.of(reports, @nearest.size)
-  proof unfold @is_at(span.chart, span.first, span.from)
   for cell in 0..@nearest.size {
-    invariant @nearest.size == (old @nearest).size and span.has_lowered(old cutoffs, cutoffs)
-    invariant every at, rows in @nearest {
-      are_backed(span.chart, span.first + at * n, rows, if at < cell { span.to } else { span.from })
-    }
-
     if @nearest.get(cell + 1) is some(next) {
       for at in 0..min(next.size, 64) by 16 / n { next.prefetch(at) }
     }
 
     edit nearest = @nearest[cell]
-    proof knows_reports(span, joined(reports), cell)
     add_distances(edit nearest, batch.finds_for(cell), keep, proof_only(span.of_cell(cell, n)))
     if nearest.size == keep {
       spec before = cutoffs
@@ -121,10 +114,7 @@ inline fn add_distances<D: Distance, n>(
   claim are_backed(span.chart, span.first, nearest, span.to)
 
   nearest.grow_to(min(nearest.size + finds.size, keep), [D.endless; n])
-  proof blanks_are_backed(span, old nearest, nearest)
   for number in 0..finds.size.ceil_div(group) {
-    invariant are_backed(span.chart, span.first, nearest, span.after(finds, number * group))
-
     insert_distances(edit nearest, finds, number * group, span)
   }
 
@@ -147,14 +137,6 @@ inline fn insert_distances<D: Distance, n>(
 
   var moving = [[D.endless; n]; group]
   for member in 0..group {
-    invariant every i in 0..group {
-      if i < member {
-        span.carries(finds, start + i, moving[i], 1)
-      } else {
-        moving[i] == [D.endless; n]
-      }
-    }
-
     if finds.get(start + member) is some(find) { moving[member] = find.distances }
     proof starts_carrying(span, finds, start + member, moving[member])
   }
@@ -201,15 +183,6 @@ inline fn put_in_order<D: Distance, n>(edit low: [D; n], edit high: [D; n]) {
   claim are_in_order(old low, old high, low, high)
 
   for lane in 0..n {
-    invariant every at in 0..n {
-      if at < lane {
-        low[at] == min((old low)[at], (old high)[at])
-          and high[at] == max((old low)[at], (old high)[at])
-      } else {
-        low[at] == (old low)[at] and high[at] == (old high)[at]
-      }
-    }
-
     (low[lane], high[lane]) = (min(low[lane], high[lane]), max(low[lane], high[lane]))
   }
 }
@@ -286,16 +259,10 @@ inline fn sketch_cell<D: Distance, n>(
   blank = Entry { distance: 0, node: 0, weight: 0.0 }
   var lists = counts[..owners.size].map(count => List.filled(count, blank))
   deal_out(rows, edit lists)
-  spec all = lists
   for lane, entries in take lists {
     invariant sketches.size == first + lane and identical(sketches[..first], old sketches)
-    invariant every at in first..sketches.size {
-      span.chart.job.is_sketch(owners[at - first], sketches[at])
-    }
 
-    prove span.chart.job.view(owners[lane]).has_entries(all[lane], no_path)
     sketches.push(Sketch.of(entries, k))
-    prove span.chart.job.is_sketch(owners[lane], sketches[first + lane])
   }
 }
 
@@ -366,13 +333,6 @@ simd fn weigh<D: Distance, n>(
     spec before = rows
     var out = Weighed { row, weights: edge.weights }
     for lane in 0..n {
-      invariant identical(out.row, row) and every i in 0..lane {
-        identical(
-          out.weights[i],
-          if row.distances[i] == edge.distances[i] { edge.weights[i] } else { 1.0 },
-        )
-      }
-
       out.weights[lane] = if row.distances[lane] == edge.distances[lane] {
         edge.weights[lane]
       } else {
@@ -405,14 +365,6 @@ inline fn Fringe.pass(
 
   var out = Weighed<D, n> { row: pushed, weights: @weights }
   for lane in 0..n {
-    invariant out.row.nodes == pushed.nodes
-      and every i in 0..lane { has_passed(old self, self, found, pushed, source, out, i) }
-    invariant every i in lane..n {
-      @distances[i] == (old @distances)[i]
-        and identical(@weights[i], (old @weights)[i])
-        and @counts[i] == (old @counts)[i]
-    }
-
     distance = pushed.distances[lane]
     is_kept = found[lane] < @distances[lane]
     @counts[lane] += u32(is_kept)
@@ -435,14 +387,6 @@ inline fn Group.of(finds: [Find<D, n>], start: Size, owners: [u32; n]) -> Group<
 
   var found = [[D.endless; n]; group], sources = [Source { node: 0, weight: 0.0 }; group]
   for member in 0..group {
-    invariant every i in 0..group {
-      if i < member {
-        is_sighted(finds.get(start + i), owners, found[i], sources[i])
-      } else {
-        found[i] == [D.endless; n]
-      }
-    }
-
     if finds.get(start + member) is some(find) {
       sources[member] = find.source
       found[member] = find.without(owners)
@@ -457,10 +401,6 @@ inline fn Find.without(self, owners: [u32; n]) -> [D; n] {
 
   var found = @distances
   for lane in 0..n {
-    invariant every i in 0..n {
-      found[i] == if i < lane and owners[i] == @source.node { D.endless } else { @distances[i] }
-    }
-
     found[lane] = if owners[lane] == @source.node { D.endless } else { @distances[lane] }
   }
 
@@ -478,14 +418,10 @@ inline fn insert<D: Distance, n>(
 
   var moving = [Row<D, n> { distances: [D.endless; n], nodes: [0; n] }; group]
   for member in 0..group {
-    invariant every i in 0..member { sighted.carries(rows, i, 0, moving[i]) }
-
     moving[member] = Row {
       distances: sighted.found[member],
       nodes: [sighted.sources[member].node; n],
     }
-
-    proof starts_moving(sighted, rows, member, moving[member])
   }
 
   for at in 0..rows.size {
@@ -496,7 +432,6 @@ inline fn insert<D: Distance, n>(
     invariant every i in 0..group { sighted.carries(old rows, i, at, moving[i]) }
 
     var here = rows[at]
-    proof starts_here(sighted, old rows, at)
     for member in 0..group {
       invariant sighted.leaves(old rows, member, at, here)
       invariant every i in 0..group {
@@ -522,11 +457,6 @@ inline fn make_way<D: Distance, n>(found: [D; n], edit here: Row<D, n>, edit mov
   }
 
   for lane in 0..n {
-    invariant every i in 0..lane { has_made_way(found, old here, old moving, here, moving, i) }
-    invariant every i in lane..n {
-      here.near(i) == (old here).near(i) and moving.near(i) == (old moving).near(i)
-    }
-
     moves = found[lane] < here.distances[lane]
     (distance, node) = (moving.distances[lane], moving.nodes[lane])
     moving.nodes[lane] = if moves { here.nodes[lane] } else { node }
@@ -544,7 +474,6 @@ fn deal_out<D: Distance, n>(rows: [Weighed<D, n>], edit lists: [List<Entry>]) {
 
   var left = lists.map(list => list.size)
   for number in 0..rows.size.ceil_div(rows_per_deal) {
-    invariant left.size == lists.size
     invariant every lane, list in lists {
       is_dealt(rows, min(number * rows_per_deal, rows.size), lane, list, left[lane])
     }
@@ -552,7 +481,6 @@ fn deal_out<D: Distance, n>(rows: [Weighed<D, n>], edit lists: [List<Entry>]) {
     start = number * rows_per_deal
     end = min(start + rows_per_deal, rows.size)
     for lane in 0..lists.size {
-      invariant left.size == lists.size
       invariant every i, list in lists {
         is_dealt(rows, if i < lane { end } else { start }, i, list, left[i])
       }
@@ -582,7 +510,6 @@ fn deal_lane<D: Distance, n>(rows: [Weighed<D, n>], lane: Int, edit list: [Entry
       return 0
     }
 
-    spec before = list[left..]
     distance = weighed.row.distances[lane]
     list[left - 1] = Entry {
       distance: distance.as_int(),
@@ -591,9 +518,6 @@ fn deal_lane<D: Distance, n>(rows: [Weighed<D, n>], lane: Int, edit list: [Entry
     }
 
     left -= Int(distance < D.endless)
-    prove identical(list[left..], weighed.entry(lane) + before)
-    proof one_more_dealt(rows[..at], weighed, lane)
-    prove identical(rows[..at] + [weighed], rows[..at + 1])
   }
 
   left

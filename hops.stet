@@ -125,13 +125,7 @@ fn first_rows(keys: [u32]) -> List<u32> {
   claim are_first_rows(result, keys)
 
   var list = List.filled(4 * keys.size + lanes, end_mark)
-  for place, key in keys {
-    invariant every at in 0..keys.size {
-      list[4 * at + 3] == end_mark and (at >= place or list[4 * at + 2] == keys[at])
-    }
-
-    list[4 * place + 2] = key
-  }
+  for place, key in keys { list[4 * place + 2] = key }
 
   list
 }
@@ -148,6 +142,7 @@ pub fn Spread.finish(edit self, departures: Links, tolerance: Int) -> Bool {
 
   var next_news = List.filled(@news.size, News { start: 0, limit: 0 })
   while @work <= tolerance * @found {
+    // Each node's latest row has the lowest turns within so many hops of it.
     invariant @is_under_way(job) and next_news.size == job.size()
 
     // Until rows are mostly full, sets would be no help, and could take more memory than they do.
@@ -179,14 +174,7 @@ fn add_rows(edit history: [List<List<u32>>], take advances: List<Advance>) {
 
   claim every block, one in advances { history[block] == (old history)[block] + [one.rows] }
 
-  spec all = advances
-  for block, one in take advances {
-    invariant every at, hops in history {
-      hops == if at < block { (old history)[at] + [all[at].rows] } else { (old history)[at] }
-    }
-
-    history[block].push(take one.rows)
-  }
+  for block, one in take advances { history[block].push(take one.rows) }
 }
 
 // Takes each block one hop farther.
@@ -335,7 +323,6 @@ fn Spread.make_sets(edit self) {
   planes = (bits_per_key * @keep).ceil_div(plane_turns)
   block_size = 1 << @block_bits
   var sets = lows.empty(@news.size * planes)
-  spec blank = sets
   spec before = self
   prove every block in 0..@history.size { before.block_has_rows(block) } by {
     finds_rows(before, block)
@@ -385,13 +372,7 @@ fn fill_sets(
   claim if are_blank(old sets) { are_filled(sets, planes, job, first, latest.size, hop) }
 
   for place, row in latest {
-    invariant if are_blank(old sets) {
-      are_filled(sets, planes, job, first, place, hop)
-        and are_blank(sets[min(place * planes, sets.size)..])
-    }
-
     spec before = sets
-    prove has_latest(history, row, reach_of(job, first + place), hop)
     lows.add(
       edit sets.chunk(place, planes),
       history[row.hop][row.start..],
@@ -646,7 +627,6 @@ inline fn merge_sets(
   proof listed_is_goal(now, node, union, keys)
   proof keys_are_in_set(now, node, keys, set)
   _ = made.add_row(keys, last.keep, hop, edit latest, edit news, proof_only(now.reach(node)))
-  proof row_is_moved(now, node, old latest, latest, old news, news, set, made)
   true
 }
 
@@ -680,9 +660,6 @@ inline fn list_offers(
   (all_news, bits) = (last.news, last.block_bits)
   proof starts_offers(last, node)
   for at in from..to {
-    invariant count <= end <= offers.size and identical(offers[..count], (old offers)[..count])
-    invariant last.has_offers(node, others[from..at], offers[count..end], limit)
-
     if others.get(at + 32) is some(coming) { all_news.prefetch(coming) }
     spec (before, limit_before) = (offers[count..end], limit)
     other = all_news[others[at]]
@@ -695,7 +672,6 @@ inline fn list_offers(
 
     spec offer = offers[end]
     end += Int(other.start != 0)
-    prove identical(offers[count..end], if other.start != 0 { before + [offer] } else { before })
     proof one_more_offer(
       last,
       node,
@@ -707,7 +683,6 @@ inline fn list_offers(
       offers[count..end],
       limit,
     )
-    prove others[from..to][..at - from + 1] == others[from..at + 1]
   }
 
   proof ends_offers(last, node, others[from..to], offers[count..end], limit)
@@ -739,14 +714,12 @@ inline fn merge_rows(
     and result <= merger.keys.size
     and goal.is_met_by(merger.keys[..result])
 
-  proof rows.goal_is_valid(reach, last.hop)
   last_rows = last.rows[..]
   for at in from..to {
     invariant merger.aims_at(goal) and last.are_taken(node, offers[from..at], merger)
 
     if offers.get(at + 16) is some(coming) { prefetch_row(last_rows[coming.block], coming.start) }
 
-    spec before = merger
     spec turns = reach_of(last.job, offers[at].node).turns(last.hop)
     proof offer_is_covered(last, node, offers[from..to], limit, at - from)
     merger.offer(
@@ -757,8 +730,6 @@ inline fn merge_rows(
       proof_only(turns),
       proof_only(goal),
     )
-    proof takes_offer(last, node, offers[from..to], limit, at - from, before, merger)
-    prove offers[from..to][..at - from + 1] == offers[from..at + 1]
   }
 
   spec offered = merger
@@ -789,7 +760,6 @@ inline fn settle(
 
   claim (old made).leads_to(made) and now.is_moved(node, old latest, latest, news, set, made)
 
-  proof goal_has_turns(reach, last.hop, keys)
   if made.add_row(keys, last.keep, hop, edit latest, edit news, proof_only(reach)) {
     lows.add(edit set, keys, proof_only(reach.turns(last.hop + 1)))
     proof set_has_row(now, node, old news, old set, set)
@@ -826,7 +796,6 @@ inline fn Advance.add_row(
   new_count = keys.count(key => is_new(key))
   @work += keys.size
   if new_count == 0 {
-    prove every key in keys { key % 2 == 0 }
     proof rows.still_row_stays(reach, hop - 1)
     return false
   }
@@ -842,8 +811,6 @@ inline fn Advance.add_row(
   @rows.extend(keys)
   @rows.push(end_mark)
   proof rows.rows_do_not_shrink(reach, hop - 1)
-  prove news.limit == reach.limit(hop)
-  proof writes_link(old @rows, @rows, keys, reach, hop, old latest)
   true
 }
 
@@ -870,7 +837,6 @@ pub fn Spread.into_sketches(take self, sources: [Source], k: Int, length: Int) -
 
   // Each block is freed as its sketches are made, so the two are never both held in full.
   parallel.each_index(blocks.size, block => {
-    invariant every at in block..blocks.size { blocks[at] == before.history[at] }
     invariant every owner in 0..min(block * block_size, sketches.size) {
       job.is_sketch(owner, sketches[owner])
     }

@@ -207,19 +207,6 @@ proof fn knows_count(scope: Scope, lane: Lane, turn: Int, at: Int, radius: Int) 
 
   claim (count_before(scope.view.distances, turn, radius) > at)
     == (scope.distance_at(lane, at) <= radius)
-
-  unfold scope.has_counts(lane, turn)
-  prove scope.counts_at(lane, turn, at, radius)
-  unfold scope.counts_at(lane, turn, at, radius)
-}
-
-proof fn knows_turn(scope: Scope, turn: Int) {
-  require scope.is_valid(), 0 <= turn < scope.view.sources.size
-
-  claim scope.turn(scope.view.sources[turn].node) == turn
-  claim 0 <= scope.view.distances[turn] < scope.endless or scope.view.distances[turn] == no_path
-
-  unfold scope.is_valid()
 }
 
 proof fn nearest_rise(scope: Scope, lane: Lane, turn: Int) {
@@ -227,18 +214,6 @@ proof fn nearest_rise(scope: Scope, lane: Lane, turn: Int) {
 
   claim lane.nearest.sorted((a, b) => a.distance < b.distance)
   claim every near in lane.nearest { 0 <= near.distance <= lane.edge }
-
-  unfold scope.has_nearest(lane, turn)
-}
-
-pub proof fn starts_empty(scope: Scope, weight: Weight) {
-  require scope.is_valid()
-
-  spec lane = Lane { nearest: [], edge: scope.endless, weight, count: 0, out: [] }
-
-  claim scope.is_lane(lane, 0)
-
-  prove scope.has_counts(lane, 0)
 }
 
 pub proof fn takes_blanks(scope: Scope, lane: Lane, turn: Int, longer: [Near]) {
@@ -251,26 +226,6 @@ pub proof fn takes_blanks(scope: Scope, lane: Lane, turn: Int, longer: [Near]) {
   spec next = Lane { ..lane, nearest: longer }
 
   claim scope.is_lane(next, turn)
-
-  unfold scope.is_lane(lane, turn)
-  prove scope.has_shape(next)
-  prove scope.has_nearest(next, turn) by {
-    unfold scope.has_nearest(lane, turn)
-    unfold scope.has_nearest(next, turn)
-  }
-
-  prove every at in 0..scope.view.k + 1 {
-    every radius in 0..scope.endless { scope.counts_at(next, turn, at, radius) }
-  } by {
-    knows_count(scope, lane, turn, at, radius)
-  }
-
-  prove scope.has_all(next, turn) by {
-    unfold scope.has_all(lane, turn)
-    unfold scope.has_all(next, turn)
-  }
-
-  unfold scope.is_lane(next, turn)
 }
 
 // Turns that aren't kept change nothing.
@@ -281,10 +236,7 @@ pub proof fn skips(scope: Scope, lane: Lane, from: Int, to: Int) {
 
   claim scope.is_lane(lane, to)
 
-  if from < to {
-    skips(scope, lane, from, to - 1)
-    skips_one(scope, lane, to - 1)
-  }
+  if from < to { skips(scope, lane, from, to - 1) }
 }
 
 proof fn skips_one(scope: Scope, lane: Lane, turn: Int) {
@@ -294,29 +246,6 @@ proof fn skips_one(scope: Scope, lane: Lane, turn: Int) {
     not scope.view.keeps(turn)
 
   claim scope.is_lane(lane, turn + 1)
-
-  unfold scope.is_lane(lane, turn)
-  prove scope.has_nearest(lane, turn + 1) by {
-    unfold scope.has_nearest(lane, turn)
-    unfold scope.has_nearest(lane, turn + 1)
-  }
-
-  prove every at in 0..scope.view.k + 1 {
-    every radius in 0..scope.endless { scope.counts_at(lane, turn + 1, at, radius) }
-  } by {
-    knows_count(scope, lane, turn, at, radius)
-    count_steps(scope.view.distances, turn, radius)
-    if scope.view.distances[turn] <= radius {
-      count_grows(scope.view.distances, turn, scope.view.distances[turn], turn, radius)
-    }
-  }
-
-  prove scope.has_all(lane, turn + 1) by {
-    unfold scope.has_all(lane, turn)
-    unfold scope.has_all(lane, turn + 1)
-  }
-
-  unfold scope.is_lane(lane, turn + 1)
 }
 
 // Where a node goes in a list that's in order.
@@ -325,16 +254,6 @@ spec fn place_for(list: [Near], distance: Int) -> Int {
   claim every at in 0..result { list[at].distance <= distance }
 
   list.find_where(one => distance < one.distance) else list.size
-}
-
-proof fn carried_is_last(list: [Near], near: Near, at: Int) {
-  require list.sorted((a, b) => a.distance < b.distance), 0 <= at <= list.size
-
-  claim carried(list, near, at)
-    == if at <= place_for(list, near.distance) { near } else { list[at - 1] }
-
-  if at > 0 { carried_is_last(list, near, at - 1) }
-  unfold carried(list, near, at)
 }
 
 // Whether a node has been put in at a position, and pushed out the last.
@@ -354,12 +273,6 @@ proof fn inserting_shifts(list: [Near], near: Near) {
   spec place = place_for(list, near.distance)
 
   claim is_shifted(list, near, place, inserted(list, near), carried(list, near, list.size))
-
-  prove every at in 0..list.size + 1 {
-    carried(list, near, at) == if at <= place { near } else { list[at - 1] }
-  } by {
-    carried_is_last(list, near, at)
-  }
 }
 
 pub proof fn far_find_changes_nothing(
@@ -374,11 +287,8 @@ pub proof fn far_find_changes_nothing(
   claim identical(scope.step(lane, found, source), lane)
 
   unfold scope.is_lane(lane, turn)
-  nearest_rise(scope, lane, turn)
   near = Near { distance: found, node: source.node }
   inserting_shifts(lane.nearest, near)
-  prove place_for(lane.nearest, found) == lane.nearest.size
-    and inserted(lane.nearest, near) == lane.nearest
 }
 
 pub proof fn takes_find(scope: Scope, lane: Lane, turn: Int, found: Int) {
@@ -392,13 +302,10 @@ pub proof fn takes_find(scope: Scope, lane: Lane, turn: Int, found: Int) {
 
   claim scope.is_lane(scope.step(lane, found, source), turn + 1)
 
-  unfold scope.is_lane(lane, turn)
-  knows_turn(scope, turn)
   if found < scope.endless { knows_count(scope, lane, turn, scope.view.k, found) }
   if scope.view.keeps(turn) {
     near = Near { distance: found, node: source.node }
     next = scope.step(lane, found, source)
-    nearest_rise(scope, lane, turn)
     inserting_shifts(lane.nearest, near)
     change = Change {
       scope,
@@ -410,14 +317,11 @@ pub proof fn takes_find(scope: Scope, lane: Lane, turn: Int, found: Int) {
       pushed: carried(lane.nearest, near, lane.nearest.size),
     }
 
-    prove change.is_valid()
     keeps_nearest(change)
     keeps_counts(change)
     keeps_out(change)
     keeps_all(change)
-    unfold scope.is_lane(next, turn + 1)
   } else {
-    far_find_changes_nothing(scope, lane, turn, found, source)
     skips_one(scope, lane, turn)
   }
 }
@@ -473,9 +377,6 @@ proof fn knows_pushed(change: Change) {
       and pushed.distance == max(lane.nearest[k - 1].distance, change.near.distance)
       and (change.place == k or scope.is_held(pushed, change.turn))
   }
-
-  nearest_rise(scope, lane, change.turn)
-  unfold scope.has_nearest(lane, change.turn)
 }
 
 proof fn keeps_nearest(change: Change) {
@@ -488,33 +389,6 @@ proof fn keeps_nearest(change: Change) {
 
   knows_pushed(change)
   knows_count(scope, lane, turn, k - 1, change.near.distance)
-  unfold scope.has_nearest(lane, turn)
-  prove change.place == k or scope.is_held(change.near, turn + 1)
-  prove every at, near in next.nearest {
-    if at < scope.held(next) {
-      scope.is_held(near, turn + 1)
-    } else {
-      near.distance == scope.endless
-    }
-  }
-
-  prove every at in 0..scope.held(lane) {
-    if at < change.place {
-      scope.is_before(lane.nearest[at], change.near)
-    } else {
-      scope.is_before(change.near, lane.nearest[at])
-    }
-  }
-
-  prove every j in 0..scope.held(next) {
-    every i in 0..j { scope.is_before(next.nearest[i], next.nearest[j]) }
-  }
-
-  unfold scope.has_nearest(next, turn + 1)
-  if lane.count >= k {
-    prove scope.is_before(next.nearest[k - 1], change.pushed)
-      and near_of(next.out[0]) == change.pushed
-  }
 }
 
 proof fn keeps_counts(change: Change) {
@@ -528,10 +402,7 @@ proof fn keeps_counts(change: Change) {
     every radius in 0..scope.endless { scope.counts_at(next, turn + 1, at, radius) }
   } by {
     moves_one_down(change, at)
-    knows_count(scope, lane, turn, at, radius)
     if at > 0 { knows_count(scope, lane, turn, at - 1, radius) }
-    count_steps(scope.view.distances, turn, radius)
-    unfold scope.counts_at(next, turn + 1, at, radius)
   }
 }
 
@@ -542,9 +413,6 @@ proof fn moves_one_down(change: Change, at: Int) {
 
   claim scope.distance_at(change.next, at)
     == min(scope.distance_at(lane, at), max(scope.distance_at(lane, at - 1), change.near.distance))
-
-  knows_pushed(change)
-  nearest_rise(scope, lane, change.turn)
 }
 
 proof fn weighs_entry(scope: Scope, entry: Entry, turn: Int) {
@@ -553,18 +421,6 @@ proof fn weighs_entry(scope: Scope, entry: Entry, turn: Int) {
     scope.is_weight(entry.weight, entry.distance)
 
   claim scope.view.is_entry(entry)
-
-  prove every one in 0..scope.view.sources.size {
-    if scope.view.is_threshold(one, entry.distance) {
-      count_before(scope.view.distances, scope.view.distances.size, entry.distance) > scope.view.k
-    }
-  } by {
-    count_grows(
-      scope.view.distances, one, entry.distance, scope.view.distances.size, entry.distance,
-    )
-  }
-
-  unfold scope.view.is_entry(entry)
 }
 
 proof fn comes_first(scope: Scope, entry: Entry, entries: [Entry]) {
@@ -573,10 +429,6 @@ proof fn comes_first(scope: Scope, entry: Entry, entries: [Entry]) {
     entries.is_empty() or scope.view.is_before(entry, entries[0])
 
   claim scope.are_entries([entry] + entries)
-
-  unfold scope.are_entries(entries)
-  prove every later in entries { scope.view.is_before(entry, later) }
-  unfold scope.are_entries([entry] + entries)
 }
 
 proof fn keeps_out(change: Change) {
@@ -587,19 +439,12 @@ proof fn keeps_out(change: Change) {
 
   claim scope.has_out(next)
 
-  knows_pushed(change)
   if lane.count >= k {
     entry = next.out[0]
     prove identical(next.out, [entry] + lane.out) and near_of(entry) == change.pushed
     knows_count(scope, lane, turn, k - 1, entry.distance)
     knows_count(scope, lane, turn, k, entry.distance)
-    prove entry.distance == lane.edge or scope.view.is_threshold(turn, entry.distance)
-    prove scope.is_weight(next.weight, next.edge)
-    if change.place == k {
-      prove scope.view.is_entry(entry) by { unfold scope.view.is_entry(entry) }
-    } else {
-      weighs_entry(scope, entry, turn)
-    }
+    if change.place != k { weighs_entry(scope, entry, turn) }
 
     comes_first(scope, entry, lane.out)
   }
@@ -612,9 +457,6 @@ proof fn keeps_all(change: Change) {
 
   claim scope.has_all(next, turn + 1)
 
-  knows_pushed(change)
-  prove change.pushed.distance == scope.endless
-    or (next.out.size > 0 and next.out[0].node == change.pushed.node)
   prove scope.lists(next, turn) by {
     if change.place < next.nearest.size { prove next.nearest[change.place] == change.near }
   }
@@ -622,16 +464,8 @@ proof fn keeps_all(change: Change) {
   prove every at, near in lane.nearest {
     if near.distance < scope.endless { scope.lists(next, scope.turn(near.node)) }
   } by {
-    if at < change.place {
-      prove next.nearest[at] == near
-    } else if at + 1 < next.nearest.size {
-      prove next.nearest[at + 1] == near
-    }
+    if at < change.place { prove next.nearest[at] == near }
   }
-
-  prove every entry in lane.out { scope.lists(next, scope.turn(entry.node)) }
-  unfold scope.has_all(lane, turn)
-  unfold scope.has_all(next, turn + 1)
 }
 
 proof fn lists_from(scope: Scope, lane: Lane, at: Int) {
@@ -649,7 +483,6 @@ proof fn lists_from(scope: Scope, lane: Lane, at: Int) {
     at + i < lane.nearest.size and near_of(entries[i]) == lane.nearest[at + i]
   }
 
-  unfold scope.is_lane(lane, size)
   unfold scope.has_nearest(lane, size)
   if at < lane.nearest.size {
     lists_from(scope, lane, at + 1)
@@ -659,13 +492,8 @@ proof fn lists_from(scope: Scope, lane: Lane, at: Int) {
       prove identical(entries, [entry] + later) and near_of(entry) == lane.nearest[at]
       nearest_rise(scope, lane, size)
       knows_count(scope, lane, size, scope.view.k, entry.distance)
-      if entry.distance == lane.edge {
-        weighs_entry(scope, entry, size)
-      } else {
-        prove scope.view.is_entry(entry) by { unfold scope.view.is_entry(entry) }
-      }
+      if entry.distance != lane.edge { prove scope.view.is_entry(entry) }
 
-      prove later.is_empty() or scope.is_before(lane.nearest[at], near_of(later[0]))
       comes_first(scope, entry, later)
     }
   }
@@ -680,22 +508,5 @@ pub proof fn ends_as_sketch(scope: Scope, lane: Lane) {
   claim entries.size == lane.count and scope.view.has_entries(entries, no_path)
 
   lists_from(scope, lane, 0)
-  unfold scope.is_lane(lane, size)
-  unfold scope.has_nearest(lane, size)
   unfold scope.has_all(lane, size)
-  unfold scope.are_entries(entries)
-  prove every at, near in lane.nearest {
-    if near.distance < scope.endless { at < entries.size and entries[at].node == near.node }
-  }
-
-  prove every at, entry in lane.out { entries[scope.held(lane) + at].node == entry.node }
-  prove every turn in 0..size {
-    if scope.view.keeps(turn) {
-      any entry in entries { scope.turn(entry.node) == turn }
-    }
-  } by {
-    prove scope.lists(lane, turn)
-  }
-
-  unfold scope.view.has_entries(entries, no_path)
 }

@@ -46,13 +46,10 @@ pub fn Links.of(node_count: Size, edges: [Edge], under: Under, with_lengths: Boo
 
   var bounds: List<Int> = [0]
   for number, range in ranges {
+    // Each range's links start where those of the last one end.
     invariant are_bounds(bounds, ranges[..number])
 
     bounds.push(bounds[number] + range.size())
-  }
-
-  prove every node in 0..node_count + 1 { is_in_its_range(ranges, node, shift, node_count) } by {
-    finds_its_range(ranges, node, shift, node_count)
   }
 
   links = Links {
@@ -78,7 +75,6 @@ fn Pile.of(edges: [Edge], under: Under, shift: Shift, range_count: Size) -> Pile
   starts = buckets.starts_of(parts, range_count, link => Int(link.node) >> shift)
   var links = List.filled(starts[range_count], Link { node: 0, other: 0, length: 0 })
   buckets.deal(parts, starts, link => Int(link.node) >> shift, link => link, edit links)
-  prove joined(parts) == unsorted
   prove every range in 0..range_count {
     links[starts[range]..starts[range + 1]]
       == unsorted.filter(link => Int(link.node) >> shift == range)
@@ -92,9 +88,7 @@ fn links_of(edges: [Edge], under: Under) -> List<Link> {
 
   var links = List<Link>()
   links.reserve(if under is :both { 2 * edges.size } else { edges.size })
-  for at, edge in edges {
-    invariant every link: Link { links.has(link) == is_given(link, edges[..at], under) }
-
+  for edge in edges {
     (from, to) = (u32(edge.from), u32(edge.to))
     if under is not :from {
       links.push(Link { node: to, other: from, length: edge.length })

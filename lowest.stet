@@ -22,8 +22,6 @@ pub inline fn count_under(row: [u32], limit: u32) -> Size {
 
   var count: Size = 0
   loop {
-    invariant count <= row.size and every at in 0..count { row[at] < limit }
-
     under = lanes_under(row[count..][..lanes], limit)
     count += under
     if under < lanes { return count }
@@ -80,24 +78,14 @@ pub inline fn Merger.offer(
   var at: Size = start
   loop {
     invariant @aims_at(goal) and start <= at <= start + turns.size
-    invariant every key in goal.keys {
-      if (old self).holds(key) { @holds(key) }
-    }
 
     invariant every i in 0..at - start {
       if goal.keys.has(2 * turns[i] + flag) { @holds(2 * turns[i] + flag) }
     }
 
     if @keys.size < @count + 2 * lanes { @make_room(goal) }
-    spec before = self
     under = @take_lanes(rows[at..][..lanes], limit, flag)
-    prove at + under <= start + turns.size
-    prove every i in at - start..at - start + under {
-      @keys[before.count + i - (at - start)] == 2 * turns[i] + flag
-    }
 
-    proof took_more(before, self, goal, turns[at - start..at - start + under], flag)
-    prove every i in at - start..at - start + under { @holds(2 * turns[i] + flag) }
     if under < lanes { return }
     at += lanes
   }
@@ -145,7 +133,6 @@ fn Merger.make_room(edit self, goal: ProofOnly<Goal>) {
     proof keeps_the_goal(@keys[..@count], offered, goal)
   } else {
     @keys.grow_by(@keys.size, 0)
-    prove @keys[..@count] == (old @keys)[..@count]
   }
 }
 
@@ -166,7 +153,6 @@ pub inline fn Merger.lowest(edit self, limit: u32, goal: ProofOnly<Goal>) -> Siz
     by_sorting(edit @keys[..count], @keep)
   }
 
-  prove are_lowest(@keys[..size], offered, @keep)
   proof meets_the_goal(@keys[..size], offered, goal)
   size
 }
@@ -178,7 +164,6 @@ simd fn by_sorting(edit keys: [u32], keep: Int) -> Size {
 
   numbers.sort_u32s(edit keys)
   spec sorted = keys
-  prove sorted.sorted((a, b) => a < b) and every key in sorted { key < end_mark - 1 }
   var size: Size = 0, previous = end_mark
   for at in 0..keys.size {
     invariant size <= at and size < keep and every i in at..keys.size { keys[i] == sorted[i] }
@@ -189,8 +174,6 @@ simd fn by_sorting(edit keys: [u32], keep: Int) -> Size {
         and previous == sorted[at - 1] / 2 * 2 + 1
         and keys[size - 1] / 2 == sorted[at - 1] / 2
     }
-
-    invariant are_distinct_of(keys[..size], sorted[..at])
 
     spec before = keys[..size]
     key = keys[at]
@@ -204,7 +187,6 @@ simd fn by_sorting(edit keys: [u32], keep: Int) -> Size {
     }
   }
 
-  proof enough_are_sorted(keys[..size], sorted, sorted.size, old keys, keep)
   size
 }
 
@@ -220,7 +202,6 @@ inline fn by_marks(edit keys: [u32], count: Size, edit marks: [u8], keep: Int) -
 
   spec offered = keys[..count]
   for at, key in keys[..count] {
-    invariant every i in 0..at { offered[i] < marks.size }
     invariant every i, mark in marks { (mark != 0) == is_among(offered[..at], i) }
 
     marks[key] = 1
@@ -232,12 +213,10 @@ inline fn by_marks(edit keys: [u32], count: Size, edit marks: [u8], keep: Int) -
 
     some_marks = marks[at * 64..][..64]
     word = masks.bitmask_x64(lane => some_marks[lane] != 0)
-    prove every bit in 0..64 { has_bit(word, bit) == is_among(offered, at * 64 + bit) }
     spec before = keys[..size]
     size = write_bits(edit keys, size, at * 64, without_doubles(word))
     proof one_more_word(before, keys[..size], offered, at * 64, word, without_doubles(word))
     if size >= keep {
-      proof enough_are_marked(keys[..size], offered, at * 64 + 64, keep)
       marks.fill(0)
       return keep
     }
@@ -267,10 +246,6 @@ inline fn write_bits(edit keys: [u32], start: Size, first: Int, bits: u64) -> Si
   spec var end = Int(start)
   spec var done = 0
   loop {
-    invariant start <= end <= next <= keys.size
-      and (left == 0 or end == next)
-      and end + left.count_ones() == start + bits.count_ones()
-    invariant keys[..start] == (old keys)[..start]
     invariant has_rest(left, bits, done) and spell_bits(keys[start..end], first, bits, done)
 
     edit out = keys[next..][..4]
@@ -278,12 +253,10 @@ inline fn write_bits(edit keys: [u32], start: Size, first: Int, bits: u64) -> Si
       invariant start <= end <= next + at
         and (left == 0 or end == next + at)
         and end + left.count_ones() == start + bits.count_ones()
-      invariant keys[..start] == (old keys)[..start]
       invariant has_rest(left, bits, done) and spell_bits(keys[start..end], first, bits, done)
 
       spec before = keys[start..end]
       out[at] = u32(first + masks.first_set_bit(left))
-      prove keys[start..end] == before
       proof if left != 0 {
         one_more_bit(before, keys[start..end + 1], first, bits, left, done)
       }

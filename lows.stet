@@ -32,9 +32,6 @@ pub inline fn add(edit set: [Plane], keys: [u32], turns: ProofOnly<List<Int>>) {
   room = min(set.size * plane_turns, turn_of(end_mark))
   for at, key in keys {
     invariant at <= turns.size and every turn in turns[..at] { turn < room }
-    invariant every turn: Int {
-      has_turn(set, turn) == (has_turn(old set, turn) or turns[..at].has(turn))
-    }
 
     turn = turn_of(key)
     if turn >= room { break }
@@ -110,8 +107,6 @@ pub inline fn merge(
     invariant (size < keys.size or planes == 0)
       and size <= keys.size
       and union.is_listed(keys[..size], plane * plane_turns)
-    invariant every at in plane..planes { own[at] == (old own)[at] }
-    invariant union.is_taken(own, plane * plane_turns)
 
     before = either(own[plane], sets[node * planes + plane])
     var after = before
@@ -129,7 +124,6 @@ pub inline fn merge(
       after = either(after, sets[other * planes + plane])
     }
 
-    proof plane_has_turns(sets, node, planes, plane)
     prove every word in 0..4 {
       union.is_word(plane * plane_turns + word * 64, before[word], after[word])
     } by {
@@ -179,12 +173,9 @@ pub inline fn merge(
           return true
         }
       }
-
-      proof no_more_keys(union, keys[..size], first, before[word], after[word], done)
     }
   }
 
-  proof listed_are_taken(union, own, [], 0, planes * plane_turns)
   false
 }
 

@@ -148,7 +148,6 @@ pub fn Study.quantile(self, owners: [Size], share: Share) -> Answer<Int>? {
   all = Distribution.of(sketches)
   proof counts_pairs_right(self, owners, sketches, all, no_path)
   proof if @are_small(owners, no_path) and pairs <= most_pairs {
-    has_true_mean(self, owners, sketches, all)
     prove every at, step in all.steps {
       if distribution.is_first_with(all.steps, at, share) {
         @is_quantile(owners, share, step.distance)

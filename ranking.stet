@@ -103,21 +103,6 @@ fn sort_band(edit band: [Ranked]) {
   claim if is_in_node_order(old band) { is_sorted_part(band, old band) }
 
   band.sort_by_int(one => one.bits())
-  proof if is_in_node_order(old band) {
-    prove every one in band { is_unsigned(one.rank) }
-    prove every j in 0..band.size {
-      every i in 0..j {
-        band[i].bits() < band[j].bits()
-          or (band[i].bits() == band[j].bits() and band[i].node < band[j].node)
-      }
-    }
-
-    prove every j in 0..band.size {
-      every i in 0..j { band[i].is_lower(band[j]) }
-    } by {
-      bits_are_in_order(band[i], band[j])
-    }
-  }
 }
 
 fn Ranked.bits(self) -> Int { Int(@rank.bits() & u64(Int.max_value())) }

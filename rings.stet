@@ -44,22 +44,13 @@ pub simd fn make_sketches(
   simd512.enable()
   var chain = List<RowId>(), entries = List<Entry>()
   for place, last in latest {
-    invariant place <= sketches.size
-      and every done in 0..place { job.is_sketch(first + done, sketches[done]) }
-
     spec owner = first + place
-    spec reach = reach_of(job, owner)
     var row = last
     chain.clear()
     while row.hop > 0 {
-      invariant is_chain(history, row, reach) and leads_back(history, chain + [row], last, reach)
-
-      spec passed = chain + [row]
-      proof unfold is_chain(history, row, reach)
       chain.push(row)
       list = history[row.hop]
       row = RowId { hop: list[row.start - 2], start: list[row.start - 1] }
-      proof one_more_link(history, passed, row, last, reach)
     }
 
     spec links = chain + [row]
@@ -67,13 +58,9 @@ pub simd fn make_sketches(
     proof first_row_is_empty(job, owner, history, row)
     var count = 0
     for at, id in reverse chain {
-      invariant 0 <= count <= entries.size
-        and has_rings(job, owner, entries[..count], links[at].hop)
-
       proof link_is_row(job, owner, history, links, last, at)
       rest = history[id.hop][id.start..]
       keys = rest[..lowest.count_under(rest, end_mark)]
-      proof reads_row(history[id.hop], id.start, keys, reach, id.hop, links[at + 1])
       spec before = entries[..count]
       if entries.size < count + keys.size {
         entries.grow_to(2 * (count + keys.size), Entry { distance: 0, node: 0, weight: 0.0 })
@@ -91,13 +78,11 @@ pub simd fn make_sketches(
         edit entries[count..],
         proof_only(job.view(owner)),
       )
-      prove identical(entries[..count], before + entries[start..count])
       proof one_more_ring(job, owner, before, entries[start..count], links[at + 1].hop, id.hop)
     }
 
     proof has_all_rings(job, owner, entries[..count], last.hop)
     sketches[place] = Sketch.of(copy entries[..count], k)
-    prove job.is_sketch(owner, sketches[place])
   }
 }
 
@@ -136,11 +121,8 @@ inline fn write_ring(
   for at, key in keys[..end] {
     invariant count <= entries.size and is_ring(entries[..count], view, distance, turn_at(keys, at))
 
-    spec before = entries[..count]
     entries[count] = Entry { distance, node: sources[turn_of(key)].node, weight }
-    spec entry = entries[count]
     count += Int(is_new(key))
-    proof one_more_entry(keys, view, own_key / 2, end, at, before, entry, entries[..count])
   }
 
   if threshold is some(key) {

@@ -78,10 +78,7 @@ proof fn turns_before_are_lowest(reach: Reach, end: Int, hop: Int) {
 
   claim reach.are_lowest(reach.turns_before(end, hop), end, hop)
 
-  if end > 0 {
-    turns_before_are_lowest(reach, end - 1, hop)
-    count_steps(reach.hops, end - 1, hop)
-  }
+  if end > 0 { turns_before_are_lowest(reach, end - 1, hop) }
 }
 
 pub proof fn turns_are_lowest(reach: Reach, hop: Int) {
@@ -96,7 +93,6 @@ pub proof fn turns_are_lowest(reach: Reach, hop: Int) {
   }
 
   turns_before_are_lowest(reach, reach.hops.size, hop)
-  unfold reach.turns(hop)
 }
 
 pub proof fn place_in_row(reach: Reach, hop: Int, turn: Int) {
@@ -112,11 +108,6 @@ pub proof fn place_in_row(reach: Reach, hop: Int, turn: Int) {
   }
 
   turns_before_are_lowest(reach, reach.hops.size, hop)
-  unfold reach.turns(hop)
-  count_grows(reach.hops, turn, hop, reach.hops.size, hop)
-  if at >= reach.keep and turn <= turns[reach.keep - 1] {
-    count_grows(reach.hops, turn, hop, turns[reach.keep - 1], hop)
-  }
 }
 
 pub proof fn goal_is_valid(reach: Reach, hop: Int) {
@@ -134,11 +125,7 @@ pub proof fn goal_covers(reach: Reach, hop: Int, turn: Int) {
   claim if reach.has(turn, hop) { reach.goal(hop).covers(2 * turn) }
 
   place_in_row(reach, hop + 1, turn)
-  spec at = min(count_before(reach.hops, turn, hop + 1), reach.keep - 1)
-  prove reach.goal(hop).keys[at] / 2 == reach.turns(hop + 1)[at]
 }
-
-pub proof fn feeds_itself(reach: Reach, hop: Int) { claim reach.feeds(reach, hop) }
 
 // A turn that's among a node's lowest was under each neighbor's limit, and in its row if it had it.
 pub proof fn was_passed_on(other: Reach, reach: Reach, hop: Int, turn: Int) {
@@ -150,11 +137,6 @@ pub proof fn was_passed_on(other: Reach, reach: Reach, hop: Int, turn: Int) {
   turns_are_lowest(reach, hop + 1)
   turns_are_lowest(other, hop)
   count_is_no_more(other.hops, hop, reach.hops, hop + 1, turn)
-  prove count_before(other.hops, turn, hop) < other.keep
-  if other.has(turn, hop) { place_in_row(other, hop, turn) }
-  if other.turns(hop).size == other.keep and other.turns(hop)[other.keep - 1] < turn {
-    count_grows(other.hops, other.turns(hop)[other.keep - 1], hop, turn, hop)
-  }
 }
 
 pub proof fn still_row_stays(reach: Reach, hop: Int) {
@@ -163,8 +145,6 @@ pub proof fn still_row_stays(reach: Reach, hop: Int) {
   claim reach.turns(hop + 1) == reach.turns(hop)
 
   still_before(reach, hop, reach.hops.size)
-  unfold reach.turns(hop)
-  unfold reach.turns(hop + 1)
 }
 
 proof fn still_before(reach: Reach, hop: Int, end: Int) {
@@ -172,11 +152,7 @@ proof fn still_before(reach: Reach, hop: Int, end: Int) {
 
   claim reach.turns_before(end, hop + 1) == reach.turns_before(end, hop)
 
-  if end > 0 {
-    still_before(reach, hop, end - 1)
-    turns_before_are_lowest(reach, end - 1, hop + 1)
-    if reach.has(end - 1, hop + 1) { place_in_row(reach, hop + 1, end - 1) }
-  }
+  if end > 0 { still_before(reach, hop, end - 1) }
 }
 
 pub proof fn still_rows_stay(reach: Reach, from: Int, to: Int) {
@@ -197,8 +173,6 @@ pub proof fn rows_do_not_shrink(reach: Reach, hop: Int) {
   claim reach.turns(hop).size <= reach.turns(hop + 1).size <= reach.keep
 
   turns_are_lowest(reach, hop)
-  turns_are_lowest(reach, hop + 1)
-  count_grows(reach.hops, reach.hops.size, hop, reach.hops.size, hop + 1)
 }
 
 // A node that has the lowest turns of all has no use for others.
@@ -208,22 +182,11 @@ pub proof fn lowest_of_all_is_still(reach: Reach, hop: Int) {
   claim reach.is_still(hop)
 
   turns_are_lowest(reach, hop)
-  feeds_itself(reach, hop)
   prove count_before(reach.hops, reach.keep - 1, hop) == reach.keep - 1
     and reach.has(reach.keep - 1, hop)
   prove every turn in reach.turns(hop + 1) { reach.has(turn, hop) } by {
     was_passed_on(reach, reach, hop, turn)
-    if turn < reach.keep - 1 { none_is_missing(reach, hop, reach.keep - 1, turn) }
   }
-}
-
-proof fn none_is_missing(reach: Reach, hop: Int, end: Int, turn: Int) {
-  require 0 <= turn < end <= reach.hops.size, count_before(reach.hops, end, hop) == end
-
-  claim reach.has(turn, hop)
-
-  count_steps(reach.hops, end - 1, hop)
-  if turn < end - 1 { none_is_missing(reach, hop, end - 1, turn) }
 }
 
 // From here on, the hops are those of a graph whose edges are all equally long.
@@ -259,15 +222,6 @@ spec fn is_multiple(length: Int, step: Int) -> Bool {
   length == in_hops(length, step) * step and 0 <= in_hops(length, step) <= length
 }
 
-proof fn one_more_step(length: Int, step: Int) {
-  require step > 0, is_multiple(length, step), length + step < no_path
-
-  claim is_multiple(length + step, step)
-    and in_hops(length + step, step) == in_hops(length, step) + 1
-
-  prove (length + step) / step == length / step + 1
-}
-
 proof fn distance_is_multiple(job: Job, from: Int, to: Int) {
   require counts_hops(job), distance(job.graph, from, to) < no_path
 
@@ -276,15 +230,6 @@ proof fn distance_is_multiple(job: Job, from: Int, to: Int) {
   claim is_multiple(distance(job.graph, from, to), step)
 
   walks.distance_to_itself(job.graph, to)
-  prove is_multiple(0, step)
-  prove every edge: Edge {
-    if walks.is_on_the_way(job.graph, edge, to)
-        and is_multiple(distance(job.graph, edge.to, to), step) {
-      is_multiple(distance(job.graph, edge.from, to), step)
-    }
-  } by {
-    one_more_step(distance(job.graph, edge.to, to), step)
-  }
 
   walks.holds_all_the_way(
     job.graph,
@@ -306,7 +251,6 @@ pub proof fn hops_are_distances(job: Job, node: Int, turn: Int) {
     hops == no_path
   }
 
-  prove hops == in_hops(length, job.graph.longest_length()) by { unfold reach_of(job, node) }
   if length < no_path { distance_is_multiple(job, node, job.sources[turn].node) }
 }
 
@@ -338,13 +282,10 @@ pub proof fn neighbor_feeds(job: Job, node: Int, others: [u32], other: u32, hop:
   claim other < job.size() and reach_of(job, other).feeds(reach_of(job, node), hop)
 
   edge = Edge { from: node, to: other, length: u32(job.graph.longest_length()) }
-  prove job.graph.has_edge(edge)
-  edges.edge_fits(job.graph, edge)
   prove every turn in 0..job.size() {
     if reach_of(job, other).has(turn, hop) { reach_of(job, node).has(turn, hop + 1) }
   } by {
     hops_compare_as_distances(job, other, turn, hop)
-    hops_compare_as_distances(job, node, turn, hop + 1)
     walks.one_edge_farther(job.graph, edge, job.sources[turn].node)
   }
 }
@@ -361,10 +302,8 @@ pub proof fn new_turn_was_passed_on(job: Job, node: Int, others: [u32], hop: Int
   claim any other in others { reach_of(job, other).passes_on(turn, hop) }
 
   turns_are_lowest(reach_of(job, node), hop + 1)
-  hops_are_distances(job, node, turn)
   source = job.sources[turn].node
   walks.distance_to_itself(job.graph, source)
-  prove reach_of(job, node).hops[turn] == hop + 1 and job.distances_from(node)[turn] > 0
   walks.has_a_first_edge(job.graph, node, source)
   prove every edge: Edge {
     if edge.from == node and walks.is_on_the_way(job.graph, edge, source) {
@@ -386,15 +325,12 @@ proof fn first_edge_passes_on(job: Job, edge: Edge, others: [u32], hop: Int, tur
     and others.has(u32(edge.to))
     and reach_of(job, edge.to).passes_on(turn, hop)
 
-  edges.edge_fits(job.graph, edge)
   prove edge.length == job.graph.longest_length()
-  prove others.has(u32(edge.to))
+
   hops_are_distances(job, edge.from, turn)
   hops_are_distances(job, edge.to, turn)
-  prove reach_of(job, edge.to).hops[turn] == hop
   neighbor_feeds(job, edge.from, others, u32(edge.to), hop)
   was_passed_on(reach_of(job, edge.to), reach_of(job, edge.from), hop, turn)
-  unfold reach_of(job, edge.to).is_still(hop - 1)
 }
 
 pub proof fn starts_with_itself(job: Job, node: Int) {
@@ -407,16 +343,12 @@ pub proof fn starts_with_itself(job: Job, node: Int) {
 
   truth.has_one_turn(job, node)
   prove every turn in 0..job.size() { reach.has(turn, 0) == (turn == own) } by {
-    hops_compare_as_distances(job, node, turn, 0)
     if turn != own and job.distances_from(node)[turn] < no_path {
       walks.has_a_first_edge(job.graph, node, job.sources[turn].node)
-      prove job.distances_from(node)[turn] > 0
     }
   }
 
   turns_are_lowest(reach, 0)
-  place_in_row(reach, 0, own)
-  prove every turn in reach.turns(0) { turn == own }
   prove reach.turns(0).size >= 1
     and reach.turns(0)[0] == own
     and reach.turns(0)[reach.turns(0).size - 1] == own

@@ -135,11 +135,6 @@ fn make_sketches<D: Distance, n>(
 
   var made = List.filled(blocks.size, List<Sketch>())
   parallel.each_index(blocks.size, at => {
-    invariant every done in 0..at { are_made(chart, done, made[done]) }
-    invariant every later in at..blocks.size {
-      blocks[later].is_at(chart, later * block_size, chart.size())
-    }
-
     block = replace(edit blocks[at], Block<D, n>.new(0))
     made[at] =
       block.into_sketches(nodes.chunk_up_to(at, block_size), k, span_of(chart, at, 0, nodes.size))
@@ -161,10 +156,8 @@ fn in_node_order(
 
   claim chart.job.are_sketches(result)
 
-  proof unfold chart.is_valid()
   var sketches = List.filled(nodes.size, Sketch.of([], k))
   for slot, node in nodes {
-    invariant sketches.size == nodes.size and made.size == nodes.size.ceil_div(block_size)
     invariant every done in 0..slot { chart.job.is_sketch(nodes[done], sketches[nodes[done]]) }
     invariant every later in slot..nodes.size {
       later % block_size < made[later / block_size].size
@@ -212,9 +205,7 @@ fn find_all<D: Distance, n>(
     cutoffs.size.ceil_div(block_size),
     at => Block<D, n>.new(min(block_size, cutoffs.size - at * block_size) / n),
   )
-  prove every at, block in blocks { block.is_at(chart, at * block_size, 0) } by {
-    finds.new_block_is_at_start(block, chart, at * block_size)
-  }
+  prove every at, block in blocks { block.is_at(chart, at * block_size, 0) }
 
   var crew = List.filled(blocks.size.clamp(1, max_crew), Worker<D, n> {
     reports: [],
@@ -227,7 +218,7 @@ fn find_all<D: Distance, n>(
   quota = 2 * cells.count() * keep / crew.size
   var done: Size = 0, share: Size = 1
   while done < sources.size {
-    invariant done <= sources.size and crew.size > 0 and cutoffs.size == cells.count() * n
+    // The blocks have all that the searches so far had to find, and no cutoff prunes too much.
     invariant are_at(chart, blocks, done) and chart.are_cutoffs(numbers(cutoffs), done)
 
     search_batch(edit crew, cells, cutoffs, sources, done, share, stride, quota, chart)
@@ -266,10 +257,6 @@ fn search_batch<D: Distance, n>(
   }
 
   crew.parallel_each((at, edit worker) => {
-    invariant every i in 0..at {
-      crew[i].has_searched(chart, min(done + i * share, sources.size), share)
-    }
-
     worker.search(
       cells,
       cutoffs,
@@ -308,12 +295,6 @@ fn add_batch<D: Distance, n>(
   claim are_at(chart, blocks, to) and chart.are_cutoffs(numbers(cutoffs), to)
 
   parallel.each_index(blocks.size, at => {
-    invariant every i, block in blocks {
-      block.is_at(chart, i * block_size, if i < at { to } else { from })
-    }
-
-    invariant Span { chart, first: 0, from, to }.has_lowered(old cutoffs, cutoffs)
-
     add_to_block(
       edit blocks[at],
       crew,
@@ -323,11 +304,6 @@ fn add_batch<D: Distance, n>(
       span_of(chart, at, from, to),
     )
   })
-
-  prove every slot, cutoff in old cutoffs { chart.is_backed(slot, to, cutoff.number(), keep) } by {
-    prove numbers(old cutoffs)[slot] == cutoff.number()
-    charts.stays_backed(chart, slot, from, to, cutoff.number(), keep)
-  }
 }
 
 inline fn add_to_block<D: Distance, n>(
@@ -346,7 +322,6 @@ inline fn add_to_block<D: Distance, n>(
   claim block.is_at(span.chart, span.first, span.to) and span.has_lowered(old cutoffs, cutoffs)
 
   reports = crew.map(worker => worker.reports[at][..])
-  prove identical(reports, reports_for(crew, at))
   block.add(reports, keep, edit cutoffs, span)
 }
 
@@ -374,17 +349,13 @@ simd fn Worker.search(
 
   simd512.enable()
   @reports.grow_to(cutoffs.size.ceil_div(block_size), [])
-  for at in 0..@reports.size {
-    invariant @reports.size >= cutoffs.size.ceil_div(block_size)
-      and every i in 0..at { @reports[i].is_empty() }
-
-    @reports[at].clear()
-  }
+  for at in 0..@reports.size { @reports[at].clear() }
 
   proof starts_reports(chart, @reports, first)
   @searched = 0
   var own = Searcher<D, n>.new(cutoffs, @allowance), total = 0
   for turn in first..min(first + share, sources.size) {
+    // Each search starts from the cutoffs alone, and all that the earlier ones found is reported.
     invariant @searched == turn - first
       and own.has_left(cutoffs, [])
       and are_reported(chart, @reports, first, turn)
@@ -427,22 +398,16 @@ inline fn report<D: Distance, n>(
 
   proof starts_reporting(chart, reports, first, turn)
   for at in 0..count {
-    invariant own.visited == (old own).visited and own.has_left(cutoffs, own.visited[at..count])
     invariant every slot, bound in own.bounds {
       bound.number() == found[slot] or any i in 0..at { visited[i] == slot / n }
     }
 
-    invariant are_partly_reported(chart, reports, first, turn, visited[..at])
-
     (cell, per_block) = (own.visited[at], u32(block_size / n))
-    prove every i in 0..at { visited[i] != cell }
     find = Find { distances: own.collect(cutoffs, at, count), source }
-    prove every lane in 0..n { find.distances[lane].number() == found[cell * n + lane] }
     proof find_is_fair(chart, numbers(cutoffs), turn, found, cell, find)
     spec before = reports
     reports[cell / per_block].push(Report { find, cell: cell % per_block })
     proof one_more_cell(chart, before, reports, first, turn, visited[..at], cell, find)
-    prove visited[..at] + [cell] == visited[..at + 1]
   }
 
   proof ends_reporting(chart, reports, first, turn, visited, numbers(cutoffs), found)

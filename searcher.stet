@@ -72,10 +72,7 @@ pub inline fn Searcher.search(
   claim chart.is_searched(numbers(cutoffs), source, numbers(@bounds))
 
   proof starts_clean(goal, cells, self, cutoffs)
-  if cutoffs[source] <= 0 {
-    proof ends_searched(goal, cells, self, cutoffs, 0)
-    return 0
-  }
+  if cutoffs[source] <= 0 { return 0 }
 
   count = @sweep(cells, source, stride, proof_only(goal))
   proof ends_searched(goal, cells, self, cutoffs, count)
@@ -97,7 +94,6 @@ pub inline fn Searcher.collect(edit self, cutoffs: [D], at: Size, count: Size) -
   claim every lane, found in result { found == (old @bounds)[first + lane] }
   claim every slot, bound in @bounds { first <= slot < first + n or bound == (old @bounds)[slot] }
 
-  proof unfold @has_left(cutoffs, @visited[at..count])
   cell = @visited[at]
   @marks[cell].is_visited = false
   edit bounds = @bounds.chunk(cell, n)
@@ -106,7 +102,6 @@ pub inline fn Searcher.collect(edit self, cutoffs: [D], at: Size, count: Size) -
   for lane in 0..n { distances[lane] = bounds[lane] }
   for lane in 0..n { bounds[lane] = own_cutoffs[lane] }
 
-  proof one_less_left(old self, self, cutoffs, at, count)
   distances
 }
 
@@ -183,10 +178,8 @@ simd fn Searcher.sweep(
       and are_visited(marks, visited, count)
       and are_queued(marks, waiting, [], 0, 0)
 
-    spec all_waiting = waiting
     looks = waiting.count
     due_count = waiting.take_due(marks, stride, edit due)
-    proof splits_queue(marks, all_waiting, waiting, due, due_count)
     allowance -= looks + visit_cost * due_count
     for at in 0..due_count {
       invariant goal.is_under_way(bounds, marks, n)
@@ -194,21 +187,13 @@ simd fn Searcher.sweep(
         and are_queued(marks, waiting, due, at, due_count)
 
       cell = due[at]
-      spec (marks_before, visited_before, count_before, before) = (marks, visited, count, waiting)
       visited[count] = cell
       count += Int(not marks[cell].is_visited)
       visit(cells, cell, edit bounds, edit marks, edit waiting, goal)
-      proof one_more_visited(
-        marks_before, visited_before, count_before, marks, visited, count, cell,
-      )
-      proof stay_queued(marks_before, before, marks, waiting, due, at, due_count)
     }
-
-    proof none_are_due(marks, waiting, due, due_count)
   }
 
   @allowance = allowance
-  proof unfold are_queued(@marks, waiting, [], 0, 0)
   if waiting.count > 0 { count = @finish_with_heap(cells, waiting, count, goal) }
   @waiting = take waiting.cells
   count
@@ -232,20 +217,10 @@ inline fn Waiting.take_due<D: Distance>(
   limit = nearest.plus(stride)
   var due_count: Size = 0
   for at in 0..cells.size {
-    invariant due_count <= at
-      and due_count <= due.size
-      and every i in at..cells.size { cells[i] == (old @cells)[i] }
-    invariant every i in 0..at {
-      cells[..at - due_count].has((old @cells)[i]) or due[..due_count].has((old @cells)[i])
-    }
-
-    spec (kept, taken) = (cells[..at - due_count], due[..due_count])
     cell = cells[at]
     due[due_count] = cell
     cells[at - due_count] = cell
     due_count += Int(marks[cell].least <= limit)
-    prove (cells[..at + 1 - due_count] == kept + [cell] and due[..due_count] == taken)
-      or (cells[..at + 1 - due_count] == kept and due[..due_count] == taken + [cell])
   }
 
   @count -= due_count
@@ -283,23 +258,13 @@ fn Searcher.finish_with_heap(
       and are_visited(@marks, @visited, count)
       and are_in_heap(@marks, queue, -1)
 
-    spec full = queue
-    next = queue.frontier.pop() else {
-      proof unfold are_in_heap(@marks, full, -1)
-      return count
-    }
+    next = queue.frontier.pop() else return count
 
     mark = @marks[next.cell]
-    proof pops_one(@marks, full, queue, next)
     if mark.least != D.from_int(next.distance) { continue }  // It has been visited since.
-    spec (marks_before, visited_before, count_before, before) = (@marks, @visited, count, queue)
     @visited[count] = next.cell
     count += Int(not mark.is_visited)
     visit(cells, next.cell, edit @bounds, edit @marks, edit queue, goal)
-    proof one_more_visited(
-      marks_before, visited_before, count_before, @marks, @visited, count, next.cell,
-    )
-    proof stay_in_heap(marks_before, before, @marks, queue, next.cell)
   }
 }
 
@@ -319,7 +284,6 @@ inline fn visit<D: Distance, n, Q: Queue>(
 
   entered = marks[cell].entered
   marks[cell] = Mark { entered: 0, is_visited: true, least: D.endless }
-  proof knows_cell(goal, cells, old bounds, old marks, cell)
   distances = spread(cells.within[cell], entered, bounds.chunk(cell, n), goal, Int(cell) * n)
   edit own = bounds.chunk(cell, n)
   for lane in 0..n {
@@ -338,7 +302,6 @@ inline fn visit<D: Distance, n, Q: Queue>(
   spec (inner_bounds, inner_marks) = (bounds, marks)
   proof stays_sound(goal, old bounds, old marks, bounds, marks, cell, distances)
   all_exits = cells.exits[cells.exit_starts[cell]..cells.exit_starts[Int(cell) + 1]]
-  proof unfold are_exits(goal.chart, cell * n, all_exits)
   for at, exits in all_exits {
     invariant goal.has_grown(inner_bounds, inner_marks, bounds, marks, n)
       and has_queued(inner_marks, old queue, marks, queue)
@@ -346,9 +309,6 @@ inline fn visit<D: Distance, n, Q: Queue>(
 
     spec (bounds_before, marks_before, queue_before) = (bounds, marks, queue)
     leave(cells, exits, distances, edit bounds, edit marks, edit queue, goal, Int(cell) * n)
-    proof grows_again(
-      goal, inner_bounds, inner_marks, bounds_before, marks_before, bounds, marks, n,
-    )
     proof queues_again(inner_marks, old queue, marks_before, queue_before, marks, queue)
     prove every done in 0..at { is_left_by(all_exits[done], distances, bounds) } by {
       stays_left(goal, all_exits[done], distances, bounds_before, marks_before, bounds, marks)
@@ -367,18 +327,6 @@ inline fn visit<D: Distance, n, Q: Queue>(
     inner_marks,
     bounds,
     marks,
-  )
-  proof keeps_queue(
-    goal,
-    old marks,
-    old queue,
-    inner_bounds,
-    inner_marks,
-    bounds,
-    marks,
-    queue,
-    cell,
-    n,
   )
 }
 
@@ -401,7 +349,6 @@ inline fn spread<D: Distance, n>(
   }
 
   var left = u64(entered), distances = [D.endless; n]
-  proof starts_spread(goal, first, table, distances)
   while left != 0 {
     invariant goal.is_spread(first, table, distances) and every bit in 0..64 {
       if has_bit(left, bit) { has_bit(entered, bit) }
@@ -445,8 +392,6 @@ inline fn leave<D: Distance, n, Q: Queue>(
   proof starts_leaving(goal, exits, distances, first, beyond, shorter, bounds, marks)
   var left = u64(shorter)
   while left != 0 {
-    invariant goal.has_grown(old bounds, old marks, bounds, marks, n)
-      and has_queued(old marks, old queue, marks, queue)
     invariant every bit in 0..64 {
       if has_bit(left, bit) { has_bit(shorter, bit) }
     }
@@ -461,7 +406,6 @@ inline fn leave<D: Distance, n, Q: Queue>(
     offer(edit queue, u32(slot / n), marks[slot / n].least, was_waiting)
     proof entering_grows(goal, cells, bounds_before, marks_before, bounds, marks, slot, beyond[at])
     proof grows_again(goal, old bounds, old marks, bounds_before, marks_before, bounds, marks, n)
-    proof one_more_queued(marks_before, queue_before, marks, queue, u32(slot / n))
     proof queues_again(old marks, old queue, marks_before, queue_before, marks, queue)
   }
 }
@@ -476,8 +420,6 @@ inline fn shorter_ways<D: Distance, n>(
 
   var beyond = [D.endless; n], known = [D.endless; n], shorter: u16 = 0
   for at in 0..n {
-    invariant every i in 0..at { beyond[i].number() == way_out(exits, distances, i) }
-
     beyond[at] = distances[exits.lanes[at] % n].plus(exits.lengths[at])
   }
 

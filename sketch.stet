@@ -68,10 +68,8 @@ pub fn Sketch.closeness(self) -> Answer<F64> {
 
   entries = @entries[..]
   var score = 0.0, at: Size = entries.find_where(entry => entry.distance > 0) else entries.size
-  proof nearest_add_nothing(entries[..at])
   while at + group <= entries.size {
     invariant at <= entries.size and identical(score, total_closeness(entries[..at]))
-    invariant every later in at..entries.size { entries[later].distance > 0 }
 
     // Dividing leaves time to fetch what comes next in memory, which is often the next sketch.
     prefetch_group(entries, at + entries.size)
@@ -174,14 +172,6 @@ pub spec fn total_closeness(entries: [Entry]) -> F64 {
   last = entries.last() else return 0.0
   before = total_closeness(entries[..entries.size - 1])
   if last.distance > 0 { before + F64(last.weight) / F64(last.distance) } else { before }
-}
-
-proof fn nearest_add_nothing(entries: [Entry]) {
-  require every entry in entries { entry.distance <= 0 }
-
-  claim identical(total_closeness(entries), 0.0)
-
-  if not entries.is_empty() { nearest_add_nothing(entries[..entries.size - 1]) }
 }
 
 proof fn none_pass(entries: [Entry], from: Int, to: Int, passes: fn(Int) -> Bool) {

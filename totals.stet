@@ -76,7 +76,6 @@ fn by_tables(sketches: [Sketch]) -> List<Total>? {
   limit = F64(lightest) * F64(1 << 29)
   if not pairs.all(total => total < limit) { return none }
   found = List.filled_by(pairs.size, distance => Total { distance, pairs: pairs[distance] })
-  proof table_has_totals(pairs, found, sketches)
   found
 }
 
@@ -84,17 +83,7 @@ fn add_table(edit pairs: List<F64>, more: [F64]) {
   claim is_sum(old pairs, more, pairs)
 
   pairs.grow_to(more.size, 0.0)
-  for distance, some_pairs in more {
-    invariant pairs.size == max((old pairs).size, more.size)
-    invariant every at, total in pairs {
-      identical(
-        total,
-        if at < distance { pairs_in(old pairs, at) + more[at] } else { pairs_in(old pairs, at) },
-      )
-    }
-
-    pairs[distance] += some_pairs
-  }
+  for distance, some_pairs in more { pairs[distance] += some_pairs }
 }
 
 // Returns none if the table wouldn't be small beside the sketches.
@@ -108,13 +97,9 @@ fn Table.of(sketches: [Sketch]) -> Table? {
 
     farthest = farthest_in(own)
     if farthest >= room { return none }
-    spec shorter = pairs
     if farthest >= pairs.size { pairs.grow_to(farthest + 1, 0.0) }
-    proof table_grows(shorter, pairs, sketches[..at])
     coming = sketches[min(at + 1, sketches.size - 1)].entries[..]
     for place, entry in own.entries {
-      invariant is_part_table(pairs, sketches[..at], own.entries[..place])
-
       coming.prefetch(place)
       spec before = pairs
       pairs[entry.distance] += entry.weight
@@ -155,7 +140,6 @@ fn by_runs(sketches: [Sketch], part_size: Size) -> List<Total> {
   add_runs(edit pairs_at, found)
   proof runs_add_up(sketches, added, done, before, found, pairs_at)
   all = pairs_at.map((distance, pairs) => Total { distance, pairs })
-  proof map_has_totals(pairs_at, all, sketches)
   all
 }
 
@@ -163,8 +147,6 @@ fn add_runs(edit pairs_at: Map<Int, F64>, parts: [List<Run>]) {
   claim has_added(old pairs_at, pairs_at, parts, [])
 
   for number, runs in parts {
-    invariant has_added(old pairs_at, pairs_at, parts[..number], [])
-
     for at, run in runs {
       invariant has_added(old pairs_at, pairs_at, parts[..number], runs[..at])
 
@@ -173,8 +155,6 @@ fn add_runs(edit pairs_at: Map<Int, F64>, parts: [List<Run>]) {
       pairs = add_repeatedly(pairs, run.weight, run.count)
       proof one_more_run(old pairs_at, before, pairs_at, parts[..number], runs, at)
     }
-
-    proof one_more_part(old pairs_at, pairs_at, parts, number)
   }
 }
 
@@ -200,14 +180,10 @@ fn runs_in(sketches: [Sketch]) -> List<Run> {
     entries = own.entries[..]
     var start: Size = 0
     while entries.get(start) is some(first) {
-      invariant start <= entries.size and are_runs(runs, sketches[..at], entries[..start])
-
       var end = start + 1
       while end < entries.size
           and entries[end].distance == first.distance
           and entries[end].weight == first.weight {
-        invariant start < end <= entries.size and are_alike(entries[start..end], first)
-
         coming.prefetch(end)
         end += 1
       }
@@ -243,8 +219,6 @@ fn add_repeatedly(total: F64, weight: Weight, count: u32) -> F64 {
 
   var sum = total
   for done in 0..count {
-    invariant if weight == 1.0 { counts_on(total, done, sum) }
-
     proof if weight == 1.0 { steps_by_one(total, done, sum) }
     sum += weight
   }

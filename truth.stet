@@ -139,8 +139,6 @@ pub proof fn count_steps(distances: [Int], turn: Int, radius: Int) {
 
   claim count_before(distances, turn + 1, radius)
     == count_before(distances, turn, radius) + Int(is_within(distances[turn], radius))
-
-  unfold count_before(distances, turn + 1, radius)
 }
 
 // A later turn or a larger radius has no fewer, and more if it takes in the earlier turn itself.
@@ -152,12 +150,7 @@ pub proof fn count_grows(distances: [Int], turn: Int, radius: Int, later: Int, l
       + Int(turn < later and turn < distances.size and is_within(distances[turn], larger))
     <= count_before(distances, later, larger)
 
-  if turn < later {
-    count_grows(distances, turn, radius, later - 1, larger)
-    unfold count_before(distances, later, larger)
-  } else {
-    count_is_no_more(distances, radius, distances, larger, turn)
-  }
+  if turn < later { count_grows(distances, turn, radius, later - 1, larger) }
 }
 
 pub proof fn count_is_no_more(fewer: [Int], radius: Int, more: [Int], larger: Int, turn: Int) {
@@ -168,11 +161,7 @@ pub proof fn count_is_no_more(fewer: [Int], radius: Int, more: [Int], larger: In
 
   claim count_before(fewer, turn, radius) <= count_before(more, turn, larger)
 
-  if turn > 0 {
-    count_is_no_more(fewer, radius, more, larger, turn - 1)
-    unfold count_before(fewer, turn, radius)
-    unfold count_before(more, turn, larger)
-  }
+  if turn > 0 { count_is_no_more(fewer, radius, more, larger, turn - 1) }
 }
 
 pub proof fn has_one_turn(job: Job, node: Int) {
@@ -182,8 +171,6 @@ pub proof fn has_one_turn(job: Job, node: Int) {
 
   claim own < job.size() and job.distances_from(node)[own] == 0
   claim every turn, source in job.sources { (source.node == node) == (turn == own) }
-
-  walks.distance_to_itself(job.graph, node)
 }
 
 pub proof fn has_one_node(job: Job, turn: Int) {
@@ -200,11 +187,7 @@ pub proof fn counts_without_owner(job: Job, owner: Int, turn: Int, radius: Int) 
       + Int(turn_of(job.sources, owner) < turn)
 
   has_one_turn(job, owner)
-  if turn > 0 {
-    counts_without_owner(job, owner, turn - 1, radius)
-    count_steps(job.distances_from(owner), turn - 1, radius)
-    count_steps(job.view(owner).distances, turn - 1, radius)
-  }
+  if turn > 0 { counts_without_owner(job, owner, turn - 1, radius) }
 }
 
 // What a sketch keeps, the searches keep too.

@@ -38,16 +38,6 @@ proof fn one_more<T: Exact>(before: [T], items: [T], at: Int, key: fn(T) -> Int)
       },
     )
   }
-
-  prove identical(before + items[..at + 1], (before + items[..at]) + [items[at]])
-  prove every i: Int {
-    identical(
-      bucket(before + items[..at + 1], key, i),
-      bucket(before + items[..at], key, i) + bucket([items[at]], key, i),
-    )
-  } by {
-    buckets_join(before + items[..at], [items[at]], key, i)
-  }
 }
 
 pub proof fn buckets_join<T: Exact>(some_items: [T], more: [T], key: fn(T) -> Int, number: Int) {
@@ -55,8 +45,6 @@ pub proof fn buckets_join<T: Exact>(some_items: [T], more: [T], key: fn(T) -> In
     bucket(some_items + more, key, number),
     bucket(some_items, key, number) + bucket(more, key, number),
   )
-
-  filter_join(some_items, more, item => key(item) == number)
 }
 
 proof fn has_room<T: Exact>(parts: [[T]], number: Int, at: Int, key: fn(T) -> Int) {
@@ -69,14 +57,10 @@ proof fn has_room<T: Exact>(parts: [[T]], number: Int, at: Int, key: fn(T) -> In
 
   if number + 1 < parts.size {
     has_room(parts[..parts.size - 1], number, at, key)
-    prove identical(parts[..parts.size - 1][..number], parts[..number])
     buckets_join(joined(parts[..parts.size - 1]), parts[parts.size - 1], key, own)
   } else {
     done = joined(parts[..number]) + parts[number][..at]
     prove identical(joined(parts), done + parts[number][at..])
-    buckets_join(done, parts[number][at..], key, own)
-    prove identical(parts[number][at..][0], parts[number][at])
-    prove bucket(parts[number][at..], key, own).size > 0
   }
 }
 
@@ -96,33 +80,6 @@ pub spec fn bucket_at(starts: [Int], at: Int) -> Int {
 
   if starts.size <= 2 or starts[starts.size - 2] <= at { return starts.size - 2 }
   bucket_at(starts[..starts.size - 1], at)
-}
-
-proof fn stays_dealt<T: Exact, U: Exact>(
-  old_out: [U],
-  out: [U],
-  starts: [Int],
-  old_next: [Int],
-  next: [Int],
-  old_done: [T],
-  done: [T],
-  item: T,
-  key: fn(T) -> Int,
-  value: fn(T) -> U,
-) {
-  require are_rising(starts),
-    is_dealt(old_out, starts, old_next, old_done, key, value),
-    identical(done, old_done + [item])
-  require 0 <= key(item) < starts.size - 1, old_next[key(item)] < starts[key(item) + 1]
-  require identical(out, old_out.with_item_at(old_next[key(item)], value(item)))
-  require next == old_next.with_item_at(key(item), old_next[key(item)] + 1)
-
-  claim is_dealt(out, starts, next, done, key, value)
-
-  prove identical(bucket(done, key, key(item)), bucket(old_done, key, key(item)) + [item])
-  prove every i in 0..starts.size - 1 {
-    i == key(item) or identical(bucket(done, key, i), bucket(old_done, key, i))
-  }
 }
 
 pub proof fn empty_parts_join<T: Exact>(parts: [[T]]) {

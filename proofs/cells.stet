@@ -30,7 +30,6 @@ proof fn finds_slots(chart: Chart, slots: [u32]) {
 
   claim every node, slot in slots { slot == chart.slot_of(node) }
 
-  unfold chart.is_valid()
   prove every node, slot in slots { slot == chart.slot_of(node) } by {
     charts.has_one_slot(chart, node)
   }
@@ -44,10 +43,7 @@ proof fn knows_arrival(chart: Chart, to: Int, at: Int) {
   claim chart.slot_of(into[at].to) == to
     and chart.gap(chart.slot_of(into[at].from), to) <= into[at].length
 
-  edges.arrives_at_its_end(chart.job.graph, chart.node_at(to))
-  prove into.has(into[at])
   charts.edge_spans_gap(chart, into[at])
-  charts.has_one_node(chart, to)
 }
 
 proof fn is_an_arrival(chart: Chart, edge: Edge) {
@@ -96,34 +92,6 @@ spec fn are_crossings(chart: Chart, first: Int, size: Int, crossings: [Crossing]
   }
 }
 
-proof fn stay_crossed(
-  chart: Chart,
-  first: Int,
-  size: Int,
-  into: [Edge],
-  before: [Crossing],
-  after: [Crossing],
-) {
-  require are_crossed(chart, first, size, into, before), before.is_prefix_of(after)
-
-  claim are_crossed(chart, first, size, into, after)
-}
-
-proof fn one_more_crossed(
-  chart: Chart,
-  first: Int,
-  size: Int,
-  into: [Edge],
-  at: Int,
-  crossings: [Crossing],
-) {
-  require 0 <= at < into.size,
-    are_crossed(chart, first, size, into[..at], crossings),
-    is_crossed(chart, first, size, into[at], crossings)
-
-  claim are_crossed(chart, first, size, into[..at + 1], crossings)
-}
-
 proof fn all_are_crossed(chart: Chart, first: Int, size: Int, crossings: [Crossing]) {
   require chart.is_valid(), are_real(chart, first, size, crossings)
   require every to in first..min(first + size, chart.size()) {
@@ -138,13 +106,6 @@ proof fn all_are_crossed(chart: Chart, first: Int, size: Int, crossings: [Crossi
     }
   } by {
     is_an_arrival(chart, edge)
-    unfold are_crossed(
-      chart,
-      first,
-      size,
-      chart.job.graph.edges_into(chart.node_at(chart.slot_of(edge.to))),
-      crossings,
-    )
   }
 }
 
@@ -179,7 +140,6 @@ proof fn packed_are_exits<D: Distance, n>(
 
   claim are_exits(chart, first, exits)
 
-  unfold are_crossings(chart, first, n, crossings)
   prove every number, one in exits { one.are_real(chart, first) } by {
     unfold is_pack(crossings, number, one)
     unfold one.are_real(chart, first)
@@ -189,11 +149,7 @@ proof fn packed_are_exits<D: Distance, n>(
     any one in exits { one.have(crossing.lane, crossing.slot, crossing.length) }
   } by {
     unfold is_pack(crossings, at / n, exits[at / n])
-    prove is_packed(crossings.get(at / n * n + at % n), exits[at / n], at % n)
-    prove exits[at / n].have(crossing.lane, crossing.slot, crossing.length)
   }
-
-  unfold are_exits(chart, first, exits)
 }
 
 proof fn one_more_cell<D: Distance, n>(
@@ -215,12 +171,6 @@ proof fn one_more_cell<D: Distance, n>(
   claim every done in 0..cell + 1 { has_exits(chart, done, starts + [exits.size], exits) }
 
   packed_are_exits(chart, cell * n, crossings, exits[before.size..])
-  prove every done in 0..cell { has_exits(chart, done, starts + [exits.size], exits) } by {
-    prove has_exits(chart, done, starts, before)
-    prove identical(exits[starts[done]..starts[done + 1]], before[starts[done]..starts[done + 1]])
-  }
-
-  prove has_exits(chart, cell, starts + [exits.size], exits)
 }
 
 // The tables.
@@ -255,33 +205,6 @@ proof fn starts_row<D: Distance, n>(chart: Chart, first: Int, lane: Int, row: [D
   charts.gap_to_itself(chart, first + lane)
 }
 
-proof fn one_more_edge<D: Distance, n>(
-  chart: Chart,
-  first: Int,
-  lane: Int,
-  into: [Edge],
-  at: Int,
-  before: [D; n],
-  row: [D; n],
-) {
-  require 0 <= at < into.size,
-    has_edges(chart, first, lane, into[..at], before),
-    chart.gap(chart.slot_of(into[at].from), first + lane) <= into[at].length
-  require every from in 0..n {
-    row[from].number()
-      == if first + from == chart.slot_of(into[at].from) {
-        min(before[from].number(), into[at].length)
-      } else {
-        before[from].number()
-      }
-  }
-
-  claim has_edges(chart, first, lane, into[..at + 1], row)
-
-  unfold has_edges(chart, first, lane, into[..at], before)
-  unfold has_edges(chart, first, lane, into[..at + 1], row)
-}
-
 proof fn ends_row<D: Distance, n>(chart: Chart, first: Int, lane: Int, row: [D; n]) {
   spec into = if first + lane < chart.size() {
     chart.job.graph.edges_into(chart.node_at(first + lane))
@@ -293,59 +216,11 @@ proof fn ends_row<D: Distance, n>(chart: Chart, first: Int, lane: Int, row: [D; 
 
   claim is_row(chart, first, lane, row)
 
-  unfold has_edges(chart, first, lane, into, row)
   prove every edge: Edge {
     if chart.job.graph.has_edge(edge) and chart.slot_of(edge.to) == first + lane { into.has(edge) }
   } by {
     is_an_arrival(chart, edge)
   }
-
-  unfold is_row(chart, first, lane, row)
-}
-
-pub proof fn knows_row<D: Distance, n>(
-  chart: Chart,
-  first: Int,
-  lane: Int,
-  row: [D; n],
-  from: Int,
-) {
-  require is_row(chart, first, lane, row), 0 <= from < n
-
-  claim 0 <= lane < n
-    and row[lane] == 0
-    and chart.gap(first + from, first + lane) <= row[from].number() <= chart.endless
-
-  unfold is_row(chart, first, lane, row)
-}
-
-pub proof fn knows_closed<D: Distance, n>(
-  table: [[D; n]; n],
-  count: Int,
-  from: Int,
-  via: Int,
-  to: Int,
-) {
-  require is_closed(table, count), 0 <= from < n, 0 <= via < min(count, n), 0 <= to < n
-
-  claim table[to][from].number() <= table[via][from].number() + table[to][via].number()
-
-  unfold is_closed(table, count)
-}
-
-pub proof fn knows_through<D: Distance, n>(
-  before: [D; n],
-  to_via: [D; n],
-  rest: D,
-  after: [D; n],
-  lane: Int,
-) {
-  require is_through(before, to_via, rest, after), 0 <= lane < n
-
-  claim after[lane].number()
-    == min(before[lane].number(), min(to_via[lane].number() + rest.number(), D.endless.number()))
-
-  unfold is_through(before, to_via, rest, after)
 }
 
 proof fn one_more_via<D: Distance, n>(
@@ -369,26 +244,6 @@ proof fn one_more_via<D: Distance, n>(
   prove every lane in 0..n { is_row(chart, first, lane, table[lane]) } by {
     stays_row(chart, first, lane, via, before[lane], before[via], table[lane])
   }
-
-  prove every to in 0..n {
-    every mid in 0..via + 1 {
-      every from in 0..n {
-        table[to][from].number() <= table[mid][from].number() + table[to][mid].number()
-      }
-    }
-  } by {
-    knows_row(chart, first, to, before[to], from)
-    knows_through(before[to], before[via], before[to][via], table[to], from)
-    knows_through(before[mid], before[via], before[mid][via], table[mid], from)
-    knows_through(before[to], before[via], before[to][via], table[to], mid)
-    if mid < via {
-      knows_closed(before, via, from, mid, to)
-      knows_closed(before, via, via, mid, to)
-      knows_closed(before, via, from, mid, via)
-    }
-  }
-
-  unfold is_closed(table, via + 1)
 }
 
 proof fn stays_row<D: Distance, n>(
@@ -412,13 +267,6 @@ proof fn stays_row<D: Distance, n>(
   prove every from in 0..n {
     chart.gap(first + from, first + lane) <= row[from].number() <= before[from].number()
   } by {
-    knows_through(before, to_via, before[via], row, from)
-    knows_row(chart, first, lane, before, from)
-    knows_row(chart, first, lane, before, via)
-    knows_row(chart, first, via, to_via, from)
     charts.gaps_add_up(chart, first + from, first + via, first + lane)
   }
-
-  unfold is_row(chart, first, lane, before)
-  unfold is_row(chart, first, lane, row)
 }

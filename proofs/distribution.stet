@@ -1,27 +1,8 @@
 part of distribution
 
-proof fn limits_join(sketches: [Sketch], from: Int, to: Int, limit: Int?, other: Int?) {
-  require 0 <= from <= to <= sketches.size,
-    is_least_limit(limit, sketches[..from]),
-    is_least_limit(other, sketches[from..to])
-
-  claim is_least_limit(least(limit, other), sketches[..to])
-
-  prove identical(sketches[..to], sketches[..from] + sketches[from..to])
-}
-
 pub proof fn units_step(sketches: [Sketch], radius: Int) {
   claim units_within(sketches, radius)
     == units_within(sketches, radius - 1) + units_at(sketches, radius)
-
-  prove every own in sketches {
-    units_up_to(own.entries, radius)
-      == units_up_to(own.entries, radius - 1) + units_in(own.entries, radius)
-  }
-
-  unfold units_within(sketches, radius)
-  unfold units_within(sketches, radius - 1)
-  unfold units_at(sketches, radius)
 }
 
 pub proof fn units_grow(sketches: [Sketch], from: Int, to: Int) {
@@ -30,10 +11,7 @@ pub proof fn units_grow(sketches: [Sketch], from: Int, to: Int) {
 
   claim units_within(sketches, from) <= units_within(sketches, to)
 
-  if from < to {
-    units_grow(sketches, from, to - 1)
-    units_step(sketches, to)
-  }
+  if from < to { units_grow(sketches, from, to - 1) }
 }
 
 // Distances that have no pairs add none.
@@ -48,7 +26,6 @@ proof fn gap_adds_nothing(sketches: [Sketch], from: Int, to: Int) {
   if from < to {
     gap_adds_nothing(sketches, from, to - 1)
     units_step(sketches, to)
-    prove is_tally(0.0, units_at(sketches, to))
   }
 }
 
@@ -63,9 +40,6 @@ proof fn sorted_are_totals(unsorted: [Total], found: [Total], sketches: [Sketch]
     found.sorted((a, b) => a.distance < b.distance)
 
   claim are_sorted_totals(found, sketches)
-
-  permutation_distinct(found, unsorted, total => total.distance)
-  permutation_has_same_items(found, unsorted)
 }
 
 // The distance of the total before this one, or one that's under any.
@@ -83,15 +57,6 @@ spec fn are_steps_to(steps: [Step], sketches: [Sketch], radius: Int, pairs_withi
         or is_tally(0.0, units_at(sketches, distance))
         or any step in steps { step.distance == distance }
     }
-}
-
-proof fn starts_from_none(sketches: [Sketch]) {
-  claim units_within(sketches, Int.min_value() - 1) == 0
-    and are_steps_to([], sketches, Int.min_value() - 1, 0.0)
-
-  prove every own in sketches { units_up_to(own.entries, Int.min_value() - 1) == 0 }
-
-  unfold units_within(sketches, Int.min_value() - 1)
 }
 
 proof fn one_more_total(
@@ -119,14 +84,8 @@ proof fn one_more_total(
   }
 
   from = reached(found, at)
-  unfold are_sorted_totals(found, sketches)
-  unfold are_steps_to(steps, sketches, from, pairs_within)
-  prove from < distance
-    and every between in from + 1..distance { is_tally(0.0, units_at(sketches, between)) }
   gap_adds_nothing(sketches, from, distance - 1)
   units_step(sketches, distance)
-  prove is_tally(pairs_within, units_within(sketches, distance - 1))
-    and is_tally(pairs, units_at(sketches, distance))
   if pairs > 0.0 {
     totals.tallies_add_up(
       pairs_within,
@@ -134,30 +93,7 @@ proof fn one_more_total(
       pairs,
       units_at(sketches, distance),
     )
-  } else {
-    prove units_at(sketches, distance) == 0 or units_at(sketches, distance) > most_pairs
   }
-}
-
-proof fn has_all_steps(steps: [Step], sketches: [Sketch], found: [Total], pairs_within: F64) {
-  require are_sorted_totals(found, sketches),
-    are_steps_to(steps, sketches, reached(found, found.size), pairs_within)
-
-  claim are_steps(steps, sketches)
-
-  unfold are_sorted_totals(found, sketches)
-  unfold are_steps_to(steps, sketches, reached(found, found.size), pairs_within)
-  prove every total in found { total.distance <= reached(found, found.size) }
-}
-
-pub proof fn knows_step(steps: [Step], sketches: [Sketch], at: Int) {
-  require are_steps(steps, sketches), 0 <= at < steps.size
-
-  claim is_step(steps[at], sketches)
-    and is_between(steps, at + 1, steps[at].distance)
-    and is_between(steps, at, steps[at].distance - 1)
-
-  unfold are_steps(steps, sketches)
 }
 
 // Whether just the first `count` steps are within a radius.
@@ -178,13 +114,8 @@ pub proof fn steps_count_units(steps: [Step], sketches: [Sketch], count: Int, ra
   claim (count == 0) == (units_within(sketches, radius) == 0)
 
   unfold are_steps(steps, sketches)
-  starts_from_none(sketches)
-  prove every distance in from + 1..radius + 1 { is_tally(0.0, units_at(sketches, distance)) }
   gap_adds_nothing(sketches, from, radius)
-  if count > 0 {
-    prove is_step(steps[count - 1], sketches)
-    units_step(sketches, from)
-  }
+  if count > 0 { units_step(sketches, from) }
 }
 
 // A radius has a step of its own just when it has more pairs than the one before.
@@ -206,8 +137,5 @@ pub proof fn step_has_units(steps: [Step], sketches: [Sketch], count: Int, radiu
       is_between(steps, count, radius - 1)
     }
 
-  unfold are_steps(steps, sketches)
   units_step(sketches, radius)
-  prove is_tally(0.0, more) or any step in steps { step.distance == radius }
-  if count > 0 { prove is_step(steps[count - 1], sketches) }
 }

@@ -34,14 +34,7 @@ proof fn lists_what_is_given(
   claim is_given(link, edges, under)
     == (links.has(link) and (lengths.differ() or link.length == lengths.longest))
 
-  if link.node < node_count {
-    prove links.lists(link.node, edges, under, lengths.differ())
-    prove every length: u32 {
-      if is_given(Link { ..link, length }, edges, under) {
-        lengths.shortest <= length <= lengths.longest
-      }
-    }
-  }
+  if link.node < node_count { prove links.lists(link.node, edges, under, lengths.differ()) }
 }
 
 proof fn arrives_if_given(
@@ -61,8 +54,6 @@ proof fn arrives_if_given(
   if u32.of(edge.to) is some(node) and u32.of(edge.from) is some(other) {
     link = Link { node, other, length: edge.length }
     lists_what_is_given(arrivals, node_count, edges, under, lengths, link)
-    prove arrives(arrivals, lengths, edge)
-      == (arrivals.has(link) and (lengths.differ() or link.length == lengths.longest))
   }
 }
 
@@ -114,22 +105,11 @@ proof fn lists_are_in_step(
   }
 }
 
-pub proof fn edge_fits(graph: Graph, edge: Edge) {
-  require graph.has_edge(edge)
-
-  claim 0 <= edge.from < graph.node_count() and 0 <= edge.to < graph.node_count()
-  claim edge.length <= graph.longest_length()
-
-  proof unfold are_in_step(graph.arrivals, graph.departures, graph.lengths)
-}
-
 pub proof fn arrives_at_its_end(graph: Graph, node: Int) {
   claim every edge: Edge {
     graph.edges_into(node).has(edge) == (graph.has_edge(edge) and edge.to == node)
   }
 
-  unfold are_in_step(graph.arrivals, graph.departures, graph.lengths)
-  unfold graph.edges_into(node)
   if 0 <= node < graph.node_count() {
     start = graph.arrivals.starts[node]
     prove every at in start..graph.arrivals.starts[node + 1] {
@@ -139,11 +119,5 @@ pub proof fn arrives_at_its_end(graph: Graph, node: Int) {
         length: graph.arrivals.lengths.get(at) else graph.lengths.longest,
       }
     }
-  }
-
-  prove every edge: Edge {
-    graph.edges_into(node).has(edge) == (graph.has_edge(edge) and edge.to == node)
-  } by {
-    unfold arrives(graph.arrivals, graph.lengths, edge)
   }
 }

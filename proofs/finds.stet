@@ -2,27 +2,6 @@ part of finds
 
 // Lists of finds.
 
-pub proof fn unwanted_joins(chart: Chart, first: Int, size: Int, from: Int, middle: Int, to: Int) {
-  require is_unwanted(chart, first, size, from, middle), is_unwanted(chart, first, size, middle, to)
-
-  claim is_unwanted(chart, first, size, from, to)
-
-  unfold is_unwanted(chart, first, size, from, middle)
-  unfold is_unwanted(chart, first, size, middle, to)
-  unfold is_unwanted(chart, first, size, from, to)
-}
-
-proof fn knows_after<D: Distance, n>(span: Span, finds: [Find<D, n>], count: Int) {
-  claim span.after(finds, count)
-    == if min(count, finds.size) <= 0 {
-      span.from
-    } else {
-      turn_of(span.chart.job.sources, finds[min(count, finds.size) - 1].source.node) + 1
-    }
-
-  unfold span.after(finds, count)
-}
-
 proof fn knows_find<D: Distance, n>(span: Span, finds: [Find<D, n>], at: Int) {
   require span.has(finds), span.from >= 0, at >= 0
 
@@ -34,20 +13,12 @@ proof fn knows_find<D: Distance, n>(span: Span, finds: [Find<D, n>], at: Int) {
     span.after(finds, at + 1) == span.after(finds, at)
       and is_unwanted(span.chart, span.first, n, span.after(finds, at), span.to)
   }
-
-  unfold span.has(finds)
-  knows_after(span, finds, at)
-  knows_after(span, finds, at + 1)
-  knows_after(span, finds, finds.size)
 }
 
 pub proof fn has_none<D: Distance, n>(span: Span, finds: [Find<D, n>]) {
   require finds.is_empty()
 
   claim span.has(finds) == is_unwanted(span.chart, span.first, n, span.from, span.to)
-
-  knows_after(span, finds, 0)
-  unfold span.has(finds)
 }
 
 pub proof fn goes_on_without<D: Distance, n>(span: Span, finds: [Find<D, n>], to: Int) {
@@ -56,15 +27,6 @@ pub proof fn goes_on_without<D: Distance, n>(span: Span, finds: [Find<D, n>], to
   spec longer = Span { ..span, to }
 
   claim longer.has(finds)
-
-  unfold span.has(finds)
-  prove every at in 0..finds.size + 1 { longer.after(finds, at) == span.after(finds, at) } by {
-    knows_after(span, finds, at)
-    knows_after(longer, finds, at)
-  }
-
-  unwanted_joins(span.chart, span.first, n, span.after(finds, finds.size), span.to, to)
-  unfold longer.has(finds)
 }
 
 pub proof fn goes_on_with<D: Distance, n>(span: Span, finds: [Find<D, n>], find: Find<D, n>) {
@@ -74,20 +36,6 @@ pub proof fn goes_on_with<D: Distance, n>(span: Span, finds: [Find<D, n>], find:
   spec more = finds + [find]
 
   claim longer.has(more)
-
-  unfold span.has(finds)
-  prove every at in 0..finds.size + 1 { longer.after(more, at) == span.after(finds, at) } by {
-    knows_after(span, finds, at)
-    knows_after(longer, more, at)
-  }
-
-  knows_after(longer, more, more.size)
-  prove is_unwanted(span.chart, span.first, n, span.to + 1, span.to + 1)
-  prove every at in 0..more.size { longer.is_next(more, at) } by {
-    if at < finds.size { prove span.is_next(finds, at) }
-  }
-
-  unfold longer.has(more)
 }
 
 proof fn finds_join<D: Distance, n>(span: Span, finds: [Find<D, n>], to: Int, more: [Find<D, n>]) {
@@ -101,54 +49,11 @@ proof fn finds_join<D: Distance, n>(span: Span, finds: [Find<D, n>], to: Int, mo
   if more.last() is some(last) {
     rest = more[..more.size - 1]
     turn = turn_of(span.chart.job.sources, last.source.node)
-    without_last(later, more)
     finds_join(span, finds, turn, rest)
-    goes_on_with(Span { ..span, to: turn }, finds + rest, last)
-    prove identical(finds + rest + [last], finds + more)
-    goes_on_without(Span { ..span, to: turn + 1 }, finds + more, to)
-  } else {
-    has_none(later, more)
-    goes_on_without(span, finds, to)
   }
-}
-
-proof fn without_last<D: Distance, n>(span: Span, finds: [Find<D, n>]) {
-  require finds.size > 0, span.has(finds)
-
-  spec rest = finds[..finds.size - 1]
-  spec turn = turn_of(span.chart.job.sources, finds[rest.size].source.node)
-  spec shorter = Span { ..span, to: turn }
-
-  claim shorter.has(rest)
-    and finds[rest.size].is_fair(span.chart, span.first, turn)
-    and is_unwanted(span.chart, span.first, n, turn + 1, span.to)
-
-  unfold span.has(finds)
-  knows_after(span, finds, finds.size)
-  prove every at in 0..finds.size { shorter.after(rest, at) == span.after(finds, at) } by {
-    knows_after(span, finds, at)
-    knows_after(shorter, rest, at)
-  }
-
-  prove span.is_next(finds, rest.size)
-  prove every at in 0..rest.size { shorter.is_next(rest, at) } by { prove span.is_next(finds, at) }
-  unfold shorter.has(rest)
 }
 
 // Reports.
-
-pub proof fn reports_add_up<D: Distance, n>(
-  reports: [Report<D, n>],
-  more: [Report<D, n>],
-  cell: Int,
-) {
-  claim identical(finds_in(reports + more, cell), finds_in(reports, cell) + finds_in(more, cell))
-
-  buckets.buckets_join(reports, more, report => Int(report.cell), cell)
-  unfold finds_in(reports + more, cell)
-  unfold finds_in(reports, cell)
-  unfold finds_in(more, cell)
-}
 
 pub proof fn one_more_report<D: Distance, n>(
   reports: [Report<D, n>],
@@ -163,28 +68,6 @@ pub proof fn one_more_report<D: Distance, n>(
       finds_in(reports, cell)
     },
   )
-
-  reports_add_up(reports, [report], cell)
-  unfold finds_in([report], cell)
-}
-
-pub proof fn knows_reports<D: Distance, n>(span: Span, reports: [Report<D, n>], cell: Int) {
-  require span.has_reports(reports), 0 <= cell < block_size / n
-
-  claim span.of_cell(cell, n).has(finds_in(reports, cell))
-
-  unfold span.has_reports(reports)
-}
-
-pub proof fn has_no_reports<D: Distance, n>(span: Span, reports: [Report<D, n>]) {
-  require reports.is_empty(), span.from == span.to
-
-  claim span.has_reports(reports)
-
-  prove every cell in 0..block_size / n { span.of_cell(cell, n).has(finds_in(reports, cell)) } by {
-    unfold finds_in(reports, cell)
-    has_none(span.of_cell(cell, n), finds_in(reports, cell))
-  }
 }
 
 pub proof fn reports_join<D: Distance, n>(
@@ -203,9 +86,6 @@ pub proof fn reports_join<D: Distance, n>(
   prove every cell in 0..block_size / n {
     both.of_cell(cell, n).has(finds_in(reports + more, cell))
   } by {
-    knows_reports(span, reports, cell)
-    knows_reports(later, more, cell)
-    reports_add_up(reports, more, cell)
     finds_join(span.of_cell(cell, n), finds_in(reports, cell), to, finds_in(more, cell))
   }
 }
@@ -253,30 +133,6 @@ proof fn stay_backed<D: Distance, n>(
   require are_backed(chart, first, rows, turn), 0 <= turn <= later
 
   claim are_backed(chart, first, rows, later)
-
-  prove every at, row in rows { is_backed(chart, first, row, later, at + 1) } by {
-    unfold is_backed(chart, first, row, turn, at + 1)
-    prove every lane in 0..n {
-      chart.is_backed(first + lane, later, row[lane].number(), at + 1)
-    } by {
-      charts.stays_backed(chart, first + lane, turn, later, row[lane].number(), at + 1)
-    }
-  }
-}
-
-pub proof fn new_block_is_at_start<D: Distance, n>(block: Block<D, n>, chart: Chart, first: Int) {
-  require block.is_new(min(block_size, chart.size() - first).ceil_div(n))
-
-  claim block.is_at(chart, first, 0)
-
-  prove every cell in 0..block.nearest.size {
-    Span { chart, first: first + cell * n, from: 0, to: 0 }.has(all_finds(block.batches, cell))
-  } by {
-    has_none(
-      Span { chart, first: first + cell * n, from: 0, to: 0 },
-      all_finds(block.batches, cell),
-    )
-  }
 }
 
 proof fn nothing_is_added<D: Distance, n>(
@@ -298,8 +154,6 @@ proof fn nothing_is_added<D: Distance, n>(
       all_finds(block.batches, cell)
     ) and are_backed(span.chart, span.first + cell * n, rows, span.to)
   } by {
-    knows_reports(span, joined(reports), cell)
-    unfold finds_in(joined(reports), cell)
     has_none(span.of_cell(cell, n), finds_in(joined(reports), cell))
     goes_on_without(
       Span { chart: span.chart, first: span.first + cell * n, from: 0, to: span.from },
@@ -308,8 +162,6 @@ proof fn nothing_is_added<D: Distance, n>(
     )
     stay_backed(span.chart, span.first + cell * n, rows, span.from, span.to)
   }
-
-  unfold block.is_at(span.chart, span.first, span.to)
 }
 
 proof fn one_more_batch<D: Distance, n>(
@@ -330,17 +182,11 @@ proof fn one_more_batch<D: Distance, n>(
 
   claim block.is_at(span.chart, span.first, span.to)
 
-  unfold before.is_at(span.chart, span.first, span.from)
   prove every cell in 0..block.nearest.size {
     Span { chart: span.chart, first: span.first + cell * n, from: 0, to: span.to }.has(
       all_finds(block.batches, cell)
     )
   } by {
-    knows_reports(span, reports, cell)
-    prove identical(
-      all_finds(block.batches, cell),
-      all_finds(before.batches, cell) + finds_in(reports, cell),
-    )
     finds_join(
       Span { chart: span.chart, first: span.first + cell * n, from: 0, to: span.from },
       all_finds(before.batches, cell),
@@ -348,8 +194,6 @@ proof fn one_more_batch<D: Distance, n>(
       finds_in(reports, cell),
     )
   }
-
-  unfold block.is_at(span.chart, span.first, span.to)
 }
 
 proof fn lowers_cutoffs<D: Distance, n>(
@@ -370,27 +214,6 @@ proof fn lowers_cutoffs<D: Distance, n>(
     }
 
   claim span.has_lowered(first, cutoffs)
-
-  unfold is_backed(span.chart, span.first + cell * n, rows[rows.size - 1], span.to, rows.size)
-  prove every at, cutoff in cutoffs {
-    at / n != cell
-      or span.chart.is_backed(span.first + cell * n + at % n, span.to, cutoff.number(), rows.size)
-  }
-}
-
-proof fn blanks_are_backed<D: Distance, n>(span: Span, before: [[D; n]], rows: [[D; n]]) {
-  require span.fits<D>(),
-    are_backed(span.chart, span.first, before, span.from),
-    before.is_prefix_of(rows)
-  require every at in before.size..rows.size { rows[at] == [D.endless; n] }
-
-  claim are_backed(span.chart, span.first, rows, span.from)
-
-  prove every at in before.size..rows.size {
-    is_backed(span.chart, span.first, rows[at], span.from, at + 1)
-  } by {
-    unfold is_backed(span.chart, span.first, rows[at], span.from, at + 1)
-  }
 }
 
 proof fn ends_backed<D: Distance, n>(span: Span, finds: [Find<D, n>], rows: [[D; n]]) {
@@ -401,9 +224,6 @@ proof fn ends_backed<D: Distance, n>(span: Span, finds: [Find<D, n>], rows: [[D;
     are_backed(span.chart, span.first, rows, span.after(finds, count))
 
   claim are_backed(span.chart, span.first, rows, span.to)
-
-  knows_find(span, finds, count)
-  stay_backed(span.chart, span.first, rows, span.after(finds, count), span.to)
 }
 
 // What a find is moving down the rows is no nearer than the find itself.
@@ -452,9 +272,6 @@ proof fn find_backs_one_more(
   claim chart.is_backed(slot, turn + 1, radius, count + 1)
 
   unfold chart.is_fair(slot, turn, found)
-  count_grows(chart.distances(slot), from, radius, turn, radius)
-  count_grows(chart.distances(slot), turn, found, turn, radius)
-  count_steps(chart.distances(slot), turn, radius)
 }
 
 proof fn starts_carrying<D: Distance, n>(span: Span, finds: [Find<D, n>], at: Int, moving: [D; n]) {
@@ -466,25 +283,6 @@ proof fn starts_carrying<D: Distance, n>(span: Span, finds: [Find<D, n>], at: In
   claim span.carries(finds, at, moving, 1)
 
   knows_find(span, finds, at)
-  if at < finds.size {
-    turn = span.after(finds, at + 1) - 1
-    unfold finds[at].is_fair(span.chart, span.first, turn)
-    prove every lane in 0..n {
-      span.chart.is_backed(span.first + lane, turn + 1, moving[lane].number(), 1)
-    } by {
-      find_backs_one_more(
-        span.chart,
-        span.first + lane,
-        0,
-        turn,
-        moving[lane].number(),
-        moving[lane].number(),
-        0,
-      )
-    }
-  }
-
-  unfold span.carries(finds, at, moving, 1)
 }
 
 proof fn carries_on<D: Distance, n>(
@@ -514,22 +312,12 @@ proof fn carries_on<D: Distance, n>(
   unfold span.carries(finds, at, old_moving, count)
   prove every lane in 0..n {
     span.chart.is_backed(span.first + lane, to, here[lane].number(), count)
-  } by {
-    charts.stays_backed(span.chart, span.first + lane, from, to, old_here[lane].number(), count)
   }
 
   prove every lane in 0..n {
     span.chart.is_backed(span.first + lane, to, moving[lane].number(), count + 1)
   } by {
     if at < finds.size {
-      unfold finds[at].is_fair(span.chart, span.first, to - 1)
-      count_grows(
-        span.chart.distances(span.first + lane),
-        from,
-        old_here[lane].number(),
-        from,
-        moving[lane].number(),
-      )
       find_backs_one_more(
         span.chart,
         span.first + lane,
@@ -541,9 +329,6 @@ proof fn carries_on<D: Distance, n>(
       )
     }
   }
-
-  unfold is_backed(span.chart, span.first, here, to, count)
-  unfold span.carries(finds, at, moving, count + 1)
 }
 
 // Weighing. lanes.stet has the reasons, and these lemmas read each lane out of the vectors.
@@ -597,29 +382,13 @@ spec fn dealt<D: Distance, n>(rows: [Weighed<D, n>], lane: Int) -> List<Entry> {
   last.entry(lane) + dealt(rows[..rows.size - 1], lane)
 }
 
-proof fn one_more_dealt<D: Distance, n>(rows: [Weighed<D, n>], more: Weighed<D, n>, lane: Int) {
-  claim identical(dealt(rows + [more], lane), more.entry(lane) + dealt(rows, lane))
-
-  prove identical((rows + [more])[..rows.size], rows)
-
-  unfold dealt(rows + [more], lane)
-}
-
 proof fn dealt_splits<D: Distance, n>(rows: [Weighed<D, n>], from: Int, to: Int, lane: Int) {
   require 0 <= from <= to <= rows.size
   decreases to
 
   claim identical(dealt(rows[..to], lane), dealt(rows[from..to], lane) + dealt(rows[..from], lane))
 
-  if from < to {
-    dealt_splits(rows, from, to - 1, lane)
-    one_more_dealt(rows[..to - 1], rows[to - 1], lane)
-    one_more_dealt(rows[from..to - 1], rows[to - 1], lane)
-    prove identical(rows[..to - 1] + [rows[to - 1]], rows[..to])
-      and identical(rows[from..to - 1] + [rows[to - 1]], rows[from..to])
-  } else {
-    unfold dealt(rows[from..to], lane)
-  }
+  if from < to { dealt_splits(rows, from, to - 1, lane) }
 }
 
 spec fn is_dealt<D: Distance, n>(
@@ -660,11 +429,8 @@ proof fn deals_more<D: Distance, n>(
 
   claim is_dealt(rows, to, lane, list, left)
 
-  unfold is_dealt(rows, from, lane, before, room)
   dealt_splits(rows, from, to, lane)
   dealt_splits(rows, to, rows.size, lane)
-  prove left <= room and identical(list[left..], list[left..room] + list[room..])
-  unfold is_dealt(rows, to, lane, list, left)
 }
 
 spec fn Group.near(self, member: Int, lane: Int) -> Near {
@@ -725,33 +491,6 @@ spec fn has_made_way<D: Distance, n>(
     }
 }
 
-proof fn starts_moving<D: Distance, n>(
-  sighted: Group<D, n>,
-  rows: [Row<D, n>],
-  member: Int,
-  moving: Row<D, n>,
-) {
-  require every lane in 0..n { moving.near(lane) == sighted.near(member, lane) }
-
-  claim sighted.carries(rows, member, 0, moving)
-
-  prove every lane in 0..n {
-    moving.near(lane) == carried(sighted.stage(rows, member, lane), sighted.near(member, lane), 0)
-  } by {
-    unfold carried(sighted.stage(rows, member, lane), sighted.near(member, lane), 0)
-  }
-}
-
-proof fn starts_here<D: Distance, n>(sighted: Group<D, n>, rows: [Row<D, n>], at: Int) {
-  require 0 <= at < rows.size
-
-  claim sighted.leaves(rows, 0, at, rows[at])
-
-  prove every lane in 0..n { rows[at].near(lane) == sighted.stage(rows, 0, lane)[at] } by {
-    unfold sighted.stage(rows, 0, lane)
-  }
-}
-
 proof fn moves_on<D: Distance, n>(
   sighted: Group<D, n>,
   rows: [Row<D, n>],
@@ -771,21 +510,6 @@ proof fn moves_on<D: Distance, n>(
   }
 
   claim sighted.leaves(rows, member + 1, at, here) and sighted.carries(rows, member, at + 1, moving)
-
-  unfold sighted.leaves(rows, member, at, old_here)
-  unfold sighted.carries(rows, member, at, old_moving)
-  prove every lane in 0..n {
-    here.near(lane) == sighted.stage(rows, member + 1, lane)[at]
-      and moving.near(lane)
-        == carried(sighted.stage(rows, member, lane), sighted.near(member, lane), at + 1)
-  } by {
-    prove has_made_way(sighted.found[member], old_here, old_moving, here, moving, lane)
-    unfold sighted.stage(rows, member + 1, lane)
-    unfold carried(sighted.stage(rows, member, lane), sighted.near(member, lane), at + 1)
-  }
-
-  unfold sighted.leaves(rows, member + 1, at, here)
-  unfold sighted.carries(rows, member, at + 1, moving)
 }
 
 proof fn ends_inserted<D: Distance, n>(
@@ -796,12 +520,6 @@ proof fn ends_inserted<D: Distance, n>(
   require rows.size == before.size, every at, row in rows { sighted.leaves(before, group, at, row) }
 
   claim columns(rows) == sighted.stages(before, group)
-
-  prove every lane in 0..n { column(rows, lane) == sighted.stage(before, group, lane) } by {
-    prove every at, row in rows { row.near(lane) == sighted.stage(before, group, lane)[at] } by {
-      unfold sighted.leaves(before, group, at, row)
-    }
-  }
 }
 
 spec fn is_sighted<D: Distance, n>(
@@ -883,19 +601,15 @@ proof fn scope_is_valid(span: Span, lane: Int) {
 
   claim span.scope(lane).is_valid() and 0 <= owner < job.size()
 
-  charts.has_one_node(span.chart, span.first + lane)
   prove every turn, source in job.sources {
     turn_of(job.sources, source.node) == turn
       and (0 <= job.view(owner).distances[turn] < span.chart.endless
         or job.view(owner).distances[turn] == no_path)
   } by {
-    truth.has_one_node(job, turn)
     if job.distances_from(owner)[turn] < no_path {
       charts.distance_fits(span.chart, owner, source.node)
     }
   }
-
-  unfold span.scope(lane).is_valid()
 }
 
 proof fn starts_lanes<D: Distance, n>(
@@ -911,15 +625,6 @@ proof fn starts_lanes<D: Distance, n>(
     every lane in 0..n { edge.distances[lane] == D.endless and edge.counts[lane] == 0 }
 
   claim span.are_lanes(finds, 0, columns(nearest), edge, rows)
-
-  knows_after(span, finds, 0)
-  prove every lane in 0..span.lane_count(n) {
-    span.scope(lane).is_lane(edge.lane(columns(nearest)[lane], rows, lane), 0)
-  } by {
-    scope_is_valid(span, lane)
-    unfold dealt(rows, lane)
-    lanes.starts_empty(span.scope(lane), edge.weights[lane])
-  }
 }
 
 proof fn lanes_take_blanks<D: Distance, n>(
@@ -939,7 +644,6 @@ proof fn lanes_take_blanks<D: Distance, n>(
 
   claim span.are_lanes(finds, count, columns(nearest), edge, rows)
 
-  unfold span.are_lanes(finds, count, columns(shorter), edge, rows)
   prove every lane in 0..span.lane_count(n) {
     span.scope(lane).is_lane(edge.lane(column(nearest, lane), rows, lane), span.after(finds, count))
   } by {
@@ -951,8 +655,6 @@ proof fn lanes_take_blanks<D: Distance, n>(
       column(nearest, lane),
     )
   }
-
-  unfold span.are_lanes(finds, count, columns(nearest), edge, rows)
 }
 
 proof fn lane_skips(span: Span, size: Int, lane: Int, state: Lane, from: Int, to: Int) {
@@ -965,9 +667,7 @@ proof fn lane_skips(span: Span, size: Int, lane: Int, state: Lane, from: Int, to
   claim span.scope(lane).is_lane(state, to)
 
   scope_is_valid(span, lane)
-  unfold is_unwanted(span.chart, span.first, size, from, to)
   prove every turn in from..to { not span.scope(lane).view.keeps(turn) } by {
-    prove not span.chart.wants(span.first + lane, turn)
     if span.scope(lane).view.keeps(turn) {
       truth.kept_is_searched_for(span.chart.job, span.chart.node_at(span.first + lane), turn)
     }
@@ -990,8 +690,6 @@ proof fn is_fair_for_others(span: Span, lane: Int, turn: Int, found: Int) {
   claim span.scope(lane)
     .is_fair(turn, if job.sources[turn].node == owner { chart.endless } else { found })
 
-  scope_is_valid(span, lane)
-  unfold chart.is_fair(slot, turn, found)
   truth.counts_without_owner(job, owner, turn, found)
   if span.scope(lane).view.keeps(turn) { truth.kept_is_searched_for(job, owner, turn) }
 }
@@ -1023,7 +721,6 @@ proof fn lanes_take_find<D: Distance, n>(
 
   claim span.are_lanes(finds, at + 1, sighted.stages(nearest, member + 1), edge, rows + [out])
 
-  unfold span.are_lanes(finds, at, sighted.stages(nearest, member), old_edge, rows)
   prove every lane in 0..span.lane_count(n) {
     edge.counts[lane] <= at + 1
       and span.scope(lane).is_lane(
@@ -1031,7 +728,6 @@ proof fn lanes_take_find<D: Distance, n>(
         span.after(finds, at + 1),
       )
   } by {
-    lane_steps(span.scope(lane), member, sighted, nearest, pushed, old_edge, edge, rows, out, lane)
     lane_takes_find(
       span,
       finds,
@@ -1043,49 +739,6 @@ proof fn lanes_take_find<D: Distance, n>(
       lane,
     )
   }
-
-  unfold span.are_lanes(finds, at + 1, sighted.stages(nearest, member + 1), edge, rows + [out])
-}
-
-proof fn lane_steps<D: Distance, n>(
-  scope: Scope,
-  member: Int,
-  sighted: Group<D, n>,
-  nearest: [Row<D, n>],
-  pushed: Row<D, n>,
-  old_edge: Fringe<D, n>,
-  edge: Fringe<D, n>,
-  rows: [Weighed<D, n>],
-  out: Weighed<D, n>,
-  lane: Int,
-) {
-  require scope.endless == D.endless.number(),
-    0 <= member < group,
-    sighted.carries(nearest, member, nearest.size, pushed)
-  require has_passed(
-    old_edge,
-    edge,
-    sighted.found[member],
-    pushed,
-    sighted.sources[member],
-    out,
-    lane,
-  )
-
-  claim identical(
-    edge.lane(sighted.stage(nearest, member + 1, lane), rows + [out], lane),
-    scope.step(
-      old_edge.lane(sighted.stage(nearest, member, lane), rows, lane),
-      sighted.found[member][lane].number(),
-      sighted.sources[member],
-    ),
-  )
-
-  unfold sighted.carries(nearest, member, nearest.size, pushed)
-  prove pushed.near(lane)
-    == carried(sighted.stage(nearest, member, lane), sighted.near(member, lane), nearest.size)
-  unfold sighted.stage(nearest, member + 1, lane)
-  one_more_dealt(rows, out, lane)
 }
 
 proof fn lane_takes_find<D: Distance, n>(
@@ -1113,10 +766,8 @@ proof fn lane_takes_find<D: Distance, n>(
 
   knows_find(span, finds, at)
   scope_is_valid(span, lane)
-  unfold is_sighted(finds.get(at), owners, found, source)
   if at < finds.size {
     turn = span.after(finds, at + 1) - 1
-    unfold finds[at].is_fair(span.chart, span.first, turn)
     lane_skips(span, n, lane, state, span.after(finds, at), turn)
     is_fair_for_others(span, lane, turn, finds[at].distances[lane].number())
     lanes.takes_find(scope, state, turn, found[lane].number())
@@ -1168,16 +819,6 @@ proof fn finishes_row<D: Distance, n>(
   }
 
   claim span.are_finished(nearest, edge, pushed_out, at, rows + [out])
-
-  prove every lane in 0..n {
-    identical(
-      dealt(rows + [out], lane),
-      span.scope(lane).entries_from(edge.lane(column(nearest, lane), pushed_out, lane), at),
-    )
-  } by {
-    one_more_dealt(rows, out, lane)
-    unfold span.scope(lane).entries_from(edge.lane(column(nearest, lane), pushed_out, lane), at)
-  }
 }
 
 proof fn lanes_are_sketches<D: Distance, n>(
@@ -1201,8 +842,6 @@ proof fn lanes_are_sketches<D: Distance, n>(
       and span.scope(lane).view.has_entries(dealt(rows, lane), no_path)
   }
 
-  knows_find(span, finds, count)
-  unfold span.are_lanes(finds, count, columns(nearest), edge, pushed_out)
   prove every lane in 0..span.lane_count(n) {
     dealt(rows, lane).size == edge.counts[lane]
       and span.scope(lane).view.has_entries(dealt(rows, lane), no_path)

@@ -31,14 +31,6 @@ proof fn other_chunks_stay<T: Exact>(before: [T], after: [T], number: Int, size:
   claim every other: Int {
     other == number or identical(chunk_of(after, other, size), chunk_of(before, other, size))
   }
-
-  prove every other: Int {
-    other == number or identical(chunk_of(after, other, size), chunk_of(before, other, size))
-  } by {
-    prove other == number
-      or other * size + size <= number * size
-      or number * size + size <= other * size
-  }
 }
 
 proof fn as_many_chunks(count: Int, size: Int, planes: Int) {
@@ -47,9 +39,6 @@ proof fn as_many_chunks(count: Int, size: Int, planes: Int) {
   spec chunks = count.ceil_div(size)
 
   claim (count * planes).ceil_div(size * planes) == chunks
-
-  prove (chunks - 1) * size < count <= chunks * size
-  prove (chunks - 1) * (size * planes) < count * planes <= chunks * (size * planes)
 }
 
 proof fn is_in_block(node: Int, bits: Bits, count: Int) {
@@ -60,8 +49,6 @@ proof fn is_in_block(node: Int, bits: Bits, count: Int) {
 
   claim 0 <= block < count.ceil_div(size) and block * size <= node < block * size + size
   claim node & (size - 1) == node - block * size
-
-  cases bits
 }
 
 // What's known of one node.
@@ -199,21 +186,7 @@ proof fn node_starts(spread: Spread, node: Int, keys: [u32], place: Int) {
 
   claim spread.has_node(node)
 
-  reach = reach_of(job, node)
   rows.starts_with_itself(job, node)
-  prove has_row(spread.history[block][0], 4 * place + 2, reach.turns(0))
-  prove is_chain(spread.history[block], spread.latest[node], reach) by {
-    unfold is_chain(spread.history[block], spread.latest[node], reach)
-  }
-
-  prove stands(spread.history[block], spread.latest[node], spread.news[node], reach, 0)
-  prove are_sets(
-    set_of(spread.sets, node, 0),
-    set_of(spread.next_sets, node, 0),
-    spread.news[node],
-    reach,
-    0,
-  )
 }
 
 proof fn knows_standing(spread: Spread, node: Int) {
@@ -244,19 +217,7 @@ proof fn knows_standing(spread: Spread, node: Int) {
     spread.hop,
   )
 
-  prove spread.has_node(node)
-  unfold spread.has_node(node)
-  unfold stands(spread.history[block], latest, news, reach, spread.hop)
   rows.still_rows_stay(reach, latest.hop, spread.hop)
-}
-
-// Each of a block's nodes has that block's number.
-proof fn is_of_block(block: Int, place: Int, bits: Bits) {
-  require 0 <= block <= 1 << 31, 0 <= place < 1 << bits
-
-  claim (block * (1 << bits) + place) >> bits == block
-
-  cases bits
 }
 
 spec fn Spread.block_size(self) -> Int { 1 << @block_bits }
@@ -275,11 +236,6 @@ proof fn knows_block(spread: Spread, block: Int) {
   claim every place, row in own {
     row == spread.latest[first + place] and (first + place) >> spread.block_bits == block
   }
-
-  prove first < spread.job.size() and block <= first
-  prove every place in 0..own.size { (first + place) >> spread.block_bits == block } by {
-    is_of_block(block, place, spread.block_bits)
-  }
 }
 
 spec fn Spread.block_is_final(self, block: Int) -> Bool {
@@ -296,15 +252,6 @@ proof fn finds_final_rows(spread: Spread, block: Int) {
   require spread.is_done(spread.job), 0 <= block < spread.history.size
 
   claim spread.block_is_final(block)
-
-  knows_block(spread, block)
-  first = block * spread.block_size()
-  prove every place, row in spread.latest_in(block) {
-    is_final(spread.history[block], row, reach_of(spread.job, first + place))
-  } by {
-    prove spread.is_final_at(first + place)
-    unfold spread.is_final_at(first + place)
-  }
 }
 
 // Making the sets.
@@ -350,20 +297,10 @@ spec fn are_filled(sets: [Plane], planes: Int, job: Job, first: Int, count: Int,
   }
 }
 
-proof fn blank_has_no_turn(set: [Plane]) {
-  require are_blank(set)
-
-  claim every turn: Int { not has_turn(set, turn) }
-
-  prove every turn: Int { not has_turn(set, turn) } by { unfold has_turn(set, turn) }
-}
-
 proof fn chunk_is_set(sets: [Plane], place: Int, planes: Int) {
   claim if has_set(sets, place, planes) {
     set_of(sets, place, planes) == sets[place * planes..place * planes + planes]
   }
-
-  unfold set_of(sets, place, planes)
 }
 
 spec fn differ_only_at(before: [Plane], after: [Plane], place: Int, planes: Int) -> Bool {
@@ -377,17 +314,6 @@ proof fn others_are_alone(before: [Plane], after: [Plane], place: Int, planes: I
 
   claim every other in 0..1 << 31 {
     other == place or set_of(after, other, planes) == set_of(before, other, planes)
-  }
-
-  prove every other in 0..1 << 31 {
-    other == place or set_of(after, other, planes) == set_of(before, other, planes)
-  } by {
-    unfold set_of(after, other, planes)
-    unfold set_of(before, other, planes)
-    prove other == place
-      or planes < 0
-      or other * planes + planes <= place * planes
-      or place * planes + planes <= other * planes
   }
 }
 
@@ -414,11 +340,6 @@ proof fn one_more_set(
 
   claim are_filled(after, planes, job, first, place + 1, hop)
     and are_blank(after[place * planes + planes..])
-
-  others_are_alone(before, after, place, planes)
-  chunk_is_set(after, place, planes)
-  blank_has_no_turn(before[place * planes..place * planes + planes])
-  prove is_filled(set_of(after, place, planes), turns)
 }
 
 // A node's set is the same, whether it's found in the whole list or in its block's part.
@@ -433,14 +354,6 @@ proof fn set_in_block(sets: [Plane], count: Int, planes: Int, size: Int, block: 
 
   claim has_set(part, place, planes)
     and set_of(part, place, planes) == set_of(sets, block * size + place, planes)
-
-  if planes > 0 {
-    prove (block * size + place) * planes == block * (size * planes) + place * planes
-    prove (block * size + place) * planes + planes <= count * planes
-      and place * planes + planes <= size * planes
-    chunk_is_set(part, place, planes)
-    chunk_is_set(sets, block * size + place, planes)
-  }
 }
 
 proof fn has_new_sets(before: Spread, after: Spread, node: Int) {
@@ -474,20 +387,7 @@ proof fn has_new_sets(before: Spread, after: Spread, node: Int) {
   block = node >> before.block_bits
   reach = reach_of(job, node)
   knows_standing(before, node)
-  is_in_block(node, before.block_bits, job.size())
-  knows_block(before, block)
   set_in_block(after.sets, job.size(), after.planes, size, block, node - block * size)
-  unfold are_filled(
-    chunk_of(after.sets, block, size * after.planes),
-    after.planes,
-    job,
-    block * size,
-    before.latest_in(block).size,
-    before.hop,
-  )
-  prove is_filled(set_of(after.sets, node, after.planes), reach.turns(before.hop))
-  prove has_set(after.sets, node, after.planes)
-  chunk_is_set(after.next_sets, node, after.planes)
   filled_are_sets(
     set_of(after.sets, node, after.planes),
     set_of(after.next_sets, node, after.planes),
@@ -506,9 +406,7 @@ proof fn filled_are_sets(set: [Plane], spare: [Plane], news: News, reach: Reach,
 
   claim are_sets(set, spare, news, reach, hop)
 
-  blank_has_no_turn(spare)
   rows.turns_are_lowest(reach, hop)
-  unfold is_filled(set, reach.turns(hop))
 }
 
 // One hop.
@@ -572,19 +470,6 @@ proof fn last_is_valid(spread: Spread, last: Last) {
   }
 
   claim last.is_valid()
-
-  prove every node in 0..spread.job.size() { last.tells(node) } by {
-    knows_standing(spread, node)
-    prove has_set(spread.sets, node, spread.planes)
-    unfold are_sets(
-      set_of(spread.sets, node, spread.planes),
-      set_of(spread.next_sets, node, spread.planes),
-      spread.news[node],
-      reach_of(spread.job, node),
-      spread.hop,
-    )
-    unfold last.tells(node)
-  }
 }
 
 // The set that a hop adds to may already have turns from that hop.
@@ -702,7 +587,6 @@ proof fn readies_block(spread: Spread, block: Int) {
       block,
       place,
     )
-    knows_standing(spread, first + place)
     sets_are_untouched(
       spread.now(),
       first + place,
@@ -718,9 +602,6 @@ proof fn sets_are_untouched(now: Now, node: Int, set: [Plane], news: News) {
     are_sets(now.set(node), set, news, now.reach(node), now.hop)
 
   claim now.is_untouched(node, set)
-
-  unfold are_sets(now.set(node), set, news, now.reach(node), now.hop)
-  unfold now.keeps_sets(node, set)
 }
 
 spec fn Spread.block_has_moved(
@@ -784,29 +665,8 @@ proof fn node_has_moved(
 
   size = before.block_size()
   place = node - block * size
-  is_in_block(node, before.block_bits, before.job.size())
-  knows_block(before, block)
   set_in_block(moved.next_sets, before.job.size(), before.planes, size, block, place)
-  unfold before.now().has_moved(
-    block * size,
-    before.latest_in(block),
-    chunk_of(moved.latest, block, size),
-    chunk_of(news, block, size),
-    chunk_of(moved.next_sets, block, before.set_size()),
-    advances[block],
-  )
-  prove chunk_of(moved.latest, block, size)[place] == moved.latest[node]
-    and chunk_of(news, block, size)[place] == news[node]
-    and before.latest_in(block)[place] == before.latest[node]
   prove before.now().is_moved(
-    node,
-    before.latest[node],
-    moved.latest[node],
-    news[node],
-    set_of(moved.next_sets, node, before.planes),
-    advances[block],
-  )
-  unfold before.now().is_moved(
     node,
     before.latest[node],
     moved.latest[node],
@@ -833,7 +693,6 @@ proof fn one_more_hop(before: Spread, moved: Spread, after: Spread, advances: [A
 
   prove every node in 0..before.job.size() { after.has_node(node) } by {
     node_has_moved(before, moved, after.news, advances, node)
-    knows_standing(before, node)
     block = node >> before.block_bits
     stands_again(
       before.history[block],
@@ -845,7 +704,6 @@ proof fn one_more_hop(before: Spread, moved: Spread, after: Spread, advances: [A
       reach_of(before.job, node),
       before.hop,
     )
-    unfold after.has_node(node)
   }
 }
 
@@ -864,12 +722,7 @@ proof fn stands_again(
 
   claim stands(history + [made.rows], latest, news, reach, hop + 1)
 
-  unfold stands(history, before, old_news, reach, hop)
-  if news.start == 0 {
-    rings.chain_stays(history, made.rows, before, reach)
-  } else {
-    rings.chain_grows(history, made.rows, latest, before, reach)
-  }
+  if news.start == 0 { rings.chain_stays(history, made.rows, before, reach) }
 }
 
 proof fn nothing_moved(
@@ -896,12 +749,9 @@ proof fn nothing_moved(
   }
 
   prove every node in 0..job.size() { moved.is_final_at(node) } by {
-    knows_standing(before, node)
     prove every hop in before.hop..no_path { reach_of(job, node).is_still(hop) } by {
       all_stay_still(job, departures, before.hop, hop)
     }
-
-    unfold moved.is_final_at(node)
   }
 }
 
@@ -916,10 +766,8 @@ proof fn all_stay_still(job: Job, departures: Links, from: Int, hop: Int) {
 
   if from < hop {
     all_stay_still(job, departures, from, hop - 1)
-    unfold are_departures(job, departures)
     prove every node in 0..job.size() { reach_of(job, node).is_still(hop) } by {
       others = departures.others[departures.starts[node]..departures.starts[node + 1]]
-      prove every other in others { other < job.size() }
       prove every turn in reach_of(job, node).turns(hop + 1) {
         reach_of(job, node).has(turn, hop)
       } by {
@@ -927,8 +775,6 @@ proof fn all_stay_still(job: Job, departures: Links, from: Int, hop: Int) {
           rows.new_turn_was_passed_on(job, node, others, hop, turn)
         }
       }
-
-      unfold reach_of(job, node).is_still(hop)
     }
   }
 }
@@ -986,31 +832,6 @@ proof fn finds_place(
   require now.is_at(first, before, block, stages), 0 <= place < stages.size
 
   claim now.place_is_at(first, before, block, place, stages[place])
-
-  unfold now.is_at(first, before, block, stages)
-}
-
-proof fn stays_moved(
-  now: Now,
-  node: Int,
-  before: RowId,
-  latest: RowId,
-  news: News,
-  set: [Plane],
-  made: Advance,
-  later: Advance,
-) {
-  require made.leads_to(later)
-
-  claim if now.is_moved(node, before, latest, news, set, made) {
-    now.is_moved(node, before, latest, news, set, later)
-  }
-
-  unfold now.is_moved(node, before, latest, news, set, made)
-  unfold now.is_moved(node, before, latest, news, set, later)
-  if is_link(made.rows, news.start, now.reach(node), now.hop + 1, before) {
-    rings.link_stays(made.rows, later.rows, news.start, now.reach(node), now.hop + 1, before)
-  }
 }
 
 proof fn one_more_place(
@@ -1036,25 +857,6 @@ proof fn one_more_place(
   }
 
   claim place < stages.size and now.is_at(first, before, next, stages.with_item_at(place, stage))
-
-  unfold now.is_at(first, before, block, stages)
-  prove every at, own in stages {
-    at == place or now.place_is_at(first, before, next, at, own)
-  } by {
-    finds_place(now, first, before, block, stages, at)
-    stays_moved(
-      now,
-      first + at,
-      before[at],
-      block.latest[at],
-      block.news[at],
-      set_of(block.sets, at, now.planes),
-      block.made,
-      next.made,
-    )
-  }
-
-  unfold now.is_at(first, before, next, stages.with_item_at(place, stage))
 }
 
 proof fn ends_block(
@@ -1071,30 +873,6 @@ proof fn ends_block(
   require block.latest.size == before.size, block.news.size == before.size
 
   claim now.has_moved(first, before, block.latest, block.news, block.sets, made)
-
-  unfold now.is_at(first, before, block, stages)
-  prove every at in 0..before.size {
-    now.is_moved(
-      first + at,
-      before[at],
-      block.latest[at],
-      block.news[at],
-      set_of(block.sets, at, now.planes),
-      made,
-    )
-  } by {
-    finds_place(now, first, before, block, stages, at)
-    stays_moved(
-      now,
-      first + at,
-      before[at],
-      block.latest[at],
-      block.news[at],
-      set_of(block.sets, at, now.planes),
-      block.made,
-      made,
-    )
-  }
 }
 
 proof fn knows_node(last: Last, departures: Links, node: Int) {
@@ -1108,9 +886,6 @@ proof fn knows_node(last: Last, departures: Links, node: Int) {
     node,
     departures.others[departures.starts[node]..departures.starts[node + 1]],
   )
-
-  knows_news(last, node)
-  unfold are_departures(last.job, departures)
 }
 
 proof fn knows_news(last: Last, node: Int) {
@@ -1130,10 +905,6 @@ proof fn knows_news(last: Last, node: Int) {
     has_row(last.rows[node >> last.block_bits], news.start, reach.turns(last.hop))
       and have_turns(set, set, reach, last.hop)
   }
-
-  unfold last.is_valid()
-  prove last.tells(node)
-  unfold last.tells(node)
 }
 
 proof fn stays_put(now: Now, node: Int, latest: RowId, news: News, set: [Plane], made: Advance) {
@@ -1142,7 +913,6 @@ proof fn stays_put(now: Now, node: Int, latest: RowId, news: News, set: [Plane],
   claim now.is_moved(node, latest, latest, news, set, made)
 
   rows.still_row_stays(now.reach(node), now.hop)
-  row_is_moved(now, node, latest, latest, news, news, set, made)
 }
 
 proof fn row_is_moved(
@@ -1164,11 +934,7 @@ proof fn row_is_moved(
 
   claim now.is_moved(node, before, latest, news, set, made)
 
-  unfold now.keeps_sets(node, set)
   if news.start == 0 { rows.still_row_stays(reach, now.hop) }
-  prove are_sets(set, now.set(node), news, reach, now.hop + 1) by {
-    unfold are_sets(set, now.set(node), news, reach, now.hop + 1)
-  }
 }
 
 proof fn goal_has_turns(reach: Reach, hop: Int, keys: [u32]) {
@@ -1178,33 +944,6 @@ proof fn goal_has_turns(reach: Reach, hop: Int, keys: [u32]) {
   claim if every key in keys { key % 2 == 0 } { reach.is_still(hop) }
 
   rows.turns_are_lowest(reach, hop + 1)
-  prove every at, turn in reach.turns(hop + 1) {
-    keys[at] == 2 * turn + Int(not reach.has(turn, hop))
-  }
-
-  unfold reach.is_still(hop)
-}
-
-proof fn writes_link(
-  before: [u32],
-  after: [u32],
-  keys: [u32],
-  reach: Reach,
-  hop: Int,
-  previous: RowId,
-) {
-  require reach.keep >= 1, reach.hops.size < 1 << 31, reach.goal(hop - 1).is_met_by(keys)
-  require after == before + [previous.hop, previous.start] + keys + [end_mark]
-
-  claim is_link(after, before.size + 2, reach, hop, previous)
-
-  goal_has_turns(reach, hop - 1, keys)
-  prove every at, turn in reach.turns(hop) {
-    after[before.size + 2 + at] == keys[at]
-      and keys[at] == 2 * turn + Int(not reach.has(turn, hop - 1))
-  }
-
-  unfold is_link(after, before.size + 2, reach, hop, previous)
 }
 
 proof fn set_has_row(now: Now, node: Int, news: News, before: [Plane], set: [Plane]) {
@@ -1221,8 +960,6 @@ proof fn set_has_row(now: Now, node: Int, news: News, before: [Plane], set: [Pla
 
   rows.turns_are_lowest(reach, now.hop + 1)
   rows.turns_are_lowest(reach, now.hop)
-  unfold now.keeps_sets(node, before)
-  unfold now.keeps_sets(node, set)
 }
 
 // Merging by sets.
@@ -1254,24 +991,19 @@ proof fn knows_union(last: Last, node: Int, union: Union) {
   claim now.is_union(node, union) and has_set(last.sets, node, last.planes)
   claim every other in union.others { has_set(last.sets, other, last.planes) }
 
-  knows_news(last, node)
   prove every other in union.others {
     has_set(last.sets, other, last.planes) and is_sound(now.set(other), reach, now.hop + 1)
   } by {
     rows.neighbor_feeds(last.job, node, union.others, other, now.hop)
     knows_news(last, other)
-    unfold now.reach(other).feeds(reach, now.hop)
   }
 
-  rows.turns_are_lowest(reach, now.hop + 1)
   prove every turn in reach.turns(now.hop + 1) {
     turn >= now.planes * plane_turns
       or (union.has(turn) and union.had(turn) == reach.has(turn, now.hop))
   } by {
     if reach.has(turn, now.hop) {
-      rows.feeds_itself(reach, now.hop)
       rows.was_passed_on(reach, reach, now.hop, turn)
-      unfold now.keeps_sets(node, union.own)
     } else {
       rows.new_turn_was_passed_on(last.job, node, union.others, now.hop, turn)
       prove every other in union.others {
@@ -1284,8 +1016,6 @@ proof fn knows_union(last: Last, node: Int, union: Union) {
       }
     }
   }
-
-  unfold now.is_union(node, union)
 }
 
 proof fn set_has_grown(now: Now, node: Int, news: News, union: Union, set: [Plane]) {
@@ -1304,9 +1034,6 @@ proof fn set_has_grown(now: Now, node: Int, news: News, union: Union, set: [Plan
   claim now.keeps_sets(node, set)
 
   rows.turns_are_lowest(now.reach(node), now.hop)
-  unfold now.is_union(node, union)
-  unfold now.keeps_sets(node, union.own)
-  unfold now.keeps_sets(node, set)
 }
 
 proof fn listed_is_goal(now: Now, node: Int, union: Union, keys: [u32]) {
@@ -1321,21 +1048,8 @@ proof fn listed_is_goal(now: Now, node: Int, union: Union, keys: [u32]) {
 
   claim goal.is_met_by(keys)
 
-  last = keys[keys.size - 1] / 2
-  unfold union.is_listed(keys, last + 1)
-  unfold now.is_union(node, union)
   rows.goal_is_valid(reach, now.hop)
   prove every key in keys { goal.covers(key) } by { rows.goal_covers(reach, now.hop, key / 2) }
-  rows.turns_are_lowest(reach, now.hop + 1)
-  prove every at, key in goal.keys {
-    key / 2 > last or any one in keys { one == key }
-  } by {
-    turn = reach.turns(now.hop + 1)[at]
-    prove key / 2 == turn
-    if turn <= last {
-      prove union.has(turn) and union.had(turn) == reach.has(turn, now.hop)
-    }
-  }
 
   lowest.full_row_is_goal(keys, goal)
 }
@@ -1345,8 +1059,6 @@ proof fn keys_are_in_set(now: Now, node: Int, keys: [u32], set: [Plane]) {
     every key in keys { has_turn(set, key / 2) }
 
   claim have_turns(set, set, now.reach(node), now.hop + 1)
-
-  prove every at, turn in now.reach(node).turns(now.hop + 1) { keys[at] / 2 == turn }
 }
 
 // Merging by rows.
@@ -1403,8 +1115,6 @@ proof fn starts_offers(last: Last, node: Int) {
   claim last.news[node].limit == reach_of(last.job, node).limit(last.hop)
     and last.has_offers(node, [], [], last.news[node].limit)
 
-  knows_news(last, node)
-  rows.feeds_itself(reach_of(last.job, node), last.hop)
   feeder_limits(last, node, reach_of(last.job, node), last.news[node].limit)
 }
 
@@ -1434,14 +1144,7 @@ proof fn one_more_offer(
   claim last.has_offers(node, others[..at + 1], after, limit)
 
   rows.neighbor_feeds(last.job, node, others, others[at], last.hop)
-  knows_news(last, others[at])
   feeder_limits(last, node, reach_of(last.job, others[at]), last.news[others[at]].limit)
-  if offer.start != 0 {
-    prove last.is_offer(node, offer) and identical(after[before.size], offer)
-  }
-
-  unfold last.has_offers(node, others[..at], before, old_limit)
-  unfold last.has_offers(node, others[..at + 1], after, limit)
 }
 
 proof fn ends_offers(last: Last, node: Int, others: [u32], offers: [Offer], limit: u32) {
@@ -1453,7 +1156,6 @@ proof fn ends_offers(last: Last, node: Int, others: [u32], offers: [Offer], limi
   claim last.are_offers(node, offers, limit)
 
   reach = reach_of(last.job, node)
-  unfold last.has_offers(node, others, offers, limit)
   prove every turn in reach.turns(last.hop + 1) {
     reach.has(turn, last.hop) or last.is_offered(offers, turn)
   } by {
@@ -1461,16 +1163,12 @@ proof fn ends_offers(last: Last, node: Int, others: [u32], offers: [Offer], limi
       rows.new_turn_was_passed_on(last.job, node, others, last.hop, turn)
     }
   }
-
-  unfold last.are_offers(node, offers, limit)
 }
 
 proof fn no_offer_is_still(last: Last, node: Int, limit: u32) {
   require last.are_offers(node, [], limit)
 
   claim reach_of(last.job, node).is_still(last.hop)
-
-  unfold last.are_offers(node, [], limit)
 }
 
 spec fn start_of(merges: [Merge], number: Int) -> Int {
@@ -1492,8 +1190,6 @@ proof fn finds_merge(last: Last, first: Int, merges: [Merge], offers: [Offer], n
   require last.are_merges(first, merges, offers), 0 <= number < merges.size
 
   claim last.is_merge(first, merges[number], start_of(merges, number), offers)
-
-  unfold last.are_merges(first, merges, offers)
 }
 
 proof fn one_more_merge(
@@ -1511,20 +1207,6 @@ proof fn one_more_merge(
   require last.are_offers(first + merge.place, offers[before.size..], merge.limit)
 
   claim last.are_merges(first, merges + [merge], offers)
-
-  unfold last.are_merges(first, merges, before)
-  prove every number, one in merges {
-    last.is_merge(first, one, start_of(merges, number), offers)
-  } by {
-    finds_merge(last, first, merges, before, number)
-    prove identical(
-      offers[start_of(merges, number)..one.end],
-      before[start_of(merges, number)..one.end],
-    )
-  }
-
-  prove last.is_merge(first, merge, before.size, offers)
-  unfold last.are_merges(first, merges + [merge], offers)
 }
 
 // Whether the places that wait are just those of these merges.
@@ -1547,9 +1229,6 @@ proof fn first_is_waiting(stages: [Stage], merges: [Merge], number: Int) {
 
   claim 0 <= place < stages.size and stages[place] is :waiting
   claim are_waiting(stages.with_item_at(place, :moved), merges[number + 1..])
-
-  prove merges[number..][0] == merges[number]
-    and merges[number..] == [merges[number]] + merges[number + 1..]
 }
 
 // Whether the merger has each new key that any of these offers has.
@@ -1572,11 +1251,7 @@ proof fn offer_is_covered(last: Last, node: Int, offers: [Offer], limit: u32, at
     and has_row(last.rows[offer.block], offer.start, other.turns(last.hop))
   claim every turn in other.turns(last.hop) { reach.goal(last.hop).covers(2 * turn + 1) }
 
-  unfold last.are_offers(node, offers, limit)
   prove last.is_offer(node, offer)
-  unfold last.is_offer(node, offer)
-  rows.turns_are_lowest(other, last.hop)
-  unfold other.feeds(reach, last.hop)
   prove every turn in other.turns(last.hop) { reach.goal(last.hop).covers(2 * turn + 1) } by {
     rows.goal_covers(reach, last.hop, turn)
   }
@@ -1598,51 +1273,11 @@ spec fn has_taken(
     }
 }
 
-proof fn takes_offer(
-  last: Last,
-  node: Int,
-  offers: [Offer],
-  limit: u32,
-  at: Int,
-  before: Merger,
-  after: Merger,
-) {
-  spec reach = reach_of(last.job, node)
-
-  require last.are_offers(node, offers, limit),
-    0 <= at < offers.size,
-    last.are_taken(node, offers[..at], before)
-  require has_taken(
-    before,
-    after,
-    reach.goal(last.hop),
-    reach_of(last.job, offers[at].node).turns(last.hop),
-    limit,
-    1,
-  )
-
-  claim last.are_taken(node, offers[..at + 1], after)
-
-  unfold last.are_offers(node, offers, limit)
-  unfold last.are_taken(node, offers[..at], before)
-  prove every i, turn in reach.turns(last.hop + 1) {
-    if not reach.has(turn, last.hop) and last.is_offered(offers[..at + 1], turn) {
-      after.holds(2 * turn + 1)
-    }
-  } by {
-    prove reach.goal(last.hop).keys[i] == 2 * turn + 1
-    cases last.is_offered(offers[..at], turn)
-  }
-
-  unfold last.are_taken(node, offers[..at + 1], after)
-}
-
 proof fn own_row_is_covered(reach: Reach, hop: Int) {
   require reach.keep >= 1
 
   claim every turn in reach.turns(hop) { reach.goal(hop).covers(2 * turn) }
 
-  rows.turns_are_lowest(reach, hop)
   prove every turn in reach.turns(hop) { reach.goal(hop).covers(2 * turn) } by {
     rows.goal_covers(reach, hop, turn)
   }
@@ -1666,13 +1301,9 @@ proof fn takes_own_row(
 
   claim every key in goal.keys { after.holds(key) }
 
-  unfold last.are_offers(node, offers, limit)
-  unfold last.are_taken(node, offers, before)
-  rows.feeds_itself(reach, last.hop)
   prove every at, key in goal.keys { after.holds(key) } by {
     turn = reach.turns(last.hop + 1)[at]
     rows.was_passed_on(reach, reach, last.hop, turn)
-    cases reach.has(turn, last.hop)
   }
 }
 
@@ -1684,7 +1315,6 @@ pub proof fn departures_are_edges(job: Job, links: Links) {
   prove every edge: Edge {
     if job.graph.has_edge(edge) { edge.length == job.graph.longest_length() }
   } by {
-    edges.edge_fits(job.graph, edge)
     prove links.has(Link { node: u32(edge.from), other: u32(edge.to), length: edge.length })
   }
 
@@ -1707,7 +1337,6 @@ proof fn links_are_neighbors(job: Job, links: Links, node: Int) {
       job.graph.has_edge(edge) == any other in others { other == edge.to }
     }
   } by {
-    if job.graph.has_edge(edge) { edges.edge_fits(job.graph, edge) }
     if u32.of(edge.to) is some(to) {
       prove links.has(Link { node: u32(node), other: to, length: edge.length }) == others.has(to)
     }

@@ -88,14 +88,6 @@ spec fn is_in_its_range(ranges: [Range], node: Int, shift: Int, node_count: Int)
   0 <= place < range.starts.size and (node == node_count or place + 1 < range.starts.size)
 }
 
-proof fn finds_its_range(ranges: [Range], node: Int, shift: Int, node_count: Int) {
-  require are_ranges(ranges, shift, node_count), 0 <= node <= node_count
-
-  claim is_in_its_range(ranges, node, shift, node_count)
-
-  shifts(u32(node), u32(node_count), u32(shift))
-}
-
 proof fn shifts(node: u32, last: u32, shift: u32) {
   require node <= last, shift < 64
 
@@ -136,7 +128,6 @@ proof fn piles_have_all(
   } by {
     buckets.is_in_a_part(range.parts, link)
     is_in_a_pile(edges, Edge { from: link.node, to: link.other, length: link.length })
-    is_in_a_pile(edges, Edge { from: link.other, to: link.node, length: link.length })
   }
 }
 
@@ -151,7 +142,6 @@ proof fn is_in_a_pile(edges: [Edge], edge: Edge) {
 
   if edges.find(edge) is some(at) {
     prove pile_edges(edges, at / edges_per_pile)[at % edges_per_pile] == edge
-    prove pile_edges(edges, at / edges_per_pile).has(edge)
   }
 }
 
@@ -232,11 +222,7 @@ proof fn ranges_make_links(
     )
   }
 
-  shifts(u32(node_count), u32(node_count), u32(shift))
   prove links.starts[0] == 0 and links.starts[node_count] == links.others.size
-  prove every at, other in links.others { other < node_count } by {
-    prove links.is_sound_at(bucket_at(links.starts, at), node_count)
-  }
 }
 
 spec fn Links.is_sound_at(self, node: Int, node_count: Int) -> Bool {
@@ -267,10 +253,7 @@ proof fn node_is_spelled(
   claim links.spell(node, own, with_lengths) and are_given(own, node, edges, under)
 
   shifts(u32(node), u32(node_count), u32(shift))
-  prove is_in_its_range(ranges, node, shift, node_count)
-    and is_in_its_range(ranges, node + 1, shift, node_count)
   prove range.is_range(number, shift, node_count) and range.has_links(number, shift, edges, under)
-  prove ranges[(node + 1) >> shift].is_range((node + 1) >> shift, shift, node_count)
   prove links.starts[node] == bounds[number] + range.starts[place]
   prove links.starts[node + 1] == bounds[number] + range.starts[place + 1]
   dealt_at(range, links.others, bounds[number], bounds[number + 1], :other, place)
@@ -289,9 +272,6 @@ proof fn dealt_at(range: Range, all: [u32], from: Int, to: Int, field: Field, pl
 
   claim 0 <= start and start + own.size == from + range.starts[place + 1] <= to
   claim every at in start..start + own.size { all[at] == own[at - start].get(field) }
-
-  prove all[from..to][range.starts[place]..range.starts[place + 1]]
-    == own.map(link => link.get(field))
 }
 
 proof fn spelled_is_listed(
@@ -308,11 +288,4 @@ proof fn spelled_is_listed(
     fits(node_count, edges)
 
   claim links.lists(node, edges, under, with_lengths) and links.is_sound_at(node, node_count)
-
-  spec start = links.starts[node]
-  prove every link in own {
-    link.node == node and is_given(link, edges, under) and link.other < node_count
-  }
-
-  prove every at, link in own { links.others[start + at] == link.other and links.has(link) }
 }

@@ -36,25 +36,6 @@ spec fn are_distinct_under(keys: [u32], offered: [u32], limit: Int) -> Bool {
     and every key in offered { key >= limit or stands_for(keys, key) }
 }
 
-proof fn took_more(before: Merger, after: Merger, goal: Goal, turns: [Int], flag: u32) {
-  require before.aims_at(goal), flag <= 1, after.keep == before.keep, after.marks == before.marks
-  require after.count == before.count + turns.size, after.count <= after.keys.size
-  require every at in 0..before.count { after.keys[at] == before.keys[at] }
-  require every at, turn in turns {
-    after.keys[before.count + at] == 2 * turn + flag
-      and turn < end_mark / 2
-      and goal.covers(2 * turn + flag)
-  }
-
-  claim after.aims_at(goal) and every key in goal.keys {
-    if before.holds(key) { after.holds(key) }
-  }
-
-  prove every at in before.count..after.count {
-    after.keys[at] == 2 * turns[at - before.count] + flag
-  }
-}
-
 // No key that's offered can be lower than the goal's key in the same place.
 proof fn is_no_lower(keys: [u32], goal: Goal, at: Int) {
   require goal.is_valid(),
@@ -66,7 +47,6 @@ proof fn is_no_lower(keys: [u32], goal: Goal, at: Int) {
   claim at < goal.keys.size and goal.keys[at] / 2 <= keys[at] / 2
 
   if at > 0 { is_no_lower(keys, goal, at - 1) }
-  unfold goal.covers(keys[at])
 }
 
 proof fn keeps_the_goal(keys: [u32], offered: [u32], goal: Goal) {
@@ -79,19 +59,7 @@ proof fn keeps_the_goal(keys: [u32], offered: [u32], goal: Goal) {
     if is_among(offered, key) { is_among(keys, key) }
   }
 
-  prove every key in keys { goal.covers(key) }
-
   if keys.size > 0 { is_no_lower(keys, goal, keys.size - 1) }
-  prove every key in offered {
-    if goal.keys.has(key) { keys.has(key) }
-  } by {
-    prove stands_for(keys, key)
-    prove every one in keys {
-      if one / 2 == key / 2 { key <= one }
-    } by {
-      unfold goal.covers(one)
-    }
-  }
 }
 
 proof fn meets_the_goal(keys: [u32], offered: [u32], goal: Goal) {
@@ -121,7 +89,6 @@ proof fn is_in_place(keys: [u32], goal: Goal, at: Int) {
   claim at < keys.size and keys[at] == goal.keys[at]
 
   if at > 0 { is_in_place(keys, goal, at - 1) }
-  prove is_among(keys, goal.keys[at])
 }
 
 proof fn one_more_sorted(before: [u32], after: [u32], sorted: [u32], at: Int) {
@@ -138,11 +105,6 @@ proof fn one_more_sorted(before: [u32], after: [u32], sorted: [u32], at: Int) {
     == if at > 0 and sorted[at - 1] / 2 == sorted[at] / 2 { before } else { before + [sorted[at]] }
 
   claim are_distinct_of(after, sorted[..at + 1])
-
-  prove every key in before { key <= sorted[at] }
-  prove are_in_order(after)
-  prove stands_for(after, sorted[at])
-  prove every key in sorted[..at] { stands_for(before, key) and stands_for(after, key) }
 }
 
 proof fn enough_are_sorted(keys: [u32], sorted: [u32], done: Int, offered: [u32], keep: Int) {
@@ -153,12 +115,6 @@ proof fn enough_are_sorted(keys: [u32], sorted: [u32], done: Int, offered: [u32]
     done == sorted.size or keys.size == keep
 
   claim are_lowest(keys, offered, keep)
-
-  prove every at, key in sorted {
-    stands_for(keys, key) or (keys.size == keep and keys[keep - 1] / 2 < key / 2)
-  } by {
-    if at >= done { prove keys[keep - 1] <= key } else { prove sorted[..done][at] == key }
-  }
 }
 
 spec fn is_without_doubles(bits: u64, word: u64) -> Bool {
@@ -209,8 +165,6 @@ proof fn no_bits_are_left(keys: [u32], first: Int, bits: u64, done: Int) {
   require has_rest(0, bits, done), spell_bits(keys, first, bits, done)
 
   claim spell_bits(keys, first, bits, 64)
-
-  prove every bit in done..64 { not has_bit(0, bit) and not has_bit(bits, bit) }
 }
 
 proof fn one_more_word(
@@ -241,24 +195,10 @@ proof fn one_more_word(
       and offered.has(key)
   }
 
-  prove every j in 0..more.size {
-    every i in 0..j { more[i] / 2 < more[j] / 2 }
-  } by {
-    prove more[i] < more[j] and has_bit(word, more[i] - first) and has_bit(bits, more[j] - first)
-  }
-
-  prove are_in_order(after)
   prove every key in offered {
     if first <= key < first + 64 { stands_for(more, key) }
   } by {
     prove has_bit(word, key - first)
-    prove has_bit(bits, key - first) or (key % 2 == 1 and has_bit(bits, key - first - 1))
-  }
-
-  prove every key in offered {
-    if key < first + 64 { stands_for(after, key) }
-  } by {
-    cases key < first
   }
 }
 
@@ -267,13 +207,6 @@ proof fn enough_are_marked(keys: [u32], offered: [u32], limit: Int, keep: Int) {
   require keys.size >= keep or every key in offered { key < limit }
 
   claim are_lowest(keys[..min(keys.size, keep)], offered, keep)
-
-  kept = keys[..min(keys.size, keep)]
-  prove every key in offered {
-    stands_for(kept, key) or (kept.size == keep and kept[keep - 1] / 2 < key / 2)
-  } by {
-    cases key < limit
-  }
 }
 
 // A full row that misses none of the goal's keys before its last is the goal.
@@ -288,12 +221,5 @@ pub proof fn full_row_is_goal(keys: [u32], goal: Goal) {
 
   claim goal.is_met_by(keys)
 
-  prove every at, key in keys { at < goal.keys.size and goal.keys[at] / 2 <= key / 2 } by {
-    is_no_lower(keys, goal, at)
-  }
-
-  is_no_lower(keys, goal, keys.size - 1)
-  prove every at, key in goal.keys { at < keys.size and keys[at] == key } by {
-    is_in_place(keys, goal, at)
-  }
+  prove every at, key in goal.keys { at < keys.size and keys[at] == key }
 }

@@ -24,10 +24,6 @@ proof fn plane_has_turns(sets: [Plane], node: Int, planes: Int, plane: Int) {
         == has_turn(set_of(sets, node, planes), plane * plane_turns + word * 64 + bit)
     }
   }
-
-  prove set_of(sets, node, planes)[plane] == sets[node * planes + plane] by {
-    unfold set_of(sets, node, planes)
-  }
 }
 
 proof fn one_more_plane(union: Union, earlier: [Plane], own: [Plane], plane: Int, before: Plane) {
@@ -45,15 +41,8 @@ proof fn one_more_plane(union: Union, earlier: [Plane], own: [Plane], plane: Int
     has_turn(own, turn)
       == if turn < (plane + 1) * plane_turns { union.has(turn) } else { has_turn(union.own, turn) }
   } by {
-    unfold has_turn(own, turn)
-    if plane * plane_turns <= turn < (plane + 1) * plane_turns {
-      word = turn / 64 % 4
-      prove turn == plane * plane_turns + word * 64 + turn % 64 and turn / plane_turns == plane
-      prove union.is_word(plane * plane_turns + word * 64, before[word], own[plane][word])
-      prove has_bit(own[plane][word], turn % 64)
-        == union.has(plane * plane_turns + word * 64 + turn % 64)
-    } else {
-      prove has_turn(own, turn) == has_turn(earlier, turn) by { unfold has_turn(earlier, turn) }
+    if not (plane * plane_turns <= turn < (plane + 1) * plane_turns) {
+      prove has_turn(own, turn) == has_turn(earlier, turn)
     }
   }
 }
@@ -81,28 +70,6 @@ proof fn one_more_key(
 
   claim union.is_listed(keys, first + bit + 1)
     and has_rest(masks.clear_first_set_bit(left), after, bit + 1)
-
-  prove done <= bit < 64
-    and has_bit(after, bit)
-    and has_bit(~before, bit) == not has_bit(before, bit)
-  prove union.has(first + bit) and has_bit(before, bit) == union.had(first + bit)
-  prove every turn in first + done..first + bit { not union.has(turn) } by {
-    prove not has_bit(left, turn - first) and not has_bit(after, turn - first)
-  }
-
-  prove keys == listed + [keys[listed.size]]
-}
-
-proof fn no_more_keys(union: Union, keys: [u32], first: Int, before: u64, after: u64, done: Int) {
-  require has_rest(0, after, done),
-    union.is_word(first, before, after),
-    union.is_listed(keys, first + done)
-
-  claim union.is_listed(keys, first + 64)
-
-  prove every turn in first + done..first + 64 { not union.has(turn) } by {
-    prove not has_bit(0, turn - first) and not has_bit(after, turn - first)
-  }
 }
 
 proof fn listed_are_taken(union: Union, own: [Plane], keys: [u32], listed: Int, taken: Int) {
@@ -138,13 +105,4 @@ proof fn word_is_merged(union: Union, plane: Int, word: Int, shown: u64, before:
   }
 
   claim union.is_word(first, before, after)
-
-  prove every bit in 0..64 {
-    has_bit(union.own[plane][word], bit) == has_turn(union.own, first + bit)
-  } by {
-    unfold has_turn(union.own, first + bit)
-  }
-
-  prove every bit in 0..64 { has_bit(before, bit) == union.had(first + bit) }
-  prove every bit in 0..64 { has_bit(after, bit) == union.has(first + bit) }
 }

@@ -44,7 +44,6 @@ proof fn exact_just_when_small(graph: Graph, owner: Int, own: Sketch, k: Int, ra
 
   prove every entry in own.entries { others.has(entry.node) == (entry.distance <= radius) } by {
     has_its_distance(graph, owner, entry.node, entry.distance)
-    walks.is_in_neighborhood(graph, owner, entry.node, radius)
   }
 
   walks.neighbors_differ(graph, owner, radius)
@@ -54,7 +53,6 @@ proof fn exact_just_when_small(graph: Graph, owner: Int, own: Sketch, k: Int, ra
     } by {
       walks.is_in_neighborhood(graph, owner, node, radius)
       walks.distance_is_shortest(graph, owner, node)
-      prove not walks.is_at_least(graph, owner, node, own.estimated_from else no_path)
     }
 
     prove every entry in own.entries { entry.distance < no_path } by {
@@ -72,7 +70,6 @@ proof fn has_its_distance(graph: Graph, from: Int, to: Int, length: Int) {
 
   claim length == distance(graph, from, to) and length < no_path
 
-  walks.distance_is_shortest(graph, from, to)
   prove every walk: walks.Walk {
     if walks.leads(graph, walk.edges, from, to) { distance(graph, from, to) < no_path }
   } by {
@@ -89,11 +86,7 @@ proof fn sketch_answers(study: Study, owner: Int, whole: Sketch, own: Sketch) {
 
   claim study.is_answered_by(owner, own)
 
-  prove every entry in whole.entries {
-    entry.distance == distance(study.graph, owner, entry.node)
-  } by {
-    has_its_distance(study.graph, owner, entry.node, entry.distance)
-  }
+  prove every entry in whole.entries { entry.distance == distance(study.graph, owner, entry.node) }
 
   prove every radius: Int { study.is_answered_within(owner, own, radius) } by {
     exact_just_when_small(study.graph, owner, whole, study.k, radius)
@@ -125,9 +118,7 @@ proof fn counts_right(study: Study, owner: Int, own: Sketch, radius: Int) {
       and total_weight(within) == F64(study.passing(owner, radius).size)
   }
 
-  unfold study.is_answered_by(owner, own)
   prove study.is_answered_within(owner, own, radius)
-  unfold study.is_answered_within(owner, own, radius)
   if study.is_small(owner, radius) {
     ones_count_the_nodes(own.entries, radius, study.passing(owner, radius))
   }
@@ -167,19 +158,6 @@ proof fn same_members_are_a_permutation(a: [Int], b: [Int]) {
     every node in b { a.has(node) }
 
   claim is_permutation(a, b)
-
-  prove every node in a + b { a.count_of(node) == b.count_of(node) } by {
-    is_there_once(a, node)
-    is_there_once(b, node)
-  }
-}
-
-proof fn is_there_once(nodes: [Int], node: Int) {
-  require nodes.all_distinct(one => one)
-
-  claim nodes.count_of(node) == Int(nodes.has(node))
-
-  if not nodes.is_empty() { is_there_once(nodes[..nodes.size - 1], node) }
 }
 
 proof fn ones_are_harmonic(entries: [Entry]) {
@@ -187,12 +165,7 @@ proof fn ones_are_harmonic(entries: [Entry]) {
 
   claim identical(total_closeness(entries), harmonic_sum(entries.map(entry => entry.distance)))
 
-  if not entries.is_empty() {
-    ones_are_harmonic(entries[..entries.size - 1])
-    prove entries.map(entry => entry.distance)[..entries.size - 1]
-      == entries[..entries.size - 1].map(entry => entry.distance)
-    prove identical(F64(entries[entries.size - 1].weight), 1.0)
-  }
+  if not entries.is_empty() { ones_are_harmonic(entries[..entries.size - 1]) }
 }
 
 proof fn ones_count_the_nodes(entries: [Entry], radius: Int, nodes: [Int]) {
@@ -257,11 +230,9 @@ proof fn units_are_pairs(study: Study, owners: [Size], sketches: [Sketch], radiu
 
   claim units_within(sketches, radius) == study.pairs(owners, radius)
 
-  unfold units_within(sketches, radius)
   if not owners.is_empty() {
     last = owners.size - 1
     units_are_pairs(study, owners[..last], sketches[..last], radius)
-    unfold units_within(sketches[..last], radius)
     counts_right(study, owners[last], sketches[last], radius)
     ones_are_units(sketches[last].entries, radius, end_of_radius(sketches[last].entries, radius))
   }
@@ -320,7 +291,6 @@ proof fn knows_pairs(
     and study.pairs(owners, radius) <= study.pairs(owners, no_path)
 
   units_are_pairs(study, owners, sketches, radius)
-  units_are_pairs(study, owners, sketches, no_path)
   distribution.units_grow(sketches, radius, no_path)
 }
 
@@ -359,14 +329,11 @@ proof fn adds_true_distances(
 
   if radius < 0 {
     no_step_is_negative(study, owners, sketches, all)
-    prove count == 0
   } else {
     knows_pairs(study, owners, sketches, all, radius)
-    knows_pairs(study, owners, sketches, all, radius - 1)
     distribution.step_has_units(all.steps, sketches, count, radius)
     more = study.pairs(owners, radius) - study.pairs(owners, radius - 1)
     adds_true_distances(study, owners, sketches, all, count - Int(more > 0), radius - 1)
-    if more > 0 { prove identical(all.steps[count - 1].pairs, F64(more)) }
   }
 }
 
@@ -402,7 +369,6 @@ proof fn has_true_quantile(
 
   no_step_is_negative(study, owners, sketches, all)
   has_true_mean(study, owners, sketches, all)
-  distribution.knows_step(all.steps, sketches, at)
   knows_pairs(study, owners, sketches, all, radius)
   knows_pairs(study, owners, sketches, all, radius - 1)
   distribution.steps_count_units(all.steps, sketches, at + 1, radius)

@@ -33,13 +33,6 @@ proof fn sorted_band(before: [Ranked], after: [Ranked], all: [Ranked], scale: u3
   claim is_band(after, all, scale, band)
 }
 
-proof fn bits_are_in_order(a: Ranked, b: Ranked) {
-  require is_unsigned(a.rank), is_unsigned(b.rank)
-
-  claim (a.rank < b.rank) == (a.bits() < b.bits())
-  claim (a.rank == b.rank) == (a.bits() == b.bits())
-}
-
 proof fn lower_band_is_lower(a: Ranked, b: Ranked, scale: u32) {
   require 0.0 <= a.rank <= 1.0, 0.0 <= b.rank <= 1.0, band_of(a, scale) < band_of(b, scale)
 
@@ -70,8 +63,6 @@ proof fn bands_are_in_order(ranked: [Ranked], bounds: [Int], all: [Ranked], scal
   prove every j in 0..ranked.size {
     every i in 0..j { ranked[i].is_lower(ranked[j]) }
   } by {
-    is_in_its_band(ranked, bounds, all, scale, i)
-    is_in_its_band(ranked, bounds, all, scale, j)
     if bucket_at(bounds, i) < bucket_at(bounds, j) {
       lower_band_is_lower(ranked[i], ranked[j], scale)
     }
@@ -86,10 +77,6 @@ proof fn is_in_its_band(ranked: [Ranked], bounds: [Int], all: [Ranked], scale: u
   claim band_of(ranked[at], scale) == band and 0.0 <= ranked[at].rank <= 1.0
   claim any other in all { identical(ranked[at], other) }
   claim every i in bounds[band]..at { ranked[i].is_lower(ranked[at]) }
-
-  part = ranked[bounds[band]..bounds[band + 1]]
-  prove is_band(part, all, scale, band)
-  prove every i in bounds[band]..at + 1 { identical(ranked[i], part[i - bounds[band]]) }
 }
 
 proof fn bands_have_all(bounds: [Int], all: [Ranked], scale: u32, band: Int) {
@@ -97,15 +84,7 @@ proof fn bands_have_all(bounds: [Int], all: [Ranked], scale: u32, band: Int) {
 
   claim bounds[band] == all.count(one => band_of(one, scale) < band)
 
-  if band > 0 {
-    bands_have_all(bounds, all, scale, band - 1)
-    one_more_band(all, scale, band - 1)
-  }
-}
-
-proof fn one_more_band(all: [Ranked], scale: u32, band: Int) {
-  claim all.count(one => band_of(one, scale) < band + 1)
-    == all.count(one => band_of(one, scale) < band) + in_band(all, scale, band).size
+  if band > 0 { bands_have_all(bounds, all, scale, band - 1) }
 }
 
 proof fn sorted_are_in_turn(ranks: [F64], ranked: [Ranked], found: [Source]) {
@@ -123,16 +102,7 @@ proof fn sorted_are_in_turn(ranks: [F64], ranked: [Ranked], found: [Source]) {
 
   claim are_in_turn(found, ranks)
 
-  prove every j in 0..found.size {
-    every i in 0..j { is_lower(ranks, found[i].node, found[j].node) }
-  }
-
-  prove found.all_distinct(source => Int(source.node))
-
   pigeonhole_in_range(found, source => Int(source.node), 0, found.size)
-  prove every turn, source in found { turn_of(found, source.node) == turn } by {
-    unfold turn_of(found, source.node)
-  }
 }
 
 spec fn is_in_node_order(part: [Ranked]) -> Bool {
@@ -144,16 +114,6 @@ proof fn band_is_in_node_order(all: [Ranked], scale: u32, band: Int) {
   require every node, one in all { one.node == node and is_unsigned(one.rank) }
 
   claim is_in_node_order(in_band(all, scale, band))
-
-  prove all.strictly_sorted((a, b) => a.node < b.node)
-}
-
-pub proof fn turns_compare_as_ranks(sources: [Source], ranks: [F64], node: Int, other: Int) {
-  require are_in_turn(sources, ranks), 0 <= node < ranks.size, 0 <= other < ranks.size
-
-  claim is_lower(ranks, node, other) == (turn_of(sources, node) < turn_of(sources, other))
-
-  prove turn_of(sources, node) < sources.size and turn_of(sources, other) < sources.size
 }
 
 // `check` leaves at most k ranks that are too small to be a threshold, and they have the first
@@ -168,7 +128,6 @@ pub proof fn threshold_has_a_weight(sources: [Source], ranks: [F64], k: Int, tur
 
   if ranks[sources[turn].node] < smallest_threshold {
     counts_tiny(ranks, ranks.size)
-    prove every at in 0..turn + 1 { tiny_nodes(ranks, ranks.size).has(sources[at].node) }
     pigeonhole(sources[..turn + 1], source => Int(source.node), tiny_nodes(ranks, ranks.size))
   }
 }

@@ -45,24 +45,6 @@ proof fn knows_sketch(job: Job, owner: Int, own: Sketch) {
       any entry in own.entries { turn_of(job.sources, entry.node) == turn }
     }
   }
-
-  unfold job.is_sketch(owner, own)
-  unfold view.has_entries(own.entries, no_path)
-}
-
-proof fn knows_entry(job: Job, owner: Int, entry: Entry) {
-  require job.is_valid(), job.view(owner).is_entry(entry)
-
-  spec turn = turn_of(job.sources, entry.node)
-
-  claim job.view(owner).keeps(turn) and job.view(owner).distances[turn] == entry.distance
-  claim entry.node != owner
-    and entry.node < job.size()
-    and entry.distance == distance(job.graph, owner, entry.node)
-    and entry.distance < no_path
-
-  unfold job.view(owner).is_entry(entry)
-  truth.has_one_node(job, turn)
 }
 
 proof fn distances_are_true(job: Job, owner: Int, own: Sketch) {
@@ -70,18 +52,14 @@ proof fn distances_are_true(job: Job, owner: Int, own: Sketch) {
 
   claim has_true_distances(job.graph, owner, own)
 
-  knows_sketch(job, owner, own)
   prove every entry in own.entries {
     entry.node != owner
       and entry.node < job.size()
       and entry.distance == distance(job.graph, owner, entry.node)
       and is_distance(job.graph, owner, entry.node, entry.distance)
   } by {
-    knows_entry(job, owner, entry)
     walks.distance_is_shortest(job.graph, owner, entry.node)
   }
-
-  prove own.entries.all_distinct(entry => entry.node)
 }
 
 // The first k + 1 turns within a radius are all kept, so the sketch has that many entries there.
@@ -95,17 +73,10 @@ proof fn has_as_many_entries(job: Job, owner: Int, own: Sketch, end: Int, radius
 
   if end > 0 {
     has_as_many_entries(job, owner, own, end - 1, radius)
-    truth.count_steps(view.distances, end - 1, radius)
     one_more_turn(job, own.entries, end - 1, radius)
     if truth.is_within(view.distances[end - 1], radius)
         and count_before(view.distances, end - 1, radius) <= job.k {
-      truth.count_grows(view.distances, end - 1, view.distances[end - 1], end - 1, radius)
       knows_sketch(job, owner, own)
-      prove every entry in own.entries {
-        if turn_of(job.sources, entry.node) == end - 1 { entry.distance <= radius }
-      } by {
-        knows_entry(job, owner, entry)
-      }
     }
   }
 }
@@ -144,7 +115,6 @@ proof fn is_small_before_estimates(job: Job, owner: Int, own: Sketch, radius: In
 
   claim count_before(job.view(owner).distances, job.size(), radius) <= job.k
 
-  knows_sketch(job, owner, own)
   has_as_many_entries(job, owner, own, job.size(), radius)
   far_entries_are_left_out(job, own.entries, radius, job.k)
 }
@@ -159,7 +129,6 @@ proof fn exact_part_is_whole(job: Job, owner: Int, own: Sketch) {
   knows_sketch(job, owner, own)
   prove every entry in own.entries { entry.weight == 1.0 or entry.distance >= limit } by {
     if entry.distance < limit {
-      knows_entry(job, owner, entry)
       is_small_before_estimates(job, owner, own, entry.distance)
       truth.count_grows(
         view.distances,
@@ -168,7 +137,6 @@ proof fn exact_part_is_whole(job: Job, owner: Int, own: Sketch) {
         job.size(),
         entry.distance,
       )
-      unfold view.is_entry(entry)
     }
   }
 
@@ -182,13 +150,6 @@ proof fn exact_part_is_whole(job: Job, owner: Int, own: Sketch) {
     if node != owner and radius < limit {
       truth.has_one_turn(job, node)
       is_small_before_estimates(job, owner, own, radius)
-      truth.count_grows(view.distances, turn_of(job.sources, node), radius, job.size(), radius)
-      prove view.keeps(turn_of(job.sources, node))
-    } else if node != owner {
-      prove is_at_least(job.graph, owner, node, limit) by {
-        unfold is_at_least(job.graph, owner, node, radius)
-        unfold is_at_least(job.graph, owner, node, limit)
-      }
     }
   }
 }
@@ -203,7 +164,6 @@ proof fn one_more_node(job: Job, nodes: [Int], turn: Int) {
   claim turns_under(job.sources, nodes, turn + 1)
     == turns_under(job.sources, nodes, turn) + Int(nodes.has(job.sources[turn].node))
 
-  truth.has_one_node(job, turn)
   if not nodes.is_empty() { one_more_node(job, nodes[..nodes.size - 1], turn) }
 }
 
@@ -217,8 +177,6 @@ proof fn counts_neighbors(job: Job, owner: Int, end: Int, radius: Int) {
 
   if end > 0 {
     counts_neighbors(job, owner, end - 1, radius)
-    truth.count_steps(job.view(owner).distances, end - 1, radius)
-    truth.has_one_node(job, end - 1)
     walks.neighbors_differ(job.graph, owner, radius)
     walks.is_in_neighborhood(job.graph, owner, job.sources[end - 1].node, radius)
     one_more_node(job, others, end - 1)
@@ -234,9 +192,6 @@ proof fn counts_all_neighbors(job: Job, owner: Int, radius: Int) {
 
   counts_neighbors(job, owner, job.size(), radius)
   walks.neighbors_differ(job.graph, owner, radius)
-  prove every node in others { turn_of(job.sources, node) < job.size() } by {
-    truth.has_one_turn(job, node)
-  }
 }
 
 proof fn counts_lower_ranks(job: Job, ranks: [F64], owner: Int, radius: Int, node: Int) {
@@ -250,18 +205,9 @@ proof fn counts_lower_ranks(job: Job, ranks: [F64], owner: Int, radius: Int, nod
 
   others = neighborhood(job.graph, owner, radius)
   counts_neighbors(job, owner, turn, radius)
-  walks.neighbors_differ(job.graph, owner, radius)
   prove every other in others {
     is_lower(ranks, other, node) == (turn_of(job.sources, other) < turn)
-  } by {
-    ranking.turns_compare_as_ranks(job.sources, ranks, other, node)
   }
-
-  count_same(
-    others,
-    other => is_lower(ranks, other, node),
-    other => turn_of(job.sources, other) < turn,
-  )
 }
 
 proof fn ranks_are_lowest(job: Job, ranks: [F64], owner: Int, own: Sketch) {
@@ -272,8 +218,6 @@ proof fn ranks_are_lowest(job: Job, ranks: [F64], owner: Int, own: Sketch) {
   knows_sketch(job, owner, own)
   prove every entry in own.entries {
     entry.node < job.size() and job.view(owner).keeps(turn_of(job.sources, entry.node))
-  } by {
-    knows_entry(job, owner, entry)
   }
 
   prove every node in 0..job.size() {
@@ -284,8 +228,6 @@ proof fn ranks_are_lowest(job: Job, ranks: [F64], owner: Int, own: Sketch) {
         and count_lower(job.graph, ranks, owner, radius, node) <= job.k)
   } by {
     counts_lower_ranks(job, ranks, owner, distance(job.graph, owner, node), node)
-    prove own.entries.any(entry => entry.node == node)
-      == job.view(owner).keeps(turn_of(job.sources, node))
   }
 
   prove every j in 0..own.entries.size {
@@ -293,8 +235,6 @@ proof fn ranks_are_lowest(job: Job, ranks: [F64], owner: Int, own: Sketch) {
       not (own.entries[j].distance == own.entries[i].distance
         and is_lower(ranks, own.entries[j].node, own.entries[i].node))
     }
-  } by {
-    ranking.turns_compare_as_ranks(job.sources, ranks, own.entries[j].node, own.entries[i].node)
   }
 }
 
@@ -303,7 +243,6 @@ proof fn weights_are_right(job: Job, ranks: [F64], owner: Int, own: Sketch) {
 
   claim has_right_weights(job.graph, ranks, owner, own, job.k)
 
-  knows_sketch(job, owner, own)
   prove every entry in own.entries { has_right_weight(job.graph, ranks, owner, entry, job.k) } by {
     weight_is_right(job, ranks, owner, entry)
   }
@@ -317,19 +256,9 @@ proof fn weight_is_right(job: Job, ranks: [F64], owner: Int, entry: Entry) {
   claim has_right_weight(job.graph, ranks, owner, entry, job.k)
 
   own = turn_of(job.sources, entry.node)
-  knows_entry(job, owner, entry)
   counts_all_neighbors(job, owner, entry.distance)
-  unfold view.is_entry(entry)
   if view.is_threshold(own, entry.distance) {
     threshold_gives_weight(job, ranks, owner, entry, own)
-  } else {
-    prove every turn in 0..job.size() {
-      if view.is_threshold(turn, entry.distance) and entry.weight == job.sources[turn].weight {
-        has_right_weight(job.graph, ranks, owner, entry, job.k)
-      }
-    } by {
-      threshold_gives_weight(job, ranks, owner, entry, turn)
-    }
   }
 }
 
@@ -341,7 +270,6 @@ proof fn threshold_gives_weight(job: Job, ranks: [F64], owner: Int, entry: Entry
   claim has_right_weight(job.graph, ranks, owner, entry, job.k)
 
   node = job.sources[turn].node
-  truth.has_one_node(job, turn)
   truth.count_grows(job.view(owner).distances, turn, entry.distance, job.size(), entry.distance)
   counts_all_neighbors(job, owner, entry.distance)
   counts_lower_ranks(job, ranks, owner, entry.distance, node)

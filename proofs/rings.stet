@@ -13,37 +13,13 @@ spec fn leads_back(history: [List<u32>], links: [RowId], last: RowId, reach: Rea
     and every at in 0..links.size - 1 { follows(history, links[at], links[at + 1], reach) }
 }
 
-proof fn one_more_link(
-  history: [List<u32>],
-  links: [RowId],
-  previous: RowId,
-  last: RowId,
-  reach: Reach,
-) {
-  require leads_back(history, links, last, reach)
-
-  spec row = links[links.size - 1]
-
-  require is_chain(history, row, reach), row.hop > 0, row.start >= 2
-  require previous
-    == RowId { hop: history[row.hop][row.start - 2], start: history[row.hop][row.start - 1] }
-
-  claim leads_back(history, links + [previous], last, reach) and is_chain(history, previous, reach)
-
-  unfold is_chain(history, row, reach)
-  prove follows(history, row, previous, reach)
-}
-
 pub proof fn chain_stays(history: [List<u32>], more: List<u32>, row: RowId, reach: Reach) {
   require is_chain(history, row, reach)
   decreases row.hop
 
   claim is_chain(history + [more], row, reach)
 
-  unfold is_chain(history, row, reach)
-  unfold is_chain(history + [more], row, reach)
   list = history[row.hop]
-  prove (history + [more])[row.hop] == list
   if row.hop > 0 {
     chain_stays(
       history,
@@ -52,41 +28,6 @@ pub proof fn chain_stays(history: [List<u32>], more: List<u32>, row: RowId, reac
       reach,
     )
   }
-}
-
-pub proof fn chain_grows(
-  history: [List<u32>],
-  more: List<u32>,
-  row: RowId,
-  previous: RowId,
-  reach: Reach,
-) {
-  require is_chain(history, previous, reach),
-    row.hop == history.size,
-    reach.is_still_between(previous.hop, row.hop - 1)
-  require is_link(more, row.start, reach, row.hop, previous)
-
-  claim is_chain(history + [more], row, reach)
-
-  chain_stays(history, more, previous, reach)
-  prove (history + [more])[row.hop] == more
-  unfold is_chain(history + [more], row, reach)
-}
-
-pub proof fn link_stays(
-  list: [u32],
-  longer: [u32],
-  start: Int,
-  reach: Reach,
-  hop: Int,
-  previous: RowId,
-) {
-  require is_link(list, start, reach, hop, previous), list.is_prefix_of(longer)
-
-  claim is_link(longer, start, reach, hop, previous)
-
-  unfold is_link(list, start, reach, hop, previous)
-  unfold is_link(longer, start, reach, hop, previous)
 }
 
 spec fn has_rings(job: Job, owner: Int, entries: [Entry], hop: Int) -> Bool {
@@ -103,8 +44,6 @@ proof fn first_row_is_empty(job: Job, owner: Int, history: [List<u32>], row: Row
     and has_rings(job, owner, [], 0)
 
   rows.starts_with_itself(job, owner)
-  truth.has_one_turn(job, owner)
-  prove reach_of(job, owner).turns(0)[0] == ranking.turn_of(job.sources, owner)
   prove every turn in 0..job.size() {
     job.view(owner).distances[turn] > 0 or not job.view(owner).keeps(turn)
   } by {
@@ -124,13 +63,9 @@ proof fn kept_is_new_once(job: Job, owner: Int, turn: Int) {
     and job.view(owner).distances[turn] > 0
 
   truth.kept_is_searched_for(job, owner, turn)
-  rows.hops_are_distances(job, owner, turn)
   counts_agree(job, owner, turn, hop)
   rows.place_in_row(reach, hop, turn)
   rows.starts_with_itself(job, owner)
-  truth.has_one_turn(job, owner)
-  prove reach.turns(hop).has(turn) and hop > 0
-  unfold reach.is_still(hop - 1)
 }
 
 proof fn counts_agree(job: Job, owner: Int, turn: Int, hop: Int) {
@@ -146,9 +81,6 @@ proof fn counts_agree(job: Job, owner: Int, turn: Int, hop: Int) {
   } by {
     rows.hops_compare_as_distances(job, owner, at, hop)
   }
-
-  truth.count_is_no_more(reach.hops, hop, job.distances_from(owner), radius, turn)
-  truth.count_is_no_more(job.distances_from(owner), radius, reach.hops, hop, turn)
 }
 
 proof fn link_is_row(
@@ -166,31 +98,12 @@ proof fn link_is_row(
   claim links[at + 1].hop < links[at].hop < history.size
   claim is_link(history[links[at].hop], links[at].start, reach, links[at].hop, links[at + 1])
   claim reach.is_still_between(links[at + 1].hop, links[at].hop - 1)
-
-  unfold follows(history, links[at], links[at + 1], reach)
 }
 
 spec fn are_keys_of(keys: [u32], reach: Reach, hop: Int) -> Bool {
   keys.size == reach.turns(hop).size and every at, turn in reach.turns(hop) {
     keys[at] == 2 * turn + Int(not reach.has(turn, hop - 1))
   }
-}
-
-proof fn reads_row(all: [u32], start: Int, keys: [u32], reach: Reach, hop: Int, previous: RowId) {
-  require is_link(all, start, reach, hop, previous),
-    start + keys.size < all.size,
-    keys == all[start..start + keys.size]
-  require all[start + keys.size] == end_mark, every key in keys { key < end_mark }
-
-  claim are_keys_of(keys, reach, hop)
-
-  turns = reach.turns(hop)
-  if keys.size < turns.size {
-    prove turns[keys.size] < end_mark / 2 and all[start + keys.size] / 2 == turns[keys.size]
-  }
-
-  if keys.size > turns.size { prove keys[turns.size] == end_mark }
-  unfold is_link(all, start, reach, hop, previous)
 }
 
 // Where a turn comes in a row, which also has the node's own.
@@ -244,14 +157,10 @@ proof fn keys_are_for_ring(job: Job, owner: Int, keys: [u32], hop: Int) {
 
   claim are_for_ring(keys, view, own, radius)
 
-  truth.has_one_turn(job, owner)
   rows.turns_are_lowest(reach, hop)
   counts_agree(job, owner, job.size(), hop)
   truth.counts_without_owner(job, owner, job.size(), radius)
-  prove keys.size == min(view.k + 2, count_before(view.distances, view.distances.size, radius) + 1)
-  prove keys.strictly_sorted((a, b) => a / 2 < b / 2)
   prove every at, key in keys { is_key_for_ring(key, at, view, own, radius) } by {
-    prove key / 2 == reach.turns(hop)[at]
     key_is_for_ring(job, owner, key, at, hop)
   }
 
@@ -261,9 +170,7 @@ proof fn keys_are_for_ring(job: Job, owner: Int, keys: [u32], hop: Int) {
         and keys[place_of(view, own, turn, radius)] / 2 == turn
     }
   } by {
-    truth.kept_is_searched_for(job, owner, turn)
     rows.hops_compare_as_distances(job, owner, turn, hop)
-    counts_agree(job, owner, turn, hop)
     truth.counts_without_owner(job, owner, turn, radius)
     rows.place_in_row(reach, hop, turn)
   }
@@ -280,10 +187,7 @@ proof fn key_is_for_ring(job: Job, owner: Int, key: u32, at: Int, hop: Int) {
   claim is_key_for_ring(key, at, job.view(owner), ranking.turn_of(job.sources, owner), radius)
 
   truth.has_one_turn(job, owner)
-  truth.has_one_node(job, turn)
   rows.hops_are_distances(job, owner, turn)
-  rows.hops_compare_as_distances(job, owner, turn, hop)
-  prove (job.distances_from(owner)[turn] == radius) == (reach.hops[turn] == hop)
   counts_agree(job, owner, turn, hop)
   truth.counts_without_owner(job, owner, turn, radius)
 }
@@ -331,22 +235,6 @@ proof fn ends_at_threshold(keys: [u32], view: View, own: Int, radius: Int, end: 
   require end == if view.k < keys.size { view.k + Int(own <= keys[view.k] / 2) } else { keys.size }
 
   claim is_end(keys, view, own, radius, end)
-
-  unfold are_for_ring(keys, view, own, radius)
-  prove every at in 0..end {
-    keys[at] / 2 == own or count_before(view.distances, keys[at] / 2, radius) < view.k
-  } by {
-    prove is_key_for_ring(keys[at], at, view, own, radius)
-  }
-
-  if view.k < keys.size {
-    prove is_key_for_ring(keys[view.k], view.k, view, own, radius)
-  }
-
-  if end < keys.size {
-    prove is_key_for_ring(keys[end], end, view, own, radius)
-    count_grows(view.distances, keys[end] / 2, radius, view.distances.size, radius)
-  }
 }
 
 proof fn one_more_entry(
@@ -378,25 +266,6 @@ proof fn one_more_entry(
   require identical(after, if keys[at] % 2 == 1 { before + [entry] } else { before })
 
   claim is_ring(after, view, radius, turn_at(keys, at + 1))
-
-  unfold are_for_ring(keys, view, own, radius)
-  turn = keys[at] / 2
-  prove is_key_for_ring(keys[at], at, view, own, radius) and turn_at(keys, at) <= turn
-  if keys[at] % 2 == 1 {
-    prove view.is_entry(entry) by {
-      unfold is_end(keys, view, own, radius, end)
-      unfold view.is_entry(entry)
-    }
-  }
-
-  prove every other in turn_at(keys, at)..turn + 1 {
-    if view.keeps(other) and view.distances[other] == radius { other == turn and keys[at] % 2 == 1 }
-  } by {
-    prove keys[place_of(view, own, other, radius)] / 2 == other
-  }
-
-  unfold is_ring(before, view, radius, turn_at(keys, at))
-  unfold is_ring(after, view, radius, turn + 1)
 }
 
 proof fn ring_is_whole(keys: [u32], view: View, own: Int, radius: Int, end: Int, entries: [Entry]) {
@@ -408,19 +277,7 @@ proof fn ring_is_whole(keys: [u32], view: View, own: Int, radius: Int, end: Int,
 
   claim is_ring(entries, view, radius, view.sources.size)
 
-  unfold are_for_ring(keys, view, own, radius)
   unfold is_end(keys, view, own, radius, end)
-  prove is_key_for_ring(keys[min(end, keys.size - 1)], min(end, keys.size - 1), view, own, radius)
-  prove every turn in last..view.sources.size {
-    not (view.keeps(turn) and view.distances[turn] == radius)
-  } by {
-    if end < keys.size {
-      count_grows(view.distances, keys[end] / 2, radius, turn, radius)
-    }
-  }
-
-  unfold is_ring(entries, view, radius, last)
-  unfold is_ring(entries, view, radius, view.sources.size)
 }
 
 proof fn one_more_ring(
@@ -443,30 +300,11 @@ proof fn one_more_ring(
 
   claim has_rings(job, owner, before + ring, hop)
 
-  prove from < radius
   prove every turn in 0..job.size() {
     if view.keeps(turn) { not (from < view.distances[turn] < radius) }
   } by {
     kept_is_new_once(job, owner, turn)
-    prove not (previous < reach_of(job, owner).hops[turn] < hop)
   }
-
-  rings_join(view, before, ring, from, radius)
-}
-
-proof fn rings_join(view: View, before: [Entry], ring: [Entry], from: Int, radius: Int) {
-  require from < radius,
-    view.has_entries(before, from),
-    is_ring(ring, view, radius, view.distances.size)
-  require every turn in 0..view.distances.size {
-    if view.keeps(turn) { not (from < view.distances[turn] < radius) }
-  }
-
-  claim view.has_entries(before + ring, radius)
-
-  unfold view.has_entries(before, from)
-  unfold is_ring(ring, view, radius, view.distances.size)
-  unfold view.has_entries(before + ring, radius)
 }
 
 proof fn has_all_rings(job: Job, owner: Int, entries: [Entry], hop: Int) {
@@ -483,9 +321,5 @@ proof fn has_all_rings(job: Job, owner: Int, entries: [Entry], hop: Int) {
     if view.keeps(turn) { view.distances[turn] <= hop * job.graph.longest_length() }
   } by {
     kept_is_new_once(job, owner, turn)
-    prove reach_of(job, owner).hops[turn] <= hop
   }
-
-  unfold view.has_entries(entries, hop * job.graph.longest_length())
-  unfold view.has_entries(entries, no_path)
 }

@@ -77,18 +77,12 @@ proof fn crew_has_searched<D: Distance, n>(
   }
 
   if last > 0 { crew_has_searched(chart, crew, done, share, last - 1) }
-  prove from <= chart.size() and crew[last].has_searched(chart, from, share)
-  unfold are_reported(chart, crew[last].reports, from, to)
   prove every at in 0..chart.size().ceil_div(block_size) {
     Span { chart, first: at * block_size, from: done, to }.has_reports(
       joined(reports_for(crew[..last + 1], at))
     )
   } by {
     earlier = joined(reports_for(crew[..last], at))
-    one_more_worker(crew, last, at)
-    if last == 0 {
-      finds.has_no_reports(Span { chart, first: at * block_size, from: done, to: from }, earlier)
-    }
 
     finds.reports_join(
       Span { chart, first: at * block_size, from: done, to: from },
@@ -99,29 +93,10 @@ proof fn crew_has_searched<D: Distance, n>(
   }
 }
 
-proof fn one_more_worker<D: Distance, n>(crew: [Worker<D, n>], last: Int, block: Int) {
-  require 0 <= last < crew.size
-
-  claim identical(
-    joined(reports_for(crew[..last + 1], block)),
-    joined(reports_for(crew[..last], block)) + crew[last].reports_on(block),
-  )
-
-  unfold reports_for(crew[..last + 1], block)
-  unfold reports_for(crew[..last], block)
-  prove identical(reports_for(crew[..last + 1], block)[..last], reports_for(crew[..last], block))
-}
-
 proof fn starts_reports<D: Distance, n>(chart: Chart, reports: [List<Report<D, n>>], first: Int) {
   require reports.size >= chart.size().ceil_div(block_size), every own in reports { own.is_empty() }
 
   claim are_reported(chart, reports, first, first)
-
-  prove every at, own in reports {
-    Span { chart, first: at * block_size, from: first, to: first }.has_reports(own)
-  } by {
-    finds.has_no_reports(Span { chart, first: at * block_size, from: first, to: first }, own)
-  }
 }
 
 proof fn knows_source<D: Distance, n>(
@@ -140,12 +115,7 @@ proof fn knows_source<D: Distance, n>(
     and chart.slot_of(node) < chart.size()
     and chart.are_cutoffs(cutoffs, turn)
 
-  truth.has_one_node(chart.job, turn)
   charts.has_one_slot(chart, node)
-  unfold layout.is_for(chart)
-  prove every slot, cutoff in cutoffs { chart.is_backed(slot, turn, cutoff, chart.job.keep()) } by {
-    charts.stays_backed(chart, slot, done, turn, cutoff, chart.job.keep())
-  }
 }
 
 proof fn find_is_fair<D: Distance, n>(
@@ -166,14 +136,11 @@ proof fn find_is_fair<D: Distance, n>(
 
   claim find.is_fair(chart, cell * n, turn)
 
-  truth.has_one_node(chart.job, turn)
   prove every lane in 0..n {
     chart.is_fair(cell * n + lane, turn, find.distances[lane].number())
   } by {
     charts.search_is_fair(chart, cutoffs, turn, found, cell * n + lane)
   }
-
-  unfold find.is_fair(chart, cell * n, turn)
 }
 
 spec fn is_cell_reported<D: Distance, n>(
@@ -218,18 +185,6 @@ proof fn starts_reporting<D: Distance, n>(
   require are_reported(chart, reports, from, turn)
 
   claim are_partly_reported(chart, reports, from, turn, [])
-
-  per_block = block_size / n
-  unfold are_reported(chart, reports, from, turn)
-  prove every cell in 0..reports.size * per_block {
-    is_cell_reported(chart, reports, cell, from, turn)
-  } by {
-    finds.knows_reports(
-      Span { chart, first: cell / per_block * block_size, from, to: turn },
-      reports[cell / per_block],
-      cell % per_block,
-    )
-  }
 }
 
 proof fn one_more_cell<D: Distance, n>(
@@ -268,8 +223,6 @@ proof fn one_more_cell<D: Distance, n>(
       )
     }
   }
-
-  unfold are_partly_reported(chart, reports, from, turn, done + [cell])
 }
 
 proof fn ends_reporting<D: Distance, n>(
@@ -293,7 +246,6 @@ proof fn ends_reporting<D: Distance, n>(
   claim are_reported(chart, reports, from, turn + 1)
 
   per_block = block_size / n
-  unfold are_partly_reported(chart, reports, from, turn, visited)
   prove every cell in 0..reports.size * per_block {
     is_cell_reported(chart, reports, cell, from, turn + 1)
   } by {
@@ -303,10 +255,6 @@ proof fn ends_reporting<D: Distance, n>(
         if cell * n + lane < chart.size() {
           charts.search_is_fair(chart, cutoffs, turn, found, cell * n + lane)
         }
-      }
-
-      prove is_unwanted(chart, cell * n, n, turn, turn + 1) by {
-        unfold is_unwanted(chart, cell * n, n, turn, turn + 1)
       }
 
       finds.goes_on_without(
@@ -319,14 +267,5 @@ proof fn ends_reporting<D: Distance, n>(
 
   prove every at, own in reports {
     Span { chart, first: at * block_size, from, to: turn + 1 }.has_reports(own)
-  } by {
-    span = Span { chart, first: at * block_size, from, to: turn + 1 }
-    prove every cell in 0..per_block { span.of_cell(cell, n).has(finds_in(own, cell)) } by {
-      prove is_cell_reported(chart, reports, at * per_block + cell, from, turn + 1)
-    }
-
-    unfold span.has_reports(own)
   }
-
-  unfold are_reported(chart, reports, from, turn + 1)
 }

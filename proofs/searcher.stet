@@ -120,14 +120,6 @@ spec fn Goal.is_met<D: Distance>(
     and every mark in marks { mark.entered == 0 }
 }
 
-proof fn knows_slot<D: Distance>(goal: Goal, bounds: [D], marks: [Mark<D>], slot: Int, size: Int) {
-  require goal.is_sound(bounds, marks, size), 0 <= slot < bounds.size
-
-  claim goal.slot_is_sound(bounds, marks, slot, size)
-
-  unfold goal.is_sound(bounds, marks, size)
-}
-
 proof fn starts_clean<D: Distance, n>(
   goal: Goal,
   layout: Cells<D, n>,
@@ -138,9 +130,6 @@ proof fn starts_clean<D: Distance, n>(
 
   claim goal.is_at_start(own.bounds, own.marks, n) and are_visited(own.marks, own.visited, 0)
 
-  unfold own.has_left(cutoffs, [])
-  prove every slot in 0..cutoffs.size { goal.slot_is_sound(own.bounds, own.marks, slot, n) }
-  prove goal.is_sound(own.bounds, own.marks, n)
   prove every edge: Edge {
     if goal.chart.job.graph.has_edge(edge) { goal.is_settled(own.bounds, own.marks, edge, n) }
   } by {
@@ -161,66 +150,6 @@ proof fn ends_searched<D: Distance, n>(
 
   claim own.has_left(cutoffs, own.visited[..count])
     and goal.chart.is_searched(goal.cutoffs, goal.source, numbers(own.bounds))
-
-  found = numbers(own.bounds)
-  prove every slot, bound in own.bounds {
-    found[slot] <= goal.cutoffs[slot]
-      and (bound == cutoffs[slot]
-        or (found[slot] >= goal.chart.gap(slot, goal.source) and own.marks[slot / n].is_visited))
-  } by {
-    knows_slot(goal, own.bounds, own.marks, slot, n)
-  }
-
-  unfold are_visited(own.marks, own.visited, count)
-  prove own.has_left(cutoffs, own.visited[..count]) by {
-    unfold own.has_left(cutoffs, own.visited[..count])
-  }
-
-  unfold goal.are_settled(own.bounds, own.marks, n)
-  prove every edge: Edge {
-    if goal.chart.job.graph.has_edge(edge) {
-      charts.is_relaxed(
-        goal.cutoffs,
-        found,
-        goal.chart.slot_of(edge.from),
-        goal.chart.slot_of(edge.to),
-        edge.length,
-      )
-    }
-  } by {
-    prove goal.is_settled(own.bounds, own.marks, edge, n)
-  }
-
-  unfold goal.chart.is_searched(goal.cutoffs, goal.source, found)
-}
-
-proof fn one_less_left<D: Distance, n>(
-  before: Searcher<D, n>,
-  after: Searcher<D, n>,
-  cutoffs: [D],
-  at: Int,
-  count: Int,
-) {
-  require 0 <= at < count <= before.visited.size,
-    before.has_left(cutoffs, before.visited[at..count])
-
-  spec cell = before.visited[at]
-
-  require after.bounds.size == before.bounds.size, after.marks.size == before.marks.size
-  require every slot, bound in after.bounds {
-    bound == if slot / n == cell { cutoffs[slot] } else { before.bounds[slot] }
-  }
-
-  require every i, mark in after.marks {
-    mark.entered == before.marks[i].entered
-      and mark.is_visited == (i != cell and before.marks[i].is_visited)
-  }
-
-  claim after.has_left(cutoffs, before.visited[at + 1..count])
-
-  prove before.visited[at..count] == [cell] + before.visited[at + 1..count]
-  unfold before.has_left(cutoffs, before.visited[at..count])
-  unfold after.has_left(cutoffs, before.visited[at + 1..count])
 }
 
 // Entering a slot.
@@ -303,8 +232,6 @@ proof fn knows_growth<D: Distance>(
   require goal.has_grown(old_bounds, old_marks, bounds, marks, size), 0 <= slot < bounds.size
 
   claim slot_has_grown(old_bounds, old_marks, bounds, marks, slot, size)
-
-  unfold goal.has_grown(old_bounds, old_marks, bounds, marks, size)
 }
 
 proof fn grows_again<D: Distance>(
@@ -321,17 +248,6 @@ proof fn grows_again<D: Distance>(
     goal.has_grown(old_bounds, old_marks, bounds, marks, size)
 
   claim goal.has_grown(first_bounds, first_marks, bounds, marks, size)
-
-  prove every slot in 0..bounds.size {
-    slot_has_grown(first_bounds, first_marks, bounds, marks, slot, size)
-  } by {
-    knows_growth(goal, first_bounds, first_marks, old_bounds, old_marks, slot, size)
-    knows_growth(goal, old_bounds, old_marks, bounds, marks, slot, size)
-  }
-
-  unfold goal.has_grown(first_bounds, first_marks, old_bounds, old_marks, size)
-  unfold goal.has_grown(old_bounds, old_marks, bounds, marks, size)
-  unfold goal.has_grown(first_bounds, first_marks, bounds, marks, size)
 }
 
 proof fn entering_grows<D: Distance, n>(
@@ -349,18 +265,6 @@ proof fn entering_grows<D: Distance, n>(
   require goal.chart.gap(slot, goal.source) <= distance.number() < goal.cutoffs[slot]
 
   claim goal.has_grown(old_bounds, old_marks, bounds, marks, n)
-
-  prove every at in 0..bounds.size {
-    is_entered(marks, at, n) == (at == slot or is_entered(old_marks, at, n))
-  }
-
-  prove every at in 0..bounds.size { goal.slot_is_sound(bounds, marks, at, n) } by {
-    knows_slot(goal, old_bounds, old_marks, at, n)
-  }
-
-  unfold goal.is_sound(old_bounds, old_marks, n)
-  prove goal.is_sound(bounds, marks, n) by { unfold goal.is_sound(bounds, marks, n) }
-  unfold goal.has_grown(old_bounds, old_marks, bounds, marks, n)
 }
 
 proof fn enters_source<D: Distance, n>(
@@ -386,13 +290,6 @@ proof fn enters_source<D: Distance, n>(
     and are_queued(marks, waiting, [], 0, 0)
 
   charts.gap_to_itself(goal.chart, goal.source)
-  entering_grows(goal, layout, old_bounds, old_marks, bounds, marks, goal.source, 0)
-  unfold goal.are_settled(old_bounds, old_marks, n)
-  prove every edge: Edge {
-    if goal.chart.job.graph.has_edge(edge) { goal.is_settled(bounds, marks, edge, n) }
-  } by {
-    prove goal.is_settled(old_bounds, old_marks, edge, n)
-  }
 }
 
 // The queues.
@@ -428,22 +325,6 @@ spec fn has_queued<D: Distance, Q: Queue>(
   }
 }
 
-proof fn one_more_queued<D: Distance, Q: Queue>(
-  old_marks: [Mark<D>],
-  before: Q,
-  marks: [Mark<D>],
-  queue: Q,
-  cell: u32,
-) {
-  require marks.size == old_marks.size,
-    cell < marks.size,
-    keeps_all(before, queue),
-    every at, mark in marks { at == cell or mark == old_marks[at] }
-  require holds(queue, cell, marks[cell]) or (old_marks[cell].entered != 0 and not Q.is_ordered)
-
-  claim has_queued(old_marks, before, marks, queue)
-}
-
 proof fn queues_again<D: Distance, Q: Queue>(
   first_marks: [Mark<D>],
   first: Q,
@@ -456,10 +337,6 @@ proof fn queues_again<D: Distance, Q: Queue>(
     has_queued(old_marks, before, marks, queue)
 
   claim has_queued(first_marks, first, marks, queue)
-
-  unfold has_queued(first_marks, first, old_marks, before)
-  unfold has_queued(old_marks, before, marks, queue)
-  unfold has_queued(first_marks, first, marks, queue)
 }
 
 spec fn has_visited<D: Distance, Q: Queue>(
@@ -488,58 +365,6 @@ spec fn is_cleared<D: Distance>(old_marks: [Mark<D>], marks: [Mark<D>], cell: In
     and every at, mark in marks { at == cell or mark == old_marks[at] }
 }
 
-proof fn keeps_queue<D: Distance, Q: Queue>(
-  goal: Goal,
-  old_marks: [Mark<D>],
-  before: Q,
-  inner_bounds: [D],
-  inner_marks: [Mark<D>],
-  bounds: [D],
-  marks: [Mark<D>],
-  queue: Q,
-  cell: u32,
-  size: Int,
-) {
-  require is_cleared(old_marks, inner_marks, cell),
-    goal.has_grown(inner_bounds, inner_marks, bounds, marks, size),
-    has_queued(inner_marks, before, marks, queue)
-
-  claim has_visited(old_marks, before, marks, queue, cell)
-
-  unfold goal.has_grown(inner_bounds, inner_marks, bounds, marks, size)
-  unfold has_queued(inner_marks, before, marks, queue)
-}
-
-proof fn one_more_visited<D: Distance>(
-  old_marks: [Mark<D>],
-  old_visited: [u32],
-  old_count: Int,
-  marks: [Mark<D>],
-  visited: [u32],
-  count: Int,
-  cell: u32,
-) {
-  require are_visited(old_marks, old_visited, old_count),
-    old_count < old_visited.size,
-    visited == old_visited.with_item_at(old_count, cell)
-  require marks.size == old_marks.size,
-    cell < marks.size,
-    count == old_count + Int(not old_marks[cell].is_visited)
-  require every at, mark in marks { mark.is_visited == (at == cell or old_marks[at].is_visited) }
-
-  claim are_visited(marks, visited, count)
-
-  prove visited[..count]
-    == if old_marks[cell].is_visited {
-      old_visited[..old_count]
-    } else {
-      old_visited[..old_count] + [cell]
-    }
-
-  unfold are_visited(old_marks, old_visited, old_count)
-  unfold are_visited(marks, visited, count)
-}
-
 // Whether each cell that waits is in the list, or in `due[from..to]`.
 spec fn are_queued<D: Distance>(
   marks: [Mark<D>],
@@ -556,100 +381,12 @@ spec fn are_queued<D: Distance>(
   }
 }
 
-proof fn splits_queue<D: Distance>(
-  marks: [Mark<D>],
-  before: Waiting,
-  waiting: Waiting,
-  due: [u32],
-  count: Int,
-) {
-  require are_queued(marks, before, [], 0, 0),
-    every cell: u32 {
-      if before.has(cell, 0) { waiting.has(cell, 0) or is_listed(due, 0, count, cell) }
-    }
-
-  claim are_queued(marks, waiting, due, 0, count)
-
-  unfold are_queued(marks, before, [], 0, 0)
-  prove every cell, mark in marks {
-    mark.entered == 0
-      or is_listed(waiting.cells, 0, waiting.count, cell)
-      or is_listed(due, 0, count, cell)
-  } by {
-    if mark.entered != 0 { prove before.has(u32(cell), 0) }
-  }
-}
-
-proof fn stay_queued<D: Distance>(
-  old_marks: [Mark<D>],
-  before: Waiting,
-  marks: [Mark<D>],
-  waiting: Waiting,
-  due: [u32],
-  at: Int,
-  count: Int,
-) {
-  require 0 <= at < due.size,
-    are_queued(old_marks, before, due, at, count),
-    has_visited(old_marks, before, marks, waiting, due[at])
-
-  claim are_queued(marks, waiting, due, at + 1, count)
-
-  unfold are_queued(old_marks, before, due, at, count)
-  prove every cell, mark in marks {
-    mark.entered == 0
-      or is_listed(waiting.cells, 0, waiting.count, cell)
-      or is_listed(due, at + 1, count, cell)
-  } by {
-    if is_listed(before.cells, 0, before.count, cell) {
-      prove before.has(u32(cell), 0) and waiting.has(u32(cell), 0)
-    }
-  }
-}
-
-proof fn none_are_due<D: Distance>(marks: [Mark<D>], waiting: Waiting, due: [u32], count: Int) {
-  require are_queued(marks, waiting, due, count, count)
-
-  claim are_queued(marks, waiting, [], 0, 0)
-
-  unfold are_queued(marks, waiting, due, count, count)
-}
-
 // Whether each cell that waits is in the heap at its least distance, apart from one.
 spec fn are_in_heap<D: Distance>(marks: [Mark<D>], queue: Nearest, except: Int) -> Bool {
   opaque
   every cell, mark in marks {
     mark.entered == 0 or cell == except or holds(queue, cell, mark)
   }
-}
-
-proof fn pops_one<D: Distance>(marks: [Mark<D>], before: Nearest, queue: Nearest, next: Visit) {
-  require are_in_heap(marks, before, -1), next.cell < marks.size
-  require every other: Visit {
-    queue.frontier.copies(other) == before.frontier.copies(other) - Int(next == other)
-  }
-
-  claim are_in_heap(
-    marks,
-    queue,
-    if marks[next.cell].least.number() == next.distance { next.cell } else { -1 },
-  )
-
-  unfold are_in_heap(marks, before, -1)
-}
-
-proof fn stay_in_heap<D: Distance>(
-  old_marks: [Mark<D>],
-  before: Nearest,
-  marks: [Mark<D>],
-  queue: Nearest,
-  cell: u32,
-) {
-  require are_in_heap(old_marks, before, cell), has_visited(old_marks, before, marks, queue, cell)
-
-  claim are_in_heap(marks, queue, -1)
-
-  unfold are_in_heap(old_marks, before, cell)
 }
 
 // A visit.
@@ -684,55 +421,6 @@ spec fn Goal.is_spread<D: Distance, n>(
   }
 }
 
-proof fn knows_cell<D: Distance, n>(
-  goal: Goal,
-  layout: Cells<D, n>,
-  bounds: [D],
-  marks: [Mark<D>],
-  cell: Int,
-) {
-  require goal.fits(layout), goal.is_sound(bounds, marks, n), 0 <= cell < marks.size
-
-  claim cell < layout.within.size and is_table(goal.chart, cell * n, layout.within[cell])
-  claim cells.has_exits(goal.chart, cell, layout.exit_starts, layout.exits)
-  claim goal.are_entered(cell * n, marks[cell].entered, bounds[cell * n..cell * n + n])
-
-  unfold layout.is_for(goal.chart)
-  prove every lane in 0..n {
-    if has_bit(marks[cell].entered, lane) {
-      goal.chart.gap(cell * n + lane, goal.source) <= bounds[cell * n + lane].number()
-    }
-  } by {
-    knows_slot(goal, bounds, marks, cell * n + lane, n)
-  }
-}
-
-proof fn starts_spread<D: Distance, n>(
-  goal: Goal,
-  first: Int,
-  table: [[D; n]; n],
-  distances: [D; n],
-) {
-  require goal.chart.endless == D.endless.number(), every one in distances { one == D.endless }
-
-  claim goal.is_spread(first, table, distances)
-}
-
-proof fn knows_spread<D: Distance, n>(
-  goal: Goal,
-  first: Int,
-  table: [[D; n]; n],
-  distances: [D; n],
-  from: Int,
-  to: Int,
-) {
-  require goal.is_spread(first, table, distances), 0 <= from < n, 0 <= to < n
-
-  claim distances[from].number() <= table[to][from].number() + distances[to].number()
-
-  unfold goal.is_spread(first, table, distances)
-}
-
 proof fn one_more_lane<D: Distance, n>(
   goal: Goal,
   first: Int,
@@ -757,25 +445,8 @@ proof fn one_more_lane<D: Distance, n>(
   prove every at in 0..n {
     goal.chart.gap(first + at, goal.source) <= after[at].number() <= before[at].number()
   } by {
-    cells.knows_through(before, table[lane], rest, after, at)
-    cells.knows_row(goal.chart, first, lane, table[lane], at)
     charts.gaps_add_up(goal.chart, first + at, first + lane, goal.source)
   }
-
-  prove every to in 0..n {
-    every from in 0..n {
-      after[from].number() <= table[to][from].number() + after[to].number()
-    }
-  } by {
-    cells.knows_through(before, table[lane], rest, after, from)
-    cells.knows_through(before, table[lane], rest, after, to)
-    cells.knows_closed(table, n, from, to, lane)
-    knows_spread(goal, first, table, before, from, to)
-  }
-
-  cells.knows_through(before, table[lane], rest, after, lane)
-  cells.knows_row(goal.chart, first, lane, table[lane], lane)
-  unfold goal.is_spread(first, table, after)
 }
 
 spec fn is_lowered<D: Distance, n>(
@@ -809,16 +480,6 @@ proof fn stays_sound<D: Distance, n>(
     goal.are_real(cell * n, distances)
 
   claim goal.is_sound(bounds, marks, n) and goal.has_grown(bounds, marks, bounds, marks, n)
-
-  prove every slot in 0..bounds.size { goal.slot_is_sound(bounds, marks, slot, n) } by {
-    knows_slot(goal, old_bounds, old_marks, slot, n)
-    if slot / n == cell {
-      prove goal.chart.gap(cell * n + slot % n, goal.source) <= distances[slot % n].number()
-    }
-  }
-
-  unfold goal.is_sound(old_bounds, old_marks, n)
-  prove goal.is_sound(bounds, marks, n) by { unfold goal.is_sound(bounds, marks, n) }
 }
 
 spec fn way_out<D: Distance, n>(exits: Exits<D, n>, distances: [D; n], at: Int) -> Int {
@@ -875,7 +536,6 @@ proof fn starts_leaving<D: Distance, n>(
     }
   }
 
-  unfold exits.are_real(goal.chart, first)
   prove every at in 0..n {
     if has_bit(shorter, at) {
       goal.chart.gap(exits.slots[at], goal.source)
@@ -883,7 +543,6 @@ proof fn starts_leaving<D: Distance, n>(
         < goal.cutoffs[exits.slots[at]]
     }
   } by {
-    knows_slot(goal, bounds, marks, exits.slots[at], n)
     charts.gaps_add_up(goal.chart, exits.slots[at], first + exits.lanes[at], goal.source)
   }
 }
@@ -901,11 +560,6 @@ proof fn stays_left<D: Distance, n>(
     goal.has_grown(old_bounds, old_marks, bounds, marks, n)
 
   claim is_left_by(exits, distances, bounds)
-
-  unfold is_left_by(exits, distances, old_bounds)
-  prove every at in 0..n { bounds[exits.slots[at]] <= old_bounds[exits.slots[at]] } by {
-    knows_growth(goal, old_bounds, old_marks, bounds, marks, exits.slots[at], n)
-  }
 }
 
 // Whether an edge into the cell can't lower the bound at its far end.
@@ -930,22 +584,7 @@ proof fn follows_edge<D: Distance, n>(
 
   claim bounds[from].number() <= distances[to % n].number() + edge.length
 
-  if from / n == cell {
-    unfold cells.is_row(goal.chart, cell * n, to % n, table[to % n])
-    prove table[to % n][from % n].number() <= edge.length
-    knows_spread(goal, cell * n, table, distances, from % n, to % n)
-  } else {
-    unfold are_exits(goal.chart, cell * n, all_exits)
-    prove any exits in all_exits { exits.have(to % n, from, edge.length) }
-    prove every exits in all_exits {
-      if exits.have(to % n, from, edge.length) {
-        bounds[from].number() <= distances[to % n].number() + edge.length
-      }
-    } by {
-      unfold exits.have(to % n, from, edge.length)
-      unfold is_left_by(exits, distances, bounds)
-    }
-  }
+  if from / n != cell { unfold are_exits(goal.chart, cell * n, all_exits) }
 }
 
 proof fn ends_visit<D: Distance, n>(
@@ -976,21 +615,14 @@ proof fn ends_visit<D: Distance, n>(
 
   claim goal.is_under_way(bounds, marks, n)
 
-  knows_growth(goal, inner_bounds, inner_marks, bounds, marks, goal.source, n)
-  unfold goal.are_settled(old_bounds, old_marks, n)
   prove every edge: Edge {
     if goal.chart.job.graph.has_edge(edge) { goal.is_settled(bounds, marks, edge, n) }
   } by {
     (from, to) = (goal.chart.slot_of(edge.from), goal.chart.slot_of(edge.to))
-    prove goal.is_settled(old_bounds, old_marks, edge, n)
-    knows_growth(goal, inner_bounds, inner_marks, bounds, marks, from, n)
     knows_growth(goal, inner_bounds, inner_marks, bounds, marks, to, n)
     prove bounds[from] <= old_bounds[from]
     if to / n == cell {
       follows_edge(goal, table, all_exits, cell, distances, bounds, edge)
-      prove if is_entered(old_marks, to, n) { distances[to % n] <= old_bounds[cell * n + to % n] }
     }
   }
-
-  unfold goal.are_settled(bounds, marks, n)
 }

@@ -14,27 +14,6 @@ proof fn whole_numbers_add_up(a: Int, b: Int) {
   claim F64(a) + F64(b) == F64(a + b)
 }
 
-proof fn units_split(sketches: [Sketch], from: Int, to: Int, distance: Int) {
-  require 0 <= from <= to <= sketches.size
-
-  claim units_at(sketches[..to], distance)
-    == units_at(sketches[..from], distance) + units_at(sketches[from..to], distance)
-
-  unfold units_at(sketches[..to], distance)
-  unfold units_at(sketches[..from], distance)
-  unfold units_at(sketches[from..to], distance)
-}
-
-proof fn units_go_on(sketches: [Sketch], at: Int, distance: Int) {
-  require 0 <= at < sketches.size
-
-  claim units_at(sketches[..at + 1], distance)
-    == units_at(sketches[..at], distance) + units_in(sketches[at].entries, distance)
-
-  unfold units_at(sketches[..at + 1], distance)
-  unfold units_at(sketches[..at], distance)
-}
-
 // Tables.
 
 spec fn pairs_in(table: [F64], distance: Int) -> F64 { table.get(distance) else 0.0 }
@@ -69,46 +48,15 @@ proof fn tables_add_up(
 
   claim is_table(sum, sketches[..to])
 
-  unfold is_part_table(before, sketches[..from], [])
-  unfold is_part_table(more, sketches[from..to], [])
   prove every distance: Int {
     is_tally(pairs_in(sum, distance), units_at(sketches[..to], distance))
   } by {
-    units_split(sketches, from, to, distance)
     tallies_add_up(
       pairs_in(before, distance),
       units_at(sketches[..from], distance),
       pairs_in(more, distance),
       units_at(sketches[from..to], distance),
     )
-  }
-}
-
-proof fn table_has_totals(table: [F64], found: [Total], sketches: [Sketch]) {
-  require is_table(table, sketches),
-    found.size == table.size,
-    every at, total in found { total.distance == at and identical(total.pairs, table[at]) }
-
-  claim are_totals(found, sketches)
-
-  unfold is_part_table(table, sketches, [])
-  prove every at in 0..found.size { is_tally(pairs_in(table, at), units_at(sketches, at)) }
-  prove every distance: Int {
-    is_tally(0.0, units_at(sketches, distance))
-      or (0 <= distance < found.size and found[distance].distance == distance)
-  }
-}
-
-proof fn table_grows(shorter: [F64], table: [F64], sketches: [Sketch]) {
-  require is_table(shorter, sketches),
-    shorter.size <= table.size,
-    every at, total in table { identical(total, pairs_in(shorter, at)) }
-
-  claim is_table(table, sketches)
-
-  unfold is_part_table(shorter, sketches, [])
-  prove every distance: Int {
-    identical(pairs_in(table, distance), pairs_in(shorter, distance))
   }
 }
 
@@ -132,16 +80,12 @@ proof fn one_more_entry(
 
   claim is_part_table(table, sketches, entries[..at + 1])
 
-  unfold is_part_table(before, sketches, entries[..at])
   prove every distance: Int {
     is_tally(
       pairs_in(table, distance),
       units_at(sketches, distance) + units_in(entries[..at + 1], distance),
     )
   } by {
-    prove units_in(entries[..at + 1], distance)
-      == units_in(entries[..at], distance)
-        + if entry.distance == distance { units_of(entry.weight) } else { 0 }
     tallies_add_up(
       pairs_in(before, distance),
       units_at(sketches, distance) + units_in(entries[..at], distance),
@@ -155,13 +99,6 @@ proof fn one_more_sketch(table: [F64], sketches: [Sketch], at: Int) {
   require 0 <= at < sketches.size, is_part_table(table, sketches[..at], sketches[at].entries)
 
   claim is_table(table, sketches[..at + 1])
-
-  unfold is_part_table(table, sketches[..at], sketches[at].entries)
-  prove every distance: Int {
-    is_tally(pairs_in(table, distance), units_at(sketches[..at + 1], distance))
-  } by {
-    units_go_on(sketches, at, distance)
-  }
 }
 
 // Runs.
@@ -209,20 +146,6 @@ spec fn are_alike(entries: [Entry], first: Entry) -> Bool {
   }
 }
 
-proof fn alike_add_up(entries: [Entry], first: Entry, distance: Int) {
-  require entries.size > 0, are_alike(entries, first)
-
-  claim if first.distance != distance {
-    units_in(entries, distance) == 0
-  } else if first.weight == 1.0 {
-    units_in(entries, distance) == entries.size
-  } else {
-    units_in(entries, distance) > most_pairs
-  }
-
-  if entries.size > 1 { alike_add_up(entries[..entries.size - 1], first, distance) }
-}
-
 proof fn takes_run(
   before: [Run],
   runs: [Run],
@@ -249,19 +172,10 @@ proof fn takes_run(
 
   claim are_runs(runs, sketches, entries[..end])
 
-  unfold are_runs(before, sketches, entries[..start])
   prove every distance: Int {
     agrees(
       run_units(runs, distance),
       units_at(sketches, distance) + units_in(entries[..end], distance),
-    )
-  } by {
-    alike_add_up(entries[start..end], first, distance)
-    prove units_in(entries[..end], distance)
-      == units_in(entries[..start], distance) + units_in(entries[start..end], distance)
-    prove agrees(
-      run_units(before, distance),
-      units_at(sketches, distance) + units_in(entries[..start], distance),
     )
   }
 }
@@ -270,13 +184,6 @@ proof fn takes_sketch(runs: [Run], sketches: [Sketch], at: Int) {
   require 0 <= at < sketches.size, are_runs(runs, sketches[..at], sketches[at].entries)
 
   claim are_runs(runs, sketches[..at + 1], [])
-
-  unfold are_runs(runs, sketches[..at], sketches[at].entries)
-  prove every distance: Int {
-    agrees(run_units(runs, distance), units_at(sketches[..at + 1], distance))
-  } by {
-    units_go_on(sketches, at, distance)
-  }
 }
 
 proof fn parts_add_up(parts: [List<Run>], sketches: [Sketch], size: Int, count: Int) {
@@ -294,15 +201,6 @@ proof fn parts_add_up(parts: [List<Run>], sketches: [Sketch], size: Int, count: 
     from = (count - 1) * size
     parts_add_up(parts, sketches, size, count - 1)
     prove from <= to and are_runs(parts[count - 1], sketches[from..to], [])
-    unfold are_parts(parts[..count - 1], sketches[..from])
-    unfold are_runs(parts[count - 1], sketches[from..to], [])
-    prove every distance: Int {
-      agrees(part_units(parts[..count], distance), units_at(sketches[..to], distance))
-    } by {
-      units_split(sketches, from, to, distance)
-      prove part_units(parts[..count], distance)
-        == part_units(parts[..count - 1], distance) + run_units(parts[count - 1], distance)
-    }
   }
 }
 
@@ -319,7 +217,6 @@ proof fn steps_by_one(total: F64, done: Int, sum: F64) {
 
   claim counts_on(total, done + 1, sum + 1.0)
 
-  unfold counts_on(total, done, sum)
   prove every base in 0..most_pairs + 1 {
     if total == F64(base) { is_tally(sum + 1.0, base + done + 1) }
   } by {
@@ -352,19 +249,8 @@ proof fn step_is_one(once: Int, count: u32) {
 
   claim ((F64(once) + 1.0) - F64(once)) * F64(count) == F64(count)
 
-  prove F64(once) + 1.0 == F64(once + 1)
   prove F64(once + 1) - F64(once) == 1.0
   prove (F64(once) + 1.0) - F64(once) == 1.0
-
-  one_times((F64(once) + 1.0) - F64(once), count)
-}
-
-proof fn one_times(one: F64, count: u32) {
-  require one == 1.0
-
-  claim one * F64(count) == F64(count)
-
-  prove identical(one, 1.0)
 }
 
 spec fn pairs_for(map: Map<Int, F64>, distance: Int) -> F64 { map.get(distance) else 0.0 }
@@ -392,23 +278,6 @@ spec fn has_added(
   }
 }
 
-proof fn counts_on_again(first: F64, units: Int, before: F64, more: Int, after: F64) {
-  require units >= 0,
-    more >= 0,
-    counts_on(first, units, before),
-    more > most_pairs or counts_on(before, more, after)
-
-  claim counts_on(first, units + more, after)
-
-  unfold counts_on(first, units, before)
-  unfold counts_on(before, more, after)
-  prove every base in 0..most_pairs + 1 {
-    if first == F64(base) { is_tally(after, base + units + more) }
-  } by {
-    prove is_tally(before, base + units)
-  }
-}
-
 proof fn one_more_run(
   first: Map<Int, F64>,
   before: Map<Int, F64>,
@@ -430,47 +299,6 @@ proof fn one_more_run(
   }
 
   claim has_added(first, map, parts, runs[..at + 1])
-
-  unfold has_added(first, before, parts, runs[..at])
-  prove every distance: Int {
-    counts_on(
-      pairs_for(first, distance),
-      part_units(parts, distance) + run_units(runs[..at + 1], distance),
-      pairs_for(map, distance),
-    )
-  } by {
-    units = part_units(parts, distance) + run_units(runs[..at], distance)
-    more = if distance != run.distance {
-      0
-    } else if run.weight == 1.0 {
-      Int(run.count)
-    } else {
-      most_pairs + 1
-    }
-
-    prove run_units(runs[..at + 1], distance) == run_units(runs[..at], distance) + more
-    if distance == run.distance {
-      counts_on_again(
-        pairs_for(first, distance),
-        units,
-        pairs_for(before, distance),
-        more,
-        pairs_for(map, distance),
-      )
-    }
-  }
-}
-
-proof fn one_more_part(first: Map<Int, F64>, map: Map<Int, F64>, parts: [List<Run>], number: Int) {
-  require 0 <= number < parts.size, has_added(first, map, parts[..number], parts[number])
-
-  claim has_added(first, map, parts[..number + 1], [])
-
-  unfold has_added(first, map, parts[..number], parts[number])
-  prove every distance: Int {
-    part_units(parts[..number + 1], distance)
-      == part_units(parts[..number], distance) + run_units(parts[number], distance)
-  }
 }
 
 proof fn runs_add_up(
@@ -487,36 +315,4 @@ proof fn runs_add_up(
     has_added(before, map, parts, [])
 
   claim is_map(map, sketches[..to])
-
-  unfold is_map(before, sketches[..from])
-  unfold are_parts(parts, sketches[from..to])
-  unfold has_added(before, map, parts, [])
-  prove every distance: Int {
-    is_tally(pairs_for(map, distance), units_at(sketches[..to], distance))
-  } by {
-    units_split(sketches, from, to, distance)
-    prove is_tally(pairs_for(before, distance), units_at(sketches[..from], distance))
-    prove counts_on(
-      pairs_for(before, distance),
-      part_units(parts, distance),
-      pairs_for(map, distance),
-    )
-    unfold counts_on(
-      pairs_for(before, distance),
-      part_units(parts, distance),
-      pairs_for(map, distance),
-    )
-  }
-}
-
-proof fn map_has_totals(map: Map<Int, F64>, found: [Total], sketches: [Sketch]) {
-  require is_map(map, sketches), found.size == map.size
-  require every at, entry in map.entry_list() {
-    found[at].distance == entry.key and identical(found[at].pairs, entry.value)
-  }
-
-  claim are_totals(found, sketches)
-
-  unfold is_map(map, sketches)
-  prove every total in found { identical(total.pairs, pairs_for(map, total.distance)) }
 }

@@ -18,28 +18,20 @@ proof fn walk_is_no_shorter(graph: Graph, walk: Walk, from: Int, to: Int) {
 
   claim has_walk(graph, from, to, total_length(walk.edges))
   claim distance(graph, from, to) <= total_length(walk.edges)
-
-  prove has_walk(graph, from, to, total_length(walk.edges)) and total_length(walk.edges) >= 0
 }
 
-pub proof fn distance_to_itself(graph: Graph, node: Int) {
-  claim distance(graph, node, node) == 0
-
-  walk_is_no_shorter(graph, Walk { edges: [] }, node, node)
-}
+pub proof fn distance_to_itself(graph: Graph, node: Int) { claim distance(graph, node, node) == 0 }
 
 pub proof fn edge_is_no_shortcut(graph: Graph, edge: Edge, to: Int) {
   require graph.has_edge(edge)
 
   claim distance(graph, edge.from, to) <= edge.length + distance(graph, edge.to, to)
 
-  distance_is_shortest(graph, edge.to, to)
   prove every walk: Walk {
     if leads(graph, walk.edges, edge.to, to) {
       distance(graph, edge.from, to) <= edge.length + total_length(walk.edges)
     }
   } by {
-    prove ([edge] + walk.edges)[1..] == walk.edges
     walk_is_no_shorter(graph, Walk { edges: [edge] + walk.edges }, edge.from, to)
   }
 }
@@ -54,7 +46,6 @@ pub proof fn holds_all_the_way(graph: Graph, from: Int, to: Int, holds: fn(Int) 
 
   claim holds(from)
 
-  distance_is_shortest(graph, from, to)
   prove every walk: Walk {
     if leads(graph, walk.edges, from, to)
         and total_length(walk.edges) == distance(graph, from, to) {
@@ -77,10 +68,8 @@ proof fn holds_along(graph: Graph, edges: [Edge], from: Int, to: Int, holds: fn(
   claim holds(from)
 
   if edges.first() is some(first) {
-    prove total_length(edges) == first.length + total_length(edges[1..])
     walk_is_no_shorter(graph, Walk { edges: edges[1..] }, first.to, to)
     edge_is_no_shortcut(graph, first, to)
-    prove is_on_the_way(graph, first, to)
     holds_along(graph, edges[1..], first.to, to, holds)
   }
 }
@@ -147,7 +136,6 @@ proof fn stays_short(graph: Graph, edge: Edge, to: Int) {
 
   claim is_short(graph, edge.from, to)
 
-  edges.edge_fits(graph, edge)
   if edge.length > 0 {
     more_are_nearer(graph, to, edge.to, distance(graph, edge.from, to), graph.node_count())
   }
@@ -170,7 +158,6 @@ pub proof fn distance_is_bounded(graph: Graph, from: Int, to: Int) {
   }
 
   holds_all_the_way(graph, from, to, node => is_short(graph, node, to))
-  more_are_nearer(graph, to, from, no_path, graph.node_count())
 }
 
 // So no distance is too long for an Int.
@@ -180,7 +167,6 @@ pub proof fn one_edge_farther(graph: Graph, edge: Edge, to: Int) {
   claim distance(graph, edge.from, to) <= edge.length + distance(graph, edge.to, to)
   claim if distance(graph, edge.to, to) < no_path { distance(graph, edge.from, to) < no_path }
 
-  edges.edge_fits(graph, edge)
   edge_is_no_shortcut(graph, edge, to)
   if distance(graph, edge.to, to) < no_path { distance_is_bounded(graph, edge.to, to) }
 }
@@ -193,8 +179,6 @@ pub proof fn a_walk_has_a_distance(graph: Graph, way: [Edge], from: Int, to: Int
   if way.first() is some(first) {
     a_walk_has_a_distance(graph, way[1..], first.to, to)
     one_edge_farther(graph, first, to)
-  } else {
-    distance_to_itself(graph, to)
   }
 }
 
@@ -214,8 +198,6 @@ pub proof fn is_in_neighborhood(graph: Graph, owner: Int, node: Int, radius: Int
   } by {
     a_walk_has_a_distance(graph, walk.edges, owner, node)
   }
-
-  prove is_at_least(graph, owner, node, radius + 1) == (shortest > radius or shortest == no_path)
 }
 
 proof fn is_filtered_in(graph: Graph, owner: Int, node: Int, radius: Int) {
