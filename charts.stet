@@ -2,7 +2,7 @@
 // here is compiled.
 
 import ./edges { Edge }
-import ./truth { Job, count_before, count_grows, is_among_lowest }
+import ./truth { Job, count_before, is_among_lowest }
 import ./walks { distance, no_path }
 
 // A job, the node in each slot, and the number that stands for no path.

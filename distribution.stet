@@ -5,7 +5,7 @@ part proofs/distribution
 import parallel
 import ./answer { Answer, is_exact_within, marked }
 import ./sketch { Entry, Sketch }
-import ./totals { Total, are_totals, is_tally, most_pairs, units_at, units_in, units_of }
+import ./totals { Total, are_totals, is_tally, most_pairs, units_at, units_of }
 
 const sketches_per_part = 1 << 14
 

@@ -10,7 +10,7 @@ import ./distance { Distance }
 import ./lanes { Lane, Near, Scope, carried, entry_for, inserted }
 import ./ranking { Source, turn_of }
 import ./sketch { Entry, Sketch, Weight }
-import ./truth { count_grows, count_steps }
+import ./truth
 import ./walks { no_path }
 
 // The slots in a block, which is small enough to stay in the cache while it's worked on.

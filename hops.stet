@@ -622,7 +622,7 @@ inline fn merge_sets(
   spec union = Union { own: set, set: now.set(node), sets: now.sets, others: linked[..degree] }
   proof knows_union(last, node, union)
   is_full = lows.merge(last.sets, node, linked, degree, edit set, edit keys)
-  proof set_has_grown(now, node, news, union, set)
+  proof set_has_grown(now, node, union, set)
   if not is_full { return false }
   proof listed_is_goal(now, node, union, keys)
   proof keys_are_in_set(now, node, keys, set)
@@ -762,10 +762,10 @@ inline fn settle(
 
   if made.add_row(keys, last.keep, hop, edit latest, edit news, proof_only(reach)) {
     lows.add(edit set, keys, proof_only(reach.turns(last.hop + 1)))
-    proof set_has_row(now, node, old news, old set, set)
+    proof set_has_row(now, node, old set, set)
   }
 
-  proof row_is_moved(now, node, old latest, latest, old news, news, set, made)
+  proof row_is_moved(now, node, old latest, latest, news, set, made)
 }
 
 inline fn prefetch_row(list: [u32], start: Int) {

@@ -2,7 +2,7 @@
 
 import ./ranking { Source, turn_of }
 import ./sketch { Entry, Weight }
-import ./truth { View, count_before, count_grows, count_steps }
+import ./truth { View, count_before }
 import ./walks { no_path }
 
 pub spec data Near { distance: Int, node: u32 }

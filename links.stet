@@ -4,7 +4,7 @@
 part proofs/links
 
 import parallel
-import ./buckets { are_rising, are_starts, bucket, bucket_at, joined }
+import ./buckets { are_rising, are_starts, bucket, joined }
 import ./edges { Edge, fits }
 
 // Node i is linked to `others[starts[i]..starts[i + 1]]`, in the order that the edges were given.

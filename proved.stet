@@ -4,9 +4,7 @@
 part proofs/proved
 
 import ./answer { Answer, is_exact_within }
-import ./distribution {
-  Distribution, Share, Step, are_steps, is_between, units_up_to, units_within,
-}
+import ./distribution { Distribution, Share, are_steps, is_between, units_up_to, units_within }
 import ./edges { Graph }
 import ./ranking
 import ./reach { has_true_distances, is_whole_where_exact, sketch_all }

@@ -7,7 +7,7 @@ import ./lowest { end_mark, has_row, is_new, lanes, turn_of }
 import ./ranking { Source }
 import ./rows { Reach, counts_hops, reach_of }
 import ./sketch { Entry, Sketch, Weight }
-import ./truth { Job, View, count_before, count_grows, is_within }
+import ./truth { Job, View, count_before, is_within }
 import ./walks { no_path }
 
 // Each time that a node's lowest change, they're written as a row of the list for that hop and the

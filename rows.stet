@@ -4,7 +4,7 @@
 import ./edges { Edge }
 import ./lowest { Goal }
 import ./ranking { turn_of }
-import ./truth { Job, count_before, count_grows, count_is_no_more, count_steps, is_within }
+import ./truth { Job, count_before, count_is_no_more, is_within }
 import ./walks { distance, no_path }
 
 // How many hops away each turn's node is, from one node, and how many turns a row holds.

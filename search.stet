@@ -14,7 +14,7 @@ import ./cells { Cells }
 import ./charts { Chart, is_arrangement }
 import ./distance { Distance }
 import ./edges { Graph }
-import ./finds { Block, Find, Report, Span, block_size, finds_in, is_unwanted }
+import ./finds { Block, Find, Report, Span, block_size, finds_in }
 import ./hops
 import ./ranking { Source }
 import ./searcher { Searcher, numbers }

@@ -920,7 +920,6 @@ proof fn row_is_moved(
   node: Int,
   before: RowId,
   latest: RowId,
-  old_news: News,
   news: News,
   set: [Plane],
   made: Advance,
@@ -946,7 +945,7 @@ proof fn goal_has_turns(reach: Reach, hop: Int, keys: [u32]) {
   rows.turns_are_lowest(reach, hop + 1)
 }
 
-proof fn set_has_row(now: Now, node: Int, news: News, before: [Plane], set: [Plane]) {
+proof fn set_has_row(now: Now, node: Int, before: [Plane], set: [Plane]) {
   spec reach = now.reach(node)
 
   require now.job.is_valid(), now.keeps_sets(node, before), set.size == before.size
@@ -1018,7 +1017,7 @@ proof fn knows_union(last: Last, node: Int, union: Union) {
   }
 }
 
-proof fn set_has_grown(now: Now, node: Int, news: News, union: Union, set: [Plane]) {
+proof fn set_has_grown(now: Now, node: Int, union: Union, set: [Plane]) {
   require now.job.is_valid(),
     now.is_union(node, union),
     now.keeps_sets(node, union.own),
