@@ -15,3 +15,23 @@ block stet > src/main.stet
 block text > expected.txt
 stet release
 out/main | diff expected.txt -
+
+# No call may make its caller prove the package's claims, which takes minutes. One would if it
+# reached a `pub` function that has a `proved require`, even in a private module.
+cat > src/main.stet <<'END'
+import my/reach { Distribution, Edge, Graph }
+
+fn main() {
+  edges = [Edge { from: 0, to: 1 }, Edge { from: 1, to: 2, length: 3 }]
+  for graph in [Graph.directed(3, edges), Graph.undirected(3, edges)] {
+    sketches = reach.sketch_all(graph, reach.random_ranks(graph.node_count(), seed: 1), k: 2)
+    own = sketches[0].only(node => node > 0)
+    Console.print("{own.count_within(1)} {own.count_reachable()} {own.closeness().value()}")
+    all = Distribution.of(sketches)
+    Console.print("{all.count_within(1)} {all.mean() is none}")
+    Console.print("{all.median() is none} {all.quantile(0.9) is none}")
+  }
+}
+END
+stet release
+grep 'not proved here, because they all belong to packages' out/main.report

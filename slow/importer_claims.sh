@@ -1,0 +1,48 @@
+#!/bin/sh
+# Releases a program whose own claims rest on the package's, so that it has to prove those again,
+# with no cache and without proofs/found/. Run it from the project's top after changing a proof.
+set -eu
+package=$PWD
+user=$(mktemp -d)
+trap 'rm -rf "$user"' EXIT
+
+stet new "$user" tool empty
+cd "$user"
+stet add "$package" my/reach
+cat > src/main.stet <<'END'
+import my/reach { Distribution, Edge, Graph, Sketch }
+
+fn graph_of(node_count: Int, edges: [Edge], is_directed: Bool) -> Graph {
+  claim if succeeds { result.node_count() == node_count }
+
+  if is_directed { Graph.directed(node_count, edges) } else { Graph.undirected(node_count, edges) }
+}
+
+fn sketches_of(graph: Graph) -> List<Sketch> {
+  claim if succeeds {
+    every owner, own in result { reach.has_true_distances(graph, owner, own) }
+  }
+
+  reach.sketch_all(graph, reach.random_ranks(graph.node_count(), seed: 1), k: 16)
+}
+
+fn odd_of(own: Sketch) -> Sketch {
+  claim every entry in result.entries { entry.node % 2 == 1 }
+
+  own.only(node => node % 2 == 1)
+}
+
+fn has_pairs(all: Distribution) -> Bool {
+  claim result == not all.steps.is_empty()
+
+  all.mean() is not none and all.quantile(0.9) is not none
+}
+
+fn main() {
+  for is_directed in [true, false] {
+    sketches = sketches_of(graph_of(2, [Edge { from: 0, to: 1 }], is_directed))
+    Console.print("{has_pairs(Distribution.of(sketches.map(own => odd_of(own))))}")
+  }
+}
+END
+stet release --fresh
