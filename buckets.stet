@@ -4,7 +4,11 @@
 part proofs/buckets
 
 // Bucket i will be `result[i]..result[i + 1]`. Each key has to be under `count`.
-pub inline fn starts_of<T: Plain>(parts: [[T]], count: Size, key: pure fn(T) -> Int) -> List<Int> {
+internal inline fn starts_of<T: Plain>(
+  parts: [[T]],
+  count: Size,
+  key: pure fn(T) -> Int,
+) -> List<Int> {
   proved require every items in parts {
     every item in items { key(item) >= 0 }
   }
@@ -36,7 +40,7 @@ pub inline fn starts_of<T: Plain>(parts: [[T]], count: Size, key: pure fn(T) -> 
 }
 
 // Writes each item's value in its bucket, and keeps the order of those that share one.
-pub inline fn deal<T: Plain, U: Plain>(
+internal inline fn deal<T: Plain, U: Plain>(
   parts: [[T]],
   starts: [Int],
   key: pure fn(T) -> Int,

@@ -96,7 +96,7 @@ fn slots_of(nodes: [u32]) -> List<u32> {
 }
 
 // `nodes` has each slot's node.
-pub fn Cells.new(graph: Graph, nodes: [u32], chart: ProofOnly<Chart>) -> Cells<D, n> {
+internal fn Cells.new(graph: Graph, nodes: [u32], chart: ProofOnly<Chart>) -> Cells<D, n> {
   proved require chart.is_valid()
     and identical(graph, chart.job.graph)
     and nodes == chart.nodes

@@ -44,7 +44,7 @@ pub fn Block.new(cell_count: Size) -> Block<D, n> {
 
 // Adds a batch's reports, which are in the order of the searches, and lowers each node's cutoff to
 // the distance of its `keep`th nearest.
-pub simd fn Block.add(
+internal simd fn Block.add(
   edit self,
   reports: [[Report<D, n>]],
   keep: Int,
@@ -192,7 +192,7 @@ data Row<D: Distance, n> { distances: [D; n], nodes: [u32; n] }
 data Weighed<D: Distance, n> { row: Row<D, n>, weights: [Weight; n] }
 
 // The sketch for each of the block's slots, whose nodes are `owners`.
-pub fn Block.into_sketches(
+internal fn Block.into_sketches(
   take self,
   owners: [u32],
   k: Int,

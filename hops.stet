@@ -56,7 +56,7 @@ pub fn can_hold(node_count: Size, k: Int) -> Bool {
   node_count < 1 << 31 and min(k, node_count) < 1 << 27
 }
 
-pub fn Spread.new(sources: [Source], k: Int, job: ProofOnly<Job>) -> Spread {
+internal fn Spread.new(sources: [Source], k: Int, job: ProofOnly<Job>) -> Spread {
   require can_hold(sources.size, k)
   proved require counts_hops(job) and identical(sources, job.sources) and k == job.k
 
@@ -133,7 +133,7 @@ fn first_rows(keys: [u32]) -> List<u32> {
 // Advances until every search has stopped, and returns true. On a graph with long paths, each hop
 // changes little but costs as much, so it returns false once it has done more work than `tolerance`
 // for each node that it found.
-pub fn Spread.finish(edit self, departures: Links, tolerance: Int) -> Bool {
+internal fn Spread.finish(edit self, departures: Links, tolerance: Int) -> Bool {
   spec job = old @job
 
   proved require @is_under_way(@job) and are_departures(@job, departures)
@@ -815,7 +815,12 @@ inline fn Advance.add_row(
 }
 
 // `length` is that of every edge.
-pub fn Spread.into_sketches(take self, sources: [Source], k: Int, length: Int) -> List<Sketch> {
+internal fn Spread.into_sketches(
+  take self,
+  sources: [Source],
+  k: Int,
+  length: Int,
+) -> List<Sketch> {
   proved require @is_done(@job)
     and identical(sources, @job.sources)
     and k == @job.k

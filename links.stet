@@ -26,7 +26,7 @@ type Shift = Int where 0 <= it < 64
 
 pub const edges_per_pile = 1 << 15
 
-pub fn Links.of(node_count: Size, edges: [Edge], under: Under, with_lengths: Bool) -> Links {
+internal fn Links.of(node_count: Size, edges: [Edge], under: Under, with_lengths: Bool) -> Links {
   proved require fits(node_count, edges)
 
   claim result.is_laid_out(node_count, with_lengths)

@@ -54,7 +54,7 @@ pub fn Merger.new(keep: Int) -> Merger {
 
 // Offers a row's keys that are under the limit, each with `flag` as its low bit. `turns` is what
 // the row holds, and `goal` is what `lowest` will return.
-pub inline fn Merger.offer(
+internal inline fn Merger.offer(
   edit self,
   rows: [u32],
   start: u32,
@@ -138,7 +138,7 @@ fn Merger.make_room(edit self, goal: ProofOnly<Goal>) {
 
 // Puts the `keep` lowest nodes on offer first among the keys, in order, and returns how many there
 // are. One is new if it was only offered as new.
-pub inline fn Merger.lowest(edit self, limit: u32, goal: ProofOnly<Goal>) -> Size {
+internal inline fn Merger.lowest(edit self, limit: u32, goal: ProofOnly<Goal>) -> Size {
   proved require @aims_at(goal) and every key in goal.keys { @holds(key) }
 
   claim @is_idle(goal.keep) and result <= @keys.size and goal.is_met_by(@keys[..result])

@@ -21,7 +21,7 @@ pub fn empty(planes: Size) -> List<Plane> {
 }
 
 // Adds the turns that fit, from keys that are in order. It stops at an end mark.
-pub inline fn add(edit set: [Plane], keys: [u32], turns: ProofOnly<List<Int>>) {
+internal inline fn add(edit set: [Plane], keys: [u32], turns: ProofOnly<List<Int>>) {
   proved require begins_with(keys, turns)
 
   claim every turn: Int {
@@ -61,7 +61,7 @@ inline fn with_bit(word: u64, bit: u32) -> u64 {
 // Adds the sets of a node and its neighbors to `own`, the node's other set, and returns whether
 // they have enough turns to fill `keys` with the lowest. `linked` begins with the neighbors, and
 // the rest of it is only prefetched.
-pub inline fn merge(
+internal inline fn merge(
   sets: [Plane],
   node: Int,
   linked: [u32],

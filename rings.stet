@@ -19,7 +19,7 @@ pub data RowId { hop: u32, start: u32 }
 const cached_keys = 1 << 14
 
 // `history` has the block's list for each hop, and `length` is that of every edge.
-pub simd fn make_sketches(
+internal simd fn make_sketches(
   history: [List<u32>],
   latest: [RowId],
   sources: [Source],

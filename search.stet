@@ -36,7 +36,7 @@ data Worker<D: Distance, n> {
   allowance: Int,
 }
 
-pub fn sketch_all(graph: Graph, sources: [Source], k: Int) -> List<Sketch> {
+internal fn sketch_all(graph: Graph, sources: [Source], k: Int) -> List<Sketch> {
   spec job = Job { graph, sources, k }
 
   proved require job.is_valid()

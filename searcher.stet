@@ -56,7 +56,7 @@ pub fn Searcher.new(cutoffs: [D], allowance: Int) -> Searcher<D, n> {
 
 // Returns how many cells have a node that's nearer to the source than its cutoff. They come first
 // in `visited`, and each has to be collected before the next search.
-pub inline fn Searcher.search(
+internal inline fn Searcher.search(
   edit self,
   cells: Cells<D, n>,
   cutoffs: [D],
@@ -82,7 +82,7 @@ pub inline fn Searcher.search(
 
 // Returns the distance from each lane of `visited[at]`, or its cutoff if that's less, and puts the
 // cell back as it was before the search. The cells from there up to `count` are still to collect.
-pub inline fn Searcher.collect(edit self, cutoffs: [D], at: Size, count: Size) -> [D; n] {
+internal inline fn Searcher.collect(edit self, cutoffs: [D], at: Size, count: Size) -> [D; n] {
   proved require at < count <= @visited.size and @has_left(cutoffs, @visited[at..count])
 
   spec first = (old @visited)[at] * n
