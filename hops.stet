@@ -234,16 +234,11 @@ fn advance_blocks(
     and news.size == latest.size
     and block_size > 0
     and set_size > 0
-  proved require history.size == latest.size.ceil_div(block_size)
-    and history.size == sets.size.ceil_div(set_size)
-  proved require every block, hops in history {
-    now.is_ready(
-      block * block_size,
-      hops,
-      chunk_of(latest, block, block_size),
-      chunk_of(sets, block, set_size),
-    )
+  proved require every block in 0..history.size {
+    block * block_size <= latest.size and block * set_size <= sets.size
   }
+
+  proved require now.are_ready(history, latest, sets, block_size, set_size)
 
   claim result.size == history.size and every block, made in result {
     now.has_moved(
@@ -256,7 +251,7 @@ fn advance_blocks(
     )
   }
 
-  all = whole(latest, sets)
+  was = as_they_are(latest, sets)
   var advances = List.filled(history.size, Advance { rows: [], found: 0, work: 0 })
   parallel.each_index(history.size, block => {
     invariant every at in 0..block {
@@ -274,15 +269,17 @@ fn advance_blocks(
     invariant every at in block * set_size..sets.size { identical(sets[at], (old sets)[at]) }
 
     spec (latest_before, news_before, sets_before) = (latest, news, sets)
-    advances[block] = advance(
+    advances[block] = advance_block(
       last,
       departures,
-      block * block_size,
-      history[block],
+      history,
+      block,
+      block_size,
+      set_size,
       edit latest.chunk_up_to(block, block_size),
       edit news.chunk_up_to(block, block_size),
       edit sets.chunk_up_to(block, set_size),
-      chunks_of(all, block, block_size, set_size),
+      was,
     )
 
     proof other_chunks_stay(latest_before, latest, block, block_size)
@@ -293,26 +290,37 @@ fn advance_blocks(
   advances
 }
 
-// A parallel pass's `proved require` can't rest on an invariant. So `advance` is given a copy of
-// its chunks as they were before the loop, which only the proof sees.
-spec data Chunks { latest: List<RowId>, sets: List<Plane> }
+// A parallel pass's `proved require` can't rest on an invariant. So each pass is given a copy of
+// the lists as they were before the loop, which only the proof sees.
+spec data Lists { latest: List<RowId>, sets: List<Plane> }
 
-inline fn whole(latest: [RowId], sets: [Plane]) -> ProofOnly<Chunks> {
-  proof_only(Chunks { latest, sets })
+inline fn as_they_are(latest: [RowId], sets: [Plane]) -> ProofOnly<Lists> {
+  proof_only(Lists { latest, sets })
 }
 
-inline fn chunks_of(
-  all: ProofOnly<Chunks>,
+fn advance_block(
+  last: Last,
+  departures: Links,
+  history: [List<List<u32>>],
   block: Int,
   block_size: Size,
   set_size: Size,
-) -> ProofOnly<Chunks> {
-  proof_only(
-    Chunks {
-      latest: chunk_of(all.latest, block, block_size),
-      sets: chunk_of(all.sets, block, set_size),
-    }
-  )
+  edit latest: [RowId],
+  edit news: [News],
+  edit sets: [Plane],
+  was: ProofOnly<Lists>,
+) -> Advance {
+  spec now = last.now()
+
+  proved require last.is_valid() and are_departures(last.job, departures)
+  proved require now.are_ready(history, was.latest, was.sets, block_size, set_size)
+  proved require news.size == latest.size
+    and identical(latest, chunk_of(was.latest, block, block_size))
+    and identical(sets, chunk_of(was.sets, block, set_size))
+
+  claim now.has_moved(block * block_size, old latest, latest, news, sets, result)
+
+  advance(last, departures, block * block_size, history[block], edit latest, edit news, edit sets)
 }
 
 fn Spread.make_sets(edit self) {
@@ -410,14 +418,11 @@ simd fn advance(
   edit latest: [RowId],
   edit news: [News],
   edit sets: [Plane],
-  was: ProofOnly<Chunks>,
 ) -> Advance {
   spec now = last.now()
 
   proved require last.is_valid() and are_departures(last.job, departures)
-  proved require news.size == latest.size and identical(latest, was.latest)
-  proved require identical(sets, was.sets)
-  proved require now.is_ready(first, history, was.latest, was.sets)
+  proved require news.size == latest.size and now.is_ready(first, history, latest, sets)
 
   claim now.has_moved(first, old latest, latest, news, sets, result)
 

@@ -532,6 +532,25 @@ spec fn Now.is_ready(
     }
 }
 
+spec fn Now.are_ready(
+  self,
+  history: [List<List<u32>>],
+  latest: [RowId],
+  sets: [Plane],
+  block_size: Int,
+  set_size: Int,
+) -> Bool {
+  opaque
+  every block, hops in history {
+    @is_ready(
+      block * block_size,
+      hops,
+      chunk_of(latest, block, block_size),
+      chunk_of(sets, block, set_size),
+    )
+  }
+}
+
 spec fn Now.has_moved(
   self,
   first: Int,
