@@ -40,6 +40,7 @@ internal fn Links.of(node_count: Size, edges: [Edge], under: Under, with_lengths
   })
 
   ranges = parallel.filled_by(range_count, number => Range.of(piles, number, shift, node_count))
+  prove every number, range in ranges { range.is_range(number, shift, node_count) }
   prove every number, range in ranges { range.has_links(number, shift, edges, under) } by {
     piles_have_all(piles, range, number, shift, edges, under)
   }
