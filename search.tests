@@ -1,8 +1,10 @@
 import random
+import tasks
 import ./edges { Edge }
 import ./model { World }
 import ./plain
 import ./ranking
+import ./reach { random_ranks }
 
 fn entries_with<D: Distance, n>(
   world: World,
@@ -51,4 +53,32 @@ test "a batch is cut short when it comes to a part of the graph that nothing pru
   ranks = List.filled_by(1200, node => (F64(node / 600) + rng.float()) / 2.0)
   expect sketch_all(world.graph(), ranking.sources(ranks), 2).map(own => own.entries)
     == plain.entries(world, ranks, 2)
+}
+
+// Pruned searches follow each edge about (k + 2) × log(n) times, and this allows half a microsecond
+// for each. A test counts time in steps, so it's the same on any machine.
+fn expect_quick(world: World, k: Int, seed: Int) {
+  (graph, ranks) = (world.graph(), random_ranks(world.node_count, seed))
+  passes = (k + 2) * u64(world.node_count).bit_width()
+  limit = 1us * ((graph.edge_count() + world.node_count) * passes) / 2
+  sketches = tasks.isolated(limits: tasks.Limits { cpu: :total(limit) }, () => {
+    sketch_all(graph, ranking.sources(ranks), k)
+  })
+
+  expect sketches.map(own => own.entries) == plain.entries(world, ranks, k)
+}
+
+test "a hub isn't searched through again each time that a slightly shorter way reaches it" {
+  // A road of towns, and a depot with a route to each that costs twice as much as the road would.
+  size = 1000
+  var edges = List.filled_by(5 * size, at => Edge { from: 1 + at % 39, to: 0, length: 8000 })
+  for town in 40..size {
+    edges.push(Edge { from: 0, to: town, length: u32(2 * town) })
+  }
+
+  for town in 41..size {
+    edges.extend([Edge { from: town - 1, to: town }, Edge { from: town, to: town - 1 }])
+  }
+
+  expect_quick(World { node_count: size, edges, is_directed: true }, 2, 1)
 }
