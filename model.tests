@@ -133,3 +133,33 @@ pub fn varied_ranks(size: Size, edit rng: random.Rng) -> List<F64> {
     else => rng.float()
   })
 }
+
+// A varied world, or a plain road, with a few hubs added. Each hub has a route to each of the first
+// nodes, at a length that rises or falls along them, and as many edges again lead to it.
+pub fn hub_world(size: Size, edit rng: random.Rng) -> World {
+  (hub_count, feeder_count) = (rng.between(1, 3), rng.between(1, 60))
+  towns = size - hub_count - feeder_count
+  var edges = if rng.chance(0.5) { varied_world(towns, edit rng).edges } else { road(towns) }
+  for hub in towns..towns + hub_count {
+    (slope, is_rising) = (rng.between(0, 3), rng.chance(0.5))
+    for town in 0..towns {
+      length = u32(1 + slope * if is_rising { town } else { towns - town })
+      edges.push(Edge { from: hub, to: town, length })
+    }
+
+    for _ in 0..rng.between(1, 6) * towns {
+      edges.push(Edge { from: size - 1 - rng.below(feeder_count), to: hub, length: u32(8 * size) })
+    }
+  }
+
+  World { node_count: size, edges, is_directed: rng.chance(0.8) }
+}
+
+fn road(size: Size) -> List<Edge> {
+  var edges = List<Edge>()
+  for to in 1..size {
+    edges.extend([Edge { from: to - 1, to }, Edge { from: to, to: to - 1 }])
+  }
+
+  edges
+}

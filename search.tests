@@ -82,3 +82,15 @@ test "a hub isn't searched through again each time that a slightly shorter way r
 
   expect_quick(World { node_count: size, edges, is_directed: true }, 2, 1)
 }
+
+test "the work is in proportion to the graph, whatever its shape and its lengths" (seed: u32) {
+  set_time_limit(120s)
+  var rng = random.new(seed)
+  world = if rng.chance(0.7) {
+    model.hub_world(800, edit rng)
+  } else {
+    model.varied_world(800, edit rng)
+  }
+
+  expect_quick(world, rng.between(1, 8), seed)
+}
