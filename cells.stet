@@ -24,6 +24,8 @@ pub data Cells<D: Distance, n> {
 
 pub fn Cells.count(self) -> Size { @within.size }
 
+pub fn Cells.exit_count(self, cell: Int) -> Int { @exit_starts[cell + 1] - @exit_starts[cell] }
+
 // The nodes in an order in which each run of `size` is closely linked. A cell starts beside earlier
 // ones, and grows by the node that has the most edges into it.
 pub fn cluster(graph: Graph, size: Int) -> List<u32> {

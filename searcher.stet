@@ -20,8 +20,9 @@ data Mark<D: Distance> {
   least: D,
 }
 
-// A sweep's work is 1 for each look at a waiting cell, and this much more for a visit. It may do as
-// much as the tolerance, on average, for each cell that it reaches.
+// A sweep's work is 1 for each look at a waiting cell, this much more for a visit, and 1 for each
+// of the exits that it goes over again. It may do as much as the tolerance, on average, for each
+// cell that it reaches.
 const visit_cost = 4
 const tolerance = 40
 
@@ -189,6 +190,7 @@ simd fn Searcher.sweep(
       cell = due[at]
       visited[count] = cell
       count += Int(not marks[cell].is_visited)
+      allowance -= Int(marks[cell].is_visited) * cells.exit_count(cell)
       visit(cells, cell, edit bounds, edit marks, edit waiting, goal)
     }
   }
