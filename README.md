@@ -71,10 +71,10 @@ The entries are about 80% of that memory. Sketching is fastest where edges are a
 These are about the code that runs, with its threads and vectors, for any graph, ranks and k. They hold whenever the calls return.
 
 **Graphs** (edges.stet)
-- `Graph.directed` and `Graph.undirected` succeed just when the node count is in range and every edge has both ends in the graph. The graph then has that many nodes, and just those edges, each both ways if it's undirected.
+- `Graph.directed` and `Graph.undirected` succeed just when the node count is from 0 to 2^31 and every edge has both ends in the graph. The graph then has that many nodes, and just those edges, each both ways if it's undirected.
 
 **Sketches** (reach.stet and sketch.stet)
-- `sketch_all` refuses just a k under 1 and ranks that it can't use, and otherwise returns one sketch for each node.
+- `sketch_all` succeeds just when k is at least 1, each node has one rank from 0 to 1, and at most k of those are under 1e-30. It then returns one sketch for each node.
 - Every distance in a sketch is the true shortest distance. A sketch has no node twice, and never its own.
 - A sketch has just those others whose rank is among the k + 1 lowest at their distance or nearer. Of two that are equally near, the lower ranked comes first.
 - An entry's weight is 1 if at most k others are as near. Otherwise, the one of those that has just k below it is the threshold. That one weighs 0, and any other weighs 1 / the threshold's rank, rounded to an F32.
@@ -92,7 +92,6 @@ These are about the code that runs, with its threads and vectors, for any graph,
 - A distribution's answers are proved right for up to 2^50 pairs, which is more than any memory holds.
 - A test is taken to give the same answer each time that it's asked about a node. The answers are proved for one call of `only`, with any table of answers as the test. They're proved for a distribution whose sketches were built together and given the same test.
 - A sketch's estimates are proved to be sums over its entries, which are the right ones. That those sums come close to the truth is only tested.
-- The limits of 2^31 nodes and of ranks under 1e-30 are constants that the claims share with the code.
 - The proofs take it that parallel work has the result of a plain loop, and that the standard library keeps its own claims.
 
 ### Reading the proofs

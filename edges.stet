@@ -214,7 +214,8 @@ internal spec fn Graph.are_hops(self, onward: Links) -> Bool {
   }
 }
 
+// The limit is written out, so that a change to the code's constant can't change the claims.
 pub spec fn fits(node_count: Int, edges: [Edge]) -> Bool {
-  0 <= node_count <= max_node_count
+  0 <= node_count <= 1 << 31
     and every edge in edges { 0 <= edge.from < node_count and 0 <= edge.to < node_count }
 }

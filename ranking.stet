@@ -114,10 +114,11 @@ fn weight_of(rank: F64) -> Weight {
   if rank < smallest_threshold { 0.0 } else { F32(1.0 / rank) }
 }
 
+// The limit is written out, so that a change to the code's constant can't change the claims.
 pub spec fn are_usable(ranks: [F64], node_count: Int, k: Int) -> Bool {
   ranks.size == node_count
     and (every rank in ranks { 0.0 <= rank <= 1.0 })
-    and ranks.count(rank => rank < smallest_threshold) <= k
+    and ranks.count(rank => rank < 1e-30) <= k
 }
 
 pub spec fn is_lower(ranks: [F64], node: Int, other: Int) -> Bool {
