@@ -90,7 +90,7 @@ These are about the code that runs, with its threads and vectors, for any graph,
 ### Where the proofs stop
 - Closeness, a mean and a quantile's share are floats. Each is proved to be its formula, worked out in floats from the true distances. How far that rounding can take it isn't proved.
 - A distribution's answers are proved right for up to 2^50 pairs, which is more than any memory holds.
-- A test is taken to give the same answer each time that it's asked about a node. The answers are proved for one call of `only`, with any table of answers as the test. They're proved for a distribution whose sketches were built together and given the same test.
+- A test is taken to give the same answer each time that it's asked about a node. The answers are proved for one call of `only`, with any table of answers as the test. They're proved for a distribution whose sketches were built together and given the same test. Counts after two calls of `only`, and over mixed sketches, are only tested.
 - A sketch's estimates are proved to be sums over its entries, which are the right ones. That those sums come close to the truth is only tested.
 - The proofs take it that parallel work has the result of a plain loop, and that the standard library keeps its own claims.
 

@@ -1,3 +1,4 @@
+import random
 import ./edges { Edge, Graph }
 import ./model { SmallEdge, SmallK, neighborhood, path, telling_radii }
 import ./reach { random_ranks, sketch_all }
@@ -90,5 +91,34 @@ test "the mean and median are those of the true distances, or are marked as esti
     expect all.median() == :exact(truth[(truth.size - 1) / 2])
   } else {
     expect all.mean() is some(:estimate(_)) and all.median() is some(:estimate(_))
+  }
+}
+
+test "sketches with their own k, ranks and two tests each are right together" (seed: u32) {
+  var rng = random.new(seed)
+  world = model.random_world(edit rng)
+  (graph, distances) = (world.graph(), world.distances())
+  var sketches = List<Sketch>(), truth = List<Int>(), first_estimated: Int? = none
+  for _ in 0..rng.between(1, 4) {
+    (owner, k) = (rng.below(world.node_count), rng.between(1, 45))
+    (divisor, least_node) = (rng.between(1, 3), rng.below(10))
+    own = sketch_all(graph, random_ranks(world.node_count, rng.below(1000)), k)[owner]
+    sketches.push(own.only(node => node % divisor == 0).only(node => node >= least_node))
+
+    others = neighborhood(owner, distances[owner], Int.max_value())
+    passing = others.filter(node => node % divisor == 0 and node >= least_node)
+    truth.append(passing.filter_map(node => distances[owner][node]))
+    if others.filter_map(node => distances[owner][node]).sorted().get(k) is some(limit) {
+      first_estimated = min(first_estimated else limit, limit)
+    }
+  }
+
+  all = Distribution.of(sketches)
+  for radius in telling_radii(distances.flatten()) {
+    if model.is_within(first_estimated, radius) {
+      expect all.count_within(radius) is :estimate(_)
+    } else {
+      expect all.count_within(radius) == :exact(F64(truth.count(distance => distance <= radius)))
+    }
   }
 }
