@@ -48,12 +48,16 @@ The true values of the two estimates are 200 and 250. demo/main.stet is a longer
 | `sketch.entries` | The nodes that it remembers, each with its distance and the number of nodes that it stands for. |
 | `Distribution.of(sketches)` | The distances from all of those nodes, or from just one. It has `count_within(radius)`, `mean()`, `median()`, `quantile(share)`, and `steps` for a histogram. |
 
+The ranks have to be independent of the graph and of any test. `random_ranks` draws from `random.new(seed)`, so give it a seed that you use for nothing else.
+
 An answer is `:exact(number)` or `:estimate(number)`, and `.value()` gives the number either way. A count is exact when at most k other nodes lie within the radius, whether or not they pass the test.
 
 ## Choosing k
 A count's typical error is at most 1 / sqrt(k - 1), which is 26% for a k of 16 and 13% for 64. It's larger with a test that few nodes pass. Sketches that were built together share their ranks, so their errors don't cancel out. To do better, raise k, or average over several seeds.
 
 On a graph of n nodes, a sketch has up to about (k + 1) × (1 + ln(n / k)) entries of 16 bytes.
+
+Don't use a huge k to get exact answers on a large graph. Beyond a few hundred, time grows as the square of k, unless edges are all equally long and paths are short. A social network of 5,000 nodes with varied lengths takes 0.6 s at a k of 256, 4 s at 1,024 and 21 s at 4,096.
 
 ## Speed
 Graphs, sketches and distributions are built on all cores, and come out the same to the last bit on any number of them. bench/main.stet times a whole job: it builds a graph, sketches it, asks each sketch five questions and takes the distribution. Build it with `stet build bench/main.stet -o tmp/bench`. It measured these on four cores:
@@ -88,7 +92,7 @@ These are about the code that runs, with its threads and vectors, for any graph,
 - `count_within` never falls as the radius grows, even by rounding. That goes for any sketch and any distribution, and for estimates too.
 
 ### Where the proofs stop
-- Closeness, a mean and a quantile's share are floats. Each is proved to be its formula, worked out in floats from the true distances. How far that rounding can take it isn't proved.
+- Closeness, a mean and a quantile's share are floats. Each is proved to be its formula, worked out in floats from the true distances. How far that rounding can take it isn't proved. Three million pairs that are all 4,000,000,007 apart can have a mean of `:exact(4000000007.0000005)`.
 - A distribution's answers are proved right for up to 2^50 pairs, which is more than any memory holds.
 - A test is taken to give the same answer each time that it's asked about a node. The answers are proved for one call of `only`, with any table of answers as the test. They're proved for a distribution whose sketches were built together and given the same test. Counts after two calls of `only`, and over mixed sketches, are only tested.
 - A sketch's estimates are proved to be sums over its entries, which are the right ones. That those sums come close to the truth is only tested.
@@ -97,13 +101,16 @@ These are about the code that runs, with its threads and vectors, for any graph,
 ### Reading the proofs
 walks.stet defines a shortest distance, ranking.stet the order of the ranks, and the files named above the rest of their claims' terms. truth.stet restates a sketch in the searches' terms. rows.stet says why hops.stet finds it, and charts.stet and lanes.stet why search.stet does. The lemmas for each module are in proofs/. Check them with `stet prove --thorough`, which takes about four minutes from scratch.
 
+A program that imports the package doesn't have to prove any of this. If its own claims rest on these, its first release proves them again, in about two minutes. slow/importer_claims.sh tries that, so run it after changing a proof.
+
 ## What's checked at run time
 - A sketch's entries are in order of distance. That's checked each time that one is built, and the proofs of its answers rest on it.
 - A quantile's share is from 0 to 1.
 - Indexes and sums that aren't proved safe.
 
 ## What's only tested
-- Sketching ends, and doesn't panic.
+- Sketching ends, and doesn't panic. With random ranks and a small k, its work is in proportion to edges × k × log(nodes).
+- A program that imports the package can be released, and the example above prints what's shown.
 - Counts and closeness are unbiased, and counts are as close as stated above, over 2,000 sets of ranks.
 - A distribution's estimates add up those of its sketches, and its median is the quantile of 0.5.
 - Entries, counts, closeness and a distribution's steps are those of the plain version in plain.tests, to the last bit, estimates included.

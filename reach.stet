@@ -31,7 +31,8 @@ pub type Share = distribution.Share
 //
 // `ranks` has a number from 0 to 1 for each node, drawn uniformly and independently at random.
 // Counts of up to `k` nodes will be exact, and larger ones are typically off by at most
-// 1 / sqrt(k - 1) of their size. Time and memory grow in proportion to `k`.
+// 1 / sqrt(k - 1) of their size. Memory grows in proportion to `k`. So does time, until `k` is in
+// the hundreds. Beyond that it grows as the square, unless edges are equally long and paths short.
 pub fn sketch_all(graph: Graph, ranks: [F64], k: Int) -> List<Sketch> fails RankError | KTooSmall {
   claim succeeds == (k >= 1 and ranking.are_usable(ranks, graph.node_count(), k))
   claim if succeeds { result.size == graph.node_count() }
@@ -65,6 +66,9 @@ KTooSmall is Shown {
 }
 
 // Returns a rank for each node. The same seed always gives the same ranks.
+//
+// They're the floats that `random.new(seed)` gives, so don't draw the graph, or which nodes pass a
+// test, from that seed too. The estimates would be far off.
 pub fn random_ranks(node_count: Size, seed: Int) -> List<F64> {
   var rng = random.new(seed)
   List.filled_by(node_count, _ => rng.float())
