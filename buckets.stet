@@ -17,8 +17,6 @@ internal inline fn starts_of<T: Plain>(
 
   var starts = List.filled(count + 1, 0)
   for number, items in parts {
-    invariant are_sizes(starts, joined(parts[..number]), key)
-
     for at, item in items {
       invariant are_sizes(starts, joined(parts[..number]) + items[..at], key)
 
@@ -55,8 +53,6 @@ internal inline fn deal<T: Plain, U: Plain>(
 
   var next = copy starts[..starts.size - 1]
   for number, items in parts {
-    invariant is_dealt(out, starts, next, joined(parts[..number]), key, value)
-
     for at, item in items {
       invariant is_dealt(out, starts, next, joined(parts[..number]) + items[..at], key, value)
 

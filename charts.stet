@@ -189,14 +189,6 @@ proof fn reached_by_edge(chart: Chart, cutoffs: [Int], turn: Int, found: [Int], 
   if chart.wants(from, turn) {
     rest = chart.distances(to)[turn]
     truth.reaches_through(chart.job, edge, rest)
-    truth.count_is_no_more(
-      chart.distances(to),
-      rest,
-      chart.distances(from),
-      rest + edge.length,
-      turn,
-    )
-    prove chart.wants(to, turn)
     wanted_is_under_cutoff(chart, to, turn, cutoffs[to])
   }
 }
@@ -214,10 +206,7 @@ pub proof fn search_is_fair(chart: Chart, cutoffs: [Int], turn: Int, found: [Int
   claim slot < cutoffs.size and chart.is_fair(slot, turn, found[slot])
   claim if chart.wants(slot, turn) { found[slot] < cutoffs[slot] }
 
-  unfold chart.gap(slot, chart.slot_of(source))
-  prove chart.is_backed(slot, turn, cutoffs[slot], chart.job.keep())
   if chart.wants(slot, turn) {
-    has_one_node(chart, slot)
     wanted_is_under_cutoff(chart, slot, turn, cutoffs[slot])
     prove every edge: Edge {
       if walks.is_on_the_way(chart.job.graph, edge, source)

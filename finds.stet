@@ -429,8 +429,6 @@ inline fn insert<D: Distance, n>(
       if i < at { sighted.leaves(old rows, group, i, row) } else { row == (old rows)[i] }
     }
 
-    invariant every i in 0..group { sighted.carries(old rows, i, at, moving[i]) }
-
     var here = rows[at]
     for member in 0..group {
       invariant sighted.leaves(old rows, member, at, here)

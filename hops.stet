@@ -254,21 +254,6 @@ fn advance_blocks(
   was = as_they_are(latest, sets)
   var advances = List.filled(history.size, Advance { rows: [], found: 0, work: 0 })
   parallel.each_index(history.size, block => {
-    invariant every at in 0..block {
-      now.has_moved(
-        at * block_size,
-        chunk_of(old latest, at, block_size),
-        chunk_of(latest, at, block_size),
-        chunk_of(news, at, block_size),
-        chunk_of(sets, at, set_size),
-        advances[at],
-      )
-    }
-
-    invariant every at in block * block_size..latest.size { latest[at] == (old latest)[at] }
-    invariant every at in block * set_size..sets.size { identical(sets[at], (old sets)[at]) }
-
-    spec (latest_before, news_before, sets_before) = (latest, news, sets)
     advances[block] = advance_block(
       last,
       departures,
@@ -281,10 +266,6 @@ fn advance_blocks(
       edit sets.chunk_up_to(block, set_size),
       was,
     )
-
-    proof other_chunks_stay(latest_before, latest, block, block_size)
-    proof other_chunks_stay(news_before, news, block, block_size)
-    proof other_chunks_stay(sets_before, sets, block, set_size)
   })
 
   advances
@@ -446,8 +427,6 @@ simd fn advance(
 
     spec node = first + place
     spec before = Block { latest, news, sets, made }
-    spec listed = offers[..count]
-    spec earlier = merges
     proof finds_place(now, first, old latest, before, stages, place)
     proof knows_node(last, departures, node)
     news[place] = News { start: 0, limit: own.limit }
@@ -507,7 +486,6 @@ simd fn advance(
     (limit, end) = list_offers(last, first + place, own.limit, others, from, to, edit offers, count)
     spec stage: Stage = if end > count { :waiting } else { :moved }
     proof if end == count {
-      no_offer_is_still(last, node, limit)
       stays_put(now, node, latest[place], news[place], set_of(sets, place, planes), made)
     }
 
@@ -522,18 +500,13 @@ simd fn advance(
       stage,
     )
     spec stages = stages.with_item_at(place, stage)
-    if end > count {
-      merges.push(Merge { place, limit, end })
-      proof one_more_merge(last, first, earlier, listed, Merge { place, limit, end }, offers[..end])
-    }
+    if end > count { merges.push(Merge { place, limit, end }) }
 
     count = end
   }
 
   var merger = Merger.new(keep), done: Size = 0
   for number, Merge { place, limit, end } in merges {
-    invariant now.is_at(first, old latest, Block { latest, news, sets, made }, stages)
-      and stages.size == latest.size
     invariant (every stage in stages { stage is not :untouched })
       and are_waiting(stages, merges[number..])
     invariant merger.is_idle(keep) and done == start_of(merges, number)
@@ -542,13 +515,9 @@ simd fn advance(
       prefetch_row(history[latest[coming.place].hop], latest[coming.place].start)
     }
 
-    spec node = first + place
     spec before = Block { latest, news, sets, made }
     proof first_is_waiting(stages, merges, number)
     proof finds_place(now, first, old latest, before, stages, place)
-    proof finds_merge(last, first, merges, offers[..count], number)
-    prove has_latest(history, latest[place], now.reach(node), now.hop)
-    prove offers[..count][done..end] == offers[done..end]
     size = merge_rows(
       last,
       first + place,
@@ -562,7 +531,6 @@ simd fn advance(
     )
     done = end
     keys = merger.keys[..size]
-    proof chunk_is_set(sets, place, planes)
     settle(
       last,
       first + place,

@@ -209,13 +209,6 @@ proof fn knows_count(scope: Scope, lane: Lane, turn: Int, at: Int, radius: Int) 
     == (scope.distance_at(lane, at) <= radius)
 }
 
-proof fn nearest_rise(scope: Scope, lane: Lane, turn: Int) {
-  require scope.has_shape(lane), scope.has_nearest(lane, turn), scope.endless > 0
-
-  claim lane.nearest.sorted((a, b) => a.distance < b.distance)
-  claim every near in lane.nearest { 0 <= near.distance <= lane.edge }
-}
-
 pub proof fn takes_blanks(scope: Scope, lane: Lane, turn: Int, longer: [Near]) {
   require scope.is_valid(),
     scope.is_lane(lane, turn),
@@ -237,15 +230,6 @@ pub proof fn skips(scope: Scope, lane: Lane, from: Int, to: Int) {
   claim scope.is_lane(lane, to)
 
   if from < to { skips(scope, lane, from, to - 1) }
-}
-
-proof fn skips_one(scope: Scope, lane: Lane, turn: Int) {
-  require scope.is_valid(),
-    scope.is_lane(lane, turn),
-    0 <= turn < scope.view.sources.size,
-    not scope.view.keeps(turn)
-
-  claim scope.is_lane(lane, turn + 1)
 }
 
 // Where a node goes in a list that's in order.
@@ -321,8 +305,6 @@ pub proof fn takes_find(scope: Scope, lane: Lane, turn: Int, found: Int) {
     keeps_counts(change)
     keeps_out(change)
     keeps_all(change)
-  } else {
-    skips_one(scope, lane, turn)
   }
 }
 
@@ -401,26 +383,8 @@ proof fn keeps_counts(change: Change) {
   prove every at in 0..scope.view.k + 1 {
     every radius in 0..scope.endless { scope.counts_at(next, turn + 1, at, radius) }
   } by {
-    moves_one_down(change, at)
     if at > 0 { knows_count(scope, lane, turn, at - 1, radius) }
   }
-}
-
-proof fn moves_one_down(change: Change, at: Int) {
-  spec (scope, lane) = (change.scope, change.lane)
-
-  require change.is_valid(), 0 <= at <= scope.view.k
-
-  claim scope.distance_at(change.next, at)
-    == min(scope.distance_at(lane, at), max(scope.distance_at(lane, at - 1), change.near.distance))
-}
-
-proof fn weighs_entry(scope: Scope, entry: Entry, turn: Int) {
-  require scope.is_valid(),
-    scope.is_held(near_of(entry), turn),
-    scope.is_weight(entry.weight, entry.distance)
-
-  claim scope.view.is_entry(entry)
 }
 
 proof fn comes_first(scope: Scope, entry: Entry, entries: [Entry]) {
@@ -441,10 +405,8 @@ proof fn keeps_out(change: Change) {
 
   if lane.count >= k {
     entry = next.out[0]
-    prove identical(next.out, [entry] + lane.out) and near_of(entry) == change.pushed
     knows_count(scope, lane, turn, k - 1, entry.distance)
     knows_count(scope, lane, turn, k, entry.distance)
-    if change.place != k { weighs_entry(scope, entry, turn) }
 
     comes_first(scope, entry, lane.out)
   }
@@ -490,9 +452,7 @@ proof fn lists_from(scope: Scope, lane: Lane, at: Int) {
       later = scope.entries_from(lane, at + 1)
       entry = entries[0]
       prove identical(entries, [entry] + later) and near_of(entry) == lane.nearest[at]
-      nearest_rise(scope, lane, size)
       knows_count(scope, lane, size, scope.view.k, entry.distance)
-      if entry.distance != lane.edge { prove scope.view.is_entry(entry) }
 
       comes_first(scope, entry, later)
     }

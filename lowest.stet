@@ -209,6 +209,7 @@ inline fn by_marks(edit keys: [u32], count: Size, edit marks: [u8], keep: Int) -
 
   var size: Size = 0
   for at in 0..marks.size / 64 {
+    // The keys so far are the nodes on offer that come before this word, each once.
     invariant size <= keys.size and are_distinct_under(keys[..size], offered, at * 64)
 
     some_marks = marks[at * 64..][..64]

@@ -168,10 +168,7 @@ internal inline fn merge(
         )
         spec done = bit + 1
         left = masks.clear_first_set_bit(left)
-        if size == keys.size {
-          proof listed_are_taken(union, own, keys, first + done, (plane + 1) * plane_turns)
-          return true
-        }
+        if size == keys.size { return true }
       }
     }
   }

@@ -182,8 +182,6 @@ pub proof fn lowest_of_all_is_still(reach: Reach, hop: Int) {
   claim reach.is_still(hop)
 
   turns_are_lowest(reach, hop)
-  prove count_before(reach.hops, reach.keep - 1, hop) == reach.keep - 1
-    and reach.has(reach.keep - 1, hop)
   prove every turn in reach.turns(hop + 1) { reach.has(turn, hop) } by {
     was_passed_on(reach, reach, hop, turn)
   }
@@ -285,7 +283,6 @@ pub proof fn neighbor_feeds(job: Job, node: Int, others: [u32], other: u32, hop:
   prove every turn in 0..job.size() {
     if reach_of(job, other).has(turn, hop) { reach_of(job, node).has(turn, hop + 1) }
   } by {
-    hops_compare_as_distances(job, other, turn, hop)
     walks.one_edge_farther(job.graph, edge, job.sources[turn].node)
   }
 }
@@ -325,9 +322,6 @@ proof fn first_edge_passes_on(job: Job, edge: Edge, others: [u32], hop: Int, tur
     and others.has(u32(edge.to))
     and reach_of(job, edge.to).passes_on(turn, hop)
 
-  prove edge.length == job.graph.longest_length()
-
-  hops_are_distances(job, edge.from, turn)
   hops_are_distances(job, edge.to, turn)
   neighbor_feeds(job, edge.from, others, u32(edge.to), hop)
   was_passed_on(reach_of(job, edge.to), reach_of(job, edge.from), hop, turn)

@@ -288,25 +288,12 @@ inline fn visit<D: Distance, n, Q: Queue>(
   marks[cell] = Mark { entered: 0, is_visited: true, least: D.endless }
   distances = spread(cells.within[cell], entered, bounds.chunk(cell, n), goal, Int(cell) * n)
   edit own = bounds.chunk(cell, n)
-  for lane in 0..n {
-    invariant every at in 0..n {
-      own[at]
-        == if at < lane {
-          min((old bounds)[cell * n + at], distances[at])
-        } else {
-          (old bounds)[cell * n + at]
-        }
-    }
-
-    own[lane] = min(own[lane], distances[lane])
-  }
+  for lane in 0..n { own[lane] = min(own[lane], distances[lane]) }
 
   spec (inner_bounds, inner_marks) = (bounds, marks)
   proof stays_sound(goal, old bounds, old marks, bounds, marks, cell, distances)
   all_exits = cells.exits[cells.exit_starts[cell]..cells.exit_starts[Int(cell) + 1]]
   for at, exits in all_exits {
-    invariant goal.has_grown(inner_bounds, inner_marks, bounds, marks, n)
-      and has_queued(inner_marks, old queue, marks, queue)
     invariant every done in 0..at { is_left_by(all_exits[done], distances, bounds) }
 
     spec (bounds_before, marks_before, queue_before) = (bounds, marks, queue)

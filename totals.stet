@@ -119,6 +119,7 @@ fn by_runs(sketches: [Sketch], part_size: Size) -> List<Total> {
   var pairs_at = Map<Int, F64>(), found = List<List<Run>>(), done: Size = 0
   spec var added = 0
   while done < sketches.size {
+    // The adding is always one lot behind the finding.
     invariant 0 <= added <= done <= sketches.size
       and is_map(pairs_at, sketches[..added])
       and are_parts(found, sketches[added..done])

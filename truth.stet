@@ -186,7 +186,6 @@ pub proof fn counts_without_owner(job: Job, owner: Int, turn: Int, radius: Int) 
     == count_before(job.view(owner).distances, turn, radius)
       + Int(turn_of(job.sources, owner) < turn)
 
-  has_one_turn(job, owner)
   if turn > 0 { counts_without_owner(job, owner, turn - 1, radius) }
 }
 

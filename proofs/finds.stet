@@ -123,18 +123,6 @@ spec fn are_backed<D: Distance, n>(chart: Chart, first: Int, rows: [[D; n]], tur
   every at, row in rows { is_backed(chart, first, row, turn, at + 1) }
 }
 
-proof fn stay_backed<D: Distance, n>(
-  chart: Chart,
-  first: Int,
-  rows: [[D; n]],
-  turn: Int,
-  later: Int,
-) {
-  require are_backed(chart, first, rows, turn), 0 <= turn <= later
-
-  claim are_backed(chart, first, rows, later)
-}
-
 proof fn nothing_is_added<D: Distance, n>(
   span: Span,
   block: Block<D, n>,
@@ -160,7 +148,6 @@ proof fn nothing_is_added<D: Distance, n>(
       all_finds(block.batches, cell),
       span.to,
     )
-    stay_backed(span.chart, span.first + cell * n, rows, span.from, span.to)
   }
 }
 
@@ -309,7 +296,6 @@ proof fn carries_on<D: Distance, n>(
 
   knows_find(span, finds, at)
   unfold is_backed(span.chart, span.first, old_here, from, count)
-  unfold span.carries(finds, at, old_moving, count)
   prove every lane in 0..n {
     span.chart.is_backed(span.first + lane, to, here[lane].number(), count)
   }

@@ -22,17 +22,6 @@ spec fn chunk_of<T: Exact>(items: [T], number: Int, size: Int) -> [T] {
   }
 }
 
-proof fn other_chunks_stay<T: Exact>(before: [T], after: [T], number: Int, size: Int) {
-  require before.size == after.size, size > 0
-  require every at in 0..after.size {
-    number * size <= at < number * size + size or identical(after[at], before[at])
-  }
-
-  claim every other: Int {
-    other == number or identical(chunk_of(after, other, size), chunk_of(before, other, size))
-  }
-}
-
 proof fn as_many_chunks(count: Int, size: Int, planes: Int) {
   require count >= 0, size > 0, planes > 0
 
@@ -760,7 +749,6 @@ proof fn nothing_moved(
 
   claim moved.is_done(job)
 
-  prove every made in advances { made.found == 0 }
   prove every node in 0..job.size() {
     reach_of(job, node).is_still(before.hop) and moved.latest[node] == before.latest[node]
   } by {
@@ -1183,12 +1171,6 @@ proof fn ends_offers(last: Last, node: Int, others: [u32], offers: [Offer], limi
   }
 }
 
-proof fn no_offer_is_still(last: Last, node: Int, limit: u32) {
-  require last.are_offers(node, [], limit)
-
-  claim reach_of(last.job, node).is_still(last.hop)
-}
-
 spec fn start_of(merges: [Merge], number: Int) -> Int {
   if 0 < number <= merges.size { merges[number - 1].end } else { 0 }
 }
@@ -1202,29 +1184,6 @@ spec fn Last.are_merges(self, first: Int, merges: [Merge], offers: [Offer]) -> B
   opaque
   start_of(merges, merges.size) == offers.size
     and every number, merge in merges { @is_merge(first, merge, start_of(merges, number), offers) }
-}
-
-proof fn finds_merge(last: Last, first: Int, merges: [Merge], offers: [Offer], number: Int) {
-  require last.are_merges(first, merges, offers), 0 <= number < merges.size
-
-  claim last.is_merge(first, merges[number], start_of(merges, number), offers)
-}
-
-proof fn one_more_merge(
-  last: Last,
-  first: Int,
-  merges: [Merge],
-  before: [Offer],
-  merge: Merge,
-  offers: [Offer],
-) {
-  require last.are_merges(first, merges, before),
-    before.size <= offers.size,
-    identical(offers[..before.size], before),
-    merge.end == offers.size
-  require last.are_offers(first + merge.place, offers[before.size..], merge.limit)
-
-  claim last.are_merges(first, merges + [merge], offers)
 }
 
 // Whether the places that wait are just those of these merges.

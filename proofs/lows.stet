@@ -72,22 +72,6 @@ proof fn one_more_key(
     and has_rest(masks.clear_first_set_bit(left), after, bit + 1)
 }
 
-proof fn listed_are_taken(union: Union, own: [Plane], keys: [u32], listed: Int, taken: Int) {
-  require union.is_taken(own, taken),
-    keys.is_empty() or union.is_listed(keys, listed),
-    listed <= taken
-
-  claim every turn: Int {
-    if has_turn(union.own, turn) { has_turn(own, turn) }
-  }
-
-  claim every turn: Int {
-    if has_turn(own, turn) { union.has(turn) }
-  }
-
-  claim every key in keys { has_turn(own, key / 2) }
-}
-
 proof fn word_is_merged(union: Union, plane: Int, word: Int, shown: u64, before: u64, after: u64) {
   spec first = plane * plane_turns + word * 64
 

@@ -129,7 +129,6 @@ proof fn exact_part_is_whole(job: Job, owner: Int, own: Sketch) {
   knows_sketch(job, owner, own)
   prove every entry in own.entries { entry.weight == 1.0 or entry.distance >= limit } by {
     if entry.distance < limit {
-      is_small_before_estimates(job, owner, own, entry.distance)
       truth.count_grows(
         view.distances,
         turn_of(job.sources, entry.node),
@@ -228,13 +227,6 @@ proof fn ranks_are_lowest(job: Job, ranks: [F64], owner: Int, own: Sketch) {
         and count_lower(job.graph, ranks, owner, radius, node) <= job.k)
   } by {
     counts_lower_ranks(job, ranks, owner, distance(job.graph, owner, node), node)
-  }
-
-  prove every j in 0..own.entries.size {
-    every i in 0..j {
-      not (own.entries[j].distance == own.entries[i].distance
-        and is_lower(ranks, own.entries[j].node, own.entries[i].node))
-    }
   }
 }
 

@@ -187,7 +187,6 @@ proof fn key_is_for_ring(job: Job, owner: Int, key: u32, at: Int, hop: Int) {
   claim is_key_for_ring(key, at, job.view(owner), ranking.turn_of(job.sources, owner), radius)
 
   truth.has_one_turn(job, owner)
-  rows.hops_are_distances(job, owner, turn)
   counts_agree(job, owner, turn, hop)
   truth.counts_without_owner(job, owner, turn, radius)
 }

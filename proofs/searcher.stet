@@ -620,7 +620,6 @@ proof fn ends_visit<D: Distance, n>(
   } by {
     (from, to) = (goal.chart.slot_of(edge.from), goal.chart.slot_of(edge.to))
     knows_growth(goal, inner_bounds, inner_marks, bounds, marks, to, n)
-    prove bounds[from] <= old_bounds[from]
     if to / n == cell {
       follows_edge(goal, table, all_exits, cell, distances, bounds, edge)
     }

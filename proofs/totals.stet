@@ -171,13 +171,6 @@ proof fn takes_run(
   }
 
   claim are_runs(runs, sketches, entries[..end])
-
-  prove every distance: Int {
-    agrees(
-      run_units(runs, distance),
-      units_at(sketches, distance) + units_in(entries[..end], distance),
-    )
-  }
 }
 
 proof fn takes_sketch(runs: [Run], sketches: [Sketch], at: Int) {

@@ -116,15 +116,6 @@ spec fn count_nearer(graph: Graph, to: Int, limit: Int, count: Int) -> Int {
   count_nearer(graph, to, limit, count - 1) + Int(distance(graph, count - 1, to) < limit)
 }
 
-proof fn more_are_nearer(graph: Graph, to: Int, node: Int, limit: Int, count: Int) {
-  require 0 <= node, distance(graph, node, to) < limit
-
-  claim count_nearer(graph, to, distance(graph, node, to), count) + Int(node < count)
-    <= count_nearer(graph, to, limit, count)
-
-  if count > 0 { more_are_nearer(graph, to, node, limit, count - 1) }
-}
-
 spec fn is_short(graph: Graph, node: Int, to: Int) -> Bool {
   distance(graph, node, to)
     <= graph.longest_length()
@@ -135,10 +126,6 @@ proof fn stays_short(graph: Graph, edge: Edge, to: Int) {
   require is_on_the_way(graph, edge, to), is_short(graph, edge.to, to)
 
   claim is_short(graph, edge.from, to)
-
-  if edge.length > 0 {
-    more_are_nearer(graph, to, edge.to, distance(graph, edge.from, to), graph.node_count())
-  }
 }
 
 // Each edge on the way adds at most the longest length, and unless it adds nothing, it passes one
