@@ -99,9 +99,9 @@ These are about the code that runs, with its threads and vectors, for any graph,
 - The proofs take it that parallel work has the result of a plain loop, and that the standard library keeps its own claims.
 
 ### Reading the proofs
-walks.stet defines a shortest distance, ranking.stet the order of the ranks, and the files named above the rest of their claims' terms. truth.stet restates a sketch in the searches' terms. rows.stet says why hops.stet finds it, and charts.stet and lanes.stet why search.stet does. The lemmas for each module are in proofs/. Check them with `stet prove --thorough`, which takes about four minutes from scratch.
+walks.stet defines a shortest distance, ranking.stet the order of the ranks, and the files named above the rest of their claims' terms. truth.stet restates a sketch in the searches' terms. rows.stet says why hops.stet finds it, and charts.stet and lanes.stet why search.stet does. The lemmas for each module are in proofs/. Check them with `stet prove --thorough`, which takes about two minutes from scratch.
 
-A program that imports the package doesn't have to prove any of this. If its own claims rest on these, its first release proves them again, in about two minutes. slow/importer_claims.sh tries that, so run it after changing a proof.
+A program that imports the package doesn't have to prove any of this. If its own claims rest on these, its first release proves them again, which takes nearly as long. slow/importer_claims.sh tries that, so run it after changing a proof.
 
 ## What's checked at run time
 - A sketch's entries are in order of distance. That's checked each time that one is built, and the proofs of its answers rest on it.
