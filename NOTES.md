@@ -1,13 +1,7 @@
 # Notes
 
 ## Open questions
-- **Does a node count itself?** SPEC.md says "others", so it doesn't. With a sketch parameter of k, a count is exact while at most k *others* lie within the radius.
-- **How many are "the few lowest" ranks?** k + 1. With only k, a sketch couldn't tell a neighborhood of exactly k from a larger one, and so couldn't mark the first as exact and the second as an estimate.
-- **What is the neighborhood when a test is given?** All the nodes within the radius, whether or not they pass. Two doctors among a thousand neighbors are an estimate, since the sketch can't know of the doctors that it left out.
-- **Which closeness?** The harmonic kind, the sum of 1 / distance, since it still means something when a node can't reach all the others.
-- **Does a k in the thousands have to be fast?** SPEC.md speaks of small sketches, so it isn't. With varied lengths or long paths, each node that a sketch finds costs up to k steps. A node with 200,000 edges of varied lengths takes 29 s at a k that keeps them all. A heap for a large k would mend that, and would need new proofs for finds.stet.
 - **May the ranks for a seed change?** `random_ranks(n, seed)` gives the same numbers as `random.new(seed)`. A user who picks a tenth of the nodes with that seed picks the lowest ranked, and gets a count that's nearly ten times too high. Mixing a constant into the seed would prevent it, but would change every estimate that a user has repeated from a seed. So README.md only warns of it.
-- **Can a rounded number be exact?** A closeness or a mean is marked exact when no node was left out, though its last digits may be rounded. The alternative is to mark only counts and quantiles as exact.
 
 ## Rules that must always hold
 1. Every distance in a sketch is the true shortest distance.
@@ -19,6 +13,12 @@
 7. A program that imports the package can be released without proving the package's claims.
 
 ## Other rules
+- A node doesn't count itself. With a sketch parameter of k, a count is exact while at most k *others* lie within the radius.
+- SPEC.md's "few lowest" ranks are the k + 1 lowest. With only k, a sketch couldn't tell a neighborhood of exactly k from a larger one.
+- A test doesn't change the neighborhood that decides whether a count is exact. Two doctors among a thousand neighbors are an estimate, since the sketch can't know of the doctors that it left out.
+- Closeness is the harmonic kind, the sum of 1 / distance, which still means something when a node can't reach all the others.
+- Exact means that no node was left out, so a closeness or a mean is exact though its last digits are rounded.
+- A k in the thousands needn't be fast. README.md gives the cost.
 - In a directed graph, a sketch counts the nodes that its node can reach. To count those that can reach it, swap the ends of the edges.
 - Loops, repeated edges and edges of length 0 are allowed. A node at distance 0 is counted, but adds nothing to closeness.
 - A graph has at most 2^31 nodes, so that every distance fits in an Int.
