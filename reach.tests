@@ -9,6 +9,17 @@ test "random ranks repeat for a seed, and are accepted" {
   expect ranking.check(ranks, 100, 1) succeeds
 }
 
+test "more nodes leave the earlier ranks as they were" {
+  expect random_ranks(5, 7) == random_ranks(9, 7)[..5] and random_ranks(5, 7) != random_ranks(5, 8)
+  expect random_ranks(0, 7).is_empty()
+}
+
+test "any Int is a seed" {
+  ranks = random_ranks(100, each(0, -1, Int.min_value(), Int.max_value()))
+  expect ranks.size == 100 and ranks.all(rank => 0.0 <= rank <= 1.0)
+  expect ranking.check(ranks, 100, 1) succeeds
+}
+
 // The sketch that SPEC.md describes, straight from a node's true distances.
 fn plain_entries(owner: Int, distances: [Int?], ranks: [F64], k: Int) -> List<Entry> {
   others = List
@@ -119,4 +130,14 @@ test "every answer is the plain version's, on graphs that are split among the co
   var rng = random.new(each(0..24))
   world = model.varied_world(rng.between(1000, 2500), edit rng)
   expect_plain_answers(world, model.varied_ranks(world.node_count, edit rng), rng.between(1, 4))
+}
+
+test "ranks that a user supplies are used as they are" {
+  edges = List.filled_by(1000, node => Edge { from: node, to: (node + 1) % 1000 })
+  var rng = random.new(1)
+  ranks = List.filled_by(1000, _ => rng.float())
+  sketches = sketch_all(Graph.undirected(1000, edges), ranks, 16)
+  expect sketches[0].count_within(3) == :exact(6.0)
+  expect sketches[0].count_within(100) is :estimate(count) and count.round() == 143.0
+  expect Distribution.of(sketches).median() is some(:estimate(236))
 }
