@@ -58,3 +58,58 @@ test "lengths that are drawn from the ranks' seed don't bias a count" {
 
   expect 0.9 <= ratio <= 1.1
 }
+
+// Another seed that a program might use beside the ranks'.
+type OtherSeed =
+  | near(i8)
+  | fixed(u16)
+  | multiple(i8)
+  | flipped_bit(Bit)
+  | complement
+  | drawn_from_it
+
+type Bit = Int where 0 <= it < 64
+
+fn OtherSeed.beside(self, seed: Int) -> i128 {
+  match self {
+    :near(step) => i128(seed) + step
+    :fixed(other) => other
+    :multiple(factor) => i128(seed) * factor
+    :flipped_bit(bit) => u64.wrap(seed) ^ (u64(1) << bit)
+    :complement => ~seed
+    :drawn_from_it => {
+      var rng = random.new(seed)
+      rng.next()
+    }
+  }
+}
+
+fn floats(take rng: random.Rng, count: Size) -> List<F64> {
+  List.filled_by(count, _ => rng.float())
+}
+
+test "ranks are unrelated to whatever a program draws from an ordinary seed" (
+  seed: Int,
+  other: OtherSeed,
+  index: i16,
+) {
+  set_time_limit(120s)
+  size = 1500
+  ranks = Set.of(random_ranks(size, seed).map(rank => rank.bits()))
+  own = sketch_of_hub(0, List.filled(size - 1, 1), seed, 300)
+  for data_seed in [i128(seed), other.beside(seed)] {
+    ways = [
+      floats(random.new(data_seed), size),
+      floats(random.stream(data_seed, index), size),
+      List.filled_by(size, node => floats(random.stream(data_seed, index + node), 1)[0]),
+    ]
+
+    for draws in ways {
+      // A program may skip draws, or make several for each node, so none may be any node's rank.
+      expect not draws.any(draw => ranks.has(draw.bits()))
+
+      // The typical error is 7%, so bad luck doesn't come near this.
+      expect 0.5 <= ratio_for_marks(own, draws.map(draw => draw < 0.5)) <= 1.5
+    }
+  }
+}
