@@ -1,7 +1,7 @@
 # Notes
 
 ## Open questions
-- **May the ranks for a seed change?** `random_ranks(n, seed)` gives the same numbers as `random.new(seed)`. A user who picks a tenth of the nodes with that seed picks the lowest ranked, and gets a count that's nearly ten times too high. Mixing a constant into the seed would prevent it, but would change every estimate that a user has repeated from a seed. So README.md only warns of it.
+None.
 
 ## Rules that must always hold
 1. Every distance in a sketch is the true shortest distance.
@@ -11,6 +11,9 @@
 5. A node remembers just those others whose rank is among the k + 1 lowest at that distance or nearer.
 6. Estimates aren't biased: over random ranks, a count's average is the true count.
 7. A program that imports the package can be released without proving the package's claims.
+8. Estimates aren't biased by a program's using the ranks' seed for its graph or its test too. The ranks are unrelated to what `random.new` and `random.stream` give for that seed, or any other ordinary one.
+9. The same seed always gives the same ranks, each from 0 to 1, and a larger node count leaves the earlier nodes' ranks as they were.
+10. Ranks that a user supplies are used just as they're given.
 
 ## Other rules
 - A node doesn't count itself. With a sketch parameter of k, a count is exact while at most k *others* lie within the radius.

@@ -29,9 +29,9 @@ fn main() {
 ```
 ```text
 6 within 3
-about 143 within 100
+about 261 within 100
 4 of those within 3 are odd
-the median distance is about 236
+the median distance is about 251
 ```
 The true values of the two estimates are 200 and 250. demo/main.stet is a longer example. Build it with `stet build demo/main.stet -o tmp/demo`.
 
@@ -39,7 +39,7 @@ The true values of the two estimates are 200 and 250. demo/main.stet is a longer
 | Call | What it gives |
 |-|-|
 | `Graph.directed(node_count, edges)`, `Graph.undirected(…)` | A graph of nodes numbered from 0. Lengths are whole numbers that fit a u32, so scale any that aren't. |
-| `random_ranks(node_count, seed)` | A rank for each node. You can supply your own, drawn uniformly and independently from 0 to 1. |
+| `random_ranks(node_count, seed)` | A rank for each node. Any Int is a seed, and always gives the same ranks. A larger node count only adds more. You can supply your own, drawn uniformly and independently from 0 to 1. |
 | `sketch_all(graph, ranks, k)` | A list with each node's sketch. |
 | `sketch.count_within(radius)` | How many other nodes it can reach at that distance or nearer. |
 | `sketch.count_reachable()` | How many it can reach at all. |
@@ -48,7 +48,7 @@ The true values of the two estimates are 200 and 250. demo/main.stet is a longer
 | `sketch.entries` | The nodes that it remembers, each with its distance and the number of nodes that it stands for. |
 | `Distribution.of(sketches)` | The distances from all of those nodes, or from just one. It has `count_within(radius)`, `mean()`, `median()`, `quantile(share)`, and `steps` for a histogram. |
 
-The ranks have to be independent of the graph and of any test. `random_ranks` draws from `random.new(seed)`, so give it a seed that you use for nothing else.
+The ranks have to be independent of the graph and of any test, so don't build either from the ranks themselves, or from the numbers that you drew your own ranks from. Those of `random_ranks` are unrelated to what you draw from `random.new` or `random.stream`, so one seed can serve a whole simulation.
 
 An answer is `:exact(number)` or `:estimate(number)`, and `.value()` gives the number either way. A count is exact when at most k other nodes lie within the radius, whether or not they pass the test.
 
@@ -112,6 +112,7 @@ A program that imports the package doesn't have to prove any of this. If its own
 - Sketching ends, and doesn't panic. With random ranks and a small k, its work is in proportion to edges × k × log(nodes).
 - A program that imports the package can be released, and the example above prints what's shown.
 - Counts and closeness are unbiased, and counts are as close as stated above, over 2,000 sets of ranks.
+- `random_ranks` repeats for a seed, and its ranks are from 0 to 1. They don't bias a count whose graph or test is drawn from that seed, from another ordinary one such as the next, or from their streams.
 - A distribution's estimates add up those of its sketches, and its median is the quantile of 0.5.
 - Entries, counts, closeness and a distribution's steps are those of the plain version in plain.tests, to the last bit, estimates included.
 - A refusal names what was wrong. Of several edges that leave the graph, it names the first.

@@ -65,12 +65,16 @@ KTooSmall is Shown {
   fn text(self) -> Text { "the sketch parameter k has to be at least 1, and not {@k}" }
 }
 
-// Returns a rank for each node. The same seed always gives the same ranks.
-//
-// They're the floats that `random.new(seed)` gives, so don't draw the graph, or which nodes pass a
-// test, from that seed too. The estimates would be far off.
+// Which of a seed's streams the ranks come from. It's arbitrary, and far from any index that a
+// program would count to or choose, such as -1 or a power of 2. Changing it would change the
+// estimates that users repeat from a seed.
+const rank_stream = 0x1c6b_93e4_f52d_08a7
+
+// Returns a rank for each node. The same seed always gives the same ranks, and a larger node count
+// only adds more. They're unrelated to what you draw from `random.new` or `random.stream`, so the
+// graph and any test may come from the same seed.
 pub fn random_ranks(node_count: Size, seed: Int) -> List<F64> {
-  var rng = random.new(seed)
+  var rng = random.stream(seed, rank_stream)
   List.filled_by(node_count, _ => rng.float())
 }
 

@@ -9,6 +9,12 @@ test "random ranks repeat for a seed, and are accepted" {
   expect ranking.check(ranks, 100, 1) succeeds
 }
 
+// Users repeat their estimates from a seed. These came from a separate xoshiro256** in Python.
+test "a seed's ranks don't change from one release to the next" {
+  expect random_ranks(3, 1) == [0.6862883145782823, 0.9809951119597138, 0.030685711860716336]
+  expect random_ranks(2, Int.min_value()) == [0.3627174627153569, 0.22200393948608332]
+}
+
 test "more nodes leave the earlier ranks as they were" {
   expect random_ranks(5, 7) == random_ranks(9, 7)[..5] and random_ranks(5, 7) != random_ranks(5, 8)
   expect random_ranks(0, 7).is_empty()
