@@ -113,3 +113,10 @@ test "ranks are unrelated to whatever a program draws from an ordinary seed" (
     }
   }
 }
+
+test "no small seed's ranks are another's draws" {
+  seeds = List.filled_by(20_001, at => at - 10_000)
+  first_ranks = Set.of(seeds.map(seed => random_ranks(1, seed)[0].bits()))
+  expect first_ranks.size == seeds.size
+  expect not seeds.any(seed => first_ranks.has(floats(random.new(seed), 1)[0].bits()))
+}
