@@ -78,6 +78,7 @@ These are about the code that runs, with its threads and vectors, for any graph,
 - `Graph.directed` and `Graph.undirected` succeed just when the node count is from 0 to 2^31 and every edge has both ends in the graph. The graph then has that many nodes, and just those edges, each both ways if it's undirected.
 
 **Sketches** (reach.stet and sketch.stet)
+- `random_ranks` gives one rank for each node, from 0 to 1, whatever the seed.
 - `sketch_all` succeeds just when k is at least 1, each node has one rank from 0 to 1, and at most k of those are under 1e-30. It then returns one sketch for each node.
 - Every distance in a sketch is the true shortest distance. A sketch has no node twice, and never its own.
 - A sketch has just those others whose rank is among the k + 1 lowest at their distance or nearer. Of two that are equally near, the lower ranked comes first.
@@ -112,7 +113,7 @@ A program that imports the package doesn't have to prove any of this. If its own
 - Sketching ends, and doesn't panic. With random ranks and a small k, its work is in proportion to edges × k × log(nodes).
 - A program that imports the package can be released, and the example above prints what's shown.
 - Counts and closeness are unbiased, and counts are as close as stated above, over 2,000 sets of ranks.
-- `random_ranks` repeats for a seed, and its ranks are from 0 to 1. They don't bias a count whose graph or test is drawn from that seed, from another ordinary one such as the next, or from their streams.
+- `random_ranks` gives the same ranks for a seed, whatever the node count. They don't bias a count whose graph or test is drawn from that seed, from another ordinary one such as the next, or from their streams.
 - A distribution's estimates add up those of its sketches, and its median is the quantile of 0.5.
 - Entries, counts, closeness and a distribution's steps are those of the plain version in plain.tests, to the last bit, estimates included.
 - A refusal names what was wrong. Of several edges that leave the graph, it names the first.

@@ -74,6 +74,8 @@ const rank_stream = 0x1c6b_93e4_f52d_08a7
 // only adds more. They're unrelated to what you draw from `random.new` or `random.stream`, so the
 // graph and any test may come from the same seed.
 pub fn random_ranks(node_count: Size, seed: Int) -> List<F64> {
+  claim result.size == node_count and every rank in result { 0.0 <= rank <= 1.0 }
+
   var rng = random.stream(seed, rank_stream)
   List.filled_by(node_count, _ => rng.float())
 }
