@@ -64,10 +64,10 @@ Graphs, sketches and distributions are built on all cores, and come out the same
 
 | Graph | k | Entries for each node | Time | Peak memory |
 |-|-:|-:|-:|-:|
-| A social network of 1,000,000 nodes and 5,000,000 edges | 16 | 73 | 1.6 s | 1,390 MB |
-| A directed one of 300,000 nodes and 2,000,000 edges | 32 | 135 | 0.8 s | 790 MB |
-| A road grid of 500 by 500 nodes, with lengths from 1 to 1,000 | 32 | 330 | 2.1 s | 1,590 MB |
-| A social network of 50,000 nodes and 250,000 edges | 256 | 696 | 0.6 s | 660 MB |
+| A social network of 1,000,000 nodes and 5,000,000 edges | 16 | 72 | 1.6 s | 1,380 MB |
+| A directed one of 300,000 nodes and 2,000,000 edges | 32 | 139 | 0.8 s | 810 MB |
+| A road grid of 500 by 500 nodes, with lengths from 1 to 1,000 | 32 | 329 | 2.1 s | 1,590 MB |
+| A social network of 50,000 nodes and 250,000 edges | 256 | 695 | 0.6 s | 660 MB |
 
 The entries are about 80% of that memory. Sketching is fastest where edges are all equally long and paths are short (hops.stet), and next where nodes lie in close clusters, as on roads (search.stet). A social network with varied lengths is neither, and one of 100,000 nodes takes 2 s at a k of 16.
 
