@@ -14,9 +14,16 @@ None.
 8. Estimates aren't biased by a program's using the ranks' seed for its graph or its test too. The ranks are unrelated to what `random.new` and `random.stream` give for that seed, or any other ordinary one.
 9. The same seed always gives the same ranks, each from 0 to 1, and a larger node count leaves the earlier nodes' ranks as they were.
 10. Ranks that a user supplies are used just as they're given.
+11. A group's sketch is the one that an extra node would have, with a one-way edge of length 0 to each member. So rules 1 to 6 hold of it too, with the members among the others.
+12. What a pick is said to add is the true number of passing nodes that it covers and nothing before it did. It's never 0.
+13. There are fewer picks than were wanted only when no candidate could add anything.
+14. Where no candidate has more than k others within the radius, each pick is the candidate that adds the most, and of equals the lowest numbered.
+15. The same input gives the same picks.
+16. Groups and picks only come from a graph, ranks, k and whole sketches that belong together.
+17. A group's sketch takes no search of the graph, and picking doesn't search from every candidate.
 
 ## Other rules
-- A node doesn't count itself. With a sketch parameter of k, a count is exact while at most k *others* lie within the radius.
+- A node's own sketch doesn't count it, though a group's counts its members and a pick covers itself. With a sketch parameter of k, a count is exact while at most k *others* lie within the radius.
 - SPEC.md's "few lowest" ranks are the k + 1 lowest. With only k, a sketch couldn't tell a neighborhood of exactly k from a larger one.
 - A test doesn't change the neighborhood that decides whether a count is exact. Two doctors among a thousand neighbors are an estimate, since the sketch can't know of the doctors that it left out.
 - Closeness is the harmonic kind, the sum of 1 / distance, which still means something when a node can't reach all the others.
@@ -32,3 +39,8 @@ None.
 - A path may go through nodes that fail a test.
 - A distribution counts ordered pairs, and leaves out those with no path. Its mean and quantiles are none if the sketches show no pairs, and exact only if no sketch's node can reach more than k others.
 - A quantile is always a distance that some pair has, so the median of an even number of pairs is the lower of the middle two.
+- A group's members are at distance 0, so they add nothing to its closeness. In its distribution, each node that it reaches makes one pair, and that includes the members.
+- An empty list of candidates gives no picks. Their order, and repeats, make no difference.
+- Members that a user already has needn't be candidates, and aren't listed among the picks.
+- Asking for fewer picks gives the first of the same picks.
+- A member or a candidate outside the graph is refused even if no picks are wanted, or the radius is negative. The refusal names the first such member, or else the first such candidate.
