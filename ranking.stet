@@ -110,7 +110,7 @@ fn Ranked.bits(self) -> Int { Int(@rank.bits() & u64(Int.max_value())) }
 fn band_of(one: Ranked, scale: u32) -> Int { (one.rank * F64(scale)).to_int_clamped(0, scale) }
 
 // `check` leaves too few ranks under the smallest threshold for any of them to be one.
-fn weight_of(rank: F64) -> Weight {
+internal fn weight_of(rank: F64) -> Weight {
   if rank < smallest_threshold { 0.0 } else { F32(1.0 / rank) }
 }
 

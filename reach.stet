@@ -12,6 +12,7 @@ import ./edges
 import ./ranking { Source, is_lower, turn_of }
 import ./search
 import ./sketch
+import ./sketched
 import ./truth { Job, count_before }
 import ./walks { distance, is_at_least, is_distance, neighborhood, no_path }
 
@@ -26,6 +27,8 @@ pub type Weight = sketch.Weight
 pub type Distribution = distribution.Distribution
 pub type Step = distribution.Step
 pub type Share = distribution.Share
+pub type SketchedGraph = sketched.SketchedGraph
+pub type GroupError = sketched.GroupError
 
 // Returns each node's sketch, in the order of the nodes.
 //
