@@ -19,6 +19,7 @@ pub type Graph {
   // The same edges under the node that they leave, if they're directed and all equally long.
   departures: Links?,
   lengths: Lengths,
+  is_directed: Bool,
 }
   claim @arrivals.starts.size <= max_node_count + 1
   claim every from in @arrivals.others { from < @arrivals.starts.size - 1 }
@@ -56,7 +57,7 @@ pub fn Graph.directed(node_count: Int, edges: [Edge]) -> Graph fails GraphError 
   }
 
   proof lists_are_in_step(arrivals, departures, lengths, node_count, edges, :to)
-  Graph { arrivals, departures, lengths }
+  Graph { arrivals, departures, lengths, is_directed: true }
 }
 
 // A graph whose edges can be followed both ways.
@@ -75,7 +76,7 @@ pub fn Graph.undirected(node_count: Int, edges: [Edge]) -> Graph fails GraphErro
   arrivals = Links.of(node_count, edges, :both, lengths.differ())
   doubled = Lengths { ..lengths, total: 2 * lengths.total }
   proof lists_are_in_step(arrivals, none, doubled, node_count, edges, :both)
-  Graph { arrivals, departures: none, lengths: doubled }
+  Graph { arrivals, departures: none, lengths: doubled, is_directed: false }
 }
 
 pub fn Graph.node_count(self) -> Size { max(@arrivals.starts.size - 1, 0) }
@@ -85,6 +86,8 @@ internal fn Graph.edge_count(self) -> Size { @arrivals.others.size }
 
 // The edges for each node, on average.
 internal fn Graph.degree(self) -> Size { @edge_count() / max(@node_count(), 1) }
+
+internal fn Graph.shortest_length(self) -> Int { @lengths.shortest }
 
 internal fn Graph.longest_length(self) -> Int { @lengths.longest }
 
@@ -111,6 +114,18 @@ internal fn Graph.hops(self) -> read Links? {
 
   if @lengths.differ() or @lengths.longest == 0 { return none }
   if @departures is some(departures) { departures } else { @arrivals }
+}
+
+// The graph with each edge turned around, or none if it's undirected, and so would be the same.
+internal fn Graph.reversed(self) -> Graph? {
+  if not @is_directed { return none }
+  var edges = List<Edge>()
+  edges.reserve(@edge_count())
+  for from in 0..@node_count() {
+    for at, to in @arrivals_at(from) { edges.push(Edge { from, to, length: @length_of(from, at) }) }
+  }
+
+  Graph.directed(@node_count(), edges) catch _ { panic("the same nodes still fit") }
 }
 
 fn Lengths.differ(self) -> Bool { @shortest < @longest }

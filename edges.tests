@@ -19,6 +19,12 @@ test "an undirected edge arrives at both of its ends" {
   expect arrivals_of(graph) == [[(1, 1)], [(0, 1)]]
 }
 
+test "a directed graph can be reversed, and an undirected one needn't be" {
+  edges = [Edge { from: 0, to: 2, length: 7 }, Edge { from: 0, to: 1 }]
+  expect arrivals_of(try Graph.directed(3, edges).reversed()) == [[(1, 1), (2, 7)], [], []]
+  expect Graph.undirected(3, edges).reversed() is none
+}
+
 test "an edge with an end outside the graph is refused" {
   outside = each(-1, 2, 1 << 32, Int.min_value(), Int.max_value())
   edge = each(Edge { from: 0, to: outside }, Edge { from: outside, to: 0 })
