@@ -9,6 +9,7 @@ import random
 import ./answer
 import ./distribution
 import ./edges
+import ./picking
 import ./ranking { Source, is_lower, turn_of }
 import ./search
 import ./sketch
@@ -29,6 +30,7 @@ pub type Step = distribution.Step
 pub type Share = distribution.Share
 pub type SketchedGraph = sketched.SketchedGraph
 pub type GroupError = sketched.GroupError
+pub type Pick = picking.Pick
 
 // Returns each node's sketch, in the order of the nodes.
 //

@@ -1,0 +1,148 @@
+import random
+import ./edges { Edge, Graph }
+import ./model { SmallEdge, SmallK, SmallNode, World, is_within, path, telling_radii }
+import ./reach { random_ranks }
+import ./sketched { GroupError, SketchedGraph }
+
+fn written(picks: [Pick]) -> Text { picks.map(pick => "{pick.node} ({pick.adds})").join(", ") }
+
+fn the_path(seed: Int) -> SketchedGraph { SketchedGraph.new(path(10), random_ranks(10, seed), 2) }
+
+test "each pick adds the most, until nothing is left or there are enough" {
+  sketched = the_path(each(0..5))
+  expect written(sketched.pick(radius: 1, count: 5)) == "1 (3), 4 (3), 7 (3), 8 (1)"
+  expect written(sketched.pick(radius: 1, count: 2)) == "1 (3), 4 (3)"
+  expect sketched.pick(radius: 1, count: 0).is_empty()
+  expect sketched.pick(radius: each(-1, Int.min_value()), count: 5).is_empty()
+}
+
+test "picks allow for members, candidates and a test" {
+  sketched = the_path(each(0..5))
+  expect written(sketched.pick(1, 5, members: [2])) == "5 (3), 8 (3), 0 (1)"
+  expect written(sketched.pick(1, 5, candidates: [9, 1, 0])) == "1 (3), 9 (2)"
+  expect written(sketched.pick(1, 5, passes: node => node % 2 == 1)) == "2 (2), 6 (2), 8 (1)"
+  expect sketched.pick(1, 5, candidates: []).is_empty()
+}
+
+test "the radius and the number of picks can be as large as an Int" {
+  picks = the_path(1).pick(Int.max_value(), Int.max_value())
+  expect picks.map(pick => pick.adds) == [10]
+}
+
+test "a node outside the graph is refused, and so is a negative number of picks" {
+  sketched = the_path(1)
+  (radius, count) = each((1, 5), (-1, 0))
+  outside = each(10, -1, 1 << 32, Int.min_value())
+  expect sketched.pick(radius, count, candidates: [0, outside, 11]) fails :no_such_candidate(node)
+    and node == outside
+  expect sketched.pick(radius, count, candidates: [11], members: [outside]) fails :no_such_member(
+    node
+  ) and node == outside
+  expect sketched.pick(radius, -1) fails :negative_count(-1)
+  expect "{GroupError.no_such_candidate(10)}" == "the candidate 10 is outside the graph"
+  expect "{GroupError.negative_count(-1)}" == "the number of picks has to be at least 0, and not -1"
+}
+
+test "a node that no sketch lists is still covered" {
+  edges = List.filled_by(1000, to => Edge { from: 1000, to })
+  ranks = List.filled_by(1001, node => F64(node + 1) / 1002.0)
+  sketched = SketchedGraph.new(Graph.undirected(1001, edges), ranks, 4)
+  expect sketched.sketches.all(own => own.entries.all(entry => entry.node != 999))
+  picks = sketched.pick(1, 2, candidates: [0, 1000], passes: node => node == 999)
+  expect written(picks) == "1000 (1)"
+}
+
+data Request {
+  radius: Int,
+  count: Int,
+  candidates: List<Int>,
+  members: List<Int>,
+  passes: List<Bool>,
+}
+
+fn ask(sketched: SketchedGraph, request: Request) -> List<Pick> {
+  Request { radius, count, candidates, members, passes } = request
+  sketched.pick(radius, count, candidates, members, node => passes[node])
+}
+
+// The ticket's rules, worked out from the true distances.
+fn expect_picks_keep_the_rules(world: World, ranks: [F64], k: Int, request: Request) {
+  sketched = SketchedGraph.new(world.graph(), ranks, k)
+  picks = ask(sketched, request)
+  nodes = List.filled_by(world.node_count, node => node)
+  covers = world.distances().map(row => nodes.filter(node => is_within(row[node], request.radius)))
+  are_small = request.candidates.all(node => covers[node].size - 1 <= k)
+
+  var is_left = copy request.passes
+  for node in request.members.flat_map(member => covers[member]) { is_left[node] = false }
+
+  for pick in picks {
+    gains = covers.map(own => own.count(node => is_left[node]))
+    expect request.candidates.has(pick.node) and pick.adds == gains[pick.node] and pick.adds > 0
+    if are_small {
+      expect request.candidates.min_by(node => (-gains[node], node)) == pick.node
+    }
+
+    for node in covers[pick.node] { is_left[node] = false }
+  }
+
+  expect picks.size <= request.count
+  if picks.size < request.count {
+    expect request.candidates.all(candidate => not covers[candidate].any(node => is_left[node]))
+  }
+
+  // Neither the order of the lists, nor repeats, nor the number wanted changes a pick.
+  again = Request {
+    ..request,
+    count: request.count / 2 + 1,
+    candidates: request.candidates.reversed() + request.candidates,
+    members: request.members.reversed() + request.members,
+  }
+
+  expect ask(sketched, again).first_items(request.count) == picks.first_items(again.count)
+}
+
+type SmallNumber = Int where 0 <= it <= 8
+
+test "picks keep the rules on small graphs" (
+  edges: List<SmallEdge>,
+  is_directed: Bool,
+  k: SmallK,
+  radius: SmallNumber,
+  count: SmallNumber,
+  candidates: List<SmallNode>,
+  members: List<SmallNode>,
+  passes: [Bool; 8],
+) {
+  expect_picks_keep_the_rules(
+    model.small_world(edges, is_directed),
+    random_ranks(model.node_count, edges.size),
+    k,
+    Request {
+      radius: radius - 1,
+      count,
+      candidates: candidates.map(Int),
+      members: members.first_items(2).map(Int),
+      passes: passes.list(),
+    },
+  )
+}
+
+test "picks keep the rules on generated graphs" (seed: u32) {
+  set_time_limit(120s)
+  var rng = random.new(seed)
+  size = rng.between(1, 80)
+  world = model.varied_world(size, edit rng)
+  radii = telling_radii(world.distances()[rng.below(size)])
+  (candidate_share, passing_share) = ([1.0, 0.3][rng.below(2)], [1.0, 0.5, 0.1][rng.below(3)])
+  request = Request {
+    radius: radii[radii.size - 1 - rng.below(radii.size)],
+    count: [3, 1000][rng.below(2)],
+    candidates: List.filled_by(size, node => node).filter(_ => rng.chance(candidate_share)),
+    members: List.filled_by(rng.below(3), _ => rng.below(size)),
+    passes: List.filled_by(size, _ => rng.chance(passing_share)),
+  }
+
+  k = [1, 2, 5, 16, 1000][rng.below(5)]
+  expect_picks_keep_the_rules(world, model.varied_ranks(size, edit rng), k, request)
+}
