@@ -11,8 +11,10 @@ pub data Pick { node: Int, adds: Int }
 
 // `reversed` is the graph with its edges turned around.
 internal fn picks(
+  graph: Graph,
   reversed: Graph,
   sketches: [Sketch],
+  ranks: [F64],
   radius: Int,
   count: Int,
   candidates: [Int],
@@ -32,7 +34,8 @@ internal fn picks(
     }
   }
 
-  var chooser = Chooser.new(sketches, radius, candidates, is_open), found = List<Pick>()
+  var chooser = Chooser.new(graph, sketches, ranks, radius, candidates, is_open)
+  var found = List<Pick>()
   while found.size < count and open_count > 0 {
     node = chooser.choose(edit cover, is_open)
     var adds = 0

@@ -52,6 +52,39 @@ test "a node that no sketch lists is still covered" {
   expect written(picks) == "1000 (1)"
 }
 
+fn hops_on_grid(a: Int, b: Int) -> Int { (a / 60 - b / 60).abs() + (a % 60 - b % 60).abs() }
+
+test "ten picks on a grid cover nearly the 610 that they could, and say just how many" {
+  set_time_limit(120s)
+  graph = model.grid(60)
+  var total = 0
+  for seed in 1..=20 {
+    var left = List.filled_by(3600, node => node)
+    for pick in SketchedGraph.new(graph, random_ranks(3600, seed), 16).pick(5, 10) {
+      before = left.size
+      left.retain(node => hops_on_grid(pick.node, node) > 5)
+      expect pick.adds == before - left.size
+      total += pick.adds
+    }
+  }
+
+  expect total >= 20 * 580
+}
+
+test "the best pick is found for a test that's too rare for the sketches" {
+  // Only the node at row 30 and column 30 is within 8 hops of all four.
+  wanted = [22 * 60 + 30, 38 * 60 + 30, 30 * 60 + 22, 30 * 60 + 38]
+  sketched = SketchedGraph.new(model.grid(60), random_ranks(3600, each(1..4)), 4)
+  expect written(sketched.pick(8, 3, passes: node => wanted.has(node))) == "1830 (4)"
+}
+
+test "a hub is found though it covers too little of the graph to be in a sample" {
+  // 300 stars have 6 leaves each, and the last of them has 60 more.
+  edges = List.filled_by(1860, leaf => Edge { from: min(leaf / 6, 299), to: 300 + leaf })
+  sketched = SketchedGraph.new(Graph.directed(2160, edges), random_ranks(2160, each(1..9)), 5)
+  expect written(sketched.pick(1, 1)) == "299 (67)"
+}
+
 data Request {
   radius: Int,
   count: Int,

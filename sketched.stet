@@ -71,7 +71,7 @@ pub fn SketchedGraph.pick(
   allowed.sort()
   allowed.dedup()
   reversed = @reversed else @graph
-  picking.picks(reversed, @sketches, radius, count, allowed, members, passes)
+  picking.picks(@graph, reversed, @sketches, @ranks, radius, count, allowed, members, passes)
 }
 
 pub fn is_any_node(_node: Int) -> Bool { true }
