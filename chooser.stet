@@ -9,6 +9,7 @@
 import ./answer
 import ./cover { Cover }
 import ./edges { Graph }
+import ./explorer { Explorer }
 import ./sketch { Sketch }
 
 // These set how many searches a pick takes.
@@ -21,6 +22,7 @@ const joining_by_sample = 8
 data Bid { gain: F64, node: Int }
 
 pub type Chooser {
+  graph: read Graph,
   sketches: [Sketch],
   radius: Int,
   contenders: Heap<Bid>,
@@ -30,31 +32,36 @@ pub type Chooser {
   estimates: Heap<Bid>,
   // The open nodes, in the order that they'll be sampled, and some that are covered by now.
   to_sample: Deque<Int>,
-  // It has no members, and is for finding the nodes that can reach a sampled one.
-  backward: Cover,
+  // These keep a search back from a sampled node to the paths that lead from a waiting candidate.
+  limits: List<Int>,
 }
 
 internal fn Chooser.new(
   graph: Graph,
+  reversed: Graph,
   sketches: [Sketch],
   ranks: [F64],
   radius: Int,
   candidates: [Int],
-  is_open: [Bool],
+  cover: Cover,
+  edit explorer: Explorer,
 ) -> Chooser {
+  from graph, sketches
+
   var exact = List<Bid>(), estimated = List<Bid>(), is_waiting = List.filled(sketches.size, false)
   for node in candidates {
-    bid = Bid { gain: sketched_gain(sketches, node, radius, is_open), node }
+    bid = Bid { gain: sketched_gain(sketches, node, radius, cover.is_open), node }
     is_waiting[node] = not is_exact(sketches[node], radius)
     if is_waiting[node] { estimated.push(bid) } else { exact.push(bid) }
   }
 
   // The highest ranked come first, since the fewest sketches list them.
   var to_sample = Deque<Int>()
-  open_nodes = List.filled_by(is_open.size, node => node).filter(node => is_open[node])
-  for node in open_nodes.sorted_by(node => -ranks[node]) { to_sample.push_back(node) }
+  for node in cover.open_nodes().sorted_by(node => -ranks[node]) { to_sample.push_back(node) }
 
   Chooser {
+    graph,
+    limits: explorer.slack(reversed, estimated.map(bid => bid.node), radius),
     sketches,
     radius,
     contenders: Heap.of(exact, is_better),
@@ -62,44 +69,43 @@ internal fn Chooser.new(
     waiting_count: estimated.size,
     estimates: Heap.of(estimated, is_better),
     to_sample,
-    backward: Cover.new(graph, radius),
   }
 }
 
 // Returns a candidate that covers an open node. There has to be an open node, and each has to have
 // a candidate that covers it. So the sample always leaves a contender that gains something.
-internal fn Chooser.choose(edit self, edit cover: Cover, is_open: [Bool]) -> Int {
+internal fn Chooser.choose(edit self, cover: Cover, edit explorer: Explorer) -> Int {
   if @waiting_count > 0 {
-    @join_by_sketch(is_open)
-    @join_by_sample(is_open)
+    @join_by_sketch(cover)
+    @join_by_sample(cover, edit explorer)
   }
 
   (sketches, radius) = (@sketches, @radius)
   take_best(edit @contenders, node => if is_exact(sketches[node], radius) {
-    sketched_gain(sketches, node, radius, is_open)
+    sketched_gain(sketches, node, radius, cover.is_open)
   } else {
-    F64(cover.try_out([node]).count(covered => is_open[covered]))
+    F64(cover.gain_of(node, edit explorer))
   }) else panic("some contender covers an open node")
 }
 
-fn Chooser.join_by_sketch(edit self, is_open: [Bool]) {
+fn Chooser.join_by_sketch(edit self, cover: Cover) {
   (sketches, radius) = (@sketches, @radius)
   for _ in 0..joining_by_sketch {
-    best = take_best(edit @estimates, node => sketched_gain(sketches, node, radius, is_open))
-    @join(best else return)
+    best = take_best(edit @estimates, node => sketched_gain(sketches, node, radius, cover.is_open))
+    @join(best else return, cover)
   }
 }
 
-fn Chooser.join_by_sample(edit self, is_open: [Bool]) {
+fn Chooser.join_by_sample(edit self, cover: Cover, edit explorer: Explorer) {
   var sample = List<Int>(), hits = Map<Int, Int>()
   while sample.size < sample_size and @to_sample.pop_front() is some(node) {
-    if is_open[node] { sample.push(node) }
+    if cover.is_open[node] { sample.push(node) }
   }
 
   for node in sample {
     @to_sample.push_back(node)
-    for candidate in @backward.try_out([node]) {
-      if @is_waiting[candidate] { hits.increment(candidate) }
+    for found in explorer.search(@graph, [node], @radius, @limits) {
+      if @is_waiting[found.node] { hits.increment(found.node) }
     }
   }
 
@@ -110,14 +116,14 @@ fn Chooser.join_by_sample(edit self, is_open: [Bool]) {
   })
 
   var best = Heap.of(bids, is_better)
-  for _ in 0..joining_by_sample { @join(best.pop(is_better)?.node else return) }
+  for _ in 0..joining_by_sample { @join(best.pop(is_better)?.node else return, cover) }
 }
 
-fn Chooser.join(edit self, node: Int) {
+fn Chooser.join(edit self, node: Int, cover: Cover) {
   if not @is_waiting[node] { return }
   @is_waiting[node] = false
   @waiting_count -= 1
-  @contenders.push(Bid { gain: F64.infinity(), node }, is_better)
+  @contenders.push(Bid { gain: F64(cover.open_count), node }, is_better)
 }
 
 // Takes out the node with the highest gain, and of equals the lowest numbered, or returns none if

@@ -1,76 +1,66 @@
-// The nodes that are truly within a radius of a growing group, found by searching the graph.
+// What's left to cover as a group grows. All of it is true, since it comes from searching the
+// graph.
 
 import ./edges { Graph }
-import ./frontier { Frontier, Visit }
-import ./walks { no_path }
+import ./explorer { Explorer }
 
-// Like every search here, it runs backward, and so covers the nodes that can reach a member. To
-// cover those that a member can reach, give it the reversed graph.
 pub type Cover {
   graph: read Graph,
+  // The graph with its edges turned around, for searching outward.
+  reversed: read Graph,
   radius: Int,
-  // Each node's distance to the nearest member, or `no_path` if that's beyond the radius.
-  distances: List<Int>,
+  // A node is open if it passes the test, and isn't covered, and some candidate could cover it.
+  pub readonly is_open: List<Bool>,
+  pub readonly open_count: Int,
+  // A search that comes to a node farther than its limit can't reach an open node from there. So
+  // searches get cheaper as the cover grows.
+  limits: List<Int>,
 }
 
-// A node that a search found a shorter way from, and the distance that it had before.
-data Change { node: u32, before: Int }
-
-internal fn Cover.new(graph: Graph, radius: Int) -> Cover {
-  Cover { graph, radius, distances: List.filled(graph.node_count(), no_path) }
-}
-
-// Adds members, and returns the nodes that they cover and nothing did before.
-internal fn Cover.add(edit self, members: [Int]) -> List<u32> {
-  newly_covered(search(@graph, @radius, members, edit @distances))
-}
-
-// Returns what `add` would, and leaves the cover as it was.
-internal fn Cover.try_out(edit self, members: [Int]) -> List<u32> {
-  changes = search(@graph, @radius, members, edit @distances)
-  for change in reverse changes { @distances[change.node] = change.before }
-
-  newly_covered(changes)
-}
-
-fn newly_covered(changes: [Change]) -> List<u32> {
-  changes.filter(change => change.before == no_path).map(change => change.node)
-}
-
-// Dijkstra's search from all the new members at once. It stops wherever an earlier member is as
-// near, since all that lies beyond is covered already. So it gets cheaper as the cover grows.
-fn search(graph: Graph, radius: Int, members: [Int], edit distances: [Int]) -> List<Change> {
-  var changes = List<Change>(), waiting = Frontier.new()
-  if radius < 0 { return changes }
-  for member in members {
-    arrive(u32(member), 0, edit distances, edit changes, edit waiting)
+internal fn Cover.new(
+  graph: Graph,
+  reversed: Graph,
+  radius: Int,
+  candidates: [Int],
+  passes: fn(Int) -> Bool,
+  edit explorer: Explorer,
+) -> Cover {
+  limits = List.filled(graph.node_count(), radius)
+  var is_open = List.filled(graph.node_count(), false)
+  for found in explorer.search(reversed, candidates, radius, limits) {
+    is_open[found.node] = passes(found.node)
   }
 
-  while waiting.pop() is some(visit) {
-    left = radius - visit.distance
-
-    // Most of the nodes are often at the rim, and their edges needn't be read.
-    if left < graph.shortest_length() or visit.distance > distances[visit.cell] { continue }
-    for at, from in graph.arrivals_at(visit.cell) {
-      length = graph.length_of(visit.cell, at)
-      if length <= left {
-        arrive(from, visit.distance + length, edit distances, edit changes, edit waiting)
-      }
-    }
-  }
-
-  changes
+  Cover { graph, reversed, radius, open_count: is_open.count(each => each), is_open, limits }
 }
 
-inline fn arrive(
-  node: u32,
-  distance: Int,
-  edit distances: [Int],
-  edit changes: List<Change>,
-  edit waiting: Frontier,
-) {
-  if distance >= distances[node] { return }
-  changes.push(Change { node, before: distances[node] })
-  distances[node] = distance
-  waiting.push(Visit { distance, cell: node })
+// How many open nodes a node covers.
+internal fn Cover.gain_of(self, node: Int, edit explorer: Explorer) -> Int {
+  explorer.search(@reversed, [node], @radius, @limits).count(found => @is_open[found.node])
+}
+
+// Adds members, and returns how many open nodes they cover.
+internal fn Cover.add(edit self, members: [Int], edit explorer: Explorer) -> Int {
+  reached = explorer.search(@reversed, members, @radius, @limits)
+  var adds = 0
+  for found in reached {
+    adds += Int(@is_open[found.node])
+    @is_open[found.node] = false
+
+    // All that lies beyond is covered now, unless a later search comes here by a shorter way.
+    @limits[found.node] = found.distance - 1
+  }
+
+  @open_count -= adds
+  adds
+}
+
+// Makes each limit as low as it can be, by one search back from all the open nodes. With a large
+// radius, searches would otherwise keep finding shorter ways to nodes that are covered already.
+internal fn Cover.tighten(edit self, edit explorer: Explorer) {
+  @limits = explorer.slack(@graph, @open_nodes(), @radius)
+}
+
+internal fn Cover.open_nodes(self) -> List<Int> {
+  List.filled_by(@is_open.size, node => node).filter(node => @is_open[node])
 }

@@ -1,9 +1,10 @@
 // Picks a group one node at a time. The chooser only proposes each node. What it adds, and whether
-// anything is left to add, are counted here from searches of the graph.
+// anything is left to add, come from the cover.
 
 import ./chooser { Chooser }
 import ./cover { Cover }
 import ./edges { Graph }
+import ./explorer { Explorer }
 import ./sketch { Sketch }
 
 // A node, and the true number of nodes worth covering that it covers and nothing before it did.
@@ -21,31 +22,22 @@ internal fn picks(
   members: [Int],
   passes: fn(Int) -> Bool,
 ) -> List<Pick> {
-  var cover = Cover.new(reversed, radius)
-  _ = cover.add(members)
+  var explorer = Explorer.new(graph.node_count())
+  var cover = Cover.new(graph, reversed, radius, candidates, passes, edit explorer)
+  _ = cover.add(members, edit explorer)
 
-  // A node is open if it passes, and isn't covered, and some candidate could cover it. One search
-  // from all the candidates together finds them.
-  var is_open = List.filled(reversed.node_count(), false), open_count = 0
-  for node in cover.try_out(candidates) {
-    if passes(node) {
-      is_open[node] = true
-      open_count += 1
-    }
-  }
-
-  var chooser = Chooser.new(graph, sketches, ranks, radius, candidates, is_open)
-  var found = List<Pick>()
-  while found.size < count and open_count > 0 {
-    node = chooser.choose(edit cover, is_open)
-    var adds = 0
-    for covered in cover.add([node]) {
-      adds += Int(is_open[covered])
-      is_open[covered] = false
+  var chooser =
+    Chooser.new(graph, reversed, sketches, ranks, radius, candidates, cover, edit explorer)
+  var found = List<Pick>(), tightened_at = explorer.work
+  while found.size < count and cover.open_count > 0 {
+    // Tightening may search the whole graph, so it waits until other searches have cost as much.
+    if explorer.work - tightened_at > graph.node_count() + graph.edge_count() {
+      cover.tighten(edit explorer)
+      tightened_at = explorer.work
     }
 
-    open_count -= adds
-    found.push(Pick { node, adds })
+    node = chooser.choose(cover, edit explorer)
+    found.push(Pick { node, adds: cover.add([node], edit explorer) })
   }
 
   found

@@ -1,4 +1,5 @@
 import random
+import tasks
 import ./edges { Edge, Graph }
 import ./model { SmallEdge, SmallK, SmallNode, World, is_within, path, telling_radii }
 import ./reach { random_ranks }
@@ -83,6 +84,32 @@ test "a hub is found though it covers too little of the graph to be in a sample"
   edges = List.filled_by(1860, leaf => Edge { from: min(leaf / 6, 299), to: 300 + leaf })
   sketched = SketchedGraph.new(Graph.directed(2160, edges), random_ranks(2160, each(1..9)), 5)
   expect written(sketched.pick(1, 1)) == "299 (67)"
+}
+
+// Allows as long as a few hundred searches of the whole graph take. A test counts time in steps, so
+// it's the same on any machine.
+fn quick_picks(graph: Graph, radius: Int, passes: fn(Int) -> Bool) -> List<Pick> {
+  sketched = SketchedGraph.new(graph, random_ranks(graph.node_count(), 1), 2)
+  limit = 10us * (graph.node_count() + graph.edge_count())
+  tasks.isolated(limits: tasks.Limits { cpu: :total(limit) }, () => {
+    sketched.pick(radius, Int.max_value(), passes: passes)
+  })
+}
+
+test "picking doesn't search from every candidate, even to find that none adds anything" {
+  // Every node of a star covers the whole of it, and the last node is on its own.
+  star = Graph.undirected(5001, List.filled_by(4999, from => Edge { from, to: 4999 }))
+  expect quick_picks(star, 2, _ => true).map(pick => pick.adds) == [5000, 1]
+  expect written(quick_picks(star, 2, node => node == 5000)) == "5000 (1)"
+  expect quick_picks(star, 2, _ => false).is_empty()
+}
+
+test "picks don't keep searching what's covered, though each has a shorter way to it" {
+  // 1,000 nodes each have an edge to the start of a road.
+  feeders = List.filled_by(1000, from => Edge { from, to: 1000, length: u32(1000 - from) })
+  road = List.filled_by(2000, at => Edge { from: 1000 + at, to: 1001 + at })
+  picks = quick_picks(Graph.directed(3001, feeders + road), Int.max_value(), _ => true)
+  expect picks.map(pick => pick.adds) == [2002] + List.filled(999, 1)
 }
 
 data Request {
