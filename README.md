@@ -35,6 +35,52 @@ the median distance is about 251
 ```
 The true values of the two estimates are 200 and 250. demo/main.stet is a longer example. Build it with `stet build demo/main.stet -o tmp/demo`.
 
+## Groups and picks
+A `SketchedGraph` keeps a graph together with its sketches, so one sketching serves single nodes, groups and picks. It makes the sketches itself and they can't be replaced, so nothing that doesn't belong together can be mixed in it.
+
+```stet
+import my/reach { Edge, Graph, SketchedGraph }
+
+fn main() {
+  edges = List.filled_by(1000, node => Edge { from: node, to: (node + 1) % 1000 })
+  ring = Graph.undirected(1000, edges)
+  sketched = SketchedGraph.new(ring, reach.random_ranks(1000, seed: 1), k: 16)
+  Console.print("node 0 has {sketched.sketches[0].count_within(3).value()} others within 3")
+
+  depots = sketched.group([0, 4])
+  Console.print("the depots have {depots.count_within(3).value()} within 3, themselves included")
+  Console.print("and about {depots.count_within(100).value().round()} within 100")
+
+  // Three more depots, on any of four sites, to serve the odd nodes.
+  picks = sketched.pick(
+    radius: 100,
+    count: 3,
+    candidates: [150, 300, 400, 850],
+    members: [0, 4],
+    passes: node => node % 2 == 1,
+  )
+
+  for pick in picks { Console.print("node {pick.node} adds {pick.adds}") }
+}
+```
+```text
+node 0 has 6 others within 3
+the depots have 11 within 3, themselves included
+and about 263 within 100
+node 300 adds 100
+node 850 adds 75
+node 400 adds 50
+```
+The true value of the estimate is 205.
+
+**A group's sketch** answers all that a node's does. A node's distance from the group is its distance from the nearest member, following edges outward. Members are at distance 0 and are counted, so a count is exact when at most k nodes, members included, lie within the radius. Take care when you compare estimates:
+- **Adding a member can lower an estimate,** though it can't lower the true count.
+- **A group that was chosen by the sketches' own answers tends to be overestimated by its sketch,** since the choice favors whatever they overrate. That includes a group of picks, so add up what the picks add instead. For another group, sketch again with another seed.
+
+**A pick** covers itself and all that it reaches within the radius. Its `adds` is always the true number of passing nodes that it covers and nothing before it did, and is never 0. You get fewer picks than you asked for only when no candidate could add anything. You can leave out `candidates`, which are then all the nodes, `members` and `passes`. The test doesn't limit the candidates or the paths.
+
+Where no candidate has more than k others within the radius, each pick is the one that adds the most, and of equals the lowest numbered. Elsewhere it's the best of a shortlist, and may fall short of that. Each pick adds up to 32 candidates to the shortlist, guided by the sketches and by a sample of the nodes that are left. The same input gives the same picks.
+
 ## The calls
 | Call | What it gives |
 |-|-|
@@ -47,6 +93,9 @@ The true values of the two estimates are 200 and 250. demo/main.stet is a longer
 | `sketch.only(test)` | A sketch that counts just the nodes that pass. Every other call takes it too. |
 | `sketch.entries` | The nodes that it remembers, each with its distance and the number of nodes that it stands for. |
 | `Distribution.of(sketches)` | The distances from all of those nodes, or from just one. It has `count_within(radius)`, `mean()`, `median()`, `quantile(share)`, and `steps` for a histogram. |
+| `SketchedGraph.new(graph, ranks, k)` | The graph with its sketches. Its `sketches` are those of `sketch_all`. |
+| `sketched.group(members)` | The group's sketch. A member outside the graph is refused. |
+| `sketched.pick(radius, count, candidates, members, passes)` | The picks in order, each with its `node` and what it `adds`. A member or a candidate outside the graph is refused, and so is a negative count. |
 
 The ranks have to be independent of the graph and of any test, so don't build either from the ranks themselves, or from the numbers that you drew your own ranks from. Those of `random_ranks` are unrelated to what you draw from `random.new` or `random.stream`, so one seed can serve a whole simulation.
 
