@@ -1,7 +1,7 @@
 import random
 import ./distribution { Distribution }
-import ./edges { Edge, Graph }
-import ./model { SmallEdge, SmallK, SmallNode, World, is_within, path, telling_radii }
+import ./edges { Edge }
+import ./model { SmallEdge, SmallK, SmallNode, World, path, telling_radii }
 import ./reach { KTooSmall, RankError, random_ranks, sketch_all }
 import ./sketched { GroupError, SketchedGraph }
 
@@ -123,7 +123,8 @@ test "a group's counts are exact when they should be, and never fall" (k: SmallK
 
   var previous = 0.0
   for radius in telling_radii(distances) {
-    (count, truth) = (own.count_within(radius), distances.count(each => is_within(each, radius)))
+    (count, truth) =
+      (own.count_within(radius), distances.count(each => model.is_within(each, radius)))
     expect if truth <= k { count == :exact(F64(truth)) } else { count is :estimate(_) }
     expect count.value() >= previous
     previous = count.value()

@@ -6,9 +6,11 @@ part proofs/proved
 import ./answer { Answer, is_exact_within }
 import ./distribution { Distribution, Share, are_steps, is_between, units_up_to, units_within }
 import ./edges { Graph }
+import ./group { Group }
 import ./ranking
 import ./reach { has_true_distances, is_whole_where_exact, sketch_all }
 import ./sketch { Entry, Sketch, end_of_radius, total_closeness, total_weight }
+import ./sketched { SketchedGraph }
 import ./totals { most_pairs }
 import ./walks { distance, neighborhood, no_path }
 
@@ -158,6 +160,52 @@ pub fn Study.quantile(self, owners: [Size], share: Share) -> Answer<Int>? {
   all.quantile(share)
 }
 
+// The calls that a user makes to get a group's sketch.
+fn Study.group_sketch(self, members: [Int]) -> Sketch {
+  claim if succeeds { @is_group_answered_by(members, result) }
+
+  whole = SketchedGraph.new(@graph, @ranks, @k).group(members)
+  own = match @test {
+    :everyone => copy whole
+    :only(passes) => whole.only(node => passes.get(node) == true)
+  }
+
+  proof group_sketch_answers(self, members, whole, own)
+  own
+}
+
+// A group's count is marked exact just when at most k nodes are within the radius, members
+// included, and then it's right.
+pub fn Study.group_count(self, members: [Int], radius: Int) -> Answer<F64> {
+  claim if succeeds {
+    (result is :exact(_)) == (@group(members).within(radius).size <= @k)
+  }
+
+  claim if succeeds and result is :exact(count) {
+    count == F64(@group_passing(members, radius).size)
+  }
+
+  own = @group_sketch(members)
+  proof group_counts_right(self, members, own, radius)
+  own.count_within(radius)
+}
+
+pub fn Study.group_closeness(self, members: [Int]) -> Answer<F64> {
+  spec distances = @group_passing(members, no_path).map(node => @group(members).distance_to(node))
+
+  claim if succeeds {
+    (result is :exact(_)) == (@group(members).within(no_path).size <= @k)
+  }
+
+  claim if succeeds and result is :exact(score) {
+    identical(score, harmonic_sum(distances.sorted()))
+  }
+
+  own = @group_sketch(members)
+  proof group_scores_right(self, members, own)
+  own.closeness()
+}
+
 // The claims above are written in terms of these definitions.
 
 // Whether at most k others are within a radius, whether or not they pass the test.
@@ -209,4 +257,12 @@ pub spec fn Study.is_quantile(self, owners: [Size], share: F64, radius: Int) -> 
   nearer < within <= all <= most_pairs
     and F64(within) / F64(all) >= share
     and (nearer == 0 or F64(nearer) / F64(all) < share)
+}
+
+pub spec fn Study.group(self, members: [Int]) -> Group {
+  Group { graph: @graph, members, ranks: @ranks, k: @k }
+}
+
+pub spec fn Study.group_passing(self, members: [Int], radius: Int) -> List<Int> {
+  @group(members).within(radius).filter(node => @test.passes(node))
 }

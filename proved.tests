@@ -33,3 +33,9 @@ test "a study of a path has its true closeness, mean and median" {
   expect study.count_reachable(0) == :exact(2.0) and study.closeness(0) == :exact(1.5)
   expect study.mean([0, 1, 2]) == :exact(8.0 / 6.0) and study.quantile([0, 1, 2], 0.5) == :exact(1)
 }
+
+test "a study of a path has a group's true count and closeness" {
+  study = Study { graph: model.path(4), ranks: [0.3, 0.1, 0.2, 0.4], k: 4, test: :everyone }
+  expect study.group_count([0, 1], 1) == :exact(3.0)
+    and study.group_closeness([0, 1]) == :exact(1.5)
+}

@@ -16,6 +16,7 @@ import ./sketch
 import ./sketched
 import ./truth { Job, count_before }
 import ./walks { distance, is_at_least, is_distance, neighborhood, no_path }
+import ./group
 
 pub type Answer<T: Plain> = answer.Answer<T>
 pub type Edge = edges.Edge
@@ -86,6 +87,9 @@ pub fn random_ranks(node_count: Size, seed: Int) -> List<F64> {
 }
 
 // The claims above are written in terms of these definitions.
+
+// It's only for claims. A group's answers come from `SketchedGraph.group`.
+pub type Group = group.Group
 
 // Each entry is a different node, isn't the owner, and is at its true shortest distance.
 pub spec fn has_true_distances(graph: Graph, owner: Int, own: Sketch) -> Bool {

@@ -1,7 +1,7 @@
 // A graph together with its sketches, for the questions that are about several nodes at once.
 
 import ./edges { Graph }
-import ./group
+import ./group { Group }
 import ./picking { Pick }
 import ./ranking { RankError }
 import ./reach { KTooSmall, sketch_all }
@@ -17,6 +17,8 @@ pub type SketchedGraph {
   ranks: List<F64>,
   k: Int,
 }
+  claim @k >= 1 and ranking.are_usable(@ranks, @graph.node_count(), @k)
+  claim group.are_sketches(@graph, @ranks, @k, @sketches)
 
 pub type GroupError = no_such_member(Int) | no_such_candidate(Int) | negative_count(Int)
 
@@ -33,6 +35,10 @@ GroupError is Shown {
 // Sketches a graph just as `sketch_all` does, and keeps what groups and picks need as well.
 pub fn SketchedGraph.new(take graph: Graph, take ranks: List<F64>, k: Int) -> SketchedGraph
     fails RankError | KTooSmall {
+  claim succeeds == (k >= 1 and ranking.are_usable(old ranks, (old graph).node_count(), k))
+  claim if succeeds { result.is_of(old graph, old ranks, k) }
+  claim if succeeds { result.has_right_sketches() }
+
   // This comes first, so that the memory that it works in is free again for the sketches.
   reversed = graph.reversed()
   SketchedGraph { sketches: sketch_all(graph, ranks, k), graph, reversed, ranks, k }
@@ -41,8 +47,11 @@ pub fn SketchedGraph.new(take graph: Graph, take ranks: List<F64>, k: Int) -> Sk
 // The sketch of a group, from which a node is as far as it is from the nearest member. The members
 // are at distance 0, and are counted. It takes time in line with the size of their sketches.
 pub fn SketchedGraph.group(self, members: [Int]) -> Sketch fails GroupError {
+  claim succeeds == @has_all(members)
+  claim if succeeds { @group_of(members).is_sketch(result) }
+
   if @first_outside(members) is some(node) { fail :no_such_member(node) }
-  group.sketch_of(members, @sketches, @ranks, @k)
+  group.sketch_of(members, @sketches, @ranks, @k, proof_only(@group_of(members)))
 }
 
 // Picks up to `count` nodes, each to cover as much as it can that nothing before it did. A node
@@ -78,4 +87,28 @@ pub fn is_any_node(_node: Int) -> Bool { true }
 
 fn SketchedGraph.first_outside(self, nodes: [Int]) -> Int? {
   try nodes.first_where(node => not (0 <= node < @sketches.size))
+}
+
+// The claims above are written in terms of these definitions.
+
+pub spec fn SketchedGraph.is_of(self, graph: Graph, ranks: [F64], k: Int) -> Bool {
+  identical(@graph, graph) and identical(@ranks, ranks) and @k == k
+}
+
+// All that `sketch_all` claims of its sketches.
+pub spec fn SketchedGraph.has_right_sketches(self) -> Bool {
+  @sketches.size == @graph.node_count() and every owner, own in @sketches {
+    reach.has_true_distances(@graph, owner, own)
+      and reach.is_whole_where_exact(@graph, owner, own, @k)
+      and reach.has_lowest_ranks(@graph, @ranks, owner, own, @k)
+      and reach.has_right_weights(@graph, @ranks, owner, own, @k)
+  }
+}
+
+pub spec fn SketchedGraph.has_all(self, nodes: [Int]) -> Bool {
+  every node in nodes { 0 <= node < @graph.node_count() }
+}
+
+pub spec fn SketchedGraph.group_of(self, members: [Int]) -> Group {
+  Group { graph: @graph, members, ranks: @ranks, k: @k }
 }

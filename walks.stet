@@ -51,6 +51,16 @@ pub spec fn distance(graph: Graph, from: Int, to: Int) -> Int {
   least_length(graph, from, to, 0)
 }
 
+// The distance to a node from the nearest of some others, or `no_path` if none has a walk to it.
+pub spec fn nearest(graph: Graph, members: [Int], to: Int) -> Int {
+  claim 0 <= result <= no_path
+  claim every member in members { result <= distance(graph, member, to) }
+  claim result == no_path or any member in members { result == distance(graph, member, to) }
+
+  last = members.last() else return no_path
+  min(nearest(graph, members[..members.size - 1], to), distance(graph, last, to))
+}
+
 spec fn least_length(graph: Graph, from: Int, to: Int, least: Int) -> Int {
   decreases no_path - least
 

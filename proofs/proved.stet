@@ -43,7 +43,7 @@ proof fn exact_just_when_small(graph: Graph, owner: Int, own: Sketch, k: Int, ra
   claim if is_exact { are_just(own.entries, radius, others) }
 
   prove every entry in own.entries { others.has(entry.node) == (entry.distance <= radius) } by {
-    has_its_distance(graph, owner, entry.node, entry.distance)
+    walks.has_its_distance(graph, owner, entry.node, entry.distance)
   }
 
   walks.neighbors_differ(graph, owner, radius)
@@ -56,24 +56,12 @@ proof fn exact_just_when_small(graph: Graph, owner: Int, own: Sketch, k: Int, ra
     }
 
     prove every entry in own.entries { entry.distance < no_path } by {
-      has_its_distance(graph, owner, entry.node, entry.distance)
+      walks.has_its_distance(graph, owner, entry.node, entry.distance)
     }
 
     ones_count_the_nodes(own.entries, radius, others)
   } else {
     pigeonhole(own.entries[..k + 1], entry => Int(entry.node), others)
-  }
-}
-
-proof fn has_its_distance(graph: Graph, from: Int, to: Int, length: Int) {
-  require walks.is_distance(graph, from, to, length)
-
-  claim length == distance(graph, from, to) and length < no_path
-
-  prove every walk: walks.Walk {
-    if walks.leads(graph, walk.edges, from, to) { distance(graph, from, to) < no_path }
-  } by {
-    walks.a_walk_has_a_distance(graph, walk.edges, from, to)
   }
 }
 
@@ -377,4 +365,77 @@ proof fn has_true_quantile(
   prove identical(distribution.pairs_before(all.steps, at + 1), F64(study.pairs(owners, radius)))
   prove at == 0
     or identical(distribution.pairs_before(all.steps, at), F64(study.pairs(owners, radius - 1)))
+}
+
+// Groups.
+
+spec fn Study.is_group_answered_within(self, members: [Int], own: Sketch, radius: Int) -> Bool {
+  opaque
+  is_small = @group(members).within(radius).size <= @k
+  (not (own.estimated_from is some(limit) and limit <= radius)) == is_small
+    and (not is_small or are_just(own.entries, radius, @group_passing(members, radius)))
+}
+
+spec fn Study.is_group_answered_by(self, members: [Int], own: Sketch) -> Bool {
+  opaque
+  (every entry in own.entries { entry.distance == @group(members).distance_to(entry.node) })
+    and every radius: Int { @is_group_answered_within(members, own, radius) }
+}
+
+proof fn group_sketch_answers(study: Study, members: [Int], whole: Sketch, own: Sketch) {
+  require study.k >= 1, study.group(members).is_sketch(whole)
+  require own.estimated_from == whole.estimated_from,
+    identical(own.entries, whole.entries.filter(entry => study.test.passes(entry.node)))
+
+  claim study.is_group_answered_by(members, own)
+
+  prove every entry in whole.entries {
+    entry.distance == study.group(members).distance_to(entry.node)
+  }
+
+  prove every radius: Int { study.is_group_answered_within(members, own, radius) } by {
+    group.exact_just_when_small(study.group(members), whole, radius)
+    nodes = study.group(members).within(radius)
+    if nodes.size <= study.k { filtered_are_just(whole.entries, radius, nodes, study.test) }
+  }
+}
+
+proof fn group_counts_right(study: Study, members: [Int], own: Sketch, radius: Int) {
+  require study.is_group_answered_by(members, own), Int.min_value() <= radius <= no_path
+
+  spec is_small = study.group(members).within(radius).size <= study.k
+  spec passing = study.group_passing(members, radius)
+
+  claim is_exact_within(own.estimated_from, radius) == is_small
+  claim if is_small {
+    are_just(own.entries, radius, passing)
+      and total_weight(own.entries[..end_of_radius(own.entries, radius)]) == F64(passing.size)
+  }
+
+  prove study.is_group_answered_within(members, own, radius)
+  if is_small { ones_count_the_nodes(own.entries, radius, passing) }
+}
+
+proof fn group_scores_right(study: Study, members: [Int], own: Sketch) {
+  require study.is_group_answered_by(members, own)
+
+  spec passing = study.group_passing(members, no_path)
+  spec true_distances = passing.map(node => study.group(members).distance_to(node))
+
+  claim (own.estimated_from is none) == (study.group(members).within(no_path).size <= study.k)
+  claim if own.estimated_from is none {
+    identical(total_closeness(own.entries), harmonic_sum(true_distances.sorted()))
+  }
+
+  group_counts_right(study, members, own, no_path)
+  if own.estimated_from is none {
+    nodes = own.entries.map(entry => Int(entry.node))
+    stored = own.entries.map(entry => entry.distance)
+    unfold study.is_group_answered_by(members, own)
+    same_members_are_a_permutation(nodes, passing)
+    permutation_map(nodes, passing, node => study.group(members).distance_to(node))
+    prove stored == nodes.map(node => study.group(members).distance_to(node))
+    prove stored == true_distances.sorted()
+    ones_are_harmonic(own.entries)
+  }
 }

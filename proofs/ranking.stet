@@ -147,3 +147,13 @@ proof fn counts_tiny(ranks: [F64], end: Int) {
 
   if end > 0 { counts_tiny(ranks, end - 1) }
 }
+
+pub proof fn few_are_tiny(ranks: [F64], k: Int, nodes: [Int]) {
+  require are_usable(ranks, ranks.size, k), nodes.all_distinct(node => node)
+  require every node in nodes { 0 <= node < ranks.size and ranks[node] < smallest_threshold }
+
+  claim nodes.size <= k
+
+  counts_tiny(ranks, ranks.size)
+  pigeonhole(nodes, node => node, tiny_nodes(ranks, ranks.size))
+}

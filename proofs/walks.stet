@@ -198,3 +198,15 @@ pub proof fn neighbors_differ(graph: Graph, owner: Int, radius: Int) {
   claim neighborhood(graph, owner, radius).all_distinct(node => node)
   claim every node in neighborhood(graph, owner, radius) { 0 <= node < graph.node_count() }
 }
+
+pub proof fn has_its_distance(graph: Graph, from: Int, to: Int, length: Int) {
+  require is_distance(graph, from, to, length)
+
+  claim length == distance(graph, from, to) and length < no_path
+
+  prove every walk: Walk {
+    if leads(graph, walk.edges, from, to) { distance(graph, from, to) < no_path }
+  } by {
+    a_walk_has_a_distance(graph, walk.edges, from, to)
+  }
+}
