@@ -24,6 +24,7 @@ pub type Graph {
   claim @arrivals.starts.size <= max_node_count + 1
   claim every from in @arrivals.others { from < @arrivals.starts.size - 1 }
   claim are_in_step(@arrivals, @departures, @lengths)
+  claim @is_directed or is_symmetric(@arrivals, @lengths)
 
 data Lengths { shortest: u32, longest: u32, total: i128 }
 
@@ -118,11 +119,26 @@ internal fn Graph.hops(self) -> read Links? {
 
 // The graph with each edge turned around, or none if it's undirected, and so would be the same.
 internal fn Graph.reversed(self) -> Graph? {
+  claim @is_reversed_in(result else self)
+
   if not @is_directed { return none }
   var edges = List<Edge>()
   edges.reserve(@edge_count())
   for from in 0..@node_count() {
-    for at, to in @arrivals_at(from) { edges.push(Edge { from, to, length: @length_of(from, at) }) }
+    invariant every edge: Edge {
+      edges.has(edge) == (edge.from < from and @has_edge(edge.turned()))
+    }
+
+    proof arrives_at_its_end(self, from)
+    for at, to in @arrivals_at(from) {
+      invariant every edge: Edge {
+        edges.has(edge)
+          == ((edge.from < from and @has_edge(edge.turned()))
+            or @edges_into(from)[..at].has(edge.turned()))
+      }
+
+      edges.push(Edge { from, to, length: @length_of(from, at) })
+    }
   }
 
   Graph.directed(@node_count(), edges) catch _ { panic("the same nodes still fit") }
@@ -182,6 +198,24 @@ fn Lengths.and_also(self, more: Lengths) -> Lengths {
 
 pub spec fn Graph.has_edge(self, edge: Edge) -> Bool { arrives(@arrivals, @lengths, edge) }
 
+internal spec fn Edge.turned(self) -> Edge { Edge { from: @to, to: @from, length: @length } }
+
+internal spec fn Graph.is_reversed_in(self, other: Graph) -> Bool {
+  opaque
+
+  claim if result { other.node_count() == @node_count() }
+
+  other.node_count() == @node_count()
+    and every edge: Edge { other.has_edge(edge) == @has_edge(edge.turned()) }
+}
+
+spec fn is_symmetric(arrivals: Links, lengths: Lengths) -> Bool {
+  opaque
+  every edge: Edge {
+    arrives(arrivals, lengths, edge) == arrives(arrivals, lengths, edge.turned())
+  }
+}
+
 spec fn arrives(arrivals: Links, measured: Lengths, edge: Edge) -> Bool {
   opaque
   Links { starts, others, lengths } = arrivals
@@ -192,8 +226,8 @@ spec fn arrives(arrivals: Links, measured: Lengths, edge: Edge) -> Bool {
   }
 }
 
-// Whether the lists are well formed, no edge is longer than the longest, and if all are equally
-// long, the list that `hops` returns has the same edges.
+// Whether the lists are well formed, each length is from the shortest to the longest, and if all
+// are equally long, the list that `hops` returns has the same edges.
 spec fn are_in_step(arrivals: Links, departures: Links?, lengths: Lengths) -> Bool {
   opaque
   node_count = arrivals.starts.size - 1
@@ -201,7 +235,7 @@ spec fn are_in_step(arrivals: Links, departures: Links?, lengths: Lengths) -> Bo
   node_count >= 0
     and arrivals.is_laid_out(node_count, lengths.differ())
     and (every edge: Edge {
-      if arrives(arrivals, lengths, edge) { edge.length <= lengths.longest }
+      if arrives(arrivals, lengths, edge) { lengths.shortest <= edge.length <= lengths.longest }
     })
     and (lengths.differ()
       or (onward.is_laid_out(node_count, false) and every link: Link {

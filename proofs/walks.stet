@@ -210,3 +210,42 @@ pub proof fn has_its_distance(graph: Graph, from: Int, to: Int, length: Int) {
     a_walk_has_a_distance(graph, walk.edges, from, to)
   }
 }
+
+pub proof fn reversed_distance(graph: Graph, reversed: Graph, from: Int, to: Int) {
+  require graph.is_reversed_in(reversed)
+
+  claim distance(reversed, to, from) == distance(graph, from, to)
+
+  prove every edge: Edge { graph.has_edge(edge) == reversed.has_edge(edge.turned()) }
+
+  reversed_is_no_farther(graph, reversed, from, to)
+  reversed_is_no_farther(reversed, graph, to, from)
+}
+
+proof fn reversed_is_no_farther(graph: Graph, reversed: Graph, from: Int, to: Int) {
+  require every edge: Edge {
+    if graph.has_edge(edge) { reversed.has_edge(edge.turned()) }
+  }
+
+  claim distance(reversed, to, from) <= distance(graph, from, to)
+
+  if distance(graph, from, to) < no_path {
+    distance_to_itself(reversed, to)
+    prove every edge: Edge {
+      if graph.has_edge(edge) {
+        distance(reversed, to, edge.from) <= distance(reversed, to, edge.to) + edge.length
+      }
+    } by {
+      distance_to_itself(reversed, edge.from)
+      edge_is_no_shortcut(reversed, edge.turned(), edge.from)
+      detour_is_no_shortcut(reversed, to, edge.to, edge.from)
+    }
+
+    holds_all_the_way(
+      graph,
+      from,
+      to,
+      node => distance(reversed, to, node) <= distance(graph, node, to),
+    )
+  }
+}
