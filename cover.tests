@@ -1,5 +1,5 @@
 import random
-import ./model { is_within, telling_radii }
+import ./model { telling_radii }
 
 test "a node's gain is true, however the cover grows and whenever it's tightened" (seed: u32) {
   var rng = random.new(seed)
@@ -14,13 +14,13 @@ test "a node's gain is true, however the cover grows and whenever it's tightened
   var explorer = Explorer.new(size)
   var cover = Cover.new(graph, reversed, radius, candidates, node => node % 3 > 0, edit explorer)
   var open = nodes.filter(node => {
-    node % 3 > 0 and candidates.any(from => is_within(distances[from][node], radius))
+    node % 3 > 0 and candidates.any(from => model.is_within(distances[from][node], radius))
   })
 
   for _ in 0..12 {
     expect cover.open_nodes() == open and cover.open_count == open.size
     node = rng.below(size)
-    left = open.filter(other => not is_within(distances[node][other], radius))
+    left = open.filter(other => not model.is_within(distances[node][other], radius))
     expect cover.gain_of(node, edit explorer) == open.size - left.size
     if rng.chance(0.5) {
       expect cover.add([node], edit explorer) == open.size - left.size

@@ -1,8 +1,10 @@
 // Picks a group one node at a time. The chooser only proposes each node. What it adds, and whether
 // anything is left to add, come from the cover.
 
+part proofs/picking
+
 import ./chooser { Chooser }
-import ./cover { Cover }
+import ./cover { Cover, covers }
 import ./edges { Graph }
 import ./explorer { Explorer }
 import ./sketch { Sketch }
@@ -10,7 +12,7 @@ import ./sketch { Sketch }
 // A node, and the true number of nodes worth covering that it covers and nothing before it did.
 pub data Pick { node: Int, adds: Int }
 
-// `reversed` is the graph with its edges turned around.
+// `reversed` is the graph with its edges turned around. The candidates are in order, once each.
 internal fn picks(
   graph: Graph,
   reversed: Graph,
@@ -22,6 +24,14 @@ internal fn picks(
   members: [Int],
   passes: fn(Int) -> Bool,
 ) -> List<Pick> {
+  proved require graph.is_reversed_in(reversed)
+
+  claim are_true_picks(graph, radius, members, passes, result)
+  claim result.size <= max(count, 0)
+    and every pick in result { pick.adds > 0 and candidates.has(pick.node) }
+  claim result.size >= count
+    or leave_nothing(graph, radius, candidates, members + nodes_of(result), passes)
+
   var explorer = Explorer.new(graph.node_count())
   var cover = Cover.new(graph, reversed, radius, candidates, passes, edit explorer)
   _ = cover.add(members, edit explorer)
@@ -30,6 +40,11 @@ internal fn picks(
     Chooser.new(graph, reversed, sketches, ranks, radius, candidates, cover, edit explorer)
   var found = List<Pick>(), tightened_at = explorer.work
   while found.size < count and cover.open_count > 0 {
+    invariant cover.is_for(graph, radius) and found.size <= max(count, 0)
+    invariant are_open(graph, radius, candidates, members + nodes_of(found), passes, cover.is_open)
+    invariant are_true_picks(graph, radius, members, passes, found)
+    invariant every pick in found { pick.adds > 0 and candidates.has(pick.node) }
+
     // Tightening may search the whole graph, so it waits until other searches have cost as much.
     if explorer.work - tightened_at > graph.node_count() + graph.edge_count() {
       cover.tighten(edit explorer)
@@ -37,8 +52,64 @@ internal fn picks(
     }
 
     node = chooser.choose(cover, edit explorer)
-    found.push(Pick { node, adds: cover.add([node], edit explorer) })
+    spec was_open = cover.is_open
+    pick = Pick { node, adds: cover.add([node], edit explorer) }
+    is_candidate = candidates.get(candidates.partition_point(other => other < node)) == node
+    if pick.adds <= 0 or not is_candidate {
+      panic("the chooser gives a candidate that adds something")
+    }
+
+    proof one_more_pick(
+      graph, radius, candidates, members, passes, found, pick, was_open, cover.is_open,
+    )
+    found.push(pick)
   }
 
   found
+}
+
+// The claims above are written in terms of these definitions.
+
+pub spec fn nodes_of(all: [Pick]) -> List<Int> { all.map(pick => pick.node) }
+
+// How many passing nodes some nodes cover that the earlier ones don't.
+pub spec fn gain(
+  graph: Graph,
+  radius: Int,
+  earlier: [Int],
+  passes: fn(Int) -> Bool,
+  picked: [Int],
+) -> Int {
+  range_list(0, graph.node_count()).count(node => {
+    passes(node)
+      and covers(graph, radius, picked, node)
+      and not covers(graph, radius, earlier, node)
+  })
+}
+
+pub spec fn are_true_picks(
+  graph: Graph,
+  radius: Int,
+  members: [Int],
+  passes: fn(Int) -> Bool,
+  all: [Pick],
+) -> Bool {
+  every at, pick in all {
+    pick.adds == gain(graph, radius, members + nodes_of(all[..at]), passes, [pick.node])
+  }
+}
+
+// Whether each passing node that a candidate covers is covered by a member.
+pub spec fn leave_nothing(
+  graph: Graph,
+  radius: Int,
+  candidates: [Int],
+  members: [Int],
+  passes: fn(Int) -> Bool,
+) -> Bool {
+  every node in 0..graph.node_count() {
+    if passes(node) and covers(graph, radius, candidates, node) {
+      covers(graph, radius, members, node)
+    }
+  }
 }

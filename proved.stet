@@ -7,6 +7,7 @@ import ./answer { Answer, is_exact_within }
 import ./distribution { Distribution, Share, are_steps, is_between, units_up_to, units_within }
 import ./edges { Graph }
 import ./group { Group }
+import ./picking { Pick, are_true_picks, leave_nothing, nodes_of }
 import ./ranking
 import ./reach { has_true_distances, is_whole_where_exact, sketch_all }
 import ./sketch { Entry, Sketch, end_of_radius, total_closeness, total_weight }
@@ -204,6 +205,55 @@ pub fn Study.group_closeness(self, members: [Int]) -> Answer<F64> {
   own = @group_sketch(members)
   proof group_scores_right(self, members, own)
   own.closeness()
+}
+
+// Each pick is a candidate, and adds just what it says. There are fewer than were wanted only if no
+// candidate could add anything.
+pub fn Study.picks(
+  self,
+  radius: Int,
+  count: Int,
+  candidates: [Int]?,
+  members: [Int],
+) -> List<Pick> {
+  spec listed = sketched.listed(@graph, candidates)
+
+  claim if succeeds {
+    are_true_picks(@graph, radius, members, node => @test.passes(node), result)
+  }
+
+  claim if succeeds {
+    every pick in result { pick.adds > 0 and listed.has(pick.node) }
+  }
+
+  claim if succeeds {
+    result.size == count
+      or (result.size < count
+        and leave_nothing(
+          @graph,
+          radius,
+          listed,
+          members + nodes_of(result),
+          node => @test.passes(node),
+        ))
+  }
+
+  // However the picks overlap, they add up to the number of nodes that they cover between them.
+  claim if succeeds {
+    result.sum(pick => pick.adds)
+      == picking.gain(@graph, radius, members, node => @test.passes(node), nodes_of(result))
+  }
+
+  whole = SketchedGraph.new(@graph, @ranks, @k)
+  picks = match @test {
+    :everyone => whole.pick(radius, count, candidates, members)
+    :only(passes) =>
+      whole.pick(radius, count, candidates, members, node => passes.get(node) == true)
+  }
+
+  prove are_true_picks(@graph, radius, members, node => @test.passes(node), picks)
+  proof picking.none_is_counted_twice(@graph, radius, members, node => @test.passes(node), picks)
+  picks
 }
 
 // The claims above are written in terms of these definitions.

@@ -39,3 +39,8 @@ test "a study of a path has a group's true count and closeness" {
   expect study.group_count([0, 1], 1) == :exact(3.0)
     and study.group_closeness([0, 1]) == :exact(1.5)
 }
+
+test "a study of a path has its picks" {
+  study = Study { graph: model.path(4), ranks: [0.3, 0.1, 0.2, 0.4], k: 1, test: :everyone }
+  expect study.picks(1, 5, none, []).map(pick => (pick.node, pick.adds)) == [(1, 3), (2, 1)]
+}

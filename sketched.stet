@@ -19,6 +19,7 @@ pub type SketchedGraph {
 }
   claim @k >= 1 and ranking.are_usable(@ranks, @graph.node_count(), @k)
   claim group.are_sketches(@graph, @ranks, @k, @sketches)
+  claim @graph.is_reversed_in(@reversed else @graph)
 
 pub type GroupError = no_such_member(Int) | no_such_candidate(Int) | negative_count(Int)
 
@@ -68,6 +69,29 @@ pub fn SketchedGraph.pick(
   members: [Int] = [],
   passes: fn(Int) -> Bool = is_any_node,
 ) -> List<Pick> fails GroupError {
+  spec choices = listed(@graph, candidates)
+
+  claim succeeds == (count >= 0 and @has_all(members) and @has_all(choices))
+  claim if succeeds {
+    picking.are_true_picks(@own_graph(), radius, members, passes, result)
+  }
+
+  claim if succeeds {
+    every pick in result { pick.adds > 0 and choices.has(pick.node) }
+  }
+
+  claim if succeeds {
+    result.size == count
+      or (result.size < count
+        and picking.leave_nothing(
+          @own_graph(),
+          radius,
+          choices,
+          members + picking.nodes_of(result),
+          passes,
+        ))
+  }
+
   if count < 0 { fail :negative_count(count) }
   if @first_outside(members) is some(node) { fail :no_such_member(node) }
   var allowed = if candidates is some(given) {
@@ -79,6 +103,7 @@ pub fn SketchedGraph.pick(
   if @first_outside(allowed) is some(node) { fail :no_such_candidate(node) }
   allowed.sort()
   allowed.dedup()
+  prove every node: Int { allowed.has(node) == choices.has(node) }
   reversed = @reversed else @graph
   picking.picks(@graph, reversed, @sketches, @ranks, radius, count, allowed, members, passes)
 }
@@ -111,4 +136,10 @@ pub spec fn SketchedGraph.has_all(self, nodes: [Int]) -> Bool {
 
 pub spec fn SketchedGraph.group_of(self, members: [Int]) -> Group {
   Group { graph: @graph, members, ranks: @ranks, k: @k }
+}
+
+pub spec fn SketchedGraph.own_graph(self) -> Graph { @graph }
+
+pub spec fn listed(graph: Graph, candidates: [Int]?) -> List<Int> {
+  if candidates is some(given) { given } else { range_list(0, graph.node_count()) }
 }
