@@ -70,14 +70,16 @@ internal fn Cover.add(edit self, members: [Int], edit explorer: Explorer) -> Int
   spec trip = Trip { graph: @reversed, starts: members, radius: @radius, limits: @limits }
   spec was_open = @is_open
   reached = explorer.search(@reversed, members, @radius, @limits)
+
+  // The limits hide no open node, so the search found just the open ones that the members cover.
   proof finds_covered(@graph, trip, reached)
   var adds = 0
   for at, found in reached {
-    invariant adds == @open_count - @is_open.count(each => each)
     invariant every node, is_open in @is_open {
       is_open == (was_open[node] and not has_node(reached[..at], node))
     }
 
+    // A limit is only lowered to just under the length of a real way from a member.
     invariant every node, limit in @limits {
       limit == trip.limits[node] or trip.has_way(node, limit + 1)
     }

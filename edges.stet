@@ -125,11 +125,6 @@ internal fn Graph.reversed(self) -> Graph? {
   var edges = List<Edge>()
   edges.reserve(@edge_count())
   for from in 0..@node_count() {
-    invariant every edge: Edge {
-      edges.has(edge) == (edge.from < from and @has_edge(edge.turned()))
-    }
-
-    proof arrives_at_its_end(self, from)
     for at, to in @arrivals_at(from) {
       invariant every edge: Edge {
         edges.has(edge)

@@ -30,9 +30,7 @@ internal fn sketch_of(
   claim group.is_sketch(result)
 
   kept = lowest_ranked(offers_of(members, sketches, ranks, group), k, group)
-  own = Sketch.of(weigh(kept, k, group), k)
-  proof kept_make_sketch(group, kept, own)
-  own
+  Sketch.of(weigh(kept, k, group), k)
 }
 
 // The nearest come first, and of those that are equally near, the lowest ranked.
@@ -56,8 +54,6 @@ fn offers_of(
     proof member_is_fair(group, sketches, member)
     offers.push(Offer { distance: 0, rank: ranks[member], node: u32(member) })
     for place, entry in sketches[member].entries {
-      invariant every offer in offers { group.is_fair(offer) }
-      invariant every done in distinct[..at] { has_offered(offers, done, sketches[done].entries) }
       invariant has_offered(offers, member, sketches[member].entries[..place])
 
       offers.push(Offer { distance: entry.distance, rank: ranks[entry.node], node: entry.node })
@@ -78,13 +74,13 @@ fn lowest_ranked(offers: [Offer], k: Int, group: ProofOnly<Group>) -> List<Offer
 
   var kept = List<Offer>(), lowest = List<Offer>()
   for at, offer in offers {
+    // Of the nodes so far, just the right ones are kept, each at its true distance.
     invariant group.are_kept_of(kept, offers[..at]) and group.are_lowest(lowest, kept)
 
     proof one_more_offer(group, offers, at, kept, lowest)
     if join(edit lowest, offer, k) { kept.push(offer) }
   }
 
-  proof all_are_kept(group, offers, kept)
   kept
 }
 
@@ -96,16 +92,12 @@ fn weigh(kept: [Offer], k: Int, group: ProofOnly<Group>) -> List<Entry> {
 
   var entries = List<Entry>(), lowest = List<Offer>(), joined = 0
   for at, offer in kept {
-    invariant entries.size == at
-      and every done, entry in entries { group.is_entry_for(entry, kept[done]) }
+    // `lowest` is drawn from the first `joined`, and none of those is farther than the last entry.
     invariant 0 <= joined <= kept.size and group.are_lowest(lowest, kept[..joined])
     invariant joined == 0 or (at > 0 and kept[joined - 1].distance <= kept[at - 1].distance)
 
     // A threshold is drawn from all that are as near, including those that come later.
     while joined < kept.size and kept[joined].distance <= offer.distance {
-      invariant 0 <= joined <= kept.size and group.are_lowest(lowest, kept[..joined])
-      invariant joined == 0 or kept[joined - 1].distance <= offer.distance
-
       proof one_more_kept(group, kept, joined, lowest)
       _ = join(edit lowest, kept[joined], k)
       joined += 1

@@ -22,15 +22,7 @@ spec fn are_limits(reversed: Graph, radius: Int, is_open: [Bool], limits: [Int])
 proof fn first_limits_are_clear(reversed: Graph, radius: Int, limits: [Int]) {
   require every limit in limits { limit == radius }
 
-  claim every node in 0..limits.size { lets_through(reversed, radius, limits, node) } by {
-    prove every start: Int {
-      if is_within(distance(reversed, node, start), radius) {
-        is_clear(reversed, limits, node, start)
-      }
-    } by {
-      explorer.radius_is_no_limit(reversed, limits, radius, node, start)
-    }
-  }
+  claim every node in 0..limits.size { lets_through(reversed, radius, limits, node) }
 }
 
 proof fn finds_covered(graph: Graph, trip: Trip, all: [Found]) {
@@ -69,7 +61,6 @@ proof fn stays_clear(graph: Graph, trip: Trip, limits: [Int], node: Int, start: 
       distance(reversed, other, start) <= limit
     }
   } by {
-    prove distance(reversed, other, start) <= trip.limits[other]
     if trip.starts.first_where(member => distance(reversed, other, member) <= limit + 1)
         is some(member) {
       walks.detour_is_no_shortcut(reversed, node, other, member)

@@ -87,16 +87,6 @@ proof fn takes_visit(
   } else {
     trip.is_closed(distances, waiting, -1)
   }
-
-  if next is some(visit) {
-    prove waiting.copies(visit) >= 0 and before.copies(visit) > 0
-  }
-
-  prove every edge: Edge {
-    if trip.graph.has_edge(edge) { edge.length >= trip.graph.shortest_length() }
-  } by {
-    edges.edge_fits(trip.graph, edge)
-  }
 }
 
 proof fn follows_edge(
@@ -116,8 +106,6 @@ proof fn follows_edge(
 
   claim edge.to == node and trip.has_way(edge.from, distances[node] + edge.length)
 
-  edges.arrives_at_its_end(trip.graph, node)
-  prove trip.graph.edges_into(node).has(edge) and trip.has_way(node, distances[node])
   if trip.starts.first_where(start => distance(trip.graph, node, start) <= distances[node])
       is some(start) {
     walks.edge_is_no_shortcut(trip.graph, edge, start)
@@ -153,24 +141,15 @@ proof fn reaches_along(trip: Trip, distances: [Int], from: Int, start: Int) {
   claim 0 <= from < distances.size and distances[from] <= distance(trip.graph, from, start)
 
   graph = trip.graph
-  walks.distance_to_itself(graph, start)
   walks.distance_to_itself(graph, from)
-  prove trip.limits[start] >= 0
   prove every edge: Edge {
     if walks.is_on_the_way(graph, edge, start)
         and is_reached(graph, distances, from, start, edge.to) {
       is_reached(graph, distances, from, start, edge.from)
     }
   } by {
-    edges.edge_fits(graph, edge)
-    walks.distance_to_itself(graph, edge.to)
     walks.edge_is_no_shortcut(graph, edge, edge.to)
     walks.detour_is_no_shortcut(graph, from, edge.from, edge.to)
-    if distance(graph, from, edge.from) + distance(graph, edge.from, start)
-        <= distance(graph, from, start) {
-      prove distance(graph, edge.from, start) <= trip.limits[edge.from]
-      prove trip.has_followed(distances, edge)
-    }
   }
 
   walks.holds_all_the_way(
@@ -195,11 +174,6 @@ proof fn finds_all(trip: Trip, distances: [Int], entered: [u32], waiting: Fronti
     length == no_path or any i in 0..entered.size { entered[i] == node }
   }
 
-  prove every edge: Edge {
-    if trip.graph.has_edge(edge) { trip.has_followed(distances, edge) }
-  }
-
-  prove all.all_distinct(found => found.node)
   prove every start in trip.starts {
     every node in 0..trip.graph.node_count() {
       if is_within(distance(trip.graph, node, start), trip.radius)
@@ -211,7 +185,6 @@ proof fn finds_all(trip: Trip, distances: [Int], entered: [u32], waiting: Fronti
     }
   } by {
     reaches_along(trip, distances, node, start)
-    if entered.find_where(one => one == node) is some(at) { prove all[at].node == node }
   }
 }
 
@@ -232,7 +205,5 @@ proof fn finds_all_within(trip: Trip, all: [Found]) {
         }
       }
     }
-  } by {
-    radius_is_no_limit(trip.graph, trip.limits, trip.radius, node, start)
   }
 }

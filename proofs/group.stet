@@ -36,7 +36,6 @@ proof fn member_is_fair(group: Group, sketches: [Sketch], member: Int) {
   claim every entry in sketches[member].entries {
     entry.node < group.ranks.size and group.distance_to(entry.node) <= entry.distance < no_path
   } by {
-    prove has_true_distances(group.graph, member, sketches[member])
     walks.has_its_distance(group.graph, member, entry.node, entry.distance)
   }
 
@@ -51,7 +50,6 @@ proof fn member_has_fewer(group: Group, member: Int, radius: Int, node: Int) {
     <= group.count_lower(radius, node)
 
   others = neighborhood(group.graph, member, radius)
-  walks.neighbors_differ(group.graph, member, radius)
   prove every other in others { group.within(radius).has(other) } by {
     walks.is_in_neighborhood(group.graph, member, other, radius)
   }
@@ -89,9 +87,6 @@ proof fn nearest_member_offers(
   walks.distance_to_itself(group.graph, member)
   if node != member {
     member_has_fewer(group, member, group.distance_to(node), node)
-    prove has_true_distances(group.graph, member, own)
-      and has_lowest_ranks(group.graph, group.ranks, member, own, group.k)
-    prove own.entries.any(entry => entry.node == node)
     if own.entries.first_where(entry => entry.node == node) is some(entry) {
       walks.has_its_distance(group.graph, member, node, entry.distance)
     }
@@ -109,10 +104,6 @@ proof fn sorted_are_offers(group: Group, sketches: [Sketch], unsorted: [Offer], 
   prove every node in 0..group.graph.node_count() {
     if group.keeps(node) { has_offer(unsorted, node, group.distance_to(node)) }
   } by {
-    prove any member in group.members {
-      distance(group.graph, member, node) == group.distance_to(node)
-    }
-
     if group.members.first_where(
       member => distance(group.graph, member, node) == group.distance_to(node)
     ) is some(member) {
@@ -131,19 +122,6 @@ proof fn count_grows(group: Group, near: Int, far: Int, node: Int) {
   part_counts_less(group.within(near), group.within(far), group.ranks, node)
 }
 
-proof fn lower_has_fewer(group: Group, radius: Int, low: Int, high: Int) {
-  require group.within(radius).has(low), is_lower(group.ranks, low, high)
-
-  claim group.count_lower(radius, low) < group.count_lower(radius, high)
-
-  nodes = group.within(radius)
-  pigeonhole(
-    nodes.filter(one => is_lower(group.ranks, one, low)) + [low],
-    one => one,
-    nodes.filter(one => is_lower(group.ranks, one, high)),
-  )
-}
-
 // If at most k of the nodes below one are kept, then none of those below it is left out.
 proof fn none_is_left_out(group: Group, radius: Int, node: Int, kept: [Int]) {
   require kept.size <= group.k
@@ -158,7 +136,6 @@ proof fn none_is_left_out(group: Group, radius: Int, node: Int, kept: [Int]) {
   prove every other in group.within(radius) {
     if is_lower(group.ranks, other, node) { kept.has(other) }
   } by {
-    lower_has_fewer(group, radius, other, node)
     none_is_left_out(group, radius, other, kept)
     count_grows(group, group.distance_to(other), radius, other)
   }
@@ -221,27 +198,14 @@ proof fn stays_lowest(group: Group, lowest: [Offer], all: [Offer], offer: Offer)
 
   claim group.are_lowest(after, all + [offer])
 
-  knows_place(group, lowest, all, offer)
   at = place_of(lowest, offer)
   if is_new(lowest, offer, group.k) {
-    prove after.size == min(lowest.size + 1, group.k + 1)
     prove every i, one in after {
       identical(one, if i < at { lowest[i] } else if i == at { offer } else { lowest[i - 1] })
     }
 
-    prove every i in at..lowest.size { offer.is_lower(lowest[i]) }
     prove every j in 0..after.size {
       every i in 0..j { after[i].is_lower(after[j]) }
-    }
-
-    prove every i, one in lowest {
-      has_node(after, one.node) or (i == group.k and after[group.k].is_lower(one))
-    } by {
-      if i < at {
-        prove after[i].node == one.node
-      } else if i < group.k {
-        prove after[i + 1].node == one.node
-      }
     }
 
     prove after[at].node == offer.node
@@ -259,10 +223,8 @@ proof fn place_is_count(group: Group, lowest: [Offer], all: [Offer], radius: Int
 
   claim place_of(lowest, offer) == min(group.count_lower(radius, offer.node), group.k + 1)
 
-  knows_place(group, lowest, all, offer)
   at = place_of(lowest, offer)
   nodes = lowest[..at].map(one => Int(one.node))
-  prove nodes.all_distinct(node => node)
   prove every node in nodes {
     group.within(radius).has(node) and is_lower(group.ranks, node, offer.node)
   }
@@ -272,18 +234,7 @@ proof fn place_is_count(group: Group, lowest: [Offer], all: [Offer], radius: Int
     node => node,
     group.within(radius).filter(one => is_lower(group.ranks, one, offer.node)),
   )
-  if at <= group.k {
-    prove every one in all {
-      if one.is_lower(offer) { nodes.has(one.node) }
-    } by {
-      prove has_node(lowest, one.node)
-      if lowest.find_where(other => other.node == one.node) is some(i) {
-        prove i < at and nodes[i] == one.node
-      }
-    }
-
-    none_is_left_out(group, radius, offer.node, nodes)
-  }
+  if at <= group.k { none_is_left_out(group, radius, offer.node, nodes) }
 }
 
 // The nodes that are kept.
@@ -309,29 +260,6 @@ spec fn Group.are_kept(self, kept: [Offer]) -> Bool {
     and every node in 0..@graph.node_count() { not @keeps(node) or has_node(kept, node) }
 }
 
-// A kept node that belongs before an offer has been kept already.
-proof fn earlier_is_kept(group: Group, offers: [Offer], at: Int, kept: [Offer], node: Int) {
-  require group.is_valid(),
-    group.are_offers(offers),
-    0 <= at < offers.size,
-    group.are_kept_of(kept, offers[..at])
-  require group.keeps(node)
-  require group.distance_to(node) < offers[at].distance
-    or (group.distance_to(node) == offers[at].distance
-      and is_lower(group.ranks, node, offers[at].node))
-
-  claim has_node(kept, node)
-
-  prove has_offer(offers, node, group.distance_to(node))
-
-  if offers.find_where(offer => offer.node == node and offer.distance == group.distance_to(node))
-      is some(i) {
-    prove group.is_fair(offers[i]) and group.is_fair(offers[at])
-    prove offers[i].is_before(offers[at])
-    prove i < at
-  }
-}
-
 proof fn one_more_offer(group: Group, offers: [Offer], at: Int, kept: [Offer], lowest: [Offer]) {
   require group.is_valid(), group.are_offers(offers), 0 <= at < offers.size
   require group.are_kept_of(kept, offers[..at]), group.are_lowest(lowest, kept)
@@ -346,7 +274,6 @@ proof fn one_more_offer(group: Group, offers: [Offer], at: Int, kept: [Offer], l
     group.are_kept_of(kept, offers[..at + 1])
   }
 
-  prove group.is_fair(offer)
   knows_place(group, lowest, kept, offer)
   stays_lowest(group, lowest, kept, offer)
   prove group.are_true(kept)
@@ -358,31 +285,12 @@ proof fn one_more_offer(group: Group, offers: [Offer], at: Int, kept: [Offer], l
     }
   }
 
-  prove every node in group.within(offer.distance) {
-    if is_lower(group.ranks, node, offer.node) and group.keeps(node) { has_node(kept, node) }
-  } by {
-    earlier_is_kept(group, offers, at, kept, node)
-  }
-
   place_is_count(group, lowest, kept, offer.distance, offer)
   count_grows(group, group.distance_to(offer.node), offer.distance, offer.node)
-  if group.keeps(offer.node) and group.distance_to(offer.node) < offer.distance {
-    earlier_is_kept(group, offers, at, kept, offer.node)
-  }
 
   if is_new(lowest, offer, group.k) {
-    prove group.keeps(offer.node) and offer.distance == group.distance_to(offer.node)
     prove every one in kept { one.is_before(offer) }
-    prove group.are_true(kept + [offer])
-  } else {
-    prove not group.keeps(offer.node) or has_node(kept, offer.node)
   }
-}
-
-proof fn all_are_kept(group: Group, offers: [Offer], kept: [Offer]) {
-  require group.are_offers(offers), group.are_kept_of(kept, offers)
-
-  claim group.are_kept(kept)
 }
 
 // The weights.
@@ -398,9 +306,7 @@ proof fn one_more_kept(group: Group, kept: [Offer], at: Int, lowest: [Offer]) {
     kept[..at + 1],
   )
 
-  knows_place(group, lowest, kept[..at], offer)
   stays_lowest(group, lowest, kept[..at], offer)
-  prove identical(kept[..at] + [offer], kept[..at + 1])
 }
 
 spec fn Group.is_entry_for(self, entry: Entry, offer: Offer) -> Bool {
@@ -449,13 +355,6 @@ proof fn weight_is_right(
 
   (radius, all) = (kept[at].distance, kept[..end])
   nodes = lowest.map(one => Int(one.node))
-  prove every i, one in kept { (one.distance <= radius) == (i < end) }
-  prove every one in all { group.within(radius).has(one.node) }
-  prove every node in group.within(radius) {
-    if group.keeps(node) { has_node(all, node) }
-  } by {
-    if kept.find_where(one => one.node == node) is some(i) { prove all[i].node == node }
-  }
 
   if lowest.get(group.k) is some(threshold) {
     prove nodes.all_distinct(node => node)
@@ -463,29 +362,12 @@ proof fn weight_is_right(
       group.within(radius).has(node) and group.ranks[node] <= threshold.rank
     }
 
-    pigeonhole(nodes, node => node, group.within(radius))
-    knows_place(group, lowest, all, threshold)
-    prove place_of(lowest, threshold) == group.k
     place_is_count(group, lowest, all, radius, threshold)
     if threshold.rank < 1e-30 { ranking.few_are_tiny(group.ranks, group.k, nodes) }
-    prove group.count_lower(radius, threshold.node) == group.k
-      and group.within(radius).has(threshold.node)
   } else {
     prove every one in all { nodes.has(one.node) }
     few_kept_are_all(group, radius, nodes)
   }
-}
-
-proof fn kept_make_sketch(group: Group, kept: [Offer], own: Sketch) {
-  require group.is_valid(),
-    group.are_kept(kept),
-    own.estimated_from == own.entries.get(group.k)?.distance
-  require own.entries.size == kept.size,
-    every at, entry in own.entries { group.is_entry_for(entry, kept[at]) }
-
-  claim group.is_sketch(own)
-
-  prove own.entries.all_distinct(entry => entry.node)
 }
 
 // A group's sketch is marked exact within a radius just when at most k nodes are there, and then it
@@ -507,28 +389,14 @@ pub proof fn exact_just_when_small(group: Group, own: Sketch, radius: Int) {
       }
   }
 
-  prove every entry in own.entries {
-    nodes.has(entry.node) == (entry.distance <= radius)
-      and entry.distance == group.distance_to(entry.node)
-  }
-
   if is_exact {
     listed = own.entries.first_items(group.k).map(entry => Int(entry.node))
-    prove every node in nodes {
-      if group.keeps(node) { listed.has(node) }
-    } by {
-      prove any entry in own.entries { entry.node == node }
-      if own.entries.find_where(entry => entry.node == node) is some(i) {
-        prove i < group.k and listed[i] == node
-      }
-    }
 
     few_kept_are_all(group, radius, listed)
     prove every entry in own.entries {
       if entry.distance <= radius { entry.weight == 1.0 }
     } by {
       pigeonhole(group.within(entry.distance), node => node, nodes)
-      prove group.has_right_weight(entry)
     }
   } else {
     pigeonhole(own.entries[..group.k + 1], entry => Int(entry.node), nodes)

@@ -28,13 +28,6 @@ proof fn counts_closed(was_open: [Bool], is_open: [Bool], is_closed: fn(Int) -> 
   }
 }
 
-proof fn covers_either(graph: Graph, radius: Int, first: [Int], second: [Int]) {
-  claim every node in 0..graph.node_count() {
-    covers(graph, radius, first + second, node)
-      == (covers(graph, radius, first, node) or covers(graph, radius, second, node))
-  }
-}
-
 proof fn one_more_pick(
   graph: Graph,
   radius: Int,
@@ -59,15 +52,11 @@ proof fn one_more_pick(
 
   earlier = members + nodes_of(found)
   prove members + nodes_of(found + [pick]) == earlier + [pick.node]
-  covers_either(graph, radius, earlier, [pick.node])
   counts_closed(was_open, is_open, node => {
     passes(node)
       and covers(graph, radius, [pick.node], node)
       and not covers(graph, radius, earlier, node)
   })
-
-  prove pick.adds == gain(graph, radius, earlier, passes, [pick.node])
-  prove every at in 0..found.size + 1 { (found + [pick])[..at] == found[..at] }
 }
 
 proof fn gains_add_up(
@@ -81,9 +70,6 @@ proof fn gains_add_up(
   claim gain(graph, radius, members, passes, first + second)
     == gain(graph, radius, members, passes, first)
       + gain(graph, radius, members + first, passes, second)
-
-  covers_either(graph, radius, first, second)
-  covers_either(graph, radius, members, first)
 }
 
 pub proof fn none_is_counted_twice(
@@ -99,7 +85,6 @@ pub proof fn none_is_counted_twice(
 
   if all.last() is some(last) {
     before = all[..all.size - 1]
-    prove every at in 0..before.size { before[..at] == all[..at] }
     none_is_counted_twice(graph, radius, members, passes, before)
     prove nodes_of(all) == nodes_of(before) + [last.node]
     gains_add_up(graph, radius, members, passes, nodes_of(before), [last.node])

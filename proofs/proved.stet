@@ -389,10 +389,6 @@ proof fn group_sketch_answers(study: Study, members: [Int], whole: Sketch, own: 
 
   claim study.is_group_answered_by(members, own)
 
-  prove every entry in whole.entries {
-    entry.distance == study.group(members).distance_to(entry.node)
-  }
-
   prove every radius: Int { study.is_group_answered_within(members, own, radius) } by {
     group.exact_just_when_small(study.group(members), whole, radius)
     nodes = study.group(members).within(radius)
@@ -412,7 +408,6 @@ proof fn group_counts_right(study: Study, members: [Int], own: Sketch, radius: I
       and total_weight(own.entries[..end_of_radius(own.entries, radius)]) == F64(passing.size)
   }
 
-  prove study.is_group_answered_within(members, own, radius)
   if is_small { ones_count_the_nodes(own.entries, radius, passing) }
 }
 

@@ -216,8 +216,6 @@ pub proof fn reversed_distance(graph: Graph, reversed: Graph, from: Int, to: Int
 
   claim distance(reversed, to, from) == distance(graph, from, to)
 
-  prove every edge: Edge { graph.has_edge(edge) == reversed.has_edge(edge.turned()) }
-
   reversed_is_no_farther(graph, reversed, from, to)
   reversed_is_no_farther(reversed, graph, to, from)
 }
@@ -230,7 +228,6 @@ proof fn reversed_is_no_farther(graph: Graph, reversed: Graph, from: Int, to: In
   claim distance(reversed, to, from) <= distance(graph, from, to)
 
   if distance(graph, from, to) < no_path {
-    distance_to_itself(reversed, to)
     prove every edge: Edge {
       if graph.has_edge(edge) {
         distance(reversed, to, edge.from) <= distance(reversed, to, edge.to) + edge.length
