@@ -1,7 +1,7 @@
 # Notes
 
 ## Open questions
-None.
+- "Picking mustn't search from every candidate" is taken as a limit on work: each pick searches from at most 32 new candidates, however many there are. So with only a few candidates, or very many picks, each may get its search in the end. Is that acceptable? Forbidding it would make those picks worse.
 
 ## Rules that must always hold
 1. Every distance in a sketch is the true shortest distance.
@@ -20,7 +20,7 @@ None.
 14. Where no candidate has more than k others within the radius, each pick is the candidate that adds the most, and of equals the lowest numbered.
 15. The same input gives the same picks.
 16. Groups and picks only come from a graph, ranks, k and whole sketches that belong together.
-17. A group's sketch takes no search of the graph, and picking doesn't search from every candidate.
+17. A group's sketch takes no search of the graph, and each pick searches from only a few new candidates, however many there are.
 
 ## Other rules
 - A node's own sketch doesn't count it, though a group's counts its members and a pick covers itself. With a sketch parameter of k, a count is exact while at most k *others* lie within the radius.

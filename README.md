@@ -1,5 +1,5 @@
 # reach
-Estimates how many nodes lie within any distance of every node of a large graph, without a full search from each. It builds a small sketch for each node once. The sketches then give neighborhood sizes, closeness and typical separation, for all nodes or only for those that pass a test that you choose later.
+Estimates how many nodes lie within any distance of every node of a large graph, without a full search from each. It builds a small sketch for each node once. The sketches then give neighborhood sizes, closeness and typical separation, for all nodes or only for those that pass a test that you choose later. They also give the reach of a group of nodes, and help to pick a group that reaches far.
 
 Add it to a program with `stet add PATH_TO_THIS_FOLDER my/reach`.
 
@@ -120,6 +120,12 @@ Graphs, sketches and distributions are built on all cores, and come out the same
 
 The entries are about 80% of that memory. Sketching is fastest where edges are all equally long and paths are short (hops.stet), and next where nodes lie in close clusters, as on roads (search.stet). A social network with varied lengths is neither, and one of 100,000 nodes takes 2 s at a k of 16.
 
+A `SketchedGraph` also keeps the graph and the ranks, and a reversed copy of a directed graph. Groups and picks run on one core. test/groups.stet times these, at a k of 16:
+- Sketching a grid of 300 by 300, and then counting for 10,000 groups of five, takes 0.5 s. A group's time and working memory are in line with its members' sketches, so a group of a million takes 8 s.
+- Fifty picks within 2 hops on the social network of a million nodes take 1 s.
+
+A pick takes about 50 searches within the radius, and searches again from any on the shortlist that may still be the best. So picks cost more when each node covers much of the graph. On that network, fifty within 3 hops take 4 s.
+
 ## What's proved
 These are about the code that runs, with its threads and vectors, for any graph, ranks and k. They hold whenever the calls return.
 
@@ -134,35 +140,50 @@ These are about the code that runs, with its threads and vectors, for any graph,
 - An entry's weight is 1 if at most k others are as near. Otherwise, the one of those that has just k below it is the threshold. That one weighs 0, and any other weighs 1 / the threshold's rank, rounded to an F32.
 - `only` keeps just the entries that pass, in order, and leaves where the estimates start as it was.
 
+**Groups** (sketched.stet and group.stet)
+- `SketchedGraph.new` succeeds just when `sketch_all` does, and all of the above holds of its `sketches`.
+- `group` succeeds just when every member is in the graph. Its sketch then has the distances, entries, order and weights that are stated above, with distances from the nearest member, and the members among the others.
+
 **Answers** (proved.stet, which makes the calls that a user would, with a test or without)
 - `count_within` is marked exact just when at most k others lie within the radius, and it's then the true count. That goes for every radius, and for `count_reachable`.
 - `closeness` is marked exact just when at most k others can be reached. It's then what comes of adding 1 / distance over the true distances, nearest first.
 - A distribution's `count_within` is marked exact just when the count of each of its sketches is, and it's then the true number of pairs.
 - A distribution's mean and quantiles are marked exact just when none of its nodes can reach more than k others. They're then worked out from the true number of pairs at each distance, and are none just when there are no pairs.
-- `count_within` never falls as the radius grows, even by rounding. That goes for any sketch and any distribution, and for estimates too.
+- A group's `count_within` and `closeness` are marked exact just when at most k nodes, members included, are within the radius or can be reached. They're then right, as a node's are.
+- `count_within` never falls as the radius grows, even by rounding. That goes for any sketch, a group's included, and any distribution, and for estimates too.
+
+**Picks** (sketched.stet, picking.stet and proved.stet)
+- `pick` succeeds just when the count isn't negative, and every member and candidate is in the graph.
+- Each pick's `adds` is the number of passing nodes that it covers, and that no member or earlier pick does. So together they add up to what the picks newly cover, with no node counted twice.
+- There are never more picks than were wanted, and there are fewer only when every passing node that a candidate covers is covered.
+- Which candidate is picked is only tested.
 
 ### Where the proofs stop
 - Closeness, a mean and a quantile's share are floats. Each is proved to be its formula, worked out in floats from the true distances. How far that rounding can take it isn't proved. Three million pairs that are all 4,000,000,007 apart can have a mean of `:exact(4000000007.0000005)`.
 - A distribution's answers are proved right for up to 2^50 pairs, which is more than any memory holds.
-- A test is taken to give the same answer each time that it's asked about a node. The answers are proved for one call of `only`, with any table of answers as the test. They're proved for a distribution whose sketches were built together and given the same test. Counts after two calls of `only`, and over mixed sketches, are only tested.
+- A test is taken to give the same answer each time that it's asked about a node. The answers are proved for one call of `only`, with any table of answers as the test. They're proved for a distribution whose sketches were built together and given the same test. Counts after two calls of `only`, over mixed sketches, and in a group's distribution are only tested. Picks are proved with no test, and with any table of answers.
 - A sketch's estimates are proved to be sums over its entries, which are the right ones. That those sums come close to the truth is only tested.
 - The proofs take it that parallel work has the result of a plain loop, and that the standard library keeps its own claims.
 
 ### Reading the proofs
-walks.stet defines a shortest distance, ranking.stet the order of the ranks, and the files named above the rest of their claims' terms. truth.stet restates a sketch in the searches' terms. rows.stet says why hops.stet finds it, and charts.stet and lanes.stet why search.stet does. The lemmas for each module are in proofs/. Check them with `stet prove --thorough`, which takes about two minutes from scratch.
+walks.stet defines a shortest distance, ranking.stet the order of the ranks, and the files named above the rest of their claims' terms. truth.stet restates a sketch in the searches' terms. rows.stet says why hops.stet finds it, and charts.stet and lanes.stet why search.stet does. explorer.stet and cover.stet say why a pick's number is true. The lemmas for each module are in proofs/. Check them with `stet prove --thorough`, which takes about two minutes from scratch.
 
 A program that imports the package doesn't have to prove any of this. If its own claims rest on these, its first release proves them again, which takes nearly as long. slow/importer_claims.sh tries that, so run it after changing a proof.
 
 ## What's checked at run time
 - A sketch's entries are in order of distance. That's checked each time that one is built, and the proofs of its answers rest on it.
 - A quantile's share is from 0 to 1.
+- Each pick is a candidate, and adds something. That's checked on every pick, and the proofs of the picks rest on it.
 - Indexes and sums that aren't proved safe.
 
 ## What's only tested
 - Sketching ends, and doesn't panic. With random ranks and a small k, its work is in proportion to edges × k × log(nodes).
-- A program that imports the package can be released, and the example above prints what's shown.
+- A program that imports the package can be released, and the examples above print what's shown. It can't replace a `SketchedGraph`'s parts.
 - Counts and closeness are unbiased, and counts are as close as stated above, over 2,000 sets of ranks.
 - `random_ranks` gives the same ranks for a seed, whatever the node count. They don't bias a count whose graph or test is drawn from that seed, from another ordinary one such as the next, or from their streams.
 - A distribution's estimates add up those of its sketches, and its median is the quantile of 0.5.
 - Entries, counts, closeness and a distribution's steps are those of the plain version in plain.tests, to the last bit, estimates included.
+- A group's sketch is the very one that an extra node would have, with an edge of length 0 to each member. Its counts are unbiased over 2,000 sets of ranks.
+- Where no candidate has more than k others within the radius, each pick adds the most, and is the lowest numbered of equals. Elsewhere, ten picks on a grid cover at least 580 of a possible 610 on average.
+- Groups and picks end, and don't panic. Picking doesn't search from every candidate, and the same input gives the same picks.
 - A refusal names what was wrong. Of several edges that leave the graph, it names the first.

@@ -1,4 +1,4 @@
-// Searches the graph for what's truly within a radius, in time that depends only on what it finds.
+// Searches the graph for what's truly within a radius. A small search is quick in a large graph.
 
 part proofs/explorer
 

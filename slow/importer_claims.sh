@@ -10,7 +10,7 @@ stet new "$user" tool empty
 cd "$user"
 stet add "$package" my/reach
 cat > src/main.stet <<'END'
-import my/reach { Distribution, Edge, Graph, Sketch }
+import my/reach { Distribution, Edge, Graph, Pick, Sketch, SketchedGraph }
 
 fn graph_of(node_count: Int, edges: [Edge], is_directed: Bool) -> Graph {
   claim if succeeds { result.node_count() == node_count }
@@ -38,7 +38,21 @@ fn has_pairs(all: Distribution) -> Bool {
   all.mean() is not none and all.quantile(0.9) is not none
 }
 
+fn group_of(sketched: SketchedGraph, members: [Int]) -> Sketch {
+  claim if succeeds { sketched.group_of(members).is_sketch(result) }
+
+  sketched.group(members)
+}
+
+fn picks_of(sketched: SketchedGraph) -> List<Pick> {
+  claim if succeeds { result.size <= 2 }
+
+  sketched.pick(radius: 1, count: 2, passes: node => node % 2 == 1)
+}
+
 fn main() {
+  sketched = SketchedGraph.new(graph_of(2, [Edge { from: 0, to: 1 }], true), [0.5, 0.25], k: 1)
+  Console.print("{group_of(sketched, [0]).entries.size} {picks_of(sketched).size}")
   for is_directed in [true, false] {
     sketches = sketches_of(graph_of(2, [Edge { from: 0, to: 1 }], is_directed))
     Console.print("{has_pairs(Distribution.of(sketches.map(own => odd_of(own))))}")
