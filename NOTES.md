@@ -1,15 +1,16 @@
 # Notes
 
 ## Open questions
-- "Picking mustn't search from every candidate" is taken as a limit on work: each pick searches from at most 32 new candidates, however many there are. So with only a few candidates, or very many picks, each may get its search in the end. Is that acceptable? Forbidding it would make those picks worse.
+- May a count fall when amounts are negative? The ticket on amounts mentions a net gain, which can be. But a negative amount would make a count fall as the radius grows, against SPEC.md and rule 4, and the ticket doesn't lift that rule. So a negative amount is refused, and a net gain is a count of the gains less a count of the losses. If rule 4 needn't cover amounts, the refusal can go.
+- Is it all right to refuse an exact count by amounts that's over 2^53, when a float would round it? The ticket has it marked exact whatever the amounts, and rule 3 says that it's then right. Answering would take another type than a plain count's.
 
 ## Rules that must always hold
 1. Every distance in a sketch is the true shortest distance.
 2. A count is marked exact when the neighborhood is no larger than the sketch parameter, and as an estimate otherwise.
-3. An answer that's marked exact is right, with or without a test, apart from the rounding of a closeness or a mean.
-4. A count never falls as the radius grows, with or without a test.
+3. An answer that's marked exact is right, with or without a test or amounts, apart from the rounding of a closeness or a mean.
+4. A count never falls as the radius grows, with or without a test or amounts.
 5. A node remembers just those others whose rank is among the k + 1 lowest at that distance or nearer.
-6. Estimates aren't biased: over random ranks, a count's average is the true count.
+6. Estimates aren't biased: over random ranks, a count's average is the true count, or with amounts the true sum.
 7. A program that imports the package can be released without proving the package's claims.
 8. Estimates aren't biased by a program's using the ranks' seed for its graph or its test too. The ranks are unrelated to what `random.new` and `random.stream` give for that seed, or any other ordinary one.
 9. The same seed always gives the same ranks, each from 0 to 1, and a larger node count leaves the earlier nodes' ranks as they were.
@@ -20,7 +21,10 @@
 14. Where no candidate has more than k others within the radius, each pick is the candidate that adds the most, and of equals the lowest numbered.
 15. The same input gives the same picks.
 16. Groups and picks only come from a graph, ranks, k and whole sketches that belong together.
-17. A group's sketch takes no search of the graph, and each pick searches from only a few new candidates, however many there are.
+17. A group's sketch takes no search of the graph, and each pick searches from only a few new candidates, however many there are. Each candidate may get its search in the end.
+18. A count by amounts is marked exact just when the plain count is. It's then the sum of the amounts of the nodes that the plain count counts. An estimate is the sum, over the entries within the radius, of each one's weight times its node's amount.
+19. With an amount of 1 for every node, a count is just what it is without amounts.
+20. A count by amounts takes time in line with the sketch, and not with the graph.
 
 ## Other rules
 - A node's own sketch doesn't count it, though a group's counts its members and a pick covers itself. With a sketch parameter of k, a count is exact while at most k *others* lie within the radius.
@@ -44,3 +48,4 @@
 - Members that a user already has needn't be candidates, and aren't listed among the picks.
 - Asking for fewer picks gives the first of the same picks.
 - A member or a candidate outside the graph is refused even if no picks are wanted, or the radius is negative. The refusal names the first such member, or else the first such candidate.
+- A count by amounts asks for the amount of each entry within the radius once, in order, even if its weight is 0. Of several that are negative, the refusal names the first.
