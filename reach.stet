@@ -26,6 +26,7 @@ pub type RankError = ranking.RankError
 pub type Sketch = sketch.Sketch
 pub type Entry = sketch.Entry
 pub type Weight = sketch.Weight
+pub type AmountError = sketch.AmountError
 pub type Distribution = distribution.Distribution
 pub type Step = distribution.Step
 pub type Share = distribution.Share

@@ -60,6 +60,39 @@ pub fn Sketch.count_within(self, radius: Int) -> Answer<F64> {
 // How many other nodes can be reached at all.
 pub fn Sketch.count_reachable(self) -> Answer<F64> { @count_within(Int.max_value()) }
 
+pub type AmountError = negative_amount(Int)
+
+AmountError is Shown {
+  fn text(self) -> Text {
+    match self {
+      :negative_amount(node) => "the node {node} has a negative amount, so a count could fall"
+    }
+  }
+}
+
+// The count within `radius`, when each node counts for its amount. It's marked exact just when
+// `count_within` is, and only asks for the amounts of the entries within the radius.
+//
+// A negative amount is refused, since a count never falls as the radius grows. For a net gain,
+// count the gains and the losses apart, and subtract.
+pub fn Sketch.count_within_by(self, radius: Int, amount_of: fn(Int) -> Int) -> Answer<F64>
+    fails AmountError {
+  var count = 0.0
+  for entry in @entries {
+    if entry.distance > radius { break }
+    amount = amount_of(entry.node)
+    if amount < 0 { fail :negative_amount(entry.node) }
+    count += F64(entry.weight) * F64(amount)
+  }
+
+  marked(count, is_exact_within(@estimated_from, radius))
+}
+
+// The count of all that can be reached, when each node counts for its amount.
+pub fn Sketch.count_reachable_by(self, amount_of: fn(Int) -> Int) -> Answer<F64> fails AmountError {
+  @count_within_by(Int.max_value(), amount_of)
+}
+
 // Harmonic closeness, the sum of 1 / distance over the other nodes. A node that can't be reached
 // adds nothing, and nor does one at distance 0, which would make the score infinite.
 pub fn Sketch.closeness(self) -> Answer<F64> {

@@ -1,0 +1,87 @@
+// Counts in which each node counts for an amount.
+import ./edges { Edge, Graph }
+import ./model { path }
+import ./reach { AmountError, Sketch, SketchedGraph, random_ranks, sketch_all }
+
+fn square(node: Int) -> Int { node * node }
+
+test "an exact count is the sum of the others' amounts, with or without a test" {
+  own = sketch_all(path(10), random_ranks(10, each(0..5)), 4)[2]
+  expect own.count_within_by(-1, square) == :exact(0.0)
+  expect own.count_within_by(1, square) == :exact(10.0)
+  expect own.count_within_by(2, square) == :exact(26.0)
+  expect own.only(node => node % 2 == 0).count_within_by(2, square) == :exact(16.0)
+  expect own.count_within_by(3, square) is :estimate(_)
+}
+
+test "a group counts its members' amounts" {
+  ranks = random_ranks(10, each(0..5))
+  own = SketchedGraph.new(path(10), ranks, 6).group([2, 4])
+  expect own.count_within_by(0, square) == :exact(20.0)
+  expect own.count_within_by(1, square) == :exact(55.0)
+
+  whole = SketchedGraph.new(path(10), ranks, 10)
+  expect whole.group([2, 4]).count_reachable_by(square) == :exact(285.0)
+  expect whole.group([]).count_reachable_by(square) == :exact(0.0)
+}
+
+// Its entries are the nodes 4, 2, 3, 1, 6 and 8, which weigh 1, 1, 2.5, 2.5, 4 and 5.
+fn sampled_group() -> Sketch {
+  ranks = [0.5, 0.25, 0.8, 0.1, 0.4, 0.9, 0.2, 0.7, 0.05, 0.6]
+  SketchedGraph.new(path(10), ranks, 2).group([2, 4])
+}
+
+test "an estimate adds up each entry's weight times its amount" {
+  own = sampled_group()
+  expect own.count_within_by(0, square) == :exact(20.0)
+  expect own.count_within_by(1, square) == :estimate(45.0)
+  expect own.count_within_by(3, square) == :estimate(189.0)
+  expect own.count_reachable_by(square) == :estimate(509.0)
+}
+
+test "a sketch can be asked again with other amounts" {
+  own = sampled_group()
+  expect own.count_within_by(3, _ => 1) == :estimate(11.0)
+  expect own.count_within_by(3, _ => 0) == :estimate(0.0)
+  expect own.count_within_by(3, node => node % 2) == :estimate(5.0)
+  expect own.only(node => node % 2 == 1).count_within(3) == :estimate(5.0)
+}
+
+test "amounts are counted along the direction of the edges" {
+  edges = [
+    Edge { from: 0, to: 2, length: 5 },
+    Edge { from: 1, to: 2, length: 3 },
+    Edge { from: 2, to: 3 },
+    Edge { from: 4, to: 0 },
+  ]
+
+  amounts = [100, 200, 30, 4, 5000]
+  sketches = sketch_all(Graph.directed(5, edges), random_ranks(5, each(0..5)), 4)
+  expect sketches[0].count_reachable_by(node => amounts[node]) == :exact(34.0)
+  expect sketches[4].count_reachable_by(node => amounts[node]) == :exact(134.0)
+  expect sketches[3].count_reachable_by(node => amounts[node]) == :exact(0.0)
+}
+
+test "a negative amount is refused, since it would make a count fall" {
+  own = sketch_all(path(4), random_ranks(4, 1), 3)[0]
+  gains = [-7, 5, each(-1, Int.min_value()), -2]
+  expect own.count_within_by(2, node => gains[node]) fails :negative_amount(2)
+  expect own.count_reachable_by(node => gains[node]) fails :negative_amount(2)
+  expect sampled_group().count_within_by(3, node => 5 - node) fails :negative_amount(6)
+  expect "{AmountError.negative_amount(2)}"
+    == "the node 2 has a negative amount, so a count could fall"
+
+  // The amounts of nodes that aren't counted don't matter.
+  expect own.count_within_by(1, node => gains[node]) == :exact(5.0)
+  expect own.only(node => node == 1).count_reachable_by(node => gains[node]) == :exact(5.0)
+}
+
+test "only the entries within the radius are asked for their amounts, once each and in order" {
+  var asked = List<Int>()
+  _ = sampled_group().count_within_by(3, node => {
+    asked.push(node)
+    1
+  })
+
+  expect asked == [4, 2, 3, 1, 6]
+}
