@@ -85,3 +85,21 @@ test "only the entries within the radius are asked for their amounts, once each 
 
   expect asked == [4, 2, 3, 1, 6]
 }
+
+test "an exact count is right to the last digit, or else refused" {
+  own = sketch_all(path(4), random_ranks(4, 1), 3)[0]
+  most = 1 << 53
+  expect own.count_reachable_by(node => [0, most - 3, 1, 1][node]) == :exact(F64(most - 1))
+  expect own.count_reachable_by(node => [0, most - 2, 1, 1][node]) == :exact(F64(most))
+  expect own.count_reachable_by(node => [0, most - 1, 1, 1][node]) fails :too_large
+  expect own.count_within_by(1, _ => most + 1) fails :too_large
+  expect own.count_reachable_by(_ => Int.max_value()) fails :too_large
+  expect own.count_reachable_by(_ => 1 << 60) == :exact(F64(3 << 60))
+  expect "{AmountError.too_large}"
+    == "the amounts add up to more than 2^53, which is too much to give exactly"
+}
+
+test "an estimate takes the largest amounts and weights" {
+  own = sketch_all(path(3), [0.0, 1.0, 1e-30], 1)[1]
+  expect own.count_reachable_by(_ => Int.max_value()) == :estimate(F64(F32(1e30)) * 2.0.powi(63))
+}

@@ -60,12 +60,13 @@ pub fn Sketch.count_within(self, radius: Int) -> Answer<F64> {
 // How many other nodes can be reached at all.
 pub fn Sketch.count_reachable(self) -> Answer<F64> { @count_within(Int.max_value()) }
 
-pub type AmountError = negative_amount(Int)
+pub type AmountError = negative_amount(Int) | too_large
 
 AmountError is Shown {
   fn text(self) -> Text {
     match self {
       :negative_amount(node) => "the node {node} has a negative amount, so a count could fall"
+      :too_large => "the amounts add up to more than 2^53, which is too much to give exactly"
     }
   }
 }
@@ -74,18 +75,22 @@ AmountError is Shown {
 // `count_within` is, and only asks for the amounts of the entries within the radius.
 //
 // A negative amount is refused, since a count never falls as the radius grows. For a net gain,
-// count the gains and the losses apart, and subtract.
+// count the gains and the losses apart, and subtract. An exact count is refused if it would be
+// rounded, which can't happen up to 2^53.
 pub fn Sketch.count_within_by(self, radius: Int, amount_of: fn(Int) -> Int) -> Answer<F64>
     fails AmountError {
-  var count = 0.0
+  var count = 0.0, unrounded: i128 = 0
   for entry in @entries {
     if entry.distance > radius { break }
     amount = amount_of(entry.node)
     if amount < 0 { fail :negative_amount(entry.node) }
     count += F64(entry.weight) * F64(amount)
+    unrounded += amount
   }
 
-  marked(count, is_exact_within(@estimated_from, radius))
+  is_exact = is_exact_within(@estimated_from, radius)
+  if is_exact and not (count.to_int() is some(whole) and whole == unrounded) { fail :too_large }
+  marked(count, is_exact)
 }
 
 // The count of all that can be reached, when each node counts for its amount.
