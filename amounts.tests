@@ -1,6 +1,8 @@
 // Counts in which each node counts for an amount.
+import random
 import ./edges { Edge, Graph }
-import ./model { path }
+import ./model { SmallK, is_within, path, telling_radii }
+import ./plain
 import ./reach { AmountError, Sketch, SketchedGraph, random_ranks, sketch_all }
 
 fn square(node: Int) -> Int { node * node }
@@ -102,4 +104,67 @@ test "an exact count is right to the last digit, or else refused" {
 test "an estimate takes the largest amounts and weights" {
   own = sketch_all(path(3), [0.0, 1.0, 1e-30], 1)[1]
   expect own.count_reachable_by(_ => Int.max_value()) == :estimate(F64(F32(1e30)) * 2.0.powi(63))
+}
+
+// `distances` has the true distance of each node that the sketch should count, and else none.
+fn expect_counts(own: Sketch, distances: [Int?], amounts: [Int]) {
+  nodes = List.filled_by(distances.size, node => node)
+  var previous = 0.0
+  for radius in telling_radii(distances) {
+    count = own.count_within_by(radius, node => amounts[node])
+    if own.count_within(radius) is :exact(_) {
+      counted = nodes.filter(node => is_within(distances[node], radius))
+      expect count == :exact(F64(counted.sum(node => amounts[node])))
+    } else {
+      expect count == :estimate(plain.count_within_by(own.entries, radius, amounts))
+    }
+
+    expect own.count_within_by(radius, _ => 1) == own.count_within(radius)
+    expect count.value() >= previous
+    previous = count.value()
+  }
+
+  expect own.count_reachable_by(node => amounts[node]).value() == previous
+  expect own.count_reachable_by(_ => 1) == own.count_reachable()
+}
+
+fn expect_counts_with_and_without_a_test(own: Sketch, distances: [Int?], amounts: [Int]) {
+  expect_counts(own, distances, amounts)
+  passing =
+    List.filled_by(distances.size, node => if node % 3 > 0 { distances[node] } else { none })
+  expect_counts(own.only(node => node % 3 > 0), passing, amounts)
+}
+
+test "a node's and a group's counts by amounts keep the rules, on generated graphs" (
+  k: SmallK,
+  seed: u32,
+) {
+  var rng = random.new(seed)
+  world = model.random_world(edit rng)
+  size = world.node_count
+  sketched = SketchedGraph.new(world.graph(), model.varied_ranks(size, edit rng), k)
+  amounts = List.filled_by(size, _ => rng.below(1 << rng.below(50)))
+  all = world.distances()
+
+  owner = rng.below(size)
+  others = List.filled_by(size, node => if node == owner { none } else { all[owner][node] })
+  expect_counts_with_and_without_a_test(sketched.sketches[owner], others, amounts)
+
+  members = List.filled_by(rng.below(5), _ => rng.below(size))
+  nearest = List.filled_by(size, node => members.filter_map(from => all[from][node]).min())
+  expect_counts_with_and_without_a_test(sketched.group(members), nearest, amounts)
+}
+
+test "over many ranks, a group's counts are unbiased when a few nodes hold most of the total" {
+  set_time_limit(120s)
+  graph = path(60)
+  trials = 2000
+  var total = 0.0
+  for seed in 0..trials {
+    own = SketchedGraph.new(graph, random_ranks(60, seed), 8).group([10, 14, 40])
+    total += own.count_within_by(4, node => if node % 6 == 0 { 1000 } else { 1 }).value()
+  }
+
+  // Of the 22 nodes, 6, 12, 18, 36 and 42 hold 1,000 each. The mean's standard error is about 1%.
+  expect (total / F64(trials) / 5017.0 - 1.0).abs() < 0.04
 }

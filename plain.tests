@@ -122,6 +122,12 @@ pub fn count_within(own: [Entry], radius: Int) -> F64 {
   count
 }
 
+pub fn count_within_by(own: [Entry], radius: Int, amounts: [Int]) -> F64 {
+  own
+    .filter(entry => entry.distance <= radius)
+    .sum(entry => F64(entry.weight) * F64(amounts[entry.node]))
+}
+
 pub fn closeness(own: [Entry]) -> F64 {
   var score = 0.0
   for entry in own {
