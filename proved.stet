@@ -10,7 +10,10 @@ import ./group { Group }
 import ./picking { Pick, are_true_picks, leave_nothing, nodes_of }
 import ./ranking
 import ./reach { has_true_distances, is_whole_where_exact, sketch_all }
-import ./sketch { Entry, Sketch, end_of_radius, total_closeness, total_weight }
+import ./sketch {
+  AmountError, Entry, Sketch, Weight, end_of_radius, is_unrounded, none_negative, total_amount,
+  total_closeness, total_weight,
+}
 import ./sketched { SketchedGraph }
 import ./totals { most_pairs }
 import ./walks { distance, neighborhood, no_path }
@@ -29,6 +32,40 @@ pub proof fn a_count_of_pairs_never_falls(distribution: Distribution, near: Int,
   require near <= far
 
   claim distribution.count_within(near).value() <= distribution.count_within(far).value()
+}
+
+// Any amounts at all, negative ones included. A node that isn't listed has the amount `others`.
+pub data Amounts { listed: List<Int>, others: Int }
+
+// These three are about any sketch at all, and any counts that aren't refused.
+pub fn a_count_by_amounts_never_falls(own: Sketch, amounts: Amounts, near: Int, far: Int) -> Bool {
+  require near <= far
+
+  claim if succeeds { result }
+
+  nearer = own.count_within_by(near, node => amounts.listed.get(node) else amounts.others)
+  farther = own.count_within_by(far, node => amounts.listed.get(node) else amounts.others)
+  proof more_entries_amount_to_more(
+    own.entries,
+    amounts,
+    end_of_radius(own.entries, near),
+    end_of_radius(own.entries, far),
+  )
+  nearer.value() <= farther.value()
+}
+
+pub fn amounts_of_one_change_nothing(own: Sketch, radius: Int) -> Bool {
+  claim if succeeds { result }
+
+  proof ones_amount_to_the_weight(own.entries[..end_of_radius(own.entries, radius)])
+  own.count_within_by(radius, _ => 1) == own.count_within(radius)
+}
+
+pub fn all_is_within_the_largest_radius(own: Sketch, amounts: Amounts) -> Bool {
+  claim if succeeds { result }
+
+  own.count_reachable_by(node => amounts.listed.get(node) else amounts.others)
+    == own.count_within_by(Int.max_value(), node => amounts.listed.get(node) else amounts.others)
 }
 
 // No test, or any test at all, which is given as its answer for each node.
@@ -78,6 +115,24 @@ pub fn Study.count_reachable(self, owner: Size) -> Answer<F64> {
   sketches = @sketches([owner])
   proof counts_right(self, owner, sketches[0], no_path)
   sketches[0].count_reachable()
+}
+
+// So too with amounts, and it's then their true sum. It's only refused for a negative amount, or
+// for an exact sum of 2^53 or more.
+pub fn Study.count_by(self, owner: Size, radius: Int, amounts: Amounts) -> Answer<F64> {
+  spec passing = @passing(owner, radius)
+
+  claim if succeeds { (result is :exact(_)) == @is_small(owner, radius) }
+  claim if succeeds and result is :exact(count) { is_unrounded(count, amounts.sum_over(passing)) }
+  claim if fails AmountError(_) { amounts.may_be_refused(passing, @is_small(owner, radius)) }
+
+  sketches = @sketches([owner])
+  proof counts_right(self, owner, sketches[0], radius)
+  proof if @is_small(owner, radius) {
+    amounts_add_up(sketches[0].entries, radius, passing, amounts)
+  }
+
+  sketches[0].count_within_by(radius, node => amounts.listed.get(node) else amounts.others)
 }
 
 // An exact closeness is what comes of adding 1 / distance over the true distances, nearest first.
@@ -191,6 +246,20 @@ pub fn Study.group_count(self, members: [Int], radius: Int) -> Answer<F64> {
   own.count_within(radius)
 }
 
+pub fn Study.group_count_by(self, members: [Int], radius: Int, amounts: Amounts) -> Answer<F64> {
+  spec passing = @group_passing(members, radius)
+  spec is_small = @group(members).within(radius).size <= @k
+
+  claim if succeeds { (result is :exact(_)) == is_small }
+  claim if succeeds and result is :exact(count) { is_unrounded(count, amounts.sum_over(passing)) }
+  claim if fails AmountError(_) { amounts.may_be_refused(passing, is_small) }
+
+  own = @group_sketch(members)
+  proof group_counts_right(self, members, own, radius)
+  proof if is_small { amounts_add_up(own.entries, radius, passing, amounts) }
+  own.count_within_by(radius, node => amounts.listed.get(node) else amounts.others)
+}
+
 pub fn Study.group_closeness(self, members: [Int]) -> Answer<F64> {
   spec distances = @group_passing(members, no_path).map(node => @group(members).distance_to(node))
 
@@ -273,6 +342,14 @@ pub spec fn Study.passing(self, owner: Int, radius: Int) -> List<Int> {
 
 pub spec fn Study.distances(self, owner: Int, radius: Int) -> List<Int> {
   @passing(owner, radius).map(node => distance(@graph, owner, node))
+}
+
+pub spec fn Amounts.of(self, node: Int) -> Int { @listed.get(node) else @others }
+
+pub spec fn Amounts.sum_over(self, nodes: [Int]) -> Int { nodes.sum(node => @of(node)) }
+
+pub spec fn Amounts.may_be_refused(self, nodes: [Int], is_exact: Bool) -> Bool {
+  @others < 0 or @listed.any(amount => amount < 0) or (is_exact and @sum_over(nodes) >= 1 << 53)
 }
 
 pub spec fn harmonic_sum(distances: [Int]) -> F64 {

@@ -44,3 +44,16 @@ test "a study of a path has its picks" {
   study = Study { graph: model.path(4), ranks: [0.3, 0.1, 0.2, 0.4], k: 1, test: :everyone }
   expect study.picks(1, 5, none, []).map(pick => (pick.node, pick.adds)) == [(1, 3), (2, 1)]
 }
+
+test "a study of a path has its counts by amounts" {
+  study = Study { graph: model.path(4), ranks: [0.3, 0.1, 0.2, 0.4], k: 3, test: :everyone }
+  amounts = Amounts { listed: [1, 20, 300], others: 4000 }
+  expect study.count_by(1, 2, amounts) == :exact(4301.0)
+  expect study.group_count_by([0, 1], 1, amounts) == :exact(321.0)
+  expect study.count_by(1, 2, Amounts { ..amounts, others: -1 }) fails :negative_amount(3)
+  expect study.group_count_by([0, 1], 1, Amounts { listed: [1], others: 1 << 53 }) fails :too_large
+
+  own = sketch_all(study.graph, study.ranks, 1)[0]
+  expect a_count_by_amounts_never_falls(own, amounts, 1, 3)
+  expect amounts_of_one_change_nothing(own, 3) and all_is_within_the_largest_radius(own, amounts)
+}

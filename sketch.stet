@@ -79,13 +79,33 @@ AmountError is Shown {
 // rounded, which can't happen up to 2^53.
 pub fn Sketch.count_within_by(self, radius: Int, amount_of: fn(Int) -> Int) -> Answer<F64>
     fails AmountError {
+  spec within = @entries[..end_of_radius(@entries, radius)]
+  spec amounts = within.map(entry => amount_of(entry.node))
+  spec total = total_amount(within, amounts)
+
+  claim succeeds
+    == (none_negative(amounts)
+      and (not is_exact_within(@estimated_from, radius) or is_unrounded(total, amounts.sum())))
+  claim if succeeds { result.value() == total }
+  claim if succeeds {
+    (result is :exact(_)) == is_exact_within(@estimated_from, radius)
+  }
+
   var count = 0.0, unrounded: i128 = 0
-  for entry in @entries {
+  for at, entry in @entries {
+    invariant at <= within.size and are_sums(count, unrounded, within, amounts, at)
+
     if entry.distance > radius { break }
     amount = amount_of(entry.node)
     if amount < 0 { fail :negative_amount(entry.node) }
+    proof adds_next_amount(count, unrounded, within, amounts, at)
     count += F64(entry.weight) * F64(amount)
     unrounded += amount
+  }
+
+  prove are_sums(count, unrounded, within, amounts, within.size)
+  prove count == total and unrounded == amounts.sum() and none_negative(amounts) by {
+    unfold are_sums(count, unrounded, within, amounts, within.size)
   }
 
   is_exact = is_exact_within(@estimated_from, radius)
@@ -206,6 +226,22 @@ pub spec fn total_weight(entries: [Entry]) -> F64 {
   total_weight(entries[..entries.size - 1]) + F64(last.weight)
 }
 
+// The sum of each entry's weight times its amount, given an amount from 0 up for each entry.
+pub spec fn total_amount(entries: [Entry], amounts: [Int]) -> F64 {
+  last = entries.last() else return 0.0
+  amount = amounts.last() else return 0.0
+  before = total_amount(entries[..entries.size - 1], amounts[..amounts.size - 1])
+  if 0 <= amount <= Int.max_value() { before + F64(last.weight) * F64(amount) } else { before }
+}
+
+pub spec fn none_negative(amounts: [Int]) -> Bool {
+  every amount in amounts { amount >= 0 }
+}
+
+pub spec fn is_unrounded(count: F64, sum: Int) -> Bool {
+  count.to_int() is some(whole) and whole == sum
+}
+
 pub spec fn total_closeness(entries: [Entry]) -> F64 {
   last = entries.last() else return 0.0
   before = total_closeness(entries[..entries.size - 1])
@@ -221,4 +257,26 @@ proof fn none_pass(entries: [Entry], from: Int, to: Int, passes: fn(Int) -> Bool
   )
 
   if from < to { none_pass(entries, from, to - 1, passes) }
+}
+
+// Whether these are the sums of the first entries' amounts, with their weights and without.
+spec fn are_sums(count: F64, unrounded: Int, entries: [Entry], amounts: [Int], done: Int) -> Bool {
+  opaque
+  0 <= done <= entries.size
+    and amounts.size == entries.size
+    and none_negative(amounts[..done])
+    and unrounded == amounts[..done].sum()
+    and identical(count, total_amount(entries[..done], amounts[..done]))
+    and count >= 0.0
+}
+
+proof fn adds_next_amount(count: F64, unrounded: Int, entries: [Entry], amounts: [Int], at: Int) {
+  require 0 <= at < entries.size, amounts.size == entries.size, 0 <= amounts[at] <= Int.max_value()
+  require are_sums(count, unrounded, entries, amounts, at)
+
+  spec more = F64(entries[at].weight) * F64(amounts[at])
+
+  claim are_sums(count + more, unrounded + amounts[at], entries, amounts, at + 1)
+
+  prove more >= 0.0
 }

@@ -434,3 +434,124 @@ proof fn group_scores_right(study: Study, members: [Int], own: Sketch) {
     ones_are_harmonic(own.entries)
   }
 }
+
+// Amounts.
+
+spec fn Amounts.of_each(self, entries: [Entry]) -> List<Int> {
+  entries.map(entry => @of(entry.node))
+}
+
+spec fn Amounts.total(self, entries: [Entry]) -> F64 { total_amount(entries, @of_each(entries)) }
+
+proof fn one_more_amount(entries: [Entry], amounts: Amounts) {
+  require not entries.is_empty()
+
+  spec before = entries[..entries.size - 1]
+  spec last = entries[entries.size - 1]
+  spec amount = amounts.of(last.node)
+
+  claim amounts.of_each(entries) == amounts.of_each(before) + [amount]
+  claim identical(
+    amounts.total(entries),
+    if amount < 0 {
+      amounts.total(before)
+    } else {
+      amounts.total(before) + F64(last.weight) * F64(amount)
+    },
+  )
+
+  prove amounts.of_each(entries)[..entries.size - 1] == amounts.of_each(before)
+}
+
+proof fn more_entries_amount_to_more(entries: [Entry], amounts: Amounts, fewer: Int, more: Int) {
+  require 0 <= fewer <= more <= entries.size
+  decreases more
+
+  claim 0.0 <= amounts.total(entries[..fewer]) <= amounts.total(entries[..more])
+
+  if more > 0 {
+    more_entries_amount_to_more(entries, amounts, min(fewer, more - 1), more - 1)
+    one_more_amount(entries[..more], amounts)
+  }
+}
+
+proof fn ones_amount_to_the_weight(entries: [Entry]) {
+  claim total_amount(entries, entries.map(_ => 1)) == total_weight(entries)
+
+  if entries.last() is some(last) {
+    before = entries[..entries.size - 1]
+    ones_amount_to_the_weight(before)
+    prove entries.map(_ => 1)[..before.size] == before.map(_ => 1)
+    one_more_weight(total_amount(before, before.map(_ => 1)), total_weight(before), last.weight)
+  }
+}
+
+proof fn one_more_weight(total: F64, same: F64, weight: Weight) {
+  require total == same
+
+  claim total + F64(weight) * 1.0 == same + F64(weight)
+}
+
+proof fn amounts_add_up(entries: [Entry], radius: Int, nodes: [Int], amounts: Amounts) {
+  require entries.sorted((a, b) => a.distance < b.distance), are_just(entries, radius, nodes)
+
+  spec within = entries[..end_of_radius(entries, radius)]
+  spec sum = amounts.sum_over(nodes)
+
+  claim amounts.of_each(within).sum() == sum
+  claim if none_negative(amounts.of_each(within)) and sum < 1 << 53 {
+    is_unrounded(amounts.total(within), sum)
+  }
+
+  counted = within.map(entry => Int(entry.node))
+  same_members_are_a_permutation(counted, nodes)
+  permutation_sum(counted, nodes, node => amounts.of(node))
+  prove amounts.of_each(within).sum() == amounts.sum_over(counted)
+  if none_negative(amounts.of_each(within)) and sum < 1 << 53 {
+    small_sums_are_exact(within, amounts)
+    small_sums_are_unrounded(sum, amounts.total(within))
+  }
+}
+
+proof fn small_sums_are_exact(entries: [Entry], amounts: Amounts) {
+  spec sum = amounts.of_each(entries).sum()
+
+  require none_negative(amounts.of_each(entries)), sum < 1 << 53
+  require every entry in entries { entry.weight == 1.0 }
+
+  claim sum >= 0 and amounts.total(entries) == F64(sum)
+
+  if entries.last() is some(last) {
+    before = entries[..entries.size - 1]
+    one_more_amount(entries, amounts)
+    small_sums_are_exact(before, amounts)
+    adding_is_exact(
+      amounts.total(before),
+      last.weight,
+      amounts.of_each(before).sum(),
+      amounts.of(last.node),
+    )
+  }
+}
+
+proof fn adding_is_exact(total: F64, weight: Weight, sum: Int, amount: Int) {
+  require 0 <= sum, 0 <= amount, sum + amount < 1 << 53, total == F64(sum), weight == 1.0
+
+  claim total + F64(weight) * F64(amount) == F64(sum + amount)
+
+  prove F64(weight) * F64(amount) == F64(amount)
+
+  whole_numbers_add_up(sum, amount)
+}
+
+proof fn whole_numbers_add_up(a: Int, b: Int) {
+  require 0 <= a <= 1 << 53, 0 <= b <= 1 << 53, a + b < 1 << 53
+
+  claim F64(a) + F64(b) == F64(a + b)
+}
+
+proof fn small_sums_are_unrounded(sum: Int, count: F64) {
+  require 0 <= sum < 1 << 53, count == F64(sum)
+
+  claim is_unrounded(count, sum)
+}
