@@ -93,6 +93,7 @@ pub fn Sketch.count_within_by(self, radius: Int, amount_of: fn(Int) -> Int) -> A
 
   var count = 0.0, unrounded: i128 = 0
   for at, entry in @entries {
+    // Both sums are of the entries so far, and those are all within the radius.
     invariant at <= within.size and are_sums(count, unrounded, within, amounts, at)
 
     if entry.distance > radius { break }
@@ -103,10 +104,7 @@ pub fn Sketch.count_within_by(self, radius: Int, amount_of: fn(Int) -> Int) -> A
     unrounded += amount
   }
 
-  prove are_sums(count, unrounded, within, amounts, within.size)
-  prove count == total and unrounded == amounts.sum() and none_negative(amounts) by {
-    unfold are_sums(count, unrounded, within, amounts, within.size)
-  }
+  prove count == total and unrounded == amounts.sum() and none_negative(amounts)
 
   is_exact = is_exact_within(@estimated_from, radius)
   if is_exact and not (count.to_int() is some(whole) and whole == unrounded) { fail :too_large }

@@ -459,8 +459,6 @@ proof fn one_more_amount(entries: [Entry], amounts: Amounts) {
       amounts.total(before) + F64(last.weight) * F64(amount)
     },
   )
-
-  prove amounts.of_each(entries)[..entries.size - 1] == amounts.of_each(before)
 }
 
 proof fn more_entries_amount_to_more(entries: [Entry], amounts: Amounts, fewer: Int, more: Int) {
@@ -481,7 +479,6 @@ proof fn ones_amount_to_the_weight(entries: [Entry]) {
   if entries.last() is some(last) {
     before = entries[..entries.size - 1]
     ones_amount_to_the_weight(before)
-    prove entries.map(_ => 1)[..before.size] == before.map(_ => 1)
     one_more_weight(total_amount(before, before.map(_ => 1)), total_weight(before), last.weight)
   }
 }
@@ -506,10 +503,8 @@ proof fn amounts_add_up(entries: [Entry], radius: Int, nodes: [Int], amounts: Am
   counted = within.map(entry => Int(entry.node))
   same_members_are_a_permutation(counted, nodes)
   permutation_sum(counted, nodes, node => amounts.of(node))
-  prove amounts.of_each(within).sum() == amounts.sum_over(counted)
   if none_negative(amounts.of_each(within)) and sum < 1 << 53 {
     small_sums_are_exact(within, amounts)
-    small_sums_are_unrounded(sum, amounts.total(within))
   }
 }
 
@@ -523,7 +518,6 @@ proof fn small_sums_are_exact(entries: [Entry], amounts: Amounts) {
 
   if entries.last() is some(last) {
     before = entries[..entries.size - 1]
-    one_more_amount(entries, amounts)
     small_sums_are_exact(before, amounts)
     adding_is_exact(
       amounts.total(before),
@@ -548,10 +542,4 @@ proof fn whole_numbers_add_up(a: Int, b: Int) {
   require 0 <= a <= 1 << 53, 0 <= b <= 1 << 53, a + b < 1 << 53
 
   claim F64(a) + F64(b) == F64(a + b)
-}
-
-proof fn small_sums_are_unrounded(sum: Int, count: F64) {
-  require 0 <= sum < 1 << 53, count == F64(sum)
-
-  claim is_unrounded(count, sum)
 }
