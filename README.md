@@ -1,5 +1,5 @@
 # reach
-Estimates how many nodes lie within any distance of every node of a large graph, without a full search from each. It builds a small sketch for each node once. The sketches then give neighborhood sizes, closeness and typical separation, for all nodes or only for those that pass a test that you choose later. They also give the reach of a group of nodes, and help to pick a group that reaches far.
+Estimates how many nodes lie within any distance of every node of a large graph, without a full search from each. It builds a small sketch for each node once. The sketches then give neighborhood sizes, closeness and typical separation, for all nodes or only for those that pass a test that you choose later. They also give the reach of a group of nodes, and help to pick a group that reaches far. A node can count for an amount, such as its residents.
 
 Add it to a program with `stet add PATH_TO_THIS_FOLDER my/reach`.
 
@@ -81,6 +81,44 @@ The true value of the estimate is 205.
 
 Where no candidate has more than k others within the radius, each pick is the one that adds the most, and of equals the lowest numbered. Elsewhere it's the best of a shortlist, and may fall short of that. Each pick adds up to 32 candidates to the shortlist, guided by the sketches and by a sample of the nodes that are left. The same input gives the same picks.
 
+## Counting by amounts
+`count_within_by` and `count_reachable_by` let each node count for a whole number that you choose, such as its residents. You give the amounts when you ask, so you can ask one sketch again with others.
+
+```stet
+import my/reach { Edge, Graph }
+
+fn main() {
+  edges = List.filled_by(1000, node => Edge { from: node, to: (node + 1) % 1000 })
+  ring = Graph.undirected(1000, edges)
+  own = reach.sketch_all(ring, reach.random_ranks(1000, seed: 1), k: 16)[0]
+
+  residents = List.filled_by(1000, node => 20 + node % 7)
+  for radius in [3, 100] {
+    match own.count_within_by(radius, node => residents[node]) {
+      :exact(count) => Console.print("{count} residents within {radius}")
+      :estimate(count) => Console.print("about {count.round()} residents within {radius}")
+    }
+  }
+
+  // An amount can't be negative, so count the gains and the losses apart.
+  net_gain = List.filled_by(1000, node => node % 5 - 3)
+  gains = own.count_within_by(3, node => max(net_gain[node], 0))
+  losses = own.count_within_by(3, node => max(-net_gain[node], 0))
+  Console.print("a net gain of {gains.value() - losses.value()} within 3")
+}
+```
+```text
+138 residents within 3
+about 5976 residents within 100
+a net gain of -3 within 3
+```
+The true value of the estimate is 4,600.
+
+They work on a node's sketch, a group's, and one that `only` has cut down, and take time in line with the sketch. The answer is marked exact just when the plain count is, and is then the sum of the amounts of the nodes that it counts. An estimate is the sum, over the entries within the radius, of each one's weight times its node's amount.
+- **An estimate is rougher when a few nodes hold most of the total.** The sketch was built without the amounts, so it may miss those nodes, or have one stand for many. It's still right on average, but the error under "Choosing k" doesn't apply.
+- **A negative amount is refused,** with `:negative_amount(node)`, since a count never falls as the radius grows. Only the entries within the radius are looked at, so don't rely on that to check your data. For a net gain, subtract as above. The two counts are exact or estimates together, and their difference is unbiased, though rough if they nearly cancel.
+- **An exact count is never rounded.** Up to 2^53, or about 9 × 10^15, a float holds every whole number. Beyond that, an exact count may be refused with `:too_large`.
+
 ## The calls
 | Call | What it gives |
 |-|-|
@@ -89,6 +127,7 @@ Where no candidate has more than k others within the radius, each pick is the on
 | `sketch_all(graph, ranks, k)` | A list with each node's sketch. |
 | `sketch.count_within(radius)` | How many other nodes it can reach at that distance or nearer. |
 | `sketch.count_reachable()` | How many it can reach at all. |
+| `sketch.count_within_by(radius, amount_of)`, `sketch.count_reachable_by(amount_of)` | Those counts, when each node counts for its amount. A negative amount is refused, and so is an exact count that would be rounded. |
 | `sketch.closeness()` | The sum of 1 / distance over those nodes. |
 | `sketch.only(test)` | A sketch that counts just the nodes that pass. Every other call takes it too. |
 | `sketch.entries` | The nodes that it remembers, each with its distance and the number of nodes that it stands for. |
@@ -97,7 +136,7 @@ Where no candidate has more than k others within the radius, each pick is the on
 | `sketched.group(members)` | The group's sketch. A member outside the graph is refused. |
 | `sketched.pick(radius, count, candidates, members, passes)` | The picks in order, each with its `node` and what it `adds`. A member or a candidate outside the graph is refused, and so is a negative count. |
 
-The ranks have to be independent of the graph and of any test, so don't build either from the ranks themselves, or from the numbers that you drew your own ranks from. Those of `random_ranks` are unrelated to what you draw from `random.new` or `random.stream`, so one seed can serve a whole simulation.
+The ranks have to be independent of the graph and of any test or amounts, so don't build those from the ranks themselves, or from the numbers that you drew your own ranks from. Those of `random_ranks` are unrelated to what you draw from `random.new` or `random.stream`, so one seed can serve a whole simulation.
 
 An answer is `:exact(number)` or `:estimate(number)`, and `.value()` gives the number either way. A count is exact when at most k other nodes lie within the radius, whether or not they pass the test.
 
@@ -152,6 +191,12 @@ These are about the code that runs, with its threads and vectors, for any graph,
 - A group's `count_within` and `closeness` are marked exact just when at most k nodes, members included, are within the radius or can be reached. They're then right, as a node's are.
 - `count_within` never falls as the radius grows, even by rounding. That goes for any sketch, a group's included, and any distribution, and for estimates too.
 
+**Counts by amounts** (sketch.stet and proved.stet, for a node or a group, with a test or without)
+- `count_within_by` is marked exact just when `count_within` is, and it's then the true sum of the amounts. An estimate is the sum of weight times amount over the entries within the radius, worked out in floats.
+- It's refused if an entry within the radius has a negative amount. With no negative amounts, it's never refused for an estimate, or for an exact sum under 2^53. That a larger sum isn't rounded is checked on every call.
+- Where it answers, it never falls as the radius grows, even by rounding, and with an amount of 1 for every node it's just `count_within`.
+- Where they answer, `count_reachable_by` is `count_within_by` for the largest radius.
+
 **Picks** (sketched.stet, picking.stet and proved.stet)
 - `pick` succeeds just when the count isn't negative, and every member and candidate is in the graph.
 - Each pick's `adds` is the number of passing nodes that it covers, and that no member or earlier pick does. So together they add up to what the picks newly cover, with no node counted twice.
@@ -161,7 +206,7 @@ These are about the code that runs, with its threads and vectors, for any graph,
 ### Where the proofs stop
 - Closeness, a mean and a quantile's share are floats. Each is proved to be its formula, worked out in floats from the true distances. How far that rounding can take it isn't proved. Three million pairs that are all 4,000,000,007 apart can have a mean of `:exact(4000000007.0000005)`.
 - A distribution's answers are proved right for up to 2^50 pairs, which is more than any memory holds.
-- A test is taken to give the same answer each time that it's asked about a node. The answers are proved for one call of `only`, with any table of answers as the test. They're proved for a distribution whose sketches were built together and given the same test. Counts after two calls of `only`, over mixed sketches, and in a group's distribution are only tested. Picks are proved with no test, and with any table of answers.
+- A test is taken to give the same answer each time that it's asked about a node. The answers are proved for one call of `only`, with any table of answers as the test. They're proved for a distribution whose sketches were built together and given the same test. Counts after two calls of `only`, over mixed sketches, and in a group's distribution are only tested. Picks are proved with no test, and with any table of answers. Amounts too are taken to be the same each time, and are proved for any table of them.
 - A sketch's estimates are proved to be sums over its entries, which are the right ones. That those sums come close to the truth is only tested.
 - The proofs take it that parallel work has the result of a plain loop, and that the standard library keeps its own claims.
 
@@ -174,16 +219,18 @@ A program that imports the package doesn't have to prove any of this. If its own
 - A sketch's entries are in order of distance. That's checked each time that one is built, and the proofs of its answers rest on it.
 - A quantile's share is from 0 to 1.
 - Each pick is a candidate, and adds something. That's checked on every pick, and the proofs of the picks rest on it.
+- An exact count by amounts equals their sum in whole numbers, or else it's refused.
 - Indexes and sums that aren't proved safe.
 
 ## What's only tested
 - Sketching ends, and doesn't panic. With random ranks and a small k, its work is in proportion to edges × k × log(nodes).
 - A program that imports the package can be released, and the examples above print what's shown. It can't replace a `SketchedGraph`'s parts.
 - Counts and closeness are unbiased, and counts are as close as stated above, over 2,000 sets of ranks.
+- Counts by amounts are unbiased, over 300 sets of ranks for a node and 2,000 for a group. They ask for each amount within the radius once, and are quick on a large graph.
 - `random_ranks` gives the same ranks for a seed, whatever the node count. They don't bias a count whose graph or test is drawn from that seed, from another ordinary one such as the next, or from their streams.
 - A distribution's estimates add up those of its sketches, and its median is the quantile of 0.5.
 - Entries, counts, closeness and a distribution's steps are those of the plain version in plain.tests, to the last bit, estimates included.
 - A group's sketch is the very one that an extra node would have, with an edge of length 0 to each member. Its counts are unbiased over 2,000 sets of ranks.
 - Where no candidate has more than k others within the radius, each pick adds the most, and is the lowest numbered of equals. Elsewhere, ten picks on a grid cover at least 580 of a possible 610 on average.
-- Groups and picks end, and don't panic. Picking doesn't search from every candidate, and the same input gives the same picks.
+- Groups and picks end, and don't panic. A pick doesn't search from every candidate of a large graph, and the same input gives the same picks.
 - A refusal names what was wrong. Of several edges that leave the graph, it names the first.

@@ -10,7 +10,7 @@ stet new "$user" tool empty
 cd "$user"
 stet add "$package" my/reach
 cat > src/main.stet <<'END'
-import my/reach { Distribution, Edge, Graph, Pick, Sketch, SketchedGraph }
+import my/reach { Answer, Distribution, Edge, Graph, Pick, Sketch, SketchedGraph }
 
 fn graph_of(node_count: Int, edges: [Edge], is_directed: Bool) -> Graph {
   claim if succeeds { result.node_count() == node_count }
@@ -30,6 +30,12 @@ fn odd_of(own: Sketch) -> Sketch {
   claim every entry in result.entries { entry.node % 2 == 1 }
 
   own.only(node => node % 2 == 1)
+}
+
+fn residents_of(own: Sketch, residents: [Int]) -> Answer<F64> {
+  claim if succeeds { (result is :exact(_)) == (own.count_within(1) is :exact(_)) }
+
+  own.count_within_by(1, node => residents[node])
 }
 
 fn has_pairs(all: Distribution) -> Bool {
@@ -53,6 +59,7 @@ fn picks_of(sketched: SketchedGraph) -> List<Pick> {
 fn main() {
   sketched = SketchedGraph.new(graph_of(2, [Edge { from: 0, to: 1 }], true), [0.5, 0.25], k: 1)
   Console.print("{group_of(sketched, [0]).entries.size} {picks_of(sketched).size}")
+  Console.print("{residents_of(sketched.sketches[0], [3, 4])}")
   for is_directed in [true, false] {
     sketches = sketches_of(graph_of(2, [Edge { from: 0, to: 1 }], is_directed))
     Console.print("{has_pairs(Distribution.of(sketches.map(own => odd_of(own))))}")

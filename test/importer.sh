@@ -15,7 +15,7 @@ block() {
 stet new "$user" tool empty
 cd "$user"
 stet add "$package" my/reach
-for example in 1 2; do
+for example in 1 2 3; do
   block stet $example > src/main.stet
   block text $example > expected.txt
   stet release
@@ -33,6 +33,7 @@ fn main() {
     sketches = reach.sketch_all(graph, reach.random_ranks(graph.node_count(), seed: 1), k: 2)
     own = sketches[0].only(node => node > 0)
     Console.print("{own.count_within(1)} {own.count_reachable()} {own.closeness().value()}")
+    Console.print("{own.count_within_by(1, node => node)} {own.count_reachable_by(node => node)}")
     all = Distribution.of(sketches)
     Console.print("{all.count_within(1)} {all.mean() is none}")
     Console.print("{all.median() is none} {all.quantile(0.9) is none}")
