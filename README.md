@@ -211,7 +211,7 @@ These are about the code that runs, with its threads and vectors, for any graph,
 - The proofs take it that parallel work has the result of a plain loop, and that the standard library keeps its own claims.
 
 ### Reading the proofs
-walks.stet defines a shortest distance, ranking.stet the order of the ranks, and the files named above the rest of their claims' terms. truth.stet restates a sketch in the searches' terms. rows.stet says why hops.stet finds it, and charts.stet and lanes.stet why search.stet does. explorer.stet and cover.stet say why a pick's number is true. The lemmas for each module are in proofs/. Check them with `stet prove --thorough`, which takes about two minutes from scratch.
+walks.stet defines a shortest distance, ranking.stet the order of the ranks, and the files named above the rest of their claims' terms. truth.stet restates a sketch in the searches' terms. rows.stet says why hops.stet finds it, and charts.stet and lanes.stet why search.stet does. explorer.stet and cover.stet say why a pick's number is true. The lemmas for each module are in proofs/. Check them with `stet prove --thorough`, which takes about three minutes from scratch.
 
 A program that imports the package doesn't have to prove any of this. If its own claims rest on these, its first release proves them again, which takes nearly as long. slow/importer_claims.sh tries that, so run it after changing a proof.
 
