@@ -166,7 +166,7 @@ A `SketchedGraph` also keeps the graph and the ranks, and a reversed copy of a d
 A pick takes about 50 searches within the radius, and searches again from any on the shortlist that may still be the best. So picks cost more when each node covers much of the graph. On that network, fifty within 3 hops take 4 s.
 
 ## What's proved
-These are about the code that runs, with its threads and vectors, for any graph, ranks and k. They hold whenever the calls return.
+These are about the code that runs, with its threads and vectors, for any graph, ranks and k. They hold whenever a call returns. That sketching, groups and picks end, and don't panic, is only tested.
 
 **Graphs** (edges.stet)
 - `Graph.directed` and `Graph.undirected` succeed just when the node count is from 0 to 2^31 and every edge has both ends in the graph. The graph then has that many nodes, and just those edges, each both ways if it's undirected.
@@ -176,8 +176,8 @@ These are about the code that runs, with its threads and vectors, for any graph,
 - `sketch_all` succeeds just when k is at least 1, each node has one rank from 0 to 1, and at most k of those are under 1e-30. It then returns one sketch for each node.
 - Every distance in a sketch is the true shortest distance. A sketch has no node twice, and never its own.
 - A sketch has just those others whose rank is among the k + 1 lowest at their distance or nearer. Of two that are equally near, the lower ranked comes first.
-- An entry's weight is 1 if at most k others are as near. Otherwise, the one of those that has just k below it is the threshold. That one weighs 0, and any other weighs 1 / the threshold's rank, rounded to an F32.
-- `only` keeps just the entries that pass, in order, and leaves where the estimates start as it was.
+- An entry's weight is 1 if at most k others lie within its distance. Otherwise, put those others in order of rank, and call the one after the first k the threshold. The entry weighs 0 if it's the threshold, and else 1 / the threshold's rank, rounded to an F32.
+- `only` keeps just the entries that pass, in order, and doesn't change which answers are marked exact.
 
 **Groups** (sketched.stet and group.stet)
 - `SketchedGraph.new` succeeds just when `sketch_all` does, and all of the above holds of its `sketches`.
@@ -187,15 +187,16 @@ These are about the code that runs, with its threads and vectors, for any graph,
 - `count_within` is marked exact just when at most k others lie within the radius, and it's then the true count. That goes for every radius, and for `count_reachable`.
 - `closeness` is marked exact just when at most k others can be reached. It's then what comes of adding 1 / distance over the true distances, nearest first.
 - A distribution's `count_within` is marked exact just when the count of each of its sketches is, and it's then the true number of pairs.
-- A distribution's mean and quantiles are marked exact just when none of its nodes can reach more than k others. They're then worked out from the true number of pairs at each distance, and are none just when there are no pairs.
+- A distribution's mean and quantiles are marked exact just when none of its nodes can reach more than k others. In that case they're worked out from the true number of pairs at each distance, and are none just when there are no pairs. Otherwise they can be none even though there are pairs, if no node that passes your test has any weight in the sketches.
 - A group's `count_within` and `closeness` are marked exact just when at most k nodes, members included, are within the radius or can be reached. They're then right, as a node's are.
 - `count_within` never falls as the radius grows, even by rounding. That goes for any sketch, a group's included, and any distribution, and for estimates too.
 
 **Counts by amounts** (sketch.stet and proved.stet, for a node or a group, with a test or without)
 - `count_within_by` is marked exact just when `count_within` is, and it's then the true sum of the amounts. An estimate is the sum of weight times amount over the entries within the radius, worked out in floats.
-- It's refused if an entry within the radius has a negative amount. With no negative amounts, it's never refused for an estimate, or for an exact sum under 2^53. That a larger sum isn't rounded is checked on every call.
+- It's refused if an entry within the radius has a negative amount. A negative amount on any other node goes unnoticed.
+- With no negative amounts, it can only be refused for an exact sum of 2^53 or more. That such a sum isn't rounded is checked on every call.
 - Where it answers, it never falls as the radius grows, even by rounding, and with an amount of 1 for every node it's just `count_within`.
-- Where they answer, `count_reachable_by` is `count_within_by` for the largest radius.
+- `count_reachable_by` agrees with `count_within_by` for the largest radius, if both answer. When it's refused is only tested.
 
 **Picks** (sketched.stet, picking.stet and proved.stet)
 - `pick` succeeds just when the count isn't negative, and every member and candidate is in the graph.
@@ -204,10 +205,11 @@ These are about the code that runs, with its threads and vectors, for any graph,
 - Which candidate is picked is only tested.
 
 ### Where the proofs stop
-- Closeness, a mean and a quantile's share are floats. Each is proved to be its formula, worked out in floats from the true distances. How far that rounding can take it isn't proved. Three million pairs that are all 4,000,000,007 apart can have a mean of `:exact(4000000007.0000005)`.
+- An exact closeness, mean or quantile is worked out in floats from the true distances. How far rounding can move it isn't proved. Three million pairs that are all 4,000,000,007 apart can have a mean of `:exact(4000000007.0000005)`.
 - A distribution's answers are proved right for up to 2^50 pairs, which is more than any memory holds.
-- A test is taken to give the same answer each time that it's asked about a node. The answers are proved for one call of `only`, with any table of answers as the test. They're proved for a distribution whose sketches were built together and given the same test. Counts after two calls of `only`, over mixed sketches, and in a group's distribution are only tested. Picks are proved with no test, and with any table of answers. Amounts too are taken to be the same each time, and are proved for any table of them.
-- A sketch's estimates are proved to be sums over its entries, which are the right ones. That those sums come close to the truth is only tested.
+- The proofs cover any test and any amounts, so long as a node gets the same answer each time.
+- Exact answers are proved right after at most one call of `only`, and for a distribution of nodes' sketches that were built together and given the same test. A second call of `only`, a distribution of mixed sketches and a group's distribution are only tested.
+- A sketch's estimates are proved to be sums over its entries, which are the right ones. That a distribution's estimates add up its sketches', and that any estimate is unbiased or close to the truth, is only tested.
 - The proofs take it that parallel work has the result of a plain loop, and that the standard library keeps its own claims.
 
 ### Reading the proofs
