@@ -19,3 +19,44 @@ These follow from what README.md or NOTES.md says, but could hurt a user. The wo
 5. **Ranks that aren't random are accepted.** On a path of 10,000 nodes with a k of 16, give node v the rank (v + 1) / 10,000. Node 0 then reaches an estimated 16 others, and not 9,999. The sketches have 50 million entries, against 1.3 million with random ranks, and that grows as the square of the nodes.
 6. **Varied lengths cost much more than README.md's table shows.** On a grid of 500 by 500 with a k of 32, `Distribution.of` takes 0.03 s if lengths are up to 100. If they're up to 1,000,000, as they may be once scaled to whole numbers, it takes 9 s for 38 million steps, and peak memory goes from 1.6 to 3.6 GB. Sketching a social network of a million nodes at a k of 16 takes 1 s and 1.4 GB with equal lengths, 27 s and 4.1 GB with lengths up to 100, and 55 s with powers of 2 up to 2^31.
 7. **Over 2^53, whether an exact count is refused depends on the order.** On the path 0-1-2-3 with a k of 4, node 0's count is refused for the amounts 0, 2^53, 1 and 1, and is exactly 2^53 + 2 for 0, 1, 1 and 2^53. So a little more is refused than NOTES.md's second open question says, since a float holds that sum.
+
+## 2027-01-09, at bd5bfe9
+One bug found. It costs time, and I saw no wrong answer or panic.
+
+### Bug: one chain of nodes makes sketching take minutes, where edges are all equally long
+**Input.** Fifty separate communities of 20,000 nodes, and beside them a chain of 5,000, which adds 0.5% to the nodes and 0.05% to the edges. Real networks have such chains, as in a web crawl's "next page" links or a document's revisions.
+```stet
+var rng = random.new(1), edges = List<Edge>()
+for from in 0..1_000_000 {
+  for _ in 0..10 { edges.push(Edge { from, to: from / 20_000 * 20_000 + rng.below(20_000) }) }
+}
+
+for from in 1_000_001..1_005_000 { edges.push(Edge { from, to: from - 1 }) }
+
+graph = Graph.undirected(1_005_000, edges)
+sketches = reach.sketch_all(graph, reach.random_ranks(1_005_000, seed: 1), k: 64)
+```
+**The right answer** is these sketches in seconds. The communities alone take 3 s, the chain alone takes 0.02 s, and no edge joins them. Adding `Edge { from: 0, to: 0, length: 2 }`, a loop that changes no distance, gets the very same entries in 18 s. README.md excuses only a large k, and nothing in it warns of this.
+
+**What it did.** `sketch_all` took 435 s. These times are from a released program that imports the package, on four cores:
+
+| Graph | k | Without the chain | With it | With it and the loop |
+|-|-:|-:|-:|-:|
+| As above | 64 | 3.1 s | 435 s | 18 s |
+| As above | 16 | 1.3 s | 137 s | 10 s |
+| Directed, with `to: rng.below(20_000)`, so that everyone follows ten of a core | 32 | 2.6 s | 174 s | 16 s |
+| As above, but with 100,000 nodes in communities of 2,000, and the same chain | 64 | 0.2 s | 16 s | 1.3 s |
+
+Times vary: another build took 81 s for the second row. With the seed 2 for the ranks, that row took 52 s, and with a chain of only 1,000 it took 43 s. The chain needn't be separate. One that led into a directed graph of users and items, with 76 million edges, took it from 1.7 s to 105 s at a k of 64.
+
+### What else I tried
+The last review compared answers with a model, so I looked mostly at time, and at ways of calling.
+- 1,887 generated graphs of 10,000 to 90,000 nodes in 16 shapes, with a k from 1 to 64. They mixed in chains, loops, a hub joined to everything, a few edges of length 2^32 - 1, lengths of 0, and lengths whose product with the node count is just under 2^32. Each had its distribution taken, and picks until nothing was left, some with rare tests or few candidates. None panicked or took 10 s. I didn't compare their answers with a model.
+- About 45 runs on graphs of up to a million nodes and 76 million edges, including dense ones, and picks with many ties or wide radii.
+- Forty callers at once, which sketched one graph and asked one `SketchedGraph` for groups, amounts and picks. They got just what they get in turn, and a `--dev` build printed the same.
+
+### For the owner to decide
+The seven gaps above still stand. README.md names these two as well, but its figures don't show their size. Both are at a k of 16.
+
+8. **A hundred picks can take 20 times as long as the sketching.** On the demo's town with a million people, sketching takes 2 s, and 100 picks within 12 take 40 s. On a random graph of a million nodes and 5 million edges, 100 within 4 take 26 s, though the first covers only 3% of it. README.md's slowest figure for picks is 4 s.
+9. **One edge of another length can make sketching 20 times slower.** README.md's social network of a million nodes is sketched in 0.5 s. With one loop of length 0 added, which changes no distance, it takes 10 s, and peak memory goes from 1.5 to 2.3 GB.
