@@ -101,6 +101,20 @@ test "an exact count is right to the last digit, or else refused" {
     == "the amounts add up to more than 2^53, which is too much to give exactly"
 }
 
+test "an exact count is refused just when its sum is over 2^53, in whatever order it's added" {
+  own = sketch_all(path(4), random_ranks(4, 1), 4)[0]
+  most = 1 << 53
+  for amounts in [[0, most, 1, 1], [0, 1, 1, most], [0, most, 2, 0]] {
+    expect own.count_reachable_by(node => amounts[node]) fails :too_large
+  }
+
+  for amounts in [[0, most - 2, 1, 1], [0, 1, 1, most - 2]] {
+    expect own.count_reachable_by(node => amounts[node]) == :exact(F64(most))
+  }
+
+  expect sketch_all(path(4), random_ranks(4, 1), 1)[0].count_reachable_by(_ => most) is :estimate(_)
+}
+
 test "an estimate takes the largest amounts and weights" {
   own = sketch_all(path(3), [0.0, 1.0, 1e-30], 1)[1]
   expect own.count_reachable_by(_ => Int.max_value()) == :estimate(F64(F32(1e30)) * 2.0.powi(63))
