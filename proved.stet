@@ -117,13 +117,16 @@ pub fn Study.count_reachable(self, owner: Size) -> Answer<F64> {
   sketches[0].count_reachable()
 }
 
-// So too with amounts, and it's then their true sum. It's only refused for a negative amount, or
-// for an exact sum of 2^53 or more.
+// So too with amounts, and it's then their true sum. Unless an amount is negative, it's refused
+// just when it would be exact and that sum is over 2^53.
 pub fn Study.count_by(self, owner: Size, radius: Int, amounts: Amounts) -> Answer<F64> {
   spec passing = @passing(owner, radius)
 
   claim if succeeds { (result is :exact(_)) == @is_small(owner, radius) }
-  claim if succeeds and result is :exact(count) { is_unrounded(count, amounts.sum_over(passing)) }
+  claim if succeeds and result is :exact(count) {
+    is_given_exactly(count, amounts.sum_over(passing))
+  }
+
   claim if fails AmountError(_) { amounts.may_be_refused(passing, @is_small(owner, radius)) }
 
   sketches = @sketches([owner])
@@ -251,7 +254,10 @@ pub fn Study.group_count_by(self, members: [Int], radius: Int, amounts: Amounts)
   spec is_small = @group(members).within(radius).size <= @k
 
   claim if succeeds { (result is :exact(_)) == is_small }
-  claim if succeeds and result is :exact(count) { is_unrounded(count, amounts.sum_over(passing)) }
+  claim if succeeds and result is :exact(count) {
+    is_given_exactly(count, amounts.sum_over(passing))
+  }
+
   claim if fails AmountError(_) { amounts.may_be_refused(passing, is_small) }
 
   own = @group_sketch(members)
@@ -349,7 +355,11 @@ pub spec fn Amounts.of(self, node: Int) -> Int { @listed.get(node) else @others 
 pub spec fn Amounts.sum_over(self, nodes: [Int]) -> Int { nodes.sum(node => @of(node)) }
 
 pub spec fn Amounts.may_be_refused(self, nodes: [Int], is_exact: Bool) -> Bool {
-  @others < 0 or @listed.any(amount => amount < 0) or (is_exact and @sum_over(nodes) >= 1 << 53)
+  @others < 0 or @listed.any(amount => amount < 0) or (is_exact and @sum_over(nodes) > 1 << 53)
+}
+
+pub spec fn is_given_exactly(count: F64, sum: Int) -> Bool {
+  sum <= 1 << 53 and is_unrounded(count, sum)
 }
 
 pub spec fn harmonic_sum(distances: [Int]) -> F64 {

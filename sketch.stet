@@ -85,7 +85,7 @@ pub fn Sketch.count_within_by(self, radius: Int, amount_of: fn(Int) -> Int) -> A
 
   claim succeeds
     == (none_negative(amounts)
-      and (not is_exact_within(@estimated_from, radius) or is_unrounded(total, amounts.sum())))
+      and (not is_exact_within(@estimated_from, radius) or amounts.sum() <= 1 << 53))
   claim if succeeds { result.value() == total }
   claim if succeeds {
     (result is :exact(_)) == is_exact_within(@estimated_from, radius)
