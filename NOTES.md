@@ -1,8 +1,7 @@
 # Notes
 
 ## Open questions
-- May a count fall when amounts are negative? The ticket on amounts mentions a net gain, which can be. But a negative amount would make a count fall as the radius grows, against SPEC.md and rule 4, and the ticket doesn't lift that rule. So a negative amount is refused, and a net gain is a count of the gains less a count of the losses. If rule 4 needn't cover amounts, the refusal can go.
-- Is it all right to refuse an exact count by amounts that's over 2^53, when a float would round it? The ticket has it marked exact whatever the amounts, and rule 3 says that it's then right. Answering would take another type than a plain count's.
+None.
 
 ## Rules that must always hold
 1. Every distance in a sketch is the true shortest distance.
@@ -25,6 +24,7 @@
 18. A count by amounts is marked exact just when the plain count is. It's then the sum of the amounts of the nodes that the plain count counts. An estimate is the sum, over the entries within the radius, of each one's weight times its node's amount.
 19. With an amount of 1 for every node, a count is just what it is without amounts.
 20. A count by amounts takes time in line with the sketch, and not with the graph.
+21. An exact count by amounts is refused as too large just when its true sum is over 2^53. An estimate is never refused for its size.
 
 ## Other rules
 - A node's own sketch doesn't count it, though a group's counts its members and a pick covers itself. With a sketch parameter of k, a count is exact while at most k *others* lie within the radius.
@@ -48,4 +48,4 @@
 - Members that a user already has needn't be candidates, and aren't listed among the picks.
 - Asking for fewer picks gives the first of the same picks.
 - A member or a candidate outside the graph is refused even if no picks are wanted, or the radius is negative. The refusal names the first such member, or else the first such candidate.
-- A count by amounts asks for the amount of each entry within the radius once, in order, even if its weight is 0. Of several that are negative, the refusal names the first.
+- A count by amounts asks for the amount of each entry within the radius once, in order, even if its weight is 0. Of several that are negative, the refusal names the first, even if the rest are too large.

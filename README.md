@@ -117,7 +117,7 @@ The true value of the estimate is 4,600.
 They work on a node's sketch, a group's, and one that `only` has cut down, and take time in line with the sketch. The answer is marked exact just when the plain count is, and is then the sum of the amounts of the nodes that it counts. An estimate is the sum, over the entries within the radius, of each one's weight times its node's amount.
 - **An estimate is rougher when a few nodes hold most of the total.** The sketch was built without the amounts, so it may miss those nodes, or have one stand for many. It's still right on average, but the error under "Choosing k" doesn't apply.
 - **A negative amount is refused,** with `:negative_amount(node)`, since a count never falls as the radius grows. Only the entries within the radius are looked at, so don't rely on that to check your data. For a net gain, subtract as above. The two counts are exact or estimates together, and their difference is unbiased, though rough if they nearly cancel.
-- **An exact count is never rounded.** Up to 2^53, or about 9 × 10^15, a float holds every whole number. Beyond that, an exact count may be refused with `:too_large`.
+- **An exact count is never rounded.** Up to 2^53, or about 9 × 10^15, a float holds every whole number. An exact count whose true sum is over that is refused with `:too_large`. An estimate is never refused for its size.
 
 ## The calls
 | Call | What it gives |
@@ -127,7 +127,7 @@ They work on a node's sketch, a group's, and one that `only` has cut down, and t
 | `sketch_all(graph, ranks, k)` | A list with each node's sketch. |
 | `sketch.count_within(radius)` | How many other nodes it can reach at that distance or nearer. |
 | `sketch.count_reachable()` | How many it can reach at all. |
-| `sketch.count_within_by(radius, amount_of)`, `sketch.count_reachable_by(amount_of)` | Those counts, when each node counts for its amount. A negative amount is refused, and so is an exact count that would be rounded. |
+| `sketch.count_within_by(radius, amount_of)`, `sketch.count_reachable_by(amount_of)` | Those counts, when each node counts for its amount. A negative amount is refused, and so is an exact count that's over 2^53. |
 | `sketch.closeness()` | The sum of 1 / distance over those nodes. |
 | `sketch.only(test)` | A sketch that counts just the nodes that pass. Every other call takes it too. |
 | `sketch.entries` | The nodes that it remembers, each with its distance and the number of nodes that it stands for. |
@@ -194,7 +194,7 @@ These are about the code that runs, with its threads and vectors, for any graph,
 **Counts by amounts** (sketch.stet and proved.stet, for a node or a group, with a test or without)
 - `count_within_by` is marked exact just when `count_within` is, and it's then the true sum of the amounts. An estimate is the sum of weight times amount over the entries within the radius, worked out in floats.
 - It's refused if an entry within the radius has a negative amount. A negative amount on any other node goes unnoticed.
-- With no negative amounts, it can only be refused for an exact sum of 2^53 or more. That such a sum isn't rounded is checked on every call.
+- With no negative amounts, it's refused just when it would be exact and the true sum is over 2^53. That a sum of just 2^53 isn't rounded is checked on every call.
 - Where it answers, it never falls as the radius grows, even by rounding, and with an amount of 1 for every node it's just `count_within`.
 - `count_reachable_by` agrees with `count_within_by` for the largest radius, if both answer. When it's refused is only tested.
 
@@ -221,7 +221,7 @@ A program that imports the package doesn't have to prove any of this. If its own
 - A sketch's entries are in order of distance. That's checked each time that one is built, and the proofs of its answers rest on it.
 - A quantile's share is from 0 to 1.
 - Each pick is a candidate, and adds something. That's checked on every pick, and the proofs of the picks rest on it.
-- An exact count by amounts equals their sum in whole numbers, or else it's refused.
+- An exact count by amounts isn't rounded if their sum is just 2^53. For smaller sums that's proved.
 - Indexes and sums that aren't proved safe.
 
 ## What's only tested

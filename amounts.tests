@@ -96,7 +96,7 @@ test "an exact count is right to the last digit, or else refused" {
   expect own.count_reachable_by(node => [0, most - 1, 1, 1][node]) fails :too_large
   expect own.count_within_by(1, _ => most + 1) fails :too_large
   expect own.count_reachable_by(_ => Int.max_value()) fails :too_large
-  expect own.count_reachable_by(_ => 1 << 60) == :exact(F64(3 << 60))
+  expect own.count_reachable_by(_ => 1 << 60) fails :too_large
   expect "{AmountError.too_large}"
     == "the amounts add up to more than 2^53, which is too much to give exactly"
 }

@@ -11,8 +11,8 @@ import ./picking { Pick, are_true_picks, leave_nothing, nodes_of }
 import ./ranking
 import ./reach { has_true_distances, is_whole_where_exact, sketch_all }
 import ./sketch {
-  AmountError, Entry, Sketch, Weight, end_of_radius, is_unrounded, none_negative, total_amount,
-  total_closeness, total_weight,
+  AmountError, Entry, Sketch, Weight, end_of_radius, none_negative, total_amount, total_closeness,
+  total_weight,
 }
 import ./sketched { SketchedGraph }
 import ./totals { most_pairs }
@@ -359,7 +359,7 @@ pub spec fn Amounts.may_be_refused(self, nodes: [Int], is_exact: Bool) -> Bool {
 }
 
 pub spec fn is_given_exactly(count: F64, sum: Int) -> Bool {
-  sum <= 1 << 53 and is_unrounded(count, sum)
+  sum <= 1 << 53 and count.to_int() is some(whole) and whole == sum
 }
 
 pub spec fn harmonic_sum(distances: [Int]) -> F64 {

@@ -75,8 +75,8 @@ AmountError is Shown {
 // `count_within` is, and only asks for the amounts of the entries within the radius.
 //
 // A negative amount is refused, since a count never falls as the radius grows. For a net gain,
-// count the gains and the losses apart, and subtract. An exact count is refused if it would be
-// rounded, which can't happen up to 2^53.
+// count the gains and the losses apart, and subtract. An exact count is refused just when it's over
+// 2^53, since a float holds every whole number only up to there.
 pub fn Sketch.count_within_by(self, radius: Int, amount_of: fn(Int) -> Int) -> Answer<F64>
     fails AmountError {
   spec within = @entries[..end_of_radius(@entries, radius)]
@@ -87,6 +87,10 @@ pub fn Sketch.count_within_by(self, radius: Int, amount_of: fn(Int) -> Int) -> A
     == (none_negative(amounts)
       and (not is_exact_within(@estimated_from, radius) or amounts.sum() <= 1 << 53))
   claim if succeeds { result.value() == total }
+  claim if succeeds and result is :exact(count) and amounts.sum() == 1 << 53 {
+    count.to_int() == 1 << 53
+  }
+
   claim if succeeds {
     (result is :exact(_)) == is_exact_within(@estimated_from, radius)
   }
@@ -107,7 +111,11 @@ pub fn Sketch.count_within_by(self, radius: Int, amount_of: fn(Int) -> Int) -> A
   prove count == total and unrounded == amounts.sum() and none_negative(amounts)
 
   is_exact = is_exact_within(@estimated_from, radius)
-  if is_exact and not (count.to_int() is some(whole) and whole == unrounded) { fail :too_large }
+  if is_exact and unrounded > 1 << 53 { fail :too_large }
+
+  // That a smaller sum isn't rounded is proved, but the prover's facts about floats stop there.
+  if is_exact and unrounded == 1 << 53 and count.to_int() != 1 << 53 { panic("a float holds 2^53") }
+
   marked(count, is_exact)
 }
 
@@ -234,10 +242,6 @@ pub spec fn total_amount(entries: [Entry], amounts: [Int]) -> F64 {
 
 pub spec fn none_negative(amounts: [Int]) -> Bool {
   every amount in amounts { amount >= 0 }
-}
-
-pub spec fn is_unrounded(count: F64, sum: Int) -> Bool {
-  count.to_int() is some(whole) and whole == sum
 }
 
 pub spec fn total_closeness(entries: [Entry]) -> F64 {

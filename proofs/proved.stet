@@ -497,7 +497,7 @@ proof fn amounts_add_up(entries: [Entry], radius: Int, nodes: [Int], amounts: Am
 
   claim amounts.of_each(within).sum() == sum
   claim if none_negative(amounts.of_each(within)) and sum < 1 << 53 {
-    is_unrounded(amounts.total(within), sum)
+    is_given_exactly(amounts.total(within), sum)
   }
 
   counted = within.map(entry => Int(entry.node))
