@@ -40,6 +40,15 @@ test "an entry that's only a threshold isn't a pair" {
   expect Distribution.of([sketch]).count_within(2) == :estimate(0.0)
 }
 
+test "pairs that a sketch missed aren't reported as no pairs at all" {
+  edges = List.filled_by(1000, from => Edge { from, to: (from + 1) % 1000 })
+  own = sketch_all(Graph.undirected(1000, edges), random_ranks(1000, 1), 16)[0]
+  missed = Distribution.of([own.only(node => node % 100 == 50)])
+  empty = Distribution.of([])
+  expect missed.mean() != empty.mean()
+  expect missed.median() != empty.median() and missed.quantile(0.9) != empty.quantile(0.9)
+}
+
 test "a distribution adds up its sketches, and is exact only if they all are" (
   edges: List<SmallEdge>,
   is_directed: Bool,
