@@ -168,6 +168,8 @@ pub fn Study.count_pairs(self, owners: [Size], radius: Int) -> Answer<F64> {
 pub fn Study.mean(self, owners: [Size]) -> Answer<F64>? {
   spec pairs = @pairs(owners, no_path)
 
+  // A missing value is never taken for the truth when there are pairs.
+  claim if succeeds and result is none and pairs <= most_pairs { pairs == 0 }
   claim if succeeds and result is some(mean) { (mean is :exact(_)) == @are_small(owners, no_path) }
   claim if succeeds and @are_small(owners, no_path) and pairs <= most_pairs {
     if result is some(mean) {
@@ -191,6 +193,7 @@ pub fn Study.mean(self, owners: [Size]) -> Answer<F64>? {
 pub fn Study.quantile(self, owners: [Size], share: Share) -> Answer<Int>? {
   spec pairs = @pairs(owners, no_path)
 
+  claim if succeeds and result is none and pairs <= most_pairs { pairs == 0 }
   claim if succeeds and result is some(quantile) {
     (quantile is :exact(_)) == @are_small(owners, no_path)
   }
