@@ -25,6 +25,7 @@ None.
 19. With an amount of 1 for every node, a count is just what it is without amounts.
 20. A count by amounts takes time in line with the sketch, and not with the graph.
 21. An exact count by amounts is refused as too large just when its true sum is over 2^53. An estimate is never refused for its size.
+22. Every mean, median and quantile is marked, even if it has no value, and is exact just when none of the distribution's sketches reaches more than k. One that's exact and has no value means that there truly are no pairs.
 
 ## Other rules
 - A node's own sketch doesn't count it, though a group's counts its members and a pick covers itself. With a sketch parameter of k, a count is exact while at most k *others* lie within the radius.
@@ -41,7 +42,7 @@ None.
 - It's refused if k is under 1, if a rank is missing or isn't from 0 to 1, or if more than k ranks are under 1e-30, which could make an estimate infinite. Other ranks that aren't random are accepted. Exact answers stay right, but the estimates don't, and sketches can grow as large as the graph.
 - An estimate isn't pulled back into the possible range, since that would bias it. So it can be more than the graph's number of nodes, or fewer than the nodes that the sketch itself lists.
 - A path may go through nodes that fail a test.
-- A distribution counts ordered pairs, and leaves out those with no path. Its mean and quantiles are none if the sketches show no pairs, and exact only if no sketch's node can reach more than k others.
+- A distribution counts ordered pairs, and leaves out those with no path. Its mean and quantiles have no value if the sketches show no pairs.
 - A quantile is always a distance that some pair has, so the median of an even number of pairs is the lower of the middle two.
 - A group's members are at distance 0, so they add nothing to its closeness. In its distribution, each node that it reaches makes one pair, and that includes the members.
 - An empty list of candidates gives no picks. Their order, and repeats, make no difference.

@@ -22,8 +22,8 @@ fn main() {
   odd = sketches[0].only(node => node % 2 == 1)
   Console.print("{odd.count_within(3).value()} of those within 3 are odd")
 
-  if Distribution.of(sketches).median() is some(median) {
-    Console.print("the median distance is about {median.value()}")
+  if Distribution.of(sketches).median().value() is some(median) {
+    Console.print("the median distance is about {median}")
   }
 }
 ```
@@ -140,6 +140,8 @@ The ranks have to be independent of the graph and of any test or amounts, so don
 
 An answer is `:exact(number)` or `:estimate(number)`, and `.value()` gives the number either way. A count is exact when at most k other nodes lie within the radius, whether or not they pass the test.
 
+A mean, a median or a quantile is exact just when none of the distribution's sketches reaches more than k others. Its value is optional, and is marked even when it's none. `:exact(none)` means that there truly are no pairs. `:estimate(none)` only means that the sketches show none, as they often do with a test that few nodes pass.
+
 ## Choosing k
 A count's typical error is at most 1 / sqrt(k - 1), which is 26% for a k of 16 and 13% for 64. It's larger with a test that few nodes pass. Sketches that were built together share their ranks, so their errors don't cancel out. To do better, raise k, or average over several seeds.
 
@@ -187,7 +189,7 @@ These are about the code that runs, with its threads and vectors, for any graph,
 - `count_within` is marked exact just when at most k others lie within the radius, and it's then the true count. That goes for every radius, and for `count_reachable`.
 - `closeness` is marked exact just when at most k others can be reached. It's then what comes of adding 1 / distance over the true distances, nearest first.
 - A distribution's `count_within` is marked exact just when the count of each of its sketches is, and it's then the true number of pairs.
-- A distribution's mean and quantiles are marked exact just when none of its nodes can reach more than k others. In that case they're worked out from the true number of pairs at each distance, and are none just when there are no pairs. Otherwise they can be none even though there are pairs, if no node that passes your test has any weight in the sketches.
+- A distribution's mean and quantiles are marked exact just when none of its nodes can reach more than k others, whether or not they have a value. Exact ones are worked out from the true number of pairs at each distance, and have no value just when there are no pairs. An estimate can have no value even though there are pairs, if no node that passes your test has any weight in the sketches.
 - A group's `count_within` and `closeness` are marked exact just when at most k nodes, members included, are within the radius or can be reached. They're then right, as a node's are.
 - `count_within` never falls as the radius grows, even by rounding. That goes for any sketch, a group's included, and any distribution, and for estimates too.
 

@@ -92,15 +92,16 @@ pub fn Distribution.count_within(self, radius: Int) -> Answer<F64> {
   marked(count, is_exact_within(@estimated_from, radius))
 }
 
-// The average distance, or none if the sketches show no pairs.
-pub fn Distribution.mean(self) -> Answer<F64>? {
-  claim (result is none) == @steps.is_empty()
-  claim if result is some(mean) {
-    (mean is :exact(_)) == (@estimated_from is none)
-      and identical(mean.value(), total_distance(@steps) / pairs_before(@steps, @steps.size))
+// The average distance, which has no value if the sketches show no pairs. If that's an estimate,
+// there may be pairs that they missed.
+pub fn Distribution.mean(self) -> Answer<F64?> {
+  claim (result is :exact(_)) == (@estimated_from is none)
+  claim (result.value() is none) == @steps.is_empty()
+  claim if result.value() is some(mean) {
+    identical(mean, total_distance(@steps) / pairs_before(@steps, @steps.size))
   }
 
-  farthest = try @steps.last()
+  farthest = @steps.last() else return marked<F64?>(none, @estimated_from is none)
   var total = 0.0
   for at, step in @steps {
     invariant identical(total, total_distance(@steps[..at]))
@@ -108,27 +109,28 @@ pub fn Distribution.mean(self) -> Answer<F64>? {
     total += F64(step.distance) * step.pairs
   }
 
-  marked(total / farthest.pairs_within, @estimated_from is none)
+  marked<F64?>(total / farthest.pairs_within, @estimated_from is none)
 }
 
-// The least distance of a pair that has at least this share of the pairs within it, or none if the
-// sketches show no pairs. A share of 0.9 gives what's known as the effective diameter.
-pub fn Distribution.quantile(self, share: Share) -> Answer<Int>? {
-  claim (result is none) == @steps.is_empty()
-  claim if result is some(quantile) {
-    (quantile is :exact(_)) == (@estimated_from is none) and any at, step in @steps {
-      step.distance == quantile.value() and is_first_with(@steps, at, share)
+// The least distance of a pair that has at least this share of the pairs within it. It has a value
+// just when the mean does. A share of 0.9 gives what's known as the effective diameter.
+pub fn Distribution.quantile(self, share: Share) -> Answer<Int?> {
+  claim (result is :exact(_)) == (@estimated_from is none)
+  claim (result.value() is none) == @steps.is_empty()
+  claim if result.value() is some(quantile) {
+    any at, step in @steps {
+      step.distance == quantile and is_first_with(@steps, at, share)
     }
   }
 
-  farthest = try @steps.last()
+  farthest = @steps.last() else return marked<Int?>(none, @estimated_from is none)
 
   // Multiplying instead would round 0.07 of 100 pairs to a little over 7, and so ask for 8.
   at = @steps.partition_point(step => step.pairs_within / farthest.pairs_within < share)
-  marked(@steps[at].distance, @estimated_from is none)
+  marked<Int?>(@steps[at].distance, @estimated_from is none)
 }
 
-pub fn Distribution.median(self) -> Answer<Int>? { @quantile(0.5) }
+pub fn Distribution.median(self) -> Answer<Int?> { @quantile(0.5) }
 
 // The claims above are written in terms of these definitions.
 

@@ -30,13 +30,13 @@ test "with no pairs there's no typical distance" {
   size = each(0, 3)
   empty = Distribution.of(sketch_all(Graph.directed(size, []), random_ranks(size, 1), 1))
   expect empty.count_within(9) == :exact(0.0)
-  expect empty.mean() is none and empty.median() is none
+  expect empty.mean() == :exact(none) and empty.median() == :exact(none)
 }
 
 test "an entry that's only a threshold isn't a pair" {
   sketch = sketch_all(path(3), [0.1, 0.2, 0.3], 1)[0].only(node => node == 2)
   expect sketch.entries.size == 1
-  expect Distribution.of([sketch]).mean() is none
+  expect Distribution.of([sketch]).mean() == :estimate(none)
   expect Distribution.of([sketch]).count_within(2) == :estimate(0.0)
 }
 
@@ -44,9 +44,18 @@ test "pairs that a sketch missed aren't reported as no pairs at all" {
   edges = List.filled_by(1000, from => Edge { from, to: (from + 1) % 1000 })
   own = sketch_all(Graph.undirected(1000, edges), random_ranks(1000, 1), 16)[0]
   missed = Distribution.of([own.only(node => node % 100 == 50)])
-  empty = Distribution.of([])
-  expect missed.mean() != empty.mean()
-  expect missed.median() != empty.median() and missed.quantile(0.9) != empty.quantile(0.9)
+  expect missed.mean() == :estimate(none)
+  expect missed.median() == :estimate(none) and missed.quantile(0.9) == :estimate(none)
+}
+
+test "a typical distance with no value is exact when nothing could have been missed" {
+  own = sketch_all(path(4), random_ranks(4, 1), 4)[0]
+  for empty in [Distribution.of([own.only(_ => false)]), Distribution.of([])] {
+    expect empty.mean() == :exact(none)
+    expect empty.median() == :exact(none) and empty.quantile(0.9) == :exact(none)
+  }
+
+  expect Distribution.of([own]).mean() == :exact(2.0)
 }
 
 test "a distribution adds up its sketches, and is exact only if they all are" (
@@ -94,12 +103,12 @@ test "the mean and median are those of the true distances, or are marked as esti
 
   truth.sort()
   if truth.is_empty() {
-    expect all.mean() is none and all.median() is none
+    expect all.mean() == :exact(none) and all.median() == :exact(none)
   } else if is_exact {
     expect all.mean() == :exact(F64(truth.sum()) / F64(truth.size))
     expect all.median() == :exact(truth[(truth.size - 1) / 2])
   } else {
-    expect all.mean() is some(:estimate(_)) and all.median() is some(:estimate(_))
+    expect all.mean() is :estimate(some(_)) and all.median() is :estimate(some(_))
   }
 }
 
@@ -123,6 +132,13 @@ test "sketches with their own k, ranks and two tests each are right together" (s
   }
 
   all = Distribution.of(sketches)
+  if first_estimated is none {
+    expect all.mean() is :exact(mean) and (mean is none) == truth.is_empty()
+    expect all.quantile(1.0) == :exact(truth.max())
+  } else {
+    expect all.mean() is :estimate(_) and all.quantile(1.0) is :estimate(_)
+  }
+
   for radius in telling_radii(distances.flatten()) {
     if model.is_within(first_estimated, radius) {
       expect all.count_within(radius) is :estimate(_)

@@ -163,20 +163,15 @@ pub fn Study.count_pairs(self, owners: [Size], radius: Int) -> Answer<F64> {
   all.count_within(radius)
 }
 
-// There's a mean if there are pairs. It's marked exact just when no node can reach more than k
-// others, and is then worked out from the true number of pairs at each distance.
-pub fn Study.mean(self, owners: [Size]) -> Answer<F64>? {
+// A mean is marked exact just when no node can reach more than k others. It's then worked out from
+// the true number of pairs at each distance, and has no value just when there are none.
+pub fn Study.mean(self, owners: [Size]) -> Answer<F64?> {
   spec pairs = @pairs(owners, no_path)
 
-  // A missing value is never taken for the truth when there are pairs.
-  claim if succeeds and result is none and pairs <= most_pairs { pairs == 0 }
-  claim if succeeds and result is some(mean) { (mean is :exact(_)) == @are_small(owners, no_path) }
-  claim if succeeds and @are_small(owners, no_path) and pairs <= most_pairs {
-    if result is some(mean) {
-      pairs > 0 and identical(mean.value(), @total_distance(owners, no_path) / F64(pairs))
-    } else {
-      pairs == 0
-    }
+  claim if succeeds { (result is :exact(_)) == @are_small(owners, no_path) }
+  claim if succeeds and result is :exact(none) and pairs <= most_pairs { pairs == 0 }
+  claim if succeeds and result is :exact(some(mean)) and pairs <= most_pairs {
+    pairs > 0 and identical(mean, @total_distance(owners, no_path) / F64(pairs))
   }
 
   sketches = @sketches(owners)
@@ -190,20 +185,13 @@ pub fn Study.mean(self, owners: [Size]) -> Answer<F64>? {
 }
 
 // So too a quantile, which is then the least distance of a pair that has that share within it.
-pub fn Study.quantile(self, owners: [Size], share: Share) -> Answer<Int>? {
+pub fn Study.quantile(self, owners: [Size], share: Share) -> Answer<Int?> {
   spec pairs = @pairs(owners, no_path)
 
-  claim if succeeds and result is none and pairs <= most_pairs { pairs == 0 }
-  claim if succeeds and result is some(quantile) {
-    (quantile is :exact(_)) == @are_small(owners, no_path)
-  }
-
-  claim if succeeds and @are_small(owners, no_path) and pairs <= most_pairs {
-    if result is some(quantile) {
-      @is_quantile(owners, share, quantile.value())
-    } else {
-      pairs == 0
-    }
+  claim if succeeds { (result is :exact(_)) == @are_small(owners, no_path) }
+  claim if succeeds and result is :exact(none) and pairs <= most_pairs { pairs == 0 }
+  claim if succeeds and result is :exact(some(quantile)) and pairs <= most_pairs {
+    @is_quantile(owners, share, quantile)
   }
 
   sketches = @sketches(owners)

@@ -145,5 +145,5 @@ test "ranks that a user supplies are used as they are" {
   sketches = sketch_all(Graph.undirected(1000, edges), ranks, 16)
   expect sketches[0].count_within(3) == :exact(6.0)
   expect sketches[0].count_within(100) is :estimate(count) and count.round() == 143.0
-  expect Distribution.of(sketches).median() is some(:estimate(236))
+  expect Distribution.of(sketches).median() == :estimate(236)
 }

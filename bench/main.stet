@@ -101,9 +101,9 @@ fn run(load: Load) {
 
   asked = Clock.monotonic()
   all = Distribution.of(sketches)
-  mean = all.mean() else panic("the graph has edges")
-  median = all.median() else panic("the graph has edges")
-  most = all.quantile(0.9) else panic("the graph has edges")
+  mean = all.mean().value() else panic("the graph has edges")
+  median = all.median().value() else panic("the graph has edges")
+  most = all.quantile(0.9).value() else panic("the graph has edges")
   summed = Clock.monotonic()
 
   entries = sketches.sum(sketch => sketch.entries.size)

@@ -44,8 +44,15 @@ fn main() {
   Console.print("Ann's closeness is {describe(ann.closeness())}.")
 
   separation = Distribution.of(sketches)
-  if separation.mean() is some(mean) and separation.quantile(0.9) is some(most) {
-    Console.print("Two people are {describe(mean, places: 1)} hops apart on average.")
-    Console.print("Nine pairs in ten are within {most.value()} hops.")
+  match separation.mean() {
+    :exact(some(mean)) => Console.print("Two people are {mean.to_fixed(1)} hops apart on average.")
+    :estimate(some(mean)) =>
+      Console.print("Two people are about {mean.to_fixed(1)} hops apart on average.")
+    :exact(none) => Console.print("Nobody knows anybody.")
+    :estimate(none) => Console.print("The sketches show no pairs, but may have missed some.")
+  }
+
+  if separation.quantile(0.9).value() is some(most) {
+    Console.print("Nine pairs in ten are within {most} hops.")
   }
 }

@@ -41,7 +41,7 @@ fn residents_of(own: Sketch, residents: [Int]) -> Answer<F64> {
 fn has_pairs(all: Distribution) -> Bool {
   claim result == not all.steps.is_empty()
 
-  all.mean() is not none and all.quantile(0.9) is not none
+  all.mean().value() is not none and all.quantile(0.9).value() is not none
 }
 
 fn group_of(sketched: SketchedGraph, members: [Int]) -> Sketch {

@@ -35,8 +35,8 @@ fn main() {
     Console.print("{own.count_within(1)} {own.count_reachable()} {own.closeness().value()}")
     Console.print("{own.count_within_by(1, node => node)} {own.count_reachable_by(node => node)}")
     all = Distribution.of(sketches)
-    Console.print("{all.count_within(1)} {all.mean() is none}")
-    Console.print("{all.median() is none} {all.quantile(0.9) is none}")
+    Console.print("{all.count_within(1)} {all.mean().value() is none}")
+    Console.print("{all.median() is :exact(none)} {all.quantile(0.9) is :estimate(none)}")
     sketched = SketchedGraph.new(graph, reach.random_ranks(graph.node_count(), seed: 1), k: 2)
     Console.print("{sketched.group([0, 2]).count_reachable()} {sketched.pick(1, 2).size}")
     picks = sketched.pick(1, 2, candidates: [0, 1], members: [2], passes: node => node > 0)

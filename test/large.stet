@@ -61,7 +61,7 @@ fn run(shape: Shape, node_count: Size) {
   start = Clock.monotonic()
   sketches = reach.sketch_all(Graph.undirected(node_count, edges), ranks, k)
   sketched = Clock.monotonic()
-  mean = Distribution.of(sketches).mean() else panic("the graph has edges")
+  mean = Distribution.of(sketches).mean().value() else panic("the graph has edges")
   summed = Clock.monotonic()
 
   network = Network.undirected(node_count, edges.map(edge => (edge.from, edge.to)))
@@ -81,7 +81,7 @@ fn run(shape: Shape, node_count: Size) {
   Console.print(
     "{shape}: {node_count} nodes sketched in {sketched - start}, {entries} entries each"
   )
-  Console.print("  mean distance {mean.value().to_fixed(2)}, found in {summed - sketched}")
+  Console.print("  mean distance {mean.to_fixed(2)}, found in {summed - sketched}")
   Console.print("  counts are typically off by {(typical_error * 100.0).to_fixed(0)}%")
 
   // The samples share their ranks, so their errors don't average out. This is twice the usual one.
