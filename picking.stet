@@ -31,6 +31,9 @@ internal fn picks(
     and every pick in result { pick.adds > 0 and candidates.has(pick.node) }
   claim result.size >= count
     or leave_nothing(graph, radius, candidates, members + nodes_of(result), passes)
+  claim if is_rare(graph, passes) {
+    are_best_picks(graph, radius, candidates, members, passes, result)
+  }
 
   var explorer = Explorer.new(graph.node_count())
   var cover = Cover.new(graph, reversed, radius, candidates, passes, edit explorer)
@@ -112,4 +115,26 @@ pub spec fn leave_nothing(
       covers(graph, radius, members, node)
     }
   }
+}
+
+// Whether no candidate would have added more than a pick did, or as much with a lower number.
+pub spec fn are_best_picks(
+  graph: Graph,
+  radius: Int,
+  candidates: [Int],
+  members: [Int],
+  passes: fn(Int) -> Bool,
+  all: [Pick],
+) -> Bool {
+  every at, pick in all {
+    every other in candidates {
+      would_add = gain(graph, radius, members + nodes_of(all[..at]), passes, [other])
+      would_add < pick.adds or (would_add == pick.adds and pick.node <= other)
+    }
+  }
+}
+
+// The limit is written out, so that a change to the code's constant can't change the claims.
+pub spec fn is_rare(graph: Graph, passes: fn(Int) -> Bool) -> Bool {
+  range_list(0, graph.node_count()).count(node => passes(node)) <= 500
 }

@@ -122,12 +122,15 @@ data Request {
 
 fn ask(sketched: SketchedGraph, request: Request) -> List<Pick> {
   Request { radius, count, candidates, members, passes } = request
-  sketched.pick(radius, count, candidates, members, node => passes[node])
+  sketched.pick(radius, count, candidates, members, node => passes.get(node) else true)
 }
 
-// The ticket's rules, worked out from the true distances.
-fn expect_picks_keep_the_rules(world: World, ranks: [F64], k: Int, request: Request) {
-  sketched = SketchedGraph.new(world.graph(), ranks, k)
+// The ticket's rules, worked out from the true distances. The graph gets more nodes that pass,
+// without edges, if it takes them to have `passing` in all.
+fn expect_picks_keep_the_rules(world: World, ranks: [F64], k: Int, request: Request, passing: Int) {
+  added = max(passing - request.passes.count(each => each), 0)
+  graph = World { ..world, node_count: world.node_count + added }.graph()
+  sketched = SketchedGraph.new(graph, ranks + List.filled(added, 0.5), k)
   picks = ask(sketched, request)
   nodes = List.filled_by(world.node_count, node => node)
   covers = world.distances().map(row => nodes.filter(node => is_within(row[node], request.radius)))
@@ -139,7 +142,7 @@ fn expect_picks_keep_the_rules(world: World, ranks: [F64], k: Int, request: Requ
   for pick in picks {
     gains = covers.map(own => own.count(node => is_left[node]))
     expect request.candidates.has(pick.node) and pick.adds == gains[pick.node] and pick.adds > 0
-    if are_small {
+    if are_small or passing <= 500 {
       expect request.candidates.min_by(node => (-gains[node], node)) == pick.node
     }
 
@@ -173,7 +176,9 @@ test "picks keep the rules on small graphs" (
   candidates: List<SmallNode>,
   members: List<SmallNode>,
   passes: [Bool; 8],
+  do_many_pass: Bool,
 ) {
+  set_time_limit(120s)
   expect_picks_keep_the_rules(
     model.small_world(edges, is_directed),
     random_ranks(model.node_count, edges.size),
@@ -185,6 +190,7 @@ test "picks keep the rules on small graphs" (
       members: members.first_items(2).map(Int),
       passes: passes.list(),
     },
+    if do_many_pass { 501 } else { 0 },
   )
 }
 
@@ -204,5 +210,8 @@ test "picks keep the rules on generated graphs" (seed: u32) {
   }
 
   k = [1, 2, 5, 16, 1000][rng.below(5)]
-  expect_picks_keep_the_rules(world, model.varied_ranks(size, edit rng), k, request)
+  ranks = model.varied_ranks(size, edit rng)
+  for passing in [0, 500, 501] {
+    expect_picks_keep_the_rules(world, ranks, k, request, passing)
+  }
 }

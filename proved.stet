@@ -304,6 +304,11 @@ pub fn Study.picks(
         ))
   }
 
+  // When at most 500 nodes pass, each pick adds the most, and is the lowest numbered of equals.
+  claim if succeeds and picking.is_rare(@graph, node => @test.passes(node)) {
+    picking.are_best_picks(@graph, radius, listed, members, node => @test.passes(node), result)
+  }
+
   // However the picks overlap, they add up to the number of nodes that they cover between them.
   claim if succeeds {
     result.sum(pick => pick.adds)

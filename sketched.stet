@@ -92,6 +92,10 @@ pub fn SketchedGraph.pick(
         ))
   }
 
+  claim if succeeds and picking.is_rare(@own_graph(), passes) {
+    picking.are_best_picks(@own_graph(), radius, choices, members, passes, result)
+  }
+
   if count < 0 { fail :negative_count(count) }
   if @first_outside(members) is some(node) { fail :no_such_member(node) }
   var allowed = if candidates is some(given) {
