@@ -17,10 +17,10 @@ None.
 11. A group's sketch is the one that an extra node would have, with a one-way edge of length 0 to each member. So rules 1 to 6 hold of it too, with the members among the others.
 12. What a pick is said to add is the true number of passing nodes that it covers and nothing before it did. It's never 0.
 13. There are fewer picks than were wanted only when no candidate could add anything.
-14. Where no candidate has more than k others within the radius, each pick is the candidate that adds the most, and of equals the lowest numbered.
+14. When at most 500 nodes pass, or no candidate has more than k others within the radius, each pick is the candidate that adds the most, and of equals the lowest numbered. With no test, every node passes.
 15. The same input gives the same picks.
 16. Groups and picks only come from a graph, ranks, k and whole sketches that belong together.
-17. A group's sketch takes no search of the graph, and each pick searches from only a few new candidates, however many there are. Each candidate may get its search in the end.
+17. A group's sketch takes no search of the graph, and each pick searches from only a few new candidates, however many there are. Each candidate may get its search in the end. When at most 500 nodes pass, picks may instead take time in line with that number.
 18. A count by amounts is marked exact just when the plain count is. It's then the sum of the amounts of the nodes that the plain count counts. An estimate is the sum, over the entries within the radius, of each one's weight times its node's amount.
 19. With an amount of 1 for every node, a count is just what it is without amounts.
 20. A count by amounts takes time in line with the sketch, and not with the graph.
@@ -47,6 +47,7 @@ None.
 - A group's members are at distance 0, so they add nothing to its closeness. In its distribution, each node that it reaches makes one pair, and that includes the members.
 - An empty list of candidates gives no picks. Their order, and repeats, make no difference.
 - Members that a user already has needn't be candidates, and aren't listed among the picks.
+- The limit of 500 counts every passing node, even one that a member covers or that no candidate could.
 - Asking for fewer picks gives the first of the same picks.
 - A member or a candidate outside the graph is refused even if no picks are wanted, or the radius is negative. The refusal names the first such member, or else the first such candidate.
 - A count by amounts asks for the amount of each entry within the radius once, in order, even if its weight is 0. Of several that are negative, the refusal names the first, even if the rest are too large.

@@ -79,7 +79,7 @@ The true value of the estimate is 205.
 
 **A pick** covers itself and all that it reaches within the radius. Its `adds` is always the true number of passing nodes that it covers and nothing before it did, and is never 0. You get fewer picks than you asked for only when no candidate could add anything. You can leave out `candidates`, which are then all the nodes, `members` and `passes`. The test doesn't limit the candidates or the paths.
 
-Where no candidate has more than k others within the radius, each pick is the one that adds the most, and of equals the lowest numbered. Elsewhere it's the best of a shortlist, and may fall short of that. Each pick adds up to 32 candidates to the shortlist, guided by the sketches and by a sample of the nodes that are left. The same input gives the same picks.
+**When at most 500 nodes pass,** each pick is the candidate that adds the most, and of equals the lowest numbered, whatever the ranks, k and radius. That limit is on the whole graph's nodes, so the test may be asked about any of them, and with no test they all pass. The same holds however many pass, where no candidate has more than k others within the radius. Elsewhere a pick is the best of a shortlist, and may fall short of that. Each pick adds up to 32 candidates to the shortlist, guided by the sketches and by a sample of the nodes that are left. The same input gives the same picks.
 
 ## Counting by amounts
 `count_within_by` and `count_reachable_by` let each node count for a whole number that you choose, such as its residents. You give the amounts when you ask, so you can ask one sketch again with others.
@@ -167,6 +167,8 @@ A `SketchedGraph` also keeps the graph and the ranks, and a reversed copy of a d
 
 A pick takes about 50 searches within the radius, and searches again from any on the shortlist that may still be the best. So picks cost more when each node covers much of the graph. On that network, fifty within 3 hops take 4 s.
 
+When at most 500 nodes pass, the picks instead take one or two searches back from each of those, however many are wanted. With 500 on that network, that's 0.5 s within 2 hops, 1 s within 3 and 7 s within 4. It's nearly two minutes if the radius takes in the whole network.
+
 ## What's proved
 These are about the code that runs, with its threads and vectors, for any graph, ranks and k. They hold whenever a call returns. That sketching, groups and picks end, and don't panic, is only tested.
 
@@ -204,7 +206,7 @@ These are about the code that runs, with its threads and vectors, for any graph,
 - `pick` succeeds just when the count isn't negative, and every member and candidate is in the graph.
 - Each pick's `adds` is the number of passing nodes that it covers, and that no member or earlier pick does. So together they add up to what the picks newly cover, with no node counted twice.
 - There are never more picks than were wanted, and there are fewer only when every passing node that a candidate covers is covered.
-- Which candidate is picked is only tested.
+- When at most 500 nodes pass, no candidate would have added more than the one that was picked, or as much with a lower number. When more pass, which candidate is picked is only tested.
 
 ### Where the proofs stop
 - An exact closeness, mean or quantile is worked out in floats from the true distances. How far rounding can move it isn't proved. Three million pairs that are all 4,000,000,007 apart can have a mean of `:exact(4000000007.0000005)`.
@@ -215,7 +217,7 @@ These are about the code that runs, with its threads and vectors, for any graph,
 - The proofs take it that parallel work has the result of a plain loop, and that the standard library keeps its own claims.
 
 ### Reading the proofs
-walks.stet defines a shortest distance, ranking.stet the order of the ranks, and the files named above the rest of their claims' terms. truth.stet restates a sketch in the searches' terms. rows.stet says why hops.stet finds it, and charts.stet and lanes.stet why search.stet does. explorer.stet and cover.stet say why a pick's number is true. The lemmas for each module are in proofs/. Check them with `stet prove --thorough`, which takes about three minutes from scratch.
+walks.stet defines a shortest distance, ranking.stet the order of the ranks, and the files named above the rest of their claims' terms. truth.stet restates a sketch in the searches' terms. rows.stet says why hops.stet finds it, and charts.stet and lanes.stet why search.stet does. explorer.stet and cover.stet say why a pick's number is true, and tally.stet why it's the best when few nodes pass. The lemmas for each module are in proofs/. Check them with `stet prove --thorough`, which takes about three minutes from scratch.
 
 A program that imports the package doesn't have to prove any of this. If its own claims rest on these, its first release proves them again, which takes nearly as long. slow/importer_claims.sh tries that, so run it after changing a proof.
 
@@ -235,6 +237,6 @@ A program that imports the package doesn't have to prove any of this. If its own
 - A distribution's estimates add up those of its sketches, and its median is the quantile of 0.5.
 - Entries, counts, closeness and a distribution's steps are those of the plain version in plain.tests, to the last bit, estimates included.
 - A group's sketch is the very one that an extra node would have, with an edge of length 0 to each member. Its counts are unbiased over 2,000 sets of ranks.
-- Where no candidate has more than k others within the radius, each pick adds the most, and is the lowest numbered of equals. Elsewhere, ten picks on a grid cover at least 580 of a possible 610 on average.
+- When more than 500 nodes pass, and no candidate has more than k others within the radius, each pick adds the most, and is the lowest numbered of equals. Elsewhere, ten picks on a grid cover at least 580 of a possible 610 on average.
 - Groups and picks end, and don't panic. A pick doesn't search from every candidate of a large graph, and the same input gives the same picks.
 - A refusal names what was wrong. Of several edges that leave the graph, it names the first.

@@ -1,4 +1,4 @@
-// Chooses the next pick without searching from every candidate.
+// Chooses the next pick without searching from every candidate, when too many pass for a tally.
 //
 // The choice is truly the best of the contenders, whose gains are never estimated. A candidate with
 // at most k others in the radius is one from the start, since its sketch lists all that it covers.

@@ -1,5 +1,5 @@
-// Picks a group one node at a time. The chooser only proposes each node. What it adds, and whether
-// anything is left to add, come from the cover.
+// Picks a group one node at a time. The chooser or the tally only proposes each node. What it adds,
+// and whether anything is left to add, come from the cover.
 
 part proofs/picking
 
@@ -8,6 +8,12 @@ import ./cover { Cover, covers }
 import ./edges { Graph }
 import ./explorer { Explorer }
 import ./sketch { Sketch }
+import ./tally { Tally }
+
+// With no more passing nodes than this, a search from each is affordable, and picks are the best.
+const max_passing_for_tally = 500
+
+type Method = tally(Tally) | shortlist(Chooser)
 
 // A node, and the true number of nodes worth covering that it covers and nothing before it did.
 pub data Pick { node: Int, adds: Int }
@@ -25,6 +31,7 @@ internal fn picks(
   passes: fn(Int) -> Bool,
 ) -> List<Pick> {
   proved require graph.is_reversed_in(reversed)
+  proved require every node in candidates { 0 <= node < graph.node_count() }
 
   claim are_true_picks(graph, radius, members, passes, result)
   claim result.size <= max(count, 0)
@@ -37,16 +44,29 @@ internal fn picks(
 
   var explorer = Explorer.new(graph.node_count())
   var cover = Cover.new(graph, reversed, radius, candidates, passes, edit explorer)
+  are_few = cover.open_count <= max_passing_for_tally and do_few_pass(graph, passes)
+  proof open_ones_pass(cover.is_open, passes)
   _ = cover.add(members, edit explorer)
 
-  var chooser =
-    Chooser.new(graph, reversed, sketches, ranks, radius, candidates, cover, edit explorer)
+  var method: Method = if are_few {
+    :tally(Tally.new(graph, reversed, radius, candidates, edit explorer))
+  } else {
+    :shortlist(
+      Chooser.new(graph, reversed, sketches, ranks, radius, candidates, cover, edit explorer)
+    )
+  }
+
   var found = List<Pick>(), tightened_at = explorer.work
   while found.size < count and cover.open_count > 0 {
     invariant cover.is_for(graph, radius) and found.size <= max(count, 0)
     invariant are_open(graph, radius, candidates, members + nodes_of(found), passes, cover.is_open)
     invariant are_true_picks(graph, radius, members, passes, found)
     invariant every pick in found { pick.adds > 0 and candidates.has(pick.node) }
+    invariant if is_rare(graph, passes) {
+      method is :tally(own)
+        and own.is_for(graph, radius, candidates)
+        and are_best_picks(graph, radius, candidates, members, passes, found)
+    }
 
     // Tightening may search the whole graph, so it waits until other searches have cost as much.
     if explorer.work - tightened_at > graph.node_count() + graph.edge_count() {
@@ -54,7 +74,11 @@ internal fn picks(
       tightened_at = explorer.work
     }
 
-    node = chooser.choose(cover, edit explorer)
+    node = match edit method {
+      :tally(own) => own.choose(cover.is_open, edit explorer)
+      :shortlist(own) => own.choose(cover, edit explorer)
+    }
+
     spec was_open = cover.is_open
     pick = Pick { node, adds: cover.add([node], edit explorer) }
     is_candidate = candidates.get(candidates.partition_point(other => other < node)) == node
@@ -65,10 +89,29 @@ internal fn picks(
     proof one_more_pick(
       graph, radius, candidates, members, passes, found, pick, was_open, cover.is_open,
     )
+    proof if is_rare(graph, passes) {
+      one_more_best_pick(graph, radius, candidates, members, passes, found, pick, was_open)
+    }
+
     found.push(pick)
   }
 
   found
+}
+
+// It counts those that no candidate covers as well.
+fn do_few_pass(graph: Graph, passes: fn(Int) -> Bool) -> Bool {
+  claim result == is_rare(graph, passes)
+
+  var count = 0
+  for node in 0..graph.node_count() {
+    invariant count == range_list(0, node).count(other => passes(other)) and count <= 500
+
+    count += Int(passes(node))
+    if count > max_passing_for_tally { return false }
+  }
+
+  true
 }
 
 // The claims above are written in terms of these definitions.

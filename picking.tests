@@ -45,11 +45,13 @@ test "a node outside the graph is refused, and so is a negative number of picks"
 }
 
 test "a node that no sketch lists is still covered" {
+  // The nodes after 1,000 have no edges, and are only there to make too many pass for a tally.
+  size = each(1001, 1501)
   edges = List.filled_by(1000, to => Edge { from: 1000, to })
-  ranks = List.filled_by(1001, node => F64(node + 1) / 1002.0)
-  sketched = SketchedGraph.new(Graph.undirected(1001, edges), ranks, 4)
+  ranks = List.filled_by(size, node => F64(node + 1) / F64(size + 1))
+  sketched = SketchedGraph.new(Graph.undirected(size, edges), ranks, 4)
   expect sketched.sketches.all(own => own.entries.all(entry => entry.node != 999))
-  picks = sketched.pick(1, 2, candidates: [0, 1000], passes: node => node == 999)
+  picks = sketched.pick(1, 2, candidates: [0, 1000], passes: node => node == 999 or node > 1000)
   expect written(picks) == "1000 (1)"
 }
 
@@ -77,6 +79,11 @@ test "the best pick is found for a test that's too rare for the sketches" {
   wanted = [22 * 60 + 30, 38 * 60 + 30, 30 * 60 + 22, 30 * 60 + 38]
   sketched = SketchedGraph.new(model.grid(60), random_ranks(3600, each(1..4)), 4)
   expect written(sketched.pick(8, 3, passes: node => wanted.has(node))) == "1830 (4)"
+
+  // So too when many more pass, but members cover them.
+  members = List.filled_by(60, node => node)
+  picks = sketched.pick(8, 3, members: members, passes: node => wanted.has(node) or node < 540)
+  expect written(picks) == "1830 (4)"
 }
 
 test "a hub is found though it covers too little of the graph to be in a sample" {
@@ -102,6 +109,11 @@ test "picking doesn't search from every candidate, even to find that none adds a
   expect quick_picks(star, 2, _ => true).map(pick => pick.adds) == [5000, 1]
   expect written(quick_picks(star, 2, node => node == 5000)) == "5000 (1)"
   expect quick_picks(star, 2, _ => false).is_empty()
+}
+
+test "when few nodes pass, picking takes only a few searches for each of them" {
+  star = Graph.undirected(5001, List.filled_by(4999, from => Edge { from, to: 4999 }))
+  expect written(quick_picks(star, 2, node => node % 100 == 0)) == "0 (50), 5000 (1)"
 }
 
 test "picks don't keep searching what's covered, though each has a shorter way to it" {

@@ -323,6 +323,7 @@ pub fn Study.picks(
   }
 
   prove are_true_picks(@graph, radius, members, node => @test.passes(node), picks)
+  proof best_for_the_test(self, radius, listed, members, picks)
   proof picking.none_is_counted_twice(@graph, radius, members, node => @test.passes(node), picks)
   picks
 }

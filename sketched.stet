@@ -60,7 +60,8 @@ pub fn SketchedGraph.group(self, members: [Int]) -> Sketch fails GroupError {
 // could add anything.
 //
 // The candidates are all the nodes, unless you list them. What `members` cover is taken from the
-// start. Only nodes that pass the test count, but any node may be picked, or lie on a path.
+// start. Only nodes that pass the test count, but any node may be picked, or lie on a path. When at
+// most 500 nodes pass, each pick adds the most, and is the lowest numbered of equals.
 pub fn SketchedGraph.pick(
   self,
   radius: Int,

@@ -102,7 +102,7 @@ proof fn lowered_are_limits(
   }
 }
 
-proof fn slack_is_clear(
+pub proof fn slack_is_clear(
   graph: Graph,
   reversed: Graph,
   radius: Int,

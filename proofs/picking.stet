@@ -90,3 +90,57 @@ pub proof fn none_is_counted_twice(
     gains_add_up(graph, radius, members, passes, nodes_of(before), [last.node])
   }
 }
+
+proof fn one_more_best_pick(
+  graph: Graph,
+  radius: Int,
+  candidates: [Int],
+  members: [Int],
+  passes: fn(Int) -> Bool,
+  found: [Pick],
+  pick: Pick,
+  is_open: [Bool],
+) {
+  spec earlier = members + nodes_of(found)
+
+  require are_open(graph, radius, candidates, earlier, passes, is_open), candidates.has(pick.node)
+  require are_best_picks(graph, radius, candidates, members, passes, found)
+  require are_true_picks(graph, radius, members, passes, found + [pick])
+  require tally.is_best(graph, radius, candidates, is_open, pick.node)
+
+  claim are_best_picks(graph, radius, candidates, members, passes, found + [pick])
+
+  prove every other in candidates {
+    tally.open_gain(graph, radius, is_open, other) == gain(graph, radius, earlier, passes, [other])
+  } by {
+    gains_what_is_open(graph, radius, candidates, earlier, passes, is_open, other)
+  }
+
+  prove (found + [pick])[..found.size] == found
+  prove pick.adds == gain(graph, radius, earlier, passes, [pick.node])
+}
+
+proof fn gains_what_is_open(
+  graph: Graph,
+  radius: Int,
+  candidates: [Int],
+  earlier: [Int],
+  passes: fn(Int) -> Bool,
+  is_open: [Bool],
+  candidate: Int,
+) {
+  require are_open(graph, radius, candidates, earlier, passes, is_open), candidates.has(candidate)
+
+  claim tally.open_gain(graph, radius, is_open, candidate)
+    == gain(graph, radius, earlier, passes, [candidate])
+}
+
+proof fn open_ones_pass(is_open: [Bool], passes: fn(Int) -> Bool) {
+  require every node, each in is_open {
+    if each { passes(node) }
+  }
+
+  claim is_open.count(each => each) <= range_list(0, is_open.size).count(node => passes(node))
+
+  if not is_open.is_empty() { open_ones_pass(is_open[..is_open.size - 1], passes) }
+}

@@ -543,3 +543,57 @@ proof fn whole_numbers_add_up(a: Int, b: Int) {
 
   claim F64(a) + F64(b) == F64(a + b)
 }
+
+// Picks.
+
+spec fn Study.are_best(
+  self,
+  radius: Int,
+  listed: [Int],
+  members: [Int],
+  passes: fn(Int) -> Bool,
+  all: [Pick],
+) -> Bool {
+  if picking.is_rare(@graph, passes) {
+    picking.are_best_picks(@graph, radius, listed, members, passes, all)
+  }
+}
+
+proof fn best_for_the_test(study: Study, radius: Int, listed: [Int], members: [Int], all: [Pick]) {
+  require match study.test {
+    :everyone => study.are_best(radius, listed, members, sketched.is_any_node, all)
+    :only(passes) => study.are_best(radius, listed, members, node => passes.get(node) == true, all)
+  }
+
+  claim study.are_best(radius, listed, members, node => study.test.passes(node), all)
+
+  match study.test {
+    :everyone => same_tests_agree(study, radius, listed, members, sketched.is_any_node, all)
+    :only(passes) =>
+      same_tests_agree(study, radius, listed, members, node => passes.get(node) == true, all)
+  }
+}
+
+proof fn same_tests_agree(
+  study: Study,
+  radius: Int,
+  listed: [Int],
+  members: [Int],
+  passes: fn(Int) -> Bool,
+  all: [Pick],
+) {
+  require study.are_best(radius, listed, members, passes, all)
+  require every node in 0..study.graph.node_count() { passes(node) == study.test.passes(node) }
+
+  claim study.are_best(radius, listed, members, node => study.test.passes(node), all)
+
+  prove picking.is_rare(study.graph, passes)
+    == picking.is_rare(study.graph, node => study.test.passes(node))
+  prove every at in 0..all.size {
+    every other in listed {
+      earlier = members + nodes_of(all[..at])
+      picking.gain(study.graph, radius, earlier, passes, [other])
+        == picking.gain(study.graph, radius, earlier, node => study.test.passes(node), [other])
+    }
+  }
+}
