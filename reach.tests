@@ -147,3 +147,11 @@ test "ranks that a user supplies are used as they are" {
   expect sketches[0].count_within(100) is :estimate(count) and count.round() == 143.0
   expect Distribution.of(sketches).median() == :estimate(236)
 }
+
+test "a loop changes no distance, whatever its length" {
+  loops = [Edge { from: 1, to: 1, length: 7 }, Edge { from: 2, to: 2, length: 0 }]
+  edges = List.filled_by(3, from => Edge { from, to: from + 1, length: 3 })
+  own = sketch_all(Graph.undirected(4, edges + loops), random_ranks(4, 1), 4)[0]
+  expect own.entries.map(entry => (Int(entry.node), entry.distance)) == [(1, 3), (2, 6), (3, 9)]
+  expect own.count_within(6) == :exact(2.0)
+}
