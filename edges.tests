@@ -1,4 +1,5 @@
 import random
+import ./model { SmallEdge, SmallNode, World }
 
 // Where each edge into each node comes from, and its length.
 fn arrivals_of(graph: Graph) -> List<List<(Int, Int)>> {
@@ -64,6 +65,24 @@ test "a graph has just the edges that it was given, however many there are" {
   }
 
   expect arrivals_of(graph) == expected
+}
+
+// The searches read nothing else of a graph, and choose their method by the lengths.
+test "loops change nothing that's searched, so they can't slow a search" (
+  edges: List<SmallEdge>,
+  loops: List<(SmallNode, u32)>,
+  is_directed: Bool,
+  are_equally_long: Bool,
+) {
+  var world = model.small_world(edges, is_directed)
+  if are_equally_long {
+    world.edges = world.edges.map(edge => Edge { ..edge, length: 3 })
+  }
+
+  more = loops.map(((node, length)) => Edge { from: node, to: node, length })
+  (plain, looped) = (world.graph(), World { ..world, edges: more + world.edges }.graph())
+  expect looped.lengths == plain.lengths and looped.hops() == plain.hops()
+  expect looped.arrivals == plain.arrivals
 }
 
 test "of many edges that leave the graph, the first is the one that's refused" {
