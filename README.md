@@ -161,6 +161,8 @@ Graphs, sketches and distributions are built on all cores, and come out the same
 
 The entries are about 80% of that memory. Sketching is fastest where edges are all equally long and paths are short (hops.stet), and next where nodes lie in close clusters, as on roads (search.stet). A social network with varied lengths is neither, and one of 100,000 nodes takes 2 s at a k of 16.
 
+**One edge of another length can make sketching 20 times slower.** At a k of 16, the social network of a million nodes is sketched in 0.5 s. With one such edge between two different nodes, it takes 9 s, and 2.0 GB in place of 1.3. A loop, from a node to itself, costs nothing whatever its length.
+
 A `SketchedGraph` also keeps the graph and the ranks, and a reversed copy of a directed graph. Groups and picks run on one core. test/groups.stet times these, at a k of 16:
 - Sketching a grid of 300 by 300, and then counting for 10,000 groups of five, takes 0.5 s. A group's time and working memory are in line with its members' sketches, so a group of a million takes 8 s.
 - Fifty picks within 2 hops on the social network of a million nodes take 1 s.

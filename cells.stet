@@ -274,7 +274,7 @@ pub spec fn is_row<D: Distance, n>(chart: Chart, first: Int, lane: Int, row: [D;
     })
     and every edge: Edge {
       from = chart.slot_of(edge.from) - first
-      if chart.job.graph.has_edge(edge)
+      if chart.job.graph.has_link(edge)
           and chart.slot_of(edge.to) == first + lane
           and 0 <= from < n {
         row[from].number() <= edge.length
@@ -318,7 +318,7 @@ pub spec fn are_exits<D: Distance, n>(chart: Chart, first: Int, exits: [Exits<D,
   opaque
   (every one in exits { one.are_real(chart, first) }) and every edge: Edge {
     (from, to) = (chart.slot_of(edge.from), chart.slot_of(edge.to))
-    if chart.job.graph.has_edge(edge)
+    if chart.job.graph.has_link(edge)
         and first <= to < first + n
         and not (first <= from < first + n) {
       any one in exits { one.have(to - first, from, edge.length) }

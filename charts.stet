@@ -120,7 +120,7 @@ pub proof fn gaps_add_up(chart: Chart, from: Int, via: Int, to: Int) {
 }
 
 pub proof fn edge_spans_gap(chart: Chart, edge: Edge) {
-  require chart.is_valid(), chart.job.graph.has_edge(edge)
+  require chart.is_valid(), chart.job.graph.has_link(edge)
 
   claim 0 <= edge.from < chart.size() and chart.slot_of(edge.from) < chart.size()
   claim 0 <= edge.to < chart.size() and chart.slot_of(edge.to) < chart.size()
@@ -143,7 +143,7 @@ pub spec fn Chart.is_searched(self, cutoffs: [Int], source: Int, found: [Int]) -
       own <= cutoffs[slot] and (own == cutoffs[slot] or own >= @gap(slot, source))
     })
     and every edge: Edge {
-      if @job.graph.has_edge(edge) {
+      if @job.graph.has_link(edge) {
         is_relaxed(cutoffs, found, @slot_of(edge.from), @slot_of(edge.to), edge.length)
       }
     }

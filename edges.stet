@@ -13,17 +13,20 @@ const max_node_count = 1 << 31
 pub data Edge { from: Int, to: Int, length: u32 = 1 }
 
 // A search runs backward, from a node to all those that can reach it, so each edge is listed under
-// the node that it leads to. If all are equally long, their lengths aren't listed.
+// the node that it leads to. If all are equally long, their lengths aren't listed. Loops change no
+// distance, so they're neither listed nor measured.
 pub type Graph {
   arrivals: Links,
   // The same edges under the node that they leave, if they're directed and all equally long.
   departures: Links?,
   lengths: Lengths,
   is_directed: Bool,
+  loops: ProofOnly<List<Edge>>,
 }
   claim @arrivals.starts.size <= max_node_count + 1
   claim every from in @arrivals.others { from < @arrivals.starts.size - 1 }
   claim are_in_step(@arrivals, @departures, @lengths)
+  claim every edge in @loops { edge.from == edge.to }
   claim @is_directed or is_symmetric(@arrivals, @lengths)
 
 data Lengths { shortest: u32, longest: u32, total: i128 }
@@ -58,7 +61,7 @@ pub fn Graph.directed(node_count: Int, edges: [Edge]) -> Graph fails GraphError 
   }
 
   proof lists_are_in_step(arrivals, departures, lengths, node_count, edges, :to)
-  Graph { arrivals, departures, lengths, is_directed: true }
+  Graph { arrivals, departures, lengths, is_directed: true, loops: loops_in(edges) }
 }
 
 // A graph whose edges can be followed both ways.
@@ -77,7 +80,11 @@ pub fn Graph.undirected(node_count: Int, edges: [Edge]) -> Graph fails GraphErro
   arrivals = Links.of(node_count, edges, :both, lengths.differ())
   doubled = Lengths { ..lengths, total: 2 * lengths.total }
   proof lists_are_in_step(arrivals, none, doubled, node_count, edges, :both)
-  Graph { arrivals, departures: none, lengths: doubled, is_directed: false }
+  Graph { arrivals, departures: none, lengths: doubled, is_directed: false, loops: loops_in(edges) }
+}
+
+inline fn loops_in(edges: [Edge]) -> ProofOnly<List<Edge>> {
+  proof_only(edges.filter(edge => edge.from == edge.to))
 }
 
 pub fn Graph.node_count(self) -> Size { max(@arrivals.starts.size - 1, 0) }
@@ -128,7 +135,7 @@ internal fn Graph.reversed(self) -> Graph? {
     for at, to in @arrivals_at(from) {
       invariant every edge: Edge {
         edges.has(edge)
-          == ((edge.from < from and @has_edge(edge.turned()))
+          == ((edge.from < from and @has_link(edge.turned()))
             or @edges_into(from)[..at].has(edge.turned()))
       }
 
@@ -162,7 +169,12 @@ fn check(node_count: Int, edges: [Edge]) -> Lengths fails GraphError {
     }
   }
 
-  lengths
+  // A graph with no edges to measure is quickest to sketch by hops.
+  if lengths.shortest > lengths.longest {
+    Lengths { shortest: 1, longest: 1, total: 0 }
+  } else {
+    lengths
+  }
 }
 
 type Measure = fit(Lengths) | stray(Edge)
@@ -174,6 +186,7 @@ fn measure(node_count: Int, edges: [Edge]) -> Measure {
   var lengths = no_lengths
   for edge in edges {
     if not (0 <= edge.from < node_count and 0 <= edge.to < node_count) { return :stray(edge) }
+    if edge.from == edge.to { continue }
     lengths =
       lengths.and_also(Lengths { shortest: edge.length, longest: edge.length, total: edge.length })
   }
@@ -191,7 +204,10 @@ fn Lengths.and_also(self, more: Lengths) -> Lengths {
 
 // The claims above are written in terms of these definitions.
 
-pub spec fn Graph.has_edge(self, edge: Edge) -> Bool { arrives(@arrivals, @lengths, edge) }
+pub spec fn Graph.has_edge(self, edge: Edge) -> Bool { @has_link(edge) or @loops.has(edge) }
+
+// Whether it's one of the edges that are listed, which are all but the loops.
+internal spec fn Graph.has_link(self, edge: Edge) -> Bool { arrives(@arrivals, @lengths, edge) }
 
 internal spec fn Edge.turned(self) -> Edge { Edge { from: @to, to: @from, length: @length } }
 
@@ -201,7 +217,7 @@ internal spec fn Graph.is_reversed_in(self, other: Graph) -> Bool {
   claim if result { other.node_count() == @node_count() }
 
   other.node_count() == @node_count()
-    and every edge: Edge { other.has_edge(edge) == @has_edge(edge.turned()) }
+    and every edge: Edge { other.has_link(edge) == @has_link(edge.turned()) }
 }
 
 spec fn is_symmetric(arrivals: Links, lengths: Lengths) -> Bool {
@@ -221,8 +237,8 @@ spec fn arrives(arrivals: Links, measured: Lengths, edge: Edge) -> Bool {
   }
 }
 
-// Whether the lists are well formed, each length is from the shortest to the longest, and if all
-// are equally long, the list that `hops` returns has the same edges.
+// Whether the lists are well formed and have no loops, each length is from the shortest to the
+// longest, and if all are equally long, the list that `hops` returns has the same edges.
 spec fn are_in_step(arrivals: Links, departures: Links?, lengths: Lengths) -> Bool {
   opaque
   node_count = arrivals.starts.size - 1
@@ -230,7 +246,9 @@ spec fn are_in_step(arrivals: Links, departures: Links?, lengths: Lengths) -> Bo
   node_count >= 0
     and arrivals.is_laid_out(node_count, lengths.differ())
     and (every edge: Edge {
-      if arrives(arrivals, lengths, edge) { lengths.shortest <= edge.length <= lengths.longest }
+      if arrives(arrivals, lengths, edge) {
+        edge.from != edge.to and lengths.shortest <= edge.length <= lengths.longest
+      }
     })
     and (lengths.differ()
       or (onward.is_laid_out(node_count, false) and every link: Link {
@@ -253,7 +271,7 @@ internal spec fn Graph.edges_into(self, to: Int) -> List<Edge> {
 // Whether all edges are equally long, and these links list them under the nodes that they leave.
 internal spec fn Graph.are_hops(self, onward: Links) -> Bool {
   @longest_length() > 0 and onward.is_laid_out(@node_count(), false) and every link: Link {
-    @has_edge(Edge { from: link.node, to: link.other, length: link.length })
+    @has_link(Edge { from: link.node, to: link.other, length: link.length })
       == (onward.has(link) and link.length == @longest_length())
   }
 }

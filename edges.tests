@@ -45,7 +45,7 @@ test "a refusal says what was wrong" {
     == "the edge from 0 to 9 has an end outside the graph"
 }
 
-test "a graph has just the edges that it was given, however many there are" {
+test "a graph lists just the edges that it was given, apart from loops, however many there are" {
   set_time_limit(120s)
   (node_count, edge_count) = each((1, 3), (9, 30), (1024, 100), (1025, 3000), (2500, 70_000))
   (is_directed, longest) = (each(true, false), each(5, 9))
@@ -54,6 +54,7 @@ test "a graph has just the edges that it was given, however many there are" {
   for _ in 0..edge_count {
     (from, to, length) = (rng.below(node_count), rng.below(node_count), rng.between(5, longest))
     edges.push(Edge { from, to, length: u32(length) })
+    if from == to { continue }
     expected[to].push((from, length))
     if not is_directed { expected[from].push((to, length)) }
   }

@@ -8,7 +8,7 @@ import ./buckets { are_rising, are_starts, bucket, joined }
 import ./edges { Edge, fits }
 
 // Node i is linked to `others[starts[i]..starts[i + 1]]`, in the order that the edges were given.
-// `lengths` matches `others`, or is empty if they weren't asked for.
+// Loops are left out. `lengths` matches `others`, or is empty if they weren't asked for.
 pub data Links { starts: List<Int>, others: List<u32>, lengths: List<u32> }
 
 pub type Under = from | to | both
@@ -90,6 +90,7 @@ fn links_of(edges: [Edge], under: Under) -> List<Link> {
   var links = List<Link>()
   links.reserve(if under is :both { 2 * edges.size } else { edges.size })
   for edge in edges {
+    if edge.from == edge.to { continue }
     (from, to) = (u32(edge.from), u32(edge.to))
     if under is not :from {
       links.push(Link { node: to, other: from, length: edge.length })
@@ -157,8 +158,9 @@ inline fn Range.deal(self, field: Field, edit out: [u32]) {
 
 pub spec fn is_given(link: Link, edges: [Edge], under: Under) -> Bool {
   Link { node, other, length } = link
-  (under is not :from and edges.has(Edge { from: other, to: node, length }))
-    or (under is not :to and edges.has(Edge { from: node, to: other, length }))
+  node != other
+    and ((under is not :from and edges.has(Edge { from: other, to: node, length }))
+      or (under is not :to and edges.has(Edge { from: node, to: other, length })))
 }
 
 pub spec fn Links.is_laid_out(self, node_count: Int, with_lengths: Bool) -> Bool {

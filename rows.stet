@@ -195,7 +195,7 @@ pub spec fn counts_hops(job: Job) -> Bool {
   claim if result { job.is_valid() and job.graph.longest_length() > 0 }
 
   job.is_valid() and job.graph.longest_length() > 0 and every edge: Edge {
-    if job.graph.has_edge(edge) { edge.length == job.graph.longest_length() }
+    if job.graph.has_link(edge) { edge.length == job.graph.longest_length() }
   }
 }
 
@@ -266,7 +266,7 @@ pub spec fn are_neighbors(job: Job, node: Int, others: [u32]) -> Bool {
   opaque
   every edge: Edge {
     if edge.from == node and edge.length == job.graph.longest_length() {
-      job.graph.has_edge(edge) == any other in others { other == edge.to }
+      job.graph.has_link(edge) == any other in others { other == edge.to }
     }
   }
 }

@@ -201,7 +201,7 @@ pub proof fn kept_is_searched_for(job: Job, owner: Int, turn: Int) {
 
 // A node has all that its neighbor has, if the radius also covers the edge.
 pub proof fn reaches_through(job: Job, edge: Edge, radius: Int) {
-  require job.graph.has_edge(edge)
+  require job.graph.has_link(edge)
 
   claim lies_inside(
     job.distances_from(edge.to),

@@ -72,9 +72,9 @@ spec fn least_length(graph: Graph, from: Int, to: Int, least: Int) -> Int {
   if has_walk(graph, from, to, least) { least } else { least_length(graph, from, to, least + 1) }
 }
 
-// Whether an edge is the first of a shortest walk to a node.
+// Whether an edge is the first of a shortest walk to a node. No such walk needs a loop.
 pub spec fn is_on_the_way(graph: Graph, edge: Edge, to: Int) -> Bool {
-  graph.has_edge(edge)
+  graph.has_link(edge)
     and distance(graph, edge.from, to) == edge.length + distance(graph, edge.to, to)
     and distance(graph, edge.from, to) < no_path
 }

@@ -47,7 +47,7 @@ proof fn knows_arrival(chart: Chart, to: Int, at: Int) {
 }
 
 proof fn is_an_arrival(chart: Chart, edge: Edge) {
-  require chart.is_valid(), chart.job.graph.has_edge(edge)
+  require chart.is_valid(), chart.job.graph.has_link(edge)
 
   claim chart.slot_of(edge.to) < chart.size()
     and chart.job.graph.edges_into(chart.node_at(chart.slot_of(edge.to))).has(edge)
@@ -86,7 +86,7 @@ spec fn are_crossed(
 spec fn are_crossings(chart: Chart, first: Int, size: Int, crossings: [Crossing]) -> Bool {
   opaque
   are_real(chart, first, size, crossings) and every edge: Edge {
-    if chart.job.graph.has_edge(edge) and first <= chart.slot_of(edge.to) < first + size {
+    if chart.job.graph.has_link(edge) and first <= chart.slot_of(edge.to) < first + size {
       is_crossed(chart, first, size, edge, crossings)
     }
   }
@@ -101,7 +101,7 @@ proof fn all_are_crossed(chart: Chart, first: Int, size: Int, crossings: [Crossi
   claim are_crossings(chart, first, size, crossings)
 
   prove every edge: Edge {
-    if chart.job.graph.has_edge(edge) and first <= chart.slot_of(edge.to) < first + size {
+    if chart.job.graph.has_link(edge) and first <= chart.slot_of(edge.to) < first + size {
       is_crossed(chart, first, size, edge, crossings)
     }
   } by {
@@ -217,7 +217,7 @@ proof fn ends_row<D: Distance, n>(chart: Chart, first: Int, lane: Int, row: [D; 
   claim is_row(chart, first, lane, row)
 
   prove every edge: Edge {
-    if chart.job.graph.has_edge(edge) and chart.slot_of(edge.to) == first + lane { into.has(edge) }
+    if chart.job.graph.has_link(edge) and chart.slot_of(edge.to) == first + lane { into.has(edge) }
   } by {
     is_an_arrival(chart, edge)
   }

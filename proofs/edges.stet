@@ -5,7 +5,11 @@ spec fn are_inside(node_count: Int, edges: [Edge]) -> Bool {
 }
 
 spec fn Lengths.cover(self, edges: [Edge]) -> Bool {
-  every edge in edges { @shortest <= edge.length <= @longest }
+  every edge in edges { edge.from == edge.to or @shortest <= edge.length <= @longest }
+}
+
+spec fn is_to_list(edge: Edge, edges: [Edge], under: Under) -> Bool {
+  edge.from != edge.to and (edges.has(edge) or (under is :both and edges.has(edge.turned())))
 }
 
 spec fn is_list_of(
@@ -47,9 +51,7 @@ proof fn arrives_if_given(
 ) {
   require is_list_of(arrivals, node_count, edges, under, lengths), under is not :from
 
-  claim arrives(arrivals, lengths, edge)
-    == (edges.has(edge)
-      or (under is :both and edges.has(Edge { from: edge.to, to: edge.from, length: edge.length })))
+  claim arrives(arrivals, lengths, edge) == is_to_list(edge, edges, under)
 
   if u32.of(edge.to) is some(node) and u32.of(edge.from) is some(other) {
     link = Link { node, other, length: edge.length }
@@ -73,17 +75,11 @@ proof fn lists_are_in_step(
 
   claim are_in_step(arrivals, departures, lengths)
   claim every edge: Edge {
-    arrives(arrivals, lengths, edge)
-      == (edges.has(edge)
-        or (under is :both
-          and edges.has(Edge { from: edge.to, to: edge.from, length: edge.length })))
+    arrives(arrivals, lengths, edge) == is_to_list(edge, edges, under)
   }
 
   prove every edge: Edge {
-    arrives(arrivals, lengths, edge)
-      == (edges.has(edge)
-        or (under is :both
-          and edges.has(Edge { from: edge.to, to: edge.from, length: edge.length })))
+    arrives(arrivals, lengths, edge) == is_to_list(edge, edges, under)
   } by {
     arrives_if_given(arrivals, node_count, edges, under, lengths, edge)
   }
@@ -107,7 +103,7 @@ proof fn lists_are_in_step(
 
 pub proof fn arrives_at_its_end(graph: Graph, node: Int) {
   claim every edge: Edge {
-    graph.edges_into(node).has(edge) == (graph.has_edge(edge) and edge.to == node)
+    graph.edges_into(node).has(edge) == (graph.has_link(edge) and edge.to == node)
   }
 
   if 0 <= node < graph.node_count() {
@@ -123,7 +119,7 @@ pub proof fn arrives_at_its_end(graph: Graph, node: Int) {
 }
 
 pub proof fn edge_fits(graph: Graph, edge: Edge) {
-  require graph.has_edge(edge)
+  require graph.has_link(edge)
 
   claim 0 <= edge.from < graph.node_count() and 0 <= edge.to < graph.node_count()
   claim edge.length >= graph.shortest_length()

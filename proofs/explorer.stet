@@ -55,7 +55,7 @@ spec fn is_due(distances: [Int], waiting: Frontier, node: Int) -> Bool {
 spec fn Trip.is_closed(self, distances: [Int], waiting: Frontier, visiting: Int) -> Bool {
   opaque
   every edge: Edge {
-    if @graph.has_edge(edge) {
+    if @graph.has_link(edge) {
       edge.to == visiting or @has_followed(distances, edge) or is_due(distances, waiting, edge.to)
     }
   }
@@ -132,7 +132,7 @@ proof fn reaches_along(trip: Trip, distances: [Int], from: Int, start: Int) {
     trip.has_started(distances, trip.starts),
     trip.starts.has(start)
   require every edge: Edge {
-    if trip.graph.has_edge(edge) { trip.has_followed(distances, edge) }
+    if trip.graph.has_link(edge) { trip.has_followed(distances, edge) }
   }
 
   require is_within(distance(trip.graph, from, start), trip.radius),

@@ -1290,7 +1290,7 @@ pub proof fn departures_are_edges(job: Job, links: Links) {
   claim counts_hops(job) and are_departures(job, links)
 
   prove every edge: Edge {
-    if job.graph.has_edge(edge) { edge.length == job.graph.longest_length() }
+    if job.graph.has_link(edge) { edge.length == job.graph.longest_length() }
   } by {
     prove links.has(Link { node: u32(edge.from), other: u32(edge.to), length: edge.length })
   }
@@ -1311,7 +1311,7 @@ proof fn links_are_neighbors(job: Job, links: Links, node: Int) {
 
   prove every edge: Edge {
     if edge.from == node and edge.length == job.graph.longest_length() {
-      job.graph.has_edge(edge) == any other in others { other == edge.to }
+      job.graph.has_link(edge) == any other in others { other == edge.to }
     }
   } by {
     if u32.of(edge.to) is some(to) {

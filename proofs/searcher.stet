@@ -76,7 +76,7 @@ spec fn Goal.is_settled<D: Distance>(
 spec fn Goal.are_settled<D: Distance>(self, bounds: [D], marks: [Mark<D>], size: Int) -> Bool {
   opaque
   every edge: Edge {
-    if @chart.job.graph.has_edge(edge) { @is_settled(bounds, marks, edge, size) }
+    if @chart.job.graph.has_link(edge) { @is_settled(bounds, marks, edge, size) }
   }
 }
 
@@ -131,7 +131,7 @@ proof fn starts_clean<D: Distance, n>(
   claim goal.is_at_start(own.bounds, own.marks, n) and are_visited(own.marks, own.visited, 0)
 
   prove every edge: Edge {
-    if goal.chart.job.graph.has_edge(edge) { goal.is_settled(own.bounds, own.marks, edge, n) }
+    if goal.chart.job.graph.has_link(edge) { goal.is_settled(own.bounds, own.marks, edge, n) }
   } by {
     charts.edge_spans_gap(goal.chart, edge)
   }
@@ -575,7 +575,7 @@ proof fn follows_edge<D: Distance, n>(
   spec from = goal.chart.slot_of(edge.from)
   spec to = goal.chart.slot_of(edge.to)
 
-  require goal.chart.job.graph.has_edge(edge), to / n == cell, from < bounds.size
+  require goal.chart.job.graph.has_link(edge), to / n == cell, from < bounds.size
   require is_table(goal.chart, cell * n, table),
     are_exits(goal.chart, cell * n, all_exits),
     goal.is_spread(cell * n, table, distances)
@@ -616,7 +616,7 @@ proof fn ends_visit<D: Distance, n>(
   claim goal.is_under_way(bounds, marks, n)
 
   prove every edge: Edge {
-    if goal.chart.job.graph.has_edge(edge) { goal.is_settled(bounds, marks, edge, n) }
+    if goal.chart.job.graph.has_link(edge) { goal.is_settled(bounds, marks, edge, n) }
   } by {
     (from, to) = (goal.chart.slot_of(edge.from), goal.chart.slot_of(edge.to))
     knows_growth(goal, inner_bounds, inner_marks, bounds, marks, to, n)

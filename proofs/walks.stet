@@ -23,7 +23,7 @@ proof fn walk_is_no_shorter(graph: Graph, walk: Walk, from: Int, to: Int) {
 pub proof fn distance_to_itself(graph: Graph, node: Int) { claim distance(graph, node, node) == 0 }
 
 pub proof fn edge_is_no_shortcut(graph: Graph, edge: Edge, to: Int) {
-  require graph.has_edge(edge)
+  require graph.has_link(edge)
 
   claim distance(graph, edge.from, to) <= edge.length + distance(graph, edge.to, to)
 
@@ -69,7 +69,7 @@ proof fn holds_along(graph: Graph, edges: [Edge], from: Int, to: Int, holds: fn(
 
   if edges.first() is some(first) {
     walk_is_no_shorter(graph, Walk { edges: edges[1..] }, first.to, to)
-    edge_is_no_shortcut(graph, first, to)
+    if first.from != first.to { edge_is_no_shortcut(graph, first, to) }
     holds_along(graph, edges[1..], first.to, to, holds)
   }
 }
@@ -80,7 +80,7 @@ pub proof fn detour_is_no_shortcut(graph: Graph, from: Int, via: Int, to: Int) {
   if distance(graph, from, via) < no_path {
     distance_to_itself(graph, via)
     prove every edge: Edge {
-      if graph.has_edge(edge) {
+      if graph.has_link(edge) {
         distance(graph, edge.from, to) <= edge.length + distance(graph, edge.to, to)
       }
     } by {
@@ -149,7 +149,7 @@ pub proof fn distance_is_bounded(graph: Graph, from: Int, to: Int) {
 
 // So no distance is too long for an Int.
 pub proof fn one_edge_farther(graph: Graph, edge: Edge, to: Int) {
-  require graph.has_edge(edge)
+  require graph.has_link(edge)
 
   claim distance(graph, edge.from, to) <= edge.length + distance(graph, edge.to, to)
   claim if distance(graph, edge.to, to) < no_path { distance(graph, edge.from, to) < no_path }
@@ -165,7 +165,7 @@ pub proof fn a_walk_has_a_distance(graph: Graph, way: [Edge], from: Int, to: Int
 
   if way.first() is some(first) {
     a_walk_has_a_distance(graph, way[1..], first.to, to)
-    one_edge_farther(graph, first, to)
+    if first.from != first.to { one_edge_farther(graph, first, to) }
   }
 }
 
@@ -222,14 +222,14 @@ pub proof fn reversed_distance(graph: Graph, reversed: Graph, from: Int, to: Int
 
 proof fn reversed_is_no_farther(graph: Graph, reversed: Graph, from: Int, to: Int) {
   require every edge: Edge {
-    if graph.has_edge(edge) { reversed.has_edge(edge.turned()) }
+    if graph.has_link(edge) { reversed.has_link(edge.turned()) }
   }
 
   claim distance(reversed, to, from) <= distance(graph, from, to)
 
   if distance(graph, from, to) < no_path {
     prove every edge: Edge {
-      if graph.has_edge(edge) {
+      if graph.has_link(edge) {
         distance(reversed, to, edge.from) <= distance(reversed, to, edge.to) + edge.length
       }
     } by {
