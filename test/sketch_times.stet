@@ -12,17 +12,44 @@ fn time_of(graph: Graph, k: Int) -> Duration {
   Clock.monotonic() - start
 }
 
-// Other scripts run beside this one, so it takes the best of a few tries.
-const tries = 5
-
-fn check_ratio(name: Str, graph: Graph, usual: Graph, k: Int, most: Int) {
-  for _ in 0..tries {
-    (taken, usual_time) = (time_of(graph, k), time_of(usual, k))
-    Console.print("{name}: {taken}, against {usual_time}")
-    if taken <= usual_time * most { return }
+// Other scripts run beside this one and slow it down, so it tries again until they should be done.
+fn check_time<E>(name: Str, graph: Graph, k: Int, limit_now: fn() -> Duration fails E) {
+  start = Clock.monotonic()
+  while Clock.monotonic() - start < 45s {
+    (taken, limit) = (time_of(graph, k), limit_now())
+    Console.print("{name}: {taken}, with a limit of {limit}")
+    if taken < limit { return }
   }
 
-  panic("sketching took too many times as long")
+  panic("sketching took too long")
+}
+
+fn check_count(graph: Graph, k: Int, node: Int) {
+  if sketches_of(graph, k)[node].count_within(k) != :exact(F64(k)) { panic("a count is wrong") }
+}
+
+// Each of 100,000 nodes has ten edges, and 5,000 more form a chain, with an edge to the one before.
+fn edges_and_chain(to_of: fn(Int) -> Int) -> List<Edge> {
+  List.filled_by(1_000_000, at => Edge { from: at / 10, to: to_of(at / 10) })
+    + List.filled_by(4999, at => Edge { from: 100_001 + at, to: 100_000 + at })
+}
+
+fn communities_with_chain() {
+  var rng = random.new(1)
+  edges = edges_and_chain(from => from / 2000 * 2000 + rng.below(2000))
+  apart = Graph.undirected(105_000, edges)
+  check_time("communities and a chain", apart, 64, () => 5s)
+  check_count(apart, 64, 100_000)
+
+  attached = Graph.undirected(105_000, edges + [Edge { from: 99_999, to: 100_000 }])
+  check_time("communities with a chain attached", attached, 64, () => 5s)
+}
+
+fn followers_with_chain() {
+  var rng = random.new(1)
+  graph = Graph.directed(105_000, edges_and_chain(_ => rng.below(2000)))
+  check_time("followers and a chain", graph, 32, () => 2s)
+  check_count(graph, 32, 104_999)
 }
 
 // The benchmark's social network: each newcomer links to earlier nodes in proportion to their
@@ -43,7 +70,7 @@ fn network_with_loops() {
   edges = social_edges(size, 5 * size)
   loops = [Edge { from: 0, to: 0, length: 0 }, Edge { from: 1, to: 1, length: 2 }]
   (plain, looped) = (Graph.undirected(size, edges), Graph.undirected(size, edges + loops))
-  check_ratio("a network with loops", looped, plain, 16, 2)
+  check_time("a network with loops", looped, 16, () => time_of(plain, 16) * 2)
 
   expected = sketches_of(plain, 16)
   for node, own in sketches_of(looped, 16) {
@@ -51,4 +78,8 @@ fn network_with_loops() {
   }
 }
 
-fn main() { network_with_loops() }
+fn main() {
+  communities_with_chain()
+  followers_with_chain()
+  network_with_loops()
+}
