@@ -1,4 +1,5 @@
 import random
+import sim
 import tasks
 import ./edges { Edge }
 import ./model { World }
@@ -93,4 +94,48 @@ test "the work is in proportion to the graph, whatever its shape and its lengths
   }
 
   expect_quick(world, rng.between(1, 8), seed)
+}
+
+// A dense part of one of several shapes, and a chain that may be joined to it.
+fn world_with_chain(edit rng: random.Rng) -> World {
+  (size, degree, part) = (1500, [3, 10, 30][rng.below(3)], [4, 30, 300][rng.below(3)])
+  last = size + [0, 30, 600, 600][rng.below(4)]
+  kind = rng.below(4)
+  var edges = List.filled_by(size * degree, at => match kind {
+    0 => Edge { from: at % size, to: at % size / part * part + rng.below(part) }  // Communities.
+    1 => Edge { from: at % size, to: rng.below(part) }  // Everyone follows a few.
+    2 => Edge { from: rng.below(part), to: rng.below(part) }  // One knot has all the edges.
+    else => Edge { from: at % size, to: (at + rng.below(part)) % size }  // A thick ring.
+  })
+
+  for from in size + 1..=last { edges.push(Edge { from, to: from - 1 }) }
+  if rng.chance(0.5) { edges.push(Edge { from: 0, to: last }) }
+  World { node_count: last + 1, edges, is_directed: rng.chance(0.5) }
+}
+
+fn is_sketched_within(graph: Graph, k: Int, limit: Duration) -> Bool {
+  sources = ranking.sources(random_ranks(graph.node_count(), 1))
+  tasks.isolated(limits: tasks.Limits { cpu: :total(limit) }, () => {
+    sketch_all(graph, sources, k).size == graph.node_count()
+  }) catch tasks.StopReport(_) {
+    false
+  }
+}
+
+test "equal lengths take at most a few times as long as they would with one edge made longer" (
+  seed: u32,
+) {
+  set_time_limit(120s)
+  var rng = random.new(seed)
+  world = world_with_chain(edit rng)
+  k = [1, 4, 16][rng.below(3)]
+  var uneven = copy world
+  uneven.edges[try uneven.edges.find_where(edge => edge.from != edge.to)].length = 2
+
+  // This ends up at most half as much again as the uneven graph needs.
+  sim.allow_panics(30)  // A run that uses up its time counts as one.
+  var limit = 1ms
+  while not is_sketched_within(uneven.graph(), k, limit) { limit = limit * 3 / 2 }
+
+  expect is_sketched_within(world.graph(), k, limit * 4)
 }
