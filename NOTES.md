@@ -27,6 +27,7 @@ None.
 21. An exact count by amounts is refused as too large just when its true sum is over 2^53. An estimate is never refused for its size.
 22. Every mean, median and quantile is marked, even if it has no value, and is exact just when none of the distribution's sketches reaches more than k. One that's exact and has no value means that there truly are no pairs.
 23. A loop costs no more than an ordinary edge, whatever its length.
+24. A graph whose edges are all equally long never takes more than a few times as long to sketch as it would with one edge made longer.
 
 ## Other rules
 - A node's own sketch doesn't count it, though a group's counts its members and a pick covers itself. With a sketch parameter of k, a count is exact while at most k *others* lie within the radius.

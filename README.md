@@ -163,6 +163,8 @@ The entries are about 80% of that memory. Sketching is fastest where edges are a
 
 **One edge of another length can make sketching 20 times slower.** At a k of 16, the social network of a million nodes is sketched in 0.5 s. With one such edge between two different nodes, it takes 9 s, and 2.0 GB in place of 1.3. A loop, from a node to itself, costs nothing whatever its length.
 
+Long paths can take away what equal lengths gain, but then sketching changes its method. On about 160 graphs with equal lengths, it took at most three times as long as with one edge made longer. A million nodes in communities of 20,000 take 1 s at a k of 16. With a chain of 5,000 nodes they take 8 s and 2 GB, and at a k of 64, 32 s and 7.5 GB.
+
 A `SketchedGraph` also keeps the graph and the ranks, and a reversed copy of a directed graph. Groups and picks run on one core. test/groups.stet times these, at a k of 16:
 - Sketching a grid of 300 by 300, and then counting for 10,000 groups of five, takes 0.5 s. A group's time and working memory are in line with its members' sketches, so a group of a million takes 8 s.
 - Fifty picks within 2 hops on the social network of a million nodes take 1 s.
@@ -232,6 +234,7 @@ A program that imports the package doesn't have to prove any of this. If its own
 
 ## What's only tested
 - Sketching ends, and doesn't panic. With random ranks and a small k, its work is in proportion to edges × k × log(nodes).
+- A graph whose edges are all equally long takes at most a few times as long to sketch as it would with one edge made longer. A loop of any length changes nothing that the searches read.
 - A program that imports the package can be released, and the examples above print what's shown. It can't replace a `SketchedGraph`'s parts.
 - Counts and closeness are unbiased, and counts are as close as stated above, over 2,000 sets of ranks.
 - Counts by amounts are unbiased, over 300 sets of ranks for a node and 2,000 for a group. They ask for each amount within the radius once, and are quick on a large graph.

@@ -6,7 +6,7 @@ part proofs/hops
 
 import parallel
 import cpu/simd512
-import ./edges { Edge }
+import ./edges { Edge, Graph }
 import ./links { Link, Links }
 import ./lowest { Goal, Merger, end_mark, has_row, is_new, key_of, lanes }
 import ./lows { Plane, Union, has_set, has_turn, plane_turns, set_of }
@@ -22,7 +22,32 @@ import ./walks { no_path }
 data News { start: u32, limit: u32 }
 
 // One block's rows from one hop, and what it took to make them.
-data Advance { rows: List<u32>, found: Size, work: Int }
+data Advance {
+  rows: List<u32>,
+  found: Size,
+  // The keys in all the rows that it made, whether or not they were new.
+  work: Int,
+  // How many edges lead to the nodes that got a row.
+  listeners: Int = 0,
+  costs: Costs = Costs {},
+}
+
+// Roughly how long the hops have taken, and how long search.stet's batches would take to find as
+// much. The unit is the time to mark a key, or to OR a plane.
+data Costs { hops: Int = 0, batches: Int = 0 }
+
+// These were measured. A hop pays for each block and node, and for each edge whose news it reads.
+const block_cost = 256
+const node_cost = 2
+const news_cost = 8
+
+// Batches pay to lay out each edge, for each find, and to follow each edge back from a find.
+const layout_cost = 48
+const find_cost = 192
+const follow_cost = 6
+
+// Waking nodes runs on one core, so it only pays if at most one in this many edges has news.
+const quiet_ratio = 32
 
 // A set has this many bits for each key in a row. It's tried for a node whose limit would come
 // within it, if the node's neighborhood grew by this much.
@@ -46,6 +71,9 @@ pub type Spread {
   next_sets: List<Plane>,
   found: Int,
   work: Int = 0,
+  costs: Costs,
+  // How many edges lead to the nodes that the last hop changed.
+  listeners: Int,
   // How many hops the searches have gone.
   hop: Size = 0,
   job: ProofOnly<Job>,
@@ -56,7 +84,7 @@ pub fn can_hold(node_count: Size, k: Int) -> Bool {
   node_count < 1 << 31 and min(k, node_count) < 1 << 27
 }
 
-internal fn Spread.new(sources: [Source], k: Int, job: ProofOnly<Job>) -> Spread {
+internal fn Spread.new(graph: Graph, sources: [Source], k: Int, job: ProofOnly<Job>) -> Spread {
   require can_hold(sources.size, k)
   proved require counts_hops(job) and identical(sources, job.sources) and k == job.k
 
@@ -86,6 +114,8 @@ internal fn Spread.new(sources: [Source], k: Int, job: ProofOnly<Job>) -> Spread
     next_sets: copy sets,
     sets,
     found: sources.size,
+    costs: Costs { batches: layout_cost * graph.edge_count() + find_cost * sources.size },
+    listeners: graph.edge_count(),
     job,
   }
 
@@ -130,25 +160,30 @@ fn first_rows(keys: [u32]) -> List<u32> {
   list
 }
 
+// The tolerance at which hops may take as long as batches would have, if those had no cells.
+pub const full_tolerance = 12
+
 // Advances until every search has stopped, and returns true. On a graph with long paths, each hop
-// changes little but costs as much, so it returns false once it has done more work than `tolerance`
-// for each node that it found.
-internal fn Spread.finish(edit self, departures: Links, tolerance: Int) -> Bool {
+// changes little but still costs something, so it returns false once it has done more work than
+// `tolerance` for each node that it found, or has cost more than that tolerance allows.
+internal fn Spread.finish(edit self, graph: Graph, departures: Links, tolerance: Int) -> Bool {
   spec job = old @job
 
-  proved require @is_under_way(@job) and are_departures(@job, departures)
+  proved require @is_under_way(@job)
+    and are_departures(@job, departures)
+    and identical(graph, @job.graph)
 
   claim if result { @is_done(job) } else { @is_under_way(job) }
 
   var next_news = List.filled(@news.size, News { start: 0, limit: 0 })
-  while @work <= tolerance * @found {
+  while @work <= tolerance * @found and full_tolerance * @costs.hops <= tolerance * @costs.batches {
     // Each node's latest row has the lowest turns within so many hops of it.
     invariant @is_under_way(job) and next_news.size == job.size()
 
     // Until rows are mostly full, sets would be no help, and could take more memory than they do.
     if @planes == 0 and @found > @news.size * @keep { @make_sets() }
     spec before = self
-    advances = @advance_all(departures, edit next_news)
+    advances = @advance_all(graph, departures, edit next_news)
     found = advances.sum(each_block => each_block.found)
     if found == 0 {
       proof nothing_moved(before, self, next_news, advances, departures)
@@ -159,6 +194,9 @@ internal fn Spread.finish(edit self, departures: Links, tolerance: Int) -> Bool 
     spec made = advances
     @found += found
     @work += advances.sum(each_block => each_block.work) + @news.size / 4
+    @listeners = advances.sum(each_block => each_block.listeners)
+    @costs.hops += advances.sum(each_block => each_block.costs.hops)
+    @costs.batches += advances.sum(each_block => each_block.costs.batches)
     @hop += 1
     swap(edit @news, edit next_news)
     swap(edit @sets, edit @next_sets)
@@ -178,18 +216,35 @@ fn add_rows(edit history: [List<List<u32>>], take advances: List<Advance>) {
 }
 
 // Takes each block one hop farther.
-fn Spread.advance_all(edit self, departures: Links, edit next_news: [News]) -> List<Advance> {
+fn Spread.advance_all(
+  edit self,
+  graph: Graph,
+  departures: Links,
+  edit next_news: [News],
+) -> List<Advance> {
   proved require @is_under_way(@job)
     and are_departures(@job, departures)
+    and identical(graph, @job.graph)
     and next_news.size == @news.size
 
   claim (old self).has_moved(self, next_news, result)
 
   spec before = self
+  block_size: Size = 1 << @block_bits
+  last_rows = @history.map(hops => hops[hops.size - 1][..])
+  proof news_has_rows(before, last_rows)
+  is_quiet = @listeners < graph.edge_count() / quiet_ratio
+  is_awake = if is_quiet { awake_nodes(graph, last_rows, @news, block_size) } else { [] }
+  prove every node, each in is_awake { each or reach_of(@job, node).is_still(@hop) } by {
+    if not each { sleeper_is_still(before, departures, is_awake, node) }
+  }
+
   last = Last {
+    graph,
+    is_awake,
     keep: @keep,
     block_bits: @block_bits,
-    rows: @history.map(hops => hops[hops.size - 1][..]),
+    rows: last_rows,
     news: @news,
     planes: @planes,
     sets: @sets,
@@ -198,7 +253,6 @@ fn Spread.advance_all(edit self, departures: Links, edit next_news: [News]) -> L
   }
 
   proof last_is_valid(before, last)
-  block_size: Size = 1 << @block_bits
   set_size: Size = max(block_size * @planes, 1)
   prove every block in 0..@history.size { before.block_is_ready(block) } by {
     readies_block(before, block)
@@ -215,6 +269,47 @@ fn Spread.advance_all(edit self, departures: Links, edit next_news: [News]) -> L
     edit next_news,
     edit @next_sets,
   )
+}
+
+// Whether each node has an edge to one with news. A block that got no rows has none.
+fn awake_nodes(graph: Graph, last_rows: [[u32]], news: [News], block_size: Size) -> List<Bool> {
+  proved require news.size == graph.node_count() and news.size <= last_rows.size * block_size
+  proved require every block, list in last_rows {
+    every node in block * block_size..min(block * block_size + block_size, news.size) {
+      news[node].start == 0 or not list.is_empty()
+    }
+  }
+
+  claim are_woken(graph, news, news.size, result)
+
+  var is_awake = List.filled(news.size, false)
+  for block, list in last_rows {
+    invariant are_woken(graph, news, min(block * block_size, news.size), is_awake)
+
+    if list.is_empty() { continue }
+    first = min(block * block_size, news.size)
+    for node in first..min(first + block_size, news.size) {
+      invariant are_woken(graph, news, node, is_awake)
+
+      if news[node].start != 0 { wake_listeners(graph, node, edit is_awake) }
+    }
+  }
+
+  is_awake
+}
+
+fn wake_listeners(graph: Graph, node: Int, edit is_awake: [Bool]) {
+  claim every other, was in old is_awake { is_awake[other] or not was }
+  claim has_woken(graph, node, is_awake)
+
+  for at, from in graph.arrivals_at(node) {
+    invariant every other, was in old is_awake { is_awake[other] or not was }
+    invariant every edge in graph.edges_into(node)[..at] { is_awake.get(edge.from) == true }
+
+    is_awake[from] = true
+  }
+
+  proof edges.arrives_at_its_end(graph, node)
 }
 
 fn advance_blocks(
@@ -373,6 +468,9 @@ fn fill_sets(
 
 // What the last hop left, for all of the blocks.
 data Last {
+  graph: read Graph,
+  // Whether each node has a neighbor with news. It's empty if too many have for that to help.
+  is_awake: [Bool],
   keep: Int,
   block_bits: Bits,
   rows: List<[u32]>,
@@ -413,6 +511,7 @@ simd fn advance(
   others = departures.others[..]
   all_news = last.news
   var made = Advance { rows: [], found: 0, work: 0 }
+  var cost = block_cost + node_cost * news.size
   var merges = List<Merge>(), offers = List<Offer>(), count: Size = 0
   var low_keys = List.filled(min(keep, planes * plane_turns), u32(0))
   spec var stages = List.filled(latest.size, Stage.untouched)
@@ -432,9 +531,10 @@ simd fn advance(
     news[place] = News { start: 0, limit: own.limit }
     (from, to) = (starts[place], starts[place + 1])
 
-    // A node that has the lowest ranks of all will never change again.
-    if own.limit == 2 * keep {
-      proof rows.lowest_of_all_is_still(now.reach(node), now.hop)
+    // A node that has the lowest ranks of all will never change again, and nor will any other until
+    // a neighbor has news.
+    if own.limit == 2 * keep or last.is_awake.get(first + place) == false {
+      proof if own.limit == 2 * keep { rows.lowest_of_all_is_still(now.reach(node), now.hop) }
       proof stays_put(now, node, latest[place], news[place], set_of(sets, place, planes), made)
       proof one_more_place(
         now,
@@ -452,6 +552,7 @@ simd fn advance(
 
     others.prefetch(from + 8 * lanes)
     if own.limit % 2 == 0 and own.limit / 2 <= hoped_growth * planes * plane_turns {
+      cost += (to - from) * planes
       proof chunk_is_set(sets, place, planes)
       is_moved = merge_sets(
         last,
@@ -483,6 +584,7 @@ simd fn advance(
       }
     }
 
+    cost += (to - from) * news_cost
     (limit, end) = list_offers(last, first + place, own.limit, others, from, to, edit offers, count)
     spec stage: Stage = if end > count { :waiting } else { :moved }
     proof if end == count {
@@ -559,6 +661,7 @@ simd fn advance(
   spec last_block = Block { latest, news, sets, made }
   if made.found > 0 { made.rows.grow_by(lanes, end_mark) }
   made.rows.shrink_to_fit()
+  made.costs.hops = cost + merger.cost
   proof ends_block(now, first, old latest, last_block, stages, made)
   made
 }
@@ -599,7 +702,15 @@ inline fn merge_sets(
   if not is_full { return false }
   proof listed_is_goal(now, node, union, keys)
   proof keys_are_in_set(now, node, keys, set)
-  _ = made.add_row(keys, last.keep, hop, edit latest, edit news, proof_only(now.reach(node)))
+  _ = made.add_row(
+    keys,
+    last.keep,
+    hop,
+    last.graph.arrivals_at(node).size,
+    edit latest,
+    edit news,
+    proof_only(now.reach(node)),
+  )
   true
 }
 
@@ -733,7 +844,15 @@ inline fn settle(
 
   claim (old made).leads_to(made) and now.is_moved(node, old latest, latest, news, set, made)
 
-  if made.add_row(keys, last.keep, hop, edit latest, edit news, proof_only(reach)) {
+  if made.add_row(
+    keys,
+    last.keep,
+    hop,
+    last.graph.arrivals_at(node).size,
+    edit latest,
+    edit news,
+    proof_only(reach),
+  ) {
     lows.add(edit set, keys, proof_only(reach.turns(last.hop + 1)))
     proof set_has_row(now, node, old set, set)
   }
@@ -747,11 +866,13 @@ inline fn prefetch_row(list: [u32], start: Int) {
 }
 
 // Makes these keys a node's latest row, unless none is new. Returns whether it did.
+// `listeners` is the number of edges that lead to the node.
 inline fn Advance.add_row(
   edit self,
   keys: [u32],
   keep: Int,
   hop: u32,
+  listeners: Size,
   edit latest: RowId,
   edit news: News,
   reach: ProofOnly<Reach>,
@@ -776,6 +897,8 @@ inline fn Advance.add_row(
   // Most of a block's nodes change, if any does.
   if @found == 0 { @rows.reserve(4096) }
   @found += new_count
+  @listeners += listeners
+  @costs.batches += new_count * (find_cost + follow_cost * listeners)
   @rows.push(latest.hop)
   @rows.push(latest.start)
   latest = RowId { hop, start: u32(@rows.size) }

@@ -8,12 +8,15 @@ fn expect_plain_entries(size: Size, k: Int, edit rng: random.Rng) {
   shape = model.varied_world(size, edit rng)
   length = [u32(1), 0xffff_ffff][rng.below(2)]
   world = World { ..shape, edges: shape.edges.map(edge => Edge { ..edge, length }) }
-  ranks = model.varied_ranks(size, edit rng)
+  expect_entries_by_hops(world, model.varied_ranks(size, edit rng), k, length)
+}
+
+fn expect_entries_by_hops(world: World, ranks: [F64], k: Int, length: Int) {
   graph = world.graph()
-  links = graph.hops() else return  // It has no edges.
+  links = graph.hops() else panic("its edges are all equally long")
   sources = ranking.sources(ranks)
-  var spread = Spread.new(sources, k, proof_only(Job { graph, sources, k })), tolerance = 0
-  while not spread.finish(links, tolerance) { tolerance += 1 }
+  var spread = Spread.new(graph, sources, k, proof_only(Job { graph, sources, k })), tolerance = 0
+  while not spread.finish(graph, links, tolerance) { tolerance += 1 }
 
   expect spread.into_sketches(sources, k, length).map(own => own.entries)
     == plain.entries(world, ranks, k)
@@ -35,10 +38,19 @@ test "hops give the plain version's entries, on graphs of several blocks" {
   expect_plain_entries(270, 254, edit rng)
 }
 
+test "hops give the plain version's entries, when most nodes sleep while a chain is searched" {
+  set_time_limit(120s)
+  var rng = random.new(each(0..3))
+  dense = List.filled_by(6000, _ => Edge { from: rng.below(600), to: rng.below(600) })
+  chain = List.filled_by(60, from => Edge { from: 599 + from, to: 600 + from })
+  world = World { node_count: 660, edges: dense + chain, is_directed: each(true, false) }
+  expect_entries_by_hops(world, model.varied_ranks(660, edit rng), 6, 1)
+}
+
 test "hops give up on a long path" {
   graph = path(2000)
   links = graph.hops() else panic("its edges are all equally long")
   sources = ranking.sources(List.filled_by(2000, node => F64(node % 97 + 1) / 97.0))
-  var spread = Spread.new(sources, 4, proof_only(Job { graph, sources, k: 4 }))
-  expect not spread.finish(links, 3)
+  var spread = Spread.new(graph, sources, 4, proof_only(Job { graph, sources, k: 4 }))
+  expect not spread.finish(graph, links, 3)
 }

@@ -10,6 +10,9 @@ import sorted/numbers
 pub const end_mark = u32.max_value()
 pub const lanes = 16
 
+// Sorting a key takes about this many times as long as marking it.
+const sorting_cost = 4
+
 pub fn key_of(turn: u32) -> u32 { 2 * turn }
 
 pub fn turn_of(key: u32) -> u32 { key >> 1 }
@@ -44,6 +47,8 @@ pub type Merger {
   count: Size,
   // A byte for each key. They're all 0 between uses.
   marks: List<u8>,
+  // What all of its merges have cost, in keys marked.
+  pub readonly cost: Int = 0,
 }
 
 pub fn Merger.new(keep: Int) -> Merger {
@@ -129,6 +134,7 @@ fn Merger.make_room(edit self, goal: ProofOnly<Goal>) {
 
   if @count > max(2 * @keep, 1 << 16) {
     spec offered = @keys[..@count]
+    @cost += sorting_cost * @count
     @count = by_sorting(edit @keys[..@count], @keep)
     proof keeps_the_goal(@keys[..@count], offered, goal)
   } else {
@@ -148,8 +154,10 @@ internal inline fn Merger.lowest(edit self, limit: u32, goal: ProofOnly<Goal>) -
   words = Int(limit).ceil_div(64)
   size = if 2 * words <= count {
     if @marks.size < 64 * words { @marks.grow_to(64 * words, 0) }
+    @cost += count
     by_marks(edit @keys, count, edit @marks[..64 * words], @keep)
   } else {
+    @cost += sorting_cost * count
     by_sorting(edit @keys[..count], @keep)
   }
 

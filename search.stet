@@ -64,8 +64,9 @@ fn sketch_by_hops(graph: Graph, sources: [Source], k: Int) -> List<Sketch>? {
   links = try graph.hops()
   proof hops.departures_are_edges(job, links)
   if not hops.can_hold(sources.size, k) { return none }
-  var spread = hops.Spread.new(sources, k, proof_only(job))
-  is_done = spread.finish(links, 3) or (in_cells(graph) is none and spread.finish(links, 12))
+  var spread = hops.Spread.new(graph, sources, k, proof_only(job))
+  is_done = spread.finish(graph, links, 3)
+    or (in_cells(graph) is none and spread.finish(graph, links, hops.full_tolerance))
   if is_done { spread.into_sketches(sources, k, graph.longest_length()) } else { none }
 }
 

@@ -419,6 +419,7 @@ spec fn Last.tells(self, node: Int) -> Bool {
   news.limit == reach.limit(@hop)
     and has_set(@sets, node, @planes)
     and is_sound(set, reach, @hop)
+    and (@is_awake.get(node) != false or reach.is_still(@hop))
     and if news.start == 0 {
       @hop > 0 and reach.is_still(@hop - 1)
     } else {
@@ -456,6 +457,10 @@ proof fn last_is_valid(spread: Spread, last: Last) {
     last.rows.size == spread.history.size
   require every block, hops in spread.history {
     hops.size == 0 or last.rows[block] == hops[hops.size - 1]
+  }
+
+  require every node, each in last.is_awake {
+    each or reach_of(spread.job, node).is_still(spread.hop)
   }
 
   claim last.is_valid()
@@ -786,6 +791,71 @@ proof fn all_stay_still(job: Job, departures: Links, from: Int, hop: Int) {
   }
 }
 
+// Waking nodes.
+
+spec fn has_woken(graph: Graph, node: Int, is_awake: [Bool]) -> Bool {
+  every edge: Edge {
+    if graph.has_link(edge) and edge.to == node { is_awake.get(edge.from) == true }
+  }
+}
+
+// Whether each node is awake that has an edge to one with news, among the first `count`.
+spec fn are_woken(graph: Graph, news: [News], count: Int, is_awake: [Bool]) -> Bool {
+  is_awake.size == news.size and every node, own in news {
+    if node < count and own.start != 0 { has_woken(graph, node, is_awake) }
+  }
+}
+
+proof fn news_has_rows(spread: Spread, last_rows: [[u32]]) {
+  spec size = spread.block_size()
+
+  require spread.is_under_way(spread.job), last_rows.size == spread.history.size
+  require every block, hops in spread.history {
+    hops.size == 0 or last_rows[block] == hops[hops.size - 1]
+  }
+
+  claim spread.news.size == spread.job.graph.node_count()
+    and spread.news.size <= last_rows.size * size
+  claim every block, list in last_rows {
+    every node in block * size..min(block * size + size, spread.news.size) {
+      spread.news[node].start == 0 or not list.is_empty()
+    }
+  } by {
+    knows_block(spread, block)
+    knows_standing(spread, node)
+  }
+}
+
+proof fn sleeper_is_still(spread: Spread, departures: Links, is_awake: [Bool], node: Int) {
+  spec job = spread.job
+
+  require spread.is_under_way(job), are_departures(job, departures), 0 <= node < job.size()
+  require are_woken(job.graph, spread.news, job.size(), is_awake), not is_awake[node]
+
+  claim reach_of(job, node).is_still(spread.hop)
+
+  reach = reach_of(job, node)
+  others = departures.others[departures.starts[node]..departures.starts[node + 1]]
+  prove are_neighbors(job, node, others)
+  prove every other in others {
+    spread.hop > 0 and reach_of(job, other).is_still(spread.hop - 1)
+  } by {
+    prove job.graph.has_link(Edge {
+      from: node,
+      to: other,
+      length: u32(job.graph.longest_length()),
+    })
+
+    knows_standing(spread, other)
+  }
+
+  prove every turn in reach.turns(spread.hop + 1) { reach.has(turn, spread.hop) } by {
+    if not reach.has(turn, spread.hop) {
+      rows.new_turn_was_passed_on(job, node, others, spread.hop, turn)
+    }
+  }
+}
+
 // One block, during a hop.
 
 spec type Stage = untouched | waiting | moved
@@ -886,6 +956,7 @@ proof fn knows_node(last: Last, departures: Links, node: Int) {
   require last.is_valid(), are_departures(last.job, departures), 0 <= node < last.job.size()
 
   claim last.news[node].limit == reach_of(last.job, node).limit(last.hop)
+  claim last.is_awake.get(node) != false or reach_of(last.job, node).is_still(last.hop)
   claim node + 1 < departures.starts.size
     and 0 <= departures.starts[node] <= departures.starts[node + 1] <= departures.others.size
   claim are_neighbors(
