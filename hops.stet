@@ -232,7 +232,6 @@ fn Spread.advance_all(
   spec before = self
   block_size: Size = 1 << @block_bits
   last_rows = @history.map(hops => hops[hops.size - 1][..])
-  proof news_has_rows(before, last_rows)
   is_quiet = @listeners < graph.edge_count() / quiet_ratio
   is_awake = if is_quiet { awake_nodes(graph, last_rows, @news, block_size) } else { [] }
   prove every node, each in is_awake { each or reach_of(@job, node).is_still(@hop) } by {
@@ -284,6 +283,7 @@ fn awake_nodes(graph: Graph, last_rows: [[u32]], news: [News], block_size: Size)
 
   var is_awake = List.filled(news.size, false)
   for block, list in last_rows {
+    // The nodes of the blocks so far have woken all that listen to them.
     invariant are_woken(graph, news, min(block * block_size, news.size), is_awake)
 
     if list.is_empty() { continue }
@@ -302,14 +302,7 @@ fn wake_listeners(graph: Graph, node: Int, edit is_awake: [Bool]) {
   claim every other, was in old is_awake { is_awake[other] or not was }
   claim has_woken(graph, node, is_awake)
 
-  for at, from in graph.arrivals_at(node) {
-    invariant every other, was in old is_awake { is_awake[other] or not was }
-    invariant every edge in graph.edges_into(node)[..at] { is_awake.get(edge.from) == true }
-
-    is_awake[from] = true
-  }
-
-  proof edges.arrives_at_its_end(graph, node)
+  for from in graph.arrivals_at(node) { is_awake[from] = true }
 }
 
 fn advance_blocks(

@@ -125,6 +125,8 @@ pub fn Study.count_by(self, owner: Size, radius: Int, amounts: Amounts) -> Answe
   claim if succeeds { (result is :exact(_)) == @is_small(owner, radius) }
   claim if succeeds and result is :exact(count) {
     is_given_exactly(count, amounts.sum_over(passing))
+  } by {
+    cases amounts.sum_over(passing) < 1 << 53
   }
 
   claim if fails AmountError(_) { amounts.may_be_refused(passing, @is_small(owner, radius)) }
@@ -247,6 +249,8 @@ pub fn Study.group_count_by(self, members: [Int], radius: Int, amounts: Amounts)
   claim if succeeds { (result is :exact(_)) == is_small }
   claim if succeeds and result is :exact(count) {
     is_given_exactly(count, amounts.sum_over(passing))
+  } by {
+    cases amounts.sum_over(passing) < 1 << 53
   }
 
   claim if fails AmountError(_) { amounts.may_be_refused(passing, is_small) }

@@ -41,7 +41,6 @@ internal fn Tally.new(
   is_counted = List.filled(graph.node_count(), false)
   gains = List.filled(graph.node_count(), 0)
   proof slack_lets_all_through(graph, reversed, radius, candidates, limits)
-  proof starts_with_nothing(graph, radius, candidates, is_counted, gains)
   Tally { graph, radius, candidates, limits, is_counted, gains }
 }
 
@@ -53,9 +52,6 @@ internal fn Tally.choose(edit self, is_open: [Bool], edit explorer: Explorer) ->
   claim is_best(@graph, @radius, @candidates, is_open, result)
 
   for node, is_to_count in is_open {
-    invariant @is_for(old @graph, old @radius, old @candidates) and @is_counted.size == is_open.size
-    invariant every done in 0..node { @is_counted[done] == is_open[done] }
-
     if @is_counted[node] != is_to_count { @toggle(node, edit explorer) }
   }
 
@@ -89,11 +85,7 @@ fn add_to_each(edit gains: [Int], all: [Found], change: Int) {
 
   claim are_changed(old gains, gains, all, change)
 
-  for at, found in all {
-    invariant are_changed(old gains, gains, all[..at], change)
-
-    gains[found.node] += change
-  }
+  for found in all { gains[found.node] += change }
 }
 
 // The claims above are written in terms of these definitions.

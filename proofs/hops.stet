@@ -806,26 +806,6 @@ spec fn are_woken(graph: Graph, news: [News], count: Int, is_awake: [Bool]) -> B
   }
 }
 
-proof fn news_has_rows(spread: Spread, last_rows: [[u32]]) {
-  spec size = spread.block_size()
-
-  require spread.is_under_way(spread.job), last_rows.size == spread.history.size
-  require every block, hops in spread.history {
-    hops.size == 0 or last_rows[block] == hops[hops.size - 1]
-  }
-
-  claim spread.news.size == spread.job.graph.node_count()
-    and spread.news.size <= last_rows.size * size
-  claim every block, list in last_rows {
-    every node in block * size..min(block * size + size, spread.news.size) {
-      spread.news[node].start == 0 or not list.is_empty()
-    }
-  } by {
-    knows_block(spread, block)
-    knows_standing(spread, node)
-  }
-}
-
 proof fn sleeper_is_still(spread: Spread, departures: Links, is_awake: [Bool], node: Int) {
   spec job = spread.job
 
@@ -836,7 +816,6 @@ proof fn sleeper_is_still(spread: Spread, departures: Links, is_awake: [Bool], n
 
   reach = reach_of(job, node)
   others = departures.others[departures.starts[node]..departures.starts[node + 1]]
-  prove are_neighbors(job, node, others)
   prove every other in others {
     spread.hop > 0 and reach_of(job, other).is_still(spread.hop - 1)
   } by {

@@ -112,27 +112,7 @@ proof fn one_more_best_pick(
 
   prove every other in candidates {
     tally.open_gain(graph, radius, is_open, other) == gain(graph, radius, earlier, passes, [other])
-  } by {
-    gains_what_is_open(graph, radius, candidates, earlier, passes, is_open, other)
   }
-
-  prove (found + [pick])[..found.size] == found
-  prove pick.adds == gain(graph, radius, earlier, passes, [pick.node])
-}
-
-proof fn gains_what_is_open(
-  graph: Graph,
-  radius: Int,
-  candidates: [Int],
-  earlier: [Int],
-  passes: fn(Int) -> Bool,
-  is_open: [Bool],
-  candidate: Int,
-) {
-  require are_open(graph, radius, candidates, earlier, passes, is_open), candidates.has(candidate)
-
-  claim tally.open_gain(graph, radius, is_open, candidate)
-    == gain(graph, radius, earlier, passes, [candidate])
 }
 
 proof fn open_ones_pass(is_open: [Bool], passes: fn(Int) -> Bool) {

@@ -586,14 +586,4 @@ proof fn same_tests_agree(
   require every node in 0..study.graph.node_count() { passes(node) == study.test.passes(node) }
 
   claim study.are_best(radius, listed, members, node => study.test.passes(node), all)
-
-  prove picking.is_rare(study.graph, passes)
-    == picking.is_rare(study.graph, node => study.test.passes(node))
-  prove every at in 0..all.size {
-    every other in listed {
-      earlier = members + nodes_of(all[..at])
-      picking.gain(study.graph, radius, earlier, passes, [other])
-        == picking.gain(study.graph, radius, earlier, node => study.test.passes(node), [other])
-    }
-  }
 }

@@ -50,7 +50,6 @@ proof fn slack_lets_all_through(
 
   claim lets_all_through(graph, radius, candidates, slack)
 
-  prove reversed.is_reversed_in(graph)
   prove every candidate in candidates {
     every node: Int {
       if is_within(distance(graph, candidate, node), radius) {
@@ -60,21 +59,6 @@ proof fn slack_lets_all_through(
   } by {
     cover.slack_is_clear(reversed, graph, radius, slack, candidate, node)
   }
-}
-
-proof fn starts_with_nothing(
-  graph: Graph,
-  radius: Int,
-  candidates: [Int],
-  is_counted: [Bool],
-  gains: [Int],
-) {
-  require gains.size == graph.node_count(), is_counted.size == gains.size
-  require every each in is_counted { not each }
-  require every gain in gains { gain == 0 }
-  require every node in candidates { 0 <= node < graph.node_count() }
-
-  claim are_gains(graph, radius, candidates, is_counted, gains)
 }
 
 proof fn toggles_gains(
@@ -98,8 +82,6 @@ proof fn toggles_gains(
   prove every candidate in candidates {
     after[candidate] == open_gain(trip.graph, trip.radius, is_counted, candidate)
   } by {
-    prove (any found in covering { found.node == candidate })
-      == is_within(distance(trip.graph, candidate, node), trip.radius)
     toggles_one(trip.graph, trip.radius, was_counted, node, candidate)
   }
 }
