@@ -82,17 +82,44 @@ proof fn toggles_gains(
   prove every candidate in candidates {
     after[candidate] == open_gain(trip.graph, trip.radius, is_counted, candidate)
   } by {
-    toggles_one(trip.graph, trip.radius, was_counted, node, candidate)
+    toggles_one(trip.graph, trip.radius, was_counted, is_counted, node, candidate)
   }
 }
 
-proof fn toggles_one(graph: Graph, radius: Int, was_counted: [Bool], node: Int, candidate: Int) {
-  require 0 <= node < was_counted.size
+proof fn toggles_one(
+  graph: Graph,
+  radius: Int,
+  was_counted: [Bool],
+  is_counted: [Bool],
+  node: Int,
+  candidate: Int,
+) {
+  require 0 <= node < was_counted.size,
+    is_counted == was_counted.with_item_at(node, not was_counted[node])
 
-  spec is_counted = was_counted.with_item_at(node, not was_counted[node])
   spec change = if was_counted[node] { -1 } else { 1 }
 
   claim open_gain(graph, radius, is_counted, candidate)
       - open_gain(graph, radius, was_counted, candidate)
     == if is_within(distance(graph, candidate, node), radius) { change } else { 0 }
+
+  differ_at_one(
+    was_counted.size,
+    node,
+    other => is_counted.get(other) == true and is_within(distance(graph, candidate, other), radius),
+    other => was_counted.get(other) == true
+      and is_within(distance(graph, candidate, other), radius),
+  )
+}
+
+proof fn differ_at_one(size: Int, node: Int, now: fn(Int) -> Bool, before: fn(Int) -> Bool) {
+  require size >= 0,
+    node >= 0,
+    every other in 0..size { other == node or now(other) == before(other) }
+  decreases size
+
+  claim range_list(0, size).count(now) - range_list(0, size).count(before)
+    == if node < size { Int(now(node)) - Int(before(node)) } else { 0 }
+
+  if size > 0 { differ_at_one(size - 1, node, now, before) }
 }
