@@ -123,13 +123,13 @@ They work on a node's sketch, a group's, and one that `only` has cut down, and t
 | Call | What it gives |
 |-|-|
 | `Graph.directed(node_count, edges)`, `Graph.undirected(…)` | A graph of nodes numbered from 0. Lengths are whole numbers that fit a u32, so scale any that aren't. |
-| `random_ranks(node_count, seed)` | A rank for each node. Any Int is a seed, and always gives the same ranks. A larger node count only adds more. You can supply your own, drawn uniformly and independently from 0 to 1. |
+| `random_ranks(node_count, seed)` | A rank for each node. Any Int is a seed, and always gives the same ranks. A larger node count only adds more. You can supply your own, drawn uniformly and independently from 0 to 1. Ranks that aren't random are used as they are, and spoil the estimates and the sketches' size. |
 | `sketch_all(graph, ranks, k)` | A list with each node's sketch. |
-| `sketch.count_within(radius)` | How many other nodes it can reach at that distance or nearer. |
+| `sketch.count_within(radius)` | How many other nodes it can reach at that distance or nearer. To count those that can reach it, swap the ends of the edges. |
 | `sketch.count_reachable()` | How many it can reach at all. |
 | `sketch.count_within_by(radius, amount_of)`, `sketch.count_reachable_by(amount_of)` | Those counts, when each node counts for its amount. A negative amount is refused, and so is an exact count that's over 2^53. |
 | `sketch.closeness()` | The sum of 1 / distance over those nodes. |
-| `sketch.only(test)` | A sketch that counts just the nodes that pass. Every other call takes it too. |
+| `sketch.only(test)` | A sketch that counts just the nodes that pass, though a path may go through the others. Every other call takes it too. |
 | `sketch.entries` | The nodes that it remembers, each with its distance and the number of nodes that it stands for. |
 | `Distribution.of(sketches)` | The distances from all of those nodes, or from just one. It has `count_within(radius)`, `mean()`, `median()`, `quantile(share)`, and `steps` for a histogram. |
 | `SketchedGraph.new(graph, ranks, k)` | The graph with its sketches. Its `sketches` are those of `sketch_all`. |
