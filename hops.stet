@@ -32,7 +32,7 @@ data Advance {
   costs: Costs = Costs {},
 }
 
-// Roughly how long the hops have taken, and how long search.stet's batches would take to find as
+// Roughly how long the hops have taken, and how long batches would take to find as
 // much. The unit is the time to mark a key, or to OR a plane.
 data Costs { hops: Int = 0, batches: Int = 0 }
 

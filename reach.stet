@@ -9,9 +9,9 @@ import random
 import ./answer
 import ./distribution
 import ./edges
+import ./method
 import ./picking
 import ./ranking { Source, is_lower, turn_of }
-import ./search
 import ./sketch
 import ./sketched
 import ./truth { Job, count_before }
@@ -61,7 +61,7 @@ pub fn sketch_all(graph: Graph, ranks: [F64], k: Int) -> List<Sketch> fails Rank
   if k < 1 { fail KTooSmall { k } }
   ranking.check(ranks, graph.node_count(), k)
   sources = ranking.sources(ranks)
-  sketches = search.sketch_all(graph, sources, k)
+  sketches = method.sketch_all(graph, sources, k)
   proof sketches_keep_the_rules(Job { graph, sources, k }, ranks, sketches)
   sketches
 }

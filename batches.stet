@@ -1,11 +1,11 @@
-// The pruned searches. Each node is searched from once, lowest rank first, and a search stops at
-// any node that already has k + 2 nodes of lower rank at that distance or nearer. Whatever lies
-// behind that node has at least k + 1 others just as near, so nothing is lost by stopping.
+// The pruned searches for any graph. Each node is searched from once, lowest rank first, and a
+// search stops at any node that already has k + 2 nodes of lower rank at that distance or nearer.
+// Whatever lies behind that node has at least k + 1 others just as near, so nothing is lost.
 //
 // The searches run in batches, on all cores, and are only pruned by earlier batches. So they find a
 // few nodes too many, some of them by a long way round. None of those is near enough to be kept.
 
-part proofs/search
+part proofs/batches
 
 import parallel
 import cpu/simd512
@@ -15,7 +15,6 @@ import ./charts { Chart, is_arrangement }
 import ./distance { Distance }
 import ./edges { Graph }
 import ./finds { Block, Find, Report, Span, block_size, finds_in }
-import ./hops
 import ./ranking { Source }
 import ./searcher { Searcher, numbers }
 import ./sketch { Sketch }
@@ -43,31 +42,12 @@ internal fn sketch_all(graph: Graph, sources: [Source], k: Int) -> List<Sketch> 
 
   claim job.are_sketches(result)
 
-  if sketch_by_hops(graph, sources, k) is some(sketches) { return sketches }
-
   // No shortest path has as many edges as the graph has nodes.
   if graph.longest_length() * graph.node_count() < u32.max_value() {
     sketch_in_batches<u32>(graph, sources, k)
   } else {
     sketch_in_batches<u64>(graph, sources, k)
   }
-}
-
-// Gives up if the graph's paths turn out to be long, and does so sooner if cells would be fast.
-fn sketch_by_hops(graph: Graph, sources: [Source], k: Int) -> List<Sketch>? {
-  spec job = Job { graph, sources, k }
-
-  proved require job.is_valid()
-
-  claim if result is some(sketches) { job.are_sketches(sketches) }
-
-  links = try graph.hops()
-  proof hops.departures_are_edges(job, links)
-  if not hops.can_hold(sources.size, k) { return none }
-  var spread = hops.Spread.new(graph, sources, k, proof_only(job))
-  is_done = spread.finish(graph, links, 3)
-    or (in_cells(graph) is none and spread.finish(graph, links, hops.full_tolerance))
-  if is_done { spread.into_sketches(sources, k, graph.longest_length()) } else { none }
 }
 
 fn sketch_in_batches<D: Distance>(graph: Graph, sources: [Source], k: Int) -> List<Sketch> {
@@ -86,6 +66,9 @@ fn sketch_in_batches<D: Distance>(graph: Graph, sources: [Source], k: Int) -> Li
   nodes = List.filled_by(graph.node_count(), node => u32(node))
   sketch_with<D, 1>(graph, nodes, sources, k, graph.mean_length() / max(graph.degree() / 2, 1))
 }
+
+// Whether the searches can handle several nodes at a time. Finding out takes a pass over the graph.
+pub fn can_use_cells(graph: Graph) -> Bool { in_cells(graph) is not none }
 
 // The nodes, cell by cell, if most edges can be kept inside cells. Then, as with roads, a search
 // that reaches one node of a cell reaches most of the others.

@@ -7,53 +7,12 @@ import ./plain
 import ./ranking
 import ./reach { random_ranks }
 
-fn entries_with<D: Distance, n>(
-  world: World,
-  nodes: [u32],
-  ranks: [F64],
-  k: Int,
-  stride: Int,
-) -> List<List<sketch.Entry>> {
-  sketch_with<D, n>(world.graph(), nodes, ranking.sources(ranks), k, stride).map(own => own.entries)
-}
-
-test "any cells, stride and width of distance give the plain version's entries" (seed: u32) {
-  set_time_limit(120s)
-  var rng = random.new(seed)
-  world = model.varied_world(rng.between(1, 60), edit rng)
-  ranks = model.varied_ranks(world.node_count, edit rng)
-  k = rng.between(1, 9)
-  stride = [0, 3, 0xffff_ffff][rng.below(3)]
-  var nodes = List.filled_by(world.node_count, node => u32(node))
-  rng.shuffle(edit nodes)
-
-  expected = plain.entries(world, ranks, k)
-  expect entries_with<u64, 1>(world, nodes, ranks, k, stride) == expected
-  expect entries_with<u64, 16>(world, nodes, ranks, k, stride) == expected
-  if world.edges.all(edge => edge.length <= 1000) {
-    expect entries_with<u32, 1>(world, nodes, ranks, k, stride) == expected
-    expect entries_with<u32, 16>(world, nodes, ranks, k, stride) == expected
-  }
-}
-
 test "distances are right on both sides of the most that 32 bits hold" {
   length: u32 = each(0x3fff_ffff, 0x4000_0000, 0x5555_5555, 0x5555_5556, 0xffff_ffff)
   edges = List.filled_by(3, from => Edge { from, to: from + 1, length })
   sketches = sketch_all(Graph.directed(4, edges), ranking.sources([0.1, 0.2, 0.3, 0.4]), 3)
   expect sketches[0].entries.map(entry => entry.distance)
     == [Int(length), 2 * Int(length), 3 * Int(length)]
-}
-
-test "a batch is cut short when it comes to a part of the graph that nothing prunes" {
-  set_time_limit(120s)
-
-  // Two stars, and every rank in the second is higher than any in the first.
-  edges = List.filled_by(1200, from => Edge { from, to: from / 600 * 600, length: u32(from % 7) })
-  world = World { node_count: 1200, edges, is_directed: false }
-  var rng = random.new(1)
-  ranks = List.filled_by(1200, node => (F64(node / 600) + rng.float()) / 2.0)
-  expect sketch_all(world.graph(), ranking.sources(ranks), 2).map(own => own.entries)
-    == plain.entries(world, ranks, 2)
 }
 
 // Pruned searches follow each edge about (k + 2) × log(n) times, and this allows half a microsecond

@@ -1,4 +1,4 @@
-part of search
+part of batches
 
 spec fn are_at<D: Distance, n>(chart: Chart, blocks: [Block<D, n>], turn: Int) -> Bool {
   blocks.size == chart.size().ceil_div(block_size)
