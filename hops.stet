@@ -24,27 +24,38 @@ data News { start: u32, limit: u32 }
 // One block's rows from one hop, and what it took to make them.
 data Advance {
   rows: List<u32>,
-  found: Size,
-  // The keys in all the rows that it made, whether or not they were new.
-  work: Int,
   // How many edges lead to the nodes that got a row.
   listeners: Int = 0,
-  costs: Costs = Costs {},
+  effort: Effort = Effort {},
 }
 
-// Roughly how long the hops have taken, and how long batches would take to find as
-// much. The unit is the time to mark a key, or to OR a plane.
-data Costs { hops: Int = 0, batches: Int = 0 }
+// What the searches have done. method.stet decides from this whether they should go on.
+pub data Effort {
+  // Each hop looks at every block and every node, even those that sleep.
+  blocks: Int = 0,
+  nodes: Int = 0,
+  // The keys in all the rows that merges made, and how many keys were new to their node.
+  keys: Int = 0,
+  found: Size = 0,
+  // For each key that was new, the edges that lead to its node.
+  edges_to_finds: Int = 0,
+  // The edges whose news was read.
+  news_read: Int = 0,
+  // The time that merges took, in keys marked or planes ORed.
+  merging: Int = 0,
+}
 
-// These were measured. A hop pays for each block and node, and for each edge whose news it reads.
-const block_cost = 256
-const node_cost = 2
-const news_cost = 8
-
-// Batches pay to lay out each edge, for each find, and to follow each edge back from a find.
-const layout_cost = 48
-const find_cost = 192
-const follow_cost = 6
+fn Effort.add_all(edit self, advances: [Advance]) {
+  for Advance { effort, .. } in advances {
+    @blocks += effort.blocks
+    @nodes += effort.nodes
+    @keys += effort.keys
+    @found += effort.found
+    @edges_to_finds += effort.edges_to_finds
+    @news_read += effort.news_read
+    @merging += effort.merging
+  }
+}
 
 // Waking nodes runs on one core, so it only pays if at most one in this many edges has news.
 const quiet_ratio = 32
@@ -56,7 +67,7 @@ const hoped_growth = 24
 
 type Bits = Int where 0 <= it <= 12
 
-pub type Spread {
+type Spread {
   keep: Int,
   // A block has 2 to this power of nodes.
   block_bits: Bits,
@@ -69,9 +80,7 @@ pub type Spread {
   planes: Size = 0,
   sets: List<Plane>,
   next_sets: List<Plane>,
-  found: Int,
-  work: Int = 0,
-  costs: Costs,
+  effort: Effort,
   // How many edges lead to the nodes that the last hop changed.
   listeners: Int,
   // How many hops the searches have gone.
@@ -79,12 +88,34 @@ pub type Spread {
   job: ProofOnly<Job>,
 }
 
+// Asks `should_go_on` before each hop, and returns none as soon as that says no. It also returns
+// none if the edges aren't all equally long, or the graph is too large.
+internal fn sketch_all(
+  graph: Graph,
+  sources: [Source],
+  k: Int,
+  should_go_on: fn(Effort) -> Bool,
+) -> List<Sketch>? {
+  spec job = Job { graph, sources, k }
+
+  proved require job.is_valid()
+
+  claim if result is some(sketches) { job.are_sketches(sketches) }
+
+  departures = try graph.hops()
+  proof departures_are_edges(job, departures)
+  if not can_hold(sources.size, k) { return none }
+  var spread = Spread.new(graph, sources, k, proof_only(job))
+  if not spread.finish(graph, departures, should_go_on) { return none }
+  spread.into_sketches(sources, k, graph.longest_length())
+}
+
 // Whether every key, and every position in a block's rows, fits in 32 bits.
-pub fn can_hold(node_count: Size, k: Int) -> Bool {
+fn can_hold(node_count: Size, k: Int) -> Bool {
   node_count < 1 << 31 and min(k, node_count) < 1 << 27
 }
 
-internal fn Spread.new(graph: Graph, sources: [Source], k: Int, job: ProofOnly<Job>) -> Spread {
+fn Spread.new(graph: Graph, sources: [Source], k: Int, job: ProofOnly<Job>) -> Spread {
   require can_hold(sources.size, k)
   proved require counts_hops(job) and identical(sources, job.sources) and k == job.k
 
@@ -113,8 +144,7 @@ internal fn Spread.new(graph: Graph, sources: [Source], k: Int, job: ProofOnly<J
     news,
     next_sets: copy sets,
     sets,
-    found: sources.size,
-    costs: Costs { batches: layout_cost * graph.edge_count() + find_cost * sources.size },
+    effort: Effort { found: sources.size },
     listeners: graph.edge_count(),
     job,
   }
@@ -160,13 +190,13 @@ fn first_rows(keys: [u32]) -> List<u32> {
   list
 }
 
-// The tolerance at which hops may take as long as batches would have, if those had no cells.
-pub const full_tolerance = 12
-
-// Advances until every search has stopped, and returns true. On a graph with long paths, each hop
-// changes little but still costs something, so it returns false once it has done more work than
-// `tolerance` for each node that it found, or has cost more than that tolerance allows.
-internal fn Spread.finish(edit self, graph: Graph, departures: Links, tolerance: Int) -> Bool {
+// Advances until every search has stopped, and returns true, or until it's told not to go on.
+fn Spread.finish(
+  edit self,
+  graph: Graph,
+  departures: Links,
+  should_go_on: fn(Effort) -> Bool,
+) -> Bool {
   spec job = old @job
 
   proved require @is_under_way(@job)
@@ -176,27 +206,23 @@ internal fn Spread.finish(edit self, graph: Graph, departures: Links, tolerance:
   claim if result { @is_done(job) } else { @is_under_way(job) }
 
   var next_news = List.filled(@news.size, News { start: 0, limit: 0 })
-  while @work <= tolerance * @found and full_tolerance * @costs.hops <= tolerance * @costs.batches {
+  while should_go_on(@effort) {
     // Each node's latest row has the lowest turns within so many hops of it.
     invariant @is_under_way(job) and next_news.size == job.size()
 
     // Until rows are mostly full, sets would be no help, and could take more memory than they do.
-    if @planes == 0 and @found > @news.size * @keep { @make_sets() }
+    if @planes == 0 and @effort.found > @news.size * @keep { @make_sets() }
     spec before = self
     advances = @advance_all(graph, departures, edit next_news)
-    found = advances.sum(each_block => each_block.found)
-    if found == 0 {
+    if advances.sum(each_block => each_block.effort.found) == 0 {
       proof nothing_moved(before, self, next_news, advances, departures)
       return true
     }
 
     spec moved = self
     spec made = advances
-    @found += found
-    @work += advances.sum(each_block => each_block.work) + @news.size / 4
+    @effort.add_all(advances)
     @listeners = advances.sum(each_block => each_block.listeners)
-    @costs.hops += advances.sum(each_block => each_block.costs.hops)
-    @costs.batches += advances.sum(each_block => each_block.costs.batches)
     @hop += 1
     swap(edit @news, edit next_news)
     swap(edit @sets, edit @next_sets)
@@ -340,7 +366,7 @@ fn advance_blocks(
   }
 
   was = as_they_are(latest, sets)
-  var advances = List.filled(history.size, Advance { rows: [], found: 0, work: 0 })
+  var advances = List.filled(history.size, Advance { rows: [] })
   parallel.each_index(history.size, block => {
     advances[block] = advance_block(
       last,
@@ -503,8 +529,7 @@ simd fn advance(
   starts = departures.starts[first..=first + news.size]
   others = departures.others[..]
   all_news = last.news
-  var made = Advance { rows: [], found: 0, work: 0 }
-  var cost = block_cost + node_cost * news.size
+  var made = Advance { rows: [], effort: Effort { blocks: 1, nodes: news.size } }
   var merges = List<Merge>(), offers = List<Offer>(), count: Size = 0
   var low_keys = List.filled(min(keep, planes * plane_turns), u32(0))
   spec var stages = List.filled(latest.size, Stage.untouched)
@@ -545,7 +570,7 @@ simd fn advance(
 
     others.prefetch(from + 8 * lanes)
     if own.limit % 2 == 0 and own.limit / 2 <= hoped_growth * planes * plane_turns {
-      cost += (to - from) * planes
+      made.effort.merging += (to - from) * planes
       proof chunk_is_set(sets, place, planes)
       is_moved = merge_sets(
         last,
@@ -577,7 +602,7 @@ simd fn advance(
       }
     }
 
-    cost += (to - from) * news_cost
+    made.effort.news_read += to - from
     (limit, end) = list_offers(last, first + place, own.limit, others, from, to, edit offers, count)
     spec stage: Stage = if end > count { :waiting } else { :moved }
     proof if end == count {
@@ -652,9 +677,9 @@ simd fn advance(
   }
 
   spec last_block = Block { latest, news, sets, made }
-  if made.found > 0 { made.rows.grow_by(lanes, end_mark) }
+  if made.effort.found > 0 { made.rows.grow_by(lanes, end_mark) }
   made.rows.shrink_to_fit()
-  made.costs.hops = cost + merger.cost
+  made.effort.merging += merger.cost
   proof ends_block(now, first, old latest, last_block, stages, made)
   made
 }
@@ -881,17 +906,17 @@ inline fn Advance.add_row(
 
   proof goal_has_turns(reach, hop - 1, keys)
   new_count = keys.count(key => is_new(key))
-  @work += keys.size
+  @effort.keys += keys.size
   if new_count == 0 {
     proof rows.still_row_stays(reach, hop - 1)
     return false
   }
 
   // Most of a block's nodes change, if any does.
-  if @found == 0 { @rows.reserve(4096) }
-  @found += new_count
+  if @effort.found == 0 { @rows.reserve(4096) }
+  @effort.found += new_count
+  @effort.edges_to_finds += new_count * listeners
   @listeners += listeners
-  @costs.batches += new_count * (find_cost + follow_cost * listeners)
   @rows.push(latest.hop)
   @rows.push(latest.start)
   latest = RowId { hop, start: u32(@rows.size) }
@@ -904,12 +929,7 @@ inline fn Advance.add_row(
 }
 
 // `length` is that of every edge.
-internal fn Spread.into_sketches(
-  take self,
-  sources: [Source],
-  k: Int,
-  length: Int,
-) -> List<Sketch> {
+fn Spread.into_sketches(take self, sources: [Source], k: Int, length: Int) -> List<Sketch> {
   proved require @is_done(@job)
     and identical(sources, @job.sources)
     and k == @job.k

@@ -1,6 +1,6 @@
 import random
 import ./edges { Edge }
-import ./model { World, path }
+import ./model { World }
 import ./plain
 import ./ranking
 
@@ -15,8 +15,20 @@ fn expect_entries_by_hops(world: World, ranks: [F64], k: Int, length: Int) {
   graph = world.graph()
   links = graph.hops() else panic("its edges are all equally long")
   sources = ranking.sources(ranks)
-  var spread = Spread.new(graph, sources, k, proof_only(Job { graph, sources, k })), tolerance = 0
-  while not spread.finish(graph, links, tolerance) { tolerance += 1 }
+  var spread = Spread.new(graph, sources, k, proof_only(Job { graph, sources, k }))
+
+  // It pauses after one hop, then after two more, and so on.
+  var hops_per_run = 1
+  loop {
+    var left = hops_per_run
+    is_done = spread.finish(graph, links, _ => {
+      left -= 1
+      left >= 0
+    })
+
+    if is_done { break }
+    hops_per_run += 1
+  }
 
   expect spread.into_sketches(sources, k, length).map(own => own.entries)
     == plain.entries(world, ranks, k)
@@ -45,12 +57,4 @@ test "hops give the plain version's entries, when most nodes sleep while a chain
   chain = List.filled_by(60, from => Edge { from: 599 + from, to: 600 + from })
   world = World { node_count: 660, edges: dense + chain, is_directed: each(true, false) }
   expect_entries_by_hops(world, model.varied_ranks(660, edit rng), 6, 1)
-}
-
-test "hops give up on a long path" {
-  graph = path(2000)
-  links = graph.hops() else panic("its edges are all equally long")
-  sources = ranking.sources(List.filled_by(2000, node => F64(node % 97 + 1) / 97.0))
-  var spread = Spread.new(graph, sources, 4, proof_only(Job { graph, sources, k: 4 }))
-  expect not spread.finish(graph, links, 3)
 }

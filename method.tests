@@ -7,6 +7,25 @@ import ./plain
 import ./ranking
 import ./reach { random_ranks }
 
+test "hops give up on a long path" {
+  graph = model.path(2000)
+  sources = ranking.sources(List.filled_by(2000, node => F64(node % 97 + 1) / 97.0))
+  expect graph.hops() is not none
+  expect hops.sketch_all(graph, sources, 4, effort => Budget.tight.allows(effort, graph)) is none
+}
+
+test "hops that overrun the tight budget get the loose one, unless batches can use cells" {
+  roads = model.grid(12)
+  clique = Graph.directed(20, List.filled_by(400, at => Edge { from: at / 20, to: at % 20 }))
+  middling = Effort { keys: 500, found: 100 }
+  var budget = Budget.tight
+  expect should_go_on(edit budget, Effort { keys: 300, found: 100 }, clique) and budget is :tight
+  expect not should_go_on(edit budget, middling, roads) and budget is :tight
+  expect should_go_on(edit budget, middling, clique) and budget is :loose
+  expect not should_go_on(edit budget, Effort { keys: 1201, found: 100 }, clique)
+  expect not should_go_on(edit budget, Effort { news_read: 5000, found: 100 }, clique)
+}
+
 test "distances are right on both sides of the most that 32 bits hold" {
   length: u32 = each(0x3fff_ffff, 0x4000_0000, 0x5555_5555, 0x5555_5556, 0xffff_ffff)
   edges = List.filled_by(3, from => Edge { from, to: from + 1, length })

@@ -3,7 +3,7 @@
 
 part of hops
 
-pub spec fn are_departures(job: Job, departures: Links) -> Bool {
+spec fn are_departures(job: Job, departures: Links) -> Bool {
   opaque
   departures.is_laid_out(job.size(), false) and every node in 0..job.size() {
     are_neighbors(
@@ -91,7 +91,7 @@ spec fn has_next_row(
     and if news.start == 0 {
       latest == before and reach.is_still(hop)
     } else {
-      made.found > 0
+      made.effort.found > 0
         and latest.hop == hop + 1
         and latest.start == news.start
         and is_link(made.rows, news.start, reach, hop + 1, before)
@@ -99,7 +99,7 @@ spec fn has_next_row(
 }
 
 spec fn Advance.leads_to(self, later: Advance) -> Bool {
-  @rows.is_prefix_of(later.rows) and @found <= later.found
+  @rows.is_prefix_of(later.rows) and @effort.found <= later.effort.found
 }
 
 // The state between hops.
@@ -129,7 +129,7 @@ spec fn Spread.has_node(self, node: Int) -> Bool {
     )
 }
 
-pub spec fn Spread.is_under_way(self, job: Job) -> Bool {
+spec fn Spread.is_under_way(self, job: Job) -> Bool {
   @has_shape(job)
     and @news.size == job.size()
     and @sets.size == @next_sets.size
@@ -141,7 +141,7 @@ pub spec fn Spread.is_under_way(self, job: Job) -> Bool {
     and every node in 0..job.size() { @has_node(node) }
 }
 
-pub spec fn Spread.is_done(self, job: Job) -> Bool {
+spec fn Spread.is_done(self, job: Job) -> Bool {
   @has_shape(job) and every node in 0..job.size() { @is_final_at(node) }
 }
 
@@ -750,7 +750,7 @@ proof fn nothing_moved(
   require before.is_under_way(job),
     before.has_moved(moved, news, advances),
     are_departures(job, departures)
-  require advances.sum(made => made.found) == 0
+  require advances.sum(made => made.effort.found) == 0
 
   claim moved.is_done(job)
 
@@ -1334,7 +1334,7 @@ proof fn takes_own_row(
   }
 }
 
-pub proof fn departures_are_edges(job: Job, links: Links) {
+proof fn departures_are_edges(job: Job, links: Links) {
   require job.is_valid(), job.graph.are_hops(links)
 
   claim counts_hops(job) and are_departures(job, links)
