@@ -506,6 +506,9 @@ data Offer { block: u32, start: u32, node: ProofOnly<u32> = proof_only(0) }
 // A node that has offers, which begin where the last such node's end.
 data Merge { place: Int, limit: u32, end: Int }
 
+// The merges of rows that a block needs, in the order of its nodes, and their offers.
+data Plan { merges: List<Merge>, offers: List<Offer>, stages: ProofOnly<List<Stage>> }
+
 // Takes the block whose first node is `first` one hop farther. It lists the rows that it needs
 // before it reads any, so that they can be prefetched.
 simd fn advance(
@@ -525,111 +528,140 @@ simd fn advance(
   claim now.has_moved(first, old latest, latest, news, sets, result)
 
   simd512.enable()
-  (keep, planes, hop) = (last.keep, last.planes, u32(last.hop + 1))
-  starts = departures.starts[first..=first + news.size]
-  others = departures.others[..]
-  all_news = last.news
+  was = as_they_are(latest, sets)
   var made = Advance { rows: [], effort: Effort { blocks: 1, nodes: news.size } }
-  var merges = List<Merge>(), offers = List<Offer>(), count: Size = 0
-  var low_keys = List.filled(min(keep, planes * plane_turns), u32(0))
-  spec var stages = List.filled(latest.size, Stage.untouched)
   proof starts_block(now, first, history, Block { latest, news, sets, made })
-  for place, own in all_news[first..first + news.size] {
+  plan = plan_merges(last, departures, first, edit made, edit latest, edit news, edit sets)
+  run_merges(last, first, history, plan, edit made, edit latest, edit news, edit sets, was)
+
+  spec merged = Block { latest, news, sets, made }
+  if made.effort.found > 0 { made.rows.grow_by(lanes, end_mark) }
+  made.rows.shrink_to_fit()
+  proof ends_block(now, first, old latest, merged, List.filled(latest.size, Stage.moved), made)
+  made
+}
+
+// Lets each node sleep, or moves it by the sets, or else plans a merge of its neighbors' rows.
+inline fn plan_merges(
+  last: Last,
+  departures: Links,
+  first: Int,
+  edit made: Advance,
+  edit latest: [RowId],
+  edit news: [News],
+  edit sets: [Plane],
+) -> Plan {
+  spec now = last.now()
+  spec untouched = List.filled(latest.size, Stage.untouched)
+
+  proved require last.is_valid() and are_departures(last.job, departures)
+  proved require news.size == latest.size and 0 <= first and first + latest.size <= last.job.size()
+  proved require now.is_at(first, latest, Block { latest, news, sets, made }, untouched)
+
+  claim last.is_plan(first, old latest, Block { latest, news, sets, made }, result)
+
+  (planes, hop) = (last.planes, u32(last.hop + 1))
+  (least_limit, is_awake) = (2 * last.keep, last.is_awake)
+  (starts, others) = (departures.starts[first..=first + news.size], departures.others[..])
+  var merges = List<Merge>(), offers = List<Offer>(), count: Size = 0
+  var low_keys = List.filled(min(last.keep, last.planes * plane_turns), u32(0))
+  spec var stages = untouched
+  for place, own in last.news[first..first + news.size] {
     invariant now.is_at(first, old latest, Block { latest, news, sets, made }, stages)
       and stages.size == latest.size
     invariant every at, stage in stages { (stage is :untouched) == (at >= place) }
     invariant are_waiting(stages, merges) and every merge in merges { merge.place < place }
     invariant count <= offers.size and last.are_merges(first, merges, offers[..count])
-    invariant low_keys.size == min(keep, planes * plane_turns)
+    invariant low_keys.size == min(last.keep, last.planes * plane_turns)
 
     spec node = first + place
     spec before = Block { latest, news, sets, made }
+    spec old_count = count
     proof finds_place(now, first, old latest, before, stages, place)
     proof knows_node(last, departures, node)
+    proof chunk_is_set(sets, place, planes)
     news[place] = News { start: 0, limit: own.limit }
-    (from, to) = (starts[place], starts[place + 1])
 
     // A node that has the lowest ranks of all will never change again, and nor will any other until
-    // a neighbor has news.
-    if own.limit == 2 * keep or last.is_awake.get(first + place) == false {
-      proof if own.limit == 2 * keep { rows.lowest_of_all_is_still(now.reach(node), now.hop) }
+    // a neighbor has news. Beside a long chain nearly all nodes sleep, so this has to stay cheap.
+    if own.limit == least_limit or is_awake.get(first + place) == false {
+      proof if own.limit == least_limit { rows.lowest_of_all_is_still(now.reach(node), now.hop) }
       proof stays_put(now, node, latest[place], news[place], set_of(sets, place, planes), made)
-      proof one_more_place(
-        now,
-        first,
-        old latest,
-        before,
-        Block { latest, news, sets, made },
-        stages,
-        place,
-        :moved,
-      )
-      spec stages = stages.with_item_at(place, :moved)
-      continue
-    }
-
-    others.prefetch(from + 8 * lanes)
-    if own.limit % 2 == 0 and own.limit / 2 <= hoped_growth * planes * plane_turns {
-      made.effort.merging += (to - from) * planes
-      proof chunk_is_set(sets, place, planes)
-      is_moved = merge_sets(
-        last,
-        first + place,
-        others[from..],
-        to - from,
-        hop,
-        edit low_keys,
-        edit made,
-        edit latest[place],
-        edit news[place],
-        edit sets.chunk(place, planes),
-      )
-      proof chunk_is_set(sets, place, planes)
-      proof others_are_alone(before.sets, sets, place, planes)
-      if is_moved {
-        proof one_more_place(
-          now,
-          first,
-          old latest,
-          before,
-          Block { latest, news, sets, made },
-          stages,
-          place,
-          :moved,
+    } else {
+      (from, to) = (starts[place], starts[place + 1])
+      others.prefetch(from + 8 * lanes)
+      is_moved = are_sets_worth_trying(own.limit, planes)
+        and merge_sets(
+          last,
+          first + place,
+          others[from..],
+          to - from,
+          hop,
+          edit low_keys,
+          edit made,
+          edit latest[place],
+          edit news[place],
+          edit sets.chunk(place, planes),
         )
-        spec stages = stages.with_item_at(place, :moved)
-        continue
+      proof chunk_is_set(sets, place, planes)
+      if not is_moved {
+        made.effort.news_read += to - from
+        (limit, end) =
+          list_offers(last, first + place, own.limit, others, from, to, edit offers, count)
+        if end > count { merges.push(Merge { place, limit, end }) }
+        proof if end == count {
+          stays_put(now, node, latest[place], news[place], set_of(sets, place, planes), made)
+        }
+
+        count = end
       }
     }
 
-    made.effort.news_read += to - from
-    (limit, end) = list_offers(last, first + place, own.limit, others, from, to, edit offers, count)
-    spec stage: Stage = if end > count { :waiting } else { :moved }
-    proof if end == count {
-      stays_put(now, node, latest[place], news[place], set_of(sets, place, planes), made)
-    }
-
-    proof one_more_place(
-      now,
-      first,
-      old latest,
-      before,
-      Block { latest, news, sets, made },
-      stages,
-      place,
-      stage,
-    )
+    spec stage: Stage = if count > old_count { :waiting } else { :moved }
+    spec after = Block { latest, news, sets, made }
+    proof others_are_alone(before.sets, sets, place, planes)
+    proof one_more_place(now, first, old latest, before, after, stages, place, stage)
     spec stages = stages.with_item_at(place, stage)
-    if end > count { merges.push(Merge { place, limit, end }) }
-
-    count = end
   }
 
-  var merger = Merger.new(keep), done: Size = 0
+  Plan { merges, offers, stages: proof_only(stages) }
+}
+
+// Whether a node's row is full, and its limit may well come within the sets on this hop.
+inline fn are_sets_worth_trying(limit: u32, planes: Size) -> Bool {
+  limit % 2 == 0 and limit / 2 <= hoped_growth * planes * plane_turns
+}
+
+// Moves the nodes that were left waiting. `was` has the lists from before the hop.
+inline fn run_merges(
+  last: Last,
+  first: Int,
+  history: [List<u32>],
+  plan: Plan,
+  edit made: Advance,
+  edit latest: [RowId],
+  edit news: [News],
+  edit sets: [Plane],
+  was: ProofOnly<Lists>,
+) {
+  spec now = last.now()
+  spec all_moved = List.filled(latest.size, Stage.moved)
+
+  proved require last.is_valid() and now.is_ready(first, history, was.latest, was.sets)
+  proved require last.is_plan(first, was.latest, Block { latest, news, sets, made }, plan)
+
+  claim now.is_at(first, was.latest, Block { latest, news, sets, made }, all_moved)
+
+  (planes, hop) = (last.planes, u32(last.hop + 1))
+  (merges, offers) = (plan.merges[..], plan.offers[..])
+  var merger = Merger.new(last.keep), done: Size = 0
+  spec var stages: List<Stage> = plan.stages
   for number, Merge { place, limit, end } in merges {
+    invariant now.is_at(first, was.latest, Block { latest, news, sets, made }, stages)
+      and stages.size == latest.size
     invariant (every stage in stages { stage is not :untouched })
       and are_waiting(stages, merges[number..])
-    invariant merger.is_idle(keep) and done == start_of(merges, number)
+    invariant merger.is_idle(last.keep) and done == start_of(merges, number)
 
     if merges.get(number + 3) is some(coming) {
       prefetch_row(history[latest[coming.place].hop], latest[coming.place].start)
@@ -637,7 +669,8 @@ simd fn advance(
 
     spec before = Block { latest, news, sets, made }
     proof first_is_waiting(stages, merges, number)
-    proof finds_place(now, first, old latest, before, stages, place)
+    proof finds_place(now, first, was.latest, before, stages, place)
+    own = latest[place]
     size = merge_rows(
       last,
       first + place,
@@ -645,43 +678,31 @@ simd fn advance(
       done,
       end,
       limit,
-      history[latest[place].hop],
-      latest[place].start,
+      history[own.hop],
+      own.start,
       edit merger,
     )
     done = end
-    keys = merger.keys[..size]
     settle(
       last,
       first + place,
-      keys,
+      merger.keys[..size],
       hop,
       edit made,
       edit latest[place],
       edit news[place],
       edit sets.chunk(place, planes),
     )
+
+    spec after = Block { latest, news, sets, made }
     proof chunk_is_set(sets, place, planes)
     proof others_are_alone(before.sets, sets, place, planes)
-    proof one_more_place(
-      now,
-      first,
-      old latest,
-      before,
-      Block { latest, news, sets, made },
-      stages,
-      place,
-      :moved,
-    )
+    proof one_more_place(now, first, was.latest, before, after, stages, place, :moved)
     spec stages = stages.with_item_at(place, :moved)
   }
 
-  spec last_block = Block { latest, news, sets, made }
-  if made.effort.found > 0 { made.rows.grow_by(lanes, end_mark) }
-  made.rows.shrink_to_fit()
+  prove stages == all_moved
   made.effort.merging += merger.cost
-  proof ends_block(now, first, old latest, last_block, stages, made)
-  made
 }
 
 // Makes a node's next row from the sets, and returns false if they have too few turns for that.
@@ -715,6 +736,7 @@ inline fn merge_sets(
 
   spec union = Union { own: set, set: now.set(node), sets: now.sets, others: linked[..degree] }
   proof knows_union(last, node, union)
+  made.effort.merging += degree * last.planes
   is_full = lows.merge(last.sets, node, linked, degree, edit set, edit keys)
   proof set_has_grown(now, node, union, set)
   if not is_full { return false }

@@ -1249,6 +1249,18 @@ spec fn are_waiting(stages: [Stage], merges: [Merge]) -> Bool {
     }
 }
 
+// Whether each of a block's nodes has moved, or waits for one of the plan's merges.
+spec fn Last.is_plan(self, first: Int, before: [RowId], block: Block, plan: Plan) -> Bool {
+  end = start_of(plan.merges, plan.merges.size)
+  @now().is_at(first, before, block, plan.stages)
+    and plan.stages.size == block.latest.size
+    and block.news.size == block.latest.size
+    and (every stage in plan.stages { stage is not :untouched })
+    and are_waiting(plan.stages, plan.merges)
+    and 0 <= end <= plan.offers.size
+    and @are_merges(first, plan.merges, plan.offers[..end])
+}
+
 proof fn first_is_waiting(stages: [Stage], merges: [Merge], number: Int) {
   require 0 <= number < merges.size, are_waiting(stages, merges[number..])
 
