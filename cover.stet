@@ -106,6 +106,16 @@ internal fn Cover.tighten(edit self, edit explorer: Explorer) {
   @limits = slack
 }
 
+// Tightening may search the whole graph, so it waits until other searches have cost as much.
+// `tightened_at` is the explorer's work when it was last done.
+internal fn Cover.tighten_if_due(edit self, edit tightened_at: Int, edit explorer: Explorer) {
+  claim @is_for(old @graph, old @radius) and @is_open == old @is_open
+
+  if explorer.work - tightened_at <= @graph.node_count() + @graph.edge_count() { return }
+  @tighten(edit explorer)
+  tightened_at = explorer.work
+}
+
 internal fn Cover.open_nodes(self) -> List<Int> {
   claim every node, is_open in @is_open { result.has(node) == is_open }
 

@@ -1,19 +1,14 @@
-// Picks a group one node at a time. The chooser or the tally only proposes each node. What it adds,
-// and whether anything is left to add, come from the cover.
+// Picks a group one node at a time. The strategy only proposes each node. What it adds, and whether
+// anything is left to add, come from the cover.
 
 part proofs/picking
 
-import ./chooser { Chooser }
 import ./cover { Cover, covers }
 import ./edges { Graph }
 import ./explorer { Explorer }
 import ./sketch { Sketch }
-import ./tally { Tally }
-
-// With no more passing nodes than this, a search from each is affordable, and picks are the best.
-const max_passing_for_tally = 500
-
-type Method = tally(Tally) | shortlist(Chooser)
+import ./strategy { Strategy }
+import ./tally
 
 // A node, and the true number of nodes worth covering that it covers and nothing before it did.
 pub data Pick { node: Int, adds: Int }
@@ -44,17 +39,19 @@ internal fn picks(
 
   var explorer = Explorer.new(graph.node_count())
   var cover = Cover.new(graph, reversed, radius, candidates, passes, edit explorer)
-  are_few = cover.open_count <= max_passing_for_tally and do_few_pass(graph, passes)
-  proof open_ones_pass(cover.is_open, passes)
+  are_few = strategy.do_few_pass(graph, cover, passes)
   _ = cover.add(members, edit explorer)
-
-  var method: Method = if are_few {
-    :tally(Tally.new(graph, reversed, radius, candidates, edit explorer))
-  } else {
-    :shortlist(
-      Chooser.new(graph, reversed, sketches, ranks, radius, candidates, cover, edit explorer)
-    )
-  }
+  var proposer = Strategy.new(
+    are_few,
+    graph,
+    reversed,
+    sketches,
+    ranks,
+    radius,
+    candidates,
+    cover,
+    edit explorer,
+  )
 
   var found = List<Pick>(), tightened_at = explorer.work
   while found.size < count and cover.open_count > 0 {
@@ -63,29 +60,15 @@ internal fn picks(
     invariant are_true_picks(graph, radius, members, passes, found)
     invariant every pick in found { pick.adds > 0 and candidates.has(pick.node) }
     invariant if is_rare(graph, passes) {
-      method is :tally(own)
-        and own.is_for(graph, radius, candidates)
+      proposer.is_tally_for(graph, radius, candidates)
         and are_best_picks(graph, radius, candidates, members, passes, found)
     }
 
-    // Tightening may search the whole graph, so it waits until other searches have cost as much.
-    if explorer.work - tightened_at > graph.node_count() + graph.edge_count() {
-      cover.tighten(edit explorer)
-      tightened_at = explorer.work
-    }
-
-    node = match edit method {
-      :tally(own) => own.choose(cover.is_open, edit explorer)
-      :shortlist(own) => own.choose(cover, edit explorer)
-    }
-
+    cover.tighten_if_due(edit tightened_at, edit explorer)
+    node = proposer.propose(cover, edit explorer)
     spec was_open = cover.is_open
     pick = Pick { node, adds: cover.add([node], edit explorer) }
-    is_candidate = candidates.get(candidates.partition_point(other => other < node)) == node
-    if pick.adds <= 0 or not is_candidate {
-      panic("the chooser gives a candidate that adds something")
-    }
-
+    check(pick, candidates)
     proof one_more_pick(
       graph, radius, candidates, members, passes, found, pick, was_open, cover.is_open,
     )
@@ -99,19 +82,13 @@ internal fn picks(
   found
 }
 
-// It counts those that no candidate covers as well.
-fn do_few_pass(graph: Graph, passes: fn(Int) -> Bool) -> Bool {
-  claim result == is_rare(graph, passes)
+// That either strategy keeps to this isn't proved, so the claims rest on checking it.
+fn check(pick: Pick, candidates: [Int]) {
+  claim pick.adds > 0 and candidates.has(pick.node)
 
-  var count = 0
-  for node in 0..graph.node_count() {
-    invariant count == range_list(0, node).count(other => passes(other)) and count <= 500
-
-    count += Int(passes(node))
-    if count > max_passing_for_tally { return false }
-  }
-
-  true
+  at = candidates.partition_point(other => other < pick.node)
+  if candidates.get(at) != pick.node { panic("each pick is a candidate") }
+  if pick.adds <= 0 { panic("each pick adds something") }
 }
 
 // The claims above are written in terms of these definitions.

@@ -4,16 +4,16 @@
 
 part proofs/tally
 
-import ./cover { Cover }
+import ./cover
 import ./edges { Graph }
 import ./explorer { Explorer, Found, Trip, is_clear }
 import ./truth { is_within }
 import ./walks { distance }
 
 pub type Tally {
-  graph: read Graph,
-  radius: Int,
-  candidates: [Int],
+  pub readonly graph: read Graph,
+  pub readonly radius: Int,
+  pub readonly candidates: [Int],
   // These keep a search back from a node to the paths that lead from a candidate.
   limits: List<Int>,
   // The nodes that were open at the last choice, and how many of them each candidate covers.

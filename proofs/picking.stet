@@ -114,13 +114,3 @@ proof fn one_more_best_pick(
     tally.open_gain(graph, radius, is_open, other) == gain(graph, radius, earlier, passes, [other])
   }
 }
-
-proof fn open_ones_pass(is_open: [Bool], passes: fn(Int) -> Bool) {
-  require every node, each in is_open {
-    if each { passes(node) }
-  }
-
-  claim is_open.count(each => each) <= range_list(0, is_open.size).count(node => passes(node))
-
-  if not is_open.is_empty() { open_ones_pass(is_open[..is_open.size - 1], passes) }
-}

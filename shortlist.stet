@@ -21,7 +21,7 @@ const joining_by_sample = 8
 // grows, so it's only worked out again when it's the highest.
 data Bid { gain: F64, node: Int }
 
-pub type Chooser {
+pub type Shortlist {
   graph: read Graph,
   sketches: [Sketch],
   radius: Int,
@@ -36,7 +36,7 @@ pub type Chooser {
   limits: List<Int>,
 }
 
-internal fn Chooser.new(
+internal fn Shortlist.new(
   graph: Graph,
   reversed: Graph,
   sketches: [Sketch],
@@ -45,7 +45,7 @@ internal fn Chooser.new(
   candidates: [Int],
   cover: Cover,
   edit explorer: Explorer,
-) -> Chooser {
+) -> Shortlist {
   from graph, sketches
 
   var exact = List<Bid>(), estimated = List<Bid>(), is_waiting = List.filled(sketches.size, false)
@@ -59,7 +59,7 @@ internal fn Chooser.new(
   var to_sample = Deque<Int>()
   for node in cover.open_nodes().sorted_by(node => -ranks[node]) { to_sample.push_back(node) }
 
-  Chooser {
+  Shortlist {
     graph,
     limits: explorer.slack(reversed, estimated.map(bid => bid.node), radius),
     sketches,
@@ -74,7 +74,7 @@ internal fn Chooser.new(
 
 // Returns a candidate that covers an open node. There has to be an open node, and each has to have
 // a candidate that covers it. So the sample always leaves a contender that gains something.
-internal fn Chooser.choose(edit self, cover: Cover, edit explorer: Explorer) -> Int {
+internal fn Shortlist.choose(edit self, cover: Cover, edit explorer: Explorer) -> Int {
   if @waiting_count > 0 {
     @join_by_sketch(cover)
     @join_by_sample(cover, edit explorer)
@@ -88,7 +88,7 @@ internal fn Chooser.choose(edit self, cover: Cover, edit explorer: Explorer) -> 
   }) else panic("some contender covers an open node")
 }
 
-fn Chooser.join_by_sketch(edit self, cover: Cover) {
+fn Shortlist.join_by_sketch(edit self, cover: Cover) {
   (sketches, radius) = (@sketches, @radius)
   for _ in 0..joining_by_sketch {
     best = take_best(edit @estimates, node => sketched_gain(sketches, node, radius, cover.is_open))
@@ -96,7 +96,7 @@ fn Chooser.join_by_sketch(edit self, cover: Cover) {
   }
 }
 
-fn Chooser.join_by_sample(edit self, cover: Cover, edit explorer: Explorer) {
+fn Shortlist.join_by_sample(edit self, cover: Cover, edit explorer: Explorer) {
   var sample = List<Int>(), hits = Map<Int, Int>()
   while sample.size < sample_size and @to_sample.pop_front() is some(node) {
     if cover.is_open[node] { sample.push(node) }
@@ -119,7 +119,7 @@ fn Chooser.join_by_sample(edit self, cover: Cover, edit explorer: Explorer) {
   for _ in 0..joining_by_sample { @join(best.pop(is_better)?.node else return, cover) }
 }
 
-fn Chooser.join(edit self, node: Int, cover: Cover) {
+fn Shortlist.join(edit self, node: Int, cover: Cover) {
   if not @is_waiting[node] { return }
   @is_waiting[node] = false
   @waiting_count -= 1
