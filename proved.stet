@@ -78,20 +78,22 @@ pub data Study { graph: Graph, ranks: List<F64>, k: Int, test: Test }
 fn Study.sketches(self, owners: [Size]) -> List<Sketch> {
   claim succeeds == (@k >= 1 and ranking.are_usable(@ranks, @graph.node_count(), @k))
   claim if succeeds {
-    result.size == owners.size and every at, own in result { @is_answered_by(owners[at], own) }
+    result.size == owners.size
+      and every at, own in result { @is_answered_by(:node(owners[at]), own) }
   }
 
   all = sketch_all(@graph, @ranks, @k)
   var chosen = List<Sketch>()
   for at, owner in owners {
-    invariant chosen.size == at and every done, own in chosen { @is_answered_by(owners[done], own) }
+    invariant chosen.size == at
+      and every done, own in chosen { @is_answered_by(:node(owners[done]), own) }
 
     own = match @test {
       :everyone => all[owner]
       :only(passes) => all[owner].only(node => passes.get(node) == true)
     }
 
-    proof sketch_answers(self, owner, all[owner], own)
+    proof sketch_answers(self, :node(owner), all[owner], own)
     chosen.push(own)
   }
 
@@ -104,7 +106,7 @@ pub fn Study.count(self, owner: Size, radius: Int) -> Answer<F64> {
   claim if succeeds and result is :exact(count) { count == F64(@passing(owner, radius).size) }
 
   sketches = @sketches([owner])
-  proof counts_right(self, owner, sketches[0], radius)
+  proof counts_right(self, :node(owner), sketches[0], radius)
   sketches[0].count_within(radius)
 }
 
@@ -113,7 +115,7 @@ pub fn Study.count_reachable(self, owner: Size) -> Answer<F64> {
   claim if succeeds and result is :exact(count) { count == F64(@passing(owner, no_path).size) }
 
   sketches = @sketches([owner])
-  proof counts_right(self, owner, sketches[0], no_path)
+  proof counts_right(self, :node(owner), sketches[0], no_path)
   sketches[0].count_reachable()
 }
 
@@ -132,7 +134,7 @@ pub fn Study.count_by(self, owner: Size, radius: Int, amounts: Amounts) -> Answe
   claim if fails AmountError(_) { amounts.may_be_refused(passing, @is_small(owner, radius)) }
 
   sketches = @sketches([owner])
-  proof counts_right(self, owner, sketches[0], radius)
+  proof counts_right(self, :node(owner), sketches[0], radius)
   proof if @is_small(owner, radius) {
     amounts_add_up(sketches[0].entries, radius, passing, amounts)
   }
@@ -148,7 +150,7 @@ pub fn Study.closeness(self, owner: Size) -> Answer<F64> {
   }
 
   sketches = @sketches([owner])
-  proof scores_right(self, owner, sketches[0])
+  proof scores_right(self, :node(owner), sketches[0], @distances(owner, no_path))
   sketches[0].closeness()
 }
 
@@ -214,7 +216,7 @@ pub fn Study.quantile(self, owners: [Size], share: Share) -> Answer<Int?> {
 
 // The calls that a user makes to get a group's sketch.
 fn Study.group_sketch(self, members: [Int]) -> Sketch {
-  claim if succeeds { @is_group_answered_by(members, result) }
+  claim if succeeds { @is_answered_by(:group(members), result) }
 
   whole = SketchedGraph.new(@graph, @ranks, @k).group(members)
   own = match @test {
@@ -222,7 +224,7 @@ fn Study.group_sketch(self, members: [Int]) -> Sketch {
     :only(passes) => whole.only(node => passes.get(node) == true)
   }
 
-  proof group_sketch_answers(self, members, whole, own)
+  proof sketch_answers(self, :group(members), whole, own)
   own
 }
 
@@ -238,7 +240,7 @@ pub fn Study.group_count(self, members: [Int], radius: Int) -> Answer<F64> {
   }
 
   own = @group_sketch(members)
-  proof group_counts_right(self, members, own, radius)
+  proof counts_right(self, :group(members), own, radius)
   own.count_within(radius)
 }
 
@@ -256,7 +258,7 @@ pub fn Study.group_count_by(self, members: [Int], radius: Int, amounts: Amounts)
   claim if fails AmountError(_) { amounts.may_be_refused(passing, is_small) }
 
   own = @group_sketch(members)
-  proof group_counts_right(self, members, own, radius)
+  proof counts_right(self, :group(members), own, radius)
   proof if is_small { amounts_add_up(own.entries, radius, passing, amounts) }
   own.count_within_by(radius, node => amounts.listed.get(node) else amounts.others)
 }
@@ -273,7 +275,7 @@ pub fn Study.group_closeness(self, members: [Int]) -> Answer<F64> {
   }
 
   own = @group_sketch(members)
-  proof group_scores_right(self, members, own)
+  proof scores_right(self, :group(members), own, distances)
   own.closeness()
 }
 

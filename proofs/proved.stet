@@ -6,18 +6,50 @@ proof fn more_entries_weigh_more(entries: [Entry], fewer: Int, more: Int) {
   claim total_weight(entries[..fewer]) <= total_weight(entries[..more])
 }
 
-// Whether a sketch is marked exact within a radius just when it should be, and then has the nodes
-// that pass, once each, at their true distances and with a weight of 1.
-spec fn Study.is_answered_within(self, owner: Int, own: Sketch, radius: Int) -> Bool {
-  opaque
-  (not (own.estimated_from is some(limit) and limit <= radius)) == @is_small(owner, radius)
-    and (not @is_small(owner, radius) or are_just(own.entries, radius, @passing(owner, radius)))
+// What a sketch measures from. The lemmas below cover both, so that each is only proved once.
+spec type Origin = node(Int) | group(List<Int>)
+
+// The nodes that an origin counts within a radius, before any test.
+spec fn Study.within(self, origin: Origin, radius: Int) -> List<Int> {
+  match origin {
+    :node(owner) => neighborhood(@graph, owner, radius)
+    :group(members) => @group(members).within(radius)
+  }
 }
 
-spec fn Study.is_answered_by(self, owner: Int, own: Sketch) -> Bool {
+spec fn Study.counted(self, origin: Origin, radius: Int) -> List<Int> {
+  @within(origin, radius).filter(node => @test.passes(node))
+}
+
+spec fn Study.distance_from(self, origin: Origin, node: Int) -> Int {
+  match origin {
+    :node(owner) => distance(@graph, owner, node)
+    :group(members) => @group(members).distance_to(node)
+  }
+}
+
+// Whether a sketch is marked exact within a radius just when it should be, and then has the nodes
+// that pass, once each and with a weight of 1.
+spec fn Study.is_answered_within(self, origin: Origin, own: Sketch, radius: Int) -> Bool {
   opaque
-  (every entry in own.entries { entry.distance == distance(@graph, owner, entry.node) })
-    and every radius: Int { @is_answered_within(owner, own, radius) }
+  is_small = @within(origin, radius).size <= @k
+  (not (own.estimated_from is some(limit) and limit <= radius)) == is_small
+    and (not is_small or are_just(own.entries, radius, @counted(origin, radius)))
+}
+
+spec fn Study.is_answered_by(self, origin: Origin, own: Sketch) -> Bool {
+  opaque
+  (every entry in own.entries { entry.distance == @distance_from(origin, entry.node) })
+    and every radius: Int { @is_answered_within(origin, own, radius) }
+}
+
+// What `sketch_all` or `group` claims of a sketch.
+spec fn Study.is_sketch_of(self, origin: Origin, whole: Sketch) -> Bool {
+  match origin {
+    :node(owner) =>
+      has_true_distances(@graph, owner, whole) and is_whole_where_exact(@graph, owner, whole, @k)
+    :group(members) => @group(members).is_sketch(whole)
+  }
 }
 
 // Whether the entries within a radius are these nodes, once each, and each has a weight of 1.
@@ -65,22 +97,23 @@ proof fn exact_just_when_small(graph: Graph, owner: Int, own: Sketch, k: Int, ra
   }
 }
 
-proof fn sketch_answers(study: Study, owner: Int, whole: Sketch, own: Sketch) {
-  require study.k >= 1,
-    has_true_distances(study.graph, owner, whole),
-    is_whole_where_exact(study.graph, owner, whole, study.k)
+proof fn sketch_answers(study: Study, origin: Origin, whole: Sketch, own: Sketch) {
+  require study.k >= 1, study.is_sketch_of(origin, whole)
   require own.estimated_from == whole.estimated_from,
     identical(own.entries, whole.entries.filter(entry => study.test.passes(entry.node)))
 
-  claim study.is_answered_by(owner, own)
+  claim study.is_answered_by(origin, own)
 
-  prove every entry in whole.entries { entry.distance == distance(study.graph, owner, entry.node) }
+  prove every entry in whole.entries { entry.distance == study.distance_from(origin, entry.node) }
 
-  prove every radius: Int { study.is_answered_within(owner, own, radius) } by {
-    exact_just_when_small(study.graph, owner, whole, study.k, radius)
-    if study.is_small(owner, radius) {
-      filtered_are_just(whole.entries, radius, neighborhood(study.graph, owner, radius), study.test)
+  prove every radius: Int { study.is_answered_within(origin, own, radius) } by {
+    match origin {
+      :node(owner) => exact_just_when_small(study.graph, owner, whole, study.k, radius)
+      :group(members) => group.exact_just_when_small(study.group(members), whole, radius)
     }
+
+    nodes = study.within(origin, radius)
+    if nodes.size <= study.k { filtered_are_just(whole.entries, radius, nodes, study.test) }
   }
 }
 
@@ -94,46 +127,43 @@ proof fn filtered_are_just(entries: [Entry], radius: Int, nodes: [Int], test: Te
   )
 }
 
-proof fn counts_right(study: Study, owner: Int, own: Sketch, radius: Int) {
-  require study.is_answered_by(owner, own), Int.min_value() <= radius <= no_path
+proof fn counts_right(study: Study, origin: Origin, own: Sketch, radius: Int) {
+  require study.is_answered_by(origin, own), Int.min_value() <= radius <= no_path
 
+  spec is_small = study.within(origin, radius).size <= study.k
+  spec counted = study.counted(origin, radius)
   spec within = own.entries[..end_of_radius(own.entries, radius)]
 
-  claim is_exact_within(own.estimated_from, radius) == study.is_small(owner, radius)
-  claim if study.is_small(owner, radius) {
-    are_just(own.entries, radius, study.passing(owner, radius))
-      and within.size == study.passing(owner, radius).size
-      and total_weight(within) == F64(study.passing(owner, radius).size)
+  claim is_exact_within(own.estimated_from, radius) == is_small
+  claim if is_small {
+    are_just(own.entries, radius, counted)
+      and within.size == counted.size
+      and total_weight(within) == F64(counted.size)
   }
 
-  prove study.is_answered_within(owner, own, radius)
-  if study.is_small(owner, radius) {
-    ones_count_the_nodes(own.entries, radius, study.passing(owner, radius))
-  }
+  prove study.is_answered_within(origin, own, radius)
+  if is_small { ones_count_the_nodes(own.entries, radius, counted) }
 }
 
-proof fn scores_right(study: Study, owner: Int, own: Sketch) {
-  require study.is_answered_by(owner, own)
+proof fn scores_right(study: Study, origin: Origin, own: Sketch, true_distances: [Int]) {
+  spec counted = study.counted(origin, no_path)
 
-  spec true_distances = study.distances(owner, no_path)
+  require study.is_answered_by(origin, own)
+  require true_distances == counted.map(node => study.distance_from(origin, node))
 
-  claim (own.estimated_from is none) == study.is_small(owner, no_path)
+  claim (own.estimated_from is none) == (study.within(origin, no_path).size <= study.k)
   claim if own.estimated_from is none {
     identical(total_closeness(own.entries), harmonic_sum(true_distances.sorted()))
   }
 
-  counts_right(study, owner, own, no_path)
+  counts_right(study, origin, own, no_path)
   if own.estimated_from is none {
     nodes = own.entries.map(entry => Int(entry.node))
     stored = own.entries.map(entry => entry.distance)
-    unfold study.is_answered_by(owner, own)
-    same_members_are_a_permutation(nodes, study.passing(owner, no_path))
-    permutation_map(
-      nodes,
-      study.passing(owner, no_path),
-      node => distance(study.graph, owner, node),
-    )
-    prove stored == nodes.map(node => distance(study.graph, owner, node))
+    unfold study.is_answered_by(origin, own)
+    same_members_are_a_permutation(nodes, counted)
+    permutation_map(nodes, counted, node => study.distance_from(origin, node))
+    prove stored == nodes.map(node => study.distance_from(origin, node))
     prove stored == true_distances.sorted()
     ones_are_harmonic(own.entries)
   }
@@ -185,7 +215,8 @@ proof fn adding_one_is_exact(count: u32) { claim F64(count) + 1.0 == F64(Int(cou
 // Distributions.
 
 spec fn Study.are_answered_by(self, owners: [Size], sketches: [Sketch]) -> Bool {
-  sketches.size == owners.size and every at, own in sketches { @is_answered_by(owners[at], own) }
+  sketches.size == owners.size
+    and every at, own in sketches { @is_answered_by(:node(owners[at]), own) }
 }
 
 spec fn Study.is_summed_by(self, owners: [Size], sketches: [Sketch], all: Distribution) -> Bool {
@@ -221,7 +252,7 @@ proof fn units_are_pairs(study: Study, owners: [Size], sketches: [Sketch], radiu
   if not owners.is_empty() {
     last = owners.size - 1
     units_are_pairs(study, owners[..last], sketches[..last], radius)
-    counts_right(study, owners[last], sketches[last], radius)
+    counts_right(study, :node(owners[last]), sketches[last], radius)
     ones_are_units(sketches[last].entries, radius, end_of_radius(sketches[last].entries, radius))
   }
 }
@@ -245,7 +276,7 @@ proof fn counts_pairs_right(
   prove every at, own in sketches {
     is_exact_within(own.estimated_from, radius) == study.is_small(owners[at], radius)
   } by {
-    counts_right(study, owners[at], own, radius)
+    counts_right(study, :node(owners[at]), own, radius)
   }
 
   if study.are_small(owners, radius) and pairs <= most_pairs {
@@ -365,74 +396,6 @@ proof fn has_true_quantile(
   prove identical(distribution.pairs_before(all.steps, at + 1), F64(study.pairs(owners, radius)))
   prove at == 0
     or identical(distribution.pairs_before(all.steps, at), F64(study.pairs(owners, radius - 1)))
-}
-
-// Groups.
-
-spec fn Study.is_group_answered_within(self, members: [Int], own: Sketch, radius: Int) -> Bool {
-  opaque
-  is_small = @group(members).within(radius).size <= @k
-  (not (own.estimated_from is some(limit) and limit <= radius)) == is_small
-    and (not is_small or are_just(own.entries, radius, @group_passing(members, radius)))
-}
-
-spec fn Study.is_group_answered_by(self, members: [Int], own: Sketch) -> Bool {
-  opaque
-  (every entry in own.entries { entry.distance == @group(members).distance_to(entry.node) })
-    and every radius: Int { @is_group_answered_within(members, own, radius) }
-}
-
-proof fn group_sketch_answers(study: Study, members: [Int], whole: Sketch, own: Sketch) {
-  require study.k >= 1, study.group(members).is_sketch(whole)
-  require own.estimated_from == whole.estimated_from,
-    identical(own.entries, whole.entries.filter(entry => study.test.passes(entry.node)))
-
-  claim study.is_group_answered_by(members, own)
-
-  prove every radius: Int { study.is_group_answered_within(members, own, radius) } by {
-    group.exact_just_when_small(study.group(members), whole, radius)
-    nodes = study.group(members).within(radius)
-    if nodes.size <= study.k { filtered_are_just(whole.entries, radius, nodes, study.test) }
-  }
-}
-
-proof fn group_counts_right(study: Study, members: [Int], own: Sketch, radius: Int) {
-  require study.is_group_answered_by(members, own), Int.min_value() <= radius <= no_path
-
-  spec is_small = study.group(members).within(radius).size <= study.k
-  spec passing = study.group_passing(members, radius)
-
-  claim is_exact_within(own.estimated_from, radius) == is_small
-  claim if is_small {
-    are_just(own.entries, radius, passing)
-      and total_weight(own.entries[..end_of_radius(own.entries, radius)]) == F64(passing.size)
-  }
-
-  if is_small { ones_count_the_nodes(own.entries, radius, passing) }
-}
-
-proof fn group_scores_right(study: Study, members: [Int], own: Sketch) {
-  require study.is_group_answered_by(members, own)
-
-  spec passing = study.group_passing(members, no_path)
-  spec true_distances = passing.map(node => study.group(members).distance_to(node))
-
-  claim (own.estimated_from is none) == (study.group(members).within(no_path).size <= study.k)
-  claim if own.estimated_from is none {
-    identical(total_closeness(own.entries), harmonic_sum(true_distances.sorted()))
-  }
-
-  group_counts_right(study, members, own, no_path)
-  if own.estimated_from is none {
-    nodes = own.entries.map(entry => Int(entry.node))
-    stored = own.entries.map(entry => entry.distance)
-    unfold study.is_group_answered_by(members, own)
-    same_members_are_a_permutation(nodes, passing)
-    permutation_map(nodes, passing, node => study.group(members).distance_to(node))
-    prove stored == nodes.map(node => study.group(members).distance_to(node))
-    prove stored == true_distances.sorted()
-    ones_are_harmonic(own.entries)
-  }
 }
 
 // Amounts.
