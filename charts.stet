@@ -90,12 +90,6 @@ pub proof fn has_one_slot(chart: Chart, node: Int) {
   pigeonhole_in_range(chart.nodes, one => Int(one), 0, chart.size())
 }
 
-pub proof fn has_one_node(chart: Chart, slot: Int) {
-  require chart.is_valid(), 0 <= slot < chart.size()
-
-  claim chart.nodes[slot] < chart.size() and chart.slot_of(chart.nodes[slot]) == slot
-}
-
 pub proof fn distance_fits(chart: Chart, from: Int, to: Int) {
   require chart.is_valid(), 0 <= from < chart.size(), distance(chart.job.graph, from, to) < no_path
 

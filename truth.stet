@@ -134,13 +134,6 @@ pub spec fn Job.are_sketches(self, sketches: [Sketch]) -> Bool {
   sketches.size == @size() and every owner, own in sketches { @is_sketch(owner, own) }
 }
 
-pub proof fn count_steps(distances: [Int], turn: Int, radius: Int) {
-  require 0 <= turn < distances.size
-
-  claim count_before(distances, turn + 1, radius)
-    == count_before(distances, turn, radius) + Int(is_within(distances[turn], radius))
-}
-
 // A later turn or a larger radius has no fewer, and more if it takes in the earlier turn itself.
 pub proof fn count_grows(distances: [Int], turn: Int, radius: Int, later: Int, larger: Int) {
   require 0 <= turn <= later, radius <= larger
@@ -171,12 +164,6 @@ pub proof fn has_one_turn(job: Job, node: Int) {
 
   claim own < job.size() and job.distances_from(node)[own] == 0
   claim every turn, source in job.sources { (source.node == node) == (turn == own) }
-}
-
-pub proof fn has_one_node(job: Job, turn: Int) {
-  require job.is_valid(), 0 <= turn < job.size()
-
-  claim job.sources[turn].node < job.size() and turn_of(job.sources, job.sources[turn].node) == turn
 }
 
 pub proof fn counts_without_owner(job: Job, owner: Int, turn: Int, radius: Int) {

@@ -117,10 +117,3 @@ pub proof fn arrives_at_its_end(graph: Graph, node: Int) {
     }
   }
 }
-
-pub proof fn edge_fits(graph: Graph, edge: Edge) {
-  require graph.has_link(edge)
-
-  claim 0 <= edge.from < graph.node_count() and 0 <= edge.to < graph.node_count()
-  claim edge.length >= graph.shortest_length()
-}

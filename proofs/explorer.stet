@@ -188,12 +188,6 @@ proof fn finds_all(trip: Trip, distances: [Int], entered: [u32], waiting: Fronti
   }
 }
 
-pub proof fn radius_is_no_limit(graph: Graph, limits: [Int], radius: Int, from: Int, start: Int) {
-  require every limit in limits { limit == radius }, distance(graph, from, start) <= radius
-
-  claim is_clear(graph, limits, from, start)
-}
-
 proof fn finds_all_within(trip: Trip, all: [Found]) {
   require trip.finds(all), every limit in trip.limits { limit == trip.radius }
 

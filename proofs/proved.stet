@@ -498,13 +498,7 @@ proof fn adding_is_exact(total: F64, weight: Weight, sum: Int, amount: Int) {
 
   prove F64(weight) * F64(amount) == F64(amount)
 
-  whole_numbers_add_up(sum, amount)
-}
-
-proof fn whole_numbers_add_up(a: Int, b: Int) {
-  require 0 <= a <= 1 << 53, 0 <= b <= 1 << 53, a + b < 1 << 53
-
-  claim F64(a) + F64(b) == F64(a + b)
+  totals.whole_numbers_add_up(sum, amount)
 }
 
 // Picks.

@@ -8,8 +8,8 @@ pub proof fn tallies_add_up(a: F64, a_units: Int, b: F64, b_units: Int) {
   if a_units + b_units <= most_pairs { whole_numbers_add_up(a_units, b_units) }
 }
 
-proof fn whole_numbers_add_up(a: Int, b: Int) {
-  require 0 <= a <= most_pairs, 0 <= b <= most_pairs
+pub proof fn whole_numbers_add_up(a: Int, b: Int) {
+  require 0 <= a <= 1 << 53, 0 <= b <= 1 << 53, a + b < 1 << 53
 
   claim F64(a) + F64(b) == F64(a + b)
 }
