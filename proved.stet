@@ -127,19 +127,37 @@ pub fn Study.count_by(self, owner: Size, radius: Int, amounts: Amounts) -> Answe
   claim if succeeds { (result is :exact(_)) == @is_small(owner, radius) }
   claim if succeeds and result is :exact(count) {
     is_given_exactly(count, amounts.sum_over(passing))
-  } by {
-    cases amounts.sum_over(passing) < 1 << 53
   }
 
   claim if fails AmountError(_) { amounts.may_be_refused(passing, @is_small(owner, radius)) }
 
   sketches = @sketches([owner])
   proof counts_right(self, :node(owner), sketches[0], radius)
-  proof if @is_small(owner, radius) {
-    amounts_add_up(sketches[0].entries, radius, passing, amounts)
-  }
+  count_by_amounts(sketches[0], radius, amounts, proof_only(passing))
+}
 
-  sketches[0].count_within_by(radius, node => amounts.listed.get(node) else amounts.others)
+// The call that a user makes, on a node's sketch or a group's. An exact count is of these nodes.
+fn count_by_amounts(
+  own: Sketch,
+  radius: Int,
+  amounts: Amounts,
+  nodes: ProofOnly<List<Int>>,
+) -> Answer<F64> {
+  spec is_exact = is_exact_within(own.estimated_from, radius)
+  spec within = own.entries[..end_of_radius(own.entries, radius)]
+
+  proved require if is_exact { are_just(own.entries, radius, nodes) }
+
+  claim if succeeds { (result is :exact(_)) == is_exact }
+  claim if succeeds and result is :exact(count) { is_given_exactly(count, amounts.sum_over(nodes)) }
+  claim if fails AmountError(_) { amounts.may_be_refused(nodes, is_exact) }
+
+  proof if is_exact { amounts_add_up(own.entries, radius, nodes, amounts) }
+  prove within.map(entry => amounts.listed.get(entry.node) else amounts.others)
+    == amounts.of_each(within)
+  counted = own.count_within_by(radius, node => amounts.listed.get(node) else amounts.others)
+  proof if counted is :exact(count) { whole_count_is_exact(count, amounts.sum_over(nodes)) }
+  counted
 }
 
 // An exact closeness is what comes of adding 1 / distance over the true distances, nearest first.
@@ -251,16 +269,13 @@ pub fn Study.group_count_by(self, members: [Int], radius: Int, amounts: Amounts)
   claim if succeeds { (result is :exact(_)) == is_small }
   claim if succeeds and result is :exact(count) {
     is_given_exactly(count, amounts.sum_over(passing))
-  } by {
-    cases amounts.sum_over(passing) < 1 << 53
   }
 
   claim if fails AmountError(_) { amounts.may_be_refused(passing, is_small) }
 
   own = @group_sketch(members)
   proof counts_right(self, :group(members), own, radius)
-  proof if is_small { amounts_add_up(own.entries, radius, passing, amounts) }
-  own.count_within_by(radius, node => amounts.listed.get(node) else amounts.others)
+  count_by_amounts(own, radius, amounts, proof_only(passing))
 }
 
 pub fn Study.group_closeness(self, members: [Int]) -> Answer<F64> {

@@ -460,7 +460,7 @@ proof fn amounts_add_up(entries: [Entry], radius: Int, nodes: [Int], amounts: Am
 
   claim amounts.of_each(within).sum() == sum
   claim if none_negative(amounts.of_each(within)) and sum < 1 << 53 {
-    is_given_exactly(amounts.total(within), sum)
+    sum >= 0 and amounts.total(within) == F64(sum)
   }
 
   counted = within.map(entry => Int(entry.node))
@@ -469,6 +469,13 @@ proof fn amounts_add_up(entries: [Entry], radius: Int, nodes: [Int], amounts: Am
   if none_negative(amounts.of_each(within)) and sum < 1 << 53 {
     small_sums_are_exact(within, amounts)
   }
+}
+
+proof fn whole_count_is_exact(count: F64, sum: Int) {
+  require 0 <= sum <= 1 << 53,
+    if sum < 1 << 53 { count == F64(sum) } else { count.to_int() == 1 << 53 }
+
+  claim is_given_exactly(count, sum)
 }
 
 proof fn small_sums_are_exact(entries: [Entry], amounts: Amounts) {
