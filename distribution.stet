@@ -5,7 +5,7 @@ part proofs/distribution
 import parallel
 import ./answer { Answer, is_exact_within, marked }
 import ./sketch { Entry, Sketch }
-import ./totals { Total, are_totals, is_tally, most_pairs, units_at, units_of }
+import ./totals { Total, are_totals, is_exact_total, most_pairs, units_at, units_of }
 
 const sketches_per_part = 1 << 14
 
@@ -150,8 +150,8 @@ pub spec fn units_up_to(entries: [Entry], radius: Int) -> Int {
 
 pub spec fn is_step(step: Step, sketches: [Sketch]) -> Bool {
   step.pairs > 0.0
-    and is_tally(step.pairs, units_at(sketches, step.distance))
-    and is_tally(step.pairs_within, units_within(sketches, step.distance))
+    and is_exact_total(step.pairs, units_at(sketches, step.distance))
+    and is_exact_total(step.pairs_within, units_within(sketches, step.distance))
 }
 
 // Whether there's one step for each distance that has pairs, and it's right where all weights
@@ -161,7 +161,8 @@ pub spec fn are_steps(steps: [Step], sketches: [Sketch]) -> Bool {
   steps.strictly_sorted((a, b) => a.distance < b.distance)
     and (every step in steps { is_step(step, sketches) })
     and every distance: Int {
-      is_tally(0.0, units_at(sketches, distance)) or any step in steps { step.distance == distance }
+      is_exact_total(0.0, units_at(sketches, distance))
+        or any step in steps { step.distance == distance }
     }
 }
 

@@ -70,16 +70,16 @@ internal fn Explorer.search(
     left = radius - visit.distance
 
     // Most of the nodes are often at the rim, and their edges needn't be read.
-    if left < graph.shortest_length() or visit.distance > @distances[visit.cell] { continue }
-    spec edges_in = graph.edges_into(visit.cell)
-    for at, from in graph.arrivals_at(visit.cell) {
+    if left < graph.shortest_length() or visit.distance > @distances[visit.target] { continue }
+    spec edges_in = graph.edges_into(visit.target)
+    for at, from in graph.arrivals_at(visit.target) {
       invariant trip.is_sound(@distances, entered, waiting)
-        and trip.is_closed(@distances, waiting, visit.cell)
-      invariant trip.has_started(@distances, starts) and @distances[visit.cell] == visit.distance
+        and trip.is_closed(@distances, waiting, visit.target)
+      invariant trip.has_started(@distances, starts) and @distances[visit.target] == visit.distance
       invariant every i in 0..at { trip.has_followed(@distances, edges_in[i]) }
 
-      proof follows_edge(trip, @distances, entered, waiting, visit.cell, at)
-      length = graph.length_of(visit.cell, at)
+      proof follows_edge(trip, @distances, entered, waiting, visit.target, at)
+      length = graph.length_of(visit.target, at)
       if length <= left {
         arrive(
           from,
@@ -89,12 +89,12 @@ internal fn Explorer.search(
           edit entered,
           edit waiting,
           proof_only(trip),
-          proof_only(visit.cell),
+          proof_only(visit.target),
         )
       }
     }
 
-    proof ends_visit(trip, @distances, waiting, visit.cell)
+    proof ends_visit(trip, @distances, waiting, visit.target)
   }
 
   found = entered.map(node => Found { node, distance: @distances[node] })
@@ -139,7 +139,7 @@ inline fn arrive(
   if length > limits[node] or length >= distances[node] { return }
   if distances[node] == no_path { entered.push(node) }
   distances[node] = length
-  waiting.push(Visit { distance: length, cell: node })
+  waiting.push(Visit { distance: length, target: node })
 }
 
 // For each node, the most that may come before its way to the nearest start, if the whole is to be

@@ -17,7 +17,7 @@ import ./walks { no_path }
 pub const block_size = 128
 
 // Finds are put in order this many at a time, in one pass over a cell's nearest.
-const group = 4
+const bundle_size = 4
 
 const rows_per_deal = 96
 
@@ -114,15 +114,15 @@ inline fn add_distances<D: Distance, n>(
   claim are_backed(span.chart, span.first, nearest, span.to)
 
   nearest.grow_to(min(nearest.size + finds.size, keep), [D.endless; n])
-  for number in 0..finds.size.ceil_div(group) {
-    insert_distances(edit nearest, finds, number * group, span)
+  for number in 0..finds.size.ceil_div(bundle_size) {
+    insert_distances(edit nearest, finds, number * bundle_size, span)
   }
 
   proof ends_backed(span, finds, nearest)
 }
 
-// Puts the distances of the group that begins at `start` in order among the rows, in each lane, and
-// drops the farthest.
+// Puts the distances of the bundle that begins at `start` in order among the rows, in each lane,
+// and drops the farthest.
 inline fn insert_distances<D: Distance, n>(
   edit rows: [[D; n]],
   finds: [Find<D, n>],
@@ -133,10 +133,10 @@ inline fn insert_distances<D: Distance, n>(
     and span.has(finds)
     and are_backed(span.chart, span.first, rows, span.after(finds, start))
 
-  claim are_backed(span.chart, span.first, rows, span.after(finds, start + group))
+  claim are_backed(span.chart, span.first, rows, span.after(finds, start + bundle_size))
 
-  var moving = [[D.endless; n]; group]
-  for member in 0..group {
+  var moving = [[D.endless; n]; bundle_size]
+  for member in 0..bundle_size {
     if finds.get(start + member) is some(find) { moving[member] = find.distances }
     proof starts_carrying(span, finds, start + member, moving[member])
   }
@@ -147,17 +147,17 @@ inline fn insert_distances<D: Distance, n>(
         span.chart,
         span.first,
         row,
-        span.after(finds, if i < at { start + group } else { start }),
+        span.after(finds, if i < at { start + bundle_size } else { start }),
         i + 1,
       )
     }
 
-    invariant every i in 0..group { span.carries(finds, start + i, moving[i], at + 1) }
+    invariant every i in 0..bundle_size { span.carries(finds, start + i, moving[i], at + 1) }
 
     var here = rows[at]
-    for member in 0..group {
+    for member in 0..bundle_size {
       invariant is_backed(span.chart, span.first, here, span.after(finds, start + member), at + 1)
-      invariant every i in 0..group {
+      invariant every i in 0..bundle_size {
         span.carries(finds, start + i, moving[i], at + 1 + Int(i < member))
       }
 
@@ -289,24 +289,24 @@ simd fn weigh<D: Distance, n>(
   rows.clear()
   blank = Row<D, n> { distances: [D.endless; n], nodes: [0; n] }
   var nearest = List<Row<D, n>>()
-  var edge = Fringe<D, n> { distances: [D.endless; n], weights: [Weight(1.0); n], counts: [0; n] }
-  proof starts_lanes(span, finds, nearest, edge, rows)
-  for number in 0..finds.size.ceil_div(group) {
-    invariant nearest.size == min(min(number * group, finds.size), k)
-    invariant span.are_lanes(finds, number * group, columns(nearest), edge, rows)
+  var fringe = Fringe<D, n> { distances: [D.endless; n], weights: [Weight(1.0); n], counts: [0; n] }
+  proof starts_lanes(span, finds, nearest, fringe, rows)
+  for number in 0..finds.size.ceil_div(bundle_size) {
+    invariant nearest.size == min(min(number * bundle_size, finds.size), k)
+    invariant span.are_lanes(finds, number * bundle_size, columns(nearest), fringe, rows)
 
-    start = number * group
-    sighted = Group.of(finds, start, owners)
+    start = number * bundle_size
+    sighted = Bundle.of(finds, start, owners)
     spec shorter = nearest
-    nearest.grow_to(min(min(start + group, finds.size), k), blank)
-    proof lanes_take_blanks(span, finds, start, shorter, nearest, edge, rows)
+    nearest.grow_to(min(min(start + bundle_size, finds.size), k), blank)
+    proof lanes_take_blanks(span, finds, start, shorter, nearest, fringe, rows)
     spec before = nearest
     pushed = insert(edit nearest, sighted)
-    for member in 0..group {
-      invariant span.are_lanes(finds, start + member, sighted.stages(before, member), edge, rows)
+    for member in 0..bundle_size {
+      invariant span.are_lanes(finds, start + member, sighted.stages(before, member), fringe, rows)
 
-      spec (edge_before, rows_before) = (edge, rows)
-      out = edge.pass(sighted.found[member], pushed[member], sighted.sources[member])
+      spec (fringe_before, rows_before) = (fringe, rows)
+      out = fringe.pass(sighted.found[member], pushed[member], sighted.sources[member])
       rows.push(out)
       proof lanes_take_find(
         span,
@@ -317,35 +317,35 @@ simd fn weigh<D: Distance, n>(
         sighted,
         before,
         pushed[member],
-        edge_before,
-        edge,
+        fringe_before,
+        fringe,
         rows_before,
         out,
       )
     }
   }
 
-  // Nearer than the edge, no node has been left out, so each stands for just itself.
+  // Nearer than the fringe, no node has been left out, so each stands for just itself.
   spec pushed_out = rows
   for at, row in reverse nearest {
-    invariant span.are_finished(nearest, edge, pushed_out, at, rows)
+    invariant span.are_finished(nearest, fringe, pushed_out, at, rows)
 
     spec before = rows
-    var out = Weighed { row, weights: edge.weights }
+    var out = Weighed { row, weights: fringe.weights }
     for lane in 0..n {
-      out.weights[lane] = if row.distances[lane] == edge.distances[lane] {
-        edge.weights[lane]
+      out.weights[lane] = if row.distances[lane] == fringe.distances[lane] {
+        fringe.weights[lane]
       } else {
         1.0
       }
     }
 
     rows.push(out)
-    proof finishes_row(span, nearest, edge, pushed_out, at, before, out)
+    proof finishes_row(span, nearest, fringe, pushed_out, at, before, out)
   }
 
-  proof lanes_are_sketches(span, finds, nearest, edge, pushed_out, rows)
-  edge.counts
+  proof lanes_are_sketches(span, finds, nearest, fringe, pushed_out, rows)
+  fringe.counts
 }
 
 // The distance and the weight of the entries that were pushed out last, and how many finds have
@@ -378,22 +378,23 @@ inline fn Fringe.pass(
 }
 
 // Some finds in a row. A lane's own node is left out, and so are any past the last.
-data Group<D: Distance, n> { found: [[D; n]; group], sources: [Source; group] }
+data Bundle<D: Distance, n> { found: [[D; n]; bundle_size], sources: [Source; bundle_size] }
 
-inline fn Group.of(finds: [Find<D, n>], start: Size, owners: [u32; n]) -> Group<D, n> {
-  claim every member in 0..group {
+inline fn Bundle.of(finds: [Find<D, n>], start: Size, owners: [u32; n]) -> Bundle<D, n> {
+  claim every member in 0..bundle_size {
     is_sighted(finds.get(start + member), owners, result.found[member], result.sources[member])
   }
 
-  var found = [[D.endless; n]; group], sources = [Source { node: 0, weight: 0.0 }; group]
-  for member in 0..group {
+  var found = [[D.endless; n]; bundle_size]
+  var sources = [Source { node: 0, weight: 0.0 }; bundle_size]
+  for member in 0..bundle_size {
     if finds.get(start + member) is some(find) {
       sources[member] = find.source
       found[member] = find.without(owners)
     }
   }
 
-  Group { found, sources }
+  Bundle { found, sources }
 }
 
 inline fn Find.without(self, owners: [u32; n]) -> [D; n] {
@@ -411,13 +412,15 @@ inline fn Find.without(self, owners: [u32; n]) -> [D; n] {
 // just as near, which have lower ranks.
 inline fn insert<D: Distance, n>(
   edit rows: [Row<D, n>],
-  sighted: Group<D, n>,
-) -> [Row<D, n>; group] {
-  claim columns(rows) == sighted.stages(old rows, group)
-  claim every member in 0..group { sighted.carries(old rows, member, rows.size, result[member]) }
+  sighted: Bundle<D, n>,
+) -> [Row<D, n>; bundle_size] {
+  claim columns(rows) == sighted.stages(old rows, bundle_size)
+  claim every member in 0..bundle_size {
+    sighted.carries(old rows, member, rows.size, result[member])
+  }
 
-  var moving = [Row<D, n> { distances: [D.endless; n], nodes: [0; n] }; group]
-  for member in 0..group {
+  var moving = [Row<D, n> { distances: [D.endless; n], nodes: [0; n] }; bundle_size]
+  for member in 0..bundle_size {
     moving[member] = Row {
       distances: sighted.found[member],
       nodes: [sighted.sources[member].node; n],
@@ -426,13 +429,13 @@ inline fn insert<D: Distance, n>(
 
   for at in 0..rows.size {
     invariant every i, row in rows {
-      if i < at { sighted.leaves(old rows, group, i, row) } else { row == (old rows)[i] }
+      if i < at { sighted.leaves(old rows, bundle_size, i, row) } else { row == (old rows)[i] }
     }
 
     var here = rows[at]
-    for member in 0..group {
+    for member in 0..bundle_size {
       invariant sighted.leaves(old rows, member, at, here)
-      invariant every i in 0..group {
+      invariant every i in 0..bundle_size {
         sighted.carries(old rows, i, at + Int(i < member), moving[i])
       }
 

@@ -1,6 +1,7 @@
-// The cells that a search has yet to visit, nearest first.
+// What a search has yet to visit, nearest first.
 
-pub data Visit { distance: Int, cell: u32 }
+// The target is a cell in a pruned search, and a node in a search for picks.
+pub data Visit { distance: Int, target: u32 }
 
 // Visits that arrive in order of distance wait in a plain queue, and only the rest pay for a heap.
 // If all edges are equally long, every visit arrives in order, and the search is breadth first.

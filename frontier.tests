@@ -2,10 +2,10 @@ type Step = push(u8) | pop
 
 test "each visit comes out once, and before any that's farther" (steps: List<Step>) {
   var frontier = Frontier(), waiting = List<Visit>()
-  for cell, step in steps + List.filled(steps.size, Step.pop) {
+  for target, step in steps + List.filled(steps.size, Step.pop) {
     match step {
       :push(distance) => {
-        visit = Visit { distance, cell: u32(cell) }
+        visit = Visit { distance, target: u32(target) }
         frontier.push(visit)
         waiting.push(visit)
       }

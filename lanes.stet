@@ -28,8 +28,15 @@ pub spec fn inserted(list: [Near], near: Near) -> List<Near> {
   })
 }
 
-// What `weigh` holds for a lane. `out` has the entries that were pushed out, nearest first.
-pub spec data Lane { nearest: List<Near>, edge: Int, weight: Weight, count: Int, out: List<Entry> }
+// What `weigh` holds for a lane. `out` has the entries that were pushed out, nearest first, and
+// `fringe` is the distance of the first of those.
+pub spec data Lane {
+  nearest: List<Near>,
+  fringe: Int,
+  weight: Weight,
+  count: Int,
+  out: List<Entry>,
+}
 
 // The node's true distances, and the number that stands for no path.
 pub spec data Scope { view: View, endless: Int }
@@ -46,13 +53,13 @@ pub spec fn entry_for(near: Near, weight: Weight, endless: Int) -> List<Entry> {
 pub spec fn Scope.step(self, lane: Lane, found: Int, source: Source) -> Lane {
   near = Near { distance: found, node: source.node }
   pushed = carried(lane.nearest, near, lane.nearest.size)
-  weight = if pushed.distance < lane.edge { source.weight } else { lane.weight }
+  weight = if pushed.distance < lane.fringe { source.weight } else { lane.weight }
   Lane {
     nearest: inserted(lane.nearest, near),
-    edge: min(lane.edge, pushed.distance),
+    fringe: min(lane.fringe, pushed.distance),
     weight,
-    count: lane.count + Int(found < lane.edge),
-    out: if found < lane.edge {
+    count: lane.count + Int(found < lane.fringe),
+    out: if found < lane.fringe {
       entry_for(pushed, if pushed.node == source.node { 0.0 } else { weight }, @endless) + lane.out
     } else {
       lane.out
@@ -64,7 +71,7 @@ pub spec fn Scope.entries_from(self, lane: Lane, at: Int) -> List<Entry> {
   decreases lane.nearest.size - at
 
   near = lane.nearest.get(at) else return lane.out
-  entry_for(near, if near.distance == lane.edge { lane.weight } else { 1.0 }, @endless)
+  entry_for(near, if near.distance == lane.fringe { lane.weight } else { 1.0 }, @endless)
     + @entries_from(lane, at + 1)
 }
 
@@ -97,7 +104,7 @@ pub spec fn Scope.is_fair(self, turn: Int, found: Int) -> Bool {
 pub spec fn Scope.is_lane(self, lane: Lane, turn: Int) -> Bool {
   opaque
 
-  claim if result { lane.count >= 0 and lane.edge <= @endless }
+  claim if result { lane.count >= 0 and lane.fringe <= @endless }
 
   @has_shape(lane)
     and @has_nearest(lane, turn)
@@ -121,11 +128,11 @@ spec fn Scope.has_shape(self, lane: Lane) -> Bool {
     and 0 <= @held(lane) <= lane.nearest.size <= @view.k
     and lane.out.size == lane.count - @held(lane)
     and if lane.count > @view.k {
-      0 <= lane.edge < @endless
-        and lane.edge == lane.out[0].distance
+      0 <= lane.fringe < @endless
+        and lane.fringe == lane.out[0].distance
         and @is_before(lane.nearest[@view.k - 1], near_of(lane.out[0]))
     } else {
-      lane.edge == @endless
+      lane.fringe == @endless
     }
 }
 
@@ -148,7 +155,7 @@ spec fn Scope.has_nearest(self, lane: Lane, turn: Int) -> Bool {
     }
 }
 
-// The distance of the nearest so far, the second nearest, and so on up to the edge.
+// The distance of the nearest so far, the second nearest, and so on up to the fringe.
 spec fn Scope.distance_at(self, lane: Lane, at: Int) -> Int {
   if at < 0 {
     0
@@ -157,7 +164,7 @@ spec fn Scope.distance_at(self, lane: Lane, at: Int) -> Int {
   } else if at < @view.k {
     @endless
   } else {
-    lane.edge
+    lane.fringe
   }
 }
 
@@ -187,7 +194,7 @@ spec fn Scope.are_entries(self, entries: [Entry]) -> Bool {
 }
 
 spec fn Scope.has_out(self, lane: Lane) -> Bool {
-  @are_entries(lane.out) and (lane.count <= @view.k or @is_weight(lane.weight, lane.edge))
+  @are_entries(lane.out) and (lane.count <= @view.k or @is_weight(lane.weight, lane.fringe))
 }
 
 spec fn Scope.lists(self, lane: Lane, turn: Int) -> Bool {
@@ -266,7 +273,7 @@ pub proof fn far_find_changes_nothing(
   found: Int,
   source: Source,
 ) {
-  require scope.is_valid(), scope.is_lane(lane, turn), found >= lane.edge
+  require scope.is_valid(), scope.is_lane(lane, turn), found >= lane.fringe
 
   claim identical(scope.step(lane, found, source), lane)
 
@@ -331,12 +338,12 @@ spec fn Change.is_valid(self) -> Bool {
     and (lane.nearest.size == scope.view.k or lane.count < lane.nearest.size)
     and scope.turn(near.node) == turn
     and near.distance == scope.view.distances[turn]
-    and 0 <= near.distance < lane.edge
+    and 0 <= near.distance < lane.fringe
     and is_shifted(lane.nearest, near, place, next.nearest, pushed)
-    and next.edge == min(lane.edge, pushed.distance)
+    and next.fringe == min(lane.fringe, pushed.distance)
     and next.count == lane.count + 1
     and next.weight
-      == (if pushed.distance < lane.edge { scope.view.sources[turn].weight } else { lane.weight })
+      == (if pushed.distance < lane.fringe { scope.view.sources[turn].weight } else { lane.weight })
     and identical(
       next.out,
       entry_for(pushed, if pushed.node == near.node { 0.0 } else { next.weight }, scope.endless)
@@ -351,7 +358,7 @@ proof fn knows_pushed(change: Change) {
 
   require change.is_valid()
 
-  claim change.place <= scope.held(lane) and change.near.distance <= pushed.distance <= lane.edge
+  claim change.place <= scope.held(lane) and change.near.distance <= pushed.distance <= lane.fringe
   claim if lane.count < k {
     pushed.distance == scope.endless
   } else {

@@ -135,12 +135,12 @@ Nearest is Queue {
   is_ordered = true
 
   fn add(edit self, cell: u32, least: Int, _was_waiting: Bool) {
-    @frontier.push(Visit { distance: least, cell })
+    @frontier.push(Visit { distance: least, target: cell })
   }
 
   spec fn has(self, cell: u32, least: Int) -> Bool {
     Int.min_value() <= least <= Int.max_value()
-      and @frontier.copies(Visit { distance: least, cell }) > 0
+      and @frontier.copies(Visit { distance: least, target: cell }) > 0
   }
 }
 
@@ -262,11 +262,11 @@ fn Searcher.finish_with_heap(
 
     next = queue.frontier.pop() else return count
 
-    mark = @marks[next.cell]
+    mark = @marks[next.target]
     if mark.least != D.from_int(next.distance) { continue }  // It has been visited since.
-    @visited[count] = next.cell
+    @visited[count] = next.target
     count += Int(not mark.is_visited)
-    visit(cells, next.cell, edit @bounds, edit @marks, edit queue, goal)
+    visit(cells, next.target, edit @bounds, edit @marks, edit queue, goal)
   }
 }
 

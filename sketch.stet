@@ -9,7 +9,7 @@ import masks
 import ./answer { Answer, is_exact_within, marked }
 
 // Sums take this many entries at a time, which fill two cache lines. They still add them in order.
-const group = 8
+const chunk_size = 8
 
 pub type Weight = F32 where 0.0 <= it <= 1e31
 
@@ -32,18 +32,18 @@ pub fn Sketch.count_within(self, radius: Int) -> Answer<F64> {
 
   entries = @entries[..]
   var count = 0.0, at: Size = 0
-  while at + group <= entries.size and entries[at + group - 1].distance <= radius {
+  while at + chunk_size <= entries.size and entries[at + chunk_size - 1].distance <= radius {
     invariant count == total_weight(entries[..at]) and at <= end_of_radius(entries, radius)
 
-    prefetch_group(entries, at + 12 * group)
-    some_entries = entries[at..][..group]
-    for member in 0..group {
-      invariant count == total_weight(entries[..at + member])
+    prefetch_chunk(entries, at + 12 * chunk_size)
+    some_entries = entries[at..][..chunk_size]
+    for offset in 0..chunk_size {
+      invariant count == total_weight(entries[..at + offset])
 
-      count += some_entries[member].weight
+      count += some_entries[offset].weight
     }
 
-    at += group
+    at += chunk_size
   }
 
   for more, entry in entries[at..] {
@@ -132,19 +132,19 @@ pub fn Sketch.closeness(self) -> Answer<F64> {
 
   entries = @entries[..]
   var score = 0.0, at: Size = entries.find_where(entry => entry.distance > 0) else entries.size
-  while at + group <= entries.size {
+  while at + chunk_size <= entries.size {
     invariant at <= entries.size and identical(score, total_closeness(entries[..at]))
 
     // Dividing leaves time to fetch what comes next in memory, which is often the next sketch.
-    prefetch_group(entries, at + entries.size)
-    some_entries = entries[at..][..group]
-    for member in 0..group {
-      invariant identical(score, total_closeness(entries[..at + member]))
+    prefetch_chunk(entries, at + entries.size)
+    some_entries = entries[at..][..chunk_size]
+    for offset in 0..chunk_size {
+      invariant identical(score, total_closeness(entries[..at + offset]))
 
-      score += some_entries[member].closeness()
+      score += some_entries[offset].closeness()
     }
 
-    at += group
+    at += chunk_size
   }
 
   for more, entry in entries[at..] {
@@ -158,9 +158,9 @@ pub fn Sketch.closeness(self) -> Answer<F64> {
 
 fn Entry.closeness(self) -> F64 { F64(@weight) / F64(@distance) }
 
-fn prefetch_group(entries: [Entry], at: Int) {
+fn prefetch_chunk(entries: [Entry], at: Int) {
   entries.prefetch(at)
-  entries.prefetch(at + group / 2)
+  entries.prefetch(at + chunk_size / 2)
 }
 
 // The sketch with only the nodes that pass a test, which then answers every question about just

@@ -248,16 +248,18 @@ pub spec fn units_at(sketches: [Sketch], distance: Int) -> Int {
   sketches.sum(own => units_in(own.entries, distance))
 }
 
-pub spec fn is_tally(pairs: F64, units: Int) -> Bool {
+pub spec fn is_exact_total(pairs: F64, units: Int) -> Bool {
   units > most_pairs or (units >= 0 and pairs == F64(units))
 }
 
 // Whether there's at most one total for each distance, and it's right where all weights are 1.
 pub spec fn are_totals(found: [Total], sketches: [Sketch]) -> Bool {
   found.all_distinct(total => total.distance)
-    and (every total in found { is_tally(total.pairs, units_at(sketches, total.distance)) })
+    and (every total in found {
+      is_exact_total(total.pairs, units_at(sketches, total.distance))
+    })
     and every distance: Int {
-      is_tally(0.0, units_at(sketches, distance))
+      is_exact_total(0.0, units_at(sketches, distance))
         or any total in found { total.distance == distance }
     }
 }

@@ -17,7 +17,7 @@ pub proof fn units_grow(sketches: [Sketch], from: Int, to: Int) {
 // Distances that have no pairs add none.
 proof fn gap_adds_nothing(sketches: [Sketch], from: Int, to: Int) {
   require from <= to,
-    every distance in from + 1..to + 1 { is_tally(0.0, units_at(sketches, distance)) }
+    every distance in from + 1..to + 1 { is_exact_total(0.0, units_at(sketches, distance)) }
   decreases to - from
 
   claim units_within(sketches, to) > most_pairs
@@ -49,12 +49,12 @@ spec fn reached(found: [Total], at: Int) -> Int {
 
 spec fn are_steps_to(steps: [Step], sketches: [Sketch], radius: Int, pairs_within: F64) -> Bool {
   opaque
-  is_tally(pairs_within, units_within(sketches, radius))
+  is_exact_total(pairs_within, units_within(sketches, radius))
     and steps.strictly_sorted((a, b) => a.distance < b.distance)
     and (every step in steps { step.distance <= radius and is_step(step, sketches) })
     and every distance: Int {
       distance > radius
-        or is_tally(0.0, units_at(sketches, distance))
+        or is_exact_total(0.0, units_at(sketches, distance))
         or any step in steps { step.distance == distance }
     }
 }
@@ -87,7 +87,7 @@ proof fn one_more_total(
   gap_adds_nothing(sketches, from, distance - 1)
   units_step(sketches, distance)
   if pairs > 0.0 {
-    totals.tallies_add_up(
+    totals.exact_totals_add_up(
       pairs_within,
       units_within(sketches, distance - 1),
       pairs,

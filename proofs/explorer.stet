@@ -21,7 +21,7 @@ spec fn Trip.is_sound(self, distances: [Int], entered: [u32], waiting: Frontier)
     })
     and every visit: Visit {
       if waiting.copies(visit) > 0 {
-        visit.cell < distances.size and distances[visit.cell] <= visit.distance < no_path
+        visit.target < distances.size and distances[visit.target] <= visit.distance < no_path
       }
     }
 }
@@ -48,7 +48,7 @@ spec fn Trip.has_followed(self, distances: [Int], edge: Edge) -> Bool {
 
 spec fn is_due(distances: [Int], waiting: Frontier, node: Int) -> Bool {
   0 <= node < min(distances.size, 1 << 32)
-    and waiting.copies(Visit { distance: distances[node], cell: u32(node) }) > 0
+    and waiting.copies(Visit { distance: distances[node], target: u32(node) }) > 0
 }
 
 // Each edge has been followed, unless it leads to a node that's waiting or being visited.
@@ -76,13 +76,13 @@ proof fn takes_visit(
 
   claim trip.is_sound(distances, entered, waiting)
   claim if next is some(visit) {
-    visit.cell < distances.size
-      and 0 <= distances[visit.cell] <= visit.distance
+    visit.target < distances.size
+      and 0 <= distances[visit.target] <= visit.distance
       and if trip.radius - visit.distance < trip.graph.shortest_length()
-          or visit.distance > distances[visit.cell] {
+          or visit.distance > distances[visit.target] {
             trip.is_closed(distances, waiting, -1)
           } else {
-            trip.is_closed(distances, waiting, visit.cell)
+            trip.is_closed(distances, waiting, visit.target)
           }
   } else {
     trip.is_closed(distances, waiting, -1)

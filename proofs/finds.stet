@@ -204,7 +204,7 @@ proof fn lowers_cutoffs<D: Distance, n>(
 }
 
 proof fn ends_backed<D: Distance, n>(span: Span, finds: [Find<D, n>], rows: [[D; n]]) {
-  spec count = finds.size.ceil_div(group) * group
+  spec count = finds.size.ceil_div(bundle_size) * bundle_size
 
   require span.fits<D>(),
     span.has(finds),
@@ -419,8 +419,8 @@ proof fn deals_more<D: Distance, n>(
   dealt_splits(rows, to, rows.size, lane)
 }
 
-spec fn Group.near(self, member: Int, lane: Int) -> Near {
-  if 0 <= member < group and 0 <= lane < n {
+spec fn Bundle.near(self, member: Int, lane: Int) -> Near {
+  if 0 <= member < bundle_size and 0 <= lane < n {
     Near { distance: @found[member][lane].number(), node: @sources[member].node }
   } else {
     Near { distance: 0, node: 0 }
@@ -428,7 +428,7 @@ spec fn Group.near(self, member: Int, lane: Int) -> Near {
 }
 
 // A lane of the rows once the first `count` members have been put in.
-spec fn Group.stage(self, rows: [Row<D, n>], count: Int, lane: Int) -> List<Near> {
+spec fn Bundle.stage(self, rows: [Row<D, n>], count: Int, lane: Int) -> List<Near> {
   opaque
 
   claim result.size == rows.size
@@ -440,7 +440,7 @@ spec fn Group.stage(self, rows: [Row<D, n>], count: Int, lane: Int) -> List<Near
   }
 }
 
-spec fn Group.stages(self, rows: [Row<D, n>], count: Int) -> List<List<Near>> {
+spec fn Bundle.stages(self, rows: [Row<D, n>], count: Int) -> List<List<Near>> {
   opaque
 
   claim result.size == n and every lane in 0..n { result[lane] == @stage(rows, count, lane) }
@@ -449,12 +449,12 @@ spec fn Group.stages(self, rows: [Row<D, n>], count: Int) -> List<List<Near>> {
   range_list(0, n).map(lane => @stage(rows, count, lane))
 }
 
-spec fn Group.leaves(self, rows: [Row<D, n>], count: Int, at: Int, row: Row<D, n>) -> Bool {
+spec fn Bundle.leaves(self, rows: [Row<D, n>], count: Int, at: Int, row: Row<D, n>) -> Bool {
   opaque
   0 <= at < rows.size and every lane in 0..n { row.near(lane) == @stage(rows, count, lane)[at] }
 }
 
-spec fn Group.carries(self, rows: [Row<D, n>], member: Int, at: Int, moving: Row<D, n>) -> Bool {
+spec fn Bundle.carries(self, rows: [Row<D, n>], member: Int, at: Int, moving: Row<D, n>) -> Bool {
   opaque
   every lane in 0..n {
     moving.near(lane) == carried(@stage(rows, member, lane), @near(member, lane), at)
@@ -478,7 +478,7 @@ spec fn has_made_way<D: Distance, n>(
 }
 
 proof fn moves_on<D: Distance, n>(
-  sighted: Group<D, n>,
+  sighted: Bundle<D, n>,
   rows: [Row<D, n>],
   member: Int,
   at: Int,
@@ -487,7 +487,7 @@ proof fn moves_on<D: Distance, n>(
   here: Row<D, n>,
   moving: Row<D, n>,
 ) {
-  require 0 <= member < group,
+  require 0 <= member < bundle_size,
     0 <= at < rows.size,
     sighted.leaves(rows, member, at, old_here),
     sighted.carries(rows, member, at, old_moving)
@@ -499,13 +499,14 @@ proof fn moves_on<D: Distance, n>(
 }
 
 proof fn ends_inserted<D: Distance, n>(
-  sighted: Group<D, n>,
+  sighted: Bundle<D, n>,
   before: [Row<D, n>],
   rows: [Row<D, n>],
 ) {
-  require rows.size == before.size, every at, row in rows { sighted.leaves(before, group, at, row) }
+  require rows.size == before.size,
+    every at, row in rows { sighted.leaves(before, bundle_size, at, row) }
 
-  claim columns(rows) == sighted.stages(before, group)
+  claim columns(rows) == sighted.stages(before, bundle_size)
 }
 
 spec fn is_sighted<D: Distance, n>(
@@ -526,7 +527,7 @@ spec fn is_sighted<D: Distance, n>(
 
 spec fn has_passed<D: Distance, n>(
   before: Fringe<D, n>,
-  edge: Fringe<D, n>,
+  fringe: Fringe<D, n>,
   found: [D; n],
   pushed: Row<D, n>,
   source: Source,
@@ -534,22 +535,22 @@ spec fn has_passed<D: Distance, n>(
   lane: Int,
 ) -> Bool {
   0 <= lane < n
-    and edge.counts[lane] == before.counts[lane] + Int(found[lane] < before.distances[lane])
+    and fringe.counts[lane] == before.counts[lane] + Int(found[lane] < before.distances[lane])
     and identical(
-      edge.weights[lane],
+      fringe.weights[lane],
       if pushed.distances[lane] < before.distances[lane] {
         source.weight
       } else {
         before.weights[lane]
       },
     )
-    and edge.distances[lane] == min(before.distances[lane], pushed.distances[lane])
+    and fringe.distances[lane] == min(before.distances[lane], pushed.distances[lane])
     and out.row.distances[lane]
       == (if found[lane] < before.distances[lane] { pushed.distances[lane] } else { D.endless })
     and out.row.nodes[lane] == pushed.nodes[lane]
     and identical(
       out.weights[lane],
-      if pushed.nodes[lane] == source.node { 0.0 } else { edge.weights[lane] },
+      if pushed.nodes[lane] == source.node { 0.0 } else { fringe.weights[lane] },
     )
 }
 
@@ -557,7 +558,7 @@ spec fn Fringe.lane(self, nearest: [Near], rows: [Weighed<D, n>], lane: Int) -> 
   at = lane.clamp(0, n - 1)
   Lane {
     nearest,
-    edge: @distances[at].number(),
+    fringe: @distances[at].number(),
     weight: @weights[at],
     count: @counts[at],
     out: dealt(rows, lane),
@@ -570,13 +571,13 @@ spec fn Span.are_lanes<D: Distance, n>(
   finds: [Find<D, n>],
   count: Int,
   nearest: [List<Near>],
-  edge: Fringe<D, n>,
+  fringe: Fringe<D, n>,
   rows: [Weighed<D, n>],
 ) -> Bool {
   opaque
   nearest.size == n and every lane in 0..@lane_count(n) {
-    edge.counts[lane] <= count
-      and @scope(lane).is_lane(edge.lane(nearest[lane], rows, lane), @after(finds, count))
+    fringe.counts[lane] <= count
+      and @scope(lane).is_lane(fringe.lane(nearest[lane], rows, lane), @after(finds, count))
   }
 }
 
@@ -602,15 +603,17 @@ proof fn starts_lanes<D: Distance, n>(
   span: Span,
   finds: [Find<D, n>],
   nearest: [Row<D, n>],
-  edge: Fringe<D, n>,
+  fringe: Fringe<D, n>,
   rows: [Weighed<D, n>],
 ) {
   require nearest.is_empty(), rows.is_empty()
   require span.fits<D>(),
     span.from == 0,
-    every lane in 0..n { edge.distances[lane] == D.endless and edge.counts[lane] == 0 }
+    every lane in 0..n {
+      fringe.distances[lane] == D.endless and fringe.counts[lane] == 0
+    }
 
-  claim span.are_lanes(finds, 0, columns(nearest), edge, rows)
+  claim span.are_lanes(finds, 0, columns(nearest), fringe, rows)
 }
 
 proof fn lanes_take_blanks<D: Distance, n>(
@@ -619,24 +622,25 @@ proof fn lanes_take_blanks<D: Distance, n>(
   count: Int,
   shorter: [Row<D, n>],
   nearest: [Row<D, n>],
-  edge: Fringe<D, n>,
+  fringe: Fringe<D, n>,
   rows: [Weighed<D, n>],
 ) {
   require span.fits<D>(),
-    span.are_lanes(finds, count, columns(shorter), edge, rows),
+    span.are_lanes(finds, count, columns(shorter), fringe, rows),
     shorter.is_prefix_of(nearest),
     nearest.size <= span.chart.job.k
   require every at in shorter.size..nearest.size { nearest[at].distances == [D.endless; n] }
 
-  claim span.are_lanes(finds, count, columns(nearest), edge, rows)
+  claim span.are_lanes(finds, count, columns(nearest), fringe, rows)
 
   prove every lane in 0..span.lane_count(n) {
-    span.scope(lane).is_lane(edge.lane(column(nearest, lane), rows, lane), span.after(finds, count))
+    span.scope(lane)
+      .is_lane(fringe.lane(column(nearest, lane), rows, lane), span.after(finds, count))
   } by {
     scope_is_valid(span, lane)
     lanes.takes_blanks(
       span.scope(lane),
-      edge.lane(column(shorter, lane), rows, lane),
+      fringe.lane(column(shorter, lane), rows, lane),
       span.after(finds, count),
       column(nearest, lane),
     )
@@ -686,31 +690,43 @@ proof fn lanes_take_find<D: Distance, n>(
   start: Int,
   member: Int,
   owners: [u32; n],
-  sighted: Group<D, n>,
+  sighted: Bundle<D, n>,
   nearest: [Row<D, n>],
   pushed: Row<D, n>,
-  old_edge: Fringe<D, n>,
-  edge: Fringe<D, n>,
+  old_fringe: Fringe<D, n>,
+  fringe: Fringe<D, n>,
   rows: [Weighed<D, n>],
   out: Weighed<D, n>,
 ) {
   spec at = start + member
 
-  require span.fits<D>(), span.has(finds), span.has_lanes(owners), start >= 0, 0 <= member < group
-  require nearest.size == min(min(start + group, finds.size), span.chart.job.k)
+  require span.fits<D>(),
+    span.has(finds),
+    span.has_lanes(owners),
+    start >= 0,
+    0 <= member < bundle_size
+  require nearest.size == min(min(start + bundle_size, finds.size), span.chart.job.k)
   require is_sighted(finds.get(at), owners, sighted.found[member], sighted.sources[member]),
     sighted.carries(nearest, member, nearest.size, pushed)
-  require span.are_lanes(finds, at, sighted.stages(nearest, member), old_edge, rows)
+  require span.are_lanes(finds, at, sighted.stages(nearest, member), old_fringe, rows)
   require every lane in 0..n {
-    has_passed(old_edge, edge, sighted.found[member], pushed, sighted.sources[member], out, lane)
+    has_passed(
+      old_fringe,
+      fringe,
+      sighted.found[member],
+      pushed,
+      sighted.sources[member],
+      out,
+      lane,
+    )
   }
 
-  claim span.are_lanes(finds, at + 1, sighted.stages(nearest, member + 1), edge, rows + [out])
+  claim span.are_lanes(finds, at + 1, sighted.stages(nearest, member + 1), fringe, rows + [out])
 
   prove every lane in 0..span.lane_count(n) {
-    edge.counts[lane] <= at + 1
+    fringe.counts[lane] <= at + 1
       and span.scope(lane).is_lane(
-        edge.lane(sighted.stage(nearest, member + 1, lane), rows + [out], lane),
+        fringe.lane(sighted.stage(nearest, member + 1, lane), rows + [out], lane),
         span.after(finds, at + 1),
       )
   } by {
@@ -721,7 +737,7 @@ proof fn lanes_take_find<D: Distance, n>(
       owners,
       sighted.found[member],
       sighted.sources[member],
-      old_edge.lane(sighted.stage(nearest, member, lane), rows, lane),
+      old_fringe.lane(sighted.stage(nearest, member, lane), rows, lane),
       lane,
     )
   }
@@ -771,7 +787,7 @@ proof fn lane_takes_find<D: Distance, n>(
 spec fn Span.are_finished<D: Distance, n>(
   self,
   nearest: [Row<D, n>],
-  edge: Fringe<D, n>,
+  fringe: Fringe<D, n>,
   pushed_out: [Weighed<D, n>],
   at: Int,
   rows: [Weighed<D, n>],
@@ -779,7 +795,7 @@ spec fn Span.are_finished<D: Distance, n>(
   every lane in 0..n {
     identical(
       dealt(rows, lane),
-      @scope(lane).entries_from(edge.lane(column(nearest, lane), pushed_out, lane), at),
+      @scope(lane).entries_from(fringe.lane(column(nearest, lane), pushed_out, lane), at),
     )
   }
 }
@@ -787,7 +803,7 @@ spec fn Span.are_finished<D: Distance, n>(
 proof fn finishes_row<D: Distance, n>(
   span: Span,
   nearest: [Row<D, n>],
-  edge: Fringe<D, n>,
+  fringe: Fringe<D, n>,
   pushed_out: [Weighed<D, n>],
   at: Int,
   rows: [Weighed<D, n>],
@@ -795,44 +811,44 @@ proof fn finishes_row<D: Distance, n>(
 ) {
   require span.fits<D>(),
     0 <= at < nearest.size,
-    span.are_finished(nearest, edge, pushed_out, at + 1, rows),
+    span.are_finished(nearest, fringe, pushed_out, at + 1, rows),
     identical(out.row, nearest[at])
   require every lane in 0..n {
     identical(
       out.weights[lane],
-      if out.row.distances[lane] == edge.distances[lane] { edge.weights[lane] } else { 1.0 },
+      if out.row.distances[lane] == fringe.distances[lane] { fringe.weights[lane] } else { 1.0 },
     )
   }
 
-  claim span.are_finished(nearest, edge, pushed_out, at, rows + [out])
+  claim span.are_finished(nearest, fringe, pushed_out, at, rows + [out])
 }
 
 proof fn lanes_are_sketches<D: Distance, n>(
   span: Span,
   finds: [Find<D, n>],
   nearest: [Row<D, n>],
-  edge: Fringe<D, n>,
+  fringe: Fringe<D, n>,
   pushed_out: [Weighed<D, n>],
   rows: [Weighed<D, n>],
 ) {
-  spec count = finds.size.ceil_div(group) * group
+  spec count = finds.size.ceil_div(bundle_size) * bundle_size
 
   require span.fits<D>(),
     span.to == span.chart.size(),
     span.has(finds),
-    span.are_lanes(finds, count, columns(nearest), edge, pushed_out)
-  require span.are_finished(nearest, edge, pushed_out, 0, rows)
+    span.are_lanes(finds, count, columns(nearest), fringe, pushed_out)
+  require span.are_finished(nearest, fringe, pushed_out, 0, rows)
 
   claim every lane in 0..span.lane_count(n) {
-    dealt(rows, lane).size == edge.counts[lane]
+    dealt(rows, lane).size == fringe.counts[lane]
       and span.scope(lane).view.has_entries(dealt(rows, lane), no_path)
   }
 
   prove every lane in 0..span.lane_count(n) {
-    dealt(rows, lane).size == edge.counts[lane]
+    dealt(rows, lane).size == fringe.counts[lane]
       and span.scope(lane).view.has_entries(dealt(rows, lane), no_path)
   } by {
-    state = edge.lane(column(nearest, lane), pushed_out, lane)
+    state = fringe.lane(column(nearest, lane), pushed_out, lane)
     scope_is_valid(span, lane)
     lane_skips(span, n, lane, state, span.after(finds, count), span.to)
     lanes.ends_as_sketch(span.scope(lane), state)

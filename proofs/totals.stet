@@ -1,9 +1,9 @@
 part of totals
 
-pub proof fn tallies_add_up(a: F64, a_units: Int, b: F64, b_units: Int) {
-  require is_tally(a, a_units), is_tally(b, b_units)
+pub proof fn exact_totals_add_up(a: F64, a_units: Int, b: F64, b_units: Int) {
+  require is_exact_total(a, a_units), is_exact_total(b, b_units)
 
-  claim is_tally(a + b, a_units + b_units)
+  claim is_exact_total(a + b, a_units + b_units)
 
   if a_units + b_units <= most_pairs { whole_numbers_add_up(a_units, b_units) }
 }
@@ -21,7 +21,10 @@ spec fn pairs_in(table: [F64], distance: Int) -> F64 { table.get(distance) else 
 spec fn is_part_table(table: [F64], sketches: [Sketch], entries: [Entry]) -> Bool {
   opaque
   every distance: Int {
-    is_tally(pairs_in(table, distance), units_at(sketches, distance) + units_in(entries, distance))
+    is_exact_total(
+      pairs_in(table, distance),
+      units_at(sketches, distance) + units_in(entries, distance),
+    )
   }
 }
 
@@ -49,9 +52,9 @@ proof fn tables_add_up(
   claim is_table(sum, sketches[..to])
 
   prove every distance: Int {
-    is_tally(pairs_in(sum, distance), units_at(sketches[..to], distance))
+    is_exact_total(pairs_in(sum, distance), units_at(sketches[..to], distance))
   } by {
-    tallies_add_up(
+    exact_totals_add_up(
       pairs_in(before, distance),
       units_at(sketches[..from], distance),
       pairs_in(more, distance),
@@ -81,12 +84,12 @@ proof fn one_more_entry(
   claim is_part_table(table, sketches, entries[..at + 1])
 
   prove every distance: Int {
-    is_tally(
+    is_exact_total(
       pairs_in(table, distance),
       units_at(sketches, distance) + units_in(entries[..at + 1], distance),
     )
   } by {
-    tallies_add_up(
+    exact_totals_add_up(
       pairs_in(before, distance),
       units_at(sketches, distance) + units_in(entries[..at], distance),
       F64(entry.weight),
@@ -201,7 +204,7 @@ proof fn parts_add_up(parts: [List<Run>], sketches: [Sketch], size: Int, count: 
 spec fn counts_on(before: F64, units: Int, after: F64) -> Bool {
   opaque
   every base in 0..most_pairs + 1 {
-    if before == F64(base) { is_tally(after, base + units) }
+    if before == F64(base) { is_exact_total(after, base + units) }
   }
 }
 
@@ -211,9 +214,9 @@ proof fn steps_by_one(total: F64, done: Int, sum: F64) {
   claim counts_on(total, done + 1, sum + 1.0)
 
   prove every base in 0..most_pairs + 1 {
-    if total == F64(base) { is_tally(sum + 1.0, base + done + 1) }
+    if total == F64(base) { is_exact_total(sum + 1.0, base + done + 1) }
   } by {
-    tallies_add_up(sum, base + done, 1.0, 1)
+    exact_totals_add_up(sum, base + done, 1.0, 1)
   }
 }
 
@@ -226,7 +229,7 @@ proof fn leaps_by_ones(total: F64, count: u32) {
 
   prove every base in 0..most_pairs + 1 {
     if total == F64(base) {
-      is_tally(once + ((once + 1.0) - once) * F64(count - 1), base + count)
+      is_exact_total(once + ((once + 1.0) - once) * F64(count - 1), base + count)
     }
   } by {
     if base + count <= most_pairs {
@@ -251,7 +254,7 @@ spec fn pairs_for(map: Map<Int, F64>, distance: Int) -> F64 { map.get(distance) 
 spec fn is_map(map: Map<Int, F64>, sketches: [Sketch]) -> Bool {
   opaque
   every distance: Int {
-    is_tally(pairs_for(map, distance), units_at(sketches, distance))
+    is_exact_total(pairs_for(map, distance), units_at(sketches, distance))
   }
 }
 
