@@ -18,6 +18,7 @@ import ./finds { Block, Find, Report, Span, block_size, finds_in }
 import ./ranking { Source }
 import ./searcher { Searcher, numbers }
 import ./sketch { Sketch }
+import ./task { Task }
 import ./truth { Job }
 
 // A batch is shared among this many workers, whatever the number of cores.
@@ -35,12 +36,10 @@ data Worker<D: Distance, n> {
   allowance: Int,
 }
 
-internal fn sketch_all(graph: Graph, sources: [Source], k: Int) -> List<Sketch> {
-  spec job = Job { graph, sources, k }
+pub fn sketch_all(task: Task) -> List<Sketch> {
+  claim task.job().are_sketches(result)
 
-  proved require job.is_valid()
-
-  claim job.are_sketches(result)
+  (graph, sources, k) = (task.graph, task.sources, task.k)
 
   // No shortest path has as many edges as the graph has nodes.
   if graph.longest_length() * graph.node_count() < u32.max_value() {

@@ -41,6 +41,7 @@ test "a batch is cut short when it comes to a part of the graph that nothing pru
   world = World { node_count: 1200, edges, is_directed: false }
   var rng = random.new(1)
   ranks = List.filled_by(1200, node => (F64(node / 600) + rng.float()) / 2.0)
-  expect sketch_all(world.graph(), ranking.sources(ranks), 2).map(own => own.entries)
+  (graph, sources) = (world.graph(), ranking.sources(ranks))
+  expect sketch_all(Task.new(graph, sources, 2)).map(own => own.entries)
     == plain.entries(world, ranks, 2)
 }

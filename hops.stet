@@ -14,6 +14,7 @@ import ./ranking { Source }
 import ./rings { RowId, is_chain, is_final, is_link }
 import ./rows { Reach, are_neighbors, counts_hops, reach_of }
 import ./sketch { Sketch }
+import ./task { Task }
 import ./truth { Job }
 import ./walks { no_path }
 
@@ -90,18 +91,12 @@ type Spread {
 
 // Asks `should_go_on` before each hop, and returns none as soon as that says no. It also returns
 // none if the edges aren't all equally long, or the graph is too large.
-internal fn sketch_all(
-  graph: Graph,
-  sources: [Source],
-  k: Int,
-  should_go_on: fn(Effort) -> Bool,
-) -> List<Sketch>? {
-  spec job = Job { graph, sources, k }
-
-  proved require job.is_valid()
+pub fn sketch_all(task: Task, should_go_on: fn(Effort) -> Bool) -> List<Sketch>? {
+  spec job = task.job()
 
   claim if result is some(sketches) { job.are_sketches(sketches) }
 
+  (graph, sources, k) = (task.graph, task.sources, task.k)
   departures = try graph.hops()
   proof departures_are_edges(job, departures)
   if not can_hold(sources.size, k) { return none }

@@ -11,6 +11,7 @@ import ./edges { Graph }
 import ./hops { Effort }
 import ./ranking { Source }
 import ./sketch { Sketch }
+import ./task { Task }
 import ./truth { Job }
 
 // Hops have to stay within both of a budget's limits, which catch different graphs.
@@ -47,10 +48,10 @@ internal fn sketch_all(graph: Graph, sources: [Source], k: Int) -> List<Sketch> 
 
   claim job.are_sketches(result)
 
+  task = Task.new(graph, sources, k)
   var budget = Budget.tight
-  by_hops = hops.sketch_all(graph, sources, k, effort => should_go_on(edit budget, effort, graph))
-  if take by_hops is some(sketches) { return sketches }
-  batches.sketch_all(graph, sources, k)
+  hops.sketch_all(task, effort => should_go_on(edit budget, effort, graph))
+    else batches.sketch_all(task)
 }
 
 // Batches are far faster than their costs above if they can use cells, so hops then only get the

@@ -11,7 +11,8 @@ test "hops give up on a long path" {
   graph = model.path(2000)
   sources = ranking.sources(List.filled_by(2000, node => F64(node % 97 + 1) / 97.0))
   expect graph.hops() is not none
-  expect hops.sketch_all(graph, sources, 4, effort => Budget.tight.allows(effort, graph)) is none
+  expect hops.sketch_all(Task.new(graph, sources, 4), effort => Budget.tight.allows(effort, graph))
+    is none
 }
 
 test "hops that overrun the tight budget get the loose one, unless batches can use cells" {
