@@ -8,7 +8,7 @@
 
 import ./batches
 import ./edges { Graph }
-import ./hops { Effort }
+import ./hops/hops { Effort }
 import ./ranking { Source }
 import ./sketch { Sketch }
 import ./task { Task }

@@ -9,6 +9,7 @@ import random
 import ./answer
 import ./distribution
 import ./edges
+import ./group
 import ./method
 import ./picking
 import ./ranking { Source, is_lower, turn_of }
@@ -16,7 +17,6 @@ import ./sketch
 import ./sketched
 import ./truth { Job, count_before }
 import ./walks { distance, is_at_least, is_distance, neighborhood, no_path }
-import ./group
 
 pub type Answer<T: Plain> = answer.Answer<T>
 pub type Edge = edges.Edge

@@ -2,7 +2,7 @@
 // Nothing here is compiled.
 
 import ./edges { Edge }
-import ./lowest { Goal }
+import ./hops/row_merger { Goal }
 import ./ranking { turn_of }
 import ./truth { Job, count_before, count_is_no_more, is_within }
 import ./walks { distance, no_path }

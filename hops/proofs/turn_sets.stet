@@ -1,4 +1,4 @@
-part of lows
+part of turn_sets
 
 spec fn Union.is_word(self, first: Int, before: u64, after: u64) -> Bool {
   opaque

@@ -1,4 +1,4 @@
-part of rings
+part of readout
 
 spec fn follows(history: [List<u32>], row: RowId, previous: RowId, reach: Reach) -> Bool {
   opaque

@@ -6,17 +6,17 @@ part proofs/hops
 
 import parallel
 import cpu/simd512
-import ./edges { Edge, Graph }
-import ./links { Link, Links }
-import ./lowest { Goal, Merger, end_mark, has_row, is_new, key_of, lanes }
-import ./lows { Plane, Union, has_set, has_turn, plane_turns, set_of }
-import ./ranking { Source }
-import ./rings { RowId, is_chain, is_final, is_link }
-import ./rows { Reach, are_neighbors, counts_hops, reach_of }
-import ./sketch { Sketch }
-import ./task { Task }
-import ./truth { Job }
-import ./walks { no_path }
+import ../edges { Edge, Graph }
+import ../links { Link, Links }
+import ../ranking { Source }
+import ../rows { Reach, are_neighbors, counts_hops, reach_of }
+import ../sketch { Sketch }
+import ../task { Task }
+import ../truth { Job }
+import ../walks { no_path }
+import ./readout { RowId, is_chain, is_final, is_link }
+import ./row_merger { Goal, Merger, end_mark, has_row, is_new, key_of, lanes }
+import ./turn_sets { Plane, Union, has_set, has_turn, plane_turns, set_of }
 
 // What a node's neighbors read: the start of the row that the last hop gave it, or 0 if it gave
 // none, and a limit that its keys are under. The limit is odd until it has all k + 2 keys.
@@ -130,7 +130,7 @@ fn Spread.new(graph: Graph, sources: [Source], k: Int, job: ProofOnly<Job>) -> S
   })
 
   news = latest.map(row => News { start: row.start, limit: u32(2 * sources.size + 1) })
-  sets = lows.empty(history.size)
+  sets = turn_sets.empty(history.size)
   spread = Spread {
     keep,
     block_bits,
@@ -420,7 +420,7 @@ fn Spread.make_sets(edit self) {
 
   planes = (bits_per_key * @keep).ceil_div(plane_turns)
   block_size = 1 << @block_bits
-  var sets = lows.empty(@news.size * planes)
+  var sets = turn_sets.empty(@news.size * planes)
   spec before = self
   prove every block in 0..@history.size { before.block_has_rows(block) } by {
     finds_rows(before, block)
@@ -450,7 +450,7 @@ fn Spread.make_sets(edit self) {
   })
 
   @planes = planes
-  @next_sets = lows.empty(sets.size)
+  @next_sets = turn_sets.empty(sets.size)
   @sets = sets
   prove every node in 0..@news.size { @has_node(node) } by { has_new_sets(before, self, node) }
 }
@@ -471,7 +471,7 @@ fn fill_sets(
 
   for place, row in latest {
     spec before = sets
-    lows.add(
+    turn_sets.add(
       edit sets.chunk(place, planes),
       history[row.hop][row.start..],
       proof_only(reach_of(job, first + place).turns(hop)),
@@ -732,7 +732,7 @@ inline fn merge_sets(
   spec union = Union { own: set, set: now.set(node), sets: now.sets, others: linked[..degree] }
   proof knows_union(last, node, union)
   made.effort.merging += degree * last.planes
-  is_full = lows.merge(last.sets, node, linked, degree, edit set, edit keys)
+  is_full = turn_sets.merge(last.sets, node, linked, degree, edit set, edit keys)
   proof set_has_grown(now, node, union, set)
   if not is_full { return false }
   proof listed_is_goal(now, node, union, keys)
@@ -888,7 +888,7 @@ inline fn settle(
     edit news,
     proof_only(reach),
   ) {
-    lows.add(edit set, keys, proof_only(reach.turns(last.hop + 1)))
+    turn_sets.add(edit set, keys, proof_only(reach.turns(last.hop + 1)))
     proof set_has_row(now, node, old set, set)
   }
 
@@ -972,7 +972,7 @@ fn Spread.into_sketches(take self, sources: [Source], k: Int, length: Int) -> Li
       job.is_sketch(owner, sketches[owner])
     }
 
-    rings.make_sketches(
+    readout.make_sketches(
       blocks[block].take(),
       latest.chunk_up_to(block, block_size),
       sources,

@@ -1,7 +1,7 @@
 // Finds the lowest ranked nodes in some sorted rows. A row holds keys: twice a node's turn, plus 1
 // if the node is new to the row.
 
-part proofs/lowest
+part proofs/row_merger
 
 import masks
 import sorted/numbers

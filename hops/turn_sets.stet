@@ -5,10 +5,10 @@
 // within the node's reach so far. Together they have all of its row's turns that fit, and so does
 // the one that's read, if the row is from the last hop.
 
-part proofs/lows
+part proofs/turn_sets
 
 import masks
-import ./lowest { end_mark, has_rest, key_of, turn_of }
+import ./row_merger { end_mark, has_rest, key_of, turn_of }
 
 // A set is a few of these.
 pub type Plane = [u64; 4]

@@ -59,7 +59,7 @@ spec fn have_turns(set: [Plane], other: [Plane], reach: Reach, hop: Int) -> Bool
   }
 }
 
-// The rule at the top of lows.stet.
+// The rule at the top of turn_sets.stet.
 spec fn are_sets(set: [Plane], spare: [Plane], news: News, reach: Reach, hop: Int) -> Bool {
   opaque
   set.size == spare.size
@@ -735,7 +735,7 @@ proof fn stands_again(
 
   claim stands(history + [made.rows], latest, news, reach, hop + 1)
 
-  if news.start == 0 { rings.chain_stays(history, made.rows, before, reach) }
+  if news.start == 0 { readout.chain_stays(history, made.rows, before, reach) }
 }
 
 proof fn nothing_moved(
@@ -996,7 +996,7 @@ proof fn row_is_moved(
 proof fn goal_has_turns(reach: Reach, hop: Int, keys: [u32]) {
   require reach.keep >= 1, reach.hops.size < 1 << 31, reach.goal(hop).is_met_by(keys)
 
-  claim lows.begins_with(keys, reach.turns(hop + 1)) and keys.size == reach.turns(hop + 1).size
+  claim turn_sets.begins_with(keys, reach.turns(hop + 1)) and keys.size == reach.turns(hop + 1).size
   claim if every key in keys { key % 2 == 0 } { reach.is_still(hop) }
 
   rows.turns_are_lowest(reach, hop + 1)
@@ -1107,7 +1107,7 @@ proof fn listed_is_goal(now: Now, node: Int, union: Union, keys: [u32]) {
   rows.goal_is_valid(reach, now.hop)
   prove every key in keys { goal.covers(key) } by { rows.goal_covers(reach, now.hop, key / 2) }
 
-  lowest.full_row_is_goal(keys, goal)
+  row_merger.full_row_is_goal(keys, goal)
 }
 
 proof fn keys_are_in_set(now: Now, node: Int, keys: [u32], set: [Plane]) {

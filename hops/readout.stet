@@ -1,14 +1,14 @@
 // Turns the rows that a block's nodes had after each hop into their sketches.
 
-part proofs/rings
+part proofs/readout
 
 import cpu/simd512
-import ./lowest { end_mark, has_row, is_new, lanes, turn_of }
-import ./ranking { Source }
-import ./rows { Reach, counts_hops, reach_of }
-import ./sketch { Entry, Sketch, Weight }
-import ./truth { Job, View, count_before, is_within }
-import ./walks { no_path }
+import ../ranking { Source }
+import ../rows { Reach, counts_hops, reach_of }
+import ../sketch { Entry, Sketch, Weight }
+import ../truth { Job, View, count_before, is_within }
+import ../walks { no_path }
+import ./row_merger { end_mark, has_row, is_new, lanes, turn_of }
 
 // Each time that a node's lowest change, they're written as a row of the list for that hop and the
 // node's block. A row has the hop and the start of the one before it, its keys, and an end mark.
@@ -60,7 +60,7 @@ internal simd fn make_sketches(
     for at, id in reverse chain {
       proof link_is_row(job, owner, history, links, last, at)
       rest = history[id.hop][id.start..]
-      keys = rest[..lowest.count_under(rest, end_mark)]
+      keys = rest[..row_merger.count_under(rest, end_mark)]
       spec before = entries[..count]
       if entries.size < count + keys.size {
         entries.grow_to(2 * (count + keys.size), Entry { distance: 0, node: 0, weight: 0.0 })

@@ -1,8 +1,8 @@
 import random
-import ./edges { Edge }
-import ./model { World }
-import ./plain
-import ./ranking
+import ../edges { Edge }
+import ../model { World }
+import ../plain
+import ../ranking
 
 fn expect_plain_entries(size: Size, k: Int, edit rng: random.Rng) {
   shape = model.varied_world(size, edit rng)

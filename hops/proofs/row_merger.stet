@@ -1,4 +1,4 @@
-part of lowest
+part of row_merger
 
 spec fn is_among(keys: [u32], key: Int) -> Bool {
   any one in keys { one == key }
