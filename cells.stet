@@ -4,8 +4,8 @@
 part proofs/cells
 
 import parallel
+import ./batches/distance { Distance }
 import ./charts { Chart, is_arrangement }
-import ./distance { Distance }
 import ./edges { Edge, Graph }
 
 // Edges that lead into a cell from outside, which a search, since it runs backward, leaves by. Each

@@ -6,7 +6,7 @@
 // price. Nothing cheap tells in advance how long the paths are, so hops are tried first, on a
 // budget. If they overrun it, what they found is thrown away, and batches start afresh.
 
-import ./batches
+import ./batches/batches
 import ./edges { Graph }
 import ./hops/hops { Effort }
 import ./ranking { Source }

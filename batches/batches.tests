@@ -1,8 +1,8 @@
 import random
-import ./edges { Edge }
-import ./model { World }
-import ./plain
-import ./ranking
+import ../edges { Edge }
+import ../model { World }
+import ../plain
+import ../ranking
 
 fn entries_with<D: Distance, n>(
   world: World,

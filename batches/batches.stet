@@ -9,17 +9,17 @@ part proofs/batches
 
 import parallel
 import cpu/simd512
-import ./buckets { joined }
-import ./cells { Cells }
-import ./charts { Chart, is_arrangement }
+import ../buckets { joined }
+import ../cells { Cells }
+import ../charts { Chart, is_arrangement }
+import ../edges { Graph }
+import ../ranking { Source }
+import ../sketch { Sketch }
+import ../task { Task }
+import ../truth { Job }
 import ./distance { Distance }
-import ./edges { Graph }
 import ./finds { Block, Find, Report, Span, block_size, finds_in }
-import ./ranking { Source }
 import ./searcher { Searcher, numbers }
-import ./sketch { Sketch }
-import ./task { Task }
-import ./truth { Job }
 
 // A batch is shared among this many workers, whatever the number of cores.
 const max_crew = 16

@@ -4,14 +4,14 @@
 part proofs/finds
 
 import cpu/simd512
-import ./buckets { bucket, joined }
-import ./charts { Chart }
+import ../buckets { bucket, joined }
+import ../charts { Chart }
+import ../lanes { Lane, Near, Scope, carried, entry_for, inserted }
+import ../ranking { Source, turn_of }
+import ../sketch { Entry, Sketch, Weight }
+import ../truth
+import ../walks { no_path }
 import ./distance { Distance }
-import ./lanes { Lane, Near, Scope, carried, entry_for, inserted }
-import ./ranking { Source, turn_of }
-import ./sketch { Entry, Sketch, Weight }
-import ./truth
-import ./walks { no_path }
 
 // The slots in a block, which is small enough to stay in the cache while it's worked on.
 pub const block_size = 128

@@ -5,11 +5,11 @@ part proofs/searcher
 import masks
 import cpu/simd
 import cpu/simd512
-import ./cells { Cells, Exits, are_exits, is_table, is_through, shorten_by }
-import ./charts { Chart }
+import ../cells { Cells, Exits, are_exits, is_table, is_through, shorten_by }
+import ../charts { Chart }
+import ../edges { Edge }
+import ../frontier { Frontier, Visit }
 import ./distance { Distance }
-import ./edges { Edge }
-import ./frontier { Frontier, Visit }
 
 // What a search has done to a cell.
 data Mark<D: Distance> {
