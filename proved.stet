@@ -6,15 +6,15 @@ part proofs/proved
 import ./answer { Answer, is_exact_within }
 import ./distribution { Distribution, Share, are_steps, is_between, units_up_to, units_within }
 import ./edges { Graph }
-import ./group { Group }
-import ./picking { Pick, are_true_picks, leave_nothing, nodes_of }
+import ./groups_and_picks/group { Group }
+import ./groups_and_picks/picking { Pick, are_true_picks, leave_nothing, nodes_of }
+import ./groups_and_picks/sketched { SketchedGraph }
 import ./ranking
 import ./reach { has_true_distances, is_whole_where_exact, sketch_all }
 import ./sketch {
   AmountError, Entry, Sketch, Weight, end_of_radius, none_negative, total_amount, total_closeness,
   total_weight,
 }
-import ./sketched { SketchedGraph }
 import ./totals { most_pairs }
 import ./walks { distance, neighborhood, no_path }
 

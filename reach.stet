@@ -9,12 +9,12 @@ import random
 import ./answer
 import ./distribution
 import ./edges
-import ./group
+import ./groups_and_picks/group
+import ./groups_and_picks/picking
+import ./groups_and_picks/sketched
 import ./method
-import ./picking
 import ./ranking { Source, is_lower, turn_of }
 import ./sketch
-import ./sketched
 import ./truth { Job, count_before }
 import ./walks { distance, is_at_least, is_distance, neighborhood, no_path }
 

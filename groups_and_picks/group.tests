@@ -1,8 +1,8 @@
 import random
-import ./distribution { Distribution }
-import ./edges { Edge }
-import ./model { SmallEdge, SmallK, SmallNode, World, path, telling_radii }
-import ./reach { KTooSmall, RankError, random_ranks, sketch_all }
+import ../distribution { Distribution }
+import ../edges { Edge }
+import ../model { SmallEdge, SmallK, SmallNode, World, path, telling_radii }
+import ../reach { KTooSmall, RankError, random_ranks, sketch_all }
 import ./sketched { GroupError, SketchedGraph }
 
 test "a group's count is exact up to k nodes, members included" {

@@ -6,11 +6,11 @@
 // the most, and those that cover the most of a sample of what's left. The sample finds what the
 // sketches can't see, such as the nodes that pass a rare test.
 
-import ./answer
+import ../answer
+import ../edges { Graph }
+import ../sketch { Sketch }
 import ./cover { Cover }
-import ./edges { Graph }
 import ./explorer { Explorer }
-import ./sketch { Sketch }
 
 // These set how many searches a pick takes.
 const joining_by_sketch = 24

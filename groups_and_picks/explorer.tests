@@ -1,5 +1,5 @@
 import random
-import ./model { SmallEdge, SmallNode, World, path, telling_radii }
+import ../model { SmallEdge, SmallNode, World, path, telling_radii }
 
 fn expect_true_distances(world: World, radius: Int, searches: [List<Int>]) {
   (graph, all, limits) = (world.graph(), world.distances(), List.filled(world.node_count, radius))

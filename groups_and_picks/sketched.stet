@@ -1,11 +1,11 @@
 // A graph together with its sketches, for the questions that are about several nodes at once.
 
-import ./edges { Graph }
+import ../edges { Graph }
+import ../ranking { RankError }
+import ../reach { KTooSmall, sketch_all }
+import ../sketch { Sketch }
 import ./group { Group }
 import ./picking { Pick }
-import ./ranking { RankError }
-import ./reach { KTooSmall, sketch_all }
-import ./sketch { Sketch }
 
 // It makes its own sketches, and nobody else can replace a field, so its parts belong together.
 pub type SketchedGraph {

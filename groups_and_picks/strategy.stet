@@ -2,12 +2,12 @@
 // best, but searches from every node that passes the test. A shortlist takes a few dozen searches
 // for each pick however many pass, but may miss the best.
 
+import ../edges { Graph }
+import ../sketch { Sketch }
 import ./cover { Cover }
-import ./edges { Graph }
 import ./explorer { Explorer }
 import ./picking { is_rare }
 import ./shortlist { Shortlist }
-import ./sketch { Sketch }
 import ./tally { Tally, is_best }
 
 // With no more passing nodes than this, a search from each is affordable.

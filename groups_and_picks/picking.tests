@@ -1,8 +1,8 @@
 import random
 import tasks
-import ./edges { Edge, Graph }
-import ./model { SmallEdge, SmallK, SmallNode, World, is_within, path, telling_radii }
-import ./reach { random_ranks }
+import ../edges { Edge, Graph }
+import ../model { SmallEdge, SmallK, SmallNode, World, is_within, path, telling_radii }
+import ../reach { random_ranks }
 import ./sketched { GroupError, SketchedGraph }
 
 fn written(picks: [Pick]) -> Text { picks.map(pick => "{pick.node} ({pick.adds})").join(", ") }

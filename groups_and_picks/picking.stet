@@ -3,10 +3,10 @@
 
 part proofs/picking
 
+import ../edges { Graph }
+import ../sketch { Sketch }
 import ./cover { Cover, covers }
-import ./edges { Graph }
 import ./explorer { Explorer }
-import ./sketch { Sketch }
 import ./strategy { Strategy }
 import ./tally
 

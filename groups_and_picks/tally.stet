@@ -4,11 +4,11 @@
 
 part proofs/tally
 
+import ../edges { Graph }
+import ../truth { is_within }
+import ../walks { distance }
 import ./cover
-import ./edges { Graph }
 import ./explorer { Explorer, Found, Trip, is_clear }
-import ./truth { is_within }
-import ./walks { distance }
 
 pub type Tally {
   pub readonly graph: read Graph,

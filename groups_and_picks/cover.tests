@@ -1,5 +1,5 @@
 import random
-import ./model { telling_radii }
+import ../model { telling_radii }
 
 test "a node's gain is true, however the cover grows and whenever it's tightened" (seed: u32) {
   var rng = random.new(seed)

@@ -3,10 +3,10 @@
 
 part proofs/cover
 
-import ./edges { Graph }
+import ../edges { Graph }
+import ../truth { is_within }
+import ../walks { distance }
 import ./explorer { Explorer, Found, Trip, is_clear }
-import ./truth { is_within }
-import ./walks { distance }
 
 pub type Cover {
   graph: read Graph,
