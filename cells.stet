@@ -5,8 +5,8 @@ part proofs/cells
 
 import parallel
 import ./batches/distance { Distance }
-import ./charts { Chart, is_arrangement }
 import ./edges { Edge, Graph }
+import ./specs/batch_charts { Chart, is_arrangement }
 
 // Edges that lead into a cell from outside, which a search, since it runs backward, leaves by. Each
 // has the lane that it leads to and the slot that it comes from. Spare ones are endless.

@@ -11,8 +11,8 @@ import ./edges { Graph }
 import ./hops/hops { Effort }
 import ./ranking { Source }
 import ./sketch { Sketch }
+import ./specs/truth { Job }
 import ./task { Task }
-import ./truth { Job }
 
 // Hops have to stay within both of a budget's limits, which catch different graphs.
 // - They may handle `keys_per_find` keys for each one that's new. On a road or a ring, whole rows

@@ -15,8 +15,8 @@ import ./sketch {
   AmountError, Entry, Sketch, Weight, end_of_radius, none_negative, total_amount, total_closeness,
   total_weight,
 }
+import ./specs/walks { distance, neighborhood, no_path }
 import ./totals { most_pairs }
-import ./walks { distance, neighborhood, no_path }
 
 // This is about any sketch at all, so it covers one that `only` returned. Rounding is included.
 pub proof fn a_count_never_falls(sketch: Sketch, near: Int, far: Int) {

@@ -15,8 +15,8 @@ import ./groups_and_picks/sketched
 import ./method
 import ./ranking { Source, is_lower, turn_of }
 import ./sketch
-import ./truth { Job, count_before }
-import ./walks { distance, is_at_least, is_distance, neighborhood, no_path }
+import ./specs/truth { Job, count_before }
+import ./specs/walks { distance, is_at_least, is_distance, neighborhood, no_path }
 
 pub type Answer<T: Plain> = answer.Answer<T>
 pub type Edge = edges.Edge

@@ -6,7 +6,7 @@
 
 import ./edges { Graph }
 import ./ranking { Source }
-import ./truth { Job }
+import ./specs/truth { Job }
 
 pub type Task {
   pub readonly graph: read Graph,

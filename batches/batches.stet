@@ -11,12 +11,12 @@ import parallel
 import cpu/simd512
 import ../buckets { joined }
 import ../cells { Cells }
-import ../charts { Chart, is_arrangement }
 import ../edges { Graph }
 import ../ranking { Source }
 import ../sketch { Sketch }
+import ../specs/batch_charts { Chart, is_arrangement }
+import ../specs/truth { Job }
 import ../task { Task }
-import ../truth { Job }
 import ./distance { Distance }
 import ./finds { Block, Find, Report, Span, block_size, finds_in }
 import ./searcher { Searcher, numbers }
@@ -151,7 +151,7 @@ fn in_node_order(
   }
 
   prove every owner, own in sketches { chart.job.is_sketch(owner, own) } by {
-    charts.has_one_slot(chart, owner)
+    batch_charts.has_one_slot(chart, owner)
   }
 
   sketches

@@ -5,12 +5,12 @@ part proofs/finds
 
 import cpu/simd512
 import ../buckets { bucket, joined }
-import ../charts { Chart }
-import ../lanes { Lane, Near, Scope, carried, entry_for, inserted }
 import ../ranking { Source, turn_of }
 import ../sketch { Entry, Sketch, Weight }
-import ../truth
-import ../walks { no_path }
+import ../specs/batch_charts { Chart }
+import ../specs/batch_lanes { Lane, Near, Scope, carried, entry_for, inserted }
+import ../specs/truth
+import ../specs/walks { no_path }
 import ./distance { Distance }
 
 // The slots in a block, which is small enough to stay in the cache while it's worked on.

@@ -6,9 +6,9 @@ import masks
 import cpu/simd
 import cpu/simd512
 import ../cells { Cells, Exits, are_exits, is_table, is_through, shorten_by }
-import ../charts { Chart }
 import ../edges { Edge }
 import ../frontier { Frontier, Visit }
+import ../specs/batch_charts { Chart }
 import ./distance { Distance }
 
 // What a search has done to a cell.

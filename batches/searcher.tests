@@ -1,7 +1,7 @@
 import random
-import ../charts { Chart }
 import ../model
-import ../truth { Job }
+import ../specs/batch_charts { Chart }
+import ../specs/truth { Job }
 
 test "an unpruned search finds the true distances, wherever a heap takes over" (seed: u32) {
   var rng = random.new(seed)

@@ -4,8 +4,8 @@
 part proofs/cover
 
 import ../edges { Graph }
-import ../truth { is_within }
-import ../walks { distance }
+import ../specs/truth { is_within }
+import ../specs/walks { distance }
 import ./explorer { Explorer, Found, Trip, is_clear }
 
 pub type Cover {

@@ -4,8 +4,8 @@ part proofs/explorer
 
 import ../edges { Edge, Graph }
 import ../frontier { Frontier, Visit }
-import ../truth { is_within }
-import ../walks { distance, no_path }
+import ../specs/truth { is_within }
+import ../specs/walks { distance, no_path }
 
 pub data Found { node: u32, distance: Int }
 

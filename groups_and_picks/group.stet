@@ -11,8 +11,8 @@ import ../edges { Graph }
 import ../ranking { is_lower, weight_of }
 import ../reach { has_lowest_ranks, has_true_distances }
 import ../sketch { Entry, Sketch, Weight }
-import ../truth { is_within }
-import ../walks { distance, neighborhood, no_path }
+import ../specs/truth { is_within }
+import ../specs/walks { distance, neighborhood, no_path }
 
 // A member, or a node in a member's sketch.
 data Offer { distance: Int, rank: F64, node: u32 }

@@ -5,8 +5,8 @@
 part proofs/tally
 
 import ../edges { Graph }
-import ../truth { is_within }
-import ../walks { distance }
+import ../specs/truth { is_within }
+import ../specs/walks { distance }
 import ./cover
 import ./explorer { Explorer, Found, Trip, is_clear }
 

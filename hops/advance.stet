@@ -105,7 +105,10 @@ inline fn plan_merges(
     // A node that has the lowest ranks of all will never change again, and nor will any other until
     // a neighbor has news. Beside a long chain nearly all nodes sleep, so this has to stay cheap.
     if own.limit == least_limit or is_awake.get(first + place) == false {
-      proof if own.limit == least_limit { rows.lowest_of_all_is_still(now.reach(node), now.hop) }
+      proof if own.limit == least_limit {
+        hop_rows.lowest_of_all_is_still(now.reach(node), now.hop)
+      }
+
       proof stays_put(now, node, latest[place], news[place], set_of(sets, place, planes), made)
     } else {
       (from, to) = (starts[place], starts[place + 1])
@@ -450,7 +453,7 @@ inline fn Advance.add_row(
   new_count = keys.count(key => is_new(key))
   @effort.keys += keys.size
   if new_count == 0 {
-    proof rows.still_row_stays(reach, hop - 1)
+    proof hop_rows.still_row_stays(reach, hop - 1)
     return false
   }
 
@@ -466,6 +469,6 @@ inline fn Advance.add_row(
   if keys.size == keep { news.limit = (keys[keep - 1] | 1) + 1 }
   @rows.extend(keys)
   @rows.push(end_mark)
-  proof rows.rows_do_not_shrink(reach, hop - 1)
+  proof hop_rows.rows_do_not_shrink(reach, hop - 1)
   true
 }

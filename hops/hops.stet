@@ -9,11 +9,11 @@ import cpu/simd512
 import ../edges { Edge, Graph }
 import ../links { Link, Links }
 import ../ranking { Source }
-import ../rows { Reach, are_neighbors, counts_hops, reach_of }
 import ../sketch { Sketch }
+import ../specs/hop_rows { Reach, are_neighbors, counts_hops, reach_of }
+import ../specs/truth { Job }
+import ../specs/walks { no_path }
 import ../task { Task }
-import ../truth { Job }
-import ../walks { no_path }
 import ./readout { RowId, is_chain, is_final, is_link }
 import ./row_merger { Goal, Merger, end_mark, has_row, is_new, key_of, lanes }
 import ./turn_sets { Plane, Union, has_set, has_turn, plane_turns, set_of }

@@ -4,10 +4,10 @@ part proofs/readout
 
 import cpu/simd512
 import ../ranking { Source }
-import ../rows { Reach, counts_hops, reach_of }
 import ../sketch { Entry, Sketch, Weight }
-import ../truth { Job, View, count_before, is_within }
-import ../walks { no_path }
+import ../specs/hop_rows { Reach, counts_hops, reach_of }
+import ../specs/truth { Job, View, count_before, is_within }
+import ../specs/walks { no_path }
 import ./row_merger { end_mark, has_row, is_new, lanes, turn_of }
 
 // Each time that a node's lowest change, they're written as a row of the list for that hop and the

@@ -31,7 +31,7 @@ proof fn finds_slots(chart: Chart, slots: [u32]) {
   claim every node, slot in slots { slot == chart.slot_of(node) }
 
   prove every node, slot in slots { slot == chart.slot_of(node) } by {
-    charts.has_one_slot(chart, node)
+    batch_charts.has_one_slot(chart, node)
   }
 }
 
@@ -43,7 +43,7 @@ proof fn knows_arrival(chart: Chart, to: Int, at: Int) {
   claim chart.slot_of(into[at].to) == to
     and chart.gap(chart.slot_of(into[at].from), to) <= into[at].length
 
-  charts.edge_spans_gap(chart, into[at])
+  batch_charts.edge_spans_gap(chart, into[at])
 }
 
 proof fn is_an_arrival(chart: Chart, edge: Edge) {
@@ -52,7 +52,7 @@ proof fn is_an_arrival(chart: Chart, edge: Edge) {
   claim chart.slot_of(edge.to) < chart.size()
     and chart.job.graph.edges_into(chart.node_at(chart.slot_of(edge.to))).has(edge)
 
-  charts.edge_spans_gap(chart, edge)
+  batch_charts.edge_spans_gap(chart, edge)
   edges.arrives_at_its_end(chart.job.graph, edge.to)
 }
 
@@ -202,7 +202,7 @@ proof fn starts_row<D: Distance, n>(chart: Chart, first: Int, lane: Int, row: [D
 
   claim has_edges(chart, first, lane, [], row)
 
-  charts.gap_to_itself(chart, first + lane)
+  batch_charts.gap_to_itself(chart, first + lane)
 }
 
 proof fn ends_row<D: Distance, n>(chart: Chart, first: Int, lane: Int, row: [D; n]) {
@@ -267,6 +267,6 @@ proof fn stays_row<D: Distance, n>(
   prove every from in 0..n {
     chart.gap(first + from, first + lane) <= row[from].number() <= before[from].number()
   } by {
-    charts.gaps_add_up(chart, first + from, first + via, first + lane)
+    batch_charts.gaps_add_up(chart, first + from, first + via, first + lane)
   }
 }

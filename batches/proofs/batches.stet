@@ -115,7 +115,7 @@ proof fn knows_source<D: Distance, n>(
     and chart.slot_of(node) < chart.size()
     and chart.are_cutoffs(cutoffs, turn)
 
-  charts.has_one_slot(chart, node)
+  batch_charts.has_one_slot(chart, node)
 }
 
 proof fn find_is_fair<D: Distance, n>(
@@ -139,7 +139,7 @@ proof fn find_is_fair<D: Distance, n>(
   prove every lane in 0..n {
     chart.is_fair(cell * n + lane, turn, find.distances[lane].number())
   } by {
-    charts.search_is_fair(chart, cutoffs, turn, found, cell * n + lane)
+    batch_charts.search_is_fair(chart, cutoffs, turn, found, cell * n + lane)
   }
 }
 
@@ -253,7 +253,7 @@ proof fn ends_reporting<D: Distance, n>(
     if not is_among(visited, cell) {
       prove every lane in 0..n { not chart.wants(cell * n + lane, turn) } by {
         if cell * n + lane < chart.size() {
-          charts.search_is_fair(chart, cutoffs, turn, found, cell * n + lane)
+          batch_charts.search_is_fair(chart, cutoffs, turn, found, cell * n + lane)
         }
       }
 

@@ -317,7 +317,7 @@ proof fn carries_on<D: Distance, n>(
   }
 }
 
-// Weighing. lanes.stet has the reasons, and these lemmas read each lane out of the vectors.
+// Weighing. batch_lanes.stet has the reasons, and these lemmas read each lane out of the vectors.
 
 spec fn Span.lane_count(self, size: Int) -> Int { min(size, @chart.size() - @first) }
 
@@ -594,7 +594,7 @@ proof fn scope_is_valid(span: Span, lane: Int) {
         or job.view(owner).distances[turn] == no_path)
   } by {
     if job.distances_from(owner)[turn] < no_path {
-      charts.distance_fits(span.chart, owner, source.node)
+      batch_charts.distance_fits(span.chart, owner, source.node)
     }
   }
 }
@@ -638,7 +638,7 @@ proof fn lanes_take_blanks<D: Distance, n>(
       .is_lane(fringe.lane(column(nearest, lane), rows, lane), span.after(finds, count))
   } by {
     scope_is_valid(span, lane)
-    lanes.takes_blanks(
+    batch_lanes.takes_blanks(
       span.scope(lane),
       fringe.lane(column(shorter, lane), rows, lane),
       span.after(finds, count),
@@ -663,7 +663,7 @@ proof fn lane_skips(span: Span, size: Int, lane: Int, state: Lane, from: Int, to
     }
   }
 
-  lanes.skips(span.scope(lane), state, from, to)
+  batch_lanes.skips(span.scope(lane), state, from, to)
 }
 
 // What's fair among all the nodes is fair among the others.
@@ -772,9 +772,9 @@ proof fn lane_takes_find<D: Distance, n>(
     turn = span.after(finds, at + 1) - 1
     lane_skips(span, n, lane, state, span.after(finds, at), turn)
     is_fair_for_others(span, lane, turn, finds[at].distances[lane].number())
-    lanes.takes_find(scope, state, turn, found[lane].number())
+    batch_lanes.takes_find(scope, state, turn, found[lane].number())
   } else {
-    lanes.far_find_changes_nothing(
+    batch_lanes.far_find_changes_nothing(
       scope,
       state,
       span.after(finds, at),
@@ -851,6 +851,6 @@ proof fn lanes_are_sketches<D: Distance, n>(
     state = fringe.lane(column(nearest, lane), pushed_out, lane)
     scope_is_valid(span, lane)
     lane_skips(span, n, lane, state, span.after(finds, count), span.to)
-    lanes.ends_as_sketch(span.scope(lane), state)
+    batch_lanes.ends_as_sketch(span.scope(lane), state)
   }
 }

@@ -133,7 +133,7 @@ proof fn starts_clean<D: Distance, n>(
   prove every edge: Edge {
     if goal.chart.job.graph.has_link(edge) { goal.is_settled(own.bounds, own.marks, edge, n) }
   } by {
-    charts.edge_spans_gap(goal.chart, edge)
+    batch_charts.edge_spans_gap(goal.chart, edge)
   }
 }
 
@@ -289,7 +289,7 @@ proof fn enters_source<D: Distance, n>(
     and are_visited(marks, visited, 0)
     and are_queued(marks, waiting, [], 0, 0)
 
-  charts.gap_to_itself(goal.chart, goal.source)
+  batch_charts.gap_to_itself(goal.chart, goal.source)
 }
 
 // The queues.
@@ -445,7 +445,7 @@ proof fn one_more_lane<D: Distance, n>(
   prove every at in 0..n {
     goal.chart.gap(first + at, goal.source) <= after[at].number() <= before[at].number()
   } by {
-    charts.gaps_add_up(goal.chart, first + at, first + lane, goal.source)
+    batch_charts.gaps_add_up(goal.chart, first + at, first + lane, goal.source)
   }
 }
 
@@ -543,7 +543,7 @@ proof fn starts_leaving<D: Distance, n>(
         < goal.cutoffs[exits.slots[at]]
     }
   } by {
-    charts.gaps_add_up(goal.chart, exits.slots[at], first + exits.lanes[at], goal.source)
+    batch_charts.gaps_add_up(goal.chart, exits.slots[at], first + exits.lanes[at], goal.source)
   }
 }
 

@@ -1,5 +1,6 @@
-// After each hop, every node's latest row has the lowest turns within so many hops of it. rows.stet
-// says why a merge gives that, and this file follows the rows through their lists and blocks.
+// After each hop, every node's latest row has the lowest turns within so many hops of it.
+// hop_rows.stet says why a merge gives that, and this file follows the rows through their lists and
+// blocks.
 
 part of hops
 
@@ -175,7 +176,7 @@ proof fn node_starts(spread: Spread, node: Int, keys: [u32], place: Int) {
 
   claim spread.has_node(node)
 
-  rows.starts_with_itself(job, node)
+  hop_rows.starts_with_itself(job, node)
 }
 
 proof fn knows_standing(spread: Spread, node: Int) {
@@ -206,7 +207,7 @@ proof fn knows_standing(spread: Spread, node: Int) {
     spread.hop,
   )
 
-  rows.still_rows_stay(reach, latest.hop, spread.hop)
+  hop_rows.still_rows_stay(reach, latest.hop, spread.hop)
 }
 
 spec fn Spread.block_size(self) -> Int { 1 << @block_bits }
@@ -395,7 +396,7 @@ proof fn filled_are_sets(set: [Plane], spare: [Plane], news: News, reach: Reach,
 
   claim are_sets(set, spare, news, reach, hop)
 
-  rows.turns_are_lowest(reach, hop)
+  hop_rows.turns_are_lowest(reach, hop)
 }
 
 // One hop.
@@ -784,7 +785,7 @@ proof fn all_stay_still(job: Job, departures: Links, from: Int, hop: Int) {
         reach_of(job, node).has(turn, hop)
       } by {
         if not reach_of(job, node).has(turn, hop) {
-          rows.new_turn_was_passed_on(job, node, others, hop, turn)
+          hop_rows.new_turn_was_passed_on(job, node, others, hop, turn)
         }
       }
     }
@@ -830,7 +831,7 @@ proof fn sleeper_is_still(spread: Spread, departures: Links, is_awake: [Bool], n
 
   prove every turn in reach.turns(spread.hop + 1) { reach.has(turn, spread.hop) } by {
     if not reach.has(turn, spread.hop) {
-      rows.new_turn_was_passed_on(job, node, others, spread.hop, turn)
+      hop_rows.new_turn_was_passed_on(job, node, others, spread.hop, turn)
     }
   }
 }
@@ -969,7 +970,7 @@ proof fn stays_put(now: Now, node: Int, latest: RowId, news: News, set: [Plane],
 
   claim now.is_moved(node, latest, latest, news, set, made)
 
-  rows.still_row_stays(now.reach(node), now.hop)
+  hop_rows.still_row_stays(now.reach(node), now.hop)
 }
 
 proof fn row_is_moved(
@@ -990,7 +991,7 @@ proof fn row_is_moved(
 
   claim now.is_moved(node, before, latest, news, set, made)
 
-  if news.start == 0 { rows.still_row_stays(reach, now.hop) }
+  if news.start == 0 { hop_rows.still_row_stays(reach, now.hop) }
 }
 
 proof fn goal_has_turns(reach: Reach, hop: Int, keys: [u32]) {
@@ -999,7 +1000,7 @@ proof fn goal_has_turns(reach: Reach, hop: Int, keys: [u32]) {
   claim turn_sets.begins_with(keys, reach.turns(hop + 1)) and keys.size == reach.turns(hop + 1).size
   claim if every key in keys { key % 2 == 0 } { reach.is_still(hop) }
 
-  rows.turns_are_lowest(reach, hop + 1)
+  hop_rows.turns_are_lowest(reach, hop + 1)
 }
 
 proof fn set_has_row(now: Now, node: Int, before: [Plane], set: [Plane]) {
@@ -1014,8 +1015,8 @@ proof fn set_has_row(now: Now, node: Int, before: [Plane], set: [Plane]) {
 
   claim now.keeps_sets(node, set) and have_turns(set, set, reach, now.hop + 1)
 
-  rows.turns_are_lowest(reach, now.hop + 1)
-  rows.turns_are_lowest(reach, now.hop)
+  hop_rows.turns_are_lowest(reach, now.hop + 1)
+  hop_rows.turns_are_lowest(reach, now.hop)
 }
 
 // Merging by sets.
@@ -1050,7 +1051,7 @@ proof fn knows_union(last: Last, node: Int, union: Union) {
   prove every other in union.others {
     has_set(last.sets, other, last.planes) and is_sound(now.set(other), reach, now.hop + 1)
   } by {
-    rows.neighbor_feeds(last.job, node, union.others, other, now.hop)
+    hop_rows.neighbor_feeds(last.job, node, union.others, other, now.hop)
     knows_news(last, other)
   }
 
@@ -1059,15 +1060,15 @@ proof fn knows_union(last: Last, node: Int, union: Union) {
       or (union.has(turn) and union.had(turn) == reach.has(turn, now.hop))
   } by {
     if reach.has(turn, now.hop) {
-      rows.was_passed_on(reach, reach, now.hop, turn)
+      hop_rows.was_passed_on(reach, reach, now.hop, turn)
     } else {
-      rows.new_turn_was_passed_on(last.job, node, union.others, now.hop, turn)
+      hop_rows.new_turn_was_passed_on(last.job, node, union.others, now.hop, turn)
       prove every other in union.others {
         if now.reach(other).passes_on(turn, now.hop) and turn < now.planes * plane_turns {
           has_turn(now.set(other), turn)
         }
       } by {
-        rows.neighbor_feeds(last.job, node, union.others, other, now.hop)
+        hop_rows.neighbor_feeds(last.job, node, union.others, other, now.hop)
         knows_news(last, other)
       }
     }
@@ -1089,7 +1090,7 @@ proof fn set_has_grown(now: Now, node: Int, union: Union, set: [Plane]) {
 
   claim now.keeps_sets(node, set)
 
-  rows.turns_are_lowest(now.reach(node), now.hop)
+  hop_rows.turns_are_lowest(now.reach(node), now.hop)
 }
 
 proof fn listed_is_goal(now: Now, node: Int, union: Union, keys: [u32]) {
@@ -1104,8 +1105,8 @@ proof fn listed_is_goal(now: Now, node: Int, union: Union, keys: [u32]) {
 
   claim goal.is_met_by(keys)
 
-  rows.goal_is_valid(reach, now.hop)
-  prove every key in keys { goal.covers(key) } by { rows.goal_covers(reach, now.hop, key / 2) }
+  hop_rows.goal_is_valid(reach, now.hop)
+  prove every key in keys { goal.covers(key) } by { hop_rows.goal_covers(reach, now.hop, key / 2) }
 
   row_merger.full_row_is_goal(keys, goal)
 }
@@ -1161,7 +1162,7 @@ proof fn feeder_limits(last: Last, node: Int, other: Reach, limit: u32) {
   claim last.is_limit(node, limit)
 
   prove every turn in reach_of(last.job, node).turns(last.hop + 1) { 2 * turn + 1 < limit } by {
-    rows.was_passed_on(other, reach_of(last.job, node), last.hop, turn)
+    hop_rows.was_passed_on(other, reach_of(last.job, node), last.hop, turn)
   }
 }
 
@@ -1199,7 +1200,7 @@ proof fn one_more_offer(
 
   claim last.has_offers(node, others[..at + 1], after, limit)
 
-  rows.neighbor_feeds(last.job, node, others, others[at], last.hop)
+  hop_rows.neighbor_feeds(last.job, node, others, others[at], last.hop)
   feeder_limits(last, node, reach_of(last.job, others[at]), last.news[others[at]].limit)
 }
 
@@ -1216,7 +1217,7 @@ proof fn ends_offers(last: Last, node: Int, others: [u32], offers: [Offer], limi
     reach.has(turn, last.hop) or last.is_offered(offers, turn)
   } by {
     if not reach.has(turn, last.hop) {
-      rows.new_turn_was_passed_on(last.job, node, others, last.hop, turn)
+      hop_rows.new_turn_was_passed_on(last.job, node, others, last.hop, turn)
     }
   }
 }
@@ -1292,7 +1293,7 @@ proof fn offer_is_covered(last: Last, node: Int, offers: [Offer], limit: u32, at
 
   prove last.is_offer(node, offer)
   prove every turn in other.turns(last.hop) { reach.goal(last.hop).covers(2 * turn + 1) } by {
-    rows.goal_covers(reach, last.hop, turn)
+    hop_rows.goal_covers(reach, last.hop, turn)
   }
 }
 
@@ -1318,7 +1319,7 @@ proof fn own_row_is_covered(reach: Reach, hop: Int) {
   claim every turn in reach.turns(hop) { reach.goal(hop).covers(2 * turn) }
 
   prove every turn in reach.turns(hop) { reach.goal(hop).covers(2 * turn) } by {
-    rows.goal_covers(reach, hop, turn)
+    hop_rows.goal_covers(reach, hop, turn)
   }
 }
 
@@ -1342,7 +1343,7 @@ proof fn takes_own_row(
 
   prove every at, key in goal.keys { after.holds(key) } by {
     turn = reach.turns(last.hop + 1)[at]
-    rows.was_passed_on(reach, reach, last.hop, turn)
+    hop_rows.was_passed_on(reach, reach, last.hop, turn)
   }
 }
 

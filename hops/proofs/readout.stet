@@ -43,7 +43,7 @@ proof fn first_row_is_empty(job: Job, owner: Int, history: [List<u32>], row: Row
   claim history[0][row.start] / 2 == ranking.turn_of(job.sources, owner)
     and has_rings(job, owner, [], 0)
 
-  rows.starts_with_itself(job, owner)
+  hop_rows.starts_with_itself(job, owner)
   prove every turn in 0..job.size() {
     job.view(owner).distances[turn] > 0 or not job.view(owner).keeps(turn)
   } by {
@@ -64,8 +64,8 @@ proof fn kept_is_new_once(job: Job, owner: Int, turn: Int) {
 
   truth.kept_is_searched_for(job, owner, turn)
   counts_agree(job, owner, turn, hop)
-  rows.place_in_row(reach, hop, turn)
-  rows.starts_with_itself(job, owner)
+  hop_rows.place_in_row(reach, hop, turn)
+  hop_rows.starts_with_itself(job, owner)
 }
 
 proof fn counts_agree(job: Job, owner: Int, turn: Int, hop: Int) {
@@ -79,7 +79,7 @@ proof fn counts_agree(job: Job, owner: Int, turn: Int, hop: Int) {
   prove every at in 0..job.size() {
     is_within(reach.hops[at], hop) == is_within(job.distances_from(owner)[at], radius)
   } by {
-    rows.hops_compare_as_distances(job, owner, at, hop)
+    hop_rows.hops_compare_as_distances(job, owner, at, hop)
   }
 }
 
@@ -157,7 +157,7 @@ proof fn keys_are_for_ring(job: Job, owner: Int, keys: [u32], hop: Int) {
 
   claim are_for_ring(keys, view, own, radius)
 
-  rows.turns_are_lowest(reach, hop)
+  hop_rows.turns_are_lowest(reach, hop)
   counts_agree(job, owner, job.size(), hop)
   truth.counts_without_owner(job, owner, job.size(), radius)
   prove every at, key in keys { is_key_for_ring(key, at, view, own, radius) } by {
@@ -170,9 +170,9 @@ proof fn keys_are_for_ring(job: Job, owner: Int, keys: [u32], hop: Int) {
         and keys[place_of(view, own, turn, radius)] / 2 == turn
     }
   } by {
-    rows.hops_compare_as_distances(job, owner, turn, hop)
+    hop_rows.hops_compare_as_distances(job, owner, turn, hop)
     truth.counts_without_owner(job, owner, turn, radius)
-    rows.place_in_row(reach, hop, turn)
+    hop_rows.place_in_row(reach, hop, turn)
   }
 }
 

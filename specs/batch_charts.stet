@@ -1,7 +1,7 @@
 // What the searches in batches should find, for each slot of a graph that's cut into cells. Nothing
 // here is compiled.
 
-import ./edges { Edge }
+import ../edges { Edge }
 import ./truth { Job, count_before, is_among_lowest }
 import ./walks { distance, no_path }
 

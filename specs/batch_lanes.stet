@@ -1,7 +1,7 @@
 // Why `weigh` in finds.stet gives a node's sketch, told for one lane. Nothing here is compiled.
 
-import ./ranking { Source, turn_of }
-import ./sketch { Entry, Weight }
+import ../ranking { Source, turn_of }
+import ../sketch { Entry, Weight }
 import ./truth { View, count_before }
 import ./walks { no_path }
 

@@ -2,7 +2,7 @@
 
 part proofs/walks
 
-import ./edges { Edge, Graph }
+import ../edges { Edge, Graph }
 
 // The distance between two nodes that have no walk. Every real one is less.
 pub const no_path = Int.max_value()

@@ -1,9 +1,9 @@
 // What a sketch should be, in the terms that the searches use: a node is known by its turn, and a
 // list of distances has one for each turn. Nothing here is compiled.
 
-import ./edges { Edge, Graph }
-import ./ranking { Source, has_each_once, turn_of }
-import ./sketch { Entry, Sketch }
+import ../edges { Edge, Graph }
+import ../ranking { Source, has_each_once, turn_of }
+import ../sketch { Entry, Sketch }
 import ./walks { distance, no_path }
 
 pub spec fn is_within(length: Int, radius: Int) -> Bool { length <= radius and length < no_path }

@@ -1,9 +1,9 @@
 // What a node's row should hold after each hop, and how that follows from its neighbors' rows.
 // Nothing here is compiled.
 
-import ./edges { Edge }
-import ./hops/row_merger { Goal }
-import ./ranking { turn_of }
+import ../edges { Edge }
+import ../hops/row_merger { Goal }
+import ../ranking { turn_of }
 import ./truth { Job, count_before, count_is_no_more, is_within }
 import ./walks { distance, no_path }
 
