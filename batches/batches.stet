@@ -10,13 +10,13 @@ part proofs/batches
 import parallel
 import cpu/simd512
 import ../buckets { joined }
-import ../cells { Cells }
 import ../edges { Graph }
 import ../ranking { Source }
 import ../sketch { Sketch }
 import ../specs/batch_charts { Chart, is_arrangement }
 import ../specs/truth { Job }
 import ../task { Task }
+import ./cells { Cells }
 import ./distance { Distance }
 import ./finds { Block, Find, Report, Span, block_size, finds_in }
 import ./searcher { Searcher, numbers }

@@ -5,10 +5,10 @@ part proofs/searcher
 import masks
 import cpu/simd
 import cpu/simd512
-import ../cells { Cells, Exits, are_exits, is_table, is_through, shorten_by }
 import ../edges { Edge }
 import ../frontier { Frontier, Visit }
 import ../specs/batch_charts { Chart }
+import ./cells { Cells, Exits, are_exits, is_table, is_through, shorten_by }
 import ./distance { Distance }
 
 // What a search has done to a cell.

@@ -4,9 +4,9 @@
 part proofs/cells
 
 import parallel
-import ./batches/distance { Distance }
-import ./edges { Edge, Graph }
-import ./specs/batch_charts { Chart, is_arrangement }
+import ../edges { Edge, Graph }
+import ../specs/batch_charts { Chart, is_arrangement }
+import ./distance { Distance }
 
 // Edges that lead into a cell from outside, which a search, since it runs backward, leaves by. Each
 // has the lane that it leads to and the slot that it comes from. Spare ones are endless.

@@ -1,4 +1,4 @@
-import ./edges { Edge }
+import ../edges { Edge }
 
 test "a grid is cut into squares" {
   var edges = List<Edge>()
