@@ -6,6 +6,7 @@ import ./model { World }
 import ./plain
 import ./ranking
 import ./reach { random_ranks }
+import ./test/graphs
 
 test "hops give up on a long path" {
   graph = model.path(2000)
@@ -16,7 +17,7 @@ test "hops give up on a long path" {
 }
 
 test "hops that overrun the tight budget get the loose one, unless batches can use cells" {
-  roads = model.grid(12)
+  roads = graphs.grid(12)
   clique = Graph.directed(20, List.filled_by(400, at => Edge { from: at / 20, to: at % 20 }))
   middling = Effort { keys: 500, found: 100 }
   var budget = Budget.tight

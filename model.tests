@@ -72,17 +72,6 @@ pub fn path(size: Size) -> Graph {
   Graph.undirected(size, List.filled_by(size - 1, at => Edge { from: at, to: at + 1 }))
 }
 
-// A square of nodes, each one hop from those beside, above and below it.
-pub fn grid(width: Size) -> Graph {
-  var edges = List<Edge>()
-  for from in 0..width * width {
-    if from % width > 0 { edges.push(Edge { from, to: from - 1 }) }
-    if from >= width { edges.push(Edge { from, to: from - width }) }
-  }
-
-  Graph.undirected(width * width, edges)
-}
-
 // The nodes other than `owner` that are within a radius of it, given its distances.
 pub fn neighborhood(owner: Int, distances: [Int?], radius: Int) -> List<Int> {
   nodes = List.filled_by(distances.size, node => node)

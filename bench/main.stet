@@ -3,6 +3,7 @@
 // be compared by `stet profile`.
 import random
 import reach { Distribution, Edge, Graph, Sketch }
+import ../test/graphs { road_edges, social_edges }
 
 type Shape = social | follows | roads | ring
 
@@ -18,42 +19,12 @@ table Load | shape: Shape | nodes: Int | edges: Int | longest: Int | k: Int {
   ring     | :ring        | 100_000    | 100_000    | 1            | 4
 }
 
-// Each newcomer links to earlier nodes in proportion to their links, so a few become large hubs.
-fn social_edges(load: Load, edit rng: random.Rng) -> List<Edge> {
-  var edges = List<Edge>()
-  for at in 0..load.edges {
-    newcomer = 1 + at * (load.nodes - 1) / load.edges
-    link = rng.choice(edges) else Edge { from: 0, to: 0 }
-    known = if rng.chance(0.5) { link.from } else { link.to }
-    is_reversed = load.shape is :follows and rng.chance(0.5)
-    (from, to) = if is_reversed { (known, newcomer) } else { (newcomer, known) }
-    edges.push(Edge { from, to, length: u32(rng.between(1, load.longest)) })
-  }
-
-  edges
-}
-
-fn road_edges(load: Load, edit rng: random.Rng) -> List<Edge> {
-  width = load.nodes.isqrt()
-  var edges = List<Edge>()
-  for from in 0..load.nodes {
-    if from % width > 0 {
-      edges.push(Edge { from, to: from - 1, length: u32(rng.between(1, load.longest)) })
-    }
-
-    if from >= width {
-      edges.push(Edge { from, to: from - width, length: u32(rng.between(1, load.longest)) })
-    }
-  }
-
-  edges
-}
-
 fn edges_of(load: Load) -> List<Edge> {
   var rng = random.new(1)
   match load.shape {
-    :social | :follows => social_edges(load, edit rng)
-    :roads => road_edges(load, edit rng)
+    :social | :follows =>
+      social_edges(load.nodes, load.edges, load.longest, is_either_way: load.shape is :follows)
+    :roads => road_edges(load.nodes, load.longest, edit rng)
     :ring => List.filled_by(load.nodes, from => Edge { from, to: (from + 1) % load.nodes })
   }
 }

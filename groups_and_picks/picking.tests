@@ -3,6 +3,7 @@ import tasks
 import ../edges { Edge, Graph }
 import ../model { SmallEdge, SmallK, SmallNode, World, is_within, path, telling_radii }
 import ../reach { random_ranks }
+import ../test/graphs
 import ./sketched { GroupError, SketchedGraph }
 
 fn written(picks: [Pick]) -> Text { picks.map(pick => "{pick.node} ({pick.adds})").join(", ") }
@@ -59,7 +60,7 @@ fn hops_on_grid(a: Int, b: Int) -> Int { (a / 60 - b / 60).abs() + (a % 60 - b %
 
 test "ten picks on a grid cover nearly the 610 that they could, and say just how many" {
   set_time_limit(120s)
-  graph = model.grid(60)
+  graph = graphs.grid(60)
   var total = 0
   for seed in 1..=20 {
     var left = List.filled_by(3600, node => node)
@@ -77,7 +78,7 @@ test "ten picks on a grid cover nearly the 610 that they could, and say just how
 test "the best pick is found for a test that's too rare for the sketches" {
   // Only the node at row 30 and column 30 is within 8 hops of all four.
   wanted = [22 * 60 + 30, 38 * 60 + 30, 30 * 60 + 22, 30 * 60 + 38]
-  sketched = SketchedGraph.new(model.grid(60), random_ranks(3600, each(1..4)), 4)
+  sketched = SketchedGraph.new(graphs.grid(60), random_ranks(3600, each(1..4)), 4)
   expect written(sketched.pick(8, 3, passes: node => wanted.has(node))) == "1830 (4)"
 
   // So too when many more pass, but members cover them.

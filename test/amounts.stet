@@ -1,17 +1,8 @@
 // Counts by amounts on grids that are too large for a test that isn't optimized.
-import reach { Edge, Graph }
+import reach
+import ./graphs { grid }
 
 const k = 16
-
-fn grid(width: Size) -> Graph {
-  var edges = List<Edge>()
-  for from in 0..width * width {
-    if from % width > 0 { edges.push(Edge { from, to: from - 1 }) }
-    if from >= width { edges.push(Edge { from, to: from - width }) }
-  }
-
-  Graph.undirected(width * width, edges)
-}
 
 fn average_over_seeds() {
   graph = grid(60)

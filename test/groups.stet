@@ -1,19 +1,16 @@
 // Times groups and picks at the sizes that they're meant for, and checks their answers.
 import graph { Network }
 import random
-import reach { Edge, Graph, SketchedGraph }
+import reach { Graph, SketchedGraph }
+import ./graphs { grid_edges, social_edges }
 
 const k = 16
 
 // Sketches a grid, and counts within 50 hops of 10,000 groups of five.
 fn compare_groups() {
   width = 300
-  var rng = random.new(1), edges = List<Edge>()
-  for from in 0..width * width {
-    if from % width > 0 { edges.push(Edge { from, to: from - 1 }) }
-    if from >= width { edges.push(Edge { from, to: from - width }) }
-  }
-
+  var rng = random.new(1)
+  edges = grid_edges(width * width)
   groups = List.filled_by(10_000, _ => List.filled_by(5, _ => rng.below(width * width)))
   start = Clock.monotonic()
   grid = Graph.undirected(width * width, edges)
@@ -37,19 +34,6 @@ fn compare_groups() {
   typical_error = (squared_errors / 100.0).sqrt()
   Console.print("  counts are typically off by {(typical_error * 100.0).to_fixed(0)}%")
   if typical_error > 2.0 / F64(k - 1).sqrt() { panic("the estimates are too far off") }
-}
-
-// The benchmark's social network: each newcomer links to earlier nodes in proportion to their
-// links.
-fn social_edges(node_count: Size, edge_count: Size) -> List<Edge> {
-  var rng = random.new(1), edges = List<Edge>()
-  for at in 0..edge_count {
-    link = rng.choice(edges) else Edge { from: 0, to: 0 }
-    known = if rng.chance(0.5) { link.from } else { link.to }
-    edges.push(Edge { from: 1 + at * (node_count - 1) / edge_count, to: known })
-  }
-
-  edges
 }
 
 // Makes fifty picks within 2 hops, and checks each by the standard graph library's lists.

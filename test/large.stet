@@ -3,6 +3,7 @@
 import graph { Network }
 import random
 import reach { Distribution, Edge, Graph, Sketch }
+import ./graphs { road_edges }
 
 const k = 16
 const samples = 20
@@ -12,23 +13,11 @@ type Shape = social | roads
 // A social network has ten friends for each person, and counts hops. Roads are a square grid, with
 // lengths that seldom tie, which makes for larger sketches.
 fn edges_of(shape: Shape, node_count: Size, edit rng: random.Rng) -> List<Edge> {
-  width = node_count.isqrt()
-  var edges = List<Edge>()
-  for from in 0..node_count {
-    match shape {
-      :social => for _ in 0..5 { edges.push(Edge { from, to: rng.below(node_count) }) }
-      :roads => {
-        if from % width > 0 { edges.push(road(from, from - 1, edit rng)) }
-        if from >= width { edges.push(road(from, from - width, edit rng)) }
-      }
-    }
+  match shape {
+    :social =>
+      List.filled_by(5 * node_count, at => Edge { from: at / 5, to: rng.below(node_count) })
+    :roads => road_edges(node_count, 1000, edit rng)
   }
-
-  edges
-}
-
-fn road(from: Int, to: Int, edit rng: random.Rng) -> Edge {
-  Edge { from, to, length: u32(rng.between(1, 1000)) }
 }
 
 // Checks a sketch against its node's true distances, and returns the relative error of its count at

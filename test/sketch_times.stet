@@ -1,6 +1,7 @@
 // Times sketching on graphs that differ a little from one that's quick.
 import random
 import reach { Edge, Graph, Sketch }
+import ./graphs { social_edges }
 
 fn sketches_of(graph: Graph, k: Int) -> List<Sketch> {
   reach.sketch_all(graph, reach.random_ranks(graph.node_count(), seed: 1), k)
@@ -50,19 +51,6 @@ fn followers_with_chain() {
   graph = Graph.directed(105_000, edges_and_chain(_ => rng.below(2000)))
   check_time("followers and a chain", graph, 32, () => 2s)
   check_count(graph, 32, 104_999)
-}
-
-// The benchmark's social network: each newcomer links to earlier nodes in proportion to their
-// links.
-fn social_edges(node_count: Size, edge_count: Size) -> List<Edge> {
-  var rng = random.new(1), edges = List<Edge>()
-  for at in 0..edge_count {
-    link = rng.choice(edges) else Edge { from: 0, to: 0 }
-    known = if rng.chance(0.5) { link.from } else { link.to }
-    edges.push(Edge { from: 1 + at * (node_count - 1) / edge_count, to: known })
-  }
-
-  edges
 }
 
 fn network_with_loops() {
