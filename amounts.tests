@@ -1,6 +1,5 @@
 // Counts in which each node counts for an amount.
 import random
-import ./edges { Edge, Graph }
 import ./model { SmallK, is_within, path, telling_radii }
 import ./plain
 import ./reach { AmountError, Sketch, SketchedGraph, random_ranks, sketch_all }
@@ -29,8 +28,7 @@ test "a group counts its members' amounts" {
 
 // Its entries are the nodes 4, 2, 3, 1, 6 and 8, which weigh 1, 1, 2.5, 2.5, 4 and 5.
 fn sampled_group() -> Sketch {
-  ranks = [0.5, 0.25, 0.8, 0.1, 0.4, 0.9, 0.2, 0.7, 0.05, 0.6]
-  SketchedGraph.new(path(10), ranks, 2).group([2, 4])
+  SketchedGraph.new(path(10), model.ten_ranks, 2).group([2, 4])
 }
 
 test "an estimate adds up each entry's weight times its amount" {
@@ -50,15 +48,8 @@ test "a sketch can be asked again with other amounts" {
 }
 
 test "amounts are counted along the direction of the edges" {
-  edges = [
-    Edge { from: 0, to: 2, length: 5 },
-    Edge { from: 1, to: 2, length: 3 },
-    Edge { from: 2, to: 3 },
-    Edge { from: 4, to: 0 },
-  ]
-
   amounts = [100, 200, 30, 4, 5000]
-  sketches = sketch_all(Graph.directed(5, edges), random_ranks(5, each(0..5)), 4)
+  sketches = sketch_all(model.one_way_streets(), random_ranks(5, each(0..5)), 4)
   expect sketches[0].count_reachable_by(node => amounts[node]) == :exact(34.0)
   expect sketches[4].count_reachable_by(node => amounts[node]) == :exact(134.0)
   expect sketches[3].count_reachable_by(node => amounts[node]) == :exact(0.0)
@@ -88,29 +79,23 @@ test "only the entries within the radius are asked for their amounts, once each 
   expect asked == [4, 2, 3, 1, 6]
 }
 
-test "an exact count is right to the last digit, or else refused" {
-  own = sketch_all(path(4), random_ranks(4, 1), 3)[0]
+test "an exact count is right to the last digit up to 2^53, and is refused over that, in any order" {
+  own = sketch_all(path(4), random_ranks(4, 1), each(3, 4))[0]
   most = 1 << 53
   expect own.count_reachable_by(node => [0, most - 3, 1, 1][node]) == :exact(F64(most - 1))
-  expect own.count_reachable_by(node => [0, most - 2, 1, 1][node]) == :exact(F64(most))
-  expect own.count_reachable_by(node => [0, most - 1, 1, 1][node]) fails :too_large
+  for amounts in [[0, most - 2, 1, 1], [0, 1, 1, most - 2]] {
+    expect own.count_reachable_by(node => amounts[node]) == :exact(F64(most))
+  }
+
+  for amounts in [[0, most - 1, 1, 1], [0, most, 1, 1], [0, 1, 1, most], [0, most, 2, 0]] {
+    expect own.count_reachable_by(node => amounts[node]) fails :too_large
+  }
+
   expect own.count_within_by(1, _ => most + 1) fails :too_large
   expect own.count_reachable_by(_ => Int.max_value()) fails :too_large
   expect own.count_reachable_by(_ => 1 << 60) fails :too_large
   expect "{AmountError.too_large}"
     == "the amounts add up to more than 2^53, which is too much to give exactly"
-}
-
-test "an exact count is refused just when its sum is over 2^53, in whatever order it's added" {
-  own = sketch_all(path(4), random_ranks(4, 1), 4)[0]
-  most = 1 << 53
-  for amounts in [[0, most, 1, 1], [0, 1, 1, most], [0, most, 2, 0]] {
-    expect own.count_reachable_by(node => amounts[node]) fails :too_large
-  }
-
-  for amounts in [[0, most - 2, 1, 1], [0, 1, 1, most - 2]] {
-    expect own.count_reachable_by(node => amounts[node]) == :exact(F64(most))
-  }
 
   expect sketch_all(path(4), random_ranks(4, 1), 1)[0].count_reachable_by(_ => most) is :estimate(_)
 }

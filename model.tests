@@ -9,6 +9,7 @@ pub const node_count = 8
 pub type SmallNode = Int where 0 <= it < node_count
 pub type SmallLength = u32 where it <= 3
 pub type SmallK = Int where 1 <= it <= node_count
+pub type Quarter = Int where 1 <= it <= 4
 pub data SmallEdge { from: SmallNode, to: SmallNode, length: SmallLength }
 
 pub data World { node_count: Int, edges: List<Edge>, is_directed: Bool }
@@ -72,6 +73,21 @@ pub fn path(size: Size) -> Graph {
   Graph.undirected(size, List.filled_by(size - 1, at => Edge { from: at, to: at + 1 }))
 }
 
+pub fn one_way_streets() -> Graph {
+  Graph.directed(5, [
+    Edge { from: 0, to: 2, length: 5 },
+    Edge { from: 1, to: 2, length: 3 },
+    Edge { from: 2, to: 3 },
+    Edge { from: 4, to: 0 },
+  ])
+}
+
+// Ranks for `path(10)`, by which some sketches were worked out by hand.
+pub const ten_ranks = [0.5, 0.25, 0.8, 0.1, 0.4, 0.9, 0.2, 0.7, 0.05, 0.6]
+
+// Ranks for a small world, of which many tie.
+pub fn tied_ranks(quarters: [Quarter]) -> List<F64> { quarters.map(quarter => F64(quarter) / 4.0) }
+
 // The nodes other than `owner` that are within a radius of it, given its distances.
 pub fn neighborhood(owner: Int, distances: [Int?], radius: Int) -> List<Int> {
   nodes = List.filled_by(distances.size, node => node)
@@ -92,7 +108,7 @@ pub fn telling_radii(distances: [Int?]) -> List<Int> {
 
 type Shape = scattered | hubs | grid | chain | islands
 
-// A world of any of the shapes and kinds of length that the tuned code treats differently.
+// A world of any of the shapes and kinds of length that the searches treat differently.
 pub fn varied_world(size: Size, edit rng: random.Rng) -> World {
   shape = Shape.all[rng.below(Shape.all.size)]
   width = size.isqrt()

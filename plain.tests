@@ -1,5 +1,5 @@
-// The package as it was before it was tuned, which the tuned code has to agree with to the last
-// bit. It searches from one node at a time, and adds up every number in order.
+// The plain version: a slow, simple model that the package has to agree with to the last bit. It
+// searches from one node at a time, and adds up every number in order.
 import random
 import ./edges { Edge }
 import ./model { SmallEdge, SmallK, World, is_within }

@@ -1,5 +1,5 @@
 import random
-import ./model { SmallEdge, SmallK, World, is_within, path }
+import ./model { Quarter, SmallEdge, SmallK, World, is_within, path }
 import ./plain
 import ./ranking
 
@@ -27,7 +27,7 @@ test "any Int is a seed" {
 }
 
 // The sketch that SPEC.md describes, straight from a node's true distances.
-fn plain_entries(owner: Int, distances: [Int?], ranks: [F64], k: Int) -> List<Entry> {
+fn defined_entries(owner: Int, distances: [Int?], ranks: [F64], k: Int) -> List<Entry> {
   others = List
     .filled_by(ranks.size, node => node)
     .filter(node => node != owner)
@@ -49,21 +49,19 @@ fn plain_entries(owner: Int, distances: [Int?], ranks: [F64], k: Int) -> List<En
   entries.sorted_by(entry => entry.distance)
 }
 
-fn expect_plain_entries(world: World, ranks: [F64], k: Int) {
+fn expect_defined_entries(world: World, ranks: [F64], k: Int) {
   sketches = sketch_all(world.graph(), ranks, k)
   expect sketches.size == world.node_count
   for owner, distances in world.distances() {
-    expect sketches[owner].entries == plain_entries(owner, distances, ranks, k)
+    expect sketches[owner].entries == defined_entries(owner, distances, ranks, k)
   }
 }
 
 test "a sketch has just the lowest ranked others, at their true distances" (k: SmallK, seed: u32) {
   var rng = random.new(seed)
   world = model.random_world(edit rng)
-  expect_plain_entries(world, random_ranks(world.node_count, rng.below(1000)), k)
+  expect_defined_entries(world, random_ranks(world.node_count, rng.below(1000)), k)
 }
-
-type Quarter = Int where 1 <= it <= 4
 
 test "sketches are right when ranks tie" (
   edges: List<SmallEdge>,
@@ -71,8 +69,8 @@ test "sketches are right when ranks tie" (
   quarters: [Quarter; 8],
   k: SmallK,
 ) {
-  ranks = quarters.map(quarter => F64(quarter) / 4.0)
-  expect_plain_entries(model.small_world(edges, is_directed), ranks, k)
+  ranks = model.tied_ranks(quarters)
+  expect_defined_entries(model.small_world(edges, is_directed), ranks, k)
 }
 
 test "a node's own low rank doesn't hide others from it" {

@@ -1,7 +1,7 @@
 import random
 import ../distribution { Distribution }
 import ../edges { Edge }
-import ../model { SmallEdge, SmallK, SmallNode, World, path, telling_radii }
+import ../model { Quarter, SmallEdge, SmallK, SmallNode, World, path, telling_radii }
 import ../reach { KTooSmall, RankError, random_ranks, sketch_all }
 import ./sketched { GroupError, SketchedGraph }
 
@@ -23,8 +23,7 @@ test "a group has a closeness and a distribution, whatever the order of its memb
 }
 
 test "a group's entries are the lowest ranked, weighed by their thresholds" {
-  ranks = [0.5, 0.25, 0.8, 0.1, 0.4, 0.9, 0.2, 0.7, 0.05, 0.6]
-  own = SketchedGraph.new(path(10), ranks, 2).group([2, 4])
+  own = SketchedGraph.new(path(10), model.ten_ranks, 2).group([2, 4])
   expect own.entries.map(entry => entry.node) == [4, 2, 3, 1, 6, 8]
   expect own.entries.map(entry => entry.distance) == [0, 0, 1, 1, 2, 4]
   expect own.entries.map(entry => entry.weight) == [1.0, 1.0, 2.5, 2.5, 4.0, 5.0]
@@ -32,30 +31,23 @@ test "a group's entries are the lowest ranked, weighed by their thresholds" {
   expect own.count_within(3) == :estimate(11.0) and own.count_reachable() == :estimate(16.0)
 }
 
-fn one_way_streets() -> SketchedGraph {
-  edges = [
-    Edge { from: 0, to: 2, length: 5 },
-    Edge { from: 1, to: 2, length: 3 },
-    Edge { from: 2, to: 3 },
-    Edge { from: 4, to: 0 },
-  ]
-
-  SketchedGraph.new(Graph.directed(5, edges), random_ranks(5, 1), 4)
+fn sketched_streets() -> SketchedGraph {
+  SketchedGraph.new(model.one_way_streets(), random_ranks(5, 1), 4)
 }
 
 test "a distance is from the nearest member, following edges outward" {
-  own = one_way_streets().group([0, 1])
+  own = sketched_streets().group([0, 1])
   expect own.entries[2..].map(entry => (entry.node, entry.distance)) == [(2, 3), (3, 4)]
   expect own.count_reachable() == :exact(4.0)
 }
 
 test "an empty group reaches exactly nothing" {
-  expect one_way_streets().group([]).count_reachable() == :exact(0.0)
+  expect sketched_streets().group([]).count_reachable() == :exact(0.0)
   expect SketchedGraph.new(Graph.directed(0, []), [], 1).group([]).closeness() == :exact(0.0)
 }
 
 test "a member outside the graph is refused" {
-  sketched = one_way_streets()
+  sketched = sketched_streets()
   expect sketched.group([0, 5]) fails :no_such_member(5)
   outside = each(-1, 1 << 32, Int.min_value(), Int.max_value())
   expect sketched.group([outside, 6]) fails :no_such_member(node) and node == outside
@@ -69,7 +61,8 @@ test "the same sketching serves single nodes, and refuses what `sketch_all` does
   expect SketchedGraph.new(path(9), ranks, 2) fails RankError.wrong_count(9)
 }
 
-// The ticket's definition: an extra node has a one-way edge of length 0 to each member.
+// A group's sketch is defined as that of an extra node, with a one-way edge of length 0 to each
+// member.
 fn with_extra_node(world: World, members: [Int]) -> World {
   var edges = copy world.edges
   if not world.is_directed {
@@ -85,8 +78,6 @@ fn expect_extra_nodes_sketch(world: World, ranks: [F64], k: Int, members: [Int])
     == sketch_all(with_extra_node(world, members).graph(), ranks + [1.0], k)[world.node_count]
 }
 
-type Quarter = Int where 1 <= it <= 4
-
 test "a group's sketch is an extra node's, on small graphs with tied ranks" (
   edges: List<SmallEdge>,
   is_directed: Bool,
@@ -94,7 +85,7 @@ test "a group's sketch is an extra node's, on small graphs with tied ranks" (
   k: SmallK,
   members: List<SmallNode>,
 ) {
-  ranks = quarters.map(quarter => F64(quarter) / 4.0)
+  ranks = model.tied_ranks(quarters)
   expect_extra_nodes_sketch(model.small_world(edges, is_directed), ranks, k, members)
 }
 

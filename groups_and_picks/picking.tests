@@ -138,8 +138,8 @@ fn ask(sketched: SketchedGraph, request: Request) -> List<Pick> {
   sketched.pick(radius, count, candidates, members, node => passes.get(node) else true)
 }
 
-// The ticket's rules, worked out from the true distances. The graph gets more nodes that pass,
-// without edges, if it takes them to have `passing` in all.
+// Checks the rules for picks in NOTES.md against the true distances. The graph gets more nodes that
+// pass, without edges, if it takes them to have `passing` in all.
 fn expect_picks_keep_the_rules(world: World, ranks: [F64], k: Int, request: Request, passing: Int) {
   added = max(passing - request.passes.count(each => each), 0)
   graph = World { ..world, node_count: world.node_count + added }.graph()

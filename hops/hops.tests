@@ -4,6 +4,7 @@ import ../model { World }
 import ../plain
 import ../ranking
 
+// Hops are compared with the plain version, on a graph whose edges are made equally long.
 fn expect_plain_entries(size: Size, k: Int, edit rng: random.Rng) {
   shape = model.varied_world(size, edit rng)
   length = [u32(1), 0xffff_ffff][rng.below(2)]
