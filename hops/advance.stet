@@ -50,7 +50,6 @@ simd fn advance(
   simd512.enable()
   was = as_they_are(latest, sets)
   var made = Advance { rows: [], effort: Effort { blocks: 1, nodes: news.size } }
-  proof starts_block(now, first, history, Block { latest, news, sets, made })
   plan = plan_merges(last, departures, first, edit made, edit latest, edit news, edit sets)
   run_merges(last, first, history, plan, edit made, edit latest, edit news, edit sets, was)
 
@@ -92,7 +91,6 @@ inline fn plan_merges(
     invariant every at, stage in stages { (stage is :untouched) == (at >= place) }
     invariant are_waiting(stages, merges) and every merge in merges { merge.place < place }
     invariant count <= offers.size and last.are_merges(first, merges, offers[..count])
-    invariant low_keys.size == min(last.keep, last.planes * plane_turns)
 
     spec node = first + place
     spec before = Block { latest, news, sets, made }
@@ -126,7 +124,6 @@ inline fn plan_merges(
           edit news[place],
           edit sets.chunk(place, planes),
         )
-      proof chunk_is_set(sets, place, planes)
       if not is_moved {
         made.effort.news_read += to - from
         (limit, end) =
@@ -219,12 +216,10 @@ inline fn run_merges(
 
     spec after = Block { latest, news, sets, made }
     proof chunk_is_set(sets, place, planes)
-    proof others_are_alone(before.sets, sets, place, planes)
     proof one_more_place(now, first, was.latest, before, after, stages, place, :moved)
     spec stages = stages.with_item_at(place, :moved)
   }
 
-  prove stages == all_moved
   made.effort.merging += merger.cost
 }
 

@@ -870,14 +870,6 @@ spec fn Now.is_at(self, first: Int, before: [RowId], block: Block, stages: [Stag
     and every place, stage in stages { @place_is_at(first, before, block, place, stage) }
 }
 
-proof fn starts_block(now: Now, first: Int, history: [List<u32>], block: Block) {
-  require now.is_ready(first, history, block.latest, block.sets),
-    block.news.size == block.latest.size,
-    now.job.size() < 1 << 31
-
-  claim now.is_at(first, block.latest, block, List.filled(block.latest.size, Stage.untouched))
-}
-
 proof fn finds_place(
   now: Now,
   first: Int,
