@@ -1,7 +1,8 @@
-// Times sketching on graphs that differ a little from one that's quick.
+// Times sketching on graphs that differ a little from one that's quick. The limits are for an
+// optimized build, which test/sketch_times.sh makes and runs.
 import random
 import reach { Edge, Graph, Sketch }
-import ./graphs { social_edges }
+import ../test/graphs { social_edges }
 
 fn sketches_of(graph: Graph, k: Int) -> List<Sketch> {
   reach.sketch_all(graph, reach.random_ranks(graph.node_count(), seed: 1), k)
